@@ -1,0 +1,62 @@
+// The vector loops that weight a source's periods, and add the sources together.
+//
+// They only add energies and multiply them by positive weights, in a fixed order. Rounding can't
+// make such a total grow when one of its parts shrinks, which is why quieting never raises a level.
+import ./levels { Decibels, Level }
+
+pub type Source = road | rail | aircraft
+pub type Period = day | evening | night
+
+pub data ByPeriod<T> { day: T, evening: T, night: T }
+
+pub type Hours = Int where 1 <= it <= 22
+pub type Penalty = Decibels where 0 <= it <= 50
+
+// What each period's energy is multiplied by: its share of the 24 hours, and its penalty.
+pub type Weights { day: F32, evening: F32, night: F32 }
+
+pub fn Weights.new(hours: ByPeriod<Hours>, penalties: ByPeriod<Penalty>) -> Weights {
+  Weights {
+    day: weight(hours.day, penalties.day),
+    evening: weight(hours.evening, penalties.evening),
+    night: weight(hours.night, penalties.night),
+  }
+}
+
+fn weight(hours: Hours, penalty: Penalty) -> F32 {
+  F32(F64(hours) / 24.0 * F64(10.0).pow(F64(penalty.units) / 1000.0))
+}
+
+// Works out one source's energy in each cell, over the whole day.
+pub simd fn daily_energy(
+  day: [Level],
+  evening: [Level],
+  night: [Level],
+  weights: Weights,
+  edit out: [F32],
+) {
+  require day.size == out.size, evening.size == out.size, night.size == out.size
+
+  for i in 0..out.size {
+    out[i] = weights.day * levels.to_energy(day[i])
+      + weights.evening * levels.to_energy(evening[i])
+      + weights.night * levels.to_energy(night[i])
+  }
+}
+
+// Works out each cell's level from the daily energy of its sources.
+pub simd fn combine(road: [F32], rail: [F32], aircraft: [F32], edit out: [i16]) {
+  require road.size == out.size, rail.size == out.size, aircraft.size == out.size
+
+  for i in 0..out.size { out[i] = levels.from_energy(road[i] + rail[i] + aircraft[i]) }
+}
+
+// Labels each cell with the position of its loudest Source. A tie goes to the earlier one.
+pub simd fn label_loudest(road: [F32], rail: [F32], aircraft: [F32], edit out: [u8]) {
+  require road.size == out.size, rail.size == out.size, aircraft.size == out.size
+
+  for i in 0..out.size {
+    is_road = (road[i] >= rail[i]) & (road[i] >= aircraft[i])
+    out[i] = if is_road { 0 } else if rail[i] >= aircraft[i] { 1 } else { 2 }
+  }
+}
