@@ -1,0 +1,79 @@
+// Noise bands, and the count of the residents in each.
+import ./levels { Decibels, gap }
+
+// The label of a cell that lacks data. Any other label is a band's position, from 0 for the
+// quietest.
+pub const no_band = 255
+
+// A level that divides quieter cells from louder ones.
+pub type Limit = Decibels where -200 <= it <= 200
+
+// The level at which each band starts, apart from the quietest.
+pub type Edges = List<Limit>
+  where 1 <= it.size < no_band, "must have 1 to 254 levels",
+    every i in 1..it.size { it[i - 1] < it[i] }, "must be in rising order"
+
+// The residents of one cell, in thousandths, since a census is often spread over cells in
+// fractions.
+pub type Residents = u32
+
+// A cell's band is the number of edges that its level has reached.
+pub spec fn band_of(level: Int, edges: [Limit]) -> Int {
+  if level == gap { no_band } else { edges.count(edge => edge.units <= level) }
+}
+
+pub simd fn label(cell_levels: [i16], edges: Edges, edit out: [u8]) {
+  require cell_levels.size == out.size
+
+  claim every i in 0..out.size { out[i] == band_of(cell_levels[i], edges) }
+
+  out.fill(0)
+  for edge in edges {
+    start = i16(edge.units)
+    for i in 0..out.size {
+      out[i] += if cell_levels[i] >= start { 1 } else { 0 }
+    }
+  }
+
+  for i in 0..out.size {
+    out[i] = if cell_levels[i] == gap { no_band } else { out[i] }
+  }
+}
+
+// A cell that has data is in one of the bands, and a lower level is never in a louder band.
+pub proof fn quieter_is_never_in_a_louder_band(quieter: i16, louder: i16, edges: Edges) {
+  require quieter <= louder, louder != gap
+
+  claim 0 <= band_of(quieter, edges) <= band_of(louder, edges) <= edges.size
+}
+
+// Thousandths of a resident.
+pub data Tally { by_band: List<Int>, lacking_data: Int }
+
+pub spec fn residents_in(band: Int, labels: [u8], residents: [Residents]) -> Int {
+  range_list(0, min(labels.size, residents.size)).sum(i => {
+    if labels[i] == band { Int(residents[i]) } else { 0 }
+  })
+}
+
+pub fn tally(labels: [u8], residents: [Residents], band_count: Size) -> Tally {
+  require labels.size == residents.size, band_count <= no_band
+
+  // Nobody is left out or counted twice.
+  claim result.by_band.sum() + result.lacking_data == residents.sum()
+
+  // Everybody is counted under their own cell's label.
+  claim result.by_band.size == band_count
+  claim every band in 0..band_count {
+    result.by_band[band] == residents_in(band, labels, residents)
+  }
+
+  claim result.lacking_data == residents_in(no_band, labels, residents)
+
+  var by_band = List.filled(band_count, 0), lacking_data = 0
+  for i, band in labels {
+    if band == no_band { lacking_data += residents[i] } else { by_band[band] += residents[i] }
+  }
+
+  Tally { by_band, lacking_data }
+}
