@@ -1,0 +1,144 @@
+// Reads grids in the Esri ASCII format, which noise models and GIS programs export. A header of
+// names and numbers is followed by the cells' values, a row at a time from the north-west corner.
+
+pub type Side = Int where 1 <= it < 1 << 31
+
+// The ground that a grid covers.
+pub data Frame { columns: Side, rows: Side, west: F64, south: F64, cell_size: F64 }
+
+pub data Grid<T> { frame: Frame, cells: List<T> }
+
+pub data Invalid { message: Text }
+
+pub fn Frame.cell_count(self) -> Int { @columns * @rows }
+
+// Programs round coordinates differently, so edges may be a hundredth of a cell apart.
+pub fn Frame.matches(self, other: Frame) -> Bool {
+  tolerance = @cell_size / 100.0
+  growth = other.cell_size - @cell_size
+  (eastward, northward) = (other.west - @west, other.south - @south)
+  shifts = [eastward, northward, eastward + growth * F64(@columns), northward + growth * F64(@rows)]
+  @columns == other.columns
+    and @rows == other.rows
+    and shifts.all(shift => shift.abs() <= tolerance)
+}
+
+pub fn Frame.describe(self) -> Text {
+  "{@columns} by {@rows} cells of size {@cell_size} from ({@west}, {@south})"
+}
+
+// The names in a header.
+type Field = ncols | nrows | xllcorner | xllcenter | yllcorner | yllcenter | cellsize | nodata_value
+
+// `no_data` is the value that marks a cell that has none, and `size` is the header's in bytes.
+data Header { frame: Frame, no_data: F64, size: Size }
+
+const usual_no_data = -9999.0
+const blanks = ascii_set(" \t\r\n")
+
+// Returns the next word, and moves `at` past it. The word is empty at the end of the text.
+fn next_word(text: [u8], edit at: Size) -> [u8] {
+  start = text.skip(at, blanks)
+  at = start + (text[start..].find_in(blanks) else text.size - start)
+  text[start..at]
+}
+
+// Quotes the start of a word for a message.
+fn quoted(word: [u8]) -> Text { "\"{word.first_items(40).utf8_lossy()}\"" }
+
+// C programs write a float that isn't a number as nan or -nan.
+fn to_number(word: [u8]) -> F64? {
+  if word.equals_no_case_ascii("nan") or word.equals_no_case_ascii("-nan") { return F64.nan() }
+  word.to_float()
+}
+
+fn read_header(text: [u8]) -> Header {
+  var fields = Map<Field, F64>()
+  var at: Size = if text.starts_with("\u{feff}") { 3 } else { 0 }
+  loop {
+    var after = at
+    name = next_word(text, edit after).first_items(20).utf8_lossy().lower_ascii()
+    field = Field.from_name(name) else break
+    word = next_word(text, edit after)
+    if fields.has(field) { fail Invalid { message: "the header has {name} twice" } }
+    fields[field] = to_number(word)
+      else fail Invalid { message: "{name} is {quoted(word)}, which isn't a number" }
+    at = after
+  }
+
+  (columns, rows) = (read_side(fields, :ncols), read_side(fields, :nrows))
+  cell_size = read_finite(fields, :cellsize)
+  if cell_size <= 0.0 { fail Invalid { message: "cellsize must be above 0" } }
+  west = read_edge(fields, :xllcorner, :xllcenter, cell_size)
+  south = read_edge(fields, :yllcorner, :yllcenter, cell_size)
+  Header {
+    frame: Frame { columns, rows, west, south, cell_size },
+    no_data: fields.get(:nodata_value) else usual_no_data,
+    size: at,
+  }
+}
+
+fn read_finite(fields: Map<Field, F64>, field: Field) -> F64 {
+  value = fields.get(field)
+    else fail Invalid { message: "expected an Esri ASCII grid, with {field.name} in its header" }
+  if not value.is_finite() {
+    fail Invalid { message: "{field.name} must be a finite number" }
+  }
+
+  value
+}
+
+fn read_side(fields: Map<Field, F64>, field: Field) -> Side {
+  value = read_finite(fields, field)
+  if value == value.floor() and value.to_int() is some(n) and Side.of(n) is some(side) {
+    return side
+  }
+
+  fail Invalid { message: "{field.name} must be a whole number from 1 to 2,147,483,647" }
+}
+
+// A header places the south-west cell either by its corner or by its center.
+fn read_edge(fields: Map<Field, F64>, corner: Field, center: Field, cell_size: F64) -> F64 {
+  if not fields.has(center) { return read_finite(fields, corner) }
+  if fields.has(corner) {
+    fail Invalid { message: "the header has both {corner.name} and {center.name}" }
+  }
+
+  read_finite(fields, center) - cell_size / 2.0
+}
+
+// Reads a grid whose values are rounded to D's places. `to_cell` gets each value, or none for a
+// cell that has no data, and returns none to refuse it. `expected` then says what's allowed.
+pub fn read<D: Decimal, T: Plain>(text: [u8], expected: Str, to_cell: fn(D?) -> T?) -> Grid<T> {
+  claim if succeeds {
+    result.cells.size == result.frame.columns * result.frame.rows
+  }
+
+  header = read_header(text)
+  frame = header.frame
+  var cells = List<T>(), at = header.size
+  while cells.size < frame.cell_count() {
+    word = next_word(text, edit at)
+    cell =
+      read_cell(word, header.no_data, to_cell) else fail refusal(word, cells.size, frame, expected)
+    cells.push(cell)
+  }
+
+  if not next_word(text, edit at).is_empty() {
+    fail Invalid { message: "it has more values than {frame.rows} rows of {frame.columns}" }
+  }
+
+  Grid { frame, cells }
+}
+
+fn read_cell<D: Decimal, T: Plain>(word: [u8], no_data: F64, to_cell: fn(D?) -> T?) -> T? {
+  number = try to_number(word)
+  if number == no_data or number.is_nan() { return to_cell(none) }
+  to_cell(try D.from_float(number, :half_up))
+}
+
+fn refusal(word: [u8], index: Size, frame: Frame, expected: Str) -> Invalid {
+  place = "row {index / frame.columns + 1}, column {index % frame.columns + 1}"
+  if word.is_empty() { return Invalid { message: "it ends before {place}" } }
+  Invalid { message: "{place} is {quoted(word)}, but must be {expected}" }
+}
