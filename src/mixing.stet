@@ -51,12 +51,16 @@ pub simd fn combine(road: [F32], rail: [F32], aircraft: [F32], edit out: [i16]) 
   for i in 0..out.size { out[i] = levels.from_energy(road[i] + rail[i] + aircraft[i]) }
 }
 
+// The label of a cell whose loudest source isn't known.
+pub const no_source = 255
+
 // Labels each cell with the position of its loudest Source. A tie goes to the earlier one.
 pub simd fn label_loudest(road: [F32], rail: [F32], aircraft: [F32], edit out: [u8]) {
   require road.size == out.size, rail.size == out.size, aircraft.size == out.size
 
   for i in 0..out.size {
     is_road = (road[i] >= rail[i]) & (road[i] >= aircraft[i])
-    out[i] = if is_road { 0 } else if rail[i] >= aircraft[i] { 1 } else { 2 }
+    loudest: u8 = if is_road { 0 } else if rail[i] >= aircraft[i] { 1 } else { 2 }
+    out[i] = if road[i] + rail[i] + aircraft[i] == F32.infinity() { no_source } else { loudest }
   }
 }

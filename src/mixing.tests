@@ -45,10 +45,10 @@ test "a level that's exactly on a round number stays on it" {
   }
 }
 
-test "a gap in any source and period leaves the cell's level unknown" {
+test "a gap in any source and period leaves the level and the loudest source unknown" {
   var cell = [at_60; 3]
   cell[each(0..3)][each(0..3)] = levels.gap
-  expect mix(cell).0 == levels.gap
+  expect mix(cell) == (levels.gap, no_source)
 }
 
 test "the highest levels and penalties aren't taken for a gap" {
