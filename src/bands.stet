@@ -13,8 +13,10 @@ pub type Edges = List<Limit>
   where 1 <= it.size < no_band, "must have 1 to 254 levels",
     every i in 1..it.size { it[i - 1] < it[i] }, "must be in rising order"
 
-// The residents of one cell, in thousandths, since a census is often spread over cells in
-// fractions.
+// A census is often spread over cells in fractions of a person.
+pub type People = Decimal(3)
+
+// The people who live in one cell, in thousandths.
 pub type Residents = u32
 
 // A cell's band is the number of edges that its level has reached.

@@ -34,7 +34,11 @@ pub fn random_city(size: CitySize, seed: u32) -> City {
 }
 
 fn random_levels(size: CitySize, edit rng: random.Rng) -> List<Level> {
-  List<Level>.filled_by(size.cells, _ => if rng.below(200) == 0 { gap } else { i16(3000 + rng.below(4000)) })
+  List<Level>.filled_by(size.cells, _ => if rng.below(200) == 0 {
+    gap
+  } else {
+    i16(3000 + rng.below(4000))
+  })
 }
 
 // Each Source's daily level in a cell, or none if the cell has a gap. `cut` says how many decibels

@@ -1,0 +1,85 @@
+// Reads a study and its grids from their folder.
+import io
+import ./bands { Limit, People, Residents }
+import ./exposure { City }
+import ./grid { Frame, Grid }
+import ./levels { Decibels, Level }
+import ./mixing { ByPeriod, Source, Weights }
+import ./study { Study }
+
+pub const study_name = "study.json"
+
+// The message begins with the name of the file that's at fault.
+pub data BadInput { message: Text }
+
+pub fn read_study(folder: Path) -> Study {
+  text = io.read(path_of(folder, study_name)) catch io.Error(e) { fail unreadable(study_name, e) }
+  study.parse(text) catch e { fail BadInput { message: "{study_name}: {e}" } }
+}
+
+// Also returns the ground that the residents' grid covers, which every other grid has to match.
+pub fn read_city(folder: Path, plan: Study) -> (City, Frame) {
+  expected = "a number of residents from 0 to 4,000,000"
+  Grid { frame, cells } =
+    read_grid<People, Residents>(folder, plan.residents, expected, to_residents)
+  var sources = Map<Source, ByPeriod<List<Level>>>()
+  for source in Source.all {
+    files = plan.sources.get(source) else continue
+    sources[source] = ByPeriod {
+      day: read_levels(folder, files.day, files.gaps_db, frame),
+      evening: read_levels(folder, files.evening, files.gaps_db, frame),
+      night: read_levels(folder, files.night, files.gaps_db, frame),
+    }
+  }
+
+  (City { residents: cells, sources, weights: Weights(plan.hours, plan.penalties_db) }, frame)
+}
+
+// Population grids use "no data" for the places where nobody lives.
+fn to_residents(value: People?) -> Residents? {
+  people = value else return 0
+  if 0 <= people <= 4_000_000 { u32(people.units) } else { none }
+}
+
+fn read_levels(folder: Path, name: Str, in_gaps: Limit?, frame: Frame) -> List<Level> {
+  expected = "a level from -200 to 200 dB"
+  found = read_grid<Decibels, Level>(folder, name, expected, value => to_level(value, in_gaps))
+  cells_covering(frame, name, found)
+}
+
+fn to_level(value: Decibels?, in_gaps: Limit?) -> Level? {
+  decibels = value else in_gaps else return levels.gap
+  if levels.silence <= decibels.units <= levels.max_level { i16(decibels.units) } else { none }
+}
+
+fn cells_covering<T: Plain>(frame: Frame, name: Str, take found: Grid<T>) -> List<T> {
+  if not frame.matches(found.frame) {
+    fail BadInput {
+      message: "{name}: it has {found.frame.describe()}, but the residents' grid has {frame.describe()}",
+    }
+  }
+
+  found.cells
+}
+
+fn read_grid<D: Decimal, T: Plain>(
+  folder: Path,
+  name: Str,
+  expected: Str,
+  to_cell: fn(D?) -> T?,
+) -> Grid<T> {
+  text = io.read(path_of(folder, name)) catch io.Error(e) { fail unreadable(name, e) }
+  grid.read<D, T>(text, expected, to_cell) catch e {
+    fail BadInput { message: "{name}: {e.message}" }
+  }
+}
+
+fn path_of(folder: Path, name: Str) -> Path {
+  folder.resolve_inside(name) catch _ {
+    fail BadInput { message: "{name}: it must be a path inside the study's folder" }
+  }
+}
+
+fn unreadable(name: Str, error: io.Error) -> BadInput {
+  BadInput { message: "{name}: {error.reason}" }
+}
