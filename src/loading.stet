@@ -74,7 +74,7 @@ fn read_grid<D: Decimal, T: Plain>(
   }
 }
 
-fn path_of(folder: Path, name: Str) -> Path {
+pub fn path_of(folder: Path, name: Str) -> Path {
   folder.resolve_inside(name) catch _ {
     fail BadInput { message: "{name}: it must be a path inside the study's folder" }
   }

@@ -5,27 +5,52 @@ import io
 import system
 import ./exposure
 import ./loading { BadInput }
+import ./maps { MapFile }
 import ./report
+import ./study { Study }
 
 // Adds road, rail and aircraft noise into one daily exposure map. A study is a folder that has a
 // study.json and the grids that it names.
 data Options { command: Command }
 
 type Command =
-  | map(study: cli.File)  // count the residents in each noise band
+  | map(study: cli.File, MapOptions)  // write the maps, and count the residents in each noise band
+
+data MapOptions {
+  out: cli.File,  // the folder to write the maps in
+}
 
 Options is cli.Cli { command as "COMMAND" }
+MapOptions is cli.Cli { out as "-o --out FOLDER" }
 
-fn map(folder: Path) {
+data BadOption { message: Text }
+
+fn refuse_to_overwrite_inputs(folder: Path, plan: Study, out: Path) {
+  for file in MapFile.all {
+    if not io.exists(file.path(out)) { continue }
+    for name in plan.grid_names() {
+      if io.is_same_file(loading.path_of(folder, name), file.path(out)) {
+        fail BadOption { message: "--out would overwrite the study's {name}" }
+      }
+    }
+  }
+}
+
+fn map(folder: Path, options: MapOptions) {
+  // Nothing is saved until the study's own files are known to be safe.
+  claim before maps.save_all(_, _, _) { refuse_to_overwrite_inputs returned _ }
+
   plan = loading.read_study(folder)
-  (city, _) = loading.read_city(folder, plan)
+  (city, frame) = loading.read_city(folder, plan)
+  refuse_to_overwrite_inputs(folder, plan, options.out.path())
   found = exposure.survey(city, plan.bands_db)
+  maps.save_all(options.out.path(), found, frame)
   io.write_stdout(report.band_table(found.tally, plan.bands_db))
 }
 
 fn run(command: Command) {
   match command {
-    :map(study) => map(study.path())
+    :map(folder, options) => map(folder.path(), options)
   }
 }
 
@@ -34,6 +59,7 @@ fn main() -> u8 {
   run(options.command) catch e {
     return match e {
       BadInput(bad) => io.report(1, "noisemap: {system.unquoted_line(bad.message)}")
+      BadOption(bad) => io.report(2, "noisemap: {system.unquoted_line(bad.message)}")
       io.Error(error) => io.report(3, "noisemap: the output is incomplete: {error}")
     }
   }

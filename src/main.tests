@@ -1,5 +1,5 @@
 // These tests run the real main on a simulated machine, with a town of six cells.
-import server/scenarios { CommandResult, run_command, write_file }
+import server/scenarios { CommandResult, read_file, run_command, write_file }
 
 const header =
   "ncols 3\nnrows 2\nxllcorner 1000\nyllcorner 2000.5\ncellsize 10\nNODATA_value -9999\n"
@@ -57,14 +57,46 @@ const band_table = """
 
 test "map counts the residents in each band" with scenarios {
   with_town(() => {
-    expect run_command("map town") == CommandResult { stdout: band_table }
+    expect run_command("map town -o out") == CommandResult { stdout: band_table }
+  })
+}
+
+test "map writes each cell's level, band and loudest source" with scenarios {
+  with_town(() => {
+    expect run_command("map town --out new/maps").exit_code == 0
+    expect read_file("new/maps/level.asc") == header + "40.00 55.00 63.01\n60.41 -9999 75.00\n"
+    expect read_file("new/maps/band.asc") == header + "1 2 3\n2 -9999 4\n"
+    expect read_file("new/maps/loudest.asc") == header + "1 1 1\n2 -9999 1\n"
+  })
+}
+
+test "the maps never overwrite one of the study's grids" with scenarios {
+  with_town(() => {
+    input = header + "1 1 1 1 1 1"
+    write_file("town/road/band.asc", input)
+    edit_study(each("residents.asc", "road/d.asc", "rail/n.asc"), "road/band.asc")
+    expect run_command("map town -o town/rail/../road") == CommandResult {
+      exit_code: 2,
+      stderr: "noisemap: --out would overwrite the study's road/band.asc\n",
+    }
+
+    expect read_file("town/road/band.asc") == input
+    expect read_file("town/road/level.asc") is none
+  })
+}
+
+test "maps that can't be written exit with 3, and no table" with scenarios {
+  with_town(() => {
+    write_file("out", "a file")
+    result = run_command("map town -o out")
+    expect (result.exit_code, result.stdout) == (3, "")
   })
 }
 
 test "a study can say what level to assume in a source's gaps" with scenarios {
   with_town(() => {
     edit_study(`"rail/n.asc"`, `"rail/n.asc", "gaps_db": 0`)
-    printed = run_command("map town").stdout
+    printed = run_command("map town -o out").stdout
     expect printed.contains("70 dB or more           50,000\n")
     expect printed.contains("lacking data                 0\n")
   })
@@ -73,7 +105,7 @@ test "a study can say what level to assume in a source's gaps" with scenarios {
 test "a grid that covers other ground is refused" with scenarios {
   with_town(() => {
     write_file("town/rail/e.asc", header.replace("1000", "1010") + "1 1 1 1 1 1")
-    expect run_command("map town") == refusal(
+    expect run_command("map town -o out") == refusal(
       "rail/e.asc: it has 3 by 2 cells of size 10 from (1010, 2000.5), "
         + "but the residents' grid has 3 by 2 cells of size 10 from (1000, 2000.5)"
     )
@@ -84,13 +116,13 @@ test "a value that's out of range is refused" with scenarios {
   with_town(() => {
     level = each("200.01", "-200.01")
     write_file("town/road/d.asc", header + "200 -200 1 1 {level} 1")
-    expect run_command("map town") == refusal(
+    expect run_command("map town -o out") == refusal(
       "road/d.asc: row 2, column 2 is \"{level}\", but must be a level from -200 to 200 dB"
     )
 
     people = each("-1", "4000001")
     write_file("town/residents.asc", header + "4000000 {people} 1 1 1 1")
-    expect run_command("map town") == refusal(
+    expect run_command("map town -o out") == refusal(
       "residents.asc: row 1, column 2 is \"{people}\", but must be a number of residents from 0 to 4,000,000"
     )
   })
@@ -98,17 +130,17 @@ test "a value that's out of range is refused" with scenarios {
 
 test "a file that's missing or outside the study is refused" with scenarios {
   with_town(() => {
-    expect run_command("map nowhere") == refusal("study.json: no such file or folder")
+    expect run_command("map nowhere -o out") == refusal("study.json: no such file or folder")
     edit_study("road/n.asc", "gone.asc")
-    expect run_command("map town") == refusal("gone.asc: no such file or folder")
+    expect run_command("map town -o out") == refusal("gone.asc: no such file or folder")
     edit_study("road/n.asc", "../n.asc")
-    expect run_command("map town")
+    expect run_command("map town -o out")
       == refusal("../n.asc: it must be a path inside the study's folder")
   })
 }
 
 test "a wrong command line exits with 2" with scenarios {
   with_town(() => {
-    expect run_command(each("", "map", "draw town")).exit_code == 2
+    expect run_command(each("", "map", "map town", "draw town")).exit_code == 2
   })
 }

@@ -29,5 +29,14 @@ pub fn Sources.get(self, source: Source) -> SourceFiles? {
   }
 }
 
+pub fn Study.grid_names(self) -> List<Text> {
+  var names: List<Text> = [@residents]
+  for source in Source.all {
+    if @sources.get(source) is some(files) { names.append([files.day, files.evening, files.night]) }
+  }
+
+  names
+}
+
 // Unknown names are refused, so that a misspelled source isn't silently left out of the map.
 pub fn parse(text: [u8]) -> Study { json.decode_strict<Study>(text) }
