@@ -1,9 +1,10 @@
 // Random cities for the tests, and their levels by the plain calculation.
 import random
 import ./exposure { City }
-import ./levels { Level, gap }
+import ./levels { Decibels, Level, gap }
 import ./mixing { ByPeriod, Hours, Penalty, Period, Source, Weights }
 import ./plain
+import ./quieting { Areas, Measure }
 
 // These fall on each side of a vector's width and of a tile's.
 pub table CitySize | cells: Size {
@@ -58,4 +59,38 @@ pub fn plain_source_levels(city: City, cell: Int, cut: fn(Source, Period) -> F64
   }
 
   by_source
+}
+
+// "scattered" has half of the cells, and "end" only the last 20, so that whole tiles are outside
+// it.
+pub fn random_areas(size: CitySize, seed: u32) -> Areas {
+  var rng = random.new(Int(seed) + 1)
+  var areas = Map<Text, List<u8>>()
+  areas["scattered"] = List.filled_by(size.cells, _ => u8(rng.below(2)))
+  areas["end"] = List.filled_by(size.cells, cell => u8(Int(cell >= size.cells - 20)))
+  areas
+}
+
+pub type Where = everywhere | scattered | end
+pub type Hundredths = Int where 0 <= it <= 1000
+pub data Step { source: Source, hundredths: Hundredths, only_in: Period?, area: Where }
+
+// A proposal that a test can generate.
+pub data Plan { steps: List<Step> } where steps.size <= 4
+
+pub fn Plan.measures(self) -> List<Measure> {
+  @steps.map(step => Measure {
+    source: step.source,
+    reduction_db: Decibels.units(step.hundredths),
+    periods: if step.only_in is some(period) { [period] } else { [:day, :evening, :night] },
+    area: if step.area is :everywhere { none } else { step.area.name },
+  })
+}
+
+pub fn Plan.plain_reduction(self, areas: Areas, cell: Int, source: Source, period: Period) -> F64 {
+  @steps.sum(step => {
+    is_inside = step.area is :everywhere or areas[step.area.name][cell] == 1
+    applies = is_inside and step.source == source and (step.only_in else period) == period
+    if applies { F64(step.hundredths) / 100.0 } else { 0.0 }
+  })
 }

@@ -1,0 +1,71 @@
+// Quieting measures, and what they do to a source's levels.
+import ./exposure { City }
+import ./levels { Decibels, Level, gap, silence }
+import ./mixing { Period, Source }
+
+pub type Reduction = Decibels where 0 <= it <= 200
+pub type Periods = List<Period> where it.size > 0, "can't be empty"
+
+// `area` names a grid of the cells where the measure is heard. Without one, that's all of them.
+pub data Measure {
+  source: Source,
+  reduction_db: Reduction,
+  periods: Periods = [:day, :evening, :night],
+  area: Text?,
+}
+
+// Each area's grid by its name, with 1 for the cells inside it and 0 for the rest.
+pub type Areas = Map<Text, List<u8>>
+
+inline fn lowered(level: Level, hundredths: i32) -> Level {
+  require 0 <= hundredths <= 20_000
+
+  if level == gap { gap } else { i16(max(i32(level) - hundredths, silence)) }
+}
+
+simd fn lower_all(edit cells: [Level], reduction: Reduction) {
+  hundredths = i32(reduction.units)
+  for i in 0..cells.size { cells[i] = lowered(cells[i], hundredths) }
+}
+
+simd fn lower_inside(edit cells: [Level], area: [u8], reduction: Reduction) {
+  require area.size == cells.size
+
+  hundredths = i32(reduction.units)
+  for i in 0..cells.size {
+    cells[i] = lowered(cells[i], if area[i] != 0 { hundredths } else { 0 })
+  }
+}
+
+// Applies the measures to part of one source's grid for one period, which begins at the cell
+// `start`. Where measures overlap, their reductions add up.
+pub fn quiet(
+  edit cells: [Level],
+  start: Size,
+  source: Source,
+  period: Period,
+  measures: [Measure],
+  areas: Areas,
+) {
+  // No level goes up, and no gap is made or filled.
+  claim every i in 0..cells.size {
+    cells[i] <= (old cells)[i] and (cells[i] == gap) == ((old cells)[i] == gap)
+  }
+
+  for measure in measures {
+    if measure.source != source or not measure.periods.has(period) { continue }
+    if measure.area is some(name) {
+      lower_inside(edit cells, areas[name][start..start + cells.size], measure.reduction_db)
+    } else {
+      lower_all(edit cells, measure.reduction_db)
+    }
+  }
+}
+
+pub fn quiet_city(edit city: City, measures: [Measure], areas: Areas) {
+  for source, edit grids in city.sources {
+    quiet(edit grids.day, 0, source, :day, measures, areas)
+    quiet(edit grids.evening, 0, source, :evening, measures, areas)
+    quiet(edit grids.night, 0, source, :night, measures, areas)
+  }
+}

@@ -1,0 +1,44 @@
+import ./cities { CitySize, Plan }
+import ./plain
+
+fn quieted(measures: [Measure], period: Period = :day) -> List<Level> {
+  var cells: List<Level> = [6000, 6000, gap, -19_900]
+  quiet(edit cells, 1, :road, period, measures, Map.of_pairs<Text, List<u8>>([
+    ("west", [0, 1, 0, 1, 0]),
+  ]))
+  cells
+}
+
+const paving = Measure { source: :road, reduction_db: 3, area: "west" }
+const curfew = Measure { source: :road, reduction_db: 1.5, periods: [:night, :night], area: none }
+
+test "a measure only changes its own source, periods and area" {
+  expect quieted([paving]) == [5700, 6000, gap, -19_900]
+  expect quieted([curfew, Measure { ..paving, source: :rail }]) == [6000, 6000, gap, -19_900]
+}
+
+test "measures add up, and stop at silence" {
+  expect quieted([paving, curfew], :night) == [5550, 5850, gap, silence]
+}
+
+test "quieting never makes a cell louder, and matches the plain calculation" (
+  size: CitySize,
+  seed: u32,
+  plan: Plan,
+) {
+  city = cities.random_city(size, seed)
+  areas = cities.random_areas(size, seed)
+  var quieter = copy city
+  quiet_city(edit quieter, plan.measures(), areas)
+  before = exposure.survey(city, [55, 60, 65, 70])
+  after = exposure.survey(quieter, [55, 60, 65, 70])
+  expect after.tally.lacking_data == before.tally.lacking_data
+  for cell in 0..size.cells {
+    expect after.levels[cell] <= before.levels[cell] and after.bands[cell] <= before.bands[cell]
+    by_source = cities.plain_source_levels(city, cell, (source, period) => {
+      plan.plain_reduction(areas, cell, source, period)
+    }) else continue
+
+    expect (F64(after.levels[cell]) / 100.0 - plain.combined_level(by_source)).abs() < 0.01
+  }
+}
