@@ -1,5 +1,5 @@
 // Quieting measures, and what they do to a source's levels.
-import ./exposure { City }
+import ./exposure { City, Tile }
 import ./levels { Decibels, Level, gap, silence }
 import ./mixing { Period, Source }
 
@@ -16,6 +16,12 @@ pub data Measure {
 
 // Each area's grid by its name, with 1 for the cells inside it and 0 for the rest.
 pub type Areas = Map<Text, List<u8>>
+
+pub fn Measure.reaches(self, source: Source, tile: Tile, areas: Areas) -> Bool {
+  if @source != source { return false }
+  name = @area else return true
+  areas[name][tile.start..tile.end].has(1)
+}
 
 inline fn lowered(level: Level, hundredths: i32) -> Level {
   require 0 <= hundredths <= 20_000

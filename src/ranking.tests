@@ -1,0 +1,37 @@
+import ./cities { CitySize, Plan }
+import ./levels { Decibels }
+
+test "proposals that tie share a rank, and keep the study's order" {
+  expect places([5, 9, 0, 5]).map(place => (place.proposal, place.rank))
+    == [(1, 1), (0, 2), (3, 2), (2, 4)]
+  expect places([]).is_empty()
+}
+
+test "only residents who cross the limit are helped" {
+  before: [i16; 5] = [5500, 5500, 5499, 7000, gap]
+  after: [i16; 5] = [5499, 5500, 4000, 5600, gap]
+  expect brought_below(before, after, [1, 20, 300, 4000, 50_000], 5500) == 1
+}
+
+type TestLimit = Int where 6000 <= it <= 7500
+
+test "a proposal's count is the change in the quietest band of its own map" (
+  size: CitySize,
+  seed: u32,
+  plans: [Plan; 2],
+  hundredths: TestLimit,
+) {
+  city = cities.random_city(size, seed)
+  areas = cities.random_areas(size, seed)
+  limit = Decibels.units(hundredths)
+  proposals = plans.map(plan => Proposal { name: "", measures: plan.measures() })
+  today = exposure.survey(city, [limit]).tally
+  helped = proposals.map(proposal => {
+    var quieter = copy city
+    quieting.quiet_city(edit quieter, proposal.measures, areas)
+    exposure.survey(quieter, [limit]).tally.by_band[0] - today.by_band[0]
+  })
+
+  expect count(city, proposals, areas, limit)
+    == Counts { exposed: today.by_band[1], lacking_data: today.lacking_data, helped }
+}
