@@ -5,6 +5,8 @@ import ./exposure { City }
 import ./grid { Frame, Grid }
 import ./levels { Decibels, Level }
 import ./mixing { ByPeriod, Source, Weights }
+import ./quieting { Areas }
+import ./ranking { Proposal }
 import ./study { Study }
 
 pub const study_name = "study.json"
@@ -12,9 +14,14 @@ pub const study_name = "study.json"
 // The message begins with the name of the file that's at fault.
 pub data BadInput { message: Text }
 
+// An area's values keep some places, so that 0.5 is refused and not rounded.
+type Flag = Decimal(3)
+
 pub fn read_study(folder: Path) -> Study {
   text = io.read(path_of(folder, study_name)) catch io.Error(e) { fail unreadable(study_name, e) }
-  study.parse(text) catch e { fail BadInput { message: "{study_name}: {e}" } }
+  plan = study.parse(text) catch e { fail BadInput { message: "{study_name}: {e}" } }
+  for name in plan.grid_names() { _ = path_of(folder, name) }
+  plan
 }
 
 // Also returns the ground that the residents' grid covers, which every other grid has to match.
@@ -33,6 +40,21 @@ pub fn read_city(folder: Path, plan: Study) -> (City, Frame) {
   }
 
   (City { residents: cells, sources, weights: Weights(plan.hours, plan.penalties_db) }, frame)
+}
+
+pub fn read_areas(folder: Path, proposals: [Proposal], frame: Frame) -> Areas {
+  var areas = Map<Text, List<u8>>()
+  for name in study.area_names(proposals) {
+    if areas.has(name) { continue }
+    areas[name] = cells_covering(frame, name, read_grid<Flag, u8>(folder, name, "0 or 1", to_flag))
+  }
+
+  areas
+}
+
+fn to_flag(value: Flag?) -> u8? {
+  flag = value else return 0
+  if flag == 0 { 0 } else if flag == 1 { 1 } else { none }
 }
 
 // Population grids use "no data" for the places where nobody lives.

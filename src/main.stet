@@ -3,9 +3,12 @@
 import cli
 import io
 import system
+import ./bands { Limit }
 import ./exposure
 import ./loading { BadInput }
 import ./maps { MapFile }
+import ./quieting
+import ./ranking
 import ./report
 import ./study { Study }
 
@@ -15,13 +18,20 @@ data Options { command: Command }
 
 type Command =
   | map(study: cli.File, MapOptions)  // write the maps, and count the residents in each noise band
+  | rank(study: cli.File, RankOptions)  // rank the proposals by the residents that they help
 
 data MapOptions {
-  out: cli.File,  // the folder to write the maps in
+  out: cli.File,    // the folder to write the maps in
+  proposal: Text?,  // map the city as it would be after this proposal
+}
+
+data RankOptions {
+  below: Limit,  // the daily level to bring residents below
 }
 
 Options is cli.Cli { command as "COMMAND" }
-MapOptions is cli.Cli { out as "-o --out FOLDER" }
+MapOptions is cli.Cli { out as "-o --out FOLDER", proposal as "--proposal NAME" }
+RankOptions is cli.Cli { below as "--below DB" }
 
 data BadOption { message: Text }
 
@@ -41,16 +51,36 @@ fn map(folder: Path, options: MapOptions) {
   claim before maps.save_all(_, _, _) { refuse_to_overwrite_inputs returned _ }
 
   plan = loading.read_study(folder)
-  (city, frame) = loading.read_city(folder, plan)
+  proposals = plan.proposals.filter(proposal => options.proposal == proposal.name)
+  if options.proposal is some(name) and proposals.is_empty() {
+    fail BadOption { message: "the study has no proposal named \"{name}\"" }
+  }
+
   refuse_to_overwrite_inputs(folder, plan, options.out.path())
+  var (city, frame) = loading.read_city(folder, plan)
+  areas = loading.read_areas(folder, proposals, frame)
+  for proposal in proposals { quieting.quiet_city(edit city, proposal.measures, areas) }
   found = exposure.survey(city, plan.bands_db)
   maps.save_all(options.out.path(), found, frame)
   io.write_stdout(report.band_table(found.tally, plan.bands_db))
 }
 
+fn rank(folder: Path, limit: Limit) {
+  plan = loading.read_study(folder)
+  if plan.proposals.is_empty() {
+    fail BadInput { message: "{loading.study_name}: it has no proposals to rank" }
+  }
+
+  (city, frame) = loading.read_city(folder, plan)
+  areas = loading.read_areas(folder, plan.proposals, frame)
+  counts = ranking.count(city, plan.proposals, areas, limit)
+  io.write_stdout(report.ranking_table(plan.proposals, counts, limit))
+}
+
 fn run(command: Command) {
   match command {
     :map(folder, options) => map(folder.path(), options)
+    :rank(folder, options) => rank(folder.path(), options.below)
   }
 }
 

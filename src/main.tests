@@ -12,7 +12,13 @@ const study_json = """
       "rail": \{ "day": "rail/d.asc", "evening": "rail/e.asc", "night": "rail/n.asc" }
     },
     "penalties_db": \{ "day": 0, "evening": 5, "night": 10 },
-    "bands_db": [55, 62.5, 70]
+    "bands_db": [55, 62.5, 70],
+    "proposals": [
+      \{ "name": "Nothing", "measures": [] },
+      \{ "name": "Paving", "measures": [\{ "source": "road", "reduction_db": 3 }] },
+      \{ "name": "Curfew", "measures": [\{ "source": "road", "reduction_db": 9, "periods": ["night"] }] },
+      \{ "name": "Barrier", "measures": [\{ "source": "rail", "reduction_db": 10, "area": "south.asc" }] }
+    ]
   }
   """
 
@@ -24,6 +30,7 @@ fn with_town(scene: fn()) {
     files: [
       ("town/study.json", study_json),
       ("town/residents.asc", header + "1 20 300\n4000.25 50000 -9999\n"),
+      ("town/south.asc", header + "0 -9999 0\n1 1 1\n"),
       ("town/road/d.asc", header + "40 55 60\n50 80 75\n"),
       ("town/road/e.asc", header + "35 50 55\n45 75 70\n"),
       ("town/road/n.asc", header + "30 45 50\n40 70 65\n"),
@@ -74,7 +81,7 @@ test "the maps never overwrite one of the study's grids" with scenarios {
   with_town(() => {
     input = header + "1 1 1 1 1 1"
     write_file("town/road/band.asc", input)
-    edit_study(each("residents.asc", "road/d.asc", "rail/n.asc"), "road/band.asc")
+    edit_study(each("residents.asc", "road/d.asc", "rail/n.asc", "south.asc"), "road/band.asc")
     expect run_command("map town -o town/rail/../road") == CommandResult {
       exit_code: 2,
       stderr: "noisemap: --out would overwrite the study's road/band.asc\n",
@@ -90,6 +97,52 @@ test "maps that can't be written exit with 3, and no table" with scenarios {
     write_file("out", "a file")
     result = run_command("map town -o out")
     expect (result.exit_code, result.stdout) == (3, "")
+  })
+}
+
+test "rank lists the proposals by the residents that they bring below the level" with scenarios {
+  with_town(() => {
+    expect run_command("rank town --below 55") == CommandResult {
+      stdout: """
+        Residents at or above 55 dB today: 4,320.25
+        Residents lacking data, who aren't counted here: 50,000
+
+        Rank  Proposal  Brought below  Still at or above
+           1  Barrier        4,000.25                320
+           2  Paving               20           4,300.25
+           2  Curfew               20           4,300.25
+           4  Nothing               0           4,320.25
+
+        """,
+    }
+  })
+}
+
+test "map can show the town after a proposal" with scenarios {
+  with_town(() => {
+    expect run_command("map town -o out --proposal Barrier").stdout.contains("4,001.25")
+    expect read_file("out/level.asc") == header + "40.00 55.00 63.01\n53.01 -9999 75.00\n"
+    expect run_command("map town -o out --proposal Wall") == CommandResult {
+      exit_code: 2,
+      stderr: "noisemap: the study has no proposal named \"Wall\"\n",
+    }
+  })
+}
+
+test "an area has to be zeros and ones, on the same ground" with scenarios {
+  with_town(() => {
+    write_file("town/south.asc", header + "0 0 0 1 0.5 1")
+    expect run_command("rank town --below 55")
+      == refusal(`south.asc: row 2, column 2 is "0.5", but must be 0 or 1`)
+    write_file("town/south.asc", header.replace("nrows 2", "nrows 1") + "0 0 0")
+    expect run_command("rank town --below 55").stderr.contains("south.asc: it has 3 by 1 cells")
+  })
+}
+
+test "rank refuses a study with no proposals" with scenarios {
+  with_town(() => {
+    write_file("town/study.json", study_json.cut_text(`"proposals"`).0 + `"proposals": []}`)
+    expect run_command("rank town --below 55") == refusal("study.json: it has no proposals to rank")
   })
 }
 
@@ -141,6 +194,16 @@ test "a file that's missing or outside the study is refused" with scenarios {
 
 test "a wrong command line exits with 2" with scenarios {
   with_town(() => {
-    expect run_command(each("", "map", "map town", "draw town")).exit_code == 2
+    expect run_command(
+      each(
+        "",
+        "map",
+        "map town",
+        "draw town",
+        "rank town",
+        "rank town --below loud",
+        "rank town --below 201",
+      )
+    ).exit_code == 2
   })
 }

@@ -2,6 +2,7 @@
 import unicode
 import ./bands { Edges, People, Tally }
 import ./levels { Decibels }
+import ./ranking { Counts, Proposal }
 
 // Fractions are shown in full, so that a table's rows add up to its total.
 pub fn people(thousandths: Int) -> Text {
@@ -29,6 +30,22 @@ pub fn band_table(tally: Tally, edges: Edges) -> Text {
   rows.push(["", "lacking data", people(tally.lacking_data)])
   rows.push(["", "total", people(tally.by_band.sum() + tally.lacking_data)])
   unicode.format_table(rows, [:right, :left, :right])
+}
+
+pub fn ranking_table(proposals: [Proposal], counts: Counts, limit: Decibels) -> Text {
+  var rows: List<List<Text>> = [["Rank", "Proposal", "Brought below", "Still at or above"]]
+  for place in ranking.places(counts.helped) {
+    helped = counts.helped[place.proposal]
+    name = proposals[place.proposal].name
+    rows.push(["{place.rank}", name, people(helped), people(counts.exposed - helped)])
+  }
+
+  """
+    Residents at or above {decibels(limit)} dB today: {people(counts.exposed)}
+    Residents lacking data, who aren't counted here: {people(counts.lacking_data)}
+
+    {unicode.format_table(rows, [:right, :left, :right, :right])}
+    """
 }
 
 expect people(0) == "0"

@@ -2,6 +2,7 @@
 import json { Json }
 import ./bands { Edges, Limit }
 import ./mixing { ByPeriod, Hours, Penalty, Source }
+import ./ranking { Proposal }
 
 pub data Study is Json {
   residents: Text,
@@ -9,7 +10,13 @@ pub data Study is Json {
   penalties_db: ByPeriod<Penalty>,
   hours: DayLengths = ByPeriod<Hours> { day: 12, evening: 4, night: 8 },
   bands_db: Edges = [55, 60, 65, 70, 75],
+  proposals: Proposals = [],
 }
+  where proposals.all(proposal => proposal.measures.all(measure => sources.has(measure.source))),
+    "a proposal quiets a source that the study doesn't have"
+
+pub type Proposals = List<Proposal>
+  where Set.of(it.map(proposal => proposal.name)).size == it.size, "must have different names"
 
 pub type DayLengths = ByPeriod<Hours>
   where it.day + it.evening + it.night == 24, "must add up to 24"
@@ -29,13 +36,19 @@ pub fn Sources.get(self, source: Source) -> SourceFiles? {
   }
 }
 
+fn Sources.has(self, source: Source) -> Bool { @get(source) is not none }
+
+pub fn area_names(proposals: [Proposal]) -> List<Text> {
+  proposals.flat_map(proposal => proposal.measures.filter_map(measure => measure.area))
+}
+
 pub fn Study.grid_names(self) -> List<Text> {
   var names: List<Text> = [@residents]
   for source in Source.all {
     if @sources.get(source) is some(files) { names.append([files.day, files.evening, files.night]) }
   }
 
-  names
+  names + area_names(@proposals)
 }
 
 // Unknown names are refused, so that a misspelled source isn't silently left out of the map.

@@ -25,3 +25,20 @@ test "settings that make no sense are refused" {
   expect problem(study_text().replace("10", "-10")).starts_with(`"penalties_db.night": must be`)
   expect problem(study_text().replace("road", "roads")).contains("roads")
 }
+
+fn with_measure(measure: Str, copies: Size = 1) -> Text {
+  proposal = `{"name": "Paving", "measures": [{` + measure + "}]}"
+  study_text(`, "proposals": [` + List.filled(copies, proposal).join(",") + "]")
+}
+
+test "proposals that make no sense are refused" {
+  paving = `"source": "road", "reduction_db": 3`
+  expect problem(with_measure(paving)) == "nothing"
+  expect problem(with_measure(paving, 2)) == `"proposals": must have different names`
+  expect problem(with_measure(paving.replace("road", "rail")))
+    .contains("a proposal quiets a source that the study doesn't have")
+  expect problem(with_measure(paving.replace("3", "-3")))
+    .starts_with(`"proposals[0].measures[0].reduction_db": must be`)
+  expect problem(with_measure(paving + `, "periods": []`))
+    == `"proposals[0].measures[0].periods": can't be empty`
+}
