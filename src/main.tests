@@ -52,13 +52,13 @@ fn refusal(message: Str) -> CommandResult {
 }
 
 const band_table = """
-  Band  Level                Residents
-     1  below 55 dB                  1
-     2  55 to under 62.5 dB   4,020.25
-     3  62.5 to under 70 dB        300
-     4  70 dB or more                0
-        lacking data            50,000
-        total                54,321.25
+  Band  Level                 Residents
+     1  below 55 dB               1.000
+     2  55 to under 62.5 dB   4,020.250
+     3  62.5 to under 70 dB     300.000
+     4  70 dB or more             0.000
+        lacking data         50,000.000
+        total                54,321.250
 
   """
 
@@ -104,14 +104,14 @@ test "rank lists the proposals by the residents that they bring below the level"
   with_town(() => {
     expect run_command("rank town --below 55") == CommandResult {
       stdout: """
-        Residents at or above 55 dB today: 4,320.25
-        Residents lacking data, who aren't counted here: 50,000
+        Residents at or above 55 dB today: 4,320.250
+        Residents lacking data, who aren't counted here: 50,000.000
 
         Rank  Proposal  Brought below  Still at or above
-           1  Barrier        4,000.25                320
-           2  Paving               20           4,300.25
-           2  Curfew               20           4,300.25
-           4  Nothing               0           4,320.25
+           1  Barrier       4,000.250            320.000
+           2  Paving           20.000          4,300.250
+           2  Curfew           20.000          4,300.250
+           4  Nothing           0.000          4,320.250
 
         """,
     }
@@ -150,8 +150,8 @@ test "a study can say what level to assume in a source's gaps" with scenarios {
   with_town(() => {
     edit_study(`"rail/n.asc"`, `"rail/n.asc", "gaps_db": 0`)
     printed = run_command("map town -o out").stdout
-    expect printed.contains("70 dB or more           50,000\n")
-    expect printed.contains("lacking data                 0\n")
+    expect printed.contains("70 dB or more        50,000.000\n")
+    expect printed.contains("lacking data              0.000\n")
   })
 }
 
