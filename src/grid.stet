@@ -1,5 +1,6 @@
 // Reads grids in the Esri ASCII format, which noise models and GIS programs export. A header of
 // names and numbers is followed by the cells' values, a row at a time from the north-west corner.
+part grid_pieces, grid_words
 
 pub type Side = Int where 1 <= it < 1 << 31
 

@@ -1,3 +1,7 @@
+import io
+import random
+import system { FakeDisk }
+
 type Hundredths = Decimal(2)
 
 const header = "ncols 2\nnrows 2\nxllcorner 100\nyllcorner 200\ncellsize 10\n"
@@ -73,4 +77,118 @@ test "damage to a grid never causes a panic" (position: u8, new_byte: u8?) {
   index = Int(position) % text.size
   if new_byte is some(byte) { text[index] = byte } else { text.truncate(index) }
   _ = problem(text)
+}
+
+// The rest of this file compares the fast reader with `read`.
+
+type Thousandths = Decimal(3)
+
+fn units<D: Decimal>(value: D?) -> Int? { value?.units else no_value }
+
+fn plain_cells<D: Decimal>(text: [u8], no_data: F64) -> List<Int>? {
+  var cells = List<Int>(), at: Size = 0
+  loop {
+    word = next_word(text, edit at)
+    if word.is_empty() { return cells }
+    cells.push(try read_cell<D, Int>(word, no_data, value => units(value)))
+  }
+}
+
+fn expect_same_cells(text: [u8], no_data: F64 = -9999.0) {
+  expect read_cells<Hundredths, Int>(text, no_data, value => units(value))
+    == plain_cells<Hundredths>(text, no_data)
+  expect read_cells<Thousandths, Int>(text, no_data, value => units(value))
+    == plain_cells<Thousandths>(text, no_data)
+}
+
+// Digits that are at or beside a tie are the likeliest to be rounded wrongly.
+fn random_digits(count: Int, edit rng: random.Rng) -> Text {
+  choices = ["0123456789", "0459", "49", "09", "9", "0"][rng.below(6)]
+  var digits = ""
+  for _ in 0..count { digits.push_char(Char(choices[rng.below(choices.size)])) }
+  digits
+}
+
+fn random_word(edit rng: random.Rng) -> Text {
+  if rng.below(8) == 0 {
+    return ["-9999", "-9999.0", "-9999.0001", "-99990", "nan", "1e2", "+5", ".5", "0"][rng.below(9)]
+  }
+
+  whole = ["", "", "-"][rng.below(3)] + random_digits(1 + rng.below(7), edit rng)
+  if rng.below(5) == 0 { return whole }
+  "{whole}.{random_digits(rng.below(5), edit rng)}{random_digits(rng.below(2) * rng.below(30), edit rng)}"
+}
+
+fn random_words(count: Int, seed: u32) -> List<u8> {
+  var rng = random.new(seed), text = List<u8>()
+  for _ in 0..count {
+    text.extend([" ", " ", "\n", "\r\n", "\t  "][rng.below(5)] + random_word(edit rng))
+  }
+
+  text
+}
+
+test "the fast reader gives the same values" (seed: u32, count: u8) {
+  text = random_words(count, seed)
+  expect plain_cells<Thousandths>(text, 0.0) is not none
+  expect_same_cells(text, each(-9999.0, 0.0, 9.0, -3.4e38, F64.nan()))
+}
+
+test "the fast reader refuses the same damage" (seed: u32, position: u16, new_byte: u8) {
+  var text = random_words(30, seed)
+  text[Int(position) % text.size] = new_byte
+  expect_same_cells(text)
+}
+
+test "the fast reader agrees about every byte in every part of a word" {
+  word = each("-12.3456", "1.23456789012")
+  for position in 0..=word.size {
+    for byte in 0..=255 {
+      var text = concat([word, " ".repeat(100)])
+      text[position] = u8(byte)
+      expect_same_cells(text)
+    }
+  }
+}
+
+test "the fast reader takes a word across blocks, or one that ends the text" {
+  trailing = " ".repeat(each(0, 1, 30, 90))
+  for indent in 0..140 {
+    expect_same_cells(" ".repeat(indent) + "55.125" + trailing)
+    expect_same_cells(" ".repeat(indent) + "1." + "3".repeat(100))
+  }
+}
+
+test "ordinary words don't need the slow reader" {
+  padding = " ".repeat(margin)
+  expect quick_number<Hundredths>("55.299999237060546875" + padding, 0) == 55.3
+  expect quick_number<Hundredths>("-7\n" + padding, 0) == -7
+  expect quick_number<Thousandths>("1234.5675" + padding, 0) == 1234.568
+}
+
+with Fs, Disk, FileInfo, FileControl = FakeDisk.new()
+
+fn in_pieces(text: [u8], piece_size: Size) -> Grid<Int>? {
+  Fs.files["grid.asc"] = text
+  read_in_pieces<Hundredths, Int>(io.open("grid.asc"), piece_size, value => units(value))
+}
+
+test "a file reads the same wherever its pieces are cut" (seed: u32, piece_size: u8) {
+  text = concat([header.replace("nrows 2", "nrows 100"), random_words(200, seed), each("", "\n")])
+  expect in_pieces(text, Int(piece_size) + 1)
+    == read<Hundredths, Int>(text, "", value => units(value))
+}
+
+test "pieces aren't trusted with a wrong count, or with a word or header that they might cut" {
+  expect in_pieces(header + "1 2 3 4", 4) is not none
+  expect in_pieces(header + each("1 2 3", "1 2 3 4 5", "1 2 3 x"), 4) is none
+  expect in_pieces(header + "1 2 3 4." + "0".repeat(2000), 4) is none
+  expect in_pieces(header.pad_end(lookahead - each(0..20)) + "NODATA_value 12345 1 2 3 4", 4)
+    is none
+}
+
+test "a file that the pieces give up on is still read" {
+  Fs.files["grid.asc"] = concat([" ".repeat(2000), header, "1 2 3 4"])
+  expect read_file<Hundredths, Int>("grid.asc", "", value => units(value)).cells
+    == [100, 200, 300, 400]
 }

@@ -88,11 +88,14 @@ fn read_grid<D: Decimal, T: Plain>(
   folder: Path,
   name: Str,
   expected: Str,
-  to_cell: fn(D?) -> T?,
+  to_cell: concurrent fn(D?) -> T?,
 ) -> Grid<T> {
-  text = io.read(path_of(folder, name)) catch io.Error(e) { fail unreadable(name, e) }
-  grid.read<D, T>(text, expected, to_cell) catch e {
-    fail BadInput { message: "{name}: {e.message}" }
+  path = path_of(folder, name)
+  grid.read_file<D, T>(path, expected, to_cell) catch e {
+    match e {
+      io.Error(error) => fail unreadable(name, error)
+      grid.Invalid(invalid) => fail BadInput { message: "{name}: {invalid.message}" }
+    }
   }
 }
 
