@@ -61,7 +61,8 @@ fn map(folder: Path, options: MapOptions) {
   areas = loading.read_areas(folder, proposals, frame)
   for proposal in proposals { quieting.quiet_city(edit city, proposal.measures, areas) }
   found = exposure.survey(city, plan.bands_db)
-  maps.save_all(options.out.path(), found, frame)
+  title = if options.proposal is some(name) { "Daily noise after: {name}" } else { "Daily noise" }
+  maps.save_all(options.out.path(), found, maps.Layout { title, frame, edges: plan.bands_db })
   io.write_stdout(report.band_table(found.tally, plan.bands_db))
 }
 

@@ -129,6 +129,16 @@ test "map can show the town after a proposal" with scenarios {
   })
 }
 
+test "the page has the counts, and a proposal's name can't add markup to it" with scenarios {
+  with_town(() => {
+    edit_study("Barrier", "<b>")
+    expect run_command("map town -o out --proposal <b>").exit_code == 0
+    page = read_file("out/maps.html") else panic("the page is written")
+    expect page.contains("<h1>Daily noise after: &lt;b&gt;</h1>")
+    expect page.contains("below 55 dB</td><td>4,001.250</td>")
+  })
+}
+
 test "an area has to be zeros and ones, on the same ground" with scenarios {
   with_town(() => {
     write_file("town/south.asc", header + "0 0 0 1 0.5 1")

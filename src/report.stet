@@ -6,7 +6,7 @@ import ./ranking { Counts, Proposal }
 
 // Fractions are shown in full, so that a table's rows add up to its total. If any of a table's
 // counts has one, they all get the same places, and so line up.
-fn people(thousandths: Int, table_counts: [Int]) -> Text {
+pub fn people(thousandths: Int, table_counts: [Int]) -> Text {
   text = People.units(thousandths).text()
   is_whole = table_counts.all(count => count % 1000 == 0)
   (if is_whole { text.without_trailing_zeros() } else { text }).with_commas()
