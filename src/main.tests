@@ -1,5 +1,5 @@
 // These tests run the real main on a simulated machine, with a town of six cells.
-import server/scenarios { CommandResult, read_file, run_command, write_file }
+import server/scenarios { CommandResult, check_concurrent, read_file, run_command, write_file }
 
 const header =
   "ncols 3\nnrows 2\nxllcorner 1000\nyllcorner 2000.5\ncellsize 10\nNODATA_value -9999\n"
@@ -137,6 +137,11 @@ test "the page has the counts, and a proposal's name can't add markup to it" wit
     expect page.contains("<h1>Daily noise after: &lt;b&gt;</h1>")
     expect page.contains("below 55 dB</td><td>4,001.250</td>")
   })
+}
+
+test "two runs at once never leave a mix of their maps" with scenarios {
+  set_time_limit(120s)
+  with_town(() => check_concurrent("map town -o out", "map town -o out --proposal Barrier"))
 }
 
 test "an area has to be zeros and ones, on the same ground" with scenarios {

@@ -24,9 +24,10 @@ pub fn MapFile.path(self, folder: Path) -> Path { "{folder}/{@file_name}" }
 // What the maps need to know besides the exposure itself.
 pub data Layout { title: Text, frame: Frame, edges: Edges }
 
-// Each file is replaced whole or not at all.
+// Each file is replaced whole or not at all, and runs that share a folder take turns.
 pub fn save_all(folder: Path, found: Exposure, layout: Layout) {
   io.make_folders(folder)
+  _lock = io.lock("{folder}/")
   _ = cores.map(MapFile.all, file => {
     io.save_with(file.path(folder), add => write(file, found, layout, add))
   })
