@@ -35,3 +35,17 @@ test "a proposal's count is the change in the quietest band of its own map" (
   expect count(city, proposals, areas, limit)
     == Counts { exposed: today.by_band[1], lacking_data: today.lacking_data, helped }
 }
+
+test "a measure whose area is only in the last tile helps the residents there" {
+  city = cities.random_city(:over_two_tiles, 1)
+  measures = Source.all.map(source => Measure { source, reduction_db: 50, area: "end" })
+  today = exposure.survey(city, [55]).bands
+  var expected = 0
+  for cell in today.size - 20..today.size {
+    if today[cell] == 1 { expected += city.residents[cell] }
+  }
+
+  areas = cities.random_areas(:over_two_tiles, 1)
+  expect expected > 0
+  expect count(city, [Proposal { name: "", measures }], areas, 55).helped == [expected]
+}
