@@ -3,6 +3,7 @@
 ## Open questions about the spec
 - **Is a gap in a source's grid silence, or unknown?** It's taken as unknown, so the cell lacks data
   even if the other sources are known there. Guessing silence would understate people's exposure.
+  A study can say otherwise for a source, with `gaps_db`.
 - **Is a cell that's exactly at a level below it?** No. 55.00 dB is in the band that starts at 55,
   and a proposal has to bring a cell to 54.99 dB for its residents to count as below 55.
 - **How long is each period?** The spec gives only their penalties. Unless a study says otherwise,
@@ -15,5 +16,25 @@
 4. A proposal is credited with just the residents that it brings below the chosen level, and never
    ranks behind one that helps fewer.
 5. A gap in the data is never passed off as quiet.
-6. A grid that's damaged, or that covers other ground than the rest, is refused and never combined.
+6. A grid is refused if it has an unreadable value, too few or too many values, or covers other
+   ground than the rest.
 7. The maps never overwrite the study's own files.
+
+## Other rules
+- A grid's levels are rounded to hundredths of a decibel, and its residents to thousandths of a person.
+- Levels have to be from -200 to 200 dB, penalties from 0 to 50 dB, reductions from 0 to 200 dB, and a
+  cell's residents from 0 to 4,000,000. Decibels in study.json and `--below` have at most two places.
+- Hours are whole numbers of at least 1 that add up to 24. There are at most 255 bands.
+- A value means "no data" if it's the header's NODATA_value (-9999 if there's none), or nan. In the
+  residents' grid that's nobody, and in an area it's outside. The maps write -9999 for it.
+- Two grids cover the same ground if they have the same rows and columns, and their edges are within
+  a hundredth of a cell. The maps take their position from the residents' grid.
+- A cell's band comes from its level as level.asc gives it, so the two always agree.
+- The loudest source is the one with the most daily energy, penalties included. A tie goes to road,
+  and then to rail.
+- A proposal's measures add up where they overlap, and stop at -200 dB. They also lower a `gaps_db`.
+- Proposals that help the same number of residents share a rank, and stay in the study's order.
+- A study is refused if it has an unknown name, two proposals with the same name, a measure for a
+  source that it lacks, or a path that leads out of its folder.
+- Each map file is replaced whole, and runs that share a folder take turns. A run that fails or is
+  killed while it writes may leave some files old and some new.
