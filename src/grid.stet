@@ -1,6 +1,6 @@
 // Reads grids in the Esri ASCII format, which noise models and GIS programs export. A header of
 // names and numbers is followed by the cells' values, a row at a time from the north-west corner.
-part grid_pieces, grid_words
+part grid_batches, grid_pieces, grid_words
 
 pub type Side = Int where 1 <= it < 1 << 31
 
@@ -10,6 +10,29 @@ pub data Frame { columns: Side, rows: Side, west: F64, south: F64, cell_size: F6
 pub data Grid<T> { frame: Frame, cells: List<T> }
 
 pub data Invalid { message: Text }
+
+// What a grid's values may be, and the cells that they become.
+pub trait Rule {
+  // It has two or three places.
+  type Value: Decimal
+  type Cell: Plain + Equal
+
+  // Says what's allowed, for a message.
+  expected(self) -> Text
+
+  // The cell for a value that's marked as no data.
+  absent(self) -> Self.Cell
+
+  // Returns none to refuse the value.
+  cell(self, value: Self.Value) -> Self.Cell?
+
+  // The same for a value's units, in the 32 bits that vector code works with.
+  small_cell(self, units: i32) -> Self.Cell?
+}
+
+fn cell_of<R: Rule>(rule: R, value: R.Value?) -> R.Cell? {
+  if value is some(number) { rule.cell(number) } else { rule.absent() }
+}
 
 pub fn Frame.cell_count(self) -> Int { @columns * @rows }
 
@@ -31,10 +54,13 @@ pub fn Frame.describe(self) -> Text {
 // The names in a header.
 type Field = ncols | nrows | xllcorner | xllcenter | yllcorner | yllcenter | cellsize | nodata_value
 
-// `no_data` is the value that marks a cell that has none, and `size` is the header's in bytes.
-data Header { frame: Frame, no_data: F64, size: Size }
+// The value that marks a cell that has none, and one way to spell it.
+data NoData { value: F64, word: Text }
 
-const usual_no_data = -9999.0
+// `size` is in bytes.
+data Header { frame: Frame, no_data: NoData, size: Size }
+
+const usual_no_data = NoData { value: -9999.0, word: "-9999" }
 const blanks = ascii_set(" \t\r\n")
 
 // Returns the next word, and moves `at` past it. The word is empty at the end of the text.
@@ -54,7 +80,7 @@ fn to_number(word: [u8]) -> F64? {
 }
 
 fn read_header(text: [u8]) -> Header {
-  var fields = Map<Field, F64>()
+  var fields = Map<Field, F64>(), no_data = usual_no_data
   var at: Size = if text.starts_with("\u{feff}") { 3 } else { 0 }
   loop {
     var after = at
@@ -64,6 +90,10 @@ fn read_header(text: [u8]) -> Header {
     if fields.has(field) { fail Invalid { message: "the header has {name} twice" } }
     fields[field] = to_number(word)
       else fail Invalid { message: "{name} is {quoted(word)}, which isn't a number" }
+    if field is :nodata_value {
+      no_data = NoData { value: fields[field], word: word.utf8_lossy() }
+    }
+
     at = after
   }
 
@@ -72,11 +102,7 @@ fn read_header(text: [u8]) -> Header {
   if cell_size <= 0.0 { fail Invalid { message: "cellsize must be above 0" } }
   west = read_edge(fields, :xllcorner, :xllcenter, cell_size)
   south = read_edge(fields, :yllcorner, :yllcenter, cell_size)
-  Header {
-    frame: Frame { columns, rows, west, south, cell_size },
-    no_data: fields.get(:nodata_value) else usual_no_data,
-    size: at,
-  }
+  Header { frame: Frame { columns, rows, west, south, cell_size }, no_data, size: at }
 }
 
 fn read_finite(fields: Map<Field, F64>, field: Field) -> F64 {
@@ -120,8 +146,8 @@ pub fn read<D: Decimal, T: Plain>(text: [u8], expected: Str, to_cell: fn(D?) -> 
   var cells = List<T>(), at = header.size
   while cells.size < frame.cell_count() {
     word = next_word(text, edit at)
-    cell =
-      read_cell(word, header.no_data, to_cell) else fail refusal(word, cells.size, frame, expected)
+    cell = read_cell(word, header.no_data.value, to_cell)
+      else fail refusal(word, cells.size, frame, expected)
     cells.push(cell)
   }
 

@@ -94,11 +94,36 @@ fn plain_cells<D: Decimal>(text: [u8], no_data: F64) -> List<Int>? {
   }
 }
 
-fn expect_same_cells(text: [u8], no_data: F64 = -9999.0) {
-  expect read_cells<Hundredths, Int>(text, no_data, value => units(value))
-    == plain_cells<Hundredths>(text, no_data)
-  expect read_cells<Thousandths, Int>(text, no_data, value => units(value))
-    == plain_cells<Thousandths>(text, no_data)
+data AnyValue<D> {}
+
+AnyValue<D: Decimal> is Rule {
+  Value = D
+  Cell = Int
+
+  fn expected(self) -> Text { "" }
+  fn absent(self) -> Int { no_value }
+  fn cell(self, value: D) -> Int? { value.units }
+  fn small_cell(self, small: i32) -> Int? { Int(small) }
+}
+
+fn all_of(runs: Runs<Int>) -> List<Int> {
+  var cells = List<Int>()
+  runs.unpack(0, runs.size, edit cells)
+  cells
+}
+
+fn padded(text: [u8]) -> List<u8> { concat([text, " ".repeat(heads.padding)]) }
+
+fn expect_same_cells(text: [u8], mark: Str = "-9999") {
+  no_data = NoData { value: to_number(mark) else panic("it's a number"), word: mark }
+  hundredths = plain_cells<Hundredths>(text, no_data.value)
+  thousandths = plain_cells<Thousandths>(text, no_data.value)
+  for width in [VectorWidth.bytes32, VectorWidth.bytes64] {
+    expect read_cells(padded(text), no_data, AnyValue<Hundredths> {}, width).map(it => all_of(it))
+      == hundredths
+    expect read_cells(padded(text), no_data, AnyValue<Thousandths> {}, width).map(it => all_of(it))
+      == thousandths
+  }
 }
 
 // Digits that are at or beside a tie are the likeliest to be rounded wrongly.
@@ -131,7 +156,7 @@ fn random_words(count: Int, seed: u32) -> List<u8> {
 test "the fast reader gives the same values" (seed: u32, count: u8) {
   text = random_words(count, seed)
   expect plain_cells<Thousandths>(text, 0.0) is not none
-  expect_same_cells(text, each(-9999.0, 0.0, 9.0, -3.4e38, F64.nan()))
+  expect_same_cells(text, each("-9999", "0", "9", "-3.4e38", "nan"))
 }
 
 test "the fast reader refuses the same damage" (seed: u32, position: u16, new_byte: u8) {
@@ -141,12 +166,16 @@ test "the fast reader refuses the same damage" (seed: u32, position: u16, new_by
 }
 
 test "the fast reader agrees about every byte in every part of a word" {
-  word = each("-12.3456", "1.23456789012")
+  set_time_limit(120s)
+  word = each("-12.3456", "1.23456789012", "55.299999", "123.4", "7")
   for position in 0..=word.size {
     for byte in 0..=255 {
       var text = concat([word, " ".repeat(100)])
       text[position] = u8(byte)
       expect_same_cells(text)
+
+      // The first word is read by itself, and the next goes into a batch.
+      expect_same_cells(concat(["1 ", text]))
     }
   }
 }
@@ -156,7 +185,47 @@ test "the fast reader takes a word across blocks, or one that ends the text" {
   for indent in 0..140 {
     expect_same_cells(" ".repeat(indent) + "55.125" + trailing)
     expect_same_cells(" ".repeat(indent) + "1." + "3".repeat(100))
+    expect_same_cells("1 2 " + " ".repeat(indent) + "55.125" + trailing)
+    expect_same_cells("1 2 " + " ".repeat(indent) + "1." + "3".repeat(100) + "e1")
   }
+}
+
+test "the fast reader agrees about long words that are almost ties" {
+  whole = each("1", "55", "123", "-7", "-55")
+  for zeros in 1..=4 {
+    for nines in 0..20 {
+      expect_same_cells("1 {whole}.{"0".repeat(zeros)}4{"9".repeat(nines)}")
+    }
+  }
+}
+
+const lowest_float = "-3.4028234663852885981e+38"
+
+test "the fast reader agrees about runs, and about damage to one" (seed: u32, damage: u8?) {
+  words = ["0", "1", "9", "00", "55.3", "55.30", "55.301", "-9999", "-99990", lowest_float]
+  var rng = random.new(seed), text = List<u8>()
+  for _ in 0..12 {
+    word = words[rng.below(3 + Int(seed % 8))] + [" ", " ", " ", "\r\n"][rng.below(4)]
+    text.extend(word.repeat(1 + rng.below([2, 40, 300][rng.below(3)])))
+  }
+
+  if damage is some(byte) { text[rng.below(text.size)] = byte }
+  expect_same_cells(text[..text.size - 1], words[rng.below(words.size)])
+}
+
+test "the fast reader takes a word that's longer than a batch" {
+  expect_same_cells("1 2 3." + "0".repeat(9000) + each(" 4", "x 4", ""))
+}
+
+test "a batch converts ordinary words itself" {
+  var batch = Batch(), out = Converted { cells: [0; heads.max_words], unread: [0; max_groups] }
+  _ = batch.fill(padded("55.299999237060546875 55.3 -9999 0 -7.125 101.5"), :bytes32)
+  mark = Mark("-9999", -999_900)
+  convert_usual(batch, AnyValue<Hundredths> {}, mark, edit out)
+  expect out.unread[0] & 0b11_1111 == 0b11_1000
+  convert(batch, AnyValue<Hundredths> {}, mark, edit out)
+  expect out.unread[0] == 0
+  expect out.cells[..6] == [5530, 5530, no_value, 0, -713, 10_150]
 }
 
 test "ordinary words don't need the slow reader" {
@@ -170,7 +239,7 @@ with Fs, Disk, FileInfo, FileControl = FakeDisk.new()
 
 fn in_pieces(text: [u8], piece_size: Size) -> Grid<Int>? {
   Fs.files["grid.asc"] = text
-  read_in_pieces<Hundredths, Int>(io.open("grid.asc"), piece_size, value => units(value))
+  read_in_pieces(io.open("grid.asc"), piece_size, AnyValue<Hundredths> {}, :bytes32)
 }
 
 test "a file reads the same wherever its pieces are cut" (seed: u32, piece_size: u8) {
@@ -189,6 +258,5 @@ test "pieces aren't trusted with a wrong count, or with a word or header that th
 
 test "a file that the pieces give up on is still read" {
   Fs.files["grid.asc"] = concat([" ".repeat(2000), header, "1 2 3 4"])
-  expect read_file<Hundredths, Int>("grid.asc", "", value => units(value)).cells
-    == [100, 200, 300, 400]
+  expect read_file("grid.asc", AnyValue<Hundredths> {}).cells == [100, 200, 300, 400]
 }

@@ -12,25 +12,22 @@ const lookahead = 1024
 
 // Gives what `read` would for the file's text. That's also what reads the file if it's at all
 // unusual, and so what says what's wrong with it.
-pub fn read_file<D: Decimal, T: Plain>(
-  path: Path,
-  expected: Str,
-  to_cell: concurrent fn(D?) -> T?,
-) -> Grid<T> {
+pub fn read_file<R: Rule + Plain>(path: Path, rule: R) -> Grid<R.Cell> {
   claim if succeeds {
     result.cells.size == result.frame.columns * result.frame.rows
   }
 
   file = io.open(path)
-  read_in_pieces<D, T>(file, usual_piece_size, to_cell)
-    else read<D, T>(file.read_all(), expected, to_cell)
+  read_in_pieces(file, usual_piece_size, rule, Chip.vector_width())
+    else read<R.Value, R.Cell>(file.read_all(), rule.expected(), value => cell_of(rule, value))
 }
 
-fn read_in_pieces<D: Decimal, T: Plain>(
+fn read_in_pieces<R: Rule + Plain>(
   file: io.File,
   piece_size: Size,
-  to_cell: concurrent fn(D?) -> T?,
-) -> Grid<T>? {
+  rule: R,
+  width: VectorWidth,
+) -> Grid<R.Cell>? {
   stat = file.stat()
   if stat.kind is not :file { return none }
   size = stat.size
@@ -39,7 +36,7 @@ fn read_in_pieces<D: Decimal, T: Plain>(
   // Every value takes at least two bytes, so a false header can't ask for much memory.
   count = header.frame.cell_count()
   if count > size / 2 { return none }
-  var room = List<T>()
+  var room = List<R.Cell>()
   room.reserve(count)
 
   starts =
@@ -51,9 +48,10 @@ fn read_in_pieces<D: Decimal, T: Plain>(
     start => {
       text = file.read_exact(start, min(piece_size + lookahead, size - start)) else fail Unusual {}
       words = whole_words(text, piece_size, start + text.size == size) else fail Unusual {}
-      read_cells<D, T>(words, header.no_data, to_cell) else fail Unusual {}
+      read_cells(concat([words, " ".repeat(heads.padding)]), header.no_data, rule, width)
+        else fail Unusual {}
     },
-    (edit all, take piece) => all.extend(piece),
+    (edit all, take piece) => piece.unpack(0, piece.size, edit all),
   ) catch Unusual(_) {
     return none
   }

@@ -1,20 +1,16 @@
-// The fast way to read a grid's values, which is where nearly all of a run's time goes. Vector code
-// finds where the words start, and a word of plain digits is converted eight bytes at once. Any
-// other word is left to `read_cell`.
+// The fast way to read a grid's values. A run of one word is passed over by comparing the text with
+// itself, and other words are converted in batches. Any that a batch leaves are read one at a time,
+// by `quick_number` if they're plain digits, and otherwise by `read_cell`.
 part of grid
 
-import masks
-
-const block_size = 64
+import chip { VectorWidth }
+import ./heads { is_blank }
+import ./runs { Runs }
 
 // How far past a word's start `quick_number` may look without checking.
 const margin = 24
 
 const decimal_digits = ascii_set("0123456789")
-
-inline fn is_blank(byte: u8) -> Bool {
-  (byte == ' ') | (byte == '\n') | (byte == '\r') | (byte == '\t')
-}
 
 // Returns the eight bytes from `at` with 0 to 9 for each digit, and how many digits they start
 // with.
@@ -69,63 +65,122 @@ inline fn quick_number<D: Decimal>(text: [u8], start: Int) -> D? {
 }
 
 // The last word that needed `read_cell`. It's usually the mark for no data, and comes again.
-type Remembered<T> { word: [u8], cell: T? }
+type Remembered<T> { bytes: [u8; 32], size: Int where 0 <= it < 32, cell: T? }
 
-fn read_slowly<D: Decimal, T: Plain>(
+fn Remembered.new<T: Plain>(word: [u8], cell: T?) -> Remembered<T> {
+  var bytes = [u8(0); 32]
+  size = if word.size < 32 { word.size } else { 0 }
+  bytes[..size].copy_from(word[..size])
+  Remembered { bytes, size, cell }
+}
+
+// A value that only rounds to the mark for no data isn't that mark, so `near_no_data` is read
+// slowly.
+inline fn read_word<R: Rule>(
   text: [u8],
-  start: Size,
+  rule: R,
   no_data: F64,
-  to_cell: fn(D?) -> T?,
-  edit last: Remembered<T>,
-) -> T? {
-  from text
+  near_no_data: R.Value?,
+  edit last: Remembered<R.Cell>,
+) -> R.Cell? {
+  require text.size > heads.padding
 
-  end = start + last.word.size
-  if text[start..].starts_with(last.word) and end < text.size and is_blank(text[end]) {
-    return last.cell
+  matched = masks.bitmask_x32(lane => text[lane] != last.bytes[lane]).trailing_zeros()
+  if matched >= last.size and is_blank(text[last.size]) { return last.cell }
+  if quick_number<R.Value>(text, 0) is some(number) and near_no_data != number {
+    return rule.cell(number)
   }
 
-  var at = start
+  var at: Size = 0
   word = next_word(text, edit at)
-  last = Remembered { word, cell: read_cell(word, no_data, to_cell) }
+  last = Remembered(word, read_cell<R.Value, R.Cell>(word, no_data, value => cell_of(rule, value)))
   last.cell
 }
 
-// Returns the cell for every word of the text, or none if one is refused.
-simd fn read_cells<D: Decimal, T: Plain>(
-  text: [u8],
-  no_data: F64,
-  to_cell: fn(D?) -> T?,
-) -> List<T>? {
-  // A value that only rounds to the mark for no data isn't that mark, so these are read slowly.
-  near_no_data = D.from_float(no_data, :half_up)
-  var cells = List<T>(), last = Remembered<T> { word: text[..0], cell: none }
-  cells.reserve(text.size / 2 + 1)
-  var at: Size = 0, follows_blank: u64 = 1
-  while at + block_size + margin <= text.size {
-    blank = masks.bitmask_x64(lane => is_blank(text[at + lane]))
-    var starts = ~blank & ((blank <<% 1) | follows_blank)
-    while starts != 0 {
-      start = at + masks.first_set_bit(starts)
-      cell = if quick_number<D>(text, start) is some(number) and near_no_data != number {
-        to_cell(number)
-      } else {
-        read_slowly(text, start, no_data, to_cell, edit last)
-      }
+// How many bytes from the start come again `period` bytes later. It may miss the last few.
+simd fn repeated_size(text: [u8], period: Size) -> Size {
+  require period <= text.size
 
-      cells.push(try cell)
-      starts = masks.clear_first_set_bit(starts)
-    }
-
-    follows_blank = blank >> 63
-    at += block_size
+  simd512.enable()
+  later = text[period..]
+  var at: Size = 0
+  while at + 64 <= later.size {
+    changes = masks.bitmask_x64(lane => text[at + lane] != later[at + lane])
+    if changes != 0 { return at + masks.first_set_bit(changes) }
+    at += 64
   }
 
-  // A word that began in the last block has been read already.
-  if follows_blank == 0 and not is_blank(text[at]) { _ = next_word(text, edit at) }
+  at
+}
+
+// The size of the first word, with the blanks after it.
+inline fn first_period(text: [u8]) -> Size {
+  require text.size > heads.padding
+
+  ends = masks.bitmask_x32(lane => is_blank(text[lane]))
+  starts = ~ends & (ends <<% 1)
+  if starts != 0 { return starts.trailing_zeros() }
+  var at: Size = 0
+  _ = next_word(text, edit at)
+  text.skip(at, blanks)
+}
+
+// A batch is quicker than passing over runs that are shorter than this, in bytes.
+const long_run = 384
+
+// Returns the cell for every word of a text that ends with `heads.padding`, or none if one is
+// refused.
+simd fn read_cells<R: Rule>(
+  text: [u8],
+  no_data: NoData,
+  rule: R,
+  width: VectorWidth,
+) -> Runs<R.Cell>? {
+  simd512.enable()
+  near_no_data = R.Value.from_float(no_data.value, :half_up)
+  mark = Mark(no_data.word, near_no_data?.units)
+  var cells = Runs.new<R.Cell>(), last = Remembered.new<R.Cell>(no_data.word, rule.absent())
+  var batch = Batch()
+  var out = Converted { cells: [rule.absent(); heads.max_words], unread: [0; max_groups] }
+  var at: Size = 0, short_runs_allowed = 1
   loop {
-    word = next_word(text, edit at)
-    if word.is_empty() { return cells }
-    cells.push(try read_cell(word, no_data, to_cell))
+    if at < text.size and is_blank(text[at]) { at = text.skip(at, blanks) }
+    if at == text.size { return cells }
+    rest = text[at..]
+
+    // The end of a row is a short run between two long ones.
+    period = first_period(rest)
+    repeated = repeated_size(rest, period)
+    if repeated >= long_run or short_runs_allowed > 0 {
+      count = 1 + repeated / period
+      cells.repeat(try read_word(rest, rule, no_data.value, near_no_data, edit last), count)
+      at += count * period
+      short_runs_allowed = if repeated >= long_run { 2 } else { short_runs_allowed - 1 }
+      continue
+    }
+
+    var count = convert_digits(rest, rule, mark, edit out), size = 2 * count
+    if count == 0 {
+      size = batch.fill(rest, width)
+      count = batch.count
+      convert(batch, rule, mark, edit out)
+      for group in 0..count.ceil_div(group_size) {
+        var unread = u64(out.unread[group])
+        while unread != 0 {
+          word = group * group_size + masks.first_set_bit(unread)
+          from_word = rest[batch.start_of(word)..]
+          out.cells[word] = try read_word(from_word, rule, no_data.value, near_no_data, edit last)
+          unread = masks.clear_first_set_bit(unread)
+        }
+      }
+    }
+
+    // A word that's too long for a batch is taken as a run.
+    if count == 0 {
+      short_runs_allowed = 1
+    } else {
+      cells.extend(out.cells[..count], count * (rest.size / size + 1))
+      at += size
+    }
   }
 }

@@ -7,15 +7,13 @@ import ./levels { Decibels, Level }
 import ./mixing { ByPeriod, Source, Weights }
 import ./quieting { Areas }
 import ./ranking { Proposal }
+import ./rules { AreaRule, LevelRule, ResidentRule }
 import ./study { Study }
 
 pub const study_name = "study.json"
 
 // The message begins with the name of the file that's at fault.
 pub data BadInput { message: Text }
-
-// An area's values keep some places, so that 0.5 is refused and not rounded.
-type Flag = Decimal(3)
 
 pub fn read_study(folder: Path) -> Study {
   text = io.read(path_of(folder, study_name)) catch io.Error(e) { fail unreadable(study_name, e) }
@@ -26,9 +24,7 @@ pub fn read_study(folder: Path) -> Study {
 
 // Also returns the ground that the residents' grid covers, which every other grid has to match.
 pub fn read_city(folder: Path, plan: Study) -> (City, Frame) {
-  expected = "a number of residents from 0 to 4,000,000"
-  Grid { frame, cells } =
-    read_grid<People, Residents>(folder, plan.residents, expected, to_residents)
+  Grid { frame, cells } = read_grid(folder, plan.residents, ResidentRule {})
   var sources = Map<Source, ByPeriod<List<Level>>>()
   for source in Source.all {
     files = plan.sources.get(source) else continue
@@ -46,32 +42,15 @@ pub fn read_areas(folder: Path, proposals: [Proposal], frame: Frame) -> Areas {
   var areas = Map<Text, List<u8>>()
   for name in study.area_names(proposals) {
     if areas.has(name) { continue }
-    areas[name] = cells_covering(frame, name, read_grid<Flag, u8>(folder, name, "0 or 1", to_flag))
+    areas[name] = cells_covering(frame, name, read_grid(folder, name, AreaRule {}))
   }
 
   areas
 }
 
-fn to_flag(value: Flag?) -> u8? {
-  flag = value else return 0
-  if flag == 0 { 0 } else if flag == 1 { 1 } else { none }
-}
-
-// Population grids use "no data" for the places where nobody lives.
-fn to_residents(value: People?) -> Residents? {
-  people = value else return 0
-  if 0 <= people <= 4_000_000 { u32(people.units) } else { none }
-}
-
 fn read_levels(folder: Path, name: Str, in_gaps: Limit?, frame: Frame) -> List<Level> {
-  expected = "a level from -200 to 200 dB"
-  found = read_grid<Decibels, Level>(folder, name, expected, value => to_level(value, in_gaps))
+  found = read_grid(folder, name, LevelRule(in_gaps))
   cells_covering(frame, name, found)
-}
-
-fn to_level(value: Decibels?, in_gaps: Limit?) -> Level? {
-  decibels = value else in_gaps else return levels.gap
-  if levels.silence <= decibels.units <= levels.max_level { i16(decibels.units) } else { none }
 }
 
 fn cells_covering<T: Plain>(frame: Frame, name: Str, take found: Grid<T>) -> List<T> {
@@ -84,14 +63,9 @@ fn cells_covering<T: Plain>(frame: Frame, name: Str, take found: Grid<T>) -> Lis
   found.cells
 }
 
-fn read_grid<D: Decimal, T: Plain>(
-  folder: Path,
-  name: Str,
-  expected: Str,
-  to_cell: concurrent fn(D?) -> T?,
-) -> Grid<T> {
+fn read_grid<R: grid.Rule + Plain>(folder: Path, name: Str, rule: R) -> Grid<R.Cell> {
   path = path_of(folder, name)
-  grid.read_file<D, T>(path, expected, to_cell) catch e {
+  grid.read_file(path, rule) catch e {
     match e {
       io.Error(error) => fail unreadable(name, error)
       grid.Invalid(invalid) => fail BadInput { message: "{name}: {invalid.message}" }

@@ -1,0 +1,205 @@
+// Converts a batch of words from their heads, 32 at a time. A word is left unread if its head
+// doesn't settle its value, or if it may be refused.
+part of grid
+
+import masks
+import cpu/simd512
+import ./heads { Batch }
+
+const group_size = 32
+const max_groups = heads.max_words / group_size
+
+// Half of each head in a group. The first byte is the lowest.
+type Halves = [u32; group_size]
+
+// `unread` has a bit for each word whose cell is still to be worked out.
+type Converted<T> { cells: [T; heads.max_words], unread: [u32; max_groups] }
+
+// What the vector code knows of the mark for no data: the head of its usual spelling, and the
+// units that it rounds to. Another value may round to those too, so it's left unread.
+type Mark { front: u32, back: u32, units: i32 }
+
+fn Mark.new(word: [u8], units: Int?) -> Mark {
+  // No head is all ones, so a word that's too long for a head matches none.
+  var head = u64.max_value()
+  if word.size < 8 {
+    head = heads.blank
+    for byte in reverse word { head = (head << 8) | u64(heads.code_of(byte)) }
+  }
+
+  beyond_heads = i32.max_value()
+  Mark {
+    front: u32.wrap(head),
+    back: u32(head >> 32),
+    units: i32.of(units else beyond_heads) else beyond_heads,
+  }
+}
+
+inline fn load_group(batch: Batch, group: Int, edit fronts: Halves, edit backs: Halves) {
+  require 0 <= group < max_groups
+
+  for lane in 0..group_size {
+    head = batch.heads.load_le64((group * group_size + lane) * 8)
+    (fronts[lane], backs[lane]) = (u32.wrap(head), u32(head >> 32))
+  }
+}
+
+// Clears the bytes after the first blank, which then count as zeros.
+inline fn through_blank(codes: u32) -> u32 {
+  ends = codes & 0x8080_8080
+  codes & (ends ^ (ends -% 1))
+}
+
+// Joins neighboring digits into pairs, and then all four. Any other code counts as 0.
+inline fn join_four(codes: u32) -> i32 {
+  pairs = (((codes & 0x0f0f_0f0f) *% 2561) >> 8) & 0x00ff_00ff
+  i32((pairs *% 6_553_601) >> 16)
+}
+
+// Nearly every level has two whole digits and a point, and those take half of the work.
+simd fn convert_usual<R: Rule>(batch: Batch, rule: R, mark: Mark, edit out: Converted<R.Cell>) {
+  simd512.enable()
+  absent = rule.absent()
+  for group in 0..batch.count.ceil_div(group_size) {
+    var fronts: Halves = [0; group_size], backs: Halves = [0; group_size]
+    var faults: Halves = [0; group_size], from_mark: Halves = [0; group_size]
+    var units = [i32(0); group_size]
+    load_group(batch, group, edit fronts, edit backs)
+    for lane in 0..group_size { backs[lane] = through_blank(backs[lane]) }
+    for lane in 0..group_size {
+      (front, back) = (fronts[lane], backs[lane])
+      cut = join_four((front & 0xffff) | ((front >> 8) & 0xff_0000) | (back <<% 24))
+      units[lane] = if back & 0x0f00 >= 0x0500 { cut + 1 } else { cut }
+    }
+
+    for lane in 0..group_size {
+      (front, back) = (fronts[lane], backs[lane])
+      var fault = ((front & 0xf0f0_f0f0) ^ 0x1040_1010) | (back & 0x6060_6060)
+      fault = if back >> 8 == 0x19_1914 { 1 } else { fault }
+      fault = if units[lane] == mark.units { 1 } else { fault }
+      fault = if rule.small_cell(units[lane]) is none { 1 } else { fault }
+      from_mark[lane] = (front ^ mark.front) | (back ^ mark.back)
+      faults[lane] = min(fault, from_mark[lane])
+    }
+
+    for lane in 0..group_size {
+      cell = rule.small_cell(units[lane]) else absent
+      out.cells[group * group_size + lane] = if from_mark[lane] == 0 { absent } else { cell }
+    }
+
+    out.unread[group] = masks.bitmask_x32(lane => faults[lane] != 0)
+  }
+}
+
+// Picks by how many bytes come before a word's point or its end.
+inline fn by_whole_size(front: u32, one: u32, two: u32, three: u32) -> u32 {
+  longer = if front & 0xc0_0000 != 0 { two } else { three }
+  if front & 0xc000 != 0 { one } else { longer }
+}
+
+// Takes words with up to three bytes before the point, in each group that has any unread.
+simd fn convert_rest<R: Rule>(batch: Batch, rule: R, mark: Mark, edit out: Converted<R.Cell>) {
+  require 2 <= R.Value.places <= 3
+
+  simd512.enable()
+  absent = rule.absent()
+  kept_bits = R.Value.places * 8
+  scale: i32 = if R.Value.places == 2 { 100 } else { 1000 }
+  for group in 0..batch.count.ceil_div(group_size) {
+    if out.unread[group] == 0 { continue }
+    var fronts: Halves = [0; group_size], backs: Halves = [0; group_size]
+    var wholes: Halves = [0; group_size], fractions: Halves = [0; group_size]
+    var faults: Halves = [0; group_size], from_mark: Halves = [0; group_size]
+    var units = [i32(0); group_size]
+    load_group(batch, group, edit fronts, edit backs)
+    for lane in 0..group_size {
+      backs[lane] = if fronts[lane] & 0x8080_8080 != 0 { 0 } else { through_blank(backs[lane]) }
+      fronts[lane] = through_blank(fronts[lane])
+    }
+
+    for lane in 0..group_size {
+      (front, back) = (fronts[lane], backs[lane])
+      shift = Int(by_whole_size(front, 16, 8, 0))
+      wholes[lane] = (front <<% 8) <<% shift
+      fractions[lane] = (back <<% shift) | ((front >> 16) >> (16 - shift))
+
+      // As in `quick_number`, a 4 to round by may be a tie if all that's seen after it is nines.
+      seen = ((u32(0xff) << kept_bits) | 0xff00_0000) >> shift
+      tie = 0x1919_1919 ^ ((u32(0x0d) << kept_bits) >> shift)
+      faults[lane] = if (back ^ tie) & (seen | (0 -% seen)) == 0 { 1 } else { 0 }
+    }
+
+    for lane in 0..group_size {
+      fraction = fractions[lane]
+      cut = join_four(wholes[lane]) * scale + join_four(fraction <<% (32 - kept_bits))
+      rounded = if (fraction >> kept_bits) & 0x0f >= 5 { cut + 1 } else { cut }
+      units[lane] = if fronts[lane] & heads.minus != 0 { -rounded } else { rounded }
+    }
+
+    for lane in 0..group_size {
+      // A minus has to be first, and the whole part has to end in a digit, within the front half.
+      (front, back) = (fronts[lane], backs[lane])
+      var fault = faults[lane] | (front & 0x2020_2040) | (~wholes[lane] & 0x1000_0000)
+      fault |= (fractions[lane] | back) & 0x6060_6060
+      fault = if front & 0xc0c0_c000 == 0 { 1 } else { fault }
+      fault = if units[lane] == mark.units { 1 } else { fault }
+      fault = if rule.small_cell(units[lane]) is none { 1 } else { fault }
+      from_mark[lane] = (front ^ mark.front) | (back ^ mark.back)
+      faults[lane] = min(fault, from_mark[lane])
+    }
+
+    for lane in 0..group_size {
+      cell = rule.small_cell(units[lane]) else absent
+      out.cells[group * group_size + lane] = if from_mark[lane] == 0 { absent } else { cell }
+    }
+
+    out.unread[group] = masks.bitmask_x32(lane => faults[lane] != 0)
+  }
+}
+
+inline fn convert<R: Rule>(batch: Batch, rule: R, mark: Mark, edit out: Converted<R.Cell>) {
+  // The last group's spare lanes hold whatever was there before.
+  (last_group, in_use) = (batch.count / group_size, (u32(1) << (batch.count % group_size)) - 1)
+  if R.Value.places == 2 {
+    convert_usual(batch, rule, mark, edit out)
+  } else {
+    out.unread.fill(u32.max_value())
+  }
+
+  out.unread[last_group] &= in_use
+  convert_rest(batch, rule, mark, edit out)
+  out.unread[last_group] &= in_use
+  batch.each_odd_tail(word => {
+    out.unread[word / group_size] |= u32(1) << (word % group_size)
+  })
+}
+
+// Converts groups of lone digits, as in an area, straight from the text. Returns how many words.
+simd fn convert_digits<R: Rule>(
+  text: [u8],
+  rule: R,
+  mark: Mark,
+  edit out: Converted<R.Cell>,
+) -> Size {
+  simd512.enable()
+  absent = rule.absent()
+  scale: i32 = if R.Value.places == 2 { 100 } else { 1000 }
+  groups = min(text.size / (2 * group_size), max_groups)
+  for group in 0..groups {
+    var faults: Halves = [0; group_size], units = [i32(0); group_size]
+    for lane in 0..group_size {
+      word = u32(text.load_le16((group * group_size + lane) * 2) ^ 0x2030)
+      units[lane] = i32(word) * scale
+      var fault: u32 = if word > 9 { 1 } else { 0 }
+      fault = if units[lane] == mark.units { 1 } else { fault }
+      faults[lane] = if rule.small_cell(units[lane]) is none { 1 } else { fault }
+    }
+
+    if masks.bitmask_x32(lane => faults[lane] != 0) != 0 { return group * group_size }
+    for lane in 0..group_size {
+      out.cells[group * group_size + lane] = rule.small_cell(units[lane]) else absent
+    }
+  }
+
+  groups * group_size
+}

@@ -1,0 +1,24 @@
+type Addition = run(u8, u8) | cells(List<u8>)
+
+test "any range comes back as it was added" (additions: List<Addition>, first: u16, second: u16) {
+  var runs = Runs.new<u8>(), all = List<u8>()
+  for addition in additions {
+    match addition {
+      :run(cell, count) => {
+        runs.repeat(cell % 2, count)
+        all.grow_by(count, cell % 2)
+      }
+      :cells(cells) => {
+        runs.extend(cells, 0)
+        all.extend(cells)
+      }
+    }
+  }
+
+  expect runs.size == all.size
+  start = Int(first) % (all.size + 1)
+  end = all.size - Int(second) % (all.size - start + 1)
+  var found = List<u8>()
+  runs.unpack(start, end, edit found)
+  expect found == all[start..end]
+}
