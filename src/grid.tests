@@ -1,4 +1,3 @@
-import io
 import random
 import system { FakeDisk }
 
@@ -106,9 +105,9 @@ AnyValue<D: Decimal> is Rule {
   fn small_cell(self, small: i32) -> Int? { Int(small) }
 }
 
-fn all_of(runs: Runs<Int>) -> List<Int> {
-  var cells = List<Int>()
-  runs.unpack(0, runs.size, edit cells)
+fn all_of(piece: Runs<Int>) -> List<Int> {
+  var cells = List<Int>(), cursor = runs.Cursor()
+  _ = piece.unpack(edit cursor, piece.size, edit cells)
   cells
 }
 
@@ -239,7 +238,8 @@ with Fs, Disk, FileInfo, FileControl = FakeDisk.new()
 
 fn in_pieces(text: [u8], piece_size: Size) -> Grid<Int>? {
   Fs.files["grid.asc"] = text
-  read_in_pieces(io.open("grid.asc"), piece_size, AnyValue<Hundredths> {}, :bytes32)
+  found = try read_in_pieces("grid.asc", piece_size, AnyValue<Hundredths> {})
+  Grid { frame: found.frame, cells: found.pieces.flat_map(piece => all_of(piece)) }
 }
 
 test "a file reads the same wherever its pieces are cut" (seed: u32, piece_size: u8) {
@@ -258,5 +258,6 @@ test "pieces aren't trusted with a wrong count, or with a word or header that th
 
 test "a file that the pieces give up on is still read" {
   Fs.files["grid.asc"] = concat([" ".repeat(2000), header, "1 2 3 4"])
-  expect read_file("grid.asc", AnyValue<Hundredths> {}).cells == [100, 200, 300, 400]
+  expect read_file("grid.asc", AnyValue<Hundredths> {}).pieces.flat_map(piece => all_of(piece))
+    == [100, 200, 300, 400]
 }

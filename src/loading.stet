@@ -8,6 +8,7 @@ import ./mixing { ByPeriod, Source, Weights }
 import ./quieting { Areas }
 import ./ranking { Proposal }
 import ./rules { AreaRule, LevelRule, ResidentRule }
+import ./runs
 import ./study { Study }
 
 pub const study_name = "study.json"
@@ -65,12 +66,21 @@ fn cells_covering<T: Plain>(frame: Frame, name: Str, take found: Grid<T>) -> Lis
 
 fn read_grid<R: grid.Rule + Plain>(folder: Path, name: Str, rule: R) -> Grid<R.Cell> {
   path = path_of(folder, name)
-  grid.read_file(path, rule) catch e {
+  found = grid.read_file(path, rule) catch e {
     match e {
       io.Error(error) => fail unreadable(name, error)
       grid.Invalid(invalid) => fail BadInput { message: "{name}: {invalid.message}" }
     }
   }
+
+  var cells = List<R.Cell>()
+  cells.reserve(found.frame.cell_count())
+  for piece in found.pieces {
+    var cursor = runs.Cursor()
+    _ = piece.unpack(edit cursor, piece.size, edit cells)
+  }
+
+  Grid { frame: found.frame, cells }
 }
 
 pub fn path_of(folder: Path, name: Str) -> Path {

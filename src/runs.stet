@@ -26,22 +26,57 @@ fn Runs.add_span<T: Plain + Equal>(edit self, size: Size, repeated: T?) {
   }
 }
 
-// Adds the cells from `start` up to `end` to `out`.
-pub simd fn Runs.unpack<T: Plain>(self, start: Size, end: Size, edit out: List<T>) {
-  require start <= end <= @size
+// A place among the cells: a span, how far into it, and how many listed cells come before the span.
+pub type Cursor { span: Size = 0, offset: Size = 0, listed: Size = 0 }
 
-  var at = 0, listed_at = 0
-  for span in @spans {
-    if at >= end { break }
-    skipped = max(start - at, 0)
-    count = min(span.size, end - at) - skipped
-    if span.repeated is some(cell) {
-      if count > 0 { out.grow_by(count, cell) }
-    } else {
-      if count > 0 { out.extend(@listed[listed_at + skipped..][..count]) }
-      listed_at += span.size
+pub fn Cursor.new() -> Cursor { Cursor {} }
+
+// Moves past `count` cells or as many as are left, and returns how many that was. `visit` gets
+// each span's share of them: the cell that it repeats, their number, and any that are listed.
+inline fn Runs.advance<T: Plain>(
+  self,
+  edit cursor: Cursor,
+  count: Size,
+  visit: fn(T?, Size, [T]),
+) -> Size {
+  var passed = 0
+  while passed < count and cursor.span < @spans.size {
+    span = @spans[cursor.span]
+    size = min(span.size - cursor.offset, count - passed)
+    listed = @listed[cursor.listed..][..if span.repeated is none { span.size } else { 0 }]
+    visit(
+      span.repeated,
+      size,
+      if span.repeated is none { listed[cursor.offset..][..size] } else { listed },
+    )
+    passed += size
+    cursor.offset += size
+    if cursor.offset == span.size {
+      cursor = Cursor { span: cursor.span + 1, listed: cursor.listed + listed.size }
     }
-
-    at += span.size
   }
+
+  passed
+}
+
+pub fn Runs.skip<T: Plain>(self, edit cursor: Cursor, count: Size) -> Size {
+  @advance(edit cursor, count, (_, _, _) => {})
+}
+
+// Like `skip`, and adds the cells to `out`.
+pub simd fn Runs.unpack<T: Plain>(
+  self,
+  edit cursor: Cursor,
+  count: Size,
+  edit out: List<T>,
+) -> Size {
+  @advance(edit cursor, count, (repeated, size, listed) => {
+    if repeated is some(cell) { out.grow_by(size, cell) } else { out.extend(listed) }
+  })
+}
+
+// Whether the next `count` cells are all in one run of `cell`.
+pub fn Runs.repeats<T: Plain + Equal>(self, cursor: Cursor, cell: T, count: Size) -> Bool {
+  span = @spans.get(cursor.span) else return false
+  span.repeated == cell and span.size - cursor.offset >= count
 }
