@@ -39,7 +39,10 @@ pub fn GridFile.frame(self) -> Frame { @header.frame }
 
 pub fn GridFile.piece_count(self) -> Size { @stat.size.ceil_div(@piece_size) }
 
-pub fn GridFile.has_changed(self) -> Bool { @file.stat().modified != @stat.modified }
+pub fn GridFile.has_changed(self) -> Bool {
+  now = @file.stat() catch _ { fail Unusual {} }
+  now.modified != @stat.modified
+}
 
 // `buffer` is only scratch space, to keep from one piece to the next.
 pub fn GridFile.read_piece<R: Rule>(

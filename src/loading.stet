@@ -2,9 +2,10 @@
 import io
 import ./bands { Limit, People, Residents }
 import ./exposure { City }
-import ./grid { Frame, Grid }
+import ./grid { Frame, Grid, Unusual }
+import ./layers { Kind, Layer, Layers }
 import ./levels { Decibels, Level }
-import ./mixing { ByPeriod, Source, Weights }
+import ./mixing { ByPeriod, Period, Source, Weights }
 import ./quieting { Areas }
 import ./ranking { Proposal }
 import ./rules { AreaRule, LevelRule, ResidentRule }
@@ -21,6 +22,82 @@ pub fn read_study(folder: Path) -> Study {
   plan = study.parse(text) catch e { fail BadInput { message: "{study_name}: {e}" } }
   for name in plan.grid_names() { _ = path_of(folder, name) }
   plan
+}
+
+data Wanted { name: Text, kind: Kind }
+
+// Some systems only let a program have 256 files open.
+const max_open_grids = 128
+
+// Calls `work` with the study's grids and the proposals' areas, to read from the disk as it goes.
+// If anything about them is unusual or wrong, they're loaded one at a time, which finds the first
+// mistake. If there's none, `work` then starts again.
+pub fn with_layers<T: Owned, E>(
+  folder: Path,
+  plan: Study,
+  proposals: [Proposal],
+  work: fn(Layers) -> T fails E | Unusual,
+) -> T {
+  area_names = Set.of(study.area_names(proposals)).keys()
+  wanted = wanted_grids(plan, area_names)
+  weights = Weights(plan.hours, plan.penalties_db)
+  {
+    all = open_all(folder, wanted)
+    on_disk = Layers { frame: all[0].frame, all, weights, area_names }
+    return work(on_disk)
+  } catch Unusual(_) {}
+
+  all = load_all(folder, wanted)
+  loaded = Layers { frame: all[0].frame, all, weights, area_names }
+  work(loaded) catch Unusual(_) { panic("grids that were loaded have been checked") }
+}
+
+// The residents come first, and every other grid has to cover the same ground.
+fn wanted_grids(plan: Study, area_names: [Text]) -> List<Wanted> {
+  var wanted: List<Wanted> = [Wanted { name: plan.residents, kind: :residents }]
+  for source in Source.all {
+    files = plan.sources.get(source) else continue
+    names = ByPeriod { day: files.day, evening: files.evening, night: files.night }
+    for period in Period.all {
+      kind = Kind.levels(source, period, LevelRule(files.gaps_db))
+      wanted.push(Wanted { name: names.at(period), kind })
+    }
+  }
+
+  wanted + area_names.map(name => Wanted { name, kind: :area })
+}
+
+fn open_all(folder: Path, wanted: [Wanted]) -> List<Layer> {
+  if wanted.size > max_open_grids { fail Unusual {} }
+  all = wanted.map(it => Layer.open(path_of(folder, it.name), it.kind)) catch io.Error(_) {
+    fail Unusual {}
+  }
+
+  if not all[1..].all(layer => all[0].frame.matches(layer.frame)) { fail Unusual {} }
+  all
+}
+
+fn load_all(folder: Path, wanted: [Wanted]) -> List<Layer> {
+  var all = List<Layer>()
+  for Wanted { name, kind } in wanted {
+    path = path_of(folder, name)
+    layer = Layer.load(path, kind) catch e {
+      match e {
+        io.Error(error) => fail unreadable(name, error)
+        grid.Invalid(invalid) => fail BadInput { message: "{name}: {invalid.message}" }
+      }
+    }
+
+    if all.first() is some(first) and not first.frame.matches(layer.frame) {
+      fail BadInput {
+        message: "{name}: it has {layer.frame.describe()}, but the residents' grid has {first.frame.describe()}",
+      }
+    }
+
+    all.push(layer)
+  }
+
+  all
 }
 
 // Also returns the ground that the residents' grid covers, which every other grid has to match.

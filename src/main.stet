@@ -72,9 +72,10 @@ fn rank(folder: Path, limit: Limit) {
     fail BadInput { message: "{loading.study_name}: it has no proposals to rank" }
   }
 
-  (city, frame) = loading.read_city(folder, plan)
-  areas = loading.read_areas(folder, plan.proposals, frame)
-  counts = ranking.count(city, plan.proposals, areas, limit)
+  counts = loading.with_layers(folder, plan, plan.proposals, layers => {
+    ranking.count_all(layers, plan.proposals, limit)
+  })
+
   io.write_stdout(report.ranking_table(plan.proposals, counts, limit))
 }
 

@@ -9,6 +9,14 @@ pub type Period = day | evening | night
 
 pub data ByPeriod<T> { day: T, evening: T, night: T }
 
+pub fn ByPeriod.at<T: Any>(self, period: Period) -> edit T {
+  match period {
+    :day => @day
+    :evening => @evening
+    :night => @night
+  }
+}
+
 pub type Hours = Int where 1 <= it <= 22
 pub type Penalty = Decibels where 0 <= it <= 50
 

@@ -14,13 +14,14 @@ pub data Measure {
   area: Text?,
 }
 
-// Each area's grid by its name, with 1 for the cells inside it and 0 for the rest.
+// Each area's grid by its name, with 1 for the cells inside it and 0 for the rest. It may be
+// empty if no cell is inside.
 pub type Areas = Map<Text, List<u8>>
 
-pub fn Measure.reaches(self, source: Source, tile: Tile, areas: Areas) -> Bool {
+pub fn Measure.reaches(self, source: Source, areas: Areas) -> Bool {
   if @source != source { return false }
   name = @area else return true
-  areas[name][tile.start..tile.end].has(1)
+  areas[name].has(1)
 }
 
 inline fn lowered(level: Level, hundredths: i32) -> Level {
@@ -43,11 +44,10 @@ simd fn lower_inside(edit cells: [Level], area: [u8], reduction: Reduction) {
   }
 }
 
-// Applies the measures to part of one source's grid for one period, which begins at the cell
-// `start`. Where measures overlap, their reductions add up.
+// Applies the measures to one source's grid for one period. Where measures overlap, their
+// reductions add up.
 pub fn quiet(
   edit cells: [Level],
-  start: Size,
   source: Source,
   period: Period,
   measures: [Measure],
@@ -61,7 +61,8 @@ pub fn quiet(
   for measure in measures {
     if measure.source != source or not measure.periods.has(period) { continue }
     if measure.area is some(name) {
-      lower_inside(edit cells, areas[name][start..start + cells.size], measure.reduction_db)
+      area = areas[name]
+      if not area.is_empty() { lower_inside(edit cells, area, measure.reduction_db) }
     } else {
       lower_all(edit cells, measure.reduction_db)
     }
@@ -70,8 +71,8 @@ pub fn quiet(
 
 pub fn quiet_city(edit city: City, measures: [Measure], areas: Areas) {
   for source, edit grids in city.sources {
-    quiet(edit grids.day, 0, source, :day, measures, areas)
-    quiet(edit grids.evening, 0, source, :evening, measures, areas)
-    quiet(edit grids.night, 0, source, :night, measures, areas)
+    quiet(edit grids.day, source, :day, measures, areas)
+    quiet(edit grids.evening, source, :evening, measures, areas)
+    quiet(edit grids.night, source, :night, measures, areas)
   }
 }

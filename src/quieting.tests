@@ -3,9 +3,7 @@ import ./plain
 
 fn quieted(measures: [Measure], period: Period = :day) -> List<Level> {
   var cells: List<Level> = [6000, 6000, gap, -19_900]
-  quiet(edit cells, 1, :road, period, measures, Map.of_pairs<Text, List<u8>>([
-    ("west", [0, 1, 0, 1, 0]),
-  ]))
+  quiet(edit cells, :road, period, measures, Map.of_pairs<Text, List<u8>>([("west", [1, 0, 1, 0])]))
   cells
 }
 

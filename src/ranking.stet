@@ -1,7 +1,8 @@
 // Compares proposals by the residents that each brings below a chosen level.
-import parallel
 import ./bands { Limit, Residents }
 import ./exposure { City, Tile }
+import ./layers { Layers }
+import ./sweep
 import ./levels { gap }
 import ./mixing { Source }
 import ./quieting { Areas, Measure }
@@ -19,7 +20,7 @@ pub data Place { proposal: Size, rank: Int }
 // below.
 simd fn brought_below(before: [i16], after: [i16], residents: [Residents], limit: i16) -> Int {
   require before.size == residents.size, after.size == residents.size
-  require residents.size <= exposure.tile_size
+  require residents.size < 1 << 30
 
   claim result == range_list(0, residents.size).sum(i => {
     if before[i] != gap and after[i] < limit <= before[i] { Int(residents[i]) } else { 0 }
@@ -36,7 +37,7 @@ simd fn brought_below(before: [i16], after: [i16], residents: [Residents], limit
 
 // Returns the residents who are at or above the limit, and those who lack data.
 simd fn count_today(today: [i16], residents: [Residents], limit: i16) -> (Int, Int) {
-  require today.size == residents.size, residents.size <= exposure.tile_size
+  require today.size == residents.size, residents.size < 1 << 30
 
   var exposed = 0, lacking_data = 0
   for i in 0..residents.size {
@@ -48,23 +49,16 @@ simd fn count_today(today: [i16], residents: [Residents], limit: i16) -> (Int, I
 }
 
 // A source's daily energy in a tile after the measures, or none if they don't change it.
-fn quieted_energy(
-  city: City,
-  source: Source,
-  tile: Tile,
-  measures: [Measure],
-  areas: Areas,
-) -> List<F32>? {
-  if not measures.any(measure => measure.reaches(source, tile, areas)) { return none }
+fn quieted_energy(city: City, source: Source, measures: [Measure], areas: Areas) -> List<F32>? {
+  if not measures.any(measure => measure.reaches(source, areas)) { return none }
   grids = try city.sources.get(source)
-  Tile { start, end } = tile
-  var day = copy grids.day[start..end]
-  var evening = copy grids.evening[start..end]
-  var night = copy grids.night[start..end]
-  quieting.quiet(edit day, start, source, :day, measures, areas)
-  quieting.quiet(edit evening, start, source, :evening, measures, areas)
-  quieting.quiet(edit night, start, source, :night, measures, areas)
-  var energy = List<F32>.filled(tile.size(), 0.0)
+  var day = copy grids.day
+  var evening = copy grids.evening
+  var night = copy grids.night
+  quieting.quiet(edit day, source, :day, measures, areas)
+  quieting.quiet(edit evening, source, :evening, measures, areas)
+  quieting.quiet(edit night, source, :night, measures, areas)
+  var energy = List<F32>.filled(day.size, 0.0)
   mixing.daily_energy(day, evening, night, city.weights, edit energy)
   energy
 }
@@ -75,15 +69,16 @@ fn either(changed: List<F32>?, today: [F32]) -> [F32] {
 
 // Every proposal is tried while the tile is in the cache, and reuses the energy of the sources that
 // it leaves alone.
-fn count_tile(city: City, tile: Tile, proposals: [Proposal], areas: Areas, limit: i16) -> Counts {
-  residents = city.residents[tile.start..tile.end]
+fn count(city: City, proposals: [Proposal], areas: Areas, below: Limit) -> Counts {
+  (residents, limit) = (city.residents, i16(below.units))
+  tile = Tile { start: 0, end: residents.size }
   today = Source.all.map(source => city.energy(source, tile))
   var before = List<i16>.filled(tile.size(), 0), after = List<i16>.filled(tile.size(), 0)
   mixing.combine(today[0], today[1], today[2], edit before)
   (exposed, lacking_data) = count_today(before, residents, limit)
   helped = proposals.map(proposal => {
     if exposed == 0 { return 0 }
-    changed = Source.all.map(source => quieted_energy(city, source, tile, proposal.measures, areas))
+    changed = Source.all.map(source => quieted_energy(city, source, proposal.measures, areas))
     if changed.all(energy => energy is none) { return 0 }
     mixing.combine(
       either(changed[0], today[0]),
@@ -99,16 +94,23 @@ fn count_tile(city: City, tile: Tile, proposals: [Proposal], areas: Areas, limit
 }
 
 // Each proposal is compared with today's levels, and not on top of the others.
-pub fn count(city: City, proposals: [Proposal], areas: Areas, limit: Limit) -> Counts {
-  tiles = parallel.filled_by(city.tile_count(), index => {
-    count_tile(city, city.tile(index), proposals, areas, i16(limit.units))
+pub fn count_all(layers: Layers, proposals: [Proposal], limit: Limit) -> Counts {
+  var total = Counts { exposed: 0, lacking_data: 0, helped: List.filled(proposals.size, 0) }
+  by_core = sweep.each_stripe(layers, total, (edit counts, edit stripe) => {
+    stripe.each_tile(
+      layers,
+      (edit tile) => counts.add(count(tile.city, proposals, tile.areas, limit)),
+    )
   })
 
-  Counts {
-    exposed: tiles.sum(tile => tile.exposed),
-    lacking_data: tiles.sum(tile => tile.lacking_data),
-    helped: List.filled_by(proposals.size, at => tiles.sum(tile => tile.helped[at])),
-  }
+  for counts in by_core { total.add(counts) }
+  total
+}
+
+fn Counts.add(edit self, more: Counts) {
+  @exposed += more.exposed
+  @lacking_data += more.lacking_data
+  for at, helped in more.helped { @helped[at] += helped }
 }
 
 // Puts the proposals in order, best first. Those that tie stay in the study's order.

@@ -1,0 +1,74 @@
+// A study's grids, whatever their kind, as pieces that can be read one at a time.
+import ./bands { Residents }
+import ./grid { Frame, GridFile, InPieces }
+import ./levels { Level }
+import ./mixing { Period, Source, Weights }
+import ./rules { AreaRule, LevelRule, ResidentRule }
+import ./runs { Runs }
+
+pub type Kind = residents | levels(Source, Period, LevelRule) | area
+
+pub type Cells = residents(Runs<Residents>) | levels(Runs<Level>) | area(Runs<u8>)
+
+// Stripes on different cores may share a piece.
+pub type Piece = Frozen<Cells>
+
+pub fn size_of(cells: Cells) -> Size {
+  match cells {
+    :residents(runs) => runs.size
+    :levels(runs) => runs.size
+    :area(runs) => runs.size
+  }
+}
+
+type Store = on_disk(GridFile) | in_memory(List<Piece>)
+
+pub type Layer { pub readonly kind: Kind, pub readonly frame: Frame, store: Store }
+
+// Each area's layer comes in the same order as its name.
+pub data Layers { all: List<Layer>, frame: Frame, weights: Weights, area_names: List<Text> }
+
+// Reads only the header for now.
+pub fn Layer.open(path: Path, kind: Kind, piece_size: Size = grid.usual_piece_size) -> Layer {
+  file = GridFile.open(path, piece_size)
+  Layer { kind, frame: file.frame(), store: :on_disk(file) }
+}
+
+// Reads and checks the whole grid.
+pub fn Layer.load(path: Path, kind: Kind) -> Layer {
+  match kind {
+    :residents => in_memory(kind, grid.read_file(path, ResidentRule {}), runs => :residents(runs))
+    :levels(_, _, rule) => in_memory(kind, grid.read_file(path, rule), runs => :levels(runs))
+    :area => in_memory(kind, grid.read_file(path, AreaRule {}), runs => :area(runs))
+  }
+}
+
+fn in_memory<T: Plain>(
+  kind: Kind,
+  take found: InPieces<T>,
+  wrap: fn(take Runs<T>) -> Cells,
+) -> Layer {
+  var pieces = List<Piece>()
+  for runs in take found.pieces { pieces.push(Frozen.of(wrap(runs))) }
+  Layer { kind, frame: found.frame, store: :in_memory(pieces) }
+}
+
+pub fn Layer.piece_count(self) -> Size {
+  match @store {
+    :on_disk(file) => file.piece_count()
+    :in_memory(pieces) => pieces.size
+  }
+}
+
+pub fn Layer.has_changed(self) -> Bool { @store is :on_disk(file) and file.has_changed() }
+
+pub fn Layer.piece(self, index: Size, edit buffer: List<u8>) -> Piece {
+  match @store {
+    :in_memory(pieces) => pieces[index]
+    :on_disk(file) => Frozen.of<Cells>(match @kind {
+      :residents => :residents(file.read_piece(index, ResidentRule {}, edit buffer))
+      :levels(_, _, rule) => :levels(file.read_piece(index, rule, edit buffer))
+      :area => :area(file.read_piece(index, AreaRule {}, edit buffer))
+    })
+  }
+}
