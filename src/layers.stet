@@ -25,7 +25,7 @@ type Store = on_disk(GridFile) | in_memory(List<Piece>)
 
 pub type Layer { pub readonly kind: Kind, pub readonly frame: Frame, store: Store }
 
-// Each area's layer comes in the same order as its name.
+// The areas' layers come last, in the order of their names.
 pub data Layers { all: List<Layer>, frame: Frame, weights: Weights, area_names: List<Text> }
 
 // Reads only the header for now.

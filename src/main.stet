@@ -73,7 +73,7 @@ fn rank(folder: Path, limit: Limit) {
   }
 
   counts = loading.with_layers(folder, plan, plan.proposals, layers => {
-    ranking.count_all(layers, plan.proposals, limit)
+    ranking.count(layers, plan.proposals, limit)
   })
 
   io.write_stdout(report.ranking_table(plan.proposals, counts, limit))

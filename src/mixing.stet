@@ -2,6 +2,7 @@
 //
 // They only add energies and multiply them by positive weights, in a fixed order. Rounding can't
 // make such a total grow when one of its parts shrinks, which is why quieting never raises a level.
+import cpu/simd512
 import ./levels { Decibels, Level }
 
 pub type Source = road | rail | aircraft
@@ -45,6 +46,7 @@ pub simd fn daily_energy(
 ) {
   require day.size == out.size, evening.size == out.size, night.size == out.size
 
+  simd512.enable()
   for i in 0..out.size {
     out[i] = weights.day * levels.to_energy(day[i])
       + weights.evening * levels.to_energy(evening[i])
@@ -56,6 +58,7 @@ pub simd fn daily_energy(
 pub simd fn combine(road: [F32], rail: [F32], aircraft: [F32], edit out: [i16]) {
   require road.size == out.size, rail.size == out.size, aircraft.size == out.size
 
+  simd512.enable()
   for i in 0..out.size { out[i] = levels.from_energy(road[i] + rail[i] + aircraft[i]) }
 }
 
@@ -66,6 +69,7 @@ pub const no_source = 255
 pub simd fn label_loudest(road: [F32], rail: [F32], aircraft: [F32], edit out: [u8]) {
   require road.size == out.size, rail.size == out.size, aircraft.size == out.size
 
+  simd512.enable()
   for i in 0..out.size {
     is_road = (road[i] >= rail[i]) & (road[i] >= aircraft[i])
     loudest: u8 = if is_road { 0 } else if rail[i] >= aircraft[i] { 1 } else { 2 }

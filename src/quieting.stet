@@ -1,4 +1,5 @@
 // Quieting measures, and what they do to a source's levels.
+import cpu/simd512
 import ./exposure { City, Tile }
 import ./levels { Decibels, Level, gap, silence }
 import ./mixing { Period, Source }
@@ -18,27 +19,23 @@ pub data Measure {
 // empty if no cell is inside.
 pub type Areas = Map<Text, List<u8>>
 
-pub fn Measure.reaches(self, source: Source, areas: Areas) -> Bool {
-  if @source != source { return false }
-  name = @area else return true
-  areas[name].has(1)
-}
-
-inline fn lowered(level: Level, hundredths: i32) -> Level {
+inline fn lowered(level: Level, hundredths: i16) -> Level {
   require 0 <= hundredths <= 20_000
 
-  if level == gap { gap } else { i16(max(i32(level) - hundredths, silence)) }
+  if level == gap { gap } else { max(level, silence + hundredths) - hundredths }
 }
 
 simd fn lower_all(edit cells: [Level], reduction: Reduction) {
-  hundredths = i32(reduction.units)
+  simd512.enable()
+  hundredths = i16(reduction.units)
   for i in 0..cells.size { cells[i] = lowered(cells[i], hundredths) }
 }
 
 simd fn lower_inside(edit cells: [Level], area: [u8], reduction: Reduction) {
   require area.size == cells.size
 
-  hundredths = i32(reduction.units)
+  simd512.enable()
+  hundredths = i16(reduction.units)
   for i in 0..cells.size {
     cells[i] = lowered(cells[i], if area[i] != 0 { hundredths } else { 0 })
   }

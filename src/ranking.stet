@@ -1,10 +1,11 @@
 // Compares proposals by the residents that each brings below a chosen level.
+import cpu/simd512
 import ./bands { Limit, Residents }
-import ./exposure { City, Tile }
 import ./layers { Layers }
-import ./sweep
-import ./levels { gap }
-import ./mixing { Source }
+import ./sample { Sample, resize }
+import ./sweep { Tile }
+import ./levels { Level, gap }
+import ./mixing { ByPeriod, Period, Source }
 import ./quieting { Areas, Measure }
 
 pub data Proposal { name: Text, measures: List<Measure> }
@@ -20,12 +21,13 @@ pub data Place { proposal: Size, rank: Int }
 // below.
 simd fn brought_below(before: [i16], after: [i16], residents: [Residents], limit: i16) -> Int {
   require before.size == residents.size, after.size == residents.size
-  require residents.size < 1 << 30
+  require residents.size <= sample.max_cells
 
   claim result == range_list(0, residents.size).sum(i => {
     if before[i] != gap and after[i] < limit <= before[i] { Int(residents[i]) } else { 0 }
   })
 
+  simd512.enable()
   var total = 0
   for i in 0..residents.size {
     is_helped = (before[i] != gap) & (before[i] >= limit) & (after[i] < limit)
@@ -37,8 +39,9 @@ simd fn brought_below(before: [i16], after: [i16], residents: [Residents], limit
 
 // Returns the residents who are at or above the limit, and those who lack data.
 simd fn count_today(today: [i16], residents: [Residents], limit: i16) -> (Int, Int) {
-  require today.size == residents.size, residents.size < 1 << 30
+  require today.size == residents.size, residents.size <= sample.max_cells
 
+  simd512.enable()
   var exposed = 0, lacking_data = 0
   for i in 0..residents.size {
     exposed += if (today[i] != gap) & (today[i] >= limit) { Int(residents[i]) } else { 0 }
@@ -48,69 +51,133 @@ simd fn count_today(today: [i16], residents: [Residents], limit: i16) -> (Int, I
   (exposed, lacking_data)
 }
 
-// A source's daily energy in a tile after the measures, or none if they don't change it.
-fn quieted_energy(city: City, source: Source, measures: [Measure], areas: Areas) -> List<F32>? {
-  if not measures.any(measure => measure.reaches(source, areas)) { return none }
-  grids = try city.sources.get(source)
-  var day = copy grids.day
-  var evening = copy grids.evening
-  var night = copy grids.night
-  quieting.quiet(edit day, source, :day, measures, areas)
-  quieting.quiet(edit evening, source, :evening, measures, areas)
-  quieting.quiet(edit night, source, :night, measures, areas)
-  var energy = List<F32>.filled(day.size, 0.0)
-  mixing.daily_energy(day, evening, night, city.weights, edit energy)
-  energy
+// One core's counts so far, and the lists that it uses again for each tile. Only the cells where
+// somebody is exposed today can count toward a proposal, so it's only tried on those.
+type Counter {
+  counts: Counts,
+  inhabited: Sample,
+  exposed: Sample,
+  // For each proposal, the positions of its measures' areas, or none if any measure is citywide.
+  areas_of: List<List<Size>?>,
+  areas: Areas,
+  quieted: ByPeriod<List<Level>> = ByPeriod<List<Level>> { day: [], evening: [], night: [] },
+  energies: [List<F32>; 3] = [[], [], []],
+  after: List<i16> = [],
 }
 
-fn either(changed: List<F32>?, today: [F32]) -> [F32] {
-  if changed is some(energy) { energy } else { today }
-}
-
-// Every proposal is tried while the tile is in the cache, and reuses the energy of the sources that
-// it leaves alone.
-fn count(city: City, proposals: [Proposal], areas: Areas, below: Limit) -> Counts {
-  (residents, limit) = (city.residents, i16(below.units))
-  tile = Tile { start: 0, end: residents.size }
-  today = Source.all.map(source => city.energy(source, tile))
-  var before = List<i16>.filled(tile.size(), 0), after = List<i16>.filled(tile.size(), 0)
-  mixing.combine(today[0], today[1], today[2], edit before)
-  (exposed, lacking_data) = count_today(before, residents, limit)
-  helped = proposals.map(proposal => {
-    if exposed == 0 { return 0 }
-    changed = Source.all.map(source => quieted_energy(city, source, proposal.measures, areas))
-    if changed.all(energy => energy is none) { return 0 }
-    mixing.combine(
-      either(changed[0], today[0]),
-      either(changed[1], today[1]),
-      either(changed[2], today[2]),
-      edit after,
-    )
-
-    brought_below(before, after, residents, limit)
+// Every tile will have the same sources and areas as `like`.
+fn Counter.new(like: Tile, proposals: [Proposal]) -> Counter {
+  names = like.areas.keys()
+  areas_of = proposals.map<List<Size>?>(proposal => {
+    found = proposal.measures.filter_map(measure => Size.of(try names.find(try measure.area)))
+    if found.size == proposal.measures.size { found } else { none }
   })
 
-  Counts { exposed, lacking_data, helped }
+  Counter {
+    counts: Counts { exposed: 0, lacking_data: 0, helped: List.filled(proposals.size, 0) },
+    inhabited: Sample(like.city),
+    exposed: Sample(like.city),
+    areas_of,
+    areas: like.areas,
+  }
+}
+
+fn Counter.add(edit self, tile: Tile, proposals: [Proposal], limit: i16) {
+  @inhabited.take_inhabited(tile.city)
+  (exposed, lacking_data) = count_today(@inhabited.levels, @inhabited.city.residents, limit)
+  @counts.exposed += exposed
+  @counts.lacking_data += lacking_data
+  if exposed == 0 { return }
+
+  @exposed.take_exposed(@inhabited, limit)
+  extents = tile.areas.map((_, area) => @exposed.extent(area))
+  for at, proposal in proposals {
+    (start, end) = if @areas_of[at] is some(areas) {
+      covering(areas, extents)
+    } else {
+      (0, @exposed.levels.size)
+    }
+
+    if start < end {
+      @counts.helped[at] += @helped(proposal.measures, tile.areas, start, end, limit)
+    }
+  }
+}
+
+fn covering(areas: [Size], extents: [(Size, Size)]) -> (Int, Int) {
+  var start = sample.max_cells, end = 0
+  for area in areas {
+    (first, after) = extents[area]
+    if first < after { (start, end) = (min(start, first), max(end, after)) }
+  }
+
+  (start, end)
+}
+
+// Tries the measures on a range of the exposed cells. A source that they leave alone keeps its
+// energy.
+fn Counter.helped(
+  edit self,
+  measures: [Measure],
+  areas: Areas,
+  start: Size,
+  end: Size,
+  limit: i16,
+) -> Int {
+  for at, measure in measures {
+    name = measure.area else continue
+    if measures[..at].any(earlier => earlier.area == name) { continue }
+    area = areas[name]
+    edit flags = @areas[name]
+    flags.clear()
+    if area.is_empty() { continue }
+    for position in @exposed.positions[start..end] { flags.push(area[position]) }
+  }
+
+  city = @exposed.city
+  var is_changed = [false; 3]
+  for source, grids in city.sources {
+    if not measures.any(measure => measure.source == source) { continue }
+    for period in Period.all {
+      edit cells = @quieted.at(period)
+      cells.clear()
+      cells.extend(grids.at(period)[start..end])
+      quieting.quiet(edit cells, source, period, measures, @areas)
+    }
+
+    edit energy = @energies[Int(source)]
+    resize(edit energy, end - start, 0.0)
+    mixing.daily_energy(@quieted.day, @quieted.evening, @quieted.night, city.weights, edit energy)
+    is_changed[Int(source)] = true
+  }
+
+  resize(edit @after, end - start, 0)
+  mixing.combine(
+    either(is_changed[0], @energies[0], @exposed.energies[0][start..end]),
+    either(is_changed[1], @energies[1], @exposed.energies[1][start..end]),
+    either(is_changed[2], @energies[2], @exposed.energies[2][start..end]),
+    edit @after,
+  )
+
+  brought_below(@exposed.levels[start..end], @after, city.residents[start..end], limit)
+}
+
+fn either(is_changed: Bool, changed: [F32], today: [F32]) -> [F32] {
+  if is_changed { changed } else { today }
 }
 
 // Each proposal is compared with today's levels, and not on top of the others.
-pub fn count_all(layers: Layers, proposals: [Proposal], limit: Limit) -> Counts {
-  var total = Counts { exposed: 0, lacking_data: 0, helped: List.filled(proposals.size, 0) }
-  by_core = sweep.each_stripe(layers, total, (edit counts, edit stripe) => {
-    stripe.each_tile(
-      layers,
-      (edit tile) => counts.add(count(tile.city, proposals, tile.areas, limit)),
-    )
+pub fn count(layers: Layers, proposals: [Proposal], limit: Limit) -> Counts {
+  fresh = Counter(Tile.empty(layers), proposals)
+  by_core = sweep.each_stripe(layers, fresh, (edit counter, edit stripe) => {
+    stripe.each_tile(layers, (edit tile) => counter.add(tile, proposals, i16(limit.units)))
   })
 
-  for counts in by_core { total.add(counts) }
-  total
-}
-
-fn Counts.add(edit self, more: Counts) {
-  @exposed += more.exposed
-  @lacking_data += more.lacking_data
-  for at, helped in more.helped { @helped[at] += helped }
+  Counts {
+    exposed: by_core.sum(core => core.counts.exposed),
+    lacking_data: by_core.sum(core => core.counts.lacking_data),
+    helped: List.filled_by(proposals.size, at => by_core.sum(core => core.counts.helped[at])),
+  }
 }
 
 // Puts the proposals in order, best first. Those that tie stay in the study's order.

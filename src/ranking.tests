@@ -1,4 +1,5 @@
 import ./cities { CitySize, Plan }
+import ./exposure { City }
 import ./levels { Decibels }
 
 test "proposals that tie share a rank, and keep the study's order" {
@@ -13,6 +14,18 @@ test "only residents who cross the limit are helped" {
   expect brought_below(before, after, [1, 20, 300, 4000, 50_000], 5500) == 1
 }
 
+// The counter has had a different tile first, of which nothing may be left in its lists.
+fn count_city(city: City, proposals: [Proposal], areas: Areas, limit: Limit) -> Counts {
+  tile = Tile { city, areas }
+  var counter = Counter(tile, proposals), other = copy tile
+  zeros = copy counter.counts
+  other.city.residents.fill(1)
+  counter.add(other, proposals, 0)
+  counter.counts = zeros
+  counter.add(tile, proposals, i16(limit.units))
+  counter.counts
+}
+
 type TestLimit = Int where 6000 <= it <= 7500
 
 test "a proposal's count is the change in the quietest band of its own map" (
@@ -21,7 +34,13 @@ test "a proposal's count is the change in the quietest band of its own map" (
   plans: [Plan; 2],
   hundredths: TestLimit,
 ) {
-  city = cities.random_city(size, seed)
+  var city = cities.random_city(size, seed)
+  if each(false, true) {
+    for edit people in city.residents {
+      if people % 4 != 0 { people = 0 }
+    }
+  }
+
   areas = cities.random_areas(size, seed)
   limit = Decibels.units(hundredths)
   proposals = plans.map(plan => Proposal { name: "", measures: plan.measures() })
@@ -32,7 +51,7 @@ test "a proposal's count is the change in the quietest band of its own map" (
     exposure.survey(quieter, [limit]).tally.by_band[0] - today.by_band[0]
   })
 
-  expect count(city, proposals, areas, limit)
+  expect count_city(city, proposals, areas, limit)
     == Counts { exposed: today.by_band[1], lacking_data: today.lacking_data, helped }
 }
 
@@ -47,5 +66,5 @@ test "a measure whose area is only in the last tile helps the residents there" {
 
   areas = cities.random_areas(:over_two_tiles, 1)
   expect expected > 0
-  expect count(city, [Proposal { name: "", measures }], areas, 55).helped == [expected]
+  expect count_city(city, [Proposal { name: "", measures }], areas, 55).helped == [expected]
 }

@@ -61,7 +61,7 @@ pub data Tile { city: City, areas: Areas }
 
 pub type Stripe { pub readonly index: Size, size: Size, readers: List<Reader>, tile: Tile }
 
-fn Stripe.new(layers: Layers) -> Stripe {
+pub fn Tile.empty(layers: Layers) -> Tile {
   var city = City { residents: [], sources: Map(), weights: layers.weights }
   for layer in layers.all {
     if layer.kind is :levels(source, _, _) {
@@ -70,7 +70,7 @@ fn Stripe.new(layers: Layers) -> Stripe {
   }
 
   areas = Map.of(layers.area_names, name => (copy name, List<u8>()))
-  Stripe { index: 0, size: 0, readers: [], tile: Tile { city, areas } }
+  Tile { city, areas }
 }
 
 fn Reader.take_residents(edit self, count: Size, edit out: List<u32>) {
@@ -102,18 +102,20 @@ fn Reader.take_area(edit self, count: Size, edit out: List<u8>) {
 pub fn Stripe.each_tile(edit self, layers: Layers, visit: fn(edit Tile)) {
   for start in 0..@size by tile_size {
     count = min(tile_size, @size - start)
-    var next_area = 0
     for at, layer in layers.all {
       edit reader = @readers[at]
       match layer.kind {
         :residents => reader.take_residents(count, edit @tile.city.residents)
         :levels(source, period, _) =>
           reader.take_levels(count, edit @tile.city.sources[source].at(period))
-        :area => {
-          reader.take_area(count, edit @tile.areas[layers.area_names[next_area]])
-          next_area += 1
-        }
+        :area => {}
       }
+    }
+
+    var next = layers.all.size - layers.area_names.size
+    for _, edit area in @tile.areas {
+      @readers[next].take_area(count, edit area)
+      next += 1
     }
 
     visit(edit @tile)
@@ -160,7 +162,8 @@ fn on_cores<S: Owned + Copy, E: Copy>(
 }
 
 fn work<E>(layers: Layers, progress: tasks.Notify, visit: fn(edit Stripe) fails E) {
-  var stripe = Stripe(layers), buffer = List<u8>()
+  var stripe = Stripe { index: 0, size: 0, readers: [], tile: Tile.empty(layers) }
+  var buffer = List<u8>()
   loop {
     match take next_job(progress) {
       :read(grid, index) => {
