@@ -39,13 +39,26 @@ fn write<E>(file: MapFile, found: Exposure, layout: Layout, add: fn([u8]) fails 
     :level_grid => grid_writing.write(frame, level_spellings(), at => found.levels[at], add)
     :band_grid => write_labels(frame, found.bands, bands.no_band, add)
     :loudest_grid => write_labels(frame, found.loudest, mixing.no_source, add)
-    :band_picture => add(png.encode(found.bands, frame.columns, pictures.band_palette(edges)))
-    :loudest_picture => add(png.encode(found.loudest, frame.columns, pictures.source_palette()))
+    :band_picture => add(picture(found.bands, frame, pictures.band_palette(edges)))
+    :loudest_picture => add(picture(found.loudest, frame, pictures.source_palette()))
     :page => {
       (by_band, by_source) = (MapFile.band_picture.file_name, MapFile.loudest_picture.file_name)
       add(pictures.page(layout.title, found.tally, edges, by_band, by_source).text())
     }
   }
+}
+
+fn picture(pixels: [u8], frame: Frame, palette: [png.Color]) -> List<u8> {
+  var encoder = png.Encoder(frame.columns, frame.rows, palette)
+  var buffer = List<u8>()
+  var file = List<u8>()
+  encoder.add(png.Strip(pixels, frame.columns, edit buffer))
+  for png.Patch { at, bytes } in encoder.finish() {
+    file.grow_to(at + bytes.size, 0)
+    file[at..at + bytes.size].copy_from(bytes)
+  }
+
+  file
 }
 
 fn level_spellings() -> Spellings {
