@@ -4,9 +4,7 @@ import io
 import ./bands { Edges }
 import ./exposure { Exposure }
 import ./grid { Frame }
-import ./grid_writing { Spellings, no_data }
-import ./levels { Decibels }
-import ./mixing
+import ./grid_writing { Lines }
 import ./pictures
 import ./png
 
@@ -36,9 +34,20 @@ pub fn save_all(folder: Path, found: Exposure, layout: Layout) {
 fn write<E>(file: MapFile, found: Exposure, layout: Layout, add: fn([u8]) fails E) {
   (frame, edges) = (layout.frame, layout.edges)
   match file {
-    :level_grid => grid_writing.write(frame, level_spellings(), at => found.levels[at], add)
-    :band_grid => write_labels(frame, found.bands, bands.no_band, add)
-    :loudest_grid => write_labels(frame, found.loudest, mixing.no_source, add)
+    :level_grid | :band_grid | :loudest_grid => {
+      add(grid_writing.header(frame))
+      var lines = Lines()
+      for row in 0..frame.rows {
+        if file is :level_grid {
+          lines.set_levels(found.levels.chunk(row, frame.columns), frame.columns)
+        } else {
+          labels = if file is :band_grid { found.bands[..] } else { found.loudest[..] }
+          lines.set_labels(labels.chunk(row, frame.columns), frame.columns)
+        }
+
+        add(lines.bytes())
+      }
+    }
     :band_picture => add(picture(found.bands, frame, pictures.band_palette(edges)))
     :loudest_picture => add(picture(found.loudest, frame, pictures.source_palette()))
     :page => {
@@ -59,16 +68,4 @@ fn picture(pixels: [u8], frame: Frame, palette: [png.Color]) -> List<u8> {
   }
 
   file
-}
-
-fn level_spellings() -> Spellings {
-  Spellings(levels.silence, levels.gap, level => {
-    if level == levels.gap { no_data } else { Decibels.units(level).text() }
-  })
-}
-
-// People count bands and sources from 1.
-fn write_labels<E>(frame: Frame, labels: [u8], unknown: u8, add: fn([u8]) fails E) {
-  spellings = Spellings(0, 255, label => if label == unknown { no_data } else { "{label + 1}" })
-  grid_writing.write(frame, spellings, at => labels[at], add)
 }
