@@ -1,4 +1,5 @@
 // Noise bands, and the count of the residents in each.
+import cpu/simd512
 import ./levels { Decibels, gap }
 
 // The label of a cell that lacks data. Any other label is a band's position, from 0 for the
@@ -29,6 +30,7 @@ pub simd fn label(cell_levels: [i16], edges: Edges, edit out: [u8]) {
 
   claim every i in 0..out.size { out[i] == band_of(cell_levels[i], edges) }
 
+  simd512.enable()
   out.fill(0)
   for edge in edges {
     start = i16(edge.units)
@@ -51,6 +53,17 @@ pub proof fn quieter_is_never_in_a_louder_band(quieter: i16, louder: i16, edges:
 
 // Thousandths of a resident.
 pub data Tally { by_band: List<Int>, lacking_data: Int }
+
+pub fn Tally.empty(band_count: Size) -> Tally {
+  Tally { by_band: List.filled(band_count, 0), lacking_data: 0 }
+}
+
+pub fn Tally.add(edit self, more: Tally) {
+  require more.by_band.size == @by_band.size
+
+  for band, count in more.by_band { @by_band[band] += count }
+  @lacking_data += more.lacking_data
+}
 
 pub spec fn residents_in(band: Int, labels: [u8], residents: [Residents]) -> Int {
   range_list(0, min(labels.size, residents.size)).sum(i => {

@@ -1,5 +1,6 @@
 // Writes grids in the Esri ASCII format, some rows at a time.
 import arrays
+import hint
 import masks
 import cpu/simd512
 import ./grid { Frame }
@@ -87,17 +88,25 @@ inline fn Lines.set<T: Plain>(
         if written > 0 { continue }
       }
 
-      for cell in row[start..].first_items(group_size) {
-        word = word_of(cell)
-        out.store_le64(size, word.bytes)
-        size += word.size
-      }
+      size += write_words(row[start..].first_items(group_size), word_of, edit out[size..])
     }
 
     out[size - 1] = '\n'
   }
 
   @size = size
+}
+
+fn write_words<T: Plain>(cells: [T], word_of: fn(T) -> Word, edit out: [u8]) -> Size {
+  hint.no_inline()
+  var size = 0
+  for cell in cells {
+    word = word_of(cell)
+    out.store_le64(size, word.bytes)
+    size += word.size
+  }
+
+  size
 }
 
 // Levels from 10.00 to 99.99 dB take six bytes, and so does a gap.

@@ -4,12 +4,10 @@ import ./bands { Limit, People, Residents }
 import ./exposure { City }
 import ./grid { Frame, Grid, Unusual }
 import ./layers { Kind, Layer, Layers }
-import ./levels { Decibels, Level }
 import ./mixing { ByPeriod, Period, Source, Weights }
 import ./quieting { Areas }
 import ./ranking { Proposal }
 import ./rules { AreaRule, LevelRule, ResidentRule }
-import ./runs
 import ./study { Study }
 
 pub const study_name = "study.json"
@@ -32,11 +30,11 @@ const max_open_grids = 128
 // Calls `work` with the study's grids and the proposals' areas, to read from the disk as it goes.
 // If anything about them is unusual or wrong, they're loaded one at a time, which finds the first
 // mistake. If there's none, `work` then starts again.
-pub fn with_layers<T: Owned, E>(
+pub fn with_layers<T: Owned>(
   folder: Path,
   plan: Study,
   proposals: [Proposal],
-  work: fn(Layers) -> T fails E | Unusual,
+  work: fn(Layers) -> T fails Unusual | io.Error,
 ) -> T {
   area_names = Set.of(study.area_names(proposals)).keys()
   wanted = wanted_grids(plan, area_names)
@@ -45,7 +43,18 @@ pub fn with_layers<T: Owned, E>(
     all = open_all(folder, wanted)
     on_disk = Layers { frame: all[0].frame, all, weights, area_names }
     return work(on_disk)
-  } catch Unusual(_) {}
+  } catch e {
+    match e {
+      Unusual(_) => {}
+      BadInput(bad) => fail bad
+
+      // A mistake in the study is reported ahead of a failure to write its maps.
+      io.Error(error) => {
+        _ = load_all(folder, wanted)
+        fail error
+      }
+    }
+  }
 
   all = load_all(folder, wanted)
   loaded = Layers { frame: all[0].frame, all, weights, area_names }
@@ -98,66 +107,6 @@ fn load_all(folder: Path, wanted: [Wanted]) -> List<Layer> {
   }
 
   all
-}
-
-// Also returns the ground that the residents' grid covers, which every other grid has to match.
-pub fn read_city(folder: Path, plan: Study) -> (City, Frame) {
-  Grid { frame, cells } = read_grid(folder, plan.residents, ResidentRule {})
-  var sources = Map<Source, ByPeriod<List<Level>>>()
-  for source in Source.all {
-    files = plan.sources.get(source) else continue
-    sources[source] = ByPeriod {
-      day: read_levels(folder, files.day, files.gaps_db, frame),
-      evening: read_levels(folder, files.evening, files.gaps_db, frame),
-      night: read_levels(folder, files.night, files.gaps_db, frame),
-    }
-  }
-
-  (City { residents: cells, sources, weights: Weights(plan.hours, plan.penalties_db) }, frame)
-}
-
-pub fn read_areas(folder: Path, proposals: [Proposal], frame: Frame) -> Areas {
-  var areas = Map<Text, List<u8>>()
-  for name in study.area_names(proposals) {
-    if areas.has(name) { continue }
-    areas[name] = cells_covering(frame, name, read_grid(folder, name, AreaRule {}))
-  }
-
-  areas
-}
-
-fn read_levels(folder: Path, name: Str, in_gaps: Limit?, frame: Frame) -> List<Level> {
-  found = read_grid(folder, name, LevelRule(in_gaps))
-  cells_covering(frame, name, found)
-}
-
-fn cells_covering<T: Plain>(frame: Frame, name: Str, take found: Grid<T>) -> List<T> {
-  if not frame.matches(found.frame) {
-    fail BadInput {
-      message: "{name}: it has {found.frame.describe()}, but the residents' grid has {frame.describe()}",
-    }
-  }
-
-  found.cells
-}
-
-fn read_grid<R: grid.Rule + Plain>(folder: Path, name: Str, rule: R) -> Grid<R.Cell> {
-  path = path_of(folder, name)
-  found = grid.read_file(path, rule) catch e {
-    match e {
-      io.Error(error) => fail unreadable(name, error)
-      grid.Invalid(invalid) => fail BadInput { message: "{name}: {invalid.message}" }
-    }
-  }
-
-  var cells = List<R.Cell>()
-  cells.reserve(found.frame.cell_count())
-  for piece in found.pieces {
-    var cursor = runs.Cursor()
-    _ = piece.unpack(edit cursor, piece.size, edit cells)
-  }
-
-  Grid { frame: found.frame, cells }
 }
 
 pub fn path_of(folder: Path, name: Str) -> Path {

@@ -56,14 +56,15 @@ fn map(folder: Path, options: MapOptions) {
     fail BadOption { message: "the study has no proposal named \"{name}\"" }
   }
 
-  refuse_to_overwrite_inputs(folder, plan, options.out.path())
-  var (city, frame) = loading.read_city(folder, plan)
-  areas = loading.read_areas(folder, proposals, frame)
-  for proposal in proposals { quieting.quiet_city(edit city, proposal.measures, areas) }
-  found = exposure.survey(city, plan.bands_db)
+  out = options.out.path()
+  refuse_to_overwrite_inputs(folder, plan, out)
   title = if options.proposal is some(name) { "Daily noise after: {name}" } else { "Daily noise" }
-  maps.save_all(options.out.path(), found, maps.Layout { title, frame, edges: plan.bands_db })
-  io.write_stdout(report.band_table(found.tally, plan.bands_db))
+  measures = proposals.flat_map(proposal => proposal.measures)
+  request = maps.Request { title, measures, edges: plan.bands_db }
+  tally =
+    loading.with_layers(folder, plan, proposals, layers => { maps.save_all(out, layers, request) })
+
+  io.write_stdout(report.band_table(tally, plan.bands_db))
 }
 
 fn rank(folder: Path, limit: Limit) {

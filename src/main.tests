@@ -1,5 +1,6 @@
 // These tests run the real main on a simulated machine, with a town of six cells.
 import server/scenarios { CommandResult, check_concurrent, read_file, run_command, write_file }
+import ./grid
 
 const header =
   "ncols 3\nnrows 2\nxllcorner 1000\nyllcorner 2000.5\ncellsize 10\nNODATA_value -9999\n"
@@ -97,6 +98,30 @@ test "maps that can't be written exit with 3, and no table" with scenarios {
     write_file("out", "a file")
     result = run_command("map town -o out")
     expect (result.exit_code, result.stdout) == (3, "")
+  })
+}
+
+test "a mistake that's only found while the maps are written leaves none of them" with scenarios {
+  with_town(() => {
+    expect run_command("map town -o old").exit_code == 0
+    before = read_file("old/level.asc")
+    write_file("blocked", "a file")
+    write_file("town/rail/n.asc", header + "1 1 1 1 1 x")
+    expect run_command("map town -o {each("old", "new", "blocked")}")
+      == refusal(`rail/n.asc: row 2, column 3 is "x", but must be a level from -200 to 200 dB`)
+    expect read_file("old/level.asc") == before
+    expect read_file("new/level.asc") is none
+  })
+}
+
+test "a study that can't be read in pieces gives the same answers" with scenarios {
+  with_town(() => {
+    ranked = run_command("rank town --below 55")
+    long_word = header + "40 55 60 50 80 75." + "0".repeat(grid.usual_piece_size + 2000)
+    write_file("town/road/d.asc", each(" ".repeat(2000) + header + "40 55 60 50 80 75", long_word))
+    expect run_command("map town -o out") == CommandResult { stdout: band_table }
+    expect read_file("out/level.asc") == header + "40.00 55.00 63.01\n60.41 -9999 75.00\n"
+    expect run_command("rank town --below 55") == ranked
   })
 }
 

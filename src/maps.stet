@@ -1,12 +1,14 @@
-// Saves a city's exposure as files.
-import cores
-import io
-import ./bands { Edges }
+// Works out a city's exposure and saves it as files, a stripe at a time.
+import tasks
+import ./bands { Edges, Tally }
+import ./drafts { Draft }
 import ./exposure { Exposure }
-import ./grid { Frame }
 import ./grid_writing { Lines }
+import ./layers { Layers }
 import ./pictures
-import ./png
+import ./png { Encoder, Patch, Strip }
+import ./quieting { Measure }
+import ./sweep { Stripe }
 
 pub table MapFile | file_name: Str {
   level_grid      | "level.asc"
@@ -19,53 +21,116 @@ pub table MapFile | file_name: Str {
 
 pub fn MapFile.path(self, folder: Path) -> Path { "{folder}/{@file_name}" }
 
-// What the maps need to know besides the exposure itself.
-pub data Layout { title: Text, frame: Frame, edges: Edges }
+// What to map, besides the grids themselves.
+pub data Request { title: Text, measures: List<Measure>, edges: Edges }
 
-// Each file is replaced whole or not at all, and runs that share a folder take turns.
-pub fn save_all(folder: Path, found: Exposure, layout: Layout) {
-  io.make_folders(folder)
-  _lock = io.lock("{folder}/")
-  _ = cores.map(MapFile.all, file => {
-    io.save_with(file.path(folder), add => write(file, found, layout, add))
+pub fn save_all(folder: Path, layers: Layers, request: Request) -> Tally {
+  drafts.save_all(
+    folder,
+    MapFile.all.map(file => file.file_name),
+    files => write_all(files, layers, request),
+  )
+}
+
+const grid_files: [MapFile; 3] = [:level_grid, :band_grid, :loudest_grid]
+const picture_files: [MapFile; 2] = [:band_picture, :loudest_picture]
+
+// `files` has a draft for each MapFile.
+fn write_all(files: [Draft], layers: Layers, request: Request) -> Tally {
+  (frame, edges) = (layers.frame, request.edges)
+  header = grid_writing.header(frame)
+  for file in grid_files { files[Int(file)].write_at(0, header) }
+  palettes = [pictures.band_palette(edges), pictures.source_palette()]
+  encoders = palettes.map(palette => Encoder(frame.columns, frame.rows, palette))
+  turn_ended = tasks.Notify.new()
+  with Ends = FileEnds { grid_sizes: [header.size; 3], encoders } {
+    by_core = sweep.each_stripe(layers, Mapper(edges), (edit mapper, edit stripe) => {
+      mapper.survey(edit stripe, layers, request)
+      mapper.write(files, stripe.index, frame.columns, turn_ended)
+      _ = tasks.yield_now()
+    })
+
+    for (file, patch) in Ends.finish_pictures() { files[Int(file)].write_at(patch.at, patch.bytes) }
+    var tally = Tally.empty(edges.size + 1)
+    for mapper in by_core { tally.add(mapper.found.tally) }
+    (by_band, by_source) = (MapFile.band_picture.file_name, MapFile.loudest_picture.file_name)
+    page = pictures.page(request.title, tally, edges, by_band, by_source)
+    files[Int(MapFile.page)].write_at(0, page.text())
+    tally
+  }
+}
+
+// One core's work. `found` has the cells of its latest stripe, and the tally of all its stripes.
+type Mapper { found: Exposure, lines: [Lines; 3], buffer: List<u8> = [] }
+
+fn Mapper.new(edges: Edges) -> Mapper {
+  found = Exposure { levels: [], bands: [], loudest: [], tally: Tally.empty(edges.size + 1) }
+  Mapper { found, lines: [Lines(), Lines(), Lines()] }
+}
+
+fn Mapper.survey(edit self, edit stripe: Stripe, layers: Layers, request: Request) {
+  @found.levels.clear()
+  @found.bands.clear()
+  @found.loudest.clear()
+  stripe.each_tile(layers, (edit tile) => {
+    quieting.quiet_city(edit tile.city, request.measures, tile.areas)
+    part = exposure.survey(tile.city, request.edges)
+    @found.levels.extend(part.levels)
+    @found.bands.extend(part.bands)
+    @found.loudest.extend(part.loudest)
+    @found.tally.add(part.tally)
   })
 }
 
-fn write<E>(file: MapFile, found: Exposure, layout: Layout, add: fn([u8]) fails E) {
-  (frame, edges) = (layout.frame, layout.edges)
-  match file {
-    :level_grid | :band_grid | :loudest_grid => {
-      add(grid_writing.header(frame))
-      var lines = Lines()
-      for row in 0..frame.rows {
-        if file is :level_grid {
-          lines.set_levels(found.levels.chunk(row, frame.columns), frame.columns)
-        } else {
-          labels = if file is :band_grid { found.bands[..] } else { found.loudest[..] }
-          lines.set_labels(labels.chunk(row, frame.columns), frame.columns)
-        }
+fn Mapper.write(edit self, files: [Draft], stripe: Size, columns: Size, turn_ended: tasks.Notify) {
+  @lines[0].set_levels(@found.levels, columns)
+  @lines[1].set_labels(@found.bands, columns)
+  @lines[2].set_labels(@found.loudest, columns)
+  strips = [
+    Strip(@found.bands, columns, edit @buffer),
+    Strip(@found.loudest, columns, edit @buffer),
+  ]
 
-        add(lines.bytes())
-      }
-    }
-    :band_picture => add(picture(found.bands, frame, pictures.band_palette(edges)))
-    :loudest_picture => add(picture(found.loudest, frame, pictures.source_palette()))
-    :page => {
-      (by_band, by_source) = (MapFile.band_picture.file_name, MapFile.loudest_picture.file_name)
-      add(pictures.page(layout.title, found.tally, edges, by_band, by_source).text())
-    }
-  }
+  // A stripe's place in the files is only known once those before it have been spelled out.
+  if not turn_ended.wait_until(() => Ends.is_next(stripe)) { fail files[0].canceled() }
+  (starts, patches) = Ends.extend([@lines[0].size, @lines[1].size, @lines[2].size], strips)
+  turn_ended.wake_all()
+  for at, file in grid_files { files[Int(file)].write_at(starts[at], @lines[at].bytes()) }
+  for (file, patch) in patches { files[Int(file)].write_at(patch.at, patch.bytes) }
 }
 
-fn picture(pixels: [u8], frame: Frame, palette: [png.Color]) -> List<u8> {
-  var encoder = png.Encoder(frame.columns, frame.rows, palette)
-  var buffer = List<u8>()
-  var file = List<u8>()
-  encoder.add(png.Strip(pixels, frame.columns, edit buffer))
-  for png.Patch { at, bytes } in encoder.finish() {
-    file.grow_to(at + bytes.size, 0)
-    file[at..at + bytes.size].copy_from(bytes)
+locked port Ends = FileEnds
+
+port type FileEnds { stripes: Size = 0, grid_sizes: [Size; 3], encoders: List<Encoder> }
+
+pub fn FileEnds.is_next(self, stripe: Size) -> Bool { stripe == @stripes }
+
+// A picture's bytes are held until there are this many.
+const least_write = 32 * 1024
+
+// Returns where the next stripe's lines start in each grid, and anything to write to the pictures.
+pub fn FileEnds.extend(
+  edit self,
+  sizes: [Size; 3],
+  strips: [Strip; 2],
+) -> ([Size; 3], List<(MapFile, Patch)>) {
+  starts = @grid_sizes
+  for at, size in sizes { @grid_sizes[at] += size }
+  var patches = List<(MapFile, Patch)>()
+  for at, edit encoder in @encoders {
+    encoder.add(strips[at])
+    if encoder.ready.size >= least_write { patches.push((picture_files[at], encoder.take_ready())) }
   }
 
-  file
+  @stripes += 1
+  (starts, patches)
+}
+
+pub fn FileEnds.finish_pictures(edit self) -> List<(MapFile, Patch)> {
+  var patches = List<(MapFile, Patch)>()
+  for at, edit encoder in @encoders {
+    for patch in encoder.finish() { patches.push((picture_files[at], patch)) }
+  }
+
+  patches
 }

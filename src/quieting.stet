@@ -1,6 +1,6 @@
 // Quieting measures, and what they do to a source's levels.
 import cpu/simd512
-import ./exposure { City, Tile }
+import ./exposure { City }
 import ./levels { Decibels, Level, gap, silence }
 import ./mixing { Period, Source }
 
