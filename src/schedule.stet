@@ -4,6 +4,9 @@
 // Nobody knows which cells a piece of a file has until those before it have been read. So pieces
 // are read in any order and lined up here, and a *stripe* of cells is handed out as soon as every
 // grid has reached its end.
+//
+// Moving cells between cores' caches is slow. So a core claims a stripe first, and then reads the
+// pieces that are likely to fall in it. It only reads others when it would have nothing to do.
 
 // The pieces of one grid that cover a stripe, which starts after `skipped` of the first one's
 // cells.
@@ -49,39 +52,82 @@ fn Lane.take_share<P: Owned + Copy>(edit self, start: Size, end: Size) -> Share<
   share
 }
 
-// No grid is read much more than `lead` cells past the next stripe's start, even if a core is held
-// up.
-pub data Sizes { cells: Size, stripe: Size, lead: Size } where 0 < stripe <= lead
+// `claims` has each core's stripe, and `ready` the shares of those that are waiting for their core.
+pub type Schedule<P> {
+  cells: Size,
+  stripe_size: Size where it > 0,
+  lanes: List<Lane<P>>,
+  claims: List<Size?>,
+  claimed: Size = 0,
+  ready: List<List<Share<P>>?>,
+  next_to_cut: Size = 0,
+}
 
-pub type Schedule<P> { sizes: Sizes, lanes: List<Lane<P>>, next_cell: Size = 0 }
-
-pub fn Schedule.new<P: Owned>(piece_counts: [Size], sizes: Sizes) -> Schedule<P> {
+pub fn Schedule.new<P: Owned>(
+  piece_counts: [Size],
+  cells: Size,
+  stripe_size: Size,
+  cores: Size,
+) -> Schedule<P> {
   Schedule {
-    sizes,
+    cells,
+    stripe_size,
     lanes: piece_counts.map(piece_count => Lane<P> { piece_count, pieces: Deque() }),
+    claims: List<Size?>.filled(cores, none),
+    ready: List<List<Share<P>>?>.filled_by(cores, _ => none),
   }
 }
 
-// After `finish`, any stripes that are left go to the cores that are still reading.
-pub fn Schedule.next_job<P: Owned + Copy>(edit self) -> Job<P> {
-  start = @next_cell
-  end = min(start + @sizes.stripe, @sizes.cells)
-  if start < end and @lanes.all(lane => lane.end >= end) {
+fn Schedule.bounds<P: Owned>(self, stripe: Size) -> (Size, Size) {
+  (stripe * @stripe_size, min((stripe + 1) * @stripe_size, @cells))
+}
+
+// Sets aside the shares of each claimed stripe that every grid has reached the end of.
+fn Schedule.cut_stripes<P: Owned + Copy>(edit self) {
+  while @claims.find(@next_to_cut) is some(core) {
+    (start, end) = @bounds(@next_to_cut)
+    for lane in reverse @lanes {
+      if lane.end < end { return }
+    }
+
     var shares = List<Share<P>>()
     for edit lane in @lanes { shares.push(lane.take_share(start, end)) }
-    @next_cell = end
-    return :stripe(start / @sizes.stripe, end - start, shares)
+    @ready[core] = shares
+    @next_to_cut += 1
+  }
+}
+
+// A core is only told to wait while another is reading, and should ask again after a delivery.
+pub fn Schedule.next_job<P: Owned + Copy>(edit self, core: Size) -> Job<P> {
+  if @claims[core] is none and @claimed * @stripe_size < @cells {
+    @claims[core] = @claimed
+    @claimed += 1
   }
 
-  var furthest_behind: Size? = none, least_end = Int.max_value()
+  @cut_stripes()
+  stripe = @claims[core] else return @read_before(Int.max_value(), Int.max_value()) else :finish
+  (start, end) = @bounds(stripe)
+  if @ready[core].take() is some(shares) {
+    @claims[core] = none
+    return :stripe(stripe, end - start, shares)
+  }
+
+  @read_before(start, end) else @read_before(end, end + @stripe_size) else :wait
+}
+
+// Hands out a piece of a grid that's short of `end`: the first that has reached `start`, or else
+// the one that's nearest to it.
+fn Schedule.read_before<P: Owned>(edit self, start: Int, end: Int) -> Job<P>? {
+  var nearest: Size? = none, furthest = -1
   for at, lane in @lanes {
-    if lane.handed_out() < lane.piece_count and lane.likely_end() < least_end {
-      (furthest_behind, least_end) = (at, lane.likely_end())
+    reached = lane.likely_end()
+    if furthest < reached < end and lane.handed_out() < lane.piece_count {
+      (nearest, furthest) = (at, reached)
+      if reached >= start { break }
     }
   }
 
-  grid = furthest_behind else return :finish
-  if least_end >= start + @sizes.lead { return :wait }
+  grid = try nearest
   @lanes[grid].pieces.push_back(none)
   :read(grid, @lanes[grid].handed_out() - 1)
 }
@@ -103,5 +149,5 @@ pub fn Schedule.deliver<P: Owned>(
   }
 
   is_complete = lane.used_up + lane.lined_up == lane.piece_count
-  if is_complete { lane.end == @sizes.cells } else { lane.end <= @sizes.cells }
+  if is_complete { lane.end == @cells } else { lane.end <= @cells }
 }

@@ -8,10 +8,10 @@ import ./levels { Level }
 import ./mixing { ByPeriod }
 import ./quieting { Areas }
 import ./runs { Cursor }
-import ./schedule { Job, Schedule, Share, Sizes }
+import ./schedule { Job, Schedule, Share }
 
 // A stripe is whole rows, and about this many cells.
-const stripe_cells = 32 * 1024
+const stripe_cells = 64 * 1024
 
 // Small enough for a tile's levels and energies to stay in the processor's cache between the loops.
 const tile_size = 4096
@@ -21,14 +21,36 @@ const cells_per_core = 8 * 1024
 
 locked port Jobs = Board
 
-port type Board { schedule: Schedule<Piece>, has_failed: Bool = false }
-
-pub fn Board.next(edit self) -> Job<Piece> {
-  if @has_failed { :finish } else { @schedule.next_job() }
+port type Board {
+  schedule: Schedule<Piece>,
+  progress: tasks.Notify,
+  has_waiters: Bool = false,
+  has_failed: Bool = false,
 }
 
-pub fn Board.deliver(edit self, grid: Size, index: Size, take piece: Piece, size: Size) -> Bool {
-  @schedule.deliver(grid, index, piece, size)
+pub fn Board.next(edit self, core: Size) -> Job<Piece> {
+  if @has_failed { return :finish }
+  job = @schedule.next_job(core)
+  if job is :wait { @has_waiters = true }
+  job
+}
+
+// Also returns the core's next job, to take the lock only once.
+pub fn Board.deliver(
+  edit self,
+  core: Size,
+  grid: Size,
+  index: Size,
+  take piece: Piece,
+) -> Job<Piece> fails Unusual uses tasks {
+  size = size_of(piece)
+  if not @schedule.deliver(grid, index, piece, size) { fail Unusual {} }
+  if @has_waiters {
+    @has_waiters = false
+    @progress.wake_all()
+  }
+
+  @next(core)
 }
 
 pub fn Board.give_up(edit self) { @has_failed = true }
@@ -142,13 +164,13 @@ fn on_cores<S: Owned + Copy, E: Copy>(
   initial: S,
   visit: concurrent fn(edit S, edit Stripe) fails E,
 ) -> List<S> {
-  sizes = Sizes { cells: layers.frame.cell_count(), stripe, lead: stripe * workers }
   piece_counts = layers.all.map(layer => layer.piece_count())
   progress = tasks.Notify.new()
-  states = with Jobs = Board { schedule: Schedule.new<Piece>(piece_counts, sizes) } {
-    cores.map(List.filled(workers, initial), first => {
-      var state = copy first
-      work(layers, progress, (edit next) => visit(edit state, edit next)) catch e {
+  schedule = Schedule.new<Piece>(piece_counts, layers.frame.cell_count(), stripe, workers)
+  states = with Jobs = Board { schedule, progress } {
+    cores.map(List<Size>.filled_by(workers, core => core), core => {
+      var state = copy initial
+      work(core, layers, progress, (edit next) => visit(edit state, edit next)) catch e {
         Jobs.give_up()
         fail e
       }
@@ -161,38 +183,29 @@ fn on_cores<S: Owned + Copy, E: Copy>(
   states
 }
 
-fn work<E>(layers: Layers, progress: tasks.Notify, visit: fn(edit Stripe) fails E) {
+fn work<E>(core: Size, layers: Layers, progress: tasks.Notify, visit: fn(edit Stripe) fails E) {
   var stripe = Stripe { index: 0, size: 0, readers: [], tile: Tile.empty(layers) }
-  var buffer = List<u8>()
+  var buffer = List<u8>(), job: Job<Piece> = :wait
   loop {
-    match take next_job(progress) {
-      :read(grid, index) => {
-        piece = layers.all[grid].piece(index, edit buffer)
-        size = size_of(piece)
-        if not Jobs.deliver(grid, index, piece, size) { fail Unusual {} }
-      }
+    match replace(edit job, :wait) {
+      :read(grid, index) =>
+        job = Jobs.deliver(core, grid, index, layers.all[grid].piece(index, edit buffer))
       :stripe(index, size, shares) => {
-        progress.wake_all()
         (stripe.index, stripe.size) = (index, size)
         for share in take shares { stripe.readers.push(Reader(share)) }
         visit(edit stripe)
         stripe.readers.clear()
       }
-      :wait | :finish => {
-        progress.wake_all()
-        return
+      :wait => {
+        has_job = progress.wait_until(() => {
+          job = Jobs.next(core)
+          job is not :wait
+        })
+
+        // The wait is canceled if another core fails.
+        if not has_job { fail Unusual {} }
       }
+      :finish => return
     }
   }
-}
-
-// Only returns `wait` if it's canceled, by another core's failure.
-fn next_job(progress: tasks.Notify) -> Job<Piece> {
-  var job: Job<Piece> = :wait
-  _ = progress.wait_until(() => {
-    job = Jobs.next()
-    job is not :wait
-  })
-
-  job
 }
