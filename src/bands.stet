@@ -71,19 +71,56 @@ pub spec fn residents_in(band: Int, labels: [u8], residents: [Residents]) -> Int
   })
 }
 
+// The sum of this many cells can't overflow.
+const max_pass = 1 << 30
+
+simd fn all_residents(residents: [Residents]) -> Int {
+  require residents.size <= max_pass
+
+  simd512.enable()
+  var total = 0
+  for i in 0..residents.size { total += residents[i] }
+  total
+}
+
+// The caller has to check that all of the residents fit in a u32, so that this sum can't wrap.
+simd fn residents_labeled(band: u32, labels: [u8], residents: [Residents]) -> Int {
+  require labels.size == residents.size
+
+  simd512.enable()
+  var total: u32 = 0
+  for i in 0..labels.size {
+    people = if u32(labels[i]) == band { residents[i] } else { 0 }
+    total = total +% people
+  }
+
+  total
+}
+
 pub fn tally(labels: [u8], residents: [Residents], band_count: Size) -> Tally {
   require labels.size == residents.size, band_count <= no_band
 
   // Nobody is left out or counted twice.
-  claim result.by_band.sum() + result.lacking_data == residents.sum()
+  tested claim result.by_band.sum() + result.lacking_data == residents.sum()
 
   // Everybody is counted under their own cell's label.
-  claim result.by_band.size == band_count
-  claim every band in 0..band_count {
+  tested claim result.by_band.size == band_count
+  tested claim every band in 0..band_count {
     result.by_band[band] == residents_in(band, labels, residents)
   }
 
-  claim result.lacking_data == residents_in(no_band, labels, residents)
+  tested claim result.lacking_data == residents_in(no_band, labels, residents)
+
+  // A vector pass for each band is quicker than one plain pass, unless there are very many.
+  if band_count <= 40
+      and labels.size <= max_pass
+      and u32.of(all_residents(residents)) is some(all) {
+    counts = List.filled_by(band_count, band => residents_labeled(u32(band), labels, residents))
+    unknown = residents_labeled(no_band, labels, residents)
+
+    // They only fail to add up if a label is out of range, which the plain pass won't let by.
+    if counts.sum() + unknown == all { return Tally { by_band: counts, lacking_data: unknown } }
+  }
 
   var by_band = List.filled(band_count, 0), lacking_data = 0
   for i, band in labels {

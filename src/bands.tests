@@ -18,3 +18,8 @@ test "residents are counted under their cell's label" {
   expect tally([2, 0, no_band, 2], [1000, 250, 40, 3], 3)
     == Tally { by_band: [250, 0, 1003], lacking_data: 40 }
 }
+
+test "residents are counted in full when they don't fit in 32 bits together" {
+  expect tally([0, 0, 1], [4_000_000_000, 4_000_000_000, 1], each(2, 200)).by_band[..2]
+    == [8_000_000_000, 1]
+}

@@ -6,7 +6,7 @@ import cores
 import io
 
 // A piece fits in one core's cache, with room to spare.
-pub const usual_piece_size = 256 * 1024
+pub const usual_piece_size = 128 * 1024
 
 // How far to look for the end of the header, or of a word that runs past the end of its piece.
 const lookahead = 1024

@@ -108,6 +108,17 @@ simd fn repeated_size(text: [u8], period: Size) -> Size {
     changes = masks.bitmask_x64(lane => text[at + lane] != later[at + lane])
     if changes != 0 { return at + masks.first_set_bit(changes) }
     at += 64
+    while at + 256 <= later.size {
+      var differences = [u8(0); 64]
+      for row in 0..4 {
+        for lane in 0..64 {
+          differences[lane] |= text[at + row * 64 + lane] ^ later[at + row * 64 + lane]
+        }
+      }
+
+      if masks.bitmask_x64(lane => differences[lane] != 0) != 0 { break }
+      at += 256
+    }
   }
 
   at
@@ -166,6 +177,19 @@ simd fn read_cells<R: Rule>(
       convert(batch, rule, mark, edit out)
       for group in 0..count.ceil_div(group_size) {
         var unread = u64(out.unread[group])
+
+        // The batch may have gone on into a run of a long mark for no data.
+        if unread == u32.max_value() {
+          start = batch.start_of(group * group_size)
+          if repeated_size(
+            rest[start..].first_items(2 * long_run),
+            min(first_period(rest[start..]), 64),
+          ) >= long_run {
+            (count, size) = (group * group_size, start)
+            break
+          }
+        }
+
         while unread != 0 {
           word = group * group_size + masks.first_set_bit(unread)
           from_word = rest[batch.start_of(word)..]

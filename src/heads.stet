@@ -28,7 +28,7 @@ const block_size = 64
 const max_blocks = 128
 
 // A batch takes no more blocks once it has this many words.
-const enough_words = 512
+const enough_words = 1024
 pub const max_words = enough_words + block_size / 2
 
 // How many blanks a text has to end with, so that whole blocks can be loaded.
@@ -43,8 +43,8 @@ pub type Batch {
   // For each block: where its words start, its bytes that are neither digits nor blanks, and how
   // many words start before it.
   blocks: BlockCount = 0,
-  starts: [u64; max_blocks] = [0; max_blocks],
-  symbols: [u64; max_blocks] = [0; max_blocks],
+  starts: [u64; max_blocks + 1] = [0; max_blocks + 1],
+  symbols: [u64; max_blocks + 1] = [0; max_blocks + 1],
   words_before: [u16; max_blocks] = [0; max_blocks],
 }
 
@@ -186,12 +186,18 @@ inline fn in_heads(starts: u64, earlier_starts: u64) -> u64 {
 
 simd fn Batch.has_odd_tails(self) -> Bool {
   simd512.enable()
-  var strays = @symbols[0] & ~in_heads(@starts[0], 0)
-  for block in 1..@blocks {
-    strays |= @symbols[block] & ~in_heads(@starts[block], @starts[block - 1])
+  var strays = [u64(0); 8]
+  for row in 0..@blocks.ceil_div(8) {
+    for lane in 0..8 {
+      block = row * 8 + lane + 1
+      found = @symbols[block] & ~in_heads(@starts[block], @starts[block - 1])
+      strays[lane] |= if block < @blocks { found } else { 0 }
+    }
   }
 
-  strays != 0
+  var all = @symbols[0] & ~in_heads(@starts[0], 0)
+  for lane in 0..8 { all |= strays[lane] }
+  all != 0
 }
 
 // Passes `visit` each word that has anything but digits after its head.

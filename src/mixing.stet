@@ -2,6 +2,7 @@
 //
 // They only add energies and multiply them by positive weights, in a fixed order. Rounding can't
 // make such a total grow when one of its parts shrinks, which is why quieting never raises a level.
+import masks
 import cpu/simd512
 import ./levels { Decibels, Level }
 
@@ -47,11 +48,45 @@ pub simd fn daily_energy(
   require day.size == out.size, evening.size == out.size, night.size == out.size
 
   simd512.enable()
-  for i in 0..out.size {
-    out[i] = weights.day * levels.to_energy(day[i])
-      + weights.evening * levels.to_energy(evening[i])
-      + weights.night * levels.to_energy(night[i])
+  var at = 0
+  while at + group_size <= out.size {
+    (days, evenings, nights) =
+      (day[at..at + group_size], evening[at..at + group_size], night[at..at + group_size])
+
+    // A source often has no data, or the level that's assumed for none, in wide stretches.
+    if at > 0
+        and is_all(days, day[at - 1])
+        and is_all(evenings, evening[at - 1])
+        and is_all(nights, night[at - 1]) {
+      same = out[at - 1]
+      for i in 0..group_size { out[at + i] = same }
+    } else {
+      var sums = [F32(0); group_size]
+      for i in 0..group_size { sums[i] = weights.day * levels.to_energy(days[i]) }
+      for i in 0..group_size { sums[i] += weights.evening * levels.to_energy(evenings[i]) }
+      for i in 0..group_size {
+        out[at + i] = sums[i] + weights.night * levels.to_energy(nights[i])
+      }
+    }
+
+    at += group_size
   }
+
+  for i in at..out.size { out[i] = weights.sum(day[i], evening[i], night[i]) }
+}
+
+const group_size = 64
+
+inline fn is_all(group: [Level], level: Level) -> Bool {
+  require group.size == group_size
+
+  masks.bitmask_x64(lane => group[lane] != level) == 0
+}
+
+inline fn Weights.sum(self, day: Level, evening: Level, night: Level) -> F32 {
+  @day * levels.to_energy(day)
+    + @evening * levels.to_energy(evening)
+    + @night * levels.to_energy(night)
 }
 
 // Works out each cell's level from the daily energy of its sources.

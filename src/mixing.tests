@@ -93,3 +93,16 @@ test "lowering one level never raises the cell's" (wide: Cell, penalties: ByPeri
   level = i16(max(level - each(1, 300), levels.silence))
   expect mix(quieter, weights).0 <= mix(cell, weights).0
 }
+
+test "a stretch of one level, with a change anywhere in it, has each cell's own energy" {
+  weights = Weights(usual_hours, usual_penalties)
+  period = each(0..3)
+  for changed in 0..200 {
+    var grids: [[Level; 200]; 3] = [[0; 200]; 3], energies = [F32(0); 200]
+    grids[period][changed] = 6000
+    daily_energy(grids[0], grids[1], grids[2], weights, edit energies)
+    for at, energy in energies {
+      expect energy == weights.sum(grids[0][at], grids[1][at], grids[2][at])
+    }
+  }
+}

@@ -15,6 +15,9 @@ pub fn Runs.extend<T: Plain + Equal>(edit self, cells: [T], room: Size) {
   if @listed.is_empty() { @listed.reserve_exact(room) }
   @listed.extend(cells)
   @add_span(cells.size, none)
+
+  // The next cells' room may be in another core's cache.
+  for ahead in 0..cells.size by 32 { @listed.prefetch(@listed.size + ahead) }
 }
 
 fn Runs.add_span<T: Plain + Equal>(edit self, size: Size, repeated: T?) {
