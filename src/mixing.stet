@@ -75,6 +75,23 @@ pub simd fn daily_energy(
   for i in at..out.size { out[i] = weights.sum(day[i], evening[i], night[i]) }
 }
 
+// Works out one period's part of that.
+pub simd fn period_energy(cells: [Level], period: Period, weights: Weights, edit out: [F32]) {
+  require cells.size == out.size
+
+  simd512.enable()
+  factor = [weights.day, weights.evening, weights.night][Int(period)]
+  for i in 0..out.size { out[i] = factor * levels.to_energy(cells[i]) }
+}
+
+// Adds up those parts, to give exactly what `daily_energy` does.
+pub simd fn add_periods(day: [F32], evening: [F32], night: [F32], edit out: [F32]) {
+  require day.size == out.size, evening.size == out.size, night.size == out.size
+
+  simd512.enable()
+  for i in 0..out.size { out[i] = day[i] + evening[i] + night[i] }
+}
+
 const group_size = 64
 
 inline fn is_all(group: [Level], level: Level) -> Bool {

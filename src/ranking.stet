@@ -1,6 +1,7 @@
 // Compares proposals by the residents that each brings below a chosen level.
 import cpu/simd512
 import ./bands { Limit, Residents }
+import ./estimates { Bounds, Factors }
 import ./layers { Layers }
 import ./sample { Sample, resize }
 import ./sweep { Tile }
@@ -51,14 +52,22 @@ simd fn count_today(today: [i16], residents: [Residents], limit: i16) -> (Int, I
   (exposed, lacking_data)
 }
 
-// One core's counts so far, and the lists that it uses again for each tile. Only the cells where
-// somebody is exposed today can count toward a proposal, so it's only tried on those.
+// How a proposal is tried: by estimates, in the areas at these positions, or exactly in every cell.
+type Method = citywide(Factors) | local(List<Size>) | mixed
+
+fn method_for(measures: [Measure], area_names: [Text]) -> Method {
+  if estimates.factors(measures) is some(factors) { return :citywide(factors) }
+  areas = measures.filter_map(measure => Size.of(try area_names.find(try measure.area)))
+  if areas.size == measures.size { :local(areas) } else { :mixed }
+}
+
+// One core's counts so far, and the lists that it uses again for each tile.
 type Counter {
   counts: Counts,
+  limit: i16,
+  bounds: Bounds,
+  methods: List<Method>,
   inhabited: Sample,
-  exposed: Sample,
-  // For each proposal, the positions of its measures' areas, or none if any measure is citywide.
-  areas_of: List<List<Size>?>,
   areas: Areas,
   quieted: ByPeriod<List<Level>> = ByPeriod<List<Level>> { day: [], evening: [], night: [] },
   energies: [List<F32>; 3] = [[], [], []],
@@ -66,42 +75,48 @@ type Counter {
 }
 
 // Every tile will have the same sources and areas as `like`.
-fn Counter.new(like: Tile, proposals: [Proposal]) -> Counter {
-  names = like.areas.keys()
-  areas_of = proposals.map<List<Size>?>(proposal => {
-    found = proposal.measures.filter_map(measure => Size.of(try names.find(try measure.area)))
-    if found.size == proposal.measures.size { found } else { none }
-  })
-
+fn Counter.new(like: Tile, proposals: [Proposal], below: Limit) -> Counter {
+  (names, limit) = (like.areas.keys(), i16(below.units))
   Counter {
     counts: Counts { exposed: 0, lacking_data: 0, helped: List.filled(proposals.size, 0) },
+    limit,
+    bounds: Bounds(limit),
+    methods: proposals.map(proposal => method_for(proposal.measures, names)),
     inhabited: Sample(like.city),
-    exposed: Sample(like.city),
-    areas_of,
     areas: like.areas,
   }
 }
 
-fn Counter.add(edit self, tile: Tile, proposals: [Proposal], limit: i16) {
+fn Counter.add(edit self, tile: Tile, proposals: [Proposal]) {
   @inhabited.take_inhabited(tile.city)
-  (exposed, lacking_data) = count_today(@inhabited.levels, @inhabited.city.residents, limit)
+  (exposed, lacking_data) = count_today(@inhabited.levels, @inhabited.city.residents, @limit)
   @counts.exposed += exposed
   @counts.lacking_data += lacking_data
   if exposed == 0 { return }
 
-  @exposed.take_exposed(@inhabited, limit)
-  extents = tile.areas.map((_, area) => @exposed.extent(area))
+  extents = tile.areas.map((_, area) => @inhabited.extent(area))
   for at, proposal in proposals {
-    (start, end) = if @areas_of[at] is some(areas) {
-      covering(areas, extents)
-    } else {
-      (0, @exposed.levels.size)
+    helped = match @methods[at] {
+      :citywide(factors) => @helped_citywide(proposal.measures, factors)
+      :mixed => @helped(proposal.measures, tile.areas, 0, @inhabited.positions.size)
+      :local(areas) => {
+        (start, end) = covering(areas, extents)
+        if start < end { @helped(proposal.measures, tile.areas, start, end) } else { 0 }
+      }
     }
 
-    if start < end {
-      @counts.helped[at] += @helped(proposal.measures, tile.areas, start, end, limit)
-    }
+    @counts.helped[at] += helped
   }
+}
+
+simd fn Counter.helped_citywide(edit self, measures: [Measure], factors: Factors) -> Int {
+  var total = 0
+  for start in 0..@inhabited.levels.size by sample.group_size {
+    total += (estimates.brought_below(@inhabited, start, factors, @bounds)
+      else @helped(measures, Map(), start, start + sample.group_size))
+  }
+
+  total
 }
 
 fn covering(areas: [Size], extents: [(Size, Size)]) -> (Int, Int) {
@@ -114,16 +129,9 @@ fn covering(areas: [Size], extents: [(Size, Size)]) -> (Int, Int) {
   (start, end)
 }
 
-// Tries the measures on a range of the exposed cells. A source that they leave alone keeps its
+// Tries the measures on a range of the inhabited cells. A source that they leave alone keeps its
 // energy.
-fn Counter.helped(
-  edit self,
-  measures: [Measure],
-  areas: Areas,
-  start: Size,
-  end: Size,
-  limit: i16,
-) -> Int {
+fn Counter.helped(edit self, measures: [Measure], areas: Areas, start: Size, end: Size) -> Int {
   for at, measure in measures {
     name = measure.area else continue
     if measures[..at].any(earlier => earlier.area == name) { continue }
@@ -131,10 +139,10 @@ fn Counter.helped(
     edit flags = @areas[name]
     flags.clear()
     if area.is_empty() { continue }
-    for position in @exposed.positions[start..end] { flags.push(area[position]) }
+    for position in @inhabited.positions[start..end] { flags.push(area[position]) }
   }
 
-  city = @exposed.city
+  city = @inhabited.city
   var is_changed = [false; 3]
   for source, grids in city.sources {
     if not measures.any(measure => measure.source == source) { continue }
@@ -153,13 +161,13 @@ fn Counter.helped(
 
   resize(edit @after, end - start, 0)
   mixing.combine(
-    either(is_changed[0], @energies[0], @exposed.energies[0][start..end]),
-    either(is_changed[1], @energies[1], @exposed.energies[1][start..end]),
-    either(is_changed[2], @energies[2], @exposed.energies[2][start..end]),
+    either(is_changed[0], @energies[0], @inhabited.energies[0][start..end]),
+    either(is_changed[1], @energies[1], @inhabited.energies[1][start..end]),
+    either(is_changed[2], @energies[2], @inhabited.energies[2][start..end]),
     edit @after,
   )
 
-  brought_below(@exposed.levels[start..end], @after, city.residents[start..end], limit)
+  brought_below(@inhabited.levels[start..end], @after, city.residents[start..end], @limit)
 }
 
 fn either(is_changed: Bool, changed: [F32], today: [F32]) -> [F32] {
@@ -168,9 +176,9 @@ fn either(is_changed: Bool, changed: [F32], today: [F32]) -> [F32] {
 
 // Each proposal is compared with today's levels, and not on top of the others.
 pub fn count(layers: Layers, proposals: [Proposal], limit: Limit) -> Counts {
-  fresh = Counter(Tile.empty(layers), proposals)
+  fresh = Counter(Tile.empty(layers), proposals, limit)
   by_core = sweep.each_stripe(layers, fresh, (edit counter, edit stripe) => {
-    stripe.each_tile(layers, (edit tile) => counter.add(tile, proposals, i16(limit.units)))
+    stripe.each_tile(layers, (edit tile) => counter.add(tile, proposals))
   })
 
   Counts {

@@ -1,6 +1,8 @@
 import ./cities { CitySize, Plan }
 import ./exposure { City }
 import ./levels { Decibels }
+import ./mixing { Hours, Penalty, Weights }
+import ./quieting { Reduction }
 
 test "proposals that tie share a rank, and keep the study's order" {
   expect places([5, 9, 0, 5]).map(place => (place.proposal, place.rank))
@@ -17,12 +19,12 @@ test "only residents who cross the limit are helped" {
 // The counter has had a different tile first, of which nothing may be left in its lists.
 fn count_city(city: City, proposals: [Proposal], areas: Areas, limit: Limit) -> Counts {
   tile = Tile { city, areas }
-  var counter = Counter(tile, proposals), other = copy tile
+  var counter = Counter(tile, proposals, limit), other = copy tile
   zeros = copy counter.counts
   other.city.residents.fill(1)
-  counter.add(other, proposals, 0)
+  counter.add(other, proposals)
   counter.counts = zeros
-  counter.add(tile, proposals, i16(limit.units))
+  counter.add(tile, proposals)
   counter.counts
 }
 
@@ -67,4 +69,36 @@ test "a measure whose area is only in the last tile helps the residents there" {
   areas = cities.random_areas(:over_two_tiles, 1)
   expect expected > 0
   expect count_city(city, [Proposal { name: "", measures }], areas, 55).helped == [expected]
+}
+
+// The levels rise by hundredths, so some cells end exactly at the limit and some just beside it.
+test "estimates never change a count, at any limit and however deep the cuts" (
+  limit: Limit,
+  cuts: [Reduction; 2],
+  penalties: ByPeriod<Penalty>,
+) {
+  ramp = List<Level>.filled_by(
+    2001,
+    at => i16(
+      (limit.units + cuts[0].units - penalties.day.units + at - 1000).clamp(
+        levels.silence, levels.max_level,
+      )
+    ),
+  )
+  var sources = Map<Source, ByPeriod<List<Level>>>()
+  sources[:rail] = ByPeriod { day: ramp, evening: ramp, night: ramp }
+  weights = Weights(
+    ByPeriod<Hours> { day: 12, evening: 4, night: 8 },
+    ByPeriod<Penalty> { ..penalties, evening: penalties.day },
+  )
+  var city = City { residents: List.filled(ramp.size, u32(1)), sources, weights }
+  measures: List<Measure> = [
+    Measure { source: :rail, reduction_db: cuts[0], area: none },
+    Measure { source: :rail, reduction_db: cuts[1], periods: [:night], area: none },
+  ]
+
+  counts = count_city(city, [Proposal { name: "", measures }], Map(), limit)
+  today = exposure.survey(city, [limit]).tally
+  quieting.quiet_city(edit city, measures, Map())
+  expect counts.helped == [exposure.survey(city, [limit]).tally.by_band[0] - today.by_band[0]]
 }

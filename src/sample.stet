@@ -1,4 +1,4 @@
-// Packs some of a city's cells together, so that vector loops needn't visit the others.
+// Packs together the cells where somebody lives, so that vector loops needn't visit the others.
 import masks
 import cpu/filters
 import cpu/simd512
@@ -8,11 +8,15 @@ import ./mixing { Period, Source }
 
 pub const max_cells = 1 << 16
 
-// `positions` has where each cell was in the first city, and `energies` has each Source's.
-// Its lists are used again for each tile.
+// A sample is filled out to whole groups with cells that have no residents, and no position.
+pub const group_size = 128
+
+// `positions` has where each cell was in the first city, and `energies` has each Source's, which is
+// the sum of its `by_period`. Its lists are used again for each tile.
 pub type Sample {
   pub readonly city: City,
   pub readonly positions: List<u16> = [],
+  pub readonly by_period: [[List<F32>; 3]; 3] = [[[], [], []], [[], [], []], [[], [], []]],
   pub readonly energies: [List<F32>; 3] = [[], [], []],
   pub readonly levels: List<i16> = [],
   chosen: List<u32> = [],
@@ -22,15 +26,15 @@ pub type Sample {
 // It will take cells from cities that have the same sources and weights as this one.
 pub fn Sample.new(like: City) -> Sample { Sample { city: like } }
 
-// Sets a bit for each cell that's kept, 32 cells to an item.
-inline fn choose<T: Plain>(cells: [T], keep: fn(T) -> Bool, edit chosen: List<u32>) {
+// Sets a bit for each cell that has residents, 32 cells to an item.
+inline fn choose(cells: [u32], edit chosen: List<u32>) {
   chosen.clear()
   for group in 0..cells.size / 32 {
-    chosen.push(masks.bitmask_x32(lane => keep(cells[group * 32 + lane])))
+    chosen.push(masks.bitmask_x32(lane => cells[group * 32 + lane] > 0))
   }
 
   var last: u32 = 0
-  for lane, cell in cells[chosen.size * 32..] { last |= u32(Int(keep(cell))) << lane }
+  for lane, cell in cells[chosen.size * 32..] { last |= u32(Int(cell > 0)) << lane }
   chosen.push(last)
 }
 
@@ -90,36 +94,40 @@ pub simd fn Sample.take_inhabited(edit self, city: City) {
   require city.residents.size <= max_cells
 
   simd512.enable()
-  choose(city.residents, people => people > 0, edit @chosen)
+  choose(city.residents, edit @chosen)
   count = pack(city.residents.size, at => u16(at), @chosen, edit @positions)
   @take_chosen(city, count)
-}
-
-// Takes the cells that are known to be at or above the limit.
-pub simd fn Sample.take_exposed(edit self, from: Sample, limit: i16) {
-  simd512.enable()
-  choose(from.levels, level => (level >= limit) & (level != levels.gap), edit @chosen)
-  count = pack(from.positions.size, at => from.positions[at], @chosen, edit @positions)
-  @take_chosen(from.city, count)
+  @work_out_levels(count.round_up(group_size))
 }
 
 fn Sample.take_chosen(edit self, from: City, count: Size) {
   @positions.truncate(count)
   pack_residents(from.residents, @chosen, edit @city.residents)
-  for edit energy in @energies { resize(edit energy, count, 0.0) }
   for source, edit grids in @city.sources {
     all = from.sources[source]
     for period in Period.all {
       pack_levels(all.at(period), @chosen, edit @packed, edit grids.at(period))
     }
+  }
+}
 
-    mixing.daily_energy(
-      grids.day,
-      grids.evening,
-      grids.night,
-      from.weights,
-      edit @energies[Int(source)],
-    )
+fn Sample.work_out_levels(edit self, count: Size) {
+  @city.residents.grow_to(count, 0)
+
+  // The energies of a source that the city lacks are never set, and so stay 0.
+  for source in 0..3 {
+    resize(edit @energies[source], count, 0.0)
+    for edit energy in @by_period[source] { resize(edit energy, count, 0.0) }
+  }
+
+  for source, edit grids in @city.sources {
+    edit parts = @by_period[Int(source)]
+    for period in Period.all {
+      grids.at(period).grow_to(count, 0)
+      mixing.period_energy(grids.at(period), period, @city.weights, edit parts[Int(period)])
+    }
+
+    mixing.add_periods(parts[0], parts[1], parts[2], edit @energies[Int(source)])
   }
 
   resize(edit @levels, count, 0)
