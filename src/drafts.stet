@@ -82,7 +82,7 @@ pub fn Progress.end(edit self) { @is_over = true }
 pub fn Progress.has_ended(self) -> Bool { @is_over }
 
 // A sync costs too much to make for fewer bytes than this.
-const sync_size = 8 << 20
+const sync_size = 4 << 20
 
 fn keep_syncing(draft: Draft, ended: tasks.Notify) {
   var synced = 0

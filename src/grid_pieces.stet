@@ -6,7 +6,7 @@ import cores
 import io
 
 // A piece fits in one core's cache, with room to spare.
-pub const usual_piece_size = 128 * 1024
+pub const usual_piece_size = 256 * 1024
 
 // How far to look for the end of the header, or of a word that runs past the end of its piece.
 const lookahead = 1024
@@ -91,7 +91,7 @@ pub fn read_file<R: Rule + Plain>(path: Path, rule: R) -> InPieces<R.Cell> {
   Grid { frame, cells } =
     read<R.Value, R.Cell>(text, rule.expected(), value => cell_of(rule, value))
   var whole = Runs.new<R.Cell>()
-  whole.extend(cells, cells.size)
+  whole.extend(cells)
   InPieces { frame, pieces: [whole] }
 }
 

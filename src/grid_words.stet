@@ -203,7 +203,7 @@ simd fn read_cells<R: Rule>(
     if count == 0 {
       short_runs_allowed = 1
     } else {
-      cells.extend(out.cells[..count], count * (rest.size / size + 1))
+      cells.extend(out.cells[..count])
       at += size
     }
   }

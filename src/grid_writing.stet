@@ -77,6 +77,8 @@ inline fn Lines.set<T: Plain>(
   write_group: fn([T], edit [u8]) -> Size,
   word_of: fn(T) -> Word,
 ) {
+  // Room that's reserved takes no memory until it's used.
+  if @room.is_empty() { @room.reserve_exact(cells.size * 8) }
   var size = 0
   for row in cells.chunks(columns) {
     @room.grow_to(size + columns * 8, 0)

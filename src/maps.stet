@@ -68,10 +68,15 @@ fn Mapper.new(edges: Edges) -> Mapper {
   Mapper { found, lines: [Lines(), Lines(), Lines()] }
 }
 
+fn clear_for<T: Plain>(edit cells: List<T>, count: Size) {
+  cells.clear()
+  cells.reserve_exact(count)
+}
+
 fn Mapper.survey(edit self, edit stripe: Stripe, layers: Layers, request: Request) {
-  @found.levels.clear()
-  @found.bands.clear()
-  @found.loudest.clear()
+  clear_for(edit @found.levels, stripe.size)
+  clear_for(edit @found.bands, stripe.size)
+  clear_for(edit @found.loudest, stripe.size)
   stripe.each_tile(layers, (edit tile) => {
     quieting.quiet_city(edit tile.city, request.measures, tile.areas)
     part = exposure.survey(tile.city, request.edges)

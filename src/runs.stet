@@ -1,36 +1,50 @@
 // Cells in a row, in which a long run of one value takes no room. Most of a grid is often no data,
 // no residents or outside an area.
 
-// Some cells that are all `repeated`, or else are the next ones in `listed`.
-type Span<T> { size: Size, repeated: T? }
+// Some cells that are all `repeated`, or else are listed from `start` in one of the pages.
+type Span<T> { size: Size, repeated: T?, page: Size = 0, start: Size = 0 }
 
-pub type Runs<T> { pub readonly size: Size, spans: List<Span<T>>, listed: List<T> }
+// Pages have one size, so that the memory of each can be used for a later one.
+const page_cells = 16 * 1024
 
-pub fn Runs.new<T: Plain>() -> Runs<T> { Runs { size: 0, spans: [], listed: [] } }
+pub type Runs<T> { pub readonly size: Size, spans: List<Span<T>>, pages: List<List<T>> }
 
-pub fn Runs.repeat<T: Plain + Equal>(edit self, cell: T, count: Size) { @add_span(count, cell) }
+pub fn Runs.new<T: Plain>() -> Runs<T> { Runs { size: 0, spans: [], pages: [] } }
 
-// `room` is how many cells are likely to be listed in all.
-pub fn Runs.extend<T: Plain + Equal>(edit self, cells: [T], room: Size) {
-  if @listed.is_empty() { @listed.reserve_exact(room) }
-  @listed.extend(cells)
-  @add_span(cells.size, none)
-
-  // The next cells' room may be in another core's cache.
-  for ahead in 0..cells.size by 32 { @listed.prefetch(@listed.size + ahead) }
+pub fn Runs.repeat<T: Plain + Equal>(edit self, cell: T, count: Size) {
+  @size += count
+  @add_span(Span<T> { size: count, repeated: cell })
 }
 
-fn Runs.add_span<T: Plain + Equal>(edit self, size: Size, repeated: T?) {
-  @size += size
-  if @spans.last() is some(last) and last.repeated == repeated {
-    @spans[@spans.size - 1].size += size
-  } else {
-    @spans.push(Span { size, repeated })
+pub fn Runs.extend<T: Plain + Equal>(edit self, cells: [T]) {
+  @size += cells.size
+  var at = 0
+  while at < cells.size {
+    if (@pages.last()?.size else page_cells) == page_cells {
+      var fresh = List<T>()
+      fresh.reserve_exact(page_cells)
+      @pages.push(fresh)
+    }
+
+    page = @pages.size - 1
+    start = @pages[page].size
+    part = cells[at..].first_items(page_cells - start)
+    @pages[page].extend(part)
+    @add_span(Span<T> { size: part.size, repeated: none, page, start })
+    at += part.size
   }
 }
 
-// A place among the cells: a span, how far into it, and how many listed cells come before the span.
-pub type Cursor { span: Size = 0, offset: Size = 0, listed: Size = 0 }
+fn Runs.add_span<T: Plain + Equal>(edit self, span: Span<T>) {
+  if @spans.last() is some(last) and last.repeated == span.repeated and last.page == span.page {
+    @spans[@spans.size - 1].size += span.size
+  } else {
+    @spans.push(span)
+  }
+}
+
+// A place among the cells.
+pub type Cursor { span: Size = 0, offset: Size = 0 }
 
 pub fn Cursor.new() -> Cursor { Cursor {} }
 
@@ -46,17 +60,15 @@ inline fn Runs.advance<T: Plain>(
   while passed < count and cursor.span < @spans.size {
     span = @spans[cursor.span]
     size = min(span.size - cursor.offset, count - passed)
-    listed = @listed[cursor.listed..][..if span.repeated is none { span.size } else { 0 }]
-    visit(
-      span.repeated,
-      size,
-      if span.repeated is none { listed[cursor.offset..][..size] } else { listed },
-    )
+    if span.repeated is none {
+      visit(none, size, @pages[span.page][span.start + cursor.offset..][..size])
+    } else {
+      visit(span.repeated, size, [])
+    }
+
     passed += size
     cursor.offset += size
-    if cursor.offset == span.size {
-      cursor = Cursor { span: cursor.span + 1, listed: cursor.listed + listed.size }
-    }
+    if cursor.offset == span.size { cursor = Cursor { span: cursor.span + 1 } }
   }
 
   passed

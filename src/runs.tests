@@ -1,6 +1,6 @@
-type Addition = run(u8, u8) | cells(List<u8>)
+type Addition = run(u8, u8) | cells(u16)
 
-test "any range comes back as it was added" (additions: List<Addition>, first: u16, second: u16) {
+test "any range comes back as it was added" (additions: [Addition; 6], first: u16, second: u16) {
   var runs = Runs.new<u8>(), all = List<u8>()
   for addition in additions {
     match addition {
@@ -8,8 +8,9 @@ test "any range comes back as it was added" (additions: List<Addition>, first: u
         runs.repeat(cell % 2, count)
         all.grow_by(count, cell % 2)
       }
-      :cells(cells) => {
-        runs.extend(cells, 0)
+      :cells(count) => {
+        cells = List.filled_by(count % 5000, at => u8(at % 251))
+        runs.extend(cells)
         all.extend(cells)
       }
     }

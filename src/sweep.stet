@@ -14,7 +14,7 @@ import ./schedule { Job, Schedule, Share }
 const stripe_cells = 64 * 1024
 
 // Small enough for a tile's levels and energies to stay in the processor's cache between the loops.
-const tile_size = 4096
+const tile_size = 2048
 
 // A core isn't worth starting for fewer cells than this.
 const cells_per_core = 8 * 1024
@@ -81,7 +81,12 @@ inline fn Reader.advance(edit self, count: Size, step: fn(Piece, edit Cursor, Si
 // Some neighboring cells, as a small city of their own.
 pub data Tile { city: City, areas: Areas }
 
-pub type Stripe { pub readonly index: Size, size: Size, readers: List<Reader>, tile: Tile }
+pub type Stripe {
+  pub readonly index: Size,
+  pub readonly size: Size,
+  readers: List<Reader>,
+  tile: Tile,
+}
 
 pub fn Tile.empty(layers: Layers) -> Tile {
   var city = City { residents: [], sources: Map(), weights: layers.weights }
