@@ -61,6 +61,10 @@ pub fn Tally.empty(band_count: Size) -> Tally {
 pub fn Tally.add(edit self, more: Tally) {
   require more.by_band.size == @by_band.size
 
+  claim @by_band.size == more.by_band.size
+  claim every band, count in @by_band { count == (old @by_band)[band] + more.by_band[band] }
+  claim @lacking_data == old @lacking_data + more.lacking_data
+
   for band, count in more.by_band { @by_band[band] += count }
   @lacking_data += more.lacking_data
 }
@@ -77,19 +81,28 @@ const max_pass = 1 << 30
 simd fn all_residents(residents: [Residents]) -> Int {
   require residents.size <= max_pass
 
+  claim result == residents.sum()
+
   simd512.enable()
   var total = 0
   for i in 0..residents.size { total += residents[i] }
   total
 }
 
-// The caller has to check that all of the residents fit in a u32, so that this sum can't wrap.
+// The sum can't wrap, since all of the residents together fit in a u32.
 simd fn residents_labeled(band: u32, labels: [u8], residents: [Residents]) -> Int {
   require labels.size == residents.size
+  proved require residents.sum() <= u32.max_value()
+
+  claim result == residents_in(band, labels, residents)
 
   simd512.enable()
   var total: u32 = 0
   for i in 0..labels.size {
+    invariant total
+      == range_list(0, i).sum(at => if labels[at] == band { Int(residents[at]) } else { 0 })
+    invariant total + residents[i..].sum() <= residents.sum()
+
     people = if u32(labels[i]) == band { residents[i] } else { 0 }
     total = total +% people
   }
@@ -101,15 +114,15 @@ pub fn tally(labels: [u8], residents: [Residents], band_count: Size) -> Tally {
   require labels.size == residents.size, band_count <= no_band
 
   // Nobody is left out or counted twice.
-  tested claim result.by_band.sum() + result.lacking_data == residents.sum()
+  claim result.by_band.sum() + result.lacking_data == residents.sum()
 
   // Everybody is counted under their own cell's label.
-  tested claim result.by_band.size == band_count
-  tested claim every band in 0..band_count {
+  claim result.by_band.size == band_count
+  claim every band in 0..band_count {
     result.by_band[band] == residents_in(band, labels, residents)
   }
 
-  tested claim result.lacking_data == residents_in(no_band, labels, residents)
+  claim result.lacking_data == residents_in(no_band, labels, residents)
 
   // A vector pass for each band is quicker than one plain pass, unless there are very many.
   if band_count <= 40

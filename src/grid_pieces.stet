@@ -82,7 +82,7 @@ pub data InPieces<T> { frame: Frame, pieces: List<Runs<T>> }
 // Gives what `read` would for the file's text. That's also what reads the file if it's at all
 // unusual, and so what says what's wrong with it.
 pub fn read_file<R: Rule + Plain>(path: Path, rule: R) -> InPieces<R.Cell> {
-  tested claim if succeeds {
+  claim if succeeds {
     result.pieces.sum(piece => piece.size) == result.frame.columns * result.frame.rows
   }
 
