@@ -23,10 +23,9 @@ pub type GridFile {
 }
 
 pub fn GridFile.open(path: Path, piece_size: Size = usual_piece_size) -> GridFile {
-  // A pipe is left unopened, since it can only be read once.
-  if io.stat(path)?.kind != :file { fail Unusual {} }
   file = io.open(path)
   stat = file.stat()
+  if stat.kind is not :file { fail Unusual {} }
   start = file.read_exact(0, min(stat.size, lookahead)) else fail Unusual {}
   header = whole_header(start) else fail Unusual {}
 

@@ -1,13 +1,12 @@
 // Reads a study and its grids from their folder.
+import cores
 import io
-import ./bands { Limit, People, Residents }
-import ./exposure { City }
-import ./grid { Frame, Grid, Unusual }
+import unix
+import ./grid { Unusual }
 import ./layers { Kind, Layer, Layers }
 import ./mixing { ByPeriod, Period, Source, Weights }
-import ./quieting { Areas }
 import ./ranking { Proposal }
-import ./rules { AreaRule, LevelRule, ResidentRule }
+import ./rules { LevelRule }
 import ./study { Study }
 
 pub const study_name = "study.json"
@@ -23,9 +22,6 @@ pub fn read_study(folder: Path) -> Study {
 }
 
 data Wanted { name: Text, kind: Kind }
-
-// Some systems only let a program have 256 files open.
-const max_open_grids = 128
 
 // Calls `work` with the study's grids and the proposals' areas, to read from the disk as it goes.
 // If anything about them is unusual or wrong, they're loaded one at a time, which finds the first
@@ -76,8 +72,14 @@ fn wanted_grids(plan: Study, area_names: [Text]) -> List<Wanted> {
   wanted + area_names.map(name => Wanted { name, kind: :area })
 }
 
+// Some of the files that may be open are left for the maps, and for each core's own needs.
+fn max_open_grids() -> Int {
+  limit = if Process.resource_limit(:files) is :ok(soft, _) { soft } else { 256 }
+  limit - 32 - 4 * cores.count()
+}
+
 fn open_all(folder: Path, wanted: [Wanted]) -> List<Layer> {
-  if wanted.size > max_open_grids { fail Unusual {} }
+  if wanted.size > max_open_grids() { fail Unusual {} }
   all = wanted.map(it => Layer.open(path_of(folder, it.name), it.kind)) catch io.Error(_) {
     fail Unusual {}
   }
