@@ -216,6 +216,10 @@ test "the fast reader takes a word that's longer than a batch" {
   expect_same_cells("1 2 3." + "0".repeat(9000) + each(" 4", "x 4", ""))
 }
 
+test "the fast reader gives the same values over several batches" (seed: u32) {
+  expect_same_cells(random_words(2500, seed))
+}
+
 test "a batch converts ordinary words itself" {
   var batch = Batch(), out = Converted { cells: [0; heads.max_words], unread: [0; max_groups] }
   _ = batch.fill(padded("55.299999237060546875 55.3 -9999 0 -7.125 101.5"), :bytes32)

@@ -139,6 +139,33 @@ inline fn first_period(text: [u8]) -> Size {
 // A batch is quicker than passing over runs that are shorter than this, in bytes.
 const long_run = 384
 
+inline fn starts_long_run(text: [u8]) -> Bool {
+  (nearby, period) = (text.first_items(2 * long_run), first_period(text))
+  period <= nearby.size and repeated_size(nearby, period) >= long_run
+}
+
+// Fills in the cells that a batch left unread, and returns how many words are done. That's not all
+// of them if the batch went on into a run, as of a long mark for no data.
+inline fn read_unread<T: Plain>(
+  text: [u8],
+  batch: Batch,
+  edit out: Converted<T>,
+  read_first: fn([u8]) -> T?,
+) -> Size? {
+  for group in 0..batch.count.ceil_div(group_size) {
+    first = group * group_size
+    var unread = u64(out.unread[group])
+    if unread == u32.max_value() and starts_long_run(text[batch.start_of(first)..]) { return first }
+    while unread != 0 {
+      word = first + masks.first_set_bit(unread)
+      out.cells[word] = try read_first(text[batch.start_of(word)..])
+      unread = masks.clear_first_set_bit(unread)
+    }
+  }
+
+  batch.count
+}
+
 // Returns the cell for every word of a text that ends with `heads.padding`, or none if one is
 // refused.
 simd fn read_cells<R: Rule>(
@@ -172,31 +199,13 @@ simd fn read_cells<R: Rule>(
 
     var count = convert_digits(rest, rule, mark, edit out), size = 2 * count
     if count == 0 {
-      size = batch.fill(rest, width)
-      count = batch.count
+      batch_size = batch.fill(rest, width)
       convert(batch, rule, mark, edit out)
-      for group in 0..count.ceil_div(group_size) {
-        var unread = u64(out.unread[group])
+      count = try read_unread(rest, batch, edit out, from_word => {
+        read_word(from_word, rule, no_data.value, near_no_data, edit last)
+      })
 
-        // The batch may have gone on into a run of a long mark for no data.
-        if unread == u32.max_value() {
-          start = batch.start_of(group * group_size)
-          if repeated_size(
-            rest[start..].first_items(2 * long_run),
-            min(first_period(rest[start..]), 64),
-          ) >= long_run {
-            (count, size) = (group * group_size, start)
-            break
-          }
-        }
-
-        while unread != 0 {
-          word = group * group_size + masks.first_set_bit(unread)
-          from_word = rest[batch.start_of(word)..]
-          out.cells[word] = try read_word(from_word, rule, no_data.value, near_no_data, edit last)
-          unread = masks.clear_first_set_bit(unread)
-        }
-      }
+      size = if count < batch.count { batch.start_of(count) } else { batch_size }
     }
 
     // A word that's too long for a batch is taken as a run.

@@ -1,3 +1,4 @@
+// The margin in estimates.stet relies on this.
 test "every level's energy is within 0.002 dB of the plain formula's" {
   for level in silence..=max_level {
     error = 10.0 * F64(to_energy(i16(level))).log10() - F64(level) / 100.0
