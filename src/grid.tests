@@ -220,6 +220,18 @@ test "the fast reader gives the same values over several batches" (seed: u32) {
   expect_same_cells(random_words(2500, seed))
 }
 
+test "a word that only looks like the mark for no data isn't taken for it" {
+  expect_same_cells("1 2 +an 3", "nan")
+  mark = each("nan", "-nan", "-9999", "1e30", "+5", "-99.0")
+  for position in 0..=mark.size {
+    for byte in "+-.09eEx ".bytes {
+      var text = concat(["1 2 ", mark, " 3"])
+      text[4 + position] = byte
+      expect_same_cells(text, mark)
+    }
+  }
+}
+
 test "a batch converts ordinary words itself" {
   var batch = Batch(), out = Converted { cells: [0; heads.max_words], unread: [0; max_groups] }
   _ = batch.fill(padded("55.299999237060546875 55.3 -9999 0 -7.125 101.5"), :bytes32)

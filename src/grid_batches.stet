@@ -20,9 +20,10 @@ type Converted<T> { cells: [T; heads.max_words], unread: [u32; max_groups] }
 type Mark { front: u32, back: u32, units: i32 }
 
 fn Mark.new(word: [u8], units: Int?) -> Mark {
-  // No head is all ones, so a word that's too long for a head matches none.
+  // No head is all ones, so nothing matches a word that its head can't tell from others: one that's
+  // too long, or has a byte with no code of its own.
   var head = u64.max_value()
-  if word.size < 8 {
+  if word.size < 8 and word.all(byte => byte is '0'..='9' | '-' | '.') {
     head = heads.blank
     for byte in reverse word { head = (head << 8) | u64(heads.code_of(byte)) }
   }
