@@ -38,3 +38,5 @@
   source that it lacks, or a path that leads out of its folder.
 - Each map file is replaced whole, and runs that share a folder take turns. A run that fails or is
   killed while it writes may leave some files old and some new.
+- A study with a mistake replaces no map. If the run had made the output folder, it removes it again,
+  but not any folders that it made above it.

@@ -83,21 +83,36 @@ hours / 24 × 10^((level + penalty) / 10). With the numbers above, that's Lden.
 
 ## Speed
 
-On four cores of an AMD EPYC, a city of 17 million cells (1.1 GB of grids, from
-`python3 demo/make_town.py tmp/city 15`) is mapped in 0.75 s, and its five proposals are ranked in
-0.6 s. Each takes under 450 MB of memory. Most of the time goes on reading the grids' text.
+`python3 demo/make_city.py tmp/city` makes a city of 31 million cells, with 3.3 GB of grids and 40
+proposals whose areas take 1.8 GB more. On four cores of an AMD EPYC, with the files in the system's
+cache:
+
+| | Time | Without AVX-512 | Memory |
+|-|-|-|-|
+| `map`, with or without a proposal | 0.24 s | 0.33 s | 21 MB |
+| `rank` | 0.22 s | 0.34 s | 17 MB |
+
+Nearly half of that time is the system's, in reading and writing the files. All of the grids are read
+in step, a stripe of rows at a time, and the maps are written on the way. So a taller city takes no
+more memory.
+
+A study takes longer, and up to a few bytes for each cell of each grid, if it has a mistake, a header
+or a value of over 1,000 bytes, or more grids than the system lets a program have open. Its grids are
+then loaded one at a time. Values with exponents, such as 5.53e1, are slow to read too.
 
 ## What's proved, and what's only tested
 
 Proved:
-- Every resident that was read is counted exactly once, in the band of their cell's level or as
-  lacking data. Reading the grids, and printing the counts, are only tested.
+- In each tile of cells that's mapped, every resident is counted exactly once, in the band of their
+  cell's level or as lacking data, and adding one tile's counts to another's loses nobody. Reading the
+  grids, that each cell is in just one tile and each tile is added once, and printing the counts, are
+  only tested.
 - A lower level is never in a louder band.
 - A measure never raises a source's level, and never makes or fills a gap in its data.
 - The ranking lists each proposal once, and never behind one with a lower count of residents helped.
-  Working out those counts is only tested, apart from the last step of adding up the cells that cross
-  the level.
-- A grid that's accepted has exactly one value for each cell.
+  Working out those counts is only tested.
+- A grid that's loaded whole has exactly one value for each cell. For grids that are read in step, as
+  they usually are, that's only tested.
 
 Only tested:
 - Levels are within a tenth of a decibel of a plain calculation. The tests ask for a hundredth, on
@@ -107,4 +122,7 @@ Only tested:
   Both conversions are tried on their whole range for this too, and the sums on random cities.
 - The loudest source, and that a gap in any grid leaves a cell lacking data.
 - The fast grid reader agrees with a plain one, and damaged or mismatched grids are refused.
+- Each cell of each grid is visited once, and the answers are the same on any number of cores.
+- A proposal is credited with the change in its own map, though most cells of a citywide one are
+  settled by a quicker estimate.
 - The maps and pictures hold what was worked out, and never overwrite the study's grids.
