@@ -117,10 +117,12 @@ fn expect_same_cells(text: [u8], mark: Str = "-9999") {
   no_data = NoData { value: to_number(mark) else panic("it's a number"), word: mark }
   hundredths = plain_cells<Hundredths>(text, no_data.value)
   thousandths = plain_cells<Thousandths>(text, no_data.value)
-  for width in [VectorWidth.bytes32, VectorWidth.bytes64] {
-    expect read_cells(padded(text), no_data, AnyValue<Hundredths> {}, width).map(it => all_of(it))
+  for gathering in Gathering.all {
+    expect read_cells(padded(text), no_data, AnyValue<Hundredths> {}, gathering)
+        .map(it => all_of(it))
       == hundredths
-    expect read_cells(padded(text), no_data, AnyValue<Thousandths> {}, width).map(it => all_of(it))
+    expect read_cells(padded(text), no_data, AnyValue<Thousandths> {}, gathering)
+        .map(it => all_of(it))
       == thousandths
   }
 }
@@ -234,7 +236,7 @@ test "a word that only looks like the mark for no data isn't taken for it" {
 
 test "a batch converts ordinary words itself" {
   var batch = Batch(), out = Converted { cells: [0; heads.max_words], unread: [0; max_groups] }
-  _ = batch.fill(padded("55.299999237060546875 55.3 -9999 0 -7.125 101.5"), :bytes32)
+  _ = batch.fill(padded("55.299999237060546875 55.3 -9999 0 -7.125 101.5"), :by_loads)
   mark = Mark("-9999", -999_900)
   convert_usual(batch, AnyValue<Hundredths> {}, mark, edit out)
   expect out.unread[0] & 0b11_1111 == 0b11_1000

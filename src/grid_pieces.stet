@@ -14,13 +14,7 @@ const lookahead = 1024
 // The file can't be read in pieces. If something is wrong with it, `read_file` says what.
 pub data Unusual {}
 
-pub type GridFile {
-  file: io.File,
-  stat: io.Stat,
-  header: Header,
-  piece_size: Size,
-  width: VectorWidth,
-}
+pub type GridFile { file: io.File, stat: io.Stat, header: Header, piece_size: Size }
 
 pub fn GridFile.open(path: Path, piece_size: Size = usual_piece_size) -> GridFile {
   file = io.open(path)
@@ -31,7 +25,7 @@ pub fn GridFile.open(path: Path, piece_size: Size = usual_piece_size) -> GridFil
 
   // Every value takes at least two bytes, so a false header can't ask for much memory.
   if header.frame.cell_count() > stat.size / 2 { fail Unusual {} }
-  GridFile { file, stat, header, piece_size, width: Chip.vector_width() }
+  GridFile { file, stat, header, piece_size }
 }
 
 pub fn GridFile.frame(self) -> Frame { @header.frame }
@@ -48,6 +42,7 @@ pub fn GridFile.read_piece<R: Rule>(
   self,
   index: Size,
   rule: R,
+  gathering: Gathering,
   edit buffer: List<u8>,
 ) -> Runs<R.Cell> {
   start = max(index * @piece_size, @header.size)
@@ -61,7 +56,8 @@ pub fn GridFile.read_piece<R: Rule>(
   end = next_blank(buffer[..size], min(next_start - start, size))
   if end == size and start + size < @stat.size { fail Unusual {} }
   buffer[end..end + heads.padding].fill(' ')
-  read_cells(buffer[first..end + heads.padding], @header.no_data, rule, @width) else fail Unusual {}
+  read_cells(buffer[first..end + heads.padding], @header.no_data, rule, gathering)
+    else fail Unusual {}
 }
 
 fn next_blank(text: [u8], from: Size) -> Size {
@@ -97,9 +93,10 @@ pub fn read_file<R: Rule + Plain>(path: Path, rule: R) -> InPieces<R.Cell> {
 fn read_in_pieces<R: Rule + Plain>(path: Path, piece_size: Size, rule: R) -> InPieces<R.Cell>? {
   {
     file = GridFile.open(path, piece_size)
+    gathering = Gathering.quickest()
     pieces = cores.map(List<Size>.filled_by(file.piece_count(), index => index), index => {
       var buffer = List<u8>()
-      file.read_piece(index, rule, edit buffer)
+      file.read_piece(index, rule, gathering, edit buffer)
     })
 
     frame = file.frame()

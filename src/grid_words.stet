@@ -3,8 +3,7 @@
 // by `quick_number` if they're plain digits, and otherwise by `read_cell`.
 part of grid
 
-import chip { VectorWidth }
-import ./heads { is_blank }
+import ./heads { Gathering, is_blank }
 import ./runs { Runs }
 
 // How far past a word's start `quick_number` may look without checking.
@@ -172,7 +171,7 @@ simd fn read_cells<R: Rule>(
   text: [u8],
   no_data: NoData,
   rule: R,
-  width: VectorWidth,
+  gathering: Gathering,
 ) -> Runs<R.Cell>? {
   simd512.enable()
   near_no_data = R.Value.from_float(no_data.value, :half_up)
@@ -199,7 +198,7 @@ simd fn read_cells<R: Rule>(
 
     var count = convert_digits(rest, rule, mark, edit out), size = 2 * count
     if count == 0 {
-      batch_size = batch.fill(rest, width)
+      batch_size = batch.fill(rest, gathering)
       convert(batch, rule, mark, edit out)
       count = try read_unread(rest, batch, edit out, from_word => {
         read_word(from_word, rule, no_data.value, near_no_data, edit last)

@@ -1,6 +1,4 @@
 // Writes grids in the Esri ASCII format, some rows at a time.
-import arrays
-import hint
 import masks
 import cpu/simd512
 import ./grid { Frame }
@@ -33,8 +31,11 @@ fn pack(text: Str) -> Word {
 const no_data_word = pack(no_data)
 
 // People count bands and sources from 1.
-const label_words: [Word; 256] =
-  arrays.filled_by(label => if label == unknown_label { no_data_word } else { pack("{label + 1}") })
+const label_words: List<Word> = List.filled_by(256, label => if label == unknown_label {
+  no_data_word
+} else {
+  pack("{label + 1}")
+})
 
 inline fn two_digits(number: u16) -> u16 {
   tens = number / 10
@@ -100,7 +101,6 @@ inline fn Lines.set<T: Plain>(
 }
 
 fn write_words<T: Plain>(cells: [T], word_of: fn(T) -> Word, edit out: [u8]) -> Size {
-  hint.no_inline()
   var size = 0
   for cell in cells {
     word = word_of(cell)

@@ -1,7 +1,5 @@
 // Finds the words in a grid's text, a batch at a time, and copies out their *heads*. A head is the
 // eight bytes from a word's start, which is all that the value of most words depends on.
-import arrays
-import chip { VectorWidth }
 import masks
 import cpu/simd
 import cpu/simd512
@@ -50,13 +48,39 @@ pub type Batch {
 
 pub fn Batch.new() -> Batch { Batch {} }
 
+// Two ways to fill a batch, with the same result.
+pub type Gathering = by_loads | by_shuffles
+
+// Shuffles are twice as quick as loads with AVX-512, and several times slower without it, so a
+// short trial tells which to use.
+pub fn Gathering.quickest() -> Gathering {
+  text = concat(["55.3 ".repeat(enough_words), " ".repeat(padding)])
+  if best_time(text, :by_shuffles) <= best_time(text, :by_loads) { :by_shuffles } else { :by_loads }
+}
+
+fn best_time(text: [u8], gathering: Gathering) -> Duration {
+  var batch = Batch(), best = 1s
+  for _ in 0..3 {
+    start = Clock.monotonic()
+    var words = 0
+    while words < 16 * enough_words {
+      _ = batch.fill(text, gathering)
+      words += batch.count
+    }
+
+    best = min(best, Clock.monotonic() - start)
+  }
+
+  best
+}
+
 // Takes the first words of a text that ends with `padding`, and returns where the rest begin. A
 // word that's longer than a whole batch is never taken.
-pub fn Batch.fill(edit self, text: [u8], width: VectorWidth) -> Size {
+pub fn Batch.fill(edit self, text: [u8], gathering: Gathering) -> Size {
   require text.size >= padding
 
   @words_before.fill(max_words)
-  if width is :bytes64 { @fill_by_shuffles(text) } else { @fill_by_loads(text) }
+  if gathering is :by_shuffles { @fill_by_shuffles(text) } else { @fill_by_loads(text) }
   end = @blocks * block_size
   if is_blank(text[end - 1]) { return end }
   last_start = @start_of(@count - 1)
@@ -105,10 +129,16 @@ simd fn Batch.fill_by_loads(edit self, text: [u8]) {
 
 type Row = [u8; block_size]
 
-const codes: Row = arrays.filled_by(byte => code_of(u8(byte)))
-const lane_numbers: Row = arrays.filled_by(lane => u8(lane))
-const word_of_lane: Row = arrays.filled_by(lane => u8(lane / 8))
-const place_in_word: Row = arrays.filled_by(lane => u8(lane % 8))
+fn row_of(byte_at: fn(Int) -> u8) -> Row {
+  var row: Row = [0; block_size]
+  for lane in 0..block_size { row[lane] = byte_at(lane) }
+  row
+}
+
+const codes: Row = row_of(byte => code_of(u8(byte)))
+const lane_numbers: Row = row_of(lane => u8(lane))
+const word_of_lane: Row = row_of(lane => u8(lane / 8))
+const place_in_word: Row = row_of(lane => u8(lane % 8))
 
 inline fn load_codes(text: [u8], block: Int) -> Row {
   require 0 <= block < text.size / block_size
@@ -128,7 +158,7 @@ inline fn eight_heads(row: Row, next_row: Row, places: Row, first: u8) -> Row {
   simd512.permute2_u8x64(row, next_row, sources)
 }
 
-// Does the same with AVX-512, and is very slow without it.
+// Does the same with AVX-512, and is slow without it.
 simd fn Batch.fill_by_shuffles(edit self, text: [u8]) {
   require text.size >= padding
 

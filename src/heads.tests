@@ -21,10 +21,10 @@ fn random_text(seed: u32) -> List<u8> {
 
 test "a batch has the first words, with their heads and odd tails" (seed: u32) {
   text = random_text(seed)
-  width = each(VectorWidth.bytes32, VectorWidth.bytes64)
+  gathering = each(Gathering.all)
   var batch = Batch()
-  _ = batch.fill(random_text(~seed), width)
-  end = batch.fill(text, width)
+  _ = batch.fill(random_text(~seed), gathering)
+  end = batch.fill(text, gathering)
   expect end == 0 or is_blank(text[end - 1])
 
   var count = 0, start = 0, odd = List<Int>()

@@ -1,6 +1,7 @@
 // A study's grids, whatever their kind, as pieces that can be read one at a time.
 import ./bands { Residents }
 import ./grid { Frame, GridFile, InPieces }
+import ./heads { Gathering }
 import ./levels { Level }
 import ./mixing { Period, Source, Weights }
 import ./rules { AreaRule, LevelRule, ResidentRule }
@@ -62,13 +63,13 @@ pub fn Layer.piece_count(self) -> Size {
 
 pub fn Layer.has_changed(self) -> Bool { @store is :on_disk(file) and file.has_changed() }
 
-pub fn Layer.piece(self, index: Size, edit buffer: List<u8>) -> Piece {
+pub fn Layer.piece(self, index: Size, gathering: Gathering, edit buffer: List<u8>) -> Piece {
   match @store {
     :in_memory(pieces) => pieces[index]
     :on_disk(file) => Frozen.of<Cells>(match @kind {
-      :residents => :residents(file.read_piece(index, ResidentRule {}, edit buffer))
-      :levels(_, _, rule) => :levels(file.read_piece(index, rule, edit buffer))
-      :area => :area(file.read_piece(index, AreaRule {}, edit buffer))
+      :residents => :residents(file.read_piece(index, ResidentRule {}, gathering, edit buffer))
+      :levels(_, _, rule) => :levels(file.read_piece(index, rule, gathering, edit buffer))
+      :area => :area(file.read_piece(index, AreaRule {}, gathering, edit buffer))
     })
   }
 }

@@ -1,6 +1,5 @@
 // Writes a PNG picture that has a palette. A map is mostly runs of one color, so those are all that
 // it compresses. Strips of rows are compressed by themselves, on any core, and then joined.
-import arrays
 import crc
 import masks
 import cpu/simd512
@@ -38,8 +37,8 @@ fn repeat_code(count: Int) -> Code {
 // One byte, and the most that DEFLATE can repeat it.
 const longest_run = 259
 
-const byte_codes: [Code; 256] = arrays.filled_by(byte => symbol_code(byte))
-const repeat_codes: [Code; longest_run] = arrays.filled_by(count => repeat_code(max(count, 3)))
+const byte_codes: List<Code> = List.filled_by(256, byte => symbol_code(byte))
+const repeat_codes: List<Code> = List.filled_by(longest_run, count => repeat_code(max(count, 3)))
 
 const adler_modulus = 65_521
 

@@ -3,6 +3,7 @@ import cores
 import tasks
 import ./exposure { City }
 import ./grid { Unusual }
+import ./heads { Gathering }
 import ./layers { Layers, Piece, size_of }
 import ./levels { Level }
 import ./mixing { ByPeriod }
@@ -189,12 +190,13 @@ fn on_cores<S: Owned + Copy, E: Copy>(
 }
 
 fn work<E>(core: Size, layers: Layers, progress: tasks.Notify, visit: fn(edit Stripe) fails E) {
+  gathering = Gathering.quickest()
   var stripe = Stripe { index: 0, size: 0, readers: [], tile: Tile.empty(layers) }
   var buffer = List<u8>(), job: Job<Piece> = :wait
   loop {
     match replace(edit job, :wait) {
       :read(grid, index) =>
-        job = Jobs.deliver(core, grid, index, layers.all[grid].piece(index, edit buffer))
+        job = Jobs.deliver(core, grid, index, layers.all[grid].piece(index, gathering, edit buffer))
       :stripe(index, size, shares) => {
         (stripe.index, stripe.size) = (index, size)
         for share in take shares { stripe.readers.push(Reader(share)) }
