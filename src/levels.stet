@@ -2,6 +2,7 @@
 //
 // Both conversions are a few multiplications with no table and no call, so that a loop over cells
 // becomes vector code. Each has few enough inputs for the tests to try them all.
+part proofs/levels
 
 pub type Decibels = Decimal(2)
 
@@ -16,8 +17,11 @@ pub const gap = 32_767
 // One source's level in one period.
 pub type Level = i16 where silence <= it <= max_level or it == gap
 
-// The energy of a level, relative to 0 dB: 10^(decibels / 10). A gap's is infinite, so that any
-// total that it goes into is a gap too.
+// The energy of a level, relative to 0 dB: 10^(decibels / 10).
+pub fn plain_energy(hundredths: Int) -> F64 { F64(10.0).pow(F64(hundredths) / 1000.0) }
+
+// Nearly the same, for vector code. A gap's energy is infinite, so that any total that it goes into
+// is a gap too.
 pub inline fn to_energy(level: Level) -> F32 {
   // The level as a power of two, with 24 bits after the point. 55,733 is 2^24 * log2(10) / 1000.
   octaves = i32(level) * 55_733
@@ -29,21 +33,24 @@ pub inline fn to_energy(level: Level) -> F32 {
   if level == gap { F32.infinity() } else { whole * rest }
 }
 
+// The level of 1 + fraction / 4096, in 1024ths of a hundredth of a decibel, of which an octave has
+// 308,255. The quartic is within 0.0005 dB.
+inline fn logarithm(fraction: i32) -> i32 {
+  require 0 <= fraction <= 0xfff
+
+  var rest: i32 = -24_438
+  rest = 97_235 + ((rest * fraction) >> 12)
+  rest = -207_847 + ((rest * fraction) >> 12)
+  rest = 443_304 + ((rest * fraction) >> 12)
+  (rest * fraction) >> 12
+}
+
 // The level of an energy in hundredths of a decibel, or `gap` if the energy is infinite.
 pub inline fn from_energy(energy: F32) -> i16 {
   // Only the exponent and the first 12 bits of the fraction are read.
   bits = i32(energy.bits() >> 11)
   octaves = (bits >> 12) - 127
-  fraction = bits & 0xfff
-
-  // This counts 1024ths of a hundredth, of which an octave has 308,255. The quartic is within
-  // 0.0005 dB of the logarithm of 1 + fraction.
-  var rest: i32 = -24_438
-  rest = 97_235 + ((rest * fraction) >> 12)
-  rest = -207_847 + ((rest * fraction) >> 12)
-  rest = 443_304 + ((rest * fraction) >> 12)
-  rest = (rest * fraction) >> 12
 
   // An infinite energy comes out at 385 dB, and so stops at `gap`. No real total is above 255 dB.
-  i16(((octaves * 308_255 + rest + 512) >> 10).clamp(silence, gap))
+  i16(((octaves * 308_255 + logarithm(bits & 0xfff) + 512) >> 10).clamp(silence, gap))
 }

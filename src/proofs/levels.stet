@@ -1,0 +1,99 @@
+// What other proofs know of the conversions: they keep levels in order, and stay near the formula.
+part of levels
+
+// From the deepest cut that's estimated, taken off silence, to just above the highest total.
+const lowest = -50_000
+const highest = 26_100
+
+// What a hundredth of a decibel multiplies an energy by.
+const growth: F64 = 1.002_305_238_077_899_6
+
+fn follows_the_formula(level: Int) -> Bool {
+  require lowest <= level <= highest
+
+  energy = plain_energy(level)
+  1e-51 <= energy <= 1e27
+    and (plain_energy(level - 1) * growth - energy).abs() <= energy * 1e-12
+    and (level > 0 or energy <= 1.0)
+    and (level < 0 or energy >= 1.0)
+    and (level < silence or from_energy(F32(energy)) == level)
+    and (level < 26_000 or energy >= 9.9e25)
+}
+
+fn converts_well(level: Level) -> Bool {
+  require level != gap
+
+  (energy, plain) = (to_energy(level), plain_energy(level))
+  9.9e-21 <= energy <= 1.01e20
+    and plain * 0.999_6 <= F64(energy) <= plain * 1.000_4
+    and if level == silence { energy <= 1.01e-20 } else { to_energy(level - 1) < energy }
+}
+
+// The prover can't follow `pow`, so the compiler tries every level, as it works out a constant.
+type Trial { has_passed: Bool }
+  claim if @has_passed {
+    every level in lowest..=highest { follows_the_formula(level) }
+  }
+  claim if @has_passed {
+    every level in silence..=max_level { converts_well(i16(level)) }
+  }
+
+fn Trial.new() -> Trial {
+  is_formula = every level in lowest..=highest { follows_the_formula(level) }
+  is_close = every level in silence..=max_level { converts_well(i16(level)) }
+  Trial { has_passed: is_formula and is_close }
+}
+
+const trial = Trial()
+
+pub proof fn plain_energy_is_sound(level: Int) {
+  require lowest <= level <= highest
+
+  claim follows_the_formula(level)
+
+  prove trial.has_passed
+}
+
+pub proof fn energy_is_sound(level: Level) {
+  claim if level == gap { to_energy(level) == F32.infinity() } else { converts_well(level) }
+
+  prove trial.has_passed
+}
+
+pub proof fn lower_level_has_less_energy(lower: Level, higher: Level) {
+  require lower <= higher, higher != gap
+  decreases higher - lower
+
+  claim to_energy(lower) <= to_energy(higher)
+
+  energy_is_sound(higher)
+  if lower < higher { lower_level_has_less_energy(lower, higher - 1) }
+}
+
+pub proof fn less_energy_has_a_lower_level(less: F32, more: F32) {
+  require 0.0 < less <= more
+
+  claim from_energy(less) <= from_energy(more)
+
+  prove less.bits() <= more.bits() <= 0x7f80_0000
+
+  (low, high) = (i32(less.bits() >> 11), i32(more.bits() >> 11))
+  if low >> 12 == high >> 12 {
+    logarithm_rises(low & 0xfff, high & 0xfff)
+  } else {
+    logarithm_rises(low & 0xfff, 0xfff)
+    logarithm_rises(0, high & 0xfff)
+  }
+}
+
+proof fn logarithm_rises(low: i32, high: i32) {
+  require 0 <= low <= high <= 0xfff
+  decreases high - low
+
+  claim logarithm(low) <= logarithm(high)
+
+  if low < high {
+    prove logarithm(high - 1) <= logarithm(high)
+    logarithm_rises(low, high - 1)
+  }
+}
