@@ -5,6 +5,7 @@
 import masks
 import cpu/simd512
 import ./levels { Decibels, Level }
+import ./sounds
 
 pub type Source = road | rail | aircraft
 pub type Period = day | evening | night
@@ -22,8 +23,14 @@ pub fn ByPeriod.at<T: Any>(self, period: Period) -> edit T {
 pub type Hours = Int where 1 <= it <= 22
 pub type Penalty = Decibels where 0 <= it <= 50
 
-// What each period's energy is multiplied by: its share of the 24 hours, and its penalty.
-pub type Weights { day: F32, evening: F32, night: F32 }
+// What a period's energy is multiplied by: its share of the 24 hours, and its penalty.
+pub type Weight = F32 where 0.04 <= it <= 100_000.0
+
+pub type Weights {
+  pub readonly day: Weight,
+  pub readonly evening: Weight,
+  pub readonly night: Weight,
+}
 
 pub fn Weights.new(hours: ByPeriod<Hours>, penalties: ByPeriod<Penalty>) -> Weights {
   Weights {
@@ -33,8 +40,16 @@ pub fn Weights.new(hours: ByPeriod<Hours>, penalties: ByPeriod<Penalty>) -> Weig
   }
 }
 
-fn weight(hours: Hours, penalty: Penalty) -> F32 {
-  F32(F64(hours) / 24.0 * F64(10.0).pow(F64(penalty.units) / 1000.0))
+fn weight(hours: Hours, penalty: Penalty) -> Weight {
+  F32(F64(hours) / 24.0 * levels.plain_energy(penalty.units))
+}
+
+pub fn Weights.at(self, period: Period) -> Weight {
+  match period {
+    :day => @day
+    :evening => @evening
+    :night => @night
+  }
 }
 
 // Works out one source's energy in each cell, over the whole day.
@@ -47,9 +62,21 @@ pub simd fn daily_energy(
 ) {
   require day.size == out.size, evening.size == out.size, night.size == out.size
 
+  claim every i in 0..out.size {
+    identical(
+      out[i],
+      sounds.daily_energy(
+        ByPeriod<Level> { day: day[i], evening: evening[i], night: night[i] },
+        weights,
+      ),
+    )
+  }
+
   simd512.enable()
   var at = 0
   while at + group_size <= out.size {
+    invariant every i in 0..at { identical(out[i], weights.sum(day[i], evening[i], night[i])) }
+
     (days, evenings, nights) =
       (day[at..at + group_size], evening[at..at + group_size], night[at..at + group_size])
 
@@ -79,14 +106,20 @@ pub simd fn daily_energy(
 pub simd fn period_energy(cells: [Level], period: Period, weights: Weights, edit out: [F32]) {
   require cells.size == out.size
 
+  claim every i in 0..out.size {
+    identical(out[i], weights.at(period) * levels.to_energy(cells[i]))
+  }
+
   simd512.enable()
-  factor = [weights.day, weights.evening, weights.night][Int(period)]
+  factor = weights.at(period)
   for i in 0..out.size { out[i] = factor * levels.to_energy(cells[i]) }
 }
 
 // Adds up those parts, to give exactly what `daily_energy` does.
 pub simd fn add_periods(day: [F32], evening: [F32], night: [F32], edit out: [F32]) {
   require day.size == out.size, evening.size == out.size, night.size == out.size
+
+  claim every i in 0..out.size { identical(out[i], day[i] + evening[i] + night[i]) }
 
   simd512.enable()
   for i in 0..out.size { out[i] = day[i] + evening[i] + night[i] }
@@ -96,6 +129,10 @@ const group_size = 64
 
 inline fn is_all(group: [Level], level: Level) -> Bool {
   require group.size == group_size
+
+  claim if result {
+    every lane in 0..group_size { group[lane] == level }
+  }
 
   masks.bitmask_x64(lane => group[lane] != level) == 0
 }
@@ -110,6 +147,10 @@ inline fn Weights.sum(self, day: Level, evening: Level, night: Level) -> F32 {
 pub simd fn combine(road: [F32], rail: [F32], aircraft: [F32], edit out: [i16]) {
   require road.size == out.size, rail.size == out.size, aircraft.size == out.size
 
+  claim every i in 0..out.size {
+    out[i] == levels.from_energy(road[i] + rail[i] + aircraft[i])
+  }
+
   simd512.enable()
   for i in 0..out.size { out[i] = levels.from_energy(road[i] + rail[i] + aircraft[i]) }
 }
@@ -120,6 +161,10 @@ pub const no_source = 255
 // Labels each cell with the position of its loudest Source. A tie goes to the earlier one.
 pub simd fn label_loudest(road: [F32], rail: [F32], aircraft: [F32], edit out: [u8]) {
   require road.size == out.size, rail.size == out.size, aircraft.size == out.size
+
+  claim every i in 0..out.size {
+    (out[i] == no_source) == (road[i] + rail[i] + aircraft[i] == F32.infinity())
+  }
 
   simd512.enable()
   for i in 0..out.size {

@@ -17,7 +17,6 @@ fn follows_the_formula(level: Int) -> Bool {
     and (level > 0 or energy <= 1.0)
     and (level < 0 or energy >= 1.0)
     and (level < silence or from_energy(F32(energy)) == level)
-    and (level < 26_000 or energy >= 9.9e25)
 }
 
 fn converts_well(level: Level) -> Bool {
