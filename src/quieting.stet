@@ -1,8 +1,10 @@
 // Quieting measures, and what they do to a source's levels.
 import cpu/simd512
+import ./bands { Edges }
 import ./exposure { City }
 import ./levels { Decibels, Level, gap, silence }
-import ./mixing { Period, Source }
+import ./mixing { ByPeriod, Period, Source, Weights }
+import ./sounds { Heard, Sounds }
 
 pub type Reduction = Decibels where 0 <= it <= 200
 pub type Periods = List<Period> where it.size > 0, "can't be empty"
@@ -19,6 +21,76 @@ pub data Measure {
 // empty if no cell is inside.
 pub type Areas = Map<Text, List<u8>>
 
+pub spec fn Measure.reaches(self, areas: Areas, cell: Int) -> Bool {
+  name = @area else return true
+  areas.get(name) is some(flags) and flags.get(cell) == 1
+}
+
+// How many hundredths of a decibel the measures take off one source, in one period and one cell.
+pub spec fn cut(
+  measures: [Measure],
+  areas: Areas,
+  source: Source,
+  period: Period,
+  cell: Int,
+) -> Int {
+  claim result >= 0
+
+  measures.sum(measure => {
+    applies =
+      measure.source == source and measure.periods.has(period) and measure.reaches(areas, cell)
+    if applies { measure.reduction_db.units } else { 0 }
+  })
+}
+
+pub spec fn less(level: Level, hundredths: Int) -> Level {
+  require hundredths >= 0
+
+  if level == gap { gap } else { i16(max(level - hundredths, silence)) }
+}
+
+pub spec fn heard_after(
+  today: Heard,
+  measures: [Measure],
+  areas: Areas,
+  source: Source,
+  cell: Int,
+) -> Heard {
+  heard = try today
+  ByPeriod<Level> {
+    day: less(heard.day, cut(measures, areas, source, :day, cell)),
+    evening: less(heard.evening, cut(measures, areas, source, :evening, cell)),
+    night: less(heard.night, cut(measures, areas, source, :night, cell)),
+  }
+}
+
+pub spec fn sounds_after(today: Sounds, measures: [Measure], areas: Areas, cell: Int) -> Sounds {
+  Sounds {
+    road: heard_after(today.road, measures, areas, :road, cell),
+    rail: heard_after(today.rail, measures, areas, :rail, cell),
+    aircraft: heard_after(today.aircraft, measures, areas, :aircraft, cell),
+  }
+}
+
+pub spec fn level_after(city: City, measures: [Measure], areas: Areas, cell: Int) -> i16 {
+  sounds_after(city.sounds(cell), measures, areas, cell).level(city.weights)
+}
+
+// No measures raise a cell's daily level or move it into a louder band, and none make or fill a
+// gap.
+pub proof fn never_louder(city: City, measures: [Measure], areas: Areas, cell: Int, edges: Edges) {
+  spec before = city.level(cell)
+  spec after = level_after(city, measures, areas, cell)
+  claim after <= before and (after == gap) == (before == gap)
+  claim bands.band_of(after, edges) <= bands.band_of(before, edges)
+
+  today = city.sounds(cell)
+  sounds.quieter_has_a_lower_level(sounds_after(today, measures, areas, cell), today, city.weights)
+  if before != gap {
+    bands.quieter_is_never_in_a_louder_band(after, before, edges)
+  }
+}
+
 inline fn lowered(level: Level, hundredths: i16) -> Level {
   require 0 <= hundredths <= 20_000
 
@@ -26,6 +98,8 @@ inline fn lowered(level: Level, hundredths: i16) -> Level {
 }
 
 simd fn lower_all(edit cells: [Level], reduction: Reduction) {
+  claim every i in 0..cells.size { cells[i] == less((old cells)[i], reduction.units) }
+
   simd512.enable()
   hundredths = i16(reduction.units)
   for i in 0..cells.size { cells[i] = lowered(cells[i], hundredths) }
@@ -34,10 +108,14 @@ simd fn lower_all(edit cells: [Level], reduction: Reduction) {
 simd fn lower_inside(edit cells: [Level], area: [u8], reduction: Reduction) {
   require area.size == cells.size
 
+  claim every i in 0..cells.size {
+    cells[i] == less((old cells)[i], if area[i] == 1 { reduction.units } else { 0 })
+  }
+
   simd512.enable()
   hundredths = i16(reduction.units)
   for i in 0..cells.size {
-    cells[i] = lowered(cells[i], if area[i] != 0 { hundredths } else { 0 })
+    cells[i] = lowered(cells[i], if area[i] == 1 { hundredths } else { 0 })
   }
 }
 
@@ -55,7 +133,16 @@ pub fn quiet(
     cells[i] <= (old cells)[i] and (cells[i] == gap) == ((old cells)[i] == gap)
   }
 
-  for measure in measures {
+  // Each cell loses just what the measures take off this source, in this period and at that place.
+  claim every i in 0..cells.size {
+    cells[i] == less((old cells)[i], cut(measures, areas, source, period, i))
+  }
+
+  for done, measure in measures {
+    invariant every i in 0..cells.size {
+      cells[i] == less((old cells)[i], cut(measures[..done], areas, source, period, i))
+    }
+
     if measure.source != source or not measure.periods.has(period) { continue }
     if measure.area is some(name) {
       area = areas[name]
@@ -67,6 +154,12 @@ pub fn quiet(
 }
 
 pub fn quiet_city(edit city: City, measures: [Measure], areas: Areas) {
+  // Every source is quieted in every period, and nothing else changes.
+  claim city.residents == old city.residents and identical(city.weights, old city.weights)
+  claim every cell in 0..city.residents.size {
+    city.sounds(cell) == sounds_after((old city).sounds(cell), measures, areas, cell)
+  }
+
   for source, edit grids in city.sources {
     quiet(edit grids.day, source, :day, measures, areas)
     quiet(edit grids.evening, source, :evening, measures, areas)

@@ -1,7 +1,7 @@
 // What's heard in one cell, and the level that it adds up to. None of this runs: it's the model
 // that the claims hold the vector code to.
 import ./levels { Level, gap }
-import ./mixing { ByPeriod, Weights }
+import ./mixing { ByPeriod, Weight, Weights }
 
 // One source's levels, or none if the city doesn't have that source.
 pub type Heard = ByPeriod<Level>?
@@ -49,6 +49,72 @@ pub proof fn only_a_gap_lacks_data(sounds: Sounds, weights: Weights) {
   if 0.0 < sounds.energy(weights) <= 1e26 {
     levels.less_energy_has_a_lower_level(sounds.energy(weights), 1e26)
   }
+}
+
+pub spec fn is_quieter(quieter: Heard, louder: Heard) -> Bool {
+  (some(low), some(high)) = (quieter, louder) else return quieter == louder
+  low.day <= high.day
+    and low.evening <= high.evening
+    and low.night <= high.night
+    and lacks_data(low) == lacks_data(high)
+}
+
+// No conversion, weight, sum or rounding turns lower levels into a higher daily one.
+pub proof fn quieter_has_a_lower_level(quieter: Sounds, louder: Sounds, weights: Weights) {
+  require is_quieter(quieter.road, louder.road), is_quieter(quieter.rail, louder.rail)
+  require is_quieter(quieter.aircraft, louder.aircraft)
+
+  claim quieter.level(weights) <= louder.level(weights)
+  claim (quieter.level(weights) == gap) == (louder.level(weights) == gap)
+
+  only_a_gap_lacks_data(quieter, weights)
+  only_a_gap_lacks_data(louder, weights)
+  if louder.has_gap() or quieter == louder { return }
+  quieter_has_less_energy(quieter.road, louder.road, weights)
+  quieter_has_less_energy(quieter.rail, louder.rail, weights)
+  quieter_has_less_energy(quieter.aircraft, louder.aircraft, weights)
+  adding_keeps_order(
+    daily_energy(quieter.road, weights),
+    daily_energy(quieter.rail, weights),
+    daily_energy(quieter.aircraft, weights),
+    daily_energy(louder.road, weights),
+    daily_energy(louder.rail, weights),
+    daily_energy(louder.aircraft, weights),
+  )
+  prove quieter.road is not none or quieter.rail is not none or quieter.aircraft is not none
+  levels.less_energy_has_a_lower_level(quieter.energy(weights), louder.energy(weights))
+}
+
+proof fn quieter_has_less_energy(quieter: Heard, louder: Heard, weights: Weights) {
+  require is_quieter(quieter, louder), not lacks_data(louder)
+
+  claim 0.0 <= daily_energy(quieter, weights) <= daily_energy(louder, weights) <= 3.1e25
+  claim quieter is none or daily_energy(quieter, weights) >= 1e-22
+
+  daily_energy_is_in_range(quieter, weights)
+  daily_energy_is_in_range(louder, weights)
+  if quieter is some(low) and louder is some(high) {
+    weighting_keeps_order(low.day, high.day, weights.day)
+    weighting_keeps_order(low.evening, high.evening, weights.evening)
+    weighting_keeps_order(low.night, high.night, weights.night)
+  }
+}
+
+proof fn weighting_keeps_order(low: Level, high: Level, weight: Weight) {
+  require low <= high, high != gap
+
+  claim 0.0 <= weight * levels.to_energy(low) <= weight * levels.to_energy(high) <= 1.1e25
+
+  levels.energy_is_sound(low)
+  levels.energy_is_sound(high)
+  levels.lower_level_has_less_energy(low, high)
+}
+
+proof fn adding_keeps_order(a: F32, b: F32, c: F32, more_a: F32, more_b: F32, more_c: F32) {
+  require 0.0 <= a <= more_a <= 3.1e25, 0.0 <= b <= more_b <= 3.1e25, 0.0 <= c <= more_c <= 3.1e25
+
+  claim a + b + c <= more_a + more_b + more_c
+  claim if a >= 1e-22 or b >= 1e-22 or c >= 1e-22 { 0.0 < a + b + c }
 }
 
 proof fn sum_is_in_range(road: F32, rail: F32, aircraft: F32) {
