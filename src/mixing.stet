@@ -32,7 +32,19 @@ pub type Weights {
   pub readonly night: Weight,
 }
 
+pub spec fn is_weight_for(found: F32, hours: Hours, penalty: Penalty) -> Bool {
+  identical(found, F32(F64(hours) / 24.0 * levels.plain_energy(penalty.units)))
+}
+
+pub spec fn Weights.are_for(self, hours: ByPeriod<Hours>, penalties: ByPeriod<Penalty>) -> Bool {
+  is_weight_for(@day, hours.day, penalties.day)
+    and is_weight_for(@evening, hours.evening, penalties.evening)
+    and is_weight_for(@night, hours.night, penalties.night)
+}
+
 pub fn Weights.new(hours: ByPeriod<Hours>, penalties: ByPeriod<Penalty>) -> Weights {
+  claim result.are_for(hours, penalties)
+
   Weights {
     day: weight(hours.day, penalties.day),
     evening: weight(hours.evening, penalties.evening),

@@ -1,7 +1,9 @@
 // What's heard in one cell, and the level that it adds up to. None of this runs: it's the model
 // that the claims hold the vector code to.
-import ./levels { Level, gap }
-import ./mixing { ByPeriod, Weight, Weights }
+part proofs/accuracy
+
+import ./levels { Level, gap, plain_energy }
+import ./mixing { ByPeriod, Hours, Penalty, Weight, Weights }
 
 // One source's levels, or none if the city doesn't have that source.
 pub type Heard = ByPeriod<Level>?

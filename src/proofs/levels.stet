@@ -16,7 +16,9 @@ fn follows_the_formula(level: Int) -> Bool {
     and (plain_energy(level - 1) * growth - energy).abs() <= energy * 1e-12
     and (level > 0 or energy <= 1.0)
     and (level < 0 or energy >= 1.0)
-    and (level < silence or from_energy(F32(energy)) == level)
+    and (level > 5000 or energy <= 1.01e5)
+    and (level >= silence or energy <= 0.997_8e-20)
+    and (level < silence or (energy >= 9e-21 and from_energy(F32(energy)) == level))
 }
 
 fn converts_well(level: Level) -> Bool {
@@ -24,6 +26,7 @@ fn converts_well(level: Level) -> Bool {
 
   (energy, plain) = (to_energy(level), plain_energy(level))
   9.9e-21 <= energy <= 1.01e20
+    and 0.999_9e-20 <= plain <= 1.01e20
     and plain * 0.999_6 <= F64(energy) <= plain * 1.000_4
     and if level == silence { energy <= 1.01e-20 } else { to_energy(level - 1) < energy }
 }
@@ -83,6 +86,38 @@ pub proof fn less_energy_has_a_lower_level(less: F32, more: F32) {
     logarithm_rises(low & 0xfff, 0xfff)
     logarithm_rises(0, high & 0xfff)
   }
+}
+
+// If an energy is nearly a plain one, its level is within 0.02 dB of that one's.
+pub proof fn level_is_near(energy: F32, plain: F64) {
+  require 0.998e-20 <= energy <= 1e26, 0.0 <= plain <= 1e26
+  require (F64(energy) - plain).abs() <= plain * 0.000_7
+
+  spec level = Int(from_energy(energy))
+  claim plain_energy(level - 2) <= plain <= plain_energy(level + 2)
+
+  less_energy_has_a_lower_level(energy, 1e26)
+  prove silence <= level <= 26_000
+  plain_energy_is_sound(level - 2)
+  plain_energy_is_sound(level - 1)
+  plain_energy_is_sound(level + 1)
+  plain_energy_is_sound(level + 2)
+  (below, above) = (F32(plain_energy(level - 1)), F32(plain_energy(level + 1)))
+  if energy <= below { less_energy_has_a_lower_level(energy, below) }
+  if 0.0 < above <= energy { less_energy_has_a_lower_level(above, energy) }
+  prove below < energy < above
+  a_step_outweighs_the_error(energy, plain, plain_energy(level - 2), plain_energy(level - 1))
+  a_step_outweighs_the_error(energy, plain, plain_energy(level + 1), plain_energy(level + 2))
+}
+
+proof fn a_step_outweighs_the_error(energy: F32, plain: F64, lower: F64, higher: F64) {
+  require 0.998e-20 <= energy <= 1e26, 0.0 <= plain <= 1e26
+  require (F64(energy) - plain).abs() <= plain * 0.000_7
+  require 1e-51 <= lower <= 1e27, 1e-51 <= higher <= 1e27
+  require (lower * growth - higher).abs() <= higher * 1e-12
+
+  claim if F32(higher) < energy { lower <= plain }
+  claim if energy < F32(lower) { plain <= higher }
 }
 
 proof fn logarithm_rises(low: i32, high: i32) {
