@@ -57,7 +57,7 @@ pub inline fn brought_below(cells: Sample, start: Size, factors: Factors, bounds
   var after = [F32(0); group_size]
   for source in 0..3 {
     for period in 0..3 {
-      energies = cells.by_period[source][period][start..start + group_size]
+      energies = cells.energies[source].by_period[period][start..start + group_size]
       for lane in 0..group_size { after[lane] += energies[lane] * factors[source][period] }
     }
   }

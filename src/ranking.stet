@@ -3,6 +3,7 @@ import cpu/simd512
 import ./bands { Limit, Residents }
 import ./estimates { Bounds, Factors }
 import ./layers { Layers }
+import ./packing { max_cells }
 import ./sample { Sample, resize }
 import ./sweep { Tile }
 import ./levels { Level, gap }
@@ -22,7 +23,7 @@ pub data Place { proposal: Size, rank: Int }
 // below.
 simd fn brought_below(before: [i16], after: [i16], residents: [Residents], limit: i16) -> Int {
   require before.size == residents.size, after.size == residents.size
-  require residents.size <= sample.max_cells
+  require residents.size <= max_cells
 
   claim result == range_list(0, residents.size).sum(i => {
     if before[i] != gap and after[i] < limit <= before[i] { Int(residents[i]) } else { 0 }
@@ -40,7 +41,7 @@ simd fn brought_below(before: [i16], after: [i16], residents: [Residents], limit
 
 // Returns the residents who are at or above the limit, and those who lack data.
 simd fn count_today(today: [i16], residents: [Residents], limit: i16) -> (Int, Int) {
-  require today.size == residents.size, residents.size <= sample.max_cells
+  require today.size == residents.size, residents.size <= max_cells
 
   simd512.enable()
   var exposed = 0, lacking_data = 0
@@ -120,7 +121,7 @@ simd fn Counter.helped_citywide(edit self, measures: [Measure], factors: Factors
 }
 
 fn covering(areas: [Size], extents: [(Size, Size)]) -> (Int, Int) {
-  var start = sample.max_cells, end = 0
+  var start = max_cells, end = 0
   for area in areas {
     (first, after) = extents[area]
     if first < after { (start, end) = (min(start, first), max(end, after)) }
@@ -161,9 +162,9 @@ fn Counter.helped(edit self, measures: [Measure], areas: Areas, start: Size, end
 
   resize(edit @after, end - start, 0)
   mixing.combine(
-    either(is_changed[0], @energies[0], @inhabited.energies[0][start..end]),
-    either(is_changed[1], @energies[1], @inhabited.energies[1][start..end]),
-    either(is_changed[2], @energies[2], @inhabited.energies[2][start..end]),
+    either(is_changed[0], @energies[0], @inhabited.energies[0].daily[start..end]),
+    either(is_changed[1], @energies[1], @inhabited.energies[1].daily[start..end]),
+    either(is_changed[2], @energies[2], @inhabited.energies[2].daily[start..end]),
     edit @after,
   )
 

@@ -1,137 +1,155 @@
 // Packs together the cells where somebody lives, so that vector loops needn't visit the others.
-import masks
-import cpu/filters
 import cpu/simd512
 import ./exposure { City }
 import ./levels { Level }
-import ./mixing { Period, Source }
-
-pub const max_cells = 1 << 16
+import ./mixing { ByPeriod, Period, Source }
+import ./packing { Choice, inhabited, max_cells }
+import ./sounds
 
 // A sample is filled out to whole groups with cells that have no residents, and no position.
 pub const group_size = 128
 
-// `positions` has where each cell was in the first city, and `energies` has each Source's, which is
-// the sum of its `by_period`. Its lists are used again for each tile.
+// One source's energy in each cell: in each Period, and in all three.
+pub data Energies { by_period: [List<F32>; 3] = [[], [], []], daily: List<F32> = [] }
+
+pub spec fn Energies.are_for(self, city: City, source: Source) -> Bool {
+  size = city.residents.size
+  @daily.size == size
+    and @by_period[0].size == size
+    and @by_period[1].size == size
+    and @by_period[2].size == size
+    and every cell in 0..size {
+      heard = city.heard(source, cell)
+      identical(@daily[cell], sounds.daily_energy(heard, city.weights))
+        and identical(@by_period[0][cell], sounds.period_energy(heard, :day, city.weights))
+        and identical(@by_period[1][cell], sounds.period_energy(heard, :evening, city.weights))
+        and identical(@by_period[2][cell], sounds.period_energy(heard, :night, city.weights))
+    }
+}
+
+fn Energies.work_out(edit self, city: City, source: Source) {
+  claim @are_for(city, source)
+
+  size = city.residents.size
+  grids = city.sources.get(source) else {
+    silence(edit @by_period[0], size)
+    silence(edit @by_period[1], size)
+    silence(edit @by_period[2], size)
+    silence(edit @daily, size)
+    return
+  }
+
+  resize(edit @by_period[0], size, 0.0)
+  resize(edit @by_period[1], size, 0.0)
+  resize(edit @by_period[2], size, 0.0)
+  resize(edit @daily, size, 0.0)
+  mixing.period_energy(grids.day, :day, city.weights, edit @by_period[0])
+  mixing.period_energy(grids.evening, :evening, city.weights, edit @by_period[1])
+  mixing.period_energy(grids.night, :night, city.weights, edit @by_period[2])
+  mixing.add_periods(@by_period[0], @by_period[1], @by_period[2], edit @daily)
+}
+
+fn silence(edit energies: List<F32>, size: Size) {
+  energies.clear()
+  energies.grow_to(size, 0.0)
+}
+
+// `positions` has where each cell was in the first city, and `energies` has each Source's. Its
+// lists are used again for each tile.
 pub type Sample {
   pub readonly city: City,
   pub readonly positions: List<u16> = [],
-  pub readonly by_period: [[List<F32>; 3]; 3] = [[[], [], []], [[], [], []], [[], [], []]],
-  pub readonly energies: [List<F32>; 3] = [[], [], []],
+  pub readonly energies: [Energies; 3] = [Energies {}, Energies {}, Energies {}],
   pub readonly levels: List<i16> = [],
-  chosen: List<u32> = [],
-  packed: List<u16> = [],
+  choice: Choice = Choice(),
+  scratch: List<u16> = [],
 }
-
-// It will take cells from cities that have the same sources and weights as this one.
-pub fn Sample.new(like: City) -> Sample { Sample { city: like } }
-
-// Sets a bit for each cell that has residents, 32 cells to an item.
-inline fn choose(cells: [u32], edit chosen: List<u32>) {
-  chosen.clear()
-  for group in 0..cells.size / 32 {
-    chosen.push(masks.bitmask_x32(lane => cells[group * 32 + lane] > 0))
+  claim @levels.size == @city.residents.size and @positions.size <= @levels.size
+  claim every j in 0..@positions.size {
+    every i in 0..j { @positions[i] < @positions[j] }
   }
+  // Its energies and levels are never left over from other cells.
+  claim @energies[0].are_for(@city, :road)
+  claim @energies[1].are_for(@city, :rail)
+  claim @energies[2].are_for(@city, :aircraft)
+  claim every cell, level in @levels { level == @city.level(cell) }
 
-  var last: u32 = 0
-  for lane, cell in cells[chosen.size * 32..] { last |= u32(Int(cell > 0)) << lane }
-  chosen.push(last)
-}
+// It will take cells from cities that have the same sources as this one.
+pub fn Sample.new(like: City) -> Sample { Sample { city: City { ..like, residents: [] } } }
 
-// Stores the chosen ones of `size` values at the start of `out`, and returns how many there are.
-inline fn pack(size: Size, value_at: fn(Int) -> u16, chosen: [u32], edit out: List<u16>) -> Size {
-  require chosen.size == size / 32 + 1
-
-  out.grow_to(size + 32, 0)
-  var count = 0
-  for group in 0..size / 32 {
-    var row = [u16(0); 32]
-    for lane in 0..32 { row[lane] = value_at(group * 32 + lane) }
-    count = filters.append_selected_u16(row, chosen[group], edit out, count)
-  }
-
-  for at in size / 32 * 32..size {
-    out[count] = value_at(at)
-    count += Int((chosen[size / 32] >> (at % 32)) & 1)
-  }
-
-  count
-}
-
-simd fn pack_levels(from: [Level], chosen: [u32], edit packed: List<u16>, edit out: List<Level>) {
-  simd512.enable()
-  count = pack(from.size, at => u16.wrap(from[at]), chosen, edit packed)
-  out.clear()
-  for bits in packed[..count] { out.push(i16.wrap(bits)) }
-}
-
-simd fn pack_residents(from: [u32], chosen: [u32], edit out: List<u32>) {
-  require chosen.size == from.size / 32 + 1
-
-  simd512.enable()
-  out.grow_to(chosen.sum(bits => bits.count_ones()) + 16, 0)
-  var count = 0
-  for half in 0..from.size / 16 {
-    var row = [u32(0); 16]
-    for lane in 0..16 { row[lane] = from[half * 16 + lane] }
-    count = filters.append_selected_u32(
-      row,
-      u16.wrap(chosen[half / 2] >> (half % 2 * 16)),
-      edit out,
-      count,
-    )
-  }
-
-  for at in from.size / 16 * 16..from.size {
-    out[count] = from[at]
-    count += Int((chosen[at / 32] >> (at % 32)) & 1)
-  }
-
-  out.truncate(count)
+// It has each of the city's inhabited cells once, with its own residents and sounds, and nobody
+// else.
+pub spec fn Sample.is_of(self, city: City) -> Bool {
+  cells = inhabited(city.residents, city.residents.size)
+  identical(@city.weights, city.weights)
+    and @positions.size == cells.size
+    and (every i, at in cells { @positions[i] == at })
+    and (every i, at in cells { @city.residents[i] == city.residents[at] })
+    and (every i, at in cells { @city.sounds(i) == city.sounds(at) })
+    and (every i in cells.size..@city.residents.size { @city.residents[i] == 0 })
 }
 
 pub simd fn Sample.take_inhabited(edit self, city: City) {
   require city.residents.size <= max_cells
 
+  claim @is_of(city)
+
   simd512.enable()
-  choose(city.residents, edit @chosen)
-  count = pack(city.residents.size, at => u16(at), @chosen, edit @positions)
-  @take_chosen(city, count)
-  @work_out_levels(count.round_up(group_size))
+  @choice.choose(city.residents)
+  @choice.pack_positions(city.residents.size, edit @positions)
+  pack_city(city, @choice, edit @scratch, edit @city)
+  @energies[0].work_out(@city, :road)
+  @energies[1].work_out(@city, :rail)
+  @energies[2].work_out(@city, :aircraft)
+  resize(edit @levels, @city.residents.size, 0)
+  mixing.combine(@energies[0].daily, @energies[1].daily, @energies[2].daily, edit @levels)
 }
 
-fn Sample.take_chosen(edit self, from: City, count: Size) {
-  @positions.truncate(count)
-  pack_residents(from.residents, @chosen, edit @city.residents)
-  for source, edit grids in @city.sources {
-    all = from.sources[source]
-    for period in Period.all {
-      pack_levels(all.at(period), @chosen, edit @packed, edit grids.at(period))
-    }
-  }
+fn pack_city(from: City, choice: Choice, edit scratch: List<u16>, edit out: City) {
+  proved require choice.residents == from.residents
+
+  spec cells = choice.cells()
+  claim identical(out.weights, from.weights) and out.residents.size >= cells.size
+  claim every i, at in cells { out.residents[i] == from.residents[at] }
+  claim every i, at in cells { out.sounds(i) == from.sounds(at) }
+  claim every i in cells.size..out.residents.size { out.residents[i] == 0 }
+
+  out.weights = from.weights
+  choice.pack_residents(from.residents, edit out.residents)
+  out.residents.grow_to(out.residents.size.round_up(group_size), 0)
+  pack_source(from, :road, choice, edit scratch, edit out)
+  pack_source(from, :rail, choice, edit scratch, edit out)
+  pack_source(from, :aircraft, choice, edit scratch, edit out)
 }
 
-fn Sample.work_out_levels(edit self, count: Size) {
-  @city.residents.grow_to(count, 0)
+fn pack_source(
+  from: City,
+  source: Source,
+  choice: Choice,
+  edit scratch: List<u16>,
+  edit out: City,
+) {
+  require out.sources.has(source) == from.sources.has(source)
+  proved require choice.residents == from.residents
 
-  // The energies of a source that the city lacks are never set, and so stay 0.
-  for source in 0..3 {
-    resize(edit @energies[source], count, 0.0)
-    for edit energy in @by_period[source] { resize(edit energy, count, 0.0) }
+  claim every i, at in choice.cells() { out.heard(source, i) == from.heard(source, at) }
+  claim every other: Source {
+    other == source or out.sources.get(other) == (old out).sources.get(other)
   }
 
-  for source, edit grids in @city.sources {
-    edit parts = @by_period[Int(source)]
-    for period in Period.all {
-      grids.at(period).grow_to(count, 0)
-      mixing.period_energy(grids.at(period), period, @city.weights, edit parts[Int(period)])
-    }
-
-    mixing.add_periods(parts[0], parts[1], parts[2], edit @energies[Int(source)])
+  all = from.sources.get(source) else return
+  (size, padded) = (from.residents.size, out.residents.size)
+  if all.day.size != size or all.evening.size != size or all.night.size != size {
+    panic("a city's grids are all of one size")
   }
 
-  resize(edit @levels, count, 0)
-  mixing.combine(@energies[0], @energies[1], @energies[2], edit @levels)
+  edit grids = out.sources[source]
+  choice.pack_levels(all.day, edit scratch, edit grids.day)
+  choice.pack_levels(all.evening, edit scratch, edit grids.evening)
+  choice.pack_levels(all.night, edit scratch, edit grids.night)
+  grids.day.grow_to(padded, 0)
+  grids.evening.grow_to(padded, 0)
+  grids.night.grow_to(padded, 0)
 }
 
 pub fn resize<T: Plain>(edit list: List<T>, size: Size, filler: T) {
@@ -141,6 +159,11 @@ pub fn resize<T: Plain>(edit list: List<T>, size: Size, filler: T) {
 
 // The range of this sample's cells outside which none is in an area of the first city.
 pub simd fn Sample.extent(self, area: [u8]) -> (Size, Size) {
+  claim result.1 <= @positions.size
+  claim every i, at in @positions {
+    if area.get(at) == 1 { result.0 <= i < result.1 }
+  }
+
   (some(first), some(last)) = (area.find(1), area.find_last(1)) else return (0, 0)
   (@positions.partition_point(at => at < first), @positions.partition_point(at => at <= last))
 }

@@ -3,12 +3,17 @@
 part proofs/accuracy
 
 import ./levels { Level, gap, plain_energy }
-import ./mixing { ByPeriod, Hours, Penalty, Weight, Weights }
+import ./mixing { ByPeriod, Hours, Penalty, Period, Weight, Weights }
 
 // One source's levels, or none if the city doesn't have that source.
 pub type Heard = ByPeriod<Level>?
 
 pub spec data Sounds { road: Heard, rail: Heard, aircraft: Heard }
+
+pub spec fn period_energy(heard: Heard, period: Period, weights: Weights) -> F32 {
+  by_period = heard else return 0.0
+  weights.at(period) * levels.to_energy(by_period.at(period))
+}
 
 pub spec fn daily_energy(heard: Heard, weights: Weights) -> F32 {
   by_period = heard else return 0.0
