@@ -76,6 +76,24 @@ pub spec fn level_after(city: City, measures: [Measure], areas: Areas, cell: Int
   sounds_after(city.sounds(cell), measures, areas, cell).level(city.weights)
 }
 
+// A cell's residents are helped if they're known to be at or above the limit, and end up below it.
+pub spec fn helped_at(city: City, measures: [Measure], areas: Areas, limit: Int, cell: Int) -> Int {
+  before = city.level(cell)
+  is_helped = before != gap and level_after(city, measures, areas, cell) < limit <= before
+  if is_helped { Int(city.residents.get(cell) else 0) } else { 0 }
+}
+
+pub spec fn helped(
+  city: City,
+  measures: [Measure],
+  areas: Areas,
+  limit: Int,
+  start: Int,
+  end: Int,
+) -> Int {
+  range_list(start, end).sum(cell => helped_at(city, measures, areas, limit, cell))
+}
+
 // No measures raise a cell's daily level or move it into a louder band, and none make or fill a
 // gap.
 pub proof fn never_louder(city: City, measures: [Measure], areas: Areas, cell: Int, edges: Edges) {

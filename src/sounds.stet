@@ -132,7 +132,18 @@ proof fn sum_is_in_range(road: F32, rail: F32, aircraft: F32) {
   claim if road <= 3.1e25 and rail <= 3.1e25 and aircraft <= 3.1e25 { total <= 9.5e25 }
 }
 
-proof fn daily_energy_is_in_range(heard: Heard, weights: Weights) {
+pub proof fn periods_make_a_day(heard: Heard, weights: Weights) {
+  claim identical(
+    daily_energy(heard, weights),
+    period_energy(heard, :day, weights)
+      + period_energy(heard, :evening, weights)
+      + period_energy(heard, :night, weights),
+  )
+
+  cases heard is none
+}
+
+pub proof fn daily_energy_is_in_range(heard: Heard, weights: Weights) {
   spec energy = daily_energy(heard, weights)
   claim if lacks_data(heard) {
     energy == F32.infinity()

@@ -14,6 +14,7 @@ fn follows_the_formula(level: Int) -> Bool {
   energy = plain_energy(level)
   1e-51 <= energy <= 1e27
     and (plain_energy(level - 1) * growth - energy).abs() <= energy * 1e-12
+    and (level < lowest - silence or energy >= 9e-31)
     and (level > 0 or energy <= 1.0)
     and (level < 0 or energy >= 1.0)
     and (level > 5000 or energy <= 1.01e5)
@@ -72,8 +73,11 @@ pub proof fn lower_level_has_less_energy(lower: Level, higher: Level) {
   if lower < higher { lower_level_has_less_energy(lower, higher - 1) }
 }
 
+// This leaves out -0.0, whose bits aren't in order with the rest.
+pub spec fn is_energy(energy: F32) -> Bool { energy > 0.0 or identical(energy, 0.0) }
+
 pub proof fn less_energy_has_a_lower_level(less: F32, more: F32) {
-  require 0.0 < less <= more
+  require is_energy(less), is_energy(more), less <= more
 
   claim from_energy(less) <= from_energy(more)
 
@@ -86,6 +90,85 @@ pub proof fn less_energy_has_a_lower_level(less: F32, more: F32) {
     logarithm_rises(low & 0xfff, 0xfff)
     logarithm_rises(0, high & 0xfff)
   }
+}
+
+// Taking decibels off a level scales its energy.
+pub proof fn a_cut_scales_energy(level: Int, cut: Int) {
+  require silence <= level <= max_level, 0 <= cut <= silence - lowest
+
+  spec scaled = plain_energy(level) * plain_energy(-cut)
+  spec after = plain_energy(level - cut)
+  claim after * 0.999_999 <= scaled <= after * 1.000_001
+
+  scales_step_by_step(level, cut)
+  energy_is_sound(i16(level))
+  plain_energy_is_sound(-cut)
+  plain_energy_is_sound(level - cut)
+  error_stays_small(scaled, after, cut + 1)
+}
+
+proof fn error_stays_small(scaled: F64, plain: F64, steps: Int) {
+  require 0.0 <= scaled <= 1e22, 1e-51 <= plain <= 1e27, 0 <= steps <= 30_001
+  require (scaled - plain).abs() <= plain * F64(steps) * 1e-11
+
+  claim plain * 0.999_999 <= scaled <= plain * 1.000_001
+
+  prove (scaled - plain).abs() <= plain * 4e-7
+
+  cases scaled - plain >= 0.0
+}
+
+proof fn scales_step_by_step(level: Int, cut: Int) {
+  require silence <= level <= max_level, 0 <= cut <= silence - lowest
+  decreases cut
+
+  spec after = plain_energy(level - cut)
+  claim (plain_energy(level) * plain_energy(-cut) - after).abs() <= after * F64(cut + 1) * 1e-11
+
+  energy_is_sound(i16(level))
+  plain_energy_is_sound(-cut)
+  plain_energy_is_sound(level - cut)
+  if cut == 0 {
+    prove identical(plain_energy(-cut), 1.0)
+    return
+  }
+
+  scales_step_by_step(level, cut - 1)
+  plain_energy_is_sound(1 - cut)
+  plain_energy_is_sound(level - cut + 1)
+  (energy, factor, next_factor) = (plain_energy(level), plain_energy(1 - cut), plain_energy(-cut))
+  scaling_keeps_a_step(energy, factor, next_factor)
+  error_grows_slowly(
+    energy * factor,
+    energy * next_factor,
+    plain_energy(level - cut + 1),
+    after,
+    cut,
+  )
+}
+
+proof fn scaling_keeps_a_step(energy: F64, factor: F64, next: F64) {
+  require 0.99e-20 <= energy <= 1.01e20, 9e-31 <= factor <= 1.0, 9e-31 <= next <= 1.0
+  require (next * growth - factor).abs() <= factor * 1e-12
+
+  claim (energy * next * growth - energy * factor).abs() <= energy * factor * 2e-12
+  claim 1e-52 <= energy * factor <= 1e22, 1e-52 <= energy * next <= 1e22
+}
+
+proof fn error_grows_slowly(
+  scaled: F64,
+  next_scaled: F64,
+  plain: F64,
+  next_plain: F64,
+  steps: Int,
+) {
+  require 1e-52 <= scaled <= 1e22, 1e-52 <= next_scaled <= 1e22, 0 <= steps <= 30_000
+  require 1e-51 <= plain <= 1e27, 1e-51 <= next_plain <= 1e27
+  require (next_scaled * growth - scaled).abs() <= scaled * 2e-12
+  require (next_plain * growth - plain).abs() <= plain * 1e-12
+  require (scaled - plain).abs() <= plain * F64(steps) * 1e-11
+
+  claim (next_scaled - next_plain).abs() <= next_plain * F64(steps + 1) * 1e-11
 }
 
 // If an energy is nearly a plain one, its level is within 0.02 dB of that one's.
