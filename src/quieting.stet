@@ -109,6 +109,46 @@ pub proof fn never_louder(city: City, measures: [Measure], areas: Areas, cell: I
   }
 }
 
+pub proof fn unreached_source_stays(
+  today: Heard,
+  measures: [Measure],
+  areas: Areas,
+  source: Source,
+  cell: Int,
+) {
+  require today is none
+    or every measure in measures { measure.source != source or not measure.reaches(areas, cell) }
+
+  claim heard_after(today, measures, areas, source, cell) == today
+
+  if today is none { return }
+  prove every period: Period { cut(measures, areas, source, period, cell) == 0 }
+}
+
+// A cell can be moved to another position, if its areas move with it.
+pub proof fn only_reach_matters(
+  today: Sounds,
+  measures: [Measure],
+  areas: Areas,
+  cell: Int,
+  other_areas: Areas,
+  other: Int,
+) {
+  require every measure in measures {
+    measure.reaches(areas, cell) == measure.reaches(other_areas, other)
+  }
+
+  claim sounds_after(today, measures, areas, cell)
+    == sounds_after(today, measures, other_areas, other)
+
+  prove every source: Source {
+    every period: Period {
+      cut(measures, areas, source, period, cell)
+        == cut(measures, other_areas, source, period, other)
+    }
+  }
+}
+
 inline fn lowered(level: Level, hundredths: i16) -> Level {
   require 0 <= hundredths <= 20_000
 

@@ -1,51 +1,38 @@
 // Compares proposals by the residents that each brings below a chosen level.
+part proofs/ranking
+
 import cpu/simd512
-import ./bands { Limit, Residents }
+import ./bands { Limit }
+import ./counts { Counts }
 import ./estimates { Bounds, Factors }
+import ./exposure { City }
 import ./layers { Layers }
+import ./levels { gap }
 import ./packing { max_cells }
-import ./sample { Sample, resize }
-import ./sweep { Tile }
-import ./levels { Level, gap }
-import ./mixing { ByPeriod, Period, Source }
 import ./quieting { Areas, Measure }
+import ./sample { Sample, group_size }
+import ./sweep { Tile }
+import ./trials { Scratch, helped_between }
 
 pub data Proposal { name: Text, measures: List<Measure> }
-
-// Thousandths of a resident. `exposed` are at or above the limit today, and `helped` has how many
-// of those each proposal brings below it.
-pub data Counts { exposed: Int, lacking_data: Int, helped: List<Int> }
 
 // A proposal's position in the study, and its rank. Proposals that tie have the same rank.
 pub data Place { proposal: Size, rank: Int }
 
-// Adds up the residents of the cells that were known to be at or above the limit, and are now
-// below.
-simd fn brought_below(before: [i16], after: [i16], residents: [Residents], limit: i16) -> Int {
-  require before.size == residents.size, after.size == residents.size
-  require residents.size <= max_cells
-
-  claim result == range_list(0, residents.size).sum(i => {
-    if before[i] != gap and after[i] < limit <= before[i] { Int(residents[i]) } else { 0 }
-  })
-
-  simd512.enable()
-  var total = 0
-  for i in 0..residents.size {
-    is_helped = (before[i] != gap) & (before[i] >= limit) & (after[i] < limit)
-    total += if is_helped { Int(residents[i]) } else { 0 }
-  }
-
-  total
-}
-
 // Returns the residents who are at or above the limit, and those who lack data.
-simd fn count_today(today: [i16], residents: [Residents], limit: i16) -> (Int, Int) {
-  require today.size == residents.size, residents.size <= max_cells
+simd fn count_today(cells: Sample, limit: i16) -> (Int, Int) {
+  require cells.levels.size == cells.city.residents.size, cells.levels.size <= max_cells
+
+  claim result.0 == counts.exposed_in(cells.city, limit)
+  claim result.1 == counts.lacking_data_in(cells.city)
 
   simd512.enable()
+  (today, residents) = (cells.levels[..], cells.city.residents[..])
   var exposed = 0, lacking_data = 0
   for i in 0..residents.size {
+    invariant exposed == range_list(0, i).sum(cell => counts.exposed_at(cells.city, limit, cell))
+    invariant lacking_data == range_list(0, i).sum(cell => counts.lacking_data_at(cells.city, cell))
+
     exposed += if (today[i] != gap) & (today[i] >= limit) { Int(residents[i]) } else { 0 }
     lacking_data += if today[i] == gap { Int(residents[i]) } else { 0 }
   }
@@ -53,140 +40,170 @@ simd fn count_today(today: [i16], residents: [Residents], limit: i16) -> (Int, I
   (exposed, lacking_data)
 }
 
-// How a proposal is tried: by estimates, in the areas at these positions, or exactly in every cell.
-type Method = citywide(Factors) | local(List<Size>) | mixed
+// A proposal's measures, with their factors if they can be estimated.
+type Candidate { measures: List<Measure>, factors: Factors? }
+  claim if @factors is some(factors) { estimates.are_factors_for(factors, @measures) }
 
-fn method_for(measures: [Measure], area_names: [Text]) -> Method {
-  if estimates.factors(measures) is some(factors) { return :citywide(factors) }
-  areas = measures.filter_map(measure => Size.of(try area_names.find(try measure.area)))
-  if areas.size == measures.size { :local(areas) } else { :mixed }
+fn Candidate.new(proposal: Proposal) -> Candidate {
+  Candidate { measures: proposal.measures, factors: estimates.factors(proposal.measures) }
 }
 
-// One core's counts so far, and the lists that it uses again for each tile.
-type Counter {
-  counts: Counts,
-  limit: i16,
-  bounds: Bounds,
-  methods: List<Method>,
-  inhabited: Sample,
-  areas: Areas,
-  quieted: ByPeriod<List<Level>> = ByPeriod<List<Level>> { day: [], evening: [], night: [] },
-  energies: [List<F32>; 3] = [[], [], []],
-  after: List<i16> = [],
+// What one core counts, and the lists that it uses again for each tile.
+type Counter { candidates: List<Candidate>, bounds: Bounds, inhabited: Sample, scratch: Scratch }
+
+spec fn Counter.is_for(self, proposals: [Proposal], limit: Int) -> Bool {
+  @bounds.limit == limit
+    and @candidates.size == proposals.size
+    and every at, proposal in proposals { @candidates[at].measures == proposal.measures }
 }
 
-// Every tile will have the same sources and areas as `like`.
+// Every tile will have the same sources as `like`.
 fn Counter.new(like: Tile, proposals: [Proposal], below: Limit) -> Counter {
-  (names, limit) = (like.areas.keys(), i16(below.units))
+  claim result.is_for(proposals, below.units)
+
   Counter {
-    counts: Counts { exposed: 0, lacking_data: 0, helped: List.filled(proposals.size, 0) },
-    limit,
-    bounds: Bounds(limit),
-    methods: proposals.map(proposal => method_for(proposal.measures, names)),
+    candidates: proposals.map(proposal => Candidate(proposal)),
+    bounds: Bounds(i16(below.units)),
     inhabited: Sample(like.city),
-    areas: like.areas,
+    scratch: Scratch(),
   }
 }
 
-fn Counter.add(edit self, tile: Tile, proposals: [Proposal]) {
-  @inhabited.take_inhabited(tile.city)
-  (exposed, lacking_data) = count_today(@inhabited.levels, @inhabited.city.residents, @limit)
-  @counts.exposed += exposed
-  @counts.lacking_data += lacking_data
-  if exposed == 0 { return }
+fn Counter.count(edit self, tile: Tile) -> Counts {
+  claim identical(@candidates, old @candidates) and identical(@bounds, old @bounds)
+  claim result.exposed == counts.exposed_in(tile.city, @bounds.limit)
+  claim result.lacking_data == counts.lacking_data_in(tile.city)
+  claim result.helped.size == @candidates.size
+  claim every at, candidate in @candidates {
+    result.helped[at] == counts.helped_in(tile, candidate.measures, @bounds.limit)
+  }
 
-  extents = tile.areas.map((_, area) => @inhabited.extent(area))
-  for at, proposal in proposals {
-    helped = match @methods[at] {
-      :citywide(factors) => @helped_citywide(proposal.measures, factors)
-      :mixed => @helped(proposal.measures, tile.areas, 0, @inhabited.positions.size)
-      :local(areas) => {
-        (start, end) = covering(areas, extents)
-        if start < end { @helped(proposal.measures, tile.areas, start, end) } else { 0 }
-      }
+  limit = @bounds.limit
+  @inhabited.take_inhabited(tile.city)
+  (exposed, lacking_data) = count_today(@inhabited, limit)
+  proof sample_has_todays_counts(@inhabited, tile.city, limit)
+  prove every candidate in @candidates {
+    0 <= counts.helped_in(tile, candidate.measures, limit) <= exposed
+  } by {
+    counts.only_the_exposed_are_helped(tile, candidate.measures, limit)
+  }
+
+  var helped = List.filled(@candidates.size, 0)
+  if exposed == 0 { return Counts(exposed, lacking_data, helped) }
+  for at, candidate in @candidates {
+    invariant every i in 0..at {
+      helped[i] == counts.helped_in(tile, @candidates[i].measures, limit)
     }
 
-    @counts.helped[at] += helped
+    helped[at] = if candidate.factors is some(factors) {
+      helped_citywide(@inhabited, candidate.measures, tile.areas, factors, @bounds, edit @scratch)
+    } else {
+      helped_nearby(@inhabited, candidate.measures, tile.areas, limit, edit @scratch)
+    }
+
+    proof sample_has_the_helped(@inhabited, tile, candidate.measures, limit)
   }
+
+  Counts(exposed, lacking_data, helped)
 }
 
-simd fn Counter.helped_citywide(edit self, measures: [Measure], factors: Factors) -> Int {
-  var total = 0
-  for start in 0..@inhabited.levels.size by sample.group_size {
-    total += (estimates.brought_below(@inhabited, start, factors, @bounds)
-      else @helped(measures, Map(), start, start + sample.group_size))
+// Only the groups of cells that an estimate leaves in doubt are tried the exact way.
+simd fn helped_citywide(
+  cells: Sample,
+  measures: [Measure],
+  areas: Areas,
+  factors: Factors,
+  bounds: Bounds,
+  edit scratch: Scratch,
+) -> Int {
+  proved require estimates.are_factors_for(factors, measures)
+
+  claim result == helped_between(cells, measures, areas, bounds.limit, 0, cells.positions.size)
+
+  var total = 0, start: Size = 0
+  while start < cells.positions.size {
+    invariant start <= cells.positions.size
+    invariant total == helped_between(cells, measures, areas, bounds.limit, 0, start)
+
+    end = min(start + group_size, cells.positions.size)
+    total += (estimates.brought_below(cells, start, factors, bounds)
+      else trials.helped(cells, measures, areas, bounds.limit, start, end, edit scratch))
+    proof citywide_needs_no_positions(
+      cells,
+      measures,
+      areas,
+      bounds.limit,
+      start,
+      start + group_size,
+    )
+    proof ranges_add_up(cells, measures, areas, bounds.limit, start, end)
+    start = end
   }
 
   total
 }
 
-fn covering(areas: [Size], extents: [(Size, Size)]) -> (Int, Int) {
-  var start = max_cells, end = 0
-  for area in areas {
-    (first, after) = extents[area]
+// Only the cells within the extent of the measures' areas are tried.
+fn helped_nearby(
+  cells: Sample,
+  measures: [Measure],
+  areas: Areas,
+  limit: i16,
+  edit scratch: Scratch,
+) -> Int {
+  claim result == helped_between(cells, measures, areas, limit, 0, cells.positions.size)
+
+  (start, end) = covering(cells, measures, areas)
+  proof {
+    nobody_is_helped_out_of_reach(cells, measures, areas, limit, 0, start)
+    nobody_is_helped_out_of_reach(cells, measures, areas, limit, end, cells.positions.size)
+    ranges_add_up(cells, measures, areas, limit, start, end)
+    ranges_add_up(cells, measures, areas, limit, end, cells.positions.size)
+  }
+
+  if start < end {
+    trials.helped(cells, measures, areas, limit, start, end, edit scratch)
+  } else {
+    0
+  }
+}
+
+// A range of the cells that has all those that any measure reaches.
+fn covering(cells: Sample, measures: [Measure], areas: Areas) -> (Size, Size) {
+  claim result.0 <= result.1 <= cells.positions.size
+  claim every measure in measures {
+    every cell, position in cells.positions {
+      if measure.reaches(areas, position) { result.0 <= cell < result.1 }
+    }
+  }
+
+  var start: Size = cells.positions.size, end: Size = 0
+  for at, measure in measures {
+    invariant end <= cells.positions.size
+    invariant every earlier in measures[..at] {
+      every cell, position in cells.positions {
+        if earlier.reaches(areas, position) { start <= cell < end }
+      }
+    }
+
+    name = measure.area else return (0, cells.positions.size)
+    (first, after) = cells.extent(areas[name])
     if first < after { (start, end) = (min(start, first), max(end, after)) }
   }
 
-  (start, end)
-}
-
-// Tries the measures on a range of the inhabited cells. A source that they leave alone keeps its
-// energy.
-fn Counter.helped(edit self, measures: [Measure], areas: Areas, start: Size, end: Size) -> Int {
-  for at, measure in measures {
-    name = measure.area else continue
-    if measures[..at].any(earlier => earlier.area == name) { continue }
-    area = areas[name]
-    edit flags = @areas[name]
-    flags.clear()
-    if area.is_empty() { continue }
-    for position in @inhabited.positions[start..end] { flags.push(area[position]) }
-  }
-
-  city = @inhabited.city
-  var is_changed = [false; 3]
-  for source, grids in city.sources {
-    if not measures.any(measure => measure.source == source) { continue }
-    for period in Period.all {
-      edit cells = @quieted.at(period)
-      cells.clear()
-      cells.extend(grids.at(period)[start..end])
-      quieting.quiet(edit cells, source, period, measures, @areas)
-    }
-
-    edit energy = @energies[Int(source)]
-    resize(edit energy, end - start, 0.0)
-    mixing.daily_energy(@quieted.day, @quieted.evening, @quieted.night, city.weights, edit energy)
-    is_changed[Int(source)] = true
-  }
-
-  resize(edit @after, end - start, 0)
-  mixing.combine(
-    either(is_changed[0], @energies[0], @inhabited.energies[0].daily[start..end]),
-    either(is_changed[1], @energies[1], @inhabited.energies[1].daily[start..end]),
-    either(is_changed[2], @energies[2], @inhabited.energies[2].daily[start..end]),
-    edit @after,
-  )
-
-  brought_below(@inhabited.levels[start..end], @after, city.residents[start..end], @limit)
-}
-
-fn either(is_changed: Bool, changed: [F32], today: [F32]) -> [F32] {
-  if is_changed { changed } else { today }
+  (min(start, end), end)
 }
 
 // Each proposal is compared with today's levels, and not on top of the others.
 pub fn count(layers: Layers, proposals: [Proposal], limit: Limit) -> Counts {
-  fresh = Counter(Tile.empty(layers), proposals, limit)
-  by_core = sweep.each_stripe(layers, fresh, (edit counter, edit stripe) => {
-    stripe.each_tile(layers, (edit tile) => counter.add(tile, proposals))
+  fresh = (Counter(Tile.empty(layers), proposals, limit), Counts.zero(proposals.size))
+  by_core = sweep.each_stripe(layers, fresh, (edit core, edit stripe) => {
+    stripe.each_tile(layers, (edit tile) => core.1.add(core.0.count(tile)))
   })
 
-  Counts {
-    exposed: by_core.sum(core => core.counts.exposed),
-    lacking_data: by_core.sum(core => core.counts.lacking_data),
-    helped: List.filled_by(proposals.size, at => by_core.sum(core => core.counts.helped[at])),
-  }
+  var total = Counts.zero(proposals.size)
+  for (_, found) in by_core { total.add(found) }
+  total
 }
 
 // Puts the proposals in order, best first. Those that tie stay in the study's order.

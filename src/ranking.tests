@@ -1,7 +1,7 @@
 import ./cities { CitySize, Plan }
 import ./exposure { City }
-import ./levels { Decibels }
-import ./mixing { Hours, Penalty, Weights }
+import ./levels { Decibels, Level }
+import ./mixing { ByPeriod, Hours, Penalty, Source, Weights }
 import ./quieting { Reduction }
 
 test "proposals that tie share a rank, and keep the study's order" {
@@ -10,22 +10,13 @@ test "proposals that tie share a rank, and keep the study's order" {
   expect places([]).is_empty()
 }
 
-test "only residents who cross the limit are helped" {
-  before: [i16; 5] = [5500, 5500, 5499, 7000, gap]
-  after: [i16; 5] = [5499, 5500, 4000, 5600, gap]
-  expect brought_below(before, after, [1, 20, 300, 4000, 50_000], 5500) == 1
-}
-
 // The counter has had a different tile first, of which nothing may be left in its lists.
 fn count_city(city: City, proposals: [Proposal], areas: Areas, limit: Limit) -> Counts {
   tile = Tile { city, areas }
   var counter = Counter(tile, proposals, limit), other = copy tile
-  zeros = copy counter.counts
   other.city.residents.fill(1)
-  counter.add(other, proposals)
-  counter.counts = zeros
-  counter.add(tile, proposals)
-  counter.counts
+  _ = counter.count(other)
+  counter.count(tile)
 }
 
 type TestLimit = Int where 6000 <= it <= 7500
@@ -54,7 +45,7 @@ test "a proposal's count is the change in the quietest band of its own map" (
   })
 
   expect count_city(city, proposals, areas, limit)
-    == Counts { exposed: today.by_band[1], lacking_data: today.lacking_data, helped }
+    == Counts(today.by_band[1], today.lacking_data, helped)
 }
 
 test "a measure whose area is only in the last tile helps the residents there" {

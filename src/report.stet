@@ -1,8 +1,9 @@
 // The tables that the commands print.
 import unicode
 import ./bands { Edges, People, Tally }
+import ./counts { Counts }
 import ./levels { Decibels }
-import ./ranking { Counts, Proposal }
+import ./ranking { Proposal }
 
 // Fractions are shown in full, so that a table's rows add up to its total. If any of a table's
 // counts has one, they all get the same places, and so line up.

@@ -68,6 +68,7 @@ pub type Sample {
   claim every j in 0..@positions.size {
     every i in 0..j { @positions[i] < @positions[j] }
   }
+  claim every cell in @positions.size..@city.residents.size { @city.residents[cell] == 0 }
   // Its energies and levels are never left over from other cells.
   claim @energies[0].are_for(@city, :road)
   claim @energies[1].are_for(@city, :rail)
@@ -86,7 +87,35 @@ pub spec fn Sample.is_of(self, city: City) -> Bool {
     and (every i, at in cells { @positions[i] == at })
     and (every i, at in cells { @city.residents[i] == city.residents[at] })
     and (every i, at in cells { @city.sounds(i) == city.sounds(at) })
-    and (every i in cells.size..@city.residents.size { @city.residents[i] == 0 })
+}
+
+// Any count that needs residents is the same in the sample as in its city.
+pub proof fn loses_nobody(
+  cells: Sample,
+  city: City,
+  in_sample: fn(Int) -> Int,
+  in_city: fn(Int) -> Int,
+) {
+  require cells.is_of(city)
+  require every cell, position in cells.positions { in_sample(cell) == in_city(position) }
+  require every cell in cells.positions.size..cells.levels.size { in_sample(cell) == 0 }
+  require every cell, people in city.residents { people > 0 or in_city(cell) == 0 }
+
+  spec total = range_list(0, city.residents.size).sum(in_city)
+  claim range_list(0, cells.positions.size).sum(in_sample) == total
+  claim range_list(0, cells.levels.size).sum(in_sample) == total
+
+  chosen = inhabited(city.residents, city.residents.size)
+  prove every end in 0..=city.residents.size {
+    inhabited(city.residents, end).sum(in_city) == range_list(0, end).sum(in_city)
+  }
+
+  prove every end in 0..=chosen.size {
+    range_list(0, end).sum(in_sample) == chosen[..end].sum(in_city)
+  }
+
+  prove range_list(0, chosen.size).sum(in_sample) == total
+  prove every end in chosen.size..=cells.levels.size { range_list(0, end).sum(in_sample) == total }
 }
 
 pub simd fn Sample.take_inhabited(edit self, city: City) {
