@@ -3,7 +3,7 @@ import ./exposure { City }
 import ./levels { gap }
 import ./quieting { Measure }
 import ./ranking { Proposal }
-import ./sweep { Tile }
+import ./tiles { Tile }
 
 pub spec fn exposed_at(city: City, limit: Int, cell: Int) -> Int {
   if city.level(cell) != gap and city.level(cell) >= limit {

@@ -106,8 +106,8 @@ AnyValue<D: Decimal> is Rule {
 }
 
 fn all_of(piece: Runs<Int>) -> List<Int> {
-  var cells = List<Int>(), cursor = runs.Cursor()
-  _ = piece.unpack(edit cursor, piece.size, edit cells)
+  var cells = List<Int>()
+  piece.unpack(0, piece.size, edit cells)
   cells
 }
 

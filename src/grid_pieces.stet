@@ -72,7 +72,7 @@ fn whole_header(text: [u8]) -> Header? {
   if at < text.size { header } else { none }
 }
 
-pub data InPieces<T> { frame: Frame, pieces: List<Runs<T>> }
+pub data InPieces<T: Plain + Equal> { frame: Frame, pieces: List<Runs<T>> }
 
 // Gives what `read` would for the file's text. That's also what reads the file if it's at all
 // unusual, and so what says what's wrong with it.

@@ -7,14 +7,37 @@ import ./mixing { Period, Source, Weights }
 import ./rules { AreaRule, LevelRule, ResidentRule }
 import ./runs { Runs }
 
-pub type Kind = residents | levels(Source, Period, LevelRule) | area
+pub type Kind = residents | levels(Source, Period, LevelRule) | area(name: Text)
+
+// Whether two grids would be for the same thing.
+pub fn Kind.clashes(self, other: Kind) -> Bool {
+  match self {
+    :residents => other is :residents
+    :levels(source, period, _) =>
+      other is :levels(its_source, its_period, _) and its_source == source and its_period == period
+    :area(name) => other is :area(its_name) and its_name == name
+  }
+}
 
 pub type Cells = residents(Runs<Residents>) | levels(Runs<Level>) | area(Runs<u8>)
 
 // Stripes on different cores may share a piece.
 pub type Piece = Frozen<Cells>
 
+pub spec fn values(cells: Cells) -> [Int] {
+  match cells {
+    :residents(runs) => runs.cells
+    :levels(runs) => runs.cells
+    :area(runs) => runs.cells
+  }
+}
+
+// The values of some pieces, one after another.
+pub spec fn joined(pieces: [Piece]) -> [Int] { pieces.flat_map(piece => values(piece)) }
+
 pub fn size_of(cells: Cells) -> Size {
+  claim result == values(cells).size
+
   match cells {
     :residents(runs) => runs.size
     :levels(runs) => runs.size
@@ -26,8 +49,12 @@ type Store = on_disk(GridFile) | in_memory(List<Piece>)
 
 pub type Layer { pub readonly kind: Kind, pub readonly frame: Frame, store: Store }
 
-// The areas' layers come last, in the order of their names.
-pub data Layers { all: List<Layer>, frame: Frame, weights: Weights, area_names: List<Text> }
+// The residents come first, and no two grids are for the same thing.
+pub data Layers { all: List<Layer>, frame: Frame, weights: Weights }
+  where all.size > 0 and all[0].kind is :residents,
+    every j in 0..all.size {
+      every i in 0..j { not all[i].kind.clashes(all[j].kind) }
+    }
 
 // Reads only the header for now.
 pub fn Layer.open(path: Path, kind: Kind, piece_size: Size = grid.usual_piece_size) -> Layer {
@@ -40,11 +67,11 @@ pub fn Layer.load(path: Path, kind: Kind) -> Layer {
   match kind {
     :residents => in_memory(kind, grid.read_file(path, ResidentRule {}), runs => :residents(runs))
     :levels(_, _, rule) => in_memory(kind, grid.read_file(path, rule), runs => :levels(runs))
-    :area => in_memory(kind, grid.read_file(path, AreaRule {}), runs => :area(runs))
+    :area(_) => in_memory(kind, grid.read_file(path, AreaRule {}), runs => :area(runs))
   }
 }
 
-fn in_memory<T: Plain>(
+fn in_memory<T: Plain + Equal>(
   kind: Kind,
   take found: InPieces<T>,
   wrap: fn(take Runs<T>) -> Cells,
@@ -69,7 +96,7 @@ pub fn Layer.piece(self, index: Size, gathering: Gathering, edit buffer: List<u8
     :on_disk(file) => Frozen.of<Cells>(match @kind {
       :residents => :residents(file.read_piece(index, ResidentRule {}, gathering, edit buffer))
       :levels(_, _, rule) => :levels(file.read_piece(index, rule, gathering, edit buffer))
-      :area => :area(file.read_piece(index, AreaRule {}, gathering, edit buffer))
+      :area(_) => :area(file.read_piece(index, AreaRule {}, gathering, edit buffer))
     })
   }
 }

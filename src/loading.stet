@@ -37,7 +37,7 @@ pub fn with_layers<T: Owned>(
   weights = Weights(plan.hours, plan.penalties_db)
   {
     all = open_all(folder, wanted)
-    on_disk = Layers { frame: all[0].frame, all, weights, area_names }
+    on_disk = Layers { frame: all[0].frame, all, weights }
     return work(on_disk)
   } catch e {
     match e {
@@ -53,7 +53,7 @@ pub fn with_layers<T: Owned>(
   }
 
   all = load_all(folder, wanted)
-  loaded = Layers { frame: all[0].frame, all, weights, area_names }
+  loaded = Layers { frame: all[0].frame, all, weights }
   work(loaded) catch Unusual(_) { panic("grids that were loaded have been checked") }
 }
 
@@ -69,7 +69,7 @@ fn wanted_grids(plan: Study, area_names: [Text]) -> List<Wanted> {
     }
   }
 
-  wanted + area_names.map(name => Wanted { name, kind: :area })
+  wanted + area_names.map(name => Wanted { name, kind: :area(name) })
 }
 
 // Some of the files that may be open are left for the maps, and for each core's own needs.

@@ -8,7 +8,8 @@ import ./layers { Layers }
 import ./pictures
 import ./png { Encoder, Patch, Strip }
 import ./quieting { Measure }
-import ./sweep { Stripe }
+import ./sweep
+import ./tiles { Stripe }
 
 pub table MapFile | file_name: Str {
   level_grid      | "level.asc"
@@ -44,8 +45,8 @@ fn write_all(files: [Draft], layers: Layers, request: Request) -> Tally {
   encoders = palettes.map(palette => Encoder(frame.columns, frame.rows, palette))
   turn_ended = tasks.Notify.new()
   with Ends = FileEnds { grid_sizes: [header.size; 3], encoders } {
-    by_core = sweep.each_stripe(layers, Mapper(edges), (edit mapper, edit stripe) => {
-      mapper.survey(edit stripe, layers, request)
+    by_core = sweep.each_stripe(layers, Mapper(edges), (edit mapper, stripe) => {
+      mapper.survey(stripe, layers, request)
       mapper.write(files, stripe.index, frame.columns, turn_ended)
       _ = tasks.yield_now()
     })
@@ -73,11 +74,11 @@ fn clear_for<T: Plain>(edit cells: List<T>, count: Size) {
   cells.reserve_exact(count)
 }
 
-fn Mapper.survey(edit self, edit stripe: Stripe, layers: Layers, request: Request) {
+fn Mapper.survey(edit self, stripe: Stripe, layers: Layers, request: Request) {
   clear_for(edit @found.levels, stripe.size)
   clear_for(edit @found.bands, stripe.size)
   clear_for(edit @found.loudest, stripe.size)
-  stripe.each_tile(layers, (edit tile) => {
+  tiles.each_tile(stripe, layers, (edit tile) => {
     quieting.quiet_city(edit tile.city, request.measures, tile.areas)
     part = exposure.survey(tile.city, request.edges)
     @found.levels.extend(part.levels)

@@ -11,7 +11,8 @@ import ./levels { gap }
 import ./packing { max_cells }
 import ./quieting { Areas, Measure }
 import ./sample { Sample, group_size }
-import ./sweep { Tile }
+import ./sweep
+import ./tiles { Tile }
 import ./trials { Scratch, helped_between }
 
 pub data Proposal { name: Text, measures: List<Measure> }
@@ -197,8 +198,8 @@ fn covering(cells: Sample, measures: [Measure], areas: Areas) -> (Size, Size) {
 // Each proposal is compared with today's levels, and not on top of the others.
 pub fn count(layers: Layers, proposals: [Proposal], limit: Limit) -> Counts {
   fresh = (Counter(Tile.empty(layers), proposals, limit), Counts.zero(proposals.size))
-  by_core = sweep.each_stripe(layers, fresh, (edit core, edit stripe) => {
-    stripe.each_tile(layers, (edit tile) => core.1.add(core.0.count(tile)))
+  by_core = sweep.each_stripe(layers, fresh, (edit core, stripe) => {
+    tiles.each_tile(stripe, layers, (edit tile) => core.1.add(core.0.count(tile)))
   })
 
   var total = Counts.zero(proposals.size)

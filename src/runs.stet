@@ -1,97 +1,152 @@
 // Cells in a row, in which a long run of one value takes no room. Most of a grid is often no data,
 // no residents or outside an area.
 
-// Some cells that are all `repeated`, or else are listed from `start` in one of the pages.
-type Span<T> { size: Size, repeated: T?, page: Size = 0, start: Size = 0 }
+// The cells from `start` up to `end`. They're all `repeated`, or else are listed from `offset` in
+// one of the pages.
+data Span<T> { start: Size, end: Size, repeated: T?, page: Size = 0, offset: Size = 0 }
+
+spec fn Span.agrees<T: Plain + Equal>(self, pages: [List<T>], cells: [T]) -> Bool {
+  if not (@start <= @end <= cells.size) { return false }
+  if @repeated is some(cell) {
+    return every at in @start..@end { cells[at] == cell }
+  }
+
+  @page < pages.size
+    and @offset + @end - @start <= pages[@page].size
+    and every at in @start..@end { cells[at] == pages[@page][@offset + at - @start] }
+}
 
 // Pages have one size, so that the memory of each can be used for a later one.
 const page_cells = 16 * 1024
 
-pub type Runs<T> { pub readonly size: Size, spans: List<Span<T>>, pages: List<List<T>> }
+pub type Runs<T: Plain + Equal> {
+  pub readonly size: Size,
+  pub readonly cells: ProofOnly<List<T>>,
+  spans: List<Span<T>>,
+  pages: List<List<T>>,
+}
+  // The spans follow each other, and hold just the cells that were added.
+  claim @cells.size == @size
+  claim if @spans.size == 0 {
+    @size == 0
+  } else {
+    @spans[0].start == 0 and @spans[@spans.size - 1].end == @size
+  }
+  claim every at in 1..@spans.size { @spans[at].start == @spans[at - 1].end }
+  claim every span in @spans { span.agrees(@pages, @cells) }
 
-pub fn Runs.new<T: Plain>() -> Runs<T> { Runs { size: 0, spans: [], pages: [] } }
+pub fn Runs.new<T: Plain + Equal>() -> Runs<T> {
+  claim result.size == 0
+
+  Runs { size: 0, cells: proof_only([]), spans: [], pages: [] }
+}
 
 pub fn Runs.repeat<T: Plain + Equal>(edit self, cell: T, count: Size) {
+  claim @cells == old @cells + range_list(0, count).map(_ => cell)
+
+  start = @size
   @size += count
-  @add_span(Span<T> { size: count, repeated: cell })
+  @cells = proof_only(@cells + range_list(0, count).map(_ => cell))
+  if @spans.last() is some(last) and last.repeated == cell {
+    @spans[@spans.size - 1].end = @size
+  } else {
+    @spans.push(Span<T> { start, end: @size, repeated: cell })
+  }
 }
 
 pub fn Runs.extend<T: Plain + Equal>(edit self, cells: [T]) {
-  @size += cells.size
+  claim @cells == old @cells + cells
+
   var at = 0
   while at < cells.size {
-    if (@pages.last()?.size else page_cells) == page_cells {
-      var fresh = List<T>()
-      fresh.reserve_exact(page_cells)
-      @pages.push(fresh)
-    }
+    invariant 0 <= at <= cells.size and @cells == old @cells + cells[..at]
 
-    page = @pages.size - 1
-    start = @pages[page].size
-    part = cells[at..].first_items(page_cells - start)
-    @pages[page].extend(part)
-    @add_span(Span<T> { size: part.size, repeated: none, page, start })
+    if (@pages.last()?.size else page_cells) == page_cells { @add_page() }
+    part = cells[at..].first_items(page_cells - @pages[@pages.size - 1].size)
+    @extend_last_page(part)
     at += part.size
   }
 }
 
-fn Runs.add_span<T: Plain + Equal>(edit self, span: Span<T>) {
-  if @spans.last() is some(last) and last.repeated == span.repeated and last.page == span.page {
-    @spans[@spans.size - 1].size += span.size
+fn Runs.add_page<T: Plain + Equal>(edit self) {
+  var fresh = List<T>()
+  fresh.reserve_exact(page_cells)
+  @pages.push(fresh)
+}
+
+fn Runs.extend_last_page<T: Plain + Equal>(edit self, cells: [T]) {
+  claim @cells == old @cells + cells
+
+  (start, page) = (@size, @pages.size - 1)
+  offset = @pages[page].size
+  @pages[page].extend(cells)
+  @size += cells.size
+  @cells = proof_only(@cells + cells)
+  if @spans.last() is some(last)
+      and last.repeated is none
+      and last.page == page
+      and last.offset + last.end - last.start == offset {
+    @spans[@spans.size - 1].end = @size
   } else {
-    @spans.push(span)
+    @spans.push(Span<T> { start, end: @size, repeated: none, page, offset })
   }
 }
 
-// A place among the cells.
-pub type Cursor { span: Size = 0, offset: Size = 0 }
+// The position of the span that has a cell.
+inline fn Runs.span_of<T: Plain + Equal>(self, cell: Size) -> Size {
+  require cell < @size
 
-pub fn Cursor.new() -> Cursor { Cursor {} }
+  claim result < @spans.size and @spans[result].start <= cell < @spans[result].end
 
-// Moves past `count` cells or as many as are left, and returns how many that was. `visit` gets
-// each span's share of them: the cell that it repeats, their number, and any that are listed.
-inline fn Runs.advance<T: Plain>(
-  self,
-  edit cursor: Cursor,
-  count: Size,
-  visit: fn(T?, Size, [T]),
-) -> Size {
-  var passed = 0
-  while passed < count and cursor.span < @spans.size {
-    span = @spans[cursor.span]
-    size = min(span.size - cursor.offset, count - passed)
-    if span.repeated is none {
-      visit(none, size, @pages[span.page][span.start + cursor.offset..][..size])
-    } else {
-      visit(span.repeated, size, [])
-    }
+  @spans.partition_point(span => span.end <= cell)
+}
 
-    passed += size
-    cursor.offset += size
-    if cursor.offset == span.size { cursor = Cursor { span: cursor.span + 1 } }
+// Adds the cells from `start` up to `end` to `out`.
+pub simd fn Runs.unpack<T: Plain + Equal>(self, start: Size, end: Size, edit out: List<T>) {
+  require start <= end <= @size
+
+  claim out == old out + @cells[start..end]
+
+  if start == end { return }
+  var at = start, index = @span_of(start)
+  while at < end {
+    invariant start <= at <= end and out == old out + @cells[start..at]
+    invariant at == end or (index < @spans.size and @spans[index].start <= at <= @spans[index].end)
+
+    span = @spans[index]
+    size = min(span.end, end) - at
+    span.unpack(@pages, at, size, @cells, edit out)
+    at += size
+    index += 1
   }
-
-  passed
 }
 
-pub fn Runs.skip<T: Plain>(self, edit cursor: Cursor, count: Size) -> Size {
-  @advance(edit cursor, count, (_, _, _) => {})
-}
-
-// Like `skip`, and adds the cells to `out`.
-pub simd fn Runs.unpack<T: Plain>(
+inline fn Span.unpack<T: Plain + Equal>(
   self,
-  edit cursor: Cursor,
-  count: Size,
+  pages: [List<T>],
+  at: Size,
+  size: Size,
+  cells: ProofOnly<List<T>>,
   edit out: List<T>,
-) -> Size {
-  @advance(edit cursor, count, (repeated, size, listed) => {
-    if repeated is some(cell) { out.grow_by(size, cell) } else { out.extend(listed) }
-  })
+) {
+  proved require @agrees(pages, cells), @start <= at, at + size <= @end
+
+  claim out == old out + cells[at..at + size]
+
+  if @repeated is some(cell) {
+    out.grow_by(size, cell)
+  } else {
+    out.extend(pages[@page][@offset + at - @start..][..size])
+  }
 }
 
-// Whether the next `count` cells are all in one run of `cell`.
-pub fn Runs.repeats<T: Plain + Equal>(self, cursor: Cursor, cell: T, count: Size) -> Bool {
-  span = @spans.get(cursor.span) else return false
-  span.repeated == cell and span.size - cursor.offset >= count
+// Whether the cells from `start` up to `end` are all in one run of `cell`.
+pub fn Runs.repeats<T: Plain + Equal>(self, cell: T, start: Size, end: Size) -> Bool {
+  claim if result {
+    end <= @size and every at in start..end { @cells[at] == cell }
+  }
+
+  if start >= @size { return false }
+  span = @spans[@span_of(start)]
+  span.repeated == cell and span.end >= end
 }

@@ -19,11 +19,10 @@ test "any range comes back as it was added" (additions: [Addition; 6], first: u1
   expect runs.size == all.size
   start = Int(first) % (all.size + 1)
   end = all.size - Int(second) % (all.size - start + 1)
-  var found = List<u8>(), cursor = Cursor()
-  expect runs.skip(edit cursor, start) == start
-  if runs.repeats(cursor, 0, end - start) { expect all[start..end].all(cell => cell == 0) }
-  expect runs.unpack(edit cursor, end - start, edit found) == end - start
+  var found = List<u8>()
+  if runs.repeats(0, start, end) { expect all[start..end].all(cell => cell == 0) }
+  runs.unpack(start, end, edit found)
   expect found == all[start..end]
-  expect runs.unpack(edit cursor, all.size + 1, edit found) == all.size - end
+  runs.unpack(end, all.size, edit found)
   expect found == all[start..]
 }

@@ -1,21 +1,14 @@
 // Goes through a city from north to south on every core, reading its grids on the way.
 import cores
 import tasks
-import ./exposure { City }
 import ./grid { Unusual }
 import ./heads { Gathering }
 import ./layers { Layers, Piece, size_of }
-import ./levels { Level }
-import ./mixing { ByPeriod }
-import ./quieting { Areas }
-import ./runs { Cursor }
-import ./schedule { Job, Schedule, Share }
+import ./schedule { Job, Schedule }
+import ./tiles { Stripe }
 
 // A stripe is whole rows, and about this many cells.
 const stripe_cells = 64 * 1024
-
-// Small enough for a tile's levels and energies to stay in the processor's cache between the loops.
-const tile_size = 2048
 
 // A core isn't worth starting for fewer cells than this.
 const cells_per_core = 8 * 1024
@@ -56,106 +49,12 @@ pub fn Board.deliver(
 
 pub fn Board.give_up(edit self) { @has_failed = true }
 
-// A place in one grid's share of a stripe.
-type Reader { pieces: List<Piece>, at: Size, cursor: Cursor }
-
-fn Reader.new(take share: Share<Piece>) -> Reader {
-  var reader = Reader { pieces: take share.pieces, at: 0, cursor: Cursor() }
-  reader.advance(share.skipped, (piece, edit cursor, count) => match piece {
-    :residents(runs) => runs.skip(edit cursor, count)
-    :levels(runs) => runs.skip(edit cursor, count)
-    :area(runs) => runs.skip(edit cursor, count)
-  })
-
-  reader
-}
-
-// `step` moves past as many of the cells as it can in one piece, and returns how many.
-inline fn Reader.advance(edit self, count: Size, step: fn(Piece, edit Cursor, Size) -> Size) {
-  var left = count - step(@pieces[@at], edit @cursor, count)
-  while left > 0 {
-    (@at, @cursor) = (@at + 1, Cursor())
-    left -= step(@pieces[@at], edit @cursor, left)
-  }
-}
-
-// Some neighboring cells, as a small city of their own.
-pub data Tile { city: City, areas: Areas }
-
-pub type Stripe {
-  pub readonly index: Size,
-  pub readonly size: Size,
-  readers: List<Reader>,
-  tile: Tile,
-}
-
-pub fn Tile.empty(layers: Layers) -> Tile {
-  var city = City { residents: [], sources: Map(), weights: layers.weights }
-  for layer in layers.all {
-    if layer.kind is :levels(source, _, _) {
-      city.sources[source] = ByPeriod<List<Level>> { day: [], evening: [], night: [] }
-    }
-  }
-
-  areas = Map.of(layers.area_names, name => (copy name, List<u8>()))
-  Tile { city, areas }
-}
-
-fn Reader.take_residents(edit self, count: Size, edit out: List<u32>) {
-  out.clear()
-  @advance(count, (piece, edit cursor, left) => {
-    :residents(runs) = piece else panic("a layer's pieces are of its kind")
-    runs.unpack(edit cursor, left, edit out)
-  })
-}
-
-fn Reader.take_levels(edit self, count: Size, edit out: List<Level>) {
-  out.clear()
-  @advance(count, (piece, edit cursor, left) => {
-    :levels(runs) = piece else panic("a layer's pieces are of its kind")
-    runs.unpack(edit cursor, left, edit out)
-  })
-}
-
-// Leaves `out` empty if the cells are plainly all outside the area.
-fn Reader.take_area(edit self, count: Size, edit out: List<u8>) {
-  out.clear()
-  @advance(count, (piece, edit cursor, left) => {
-    :area(runs) = piece else panic("a layer's pieces are of its kind")
-    is_outside = left == count and runs.repeats(cursor, 0, count)
-    if is_outside { runs.skip(edit cursor, left) } else { runs.unpack(edit cursor, left, edit out) }
-  })
-}
-
-pub fn Stripe.each_tile(edit self, layers: Layers, visit: fn(edit Tile)) {
-  for start in 0..@size by tile_size {
-    count = min(tile_size, @size - start)
-    for at, layer in layers.all {
-      edit reader = @readers[at]
-      match layer.kind {
-        :residents => reader.take_residents(count, edit @tile.city.residents)
-        :levels(source, period, _) =>
-          reader.take_levels(count, edit @tile.city.sources[source].at(period))
-        :area => {}
-      }
-    }
-
-    var next = layers.all.size - layers.area_names.size
-    for _, edit area in @tile.areas {
-      @readers[next].take_area(count, edit area)
-      next += 1
-    }
-
-    visit(edit @tile)
-  }
-}
-
 // Passes every stripe to `visit` once, along with the state of the core that it's on, and returns
 // each core's state. Stripes begin in order, so one may wait for an earlier one.
 pub fn each_stripe<S: Owned + Copy, E: Copy>(
   layers: Layers,
   initial: S,
-  visit: concurrent fn(edit S, edit Stripe) fails E,
+  visit: concurrent fn(edit S, Stripe) fails E,
 ) -> List<S> {
   (cells, columns) = (layers.frame.cell_count(), layers.frame.columns)
   workers = min(cores.count(), cells.ceil_div(cells_per_core))
@@ -168,7 +67,7 @@ fn on_cores<S: Owned + Copy, E: Copy>(
   workers: Size,
   stripe: Size,
   initial: S,
-  visit: concurrent fn(edit S, edit Stripe) fails E,
+  visit: concurrent fn(edit S, Stripe) fails E,
 ) -> List<S> {
   piece_counts = layers.all.map(layer => layer.piece_count())
   progress = tasks.Notify.new()
@@ -176,7 +75,7 @@ fn on_cores<S: Owned + Copy, E: Copy>(
   states = with Jobs = Board { schedule, progress } {
     cores.map(List<Size>.filled_by(workers, core => core), core => {
       var state = copy initial
-      work(core, layers, progress, (edit next) => visit(edit state, edit next)) catch e {
+      work(core, layers, progress, (next) => visit(edit state, next)) catch e {
         Jobs.give_up()
         fail e
       }
@@ -189,20 +88,14 @@ fn on_cores<S: Owned + Copy, E: Copy>(
   states
 }
 
-fn work<E>(core: Size, layers: Layers, progress: tasks.Notify, visit: fn(edit Stripe) fails E) {
+fn work<E>(core: Size, layers: Layers, progress: tasks.Notify, visit: fn(Stripe) fails E) {
   gathering = Gathering.quickest()
-  var stripe = Stripe { index: 0, size: 0, readers: [], tile: Tile.empty(layers) }
   var buffer = List<u8>(), job: Job<Piece> = :wait
   loop {
     match replace(edit job, :wait) {
       :read(grid, index) =>
         job = Jobs.deliver(core, grid, index, layers.all[grid].piece(index, gathering, edit buffer))
-      :stripe(index, size, shares) => {
-        (stripe.index, stripe.size) = (index, size)
-        for share in take shares { stripe.readers.push(Reader(share)) }
-        visit(edit stripe)
-        stripe.readers.clear()
-      }
+      :stripe(index, size, shares) => visit(Stripe { index, size, shares })
       :wait => {
         has_job = progress.wait_until(() => {
           job = Jobs.next(core)

@@ -1,7 +1,7 @@
 import io
 import system { FakeDisk }
 import ./layers { Kind, Layer }
-import ./mixing { Hours, Penalty, Weights }
+import ./mixing { ByPeriod, Hours, Penalty, Weights }
 import ./rules { LevelRule }
 
 with Fs, Disk, FileInfo, FileControl = FakeDisk.new()
@@ -20,20 +20,20 @@ fn numbered_city(area_cells: Size = 40) -> Layers {
   all: List<Layer> = [
     Layer.open("people", :residents, 60),
     Layer.open("night", Kind.levels(:rail, :night, LevelRule(none)), 50),
-    Layer.open("area", :area, 100),
+    Layer.open("area", :area("end"), 100),
   ]
 
   hours = ByPeriod<Hours> { day: 12, evening: 4, night: 8 }
   weights = Weights(hours, ByPeriod<Penalty> { day: 0, evening: 0, night: 0 })
-  Layers { frame: all[0].frame, all, weights, area_names: ["end"] }
+  Layers { frame: all[0].frame, all, weights }
 }
 
 // Each cell's stripe, residents and level, and whether it's in the area.
 fn visited(layers: Layers, stripe_size: Size) -> List<(Int, Int, Int, Bool)> {
   none_yet = List<(Int, Int, Int, Bool)>()
-  on_cores(layers, 3, stripe_size, none_yet, (edit cells, edit stripe) => {
+  on_cores(layers, 3, stripe_size, none_yet, (edit cells, stripe) => {
     index = stripe.index
-    stripe.each_tile(layers, (edit tile) => {
+    tiles.each_tile(stripe, layers, (edit tile) => {
       for at, people in tile.city.residents {
         level = tile.city.sources[:rail].night[at]
         cells.push((index, Int(people), Int(level), tile.areas["end"].get(at) == 1))
