@@ -35,6 +35,15 @@ pub spec fn values(cells: Cells) -> [Int] {
 // The values of some pieces, one after another.
 pub spec fn joined(pieces: [Piece]) -> [Int] { pieces.flat_map(piece => values(piece)) }
 
+pub proof fn joined_splits(pieces: [Piece], at: Int) {
+  require 0 <= at <= pieces.size
+
+  claim joined(pieces) == joined(pieces[..at]) + joined(pieces[at..])
+  claim at == pieces.size or joined(pieces[..at + 1]) == joined(pieces[..at]) + values(pieces[at])
+
+  flat_map_join(pieces[..at], pieces[at..], piece => values(piece))
+}
+
 pub fn size_of(cells: Cells) -> Size {
   claim result == values(cells).size
 

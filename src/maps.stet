@@ -8,8 +8,9 @@ import ./layers { Layers }
 import ./pictures
 import ./png { Encoder, Patch, Strip }
 import ./quieting { Measure }
+import ./schedule { Stripe }
 import ./sweep
-import ./tiles { Stripe }
+import ./tiles
 
 pub table MapFile | file_name: Str {
   level_grid      | "level.asc"
@@ -75,9 +76,9 @@ fn clear_for<T: Plain>(edit cells: List<T>, count: Size) {
 }
 
 fn Mapper.survey(edit self, stripe: Stripe, layers: Layers, request: Request) {
-  clear_for(edit @found.levels, stripe.size)
-  clear_for(edit @found.bands, stripe.size)
-  clear_for(edit @found.loudest, stripe.size)
+  clear_for(edit @found.levels, stripe.size())
+  clear_for(edit @found.bands, stripe.size())
+  clear_for(edit @found.loudest, stripe.size())
   tiles.each_tile(stripe, layers, (edit tile) => {
     quieting.quiet_city(edit tile.city, request.measures, tile.areas)
     part = exposure.survey(tile.city, request.edges)

@@ -7,119 +7,170 @@
 //
 // Moving cells between cores' caches is slow. So a core claims a stripe first, and then reads the
 // pieces that are likely to fall in it. It only reads others when it would have nothing to do.
+import ./lanes { Lane, Share }
+import ./layers { Piece }
 
-// The pieces of one grid that cover a stripe, which starts after `skipped` of the first one's
-// cells.
-pub data Share<P> { pieces: List<P>, skipped: Size }
+// Some whole rows, which are the city's cells from `start` up to `end`, with each grid's share.
+pub type Stripe {
+  pub readonly index: Size,
+  pub readonly start: Size,
+  pub readonly end: Size,
+  pub readonly shares: List<Share>,
+}
+  claim @start <= @end and every share in @shares { share.size == @end - @start }
 
-pub type Job<P> =
-  | read(grid: Size, piece: Size)
-  | stripe(index: Size, size: Size, shares: List<Share<P>>)
-  | wait
-  | finish
+pub fn Stripe.size(self) -> Size { @end - @start }
 
-data Arrived<P> { piece: P, size: Size }
-
-// One grid's progress. `pieces` has a place for each that's been handed out and isn't used up. The
-// first `lined_up` of those have arrived, and have the cells from `start` up to `end`.
-type Lane<P> {
-  piece_count: Size,
-  pieces: Deque<Arrived<P>?>,
-  used_up: Size = 0,
-  lined_up: Size = 0,
-  start: Size = 0,
-  end: Size = 0,
-  latest_size: Size = 1,
+// It has just its own cells of each grid.
+pub spec fn Stripe.is_cut_from(self, grids: [Lane]) -> Bool {
+  @shares.size == grids.size
+    and every at, grid in grids { is_share_of(@shares[at], grid, @start, @end) }
 }
 
-fn Lane.handed_out<P: Owned>(self) -> Size { @used_up + @pieces.size }
-
-// Where `end` is likely to be once the pieces that are being read have arrived.
-fn Lane.likely_end<P: Owned>(self) -> Int { @end + (@pieces.size - @lined_up) * @latest_size }
-
-fn Lane.take_share<P: Owned + Copy>(edit self, start: Size, end: Size) -> Share<P> {
-  var share = Share<P> { pieces: [], skipped: start - @start }
-  while @start < end {
-    first = @pieces[0] else panic("the stripe's pieces have arrived")
-    share.pieces.push(first.piece)
-    if @start + first.size > end { break }
-    @start += first.size
-    _ = @pieces.pop_front()
-    @used_up += 1
-    @lined_up -= 1
-  }
-
-  share
+spec fn is_share_of(share: Share, grid: Lane, start: Int, end: Int) -> Bool {
+  0 <= start <= end <= grid.cells().size and share.cells() == grid.cells()[start..end]
 }
 
-// `claims` has each core's stripe, and `ready` the shares of those that are waiting for their core.
-pub type Schedule<P> {
-  cells: Size,
-  stripe_size: Size where it > 0,
-  lanes: List<Lane<P>>,
+pub spec fn Stripe.is_in_place(self, stripe_size: Int, cells: Int) -> Bool {
+  @start == @index * stripe_size and @end == min(@start + stripe_size, cells)
+}
+
+pub type Job = read(grid: Size, piece: Size) | stripe(Stripe) | wait | finish
+
+// `claims` has each core's stripe, and `ready` those that are waiting for their core.
+pub type Schedule {
+  pub readonly cells: Size,
+  pub readonly stripe_size: Size where it > 0,
+  pub readonly lanes: List<Lane>,
   claims: List<Size?>,
   claimed: Size = 0,
-  ready: List<List<Share<P>>?>,
+  ready: List<Stripe?>,
   next_to_cut: Size = 0,
+  pub readonly given: ProofOnly<List<Size>> = proof_only([]),
 }
+  // A stripe that's been claimed is either waiting for one core, or has been given out once.
+  claim every stripe: Size {
+    @claims.count(held => held == stripe) + @given.count(index => index == stripe)
+      == Int(stripe < @claimed)
+  }
+  claim @ready.size == @claims.size
+  claim every core, waiting in @ready {
+    if waiting is some(stripe) {
+      @claims[core] == stripe.index and stripe.is_in_place(@stripe_size, @cells)
+    }
+  }
+  claim every waiting in @ready {
+    if waiting is some(stripe) { stripe.is_cut_from(@lanes) }
+  }
 
-pub fn Schedule.new<P: Owned>(
-  piece_counts: [Size],
-  cells: Size,
-  stripe_size: Size,
-  cores: Size,
-) -> Schedule<P> {
+pub fn Schedule.new(piece_counts: [Size], cells: Size, stripe_size: Size, cores: Size) -> Schedule {
   Schedule {
     cells,
     stripe_size,
-    lanes: piece_counts.map(piece_count => Lane<P> { piece_count, pieces: Deque() }),
+    lanes: piece_counts.map(piece_count => Lane(piece_count)),
     claims: List<Size?>.filled(cores, none),
-    ready: List<List<Share<P>>?>.filled_by(cores, _ => none),
+    ready: List<Stripe?>.filled_by(cores, _ => none),
   }
 }
 
-fn Schedule.bounds<P: Owned>(self, stripe: Size) -> (Size, Size) {
-  (stripe * @stripe_size, min((stripe + 1) * @stripe_size, @cells))
+fn Schedule.bounds(self, stripe: Size) -> (Size, Size) {
+  start = stripe * @stripe_size
+  (start, min(start + @stripe_size, @cells))
 }
 
-// Sets aside the shares of each claimed stripe that every grid has reached the end of.
-fn Schedule.cut_stripes<P: Owned + Copy>(edit self) {
+spec fn have_same_pieces(now: [Lane], before: [Lane]) -> Bool {
+  now.size == before.size
+    and every at, lane in now { identical(lane.pieces(), before[at].pieces()) }
+}
+
+// Sets aside each claimed stripe that every grid has reached the end of.
+fn Schedule.cut_stripes(edit self) {
+  claim have_same_pieces(@lanes, old @lanes)
+
   while @claims.find(@next_to_cut) is some(core) {
+    invariant have_same_pieces(@lanes, old @lanes)
+
     (start, end) = @bounds(@next_to_cut)
     for lane in reverse @lanes {
       if lane.end < end { return }
     }
 
-    var shares = List<Share<P>>()
-    for edit lane in @lanes { shares.push(lane.take_share(start, end)) }
-    @ready[core] = shares
+    @ready[core] = cut_stripe(edit @lanes, @next_to_cut, start, end)
     @next_to_cut += 1
   }
 }
 
+fn cut_stripe(edit grids: [Lane], index: Size, start: Size, end: Size) -> Stripe {
+  require start <= end
+
+  claim have_same_pieces(grids, old grids) and result.is_cut_from(grids)
+  claim result.index == index and result.start == start and result.end == end
+
+  var shares = List<Share>()
+  for at in 0..grids.size {
+    invariant shares.size == at and have_same_pieces(grids, old grids)
+    invariant every i, share in shares {
+      share.size == end - start and is_share_of(share, grids[i], start, end)
+    }
+
+    shares.push(grids[at].take_share(start, end))
+  }
+
+  Stripe { index, start, end, shares }
+}
+
 // A core is only told to wait while another is reading, and should ask again after a delivery.
-pub fn Schedule.next_job<P: Owned + Copy>(edit self, core: Size) -> Job<P> {
+pub fn Schedule.next_job(edit self, core: Size) -> Job {
+  // A stripe has just its own cells of each grid, and is never given out twice.
+  claim if result is :stripe(stripe) {
+    stripe.is_in_place(@stripe_size, @cells)
+      and stripe.is_cut_from(@lanes)
+      and not (old @given).has(stripe.index)
+  }
+
+  claim @given == if result is :stripe(stripe) { old @given + [stripe.index] } else { old @given }
+  claim have_same_pieces(@lanes, old @lanes)
+
+  // No core finishes while a piece or a stripe is left for it.
+  claim if result is :finish {
+    @claims[core] is none
+      and @claimed * @stripe_size >= @cells
+      and every lane in @lanes { lane.handed_out() == lane.piece_count }
+  }
+
   if @claims[core] is none and @claimed * @stripe_size < @cells {
     @claims[core] = @claimed
     @claimed += 1
   }
 
   @cut_stripes()
-  stripe = @claims[core] else return @read_before(Int.max_value(), Int.max_value()) else :finish
-  (start, end) = @bounds(stripe)
-  if @ready[core].take() is some(shares) {
+  index = @claims[core] else return @read_before(Int.max_value(), Int.max_value()) else :finish
+  if @ready[core].take() is some(stripe) {
     @claims[core] = none
-    return :stripe(stripe, end - start, shares)
+    @given = proof_only(@given + [index])
+    return :stripe(stripe)
   }
 
+  (start, end) = @bounds(index)
   @read_before(start, end) else @read_before(end, end + @stripe_size) else :wait
 }
 
 // Hands out a piece of a grid that's short of `end`: the first that has reached `start`, or else
 // the one that's nearest to it.
-fn Schedule.read_before<P: Owned>(edit self, start: Int, end: Int) -> Job<P>? {
+fn Schedule.read_before(edit self, start: Int, end: Int) -> Job? {
+  claim have_same_pieces(@lanes, old @lanes)
+  claim if result is some(job) { job is :read(_, _) }
+  claim if result is none and end == Int.max_value() {
+    every lane in @lanes { lane.handed_out() == lane.piece_count }
+  }
+
   var nearest: Size? = none, furthest = -1
   for at, lane in @lanes {
+    invariant if nearest is none and end == Int.max_value() {
+      furthest == -1
+        and every earlier in @lanes[..at] { earlier.handed_out() == earlier.piece_count }
+    }
+
     reached = lane.likely_end()
     if furthest < reached < end and lane.handed_out() < lane.piece_count {
       (nearest, furthest) = (at, reached)
@@ -128,26 +179,41 @@ fn Schedule.read_before<P: Owned>(edit self, start: Int, end: Int) -> Job<P>? {
   }
 
   grid = try nearest
-  @lanes[grid].pieces.push_back(none)
-  :read(grid, @lanes[grid].handed_out() - 1)
+  :read(grid, @lanes[grid].hand_out())
 }
 
 // Returns false if the grid turns out to have too many cells, or too few.
-pub fn Schedule.deliver<P: Owned>(
-  edit self,
-  grid: Size,
-  index: Size,
-  take piece: P,
-  size: Size,
-) -> Bool {
+pub fn Schedule.deliver(edit self, grid: Size, index: Size, take piece: Piece) -> Bool {
+  require grid < @lanes.size
+
+  claim @lanes.size == old @lanes.size and identical(@lanes[grid].arrived(index), some(piece))
+  claim every at, lane in @lanes { at == grid or identical(lane, (old @lanes)[at]) }
+
+  // The last of a grid's pieces to arrive is accepted only if they have one value for each cell.
+  claim result
+    == if @lanes[grid].has_all_pieces() {
+      @lanes[grid].cells().size == @cells
+    } else {
+      @lanes[grid].cells().size <= @cells
+    }
+
   edit lane = @lanes[grid]
-  lane.pieces[index - lane.used_up] = Arrived { piece, size }
-  lane.latest_size = size
-  while lane.lined_up < lane.pieces.size and lane.pieces[lane.lined_up] is some(next) {
-    lane.end += next.size
-    lane.lined_up += 1
+  lane.deliver(index, piece)
+  if lane.is_complete() { lane.end == @cells } else { lane.end <= @cells }
+}
+
+pub fn Schedule.is_complete(self) -> Bool {
+  // Every grid has been read whole, and has exactly one value for each cell.
+  claim if result {
+    every lane in @lanes { lane.has_all_pieces() and lane.cells().size == @cells }
   }
 
-  is_complete = lane.used_up + lane.lined_up == lane.piece_count
-  if is_complete { lane.end == @cells } else { lane.end <= @cells }
+  // Every stripe has been given out exactly once.
+  claim every stripe: Size {
+    if result and stripe * @stripe_size < @cells { @given.count(index => index == stripe) == 1 }
+  }
+
+  @lanes.all(lane => lane.is_complete() and lane.end == @cells)
+    and @claims.all(held => held is none)
+    and @claimed * @stripe_size >= @cells
 }

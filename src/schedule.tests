@@ -1,12 +1,30 @@
 import random
+import ./runs { Runs }
+
+// The numbers from `start` on.
+fn numbered(start: Int, size: Size) -> Piece {
+  var cells = Runs.new<u32>()
+  cells.extend(List.filled_by(size, offset => u32(start + offset)))
+  Frozen.of<layers.Cells>(:residents(cells))
+}
+
+fn numbers_in(pieces: [Piece]) -> List<Int> {
+  var all = List<u32>()
+  for piece in pieces {
+    :residents(cells) = piece else panic("they're all numbered")
+    cells.unpack(0, cells.size, edit all)
+  }
+
+  all.map(number => Int(number))
+}
 
 // Cuts the numbers below `cells` into pieces, some of them empty.
-fn random_pieces(cells: Size, edit rng: random.Rng) -> List<List<Int>> {
-  var pieces = List<List<Int>>(), at = 0
+fn random_pieces(cells: Size, edit rng: random.Rng) -> List<Piece> {
+  var pieces = List<Piece>(), at = 0
   longest = 2 + rng.below(30)
   while at < cells or rng.below(3) == 0 {
     size = min(rng.below(longest), cells - at)
-    pieces.push(List.filled_by(size, offset => at + offset))
+    pieces.push(numbered(at, size))
     at += size
   }
 
@@ -17,24 +35,24 @@ test "each cell of each grid is in one stripe, however the cores take turns" (se
   var rng = random.new(seed)
   (cells, stripe) = (1 + rng.below(100), 1 + rng.below(20))
   grids = List.filled_by(1 + rng.below(4), _ => random_pieces(cells, edit rng))
-  var jobs = List<Job<List<Int>>>.filled(1 + rng.below(5), :wait), covered = List<Int>()
-  var schedule =
-    Schedule.new<List<Int>>(grids.map(pieces => Size(pieces.size)), cells, stripe, jobs.size)
+  var jobs = List<Job>.filled(1 + rng.below(5), :wait), covered = List<Int>()
+  var schedule = Schedule(grids.map(pieces => Size(pieces.size)), cells, stripe, jobs.size)
   while jobs.any(job => job is not :finish) {
     core = rng.below(jobs.size)
     if jobs[core] is :finish { continue }
     if jobs[core] is :read(grid, index) {
-      expect schedule.deliver(grid, index, grids[grid][index], grids[grid][index].size)
+      expect not schedule.is_complete()
+      expect schedule.deliver(grid, index, grids[grid][index])
     }
 
     job = schedule.next_job(core)
     jobs[core] = job
     match job {
-      :stripe(index, size, shares) => {
-        expected = List.filled_by(size, at => index * stripe + at)
-        expect shares.size == grids.size
-        for share in shares {
-          expect share.pieces.flatten()[share.skipped..][..size] == expected
+      :stripe(given) => {
+        expected = List.filled_by(given.size(), at => given.index * stripe + at)
+        expect given.shares.size == grids.size
+        for share in given.shares {
+          expect numbers_in(share.pieces)[share.skipped..][..given.size()] == expected
         }
 
         covered.extend(expected)
@@ -44,22 +62,23 @@ test "each cell of each grid is in one stripe, however the cores take turns" (se
     }
   }
 
+  expect schedule.is_complete()
   expect covered.sorted() == List.filled_by(cells, cell => cell)
 }
 
 test "a grid with too few or too many cells is noticed" {
-  var schedule = Schedule.new<Int>([1], 4, 2, 1)
-  expect schedule.next_job(0) == :read(0, 0)
+  var schedule = Schedule([1], 4, 2, 1)
+  expect schedule.next_job(0) is :read(0, 0)
   size = each(3, 4, 5)
-  expect schedule.deliver(0, 0, 0, size) == (size == 4)
+  expect schedule.deliver(0, 0, numbered(0, size)) == (size == 4)
 }
 
 test "the other cores don't read far ahead of one that's held up" {
-  var schedule = Schedule.new<Int>([100, 100], 1000, 10, 2)
+  var schedule = Schedule([100, 100], 1000, 10, 2)
   _ = schedule.next_job(0)
   var pieces_read = 0
   while schedule.next_job(1) is :read(grid, index) {
-    expect schedule.deliver(grid, index, 0, 10)
+    expect schedule.deliver(grid, index, numbered(0, 10))
     pieces_read += 1
   }
 

@@ -3,9 +3,8 @@ import cores
 import tasks
 import ./grid { Unusual }
 import ./heads { Gathering }
-import ./layers { Layers, Piece, size_of }
-import ./schedule { Job, Schedule }
-import ./tiles { Stripe }
+import ./layers { Layers, Piece }
+import ./schedule { Job, Schedule, Stripe }
 
 // A stripe is whole rows, and about this many cells.
 const stripe_cells = 64 * 1024
@@ -16,13 +15,13 @@ const cells_per_core = 8 * 1024
 locked port Jobs = Board
 
 port type Board {
-  schedule: Schedule<Piece>,
+  schedule: Schedule,
   progress: tasks.Notify,
   has_waiters: Bool = false,
   has_failed: Bool = false,
 }
 
-pub fn Board.next(edit self, core: Size) -> Job<Piece> {
+pub fn Board.next(edit self, core: Size) -> Job {
   if @has_failed { return :finish }
   job = @schedule.next_job(core)
   if job is :wait { @has_waiters = true }
@@ -30,15 +29,9 @@ pub fn Board.next(edit self, core: Size) -> Job<Piece> {
 }
 
 // Also returns the core's next job, to take the lock only once.
-pub fn Board.deliver(
-  edit self,
-  core: Size,
-  grid: Size,
-  index: Size,
-  take piece: Piece,
-) -> Job<Piece> fails Unusual uses tasks {
-  size = size_of(piece)
-  if not @schedule.deliver(grid, index, piece, size) { fail Unusual {} }
+pub fn Board.deliver(edit self, core: Size, grid: Size, index: Size, take piece: Piece) -> Job
+    fails Unusual uses tasks {
+  if not @schedule.deliver(grid, index, piece) { fail Unusual {} }
   if @has_waiters {
     @has_waiters = false
     @progress.wake_all()
@@ -46,6 +39,8 @@ pub fn Board.deliver(
 
   @next(core)
 }
+
+pub fn Board.is_complete(self) -> Bool { @schedule.is_complete() }
 
 pub fn Board.give_up(edit self) { @has_failed = true }
 
@@ -71,9 +66,9 @@ fn on_cores<S: Owned + Copy, E: Copy>(
 ) -> List<S> {
   piece_counts = layers.all.map(layer => layer.piece_count())
   progress = tasks.Notify.new()
-  schedule = Schedule.new<Piece>(piece_counts, layers.frame.cell_count(), stripe, workers)
+  schedule = Schedule(piece_counts, layers.frame.cell_count(), stripe, workers)
   states = with Jobs = Board { schedule, progress } {
-    cores.map(List<Size>.filled_by(workers, core => core), core => {
+    by_core = cores.map(List<Size>.filled_by(workers, core => core), core => {
       var state = copy initial
       work(core, layers, progress, (next) => visit(edit state, next)) catch e {
         Jobs.give_up()
@@ -82,6 +77,9 @@ fn on_cores<S: Owned + Copy, E: Copy>(
 
       state
     })
+
+    if not Jobs.is_complete() { panic("the cores only finish once every grid is read") }
+    by_core
   }
 
   if layers.all.any(layer => layer.has_changed()) { fail Unusual {} }
@@ -90,12 +88,12 @@ fn on_cores<S: Owned + Copy, E: Copy>(
 
 fn work<E>(core: Size, layers: Layers, progress: tasks.Notify, visit: fn(Stripe) fails E) {
   gathering = Gathering.quickest()
-  var buffer = List<u8>(), job: Job<Piece> = :wait
+  var buffer = List<u8>(), job: Job = :wait
   loop {
     match replace(edit job, :wait) {
       :read(grid, index) =>
         job = Jobs.deliver(core, grid, index, layers.all[grid].piece(index, gathering, edit buffer))
-      :stripe(index, size, shares) => visit(Stripe { index, size, shares })
+      :stripe(stripe) => visit(stripe)
       :wait => {
         has_job = progress.wait_until(() => {
           job = Jobs.next(core)

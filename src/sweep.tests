@@ -3,6 +3,7 @@ import system { FakeDisk }
 import ./layers { Kind, Layer }
 import ./mixing { ByPeriod, Hours, Penalty, Weights }
 import ./rules { LevelRule }
+import ./tiles
 
 with Fs, Disk, FileInfo, FileControl = FakeDisk.new()
 

@@ -4,13 +4,10 @@ import ./layers { Kind, Layers, Piece }
 import ./levels { Level }
 import ./mixing { ByPeriod }
 import ./quieting { Areas }
-import ./schedule { Share }
+import ./schedule { Stripe }
 
 // Small enough for a tile's levels and energies to stay in the processor's cache between the loops.
 const tile_size = 2048
-
-// Some whole rows, with a share of each layer.
-pub data Stripe { index: Size, size: Size, shares: List<Share<Piece>> }
 
 // Some neighboring cells, as a small city of their own.
 pub data Tile { city: City, areas: Areas }
@@ -100,8 +97,8 @@ fn Tile.load(edit self, stripe: Stripe, layers: Layers, start: Size, end: Size) 
 
 pub fn each_tile(stripe: Stripe, layers: Layers, visit: fn(edit Tile)) {
   var tile = Tile.empty(layers)
-  for start in 0..stripe.size by tile_size {
-    tile.load(stripe, layers, start, min(start + tile_size, stripe.size))
+  for start in 0..stripe.size() by tile_size {
+    tile.load(stripe, layers, start, min(start + tile_size, stripe.size()))
     visit(edit tile)
   }
 }
