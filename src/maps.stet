@@ -10,7 +10,7 @@ import ./png { Encoder, Patch, Strip }
 import ./quieting { Measure }
 import ./schedule { Stripe }
 import ./sweep
-import ./tiles
+import ./tiles { Tile, Tiling }
 
 pub table MapFile | file_name: Str {
   level_grid      | "level.asc"
@@ -79,14 +79,15 @@ fn Mapper.survey(edit self, stripe: Stripe, layers: Layers, request: Request) {
   clear_for(edit @found.levels, stripe.size())
   clear_for(edit @found.bands, stripe.size())
   clear_for(edit @found.loudest, stripe.size())
-  tiles.each_tile(stripe, layers, (edit tile) => {
+  var tiling = Tiling(stripe, layers), tile = Tile.empty(layers)
+  while tiling.next(stripe, layers, edit tile) {
     quieting.quiet_city(edit tile.city, request.measures, tile.areas)
     part = exposure.survey(tile.city, request.edges)
     @found.levels.extend(part.levels)
     @found.bands.extend(part.bands)
     @found.loudest.extend(part.loudest)
     @found.tally.add(part.tally)
-  })
+  }
 }
 
 fn Mapper.write(edit self, files: [Draft], stripe: Size, columns: Size, turn_ended: tasks.Notify) {

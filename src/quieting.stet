@@ -214,6 +214,7 @@ pub fn quiet(
 pub fn quiet_city(edit city: City, measures: [Measure], areas: Areas) {
   // Every source is quieted in every period, and nothing else changes.
   claim city.residents == old city.residents and identical(city.weights, old city.weights)
+  claim every source: Source { city.sources.has(source) == (old city.sources).has(source) }
   claim every cell in 0..city.residents.size {
     city.sounds(cell) == sounds_after((old city).sounds(cell), measures, areas, cell)
   }

@@ -12,7 +12,7 @@ import ./packing { max_cells }
 import ./quieting { Areas, Measure }
 import ./sample { Sample, group_size }
 import ./sweep
-import ./tiles { Tile }
+import ./tiles { Tile, Tiling }
 import ./trials { Scratch, helped_between }
 
 pub data Proposal { name: Text, measures: List<Measure> }
@@ -199,7 +199,8 @@ fn covering(cells: Sample, measures: [Measure], areas: Areas) -> (Size, Size) {
 pub fn count(layers: Layers, proposals: [Proposal], limit: Limit) -> Counts {
   fresh = (Counter(Tile.empty(layers), proposals, limit), Counts.zero(proposals.size))
   by_core = sweep.each_stripe(layers, fresh, (edit core, stripe) => {
-    tiles.each_tile(stripe, layers, (edit tile) => core.1.add(core.0.count(tile)))
+    var tiling = Tiling(stripe, layers), tile = Tile.empty(layers)
+    while tiling.next(stripe, layers, edit tile) { core.1.add(core.0.count(tile)) }
   })
 
   var total = Counts.zero(proposals.size)

@@ -3,6 +3,7 @@ import system { FakeDisk }
 import ./layers { Kind, Layer }
 import ./mixing { ByPeriod, Hours, Penalty, Weights }
 import ./rules { LevelRule }
+import ./tiles { Tile, Tiling }
 import ./tiles
 
 with Fs, Disk, FileInfo, FileControl = FakeDisk.new()
@@ -34,12 +35,13 @@ fn visited(layers: Layers, stripe_size: Size) -> List<(Int, Int, Int, Bool)> {
   none_yet = List<(Int, Int, Int, Bool)>()
   on_cores(layers, 3, stripe_size, none_yet, (edit cells, stripe) => {
     index = stripe.index
-    tiles.each_tile(stripe, layers, (edit tile) => {
+    var tiling = Tiling(stripe, layers), tile = Tile.empty(layers)
+    while tiling.next(stripe, layers, edit tile) {
       for at, people in tile.city.residents {
         level = tile.city.sources[:rail].night[at]
         cells.push((index, Int(people), Int(level), tile.areas["end"].get(at) == 1))
       }
-    })
+    }
   })
     .flatten()
     .sorted()
