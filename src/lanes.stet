@@ -10,7 +10,10 @@ pub type Share {
 }
   claim @skipped + @size <= joined(@pieces).size
 
-pub spec fn Share.cells(self) -> [Int] { joined(@pieces)[@skipped..@skipped + @size] }
+pub spec fn Share.cells(self) -> [Int] {
+  all = joined(@pieces)
+  if @skipped + @size <= all.size { all[@skipped..@skipped + @size] } else { [] }
+}
 
 // One grid's progress. Its first `in_order` pieces have arrived. Those that aren't used up are
 // `lined_up`, and have the cells from `start` up to `end`. `later` has a place for each other piece

@@ -61,10 +61,10 @@ fn map(folder: Path, options: MapOptions) {
   title = if options.proposal is some(name) { "Daily noise after: {name}" } else { "Daily noise" }
   measures = proposals.flat_map(proposal => proposal.measures)
   request = maps.Request { title, measures, edges: plan.bands_db }
-  tally =
+  counted =
     loading.with_layers(folder, plan, proposals, layers => { maps.save_all(out, layers, request) })
 
-  io.write_stdout(report.band_table(tally, plan.bands_db))
+  io.write_stdout(report.band_table(counted))
 }
 
 fn rank(folder: Path, limit: Limit) {
@@ -73,11 +73,11 @@ fn rank(folder: Path, limit: Limit) {
     fail BadInput { message: "{loading.study_name}: it has no proposals to rank" }
   }
 
-  counts = loading.with_layers(folder, plan, plan.proposals, layers => {
+  compared = loading.with_layers(folder, plan, plan.proposals, layers => {
     ranking.count(layers, plan.proposals, limit)
   })
 
-  io.write_stdout(report.ranking_table(plan.proposals, counts, limit))
+  io.write_stdout(report.ranking_table(compared))
 }
 
 fn run(command: Command) {

@@ -1,16 +1,14 @@
 // Works out a city's exposure and saves it as files, a stripe at a time.
 import tasks
-import ./bands { Edges, Tally }
+import ./bands { Edges }
+import ./census { Census, Labels }
 import ./drafts { Draft }
-import ./exposure { Exposure }
 import ./grid_writing { Lines }
 import ./layers { Layers }
 import ./pictures
 import ./png { Encoder, Patch, Strip }
 import ./quieting { Measure }
-import ./schedule { Stripe }
 import ./sweep
-import ./tiles { Tile, Tiling }
 
 pub table MapFile | file_name: Str {
   level_grid      | "level.asc"
@@ -26,7 +24,7 @@ pub fn MapFile.path(self, folder: Path) -> Path { "{folder}/{@file_name}" }
 // What to map, besides the grids themselves.
 pub data Request { title: Text, measures: List<Measure>, edges: Edges }
 
-pub fn save_all(folder: Path, layers: Layers, request: Request) -> Tally {
+pub fn save_all(folder: Path, layers: Layers, request: Request) -> Census {
   drafts.save_all(
     folder,
     MapFile.all.map(file => file.file_name),
@@ -38,7 +36,13 @@ const grid_files: [MapFile; 3] = [:level_grid, :band_grid, :loudest_grid]
 const picture_files: [MapFile; 2] = [:band_picture, :loudest_picture]
 
 // `files` has a draft for each MapFile.
-fn write_all(files: [Draft], layers: Layers, request: Request) -> Tally {
+fn write_all(files: [Draft], layers: Layers, request: Request) -> Census {
+  claim if succeeds {
+    identical(result.layers, layers)
+      and result.measures == request.measures
+      and result.edges == request.edges
+  }
+
   (frame, edges) = (layers.frame, request.edges)
   header = grid_writing.header(frame)
   for file in grid_files { files[Int(file)].write_at(0, header) }
@@ -46,49 +50,31 @@ fn write_all(files: [Draft], layers: Layers, request: Request) -> Tally {
   encoders = palettes.map(palette => Encoder(frame.columns, frame.rows, palette))
   turn_ended = tasks.Notify.new()
   with Ends = FileEnds { grid_sizes: [header.size; 3], encoders } {
-    by_core = sweep.each_stripe(layers, Mapper(edges), (edit mapper, stripe) => {
-      mapper.survey(stripe, layers, request)
-      mapper.write(files, stripe.index, frame.columns, turn_ended)
-      _ = tasks.yield_now()
-    })
+    parts = sweep.each_stripe(
+      layers,
+      Mapper(),
+      part => census.is_right(part, layers, request.measures, edges),
+      (edit mapper, stripe) => {
+        part = census.survey_stripe(stripe, layers, request.measures, edges, edit mapper.found)
+        mapper.write(files, stripe.index, frame.columns, turn_ended)
+        _ = tasks.yield_now()
+        part
+      },
+    )
 
     for (file, patch) in Ends.finish_pictures() { files[Int(file)].write_at(patch.at, patch.bytes) }
-    var tally = Tally.empty(edges.size + 1)
-    for mapper in by_core { tally.add(mapper.found.tally) }
+    counted = Census(parts, layers, request.measures, edges)
     (by_band, by_source) = (MapFile.band_picture.file_name, MapFile.loudest_picture.file_name)
-    page = pictures.page(request.title, tally, edges, by_band, by_source)
+    page = pictures.page(request.title, counted.tally, edges, by_band, by_source)
     files[Int(MapFile.page)].write_at(0, page.text())
-    tally
+    counted
   }
 }
 
-// One core's work. `found` has the cells of its latest stripe, and the tally of all its stripes.
-type Mapper { found: Exposure, lines: [Lines; 3], buffer: List<u8> = [] }
+// One core's room for the stripe that it's on.
+type Mapper { found: Labels = Labels {}, lines: [Lines; 3], buffer: List<u8> = [] }
 
-fn Mapper.new(edges: Edges) -> Mapper {
-  found = Exposure { levels: [], bands: [], loudest: [], tally: Tally.empty(edges.size + 1) }
-  Mapper { found, lines: [Lines(), Lines(), Lines()] }
-}
-
-fn clear_for<T: Plain>(edit cells: List<T>, count: Size) {
-  cells.clear()
-  cells.reserve_exact(count)
-}
-
-fn Mapper.survey(edit self, stripe: Stripe, layers: Layers, request: Request) {
-  clear_for(edit @found.levels, stripe.size())
-  clear_for(edit @found.bands, stripe.size())
-  clear_for(edit @found.loudest, stripe.size())
-  var tiling = Tiling(stripe, layers), tile = Tile.empty(layers)
-  while tiling.next(stripe, layers, edit tile) {
-    quieting.quiet_city(edit tile.city, request.measures, tile.areas)
-    part = exposure.survey(tile.city, request.edges)
-    @found.levels.extend(part.levels)
-    @found.bands.extend(part.bands)
-    @found.loudest.extend(part.loudest)
-    @found.tally.add(part.tally)
-  }
-}
+fn Mapper.new() -> Mapper { Mapper { lines: [Lines(), Lines(), Lines()] } }
 
 fn Mapper.write(edit self, files: [Draft], stripe: Size, columns: Size, turn_ended: tasks.Notify) {
   @lines[0].set_levels(@found.levels, columns)

@@ -4,6 +4,7 @@ part proofs/ranking
 import cpu/simd512
 import ./bands { Limit }
 import ./counts { Counts }
+import ./coverage { Coverage, Part }
 import ./estimates { Bounds, Factors }
 import ./exposure { City }
 import ./layers { Layers }
@@ -14,6 +15,7 @@ import ./sample { Sample, group_size }
 import ./sweep
 import ./tiles { Tile, Tiling }
 import ./trials { Scratch, helped_between }
+import ./schedule
 
 pub data Proposal { name: Text, measures: List<Measure> }
 
@@ -49,29 +51,28 @@ fn Candidate.new(proposal: Proposal) -> Candidate {
   Candidate { measures: proposal.measures, factors: estimates.factors(proposal.measures) }
 }
 
-// What one core counts, and the lists that it uses again for each tile.
-type Counter { candidates: List<Candidate>, bounds: Bounds, inhabited: Sample, scratch: Scratch }
+// What's worked out once, for all the tiles.
+type Counter { proposals: ProofOnly<List<Proposal>>, candidates: List<Candidate>, bounds: Bounds }
+  claim @candidates.size == @proposals.size
+  claim every at, proposal in @proposals { identical(@candidates[at].measures, proposal.measures) }
 
-spec fn Counter.is_for(self, proposals: [Proposal], limit: Int) -> Bool {
-  @bounds.limit == limit
-    and @candidates.size == proposals.size
-    and every at, proposal in proposals { @candidates[at].measures == proposal.measures }
-}
-
-// Every tile will have the same sources as `like`.
-fn Counter.new(like: Tile, proposals: [Proposal], below: Limit) -> Counter {
-  claim result.is_for(proposals, below.units)
+fn Counter.new(proposals: [Proposal], below: Limit) -> Counter {
+  claim identical(result.proposals, proposals) and result.bounds.limit == below.units
 
   Counter {
+    proposals: proof_only(proposals),
     candidates: proposals.map(proposal => Candidate(proposal)),
     bounds: Bounds(i16(below.units)),
-    inhabited: Sample(like.city),
-    scratch: Scratch(),
   }
 }
 
-fn Counter.count(edit self, tile: Tile) -> Counts {
-  claim identical(@candidates, old @candidates) and identical(@bounds, old @bounds)
+// The lists that one core uses again for each tile.
+type Room { inhabited: Sample, scratch: Scratch }
+
+// Every tile will have the same sources as `like`.
+fn Room.new(like: Tile) -> Room { Room { inhabited: Sample(like.city), scratch: Scratch() } }
+
+fn Counter.count_tile(self, tile: Tile, edit room: Room) -> Counts {
   claim result.exposed == counts.exposed_in(tile.city, @bounds.limit)
   claim result.lacking_data == counts.lacking_data_in(tile.city)
   claim result.helped.size == @candidates.size
@@ -80,9 +81,9 @@ fn Counter.count(edit self, tile: Tile) -> Counts {
   }
 
   limit = @bounds.limit
-  @inhabited.take_inhabited(tile.city)
-  (exposed, lacking_data) = count_today(@inhabited, limit)
-  proof sample_has_todays_counts(@inhabited, tile.city, limit)
+  room.inhabited.take_inhabited(tile.city)
+  (exposed, lacking_data) = count_today(room.inhabited, limit)
+  proof sample_has_todays_counts(room.inhabited, tile.city, limit)
   prove every candidate in @candidates {
     0 <= counts.helped_in(tile, candidate.measures, limit) <= exposed
   } by {
@@ -97,12 +98,19 @@ fn Counter.count(edit self, tile: Tile) -> Counts {
     }
 
     helped[at] = if candidate.factors is some(factors) {
-      helped_citywide(@inhabited, candidate.measures, tile.areas, factors, @bounds, edit @scratch)
+      helped_citywide(
+        room.inhabited,
+        candidate.measures,
+        tile.areas,
+        factors,
+        @bounds,
+        edit room.scratch,
+      )
     } else {
-      helped_nearby(@inhabited, candidate.measures, tile.areas, limit, edit @scratch)
+      helped_nearby(room.inhabited, candidate.measures, tile.areas, limit, edit room.scratch)
     }
 
-    proof sample_has_the_helped(@inhabited, tile, candidate.measures, limit)
+    proof sample_has_the_helped(room.inhabited, tile, candidate.measures, limit)
   }
 
   Counts(exposed, lacking_data, helped)
@@ -195,17 +203,82 @@ fn covering(cells: Sample, measures: [Measure], areas: Areas) -> (Size, Size) {
   (min(start, end), end)
 }
 
-// Each proposal is compared with today's levels, and not on top of the others.
-pub fn count(layers: Layers, proposals: [Proposal], limit: Limit) -> Counts {
-  fresh = (Counter(Tile.empty(layers), proposals, limit), Counts.zero(proposals.size))
-  by_core = sweep.each_stripe(layers, fresh, (edit core, stripe) => {
-    var tiling = Tiling(stripe, layers), tile = Tile.empty(layers)
-    while tiling.next(stripe, layers, edit tile) { core.1.add(core.0.count(tile)) }
-  })
+spec fn are_stripes_counts(
+  part: Part<Counts>,
+  layers: Layers,
+  proposals: [Proposal],
+  limit: Int,
+) -> Bool {
+  opaque
 
-  var total = Counts.zero(proposals.size)
-  for (_, found) in by_core { total.add(found) }
-  total
+  part.tiling.is_whole(layers) and part.found.are_for(part.tiling.tiles, proposals, limit)
+}
+
+fn Counter.is_right(self, part: Part<Counts>, layers: Layers) -> ProofOnly<Bool> {
+  proof_only(are_stripes_counts(part, layers, @proposals, @bounds.limit))
+}
+
+fn Counter.count_stripe(
+  self,
+  stripe: schedule.Stripe,
+  layers: Layers,
+  edit room: Room,
+) -> Part<Counts> {
+  claim identical(result.tiling.stripe, stripe)
+  claim are_stripes_counts(result, layers, @proposals, @bounds.limit)
+
+  var tiling = Tiling(stripe, layers)
+  var tile = Tile.empty(layers)
+  var found = Counts.zero(@candidates.size)
+  while tiling.next(stripe, layers, edit tile) {
+    invariant identical(tiling.stripe, stripe)
+      and tiling.holds_each_cell(layers)
+      and tile.is_for(layers)
+    invariant found.are_for(tiling.tiles, @proposals, @bounds.limit)
+
+    found.add(@count_tile(tile, edit room))
+  }
+
+  Part { tiling, found }
+}
+
+// The counts that `rank` prints.
+pub type Comparison {
+  pub readonly counts: Counts,
+  pub readonly proposals: List<Proposal>,
+  pub readonly limit: Limit,
+  layers: ProofOnly<Layers>,
+  coverage: Coverage,
+}
+  // They're the sum of tiles that hold each of the city's cells once.
+  claim @coverage.is_whole(@layers) and @counts.are_for(@coverage.tiles, @proposals, @limit.units)
+
+// Each proposal is compared with today's levels, and not on top of the others.
+pub fn count(layers: Layers, proposals: [Proposal], limit: Limit) -> Comparison {
+  claim if succeeds {
+    identical(result.layers, layers) and result.proposals == proposals and result.limit == limit
+  }
+
+  counter = Counter(proposals, limit)
+  parts = sweep.each_stripe(
+    layers,
+    Room(Tile.empty(layers)),
+    part => counter.is_right(part, layers),
+    (edit room, stripe) => counter.count_stripe(stripe, layers, edit room),
+  )
+
+  var total = Counts.zero(proposals.size), covered = Coverage()
+  for part in parts {
+    invariant covered.holds_each_cell(layers)
+    invariant total.are_for(covered.tiles, proposals, limit.units)
+
+    prove are_stripes_counts(part, layers, proposals, limit.units)
+    total.add(part.found)
+    covered.add(part.tiling, layers)
+  }
+
+  covered.check_end(layers)
+  Comparison { counts: total, proposals, limit, layers: proof_only(layers), coverage: covered }
 }
 
 // Puts the proposals in order, best first. Those that tie stay in the study's order.

@@ -10,13 +10,14 @@ test "proposals that tie share a rank, and keep the study's order" {
   expect places([]).is_empty()
 }
 
-// The counter has had a different tile first, of which nothing may be left in its lists.
+// The room has had a different tile first, of which nothing may be left in its lists.
 fn count_city(city: City, proposals: [Proposal], areas: Areas, limit: Limit) -> Counts {
   tile = Tile { city, areas }
-  var counter = Counter(tile, proposals, limit), other = copy tile
+  counter = Counter(proposals, limit)
+  var room = Room(tile), other = copy tile
   other.city.residents.fill(1)
-  _ = counter.count(other)
-  counter.count(tile)
+  _ = counter.count_tile(other, edit room)
+  counter.count_tile(tile, edit room)
 }
 
 type TestLimit = Int where 6000 <= it <= 7500

@@ -1,9 +1,9 @@
 // The tables that the commands print.
 import unicode
-import ./bands { Edges, People, Tally }
-import ./counts { Counts }
+import ./bands { Edges, People }
+import ./census { Census }
 import ./levels { Decibels }
-import ./ranking { Proposal }
+import ./ranking { Comparison }
 
 // Fractions are shown in full, so that a table's rows add up to its total. If any of a table's
 // counts has one, they all get the same places, and so line up.
@@ -25,7 +25,8 @@ pub fn band_name(band: Size, edges: Edges) -> Text {
   }
 }
 
-pub fn band_table(tally: Tally, edges: Edges) -> Text {
+pub fn band_table(counted: Census) -> Text {
+  (tally, edges) = (counted.tally, counted.edges)
   all = tally.by_band + [tally.lacking_data]
   var rows: List<List<Text>> = [["Band", "Level", "Residents"]]
   for band, count in tally.by_band {
@@ -37,7 +38,8 @@ pub fn band_table(tally: Tally, edges: Edges) -> Text {
   unicode.format_table(rows, [:right, :left, :right])
 }
 
-pub fn ranking_table(proposals: [Proposal], counts: Counts, limit: Decibels) -> Text {
+pub fn ranking_table(compared: Comparison) -> Text {
+  (proposals, counts, limit) = (compared.proposals, compared.counts, compared.limit)
   all = counts.helped + [counts.exposed, counts.lacking_data]
   var rows: List<List<Text>> = [["Rank", "Proposal", "Brought below", "Still at or above"]]
   for place in ranking.places(counts.helped) {

@@ -21,6 +21,10 @@ pub type Stripe {
 
 pub fn Stripe.size(self) -> Size { @end - @start }
 
+pub spec fn Stripe.grid(self, at: Int) -> [Int] {
+  if 0 <= at < @shares.size { @shares[at].cells() } else { [] }
+}
+
 // It has just its own cells of each grid.
 pub spec fn Stripe.is_cut_from(self, grids: [Lane]) -> Bool {
   @shares.size == grids.size

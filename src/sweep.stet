@@ -1,6 +1,7 @@
 // Goes through a city from north to south on every core, reading its grids on the way.
 import cores
 import tasks
+import ./coverage { Part }
 import ./grid { Unusual }
 import ./heads { Gathering }
 import ./layers { Layers, Piece }
@@ -31,6 +32,11 @@ pub fn Board.next(edit self, core: Size) -> Job {
 // Also returns the core's next job, to take the lock only once.
 pub fn Board.deliver(edit self, core: Size, grid: Size, index: Size, take piece: Piece) -> Job
     fails Unusual uses tasks {
+  // A core fails if its piece leaves a whole grid with too many values, or too few.
+  claim if succeeds and @schedule.lanes.get(grid) is some(lane) and lane.has_all_pieces() {
+    lane.cells().size == @schedule.cells
+  }
+
   if not @schedule.deliver(grid, index, piece) { fail Unusual {} }
   if @has_waiters {
     @has_waiters = false
@@ -44,56 +50,75 @@ pub fn Board.is_complete(self) -> Bool { @schedule.is_complete() }
 
 pub fn Board.give_up(edit self) { @has_failed = true }
 
-// Passes every stripe to `visit` once, along with the state of the core that it's on, and returns
-// each core's state. Stripes begin in order, so one may wait for an earlier one.
-pub fn each_stripe<S: Owned + Copy, E: Copy>(
+// Passes every stripe to `visit` once, along with the scratch space of the core that it's on, and
+// returns what it found in each, from north to south. Stripes begin in order, so one may wait for
+// an earlier one.
+//
+// `is_right` is only for proofs. It says what `visit` ensures, which is then known of every part.
+pub inline fn each_stripe<S: Owned + Copy, T: Owned + Copy, E: Copy>(
   layers: Layers,
-  initial: S,
-  visit: concurrent fn(edit S, Stripe) fails E,
-) -> List<S> {
+  scratch: S,
+  is_right: concurrent fn(Part<T>) -> ProofOnly<Bool>,
+  visit: concurrent fn(edit S, Stripe) -> Part<T> fails E,
+) -> List<Part<T>> {
   (cells, columns) = (layers.frame.cell_count(), layers.frame.columns)
   workers = min(cores.count(), cells.ceil_div(cells_per_core))
   stripe = max(stripe_cells / columns, 1) * columns
-  on_cores(layers, workers, stripe, initial, visit)
+  on_cores(layers, workers, stripe, scratch, is_right, visit)
 }
 
-fn on_cores<S: Owned + Copy, E: Copy>(
+inline fn on_cores<S: Owned + Copy, T: Owned + Copy, E: Copy>(
   layers: Layers,
   workers: Size,
   stripe: Size,
-  initial: S,
-  visit: concurrent fn(edit S, Stripe) fails E,
-) -> List<S> {
+  scratch: S,
+  is_right: concurrent fn(Part<T>) -> ProofOnly<Bool>,
+  visit: concurrent fn(edit S, Stripe) -> Part<T> fails E,
+) -> List<Part<T>> {
   piece_counts = layers.all.map(layer => layer.piece_count())
   progress = tasks.Notify.new()
   schedule = Schedule(piece_counts, layers.frame.cell_count(), stripe, workers)
-  states = with Jobs = Board { schedule, progress } {
-    by_core = cores.map(List<Size>.filled_by(workers, core => core), core => {
-      var state = copy initial
-      work(core, layers, progress, (next) => visit(edit state, next)) catch e {
+  by_core = with Jobs = Board { schedule, progress } {
+    found = cores.map(List<Size>.filled_by(workers, core => core), core => {
+      var own = copy scratch
+      work(core, layers, progress, is_right, next => visit(edit own, next)) catch e {
         Jobs.give_up()
         fail e
       }
-
-      state
     })
 
     if not Jobs.is_complete() { panic("the cores only finish once every grid is read") }
-    by_core
+    found
   }
 
   if layers.all.any(layer => layer.has_changed()) { fail Unusual {} }
-  states
+  prove every found in by_core {
+    every part in found { is_right(part) }
+  }
+
+  var parts = by_core.flatten()
+  prove every part in parts { is_right(part) }
+  parts.sort_by(part => part.tiling.start)
+  prove every part in parts { is_right(part) }
+  parts
 }
 
-fn work<E>(core: Size, layers: Layers, progress: tasks.Notify, visit: fn(Stripe) fails E) {
+inline fn work<T: Owned, E>(
+  core: Size,
+  layers: Layers,
+  progress: tasks.Notify,
+  is_right: fn(T) -> ProofOnly<Bool>,
+  visit: fn(Stripe) -> T fails E,
+) -> List<T> {
   gathering = Gathering.quickest()
-  var buffer = List<u8>(), job: Job = :wait
+  var buffer = List<u8>(), job: Job = :wait, found = List<T>()
   loop {
+    invariant every part in found { is_right(part) }
+
     match replace(edit job, :wait) {
       :read(grid, index) =>
         job = Jobs.deliver(core, grid, index, layers.all[grid].piece(index, gathering, edit buffer))
-      :stripe(stripe) => visit(stripe)
+      :stripe(stripe) => found.push(visit(stripe))
       :wait => {
         has_job = progress.wait_until(() => {
           job = Jobs.next(core)
@@ -103,7 +128,7 @@ fn work<E>(core: Size, layers: Layers, progress: tasks.Notify, visit: fn(Stripe)
         // The wait is canceled if another core fails.
         if not has_job { fail Unusual {} }
       }
-      :finish => return
+      :finish => return found
     }
   }
 }

@@ -30,21 +30,30 @@ fn numbered_city(area_cells: Size = 40) -> Layers {
   Layers { frame: all[0].frame, all, weights }
 }
 
+fn anything() -> ProofOnly<Bool> { proof_only(true) }
+
 // Each cell's stripe, residents and level, and whether it's in the area.
 fn visited(layers: Layers, stripe_size: Size) -> List<(Int, Int, Int, Bool)> {
-  none_yet = List<(Int, Int, Int, Bool)>()
-  on_cores(layers, 3, stripe_size, none_yet, (edit cells, stripe) => {
-    index = stripe.index
-    var tiling = Tiling(stripe, layers), tile = Tile.empty(layers)
-    while tiling.next(stripe, layers, edit tile) {
-      for at, people in tile.city.residents {
-        level = tile.city.sources[:rail].night[at]
-        cells.push((index, Int(people), Int(level), tile.areas["end"].get(at) == 1))
+  on_cores(
+    layers,
+    3,
+    stripe_size,
+    0,
+    _ => anything(),
+    (edit _scratch, stripe) => {
+      var cells = List<(Int, Int, Int, Bool)>()
+      index = stripe.index
+      var tiling = Tiling(stripe, layers), tile = Tile.empty(layers)
+      while tiling.next(stripe, layers, edit tile) {
+        for at, people in tile.city.residents {
+          level = tile.city.sources[:rail].night[at]
+          cells.push((index, Int(people), Int(level), tile.areas["end"].get(at) == 1))
+        }
       }
-    }
-  })
-    .flatten()
-    .sorted()
+
+      Part { tiling, found: cells }
+    },
+  ).flat_map(part => part.found)
 }
 
 test "cores that work at once visit every cell once, with all of its grids in step" {
