@@ -105,6 +105,7 @@ pub fn survey_stripe(
   layers: Layers,
   measures: [Measure],
   edges: Edges,
+  edit tile: Tile,
   edit out: Labels,
 ) -> Part<Tally> {
   claim identical(result.tiling.stripe, stripe)
@@ -113,8 +114,8 @@ pub fn survey_stripe(
   clear_for(edit out.levels, stripe.size())
   clear_for(edit out.bands, stripe.size())
   clear_for(edit out.loudest, stripe.size())
+  tile.reuse_for(layers)
   var tiling = Tiling(stripe, layers)
-  var tile = Tile.empty(layers)
   var tally = Tally.empty(edges.size + 1)
   loop {
     invariant identical(tiling.stripe, stripe)

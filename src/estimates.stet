@@ -191,12 +191,20 @@ inline fn add_source(
     )
   }
 
-  day = by_period[0][start..start + group_size]
-  evening = by_period[1][start..start + group_size]
-  night = by_period[2][start..start + group_size]
-  for lane in 0..group_size {
-    sums[lane] = sums[lane] + day[lane] * left[0] + evening[lane] * left[1] + night[lane] * left[2]
+  add_scaled(edit sums, by_period[0][start..start + group_size], left[0])
+  add_scaled(edit sums, by_period[1][start..start + group_size], left[1])
+  add_scaled(edit sums, by_period[2][start..start + group_size], left[2])
+}
+
+// A loop this short is unrolled, which keeps the sums in registers.
+inline fn add_scaled(edit sums: [F32; group_size], energies: [F32], left: F32) {
+  require energies.size == group_size
+
+  claim every lane in 0..group_size {
+    identical(sums[lane], (old sums)[lane] + energies[lane] * left)
   }
+
+  for lane in 0..group_size { sums[lane] += energies[lane] * left }
 }
 
 spec fn Bounds.may_help(self, before: i16, estimate: F32) -> Bool {

@@ -9,6 +9,7 @@ import ./pictures
 import ./png { Encoder, Patch, Strip }
 import ./quieting { Measure }
 import ./sweep
+import ./tiles { Tile }
 
 pub table MapFile | file_name: Str {
   level_grid      | "level.asc"
@@ -52,10 +53,17 @@ fn write_all(files: [Draft], layers: Layers, request: Request) -> Census {
   with Ends = FileEnds { grid_sizes: [header.size; 3], encoders } {
     parts = sweep.each_stripe(
       layers,
-      Mapper(),
+      Mapper(layers),
       part => census.is_right(part, layers, request.measures, edges),
       (edit mapper, stripe) => {
-        part = census.survey_stripe(stripe, layers, request.measures, edges, edit mapper.found)
+        part = census.survey_stripe(
+          stripe,
+          layers,
+          request.measures,
+          edges,
+          edit mapper.tile,
+          edit mapper.found,
+        )
         mapper.write(files, stripe.index, frame.columns, turn_ended)
         _ = tasks.yield_now()
         part
@@ -72,9 +80,11 @@ fn write_all(files: [Draft], layers: Layers, request: Request) -> Census {
 }
 
 // One core's room for the stripe that it's on.
-type Mapper { found: Labels = Labels {}, lines: [Lines; 3], buffer: List<u8> = [] }
+type Mapper { tile: Tile, found: Labels = Labels {}, lines: [Lines; 3], buffer: List<u8> = [] }
 
-fn Mapper.new() -> Mapper { Mapper { lines: [Lines(), Lines(), Lines()] } }
+fn Mapper.new(layers: Layers) -> Mapper {
+  Mapper { tile: Tile.empty(layers), lines: [Lines(), Lines(), Lines()] }
+}
 
 fn Mapper.write(edit self, files: [Draft], stripe: Size, columns: Size, turn_ended: tasks.Notify) {
   @lines[0].set_levels(@found.levels, columns)

@@ -15,7 +15,7 @@ import ./sample { Sample, group_size }
 import ./sweep
 import ./tiles { Tile, Tiling }
 import ./trials { Scratch, helped_between }
-import ./schedule
+import ./schedule { Stripe }
 
 pub data Proposal { name: Text, measures: List<Measure> }
 
@@ -196,6 +196,7 @@ fn covering(cells: Sample, measures: [Measure], areas: Areas) -> (Size, Size) {
     }
 
     name = measure.area else return (0, cells.positions.size)
+    if at > 0 and measures[at - 1].area == name { continue }
     (first, after) = cells.extent(areas[name])
     if first < after { (start, end) = (min(start, first), max(end, after)) }
   }
@@ -220,15 +221,16 @@ fn Counter.is_right(self, part: Part<Counts>, layers: Layers) -> ProofOnly<Bool>
 
 fn Counter.count_stripe(
   self,
-  stripe: schedule.Stripe,
+  stripe: Stripe,
   layers: Layers,
+  edit tile: Tile,
   edit room: Room,
 ) -> Part<Counts> {
   claim identical(result.tiling.stripe, stripe)
   claim are_stripes_counts(result, layers, @proposals, @bounds.limit)
 
+  tile.reuse_for(layers)
   var tiling = Tiling(stripe, layers)
-  var tile = Tile.empty(layers)
   var found = Counts.zero(@candidates.size)
   while tiling.next(stripe, layers, edit tile) {
     invariant identical(tiling.stripe, stripe)
@@ -259,12 +261,12 @@ pub fn count(layers: Layers, proposals: [Proposal], limit: Limit) -> Comparison 
     identical(result.layers, layers) and result.proposals == proposals and result.limit == limit
   }
 
-  counter = Counter(proposals, limit)
+  (counter, empty) = (Counter(proposals, limit), Tile.empty(layers))
   parts = sweep.each_stripe(
     layers,
-    Room(Tile.empty(layers)),
+    (empty, Room(empty)),
     part => counter.is_right(part, layers),
-    (edit room, stripe) => counter.count_stripe(stripe, layers, edit room),
+    (edit own, stripe) => counter.count_stripe(stripe, layers, edit own.0, edit own.1),
   )
 
   var total = Counts.zero(proposals.size), covered = Coverage()

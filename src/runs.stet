@@ -1,5 +1,6 @@
 // Cells in a row, in which a long run of one value takes no room. Most of a grid is often no data,
 // no residents or outside an area.
+import cpu/simd512
 
 // The cells from `start` up to `end`. They're all `repeated`, or else are listed from `offset` in
 // one of the pages.
@@ -98,7 +99,18 @@ inline fn Runs.span_of<T: Plain + Equal>(self, cell: Size) -> Size {
 
   claim result < @spans.size and @spans[result].start <= cell < @spans[result].end
 
-  @spans.partition_point(span => span.end <= cell)
+  // This search has no branch to mispredict.
+  var first: Size = 0, count = @spans.size
+  while count > 1 {
+    invariant count >= 1 and first + count <= @spans.size
+    invariant @spans[first].start <= cell < @spans[first + count - 1].end
+
+    half = count / 2
+    first += half * Int(@spans[first + half].start <= cell)
+    count -= half
+  }
+
+  first
 }
 
 // Adds the cells from `start` up to `end` to `out`.
@@ -107,6 +119,7 @@ pub simd fn Runs.unpack<T: Plain + Equal>(self, start: Size, end: Size, edit out
 
   claim out == old out + @cells[start..end]
 
+  simd512.enable()
   if start == end { return }
   var at = start, index = @span_of(start)
   while at < end {

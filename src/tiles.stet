@@ -21,11 +21,7 @@ pub spec fn Tile.grid(self, kind: Kind) -> [Int] {
     } else {
       []
     }
-    :area(name) => if @areas.get(name) is some(flags) {
-      spelled_out(flags, @city.residents.size)
-    } else {
-      []
-    }
+    :area(name) => spelled_out(@areas.get(name) else [], @city.residents.size)
   }
 }
 
@@ -62,6 +58,18 @@ pub fn Tile.empty(layers: Layers) -> Tile {
   }
 
   Tile { city, areas }
+}
+
+// Readies a tile that's been used before, whose lists are likely to be in the cache.
+pub fn Tile.reuse_for(edit self, layers: Layers) {
+  claim @is_for(layers)
+
+  @city.weights = layers.weights
+  @city.sources.retain(
+    (source, _) => layers.all.any(
+      layer => layer.kind is :levels(its_source, _, _) and its_source == source
+    )
+  )
 }
 
 // As many of the cells from `start` up to `end` as there are.
@@ -146,15 +154,21 @@ fn is_outside(pieces: [Piece], start: Size, end: Size) -> Bool {
   false
 }
 
+spec fn Tile.is_cleared(self, kind: Kind) -> Bool {
+  kind is not :area(_) or @grid(kind) == spelled_out([], @city.residents.size)
+}
+
 fn Tile.set_grid(edit self, kind: Kind, pieces: [Piece], start: Size, end: Size) {
   proved require start < end <= joined(pieces).size
   proved require kind is :residents or @city.residents.size == end - start
+  proved require @is_cleared(kind)
 
   claim @grid(kind) == joined(pieces)[start..end]
   claim every other: Kind {
     kind is :residents or other.clashes(kind) or @grid(other) == (old self).grid(other)
   }
 
+  claim kind is :area(_) or identical(@areas, old @areas)
   claim identical(@city.weights, old @city.weights)
   claim every source: Source { @city.sources.has(source) == (old @city.sources).has(source) }
 
@@ -162,13 +176,8 @@ fn Tile.set_grid(edit self, kind: Kind, pieces: [Piece], start: Size, end: Size)
     :residents => copy_residents(pieces, start, end, edit @city.residents)
     :levels(source, period, _) =>
       copy_levels(pieces, start, end, edit @city.sources[source].at(period))
-    :area(name) => {
-      edit flags = @areas[name]
-      if is_outside(pieces, start, end) {
-        flags.clear()
-      } else {
-        copy_area(pieces, start, end, edit flags)
-      }
+    :area(name) => if not is_outside(pieces, start, end) {
+      copy_area(pieces, start, end, edit @areas[name])
     }
   }
 }
@@ -180,7 +189,11 @@ fn Tile.load(edit self, stripe: Stripe, layers: Layers, start: Size, end: Size) 
   claim @is_for(layers) and @city.residents.size == end - start
   claim every at, layer in layers.all { @grid(layer.kind) == stripe.shares[at].cells()[start..end] }
 
+  // Most areas stay empty, and then needn't be looked up.
+  for _, edit flags in @areas { flags.clear() }
   for at, layer in layers.all {
+    invariant at > 0 or every _, flags in @areas { flags.is_empty() }
+    invariant every i in at..layers.all.size { @is_cleared(layers.all[i].kind) }
     invariant @is_for(layers) and (at == 0 or @city.residents.size == end - start)
     invariant every i in 0..at {
       @grid(layers.all[i].kind) == stripe.shares[i].cells()[start..end]
