@@ -38,6 +38,8 @@ pub fn Frame.cell_count(self) -> Int { @columns * @rows }
 
 // Programs round coordinates differently, so edges may be a hundredth of a cell apart.
 pub fn Frame.matches(self, other: Frame) -> Bool {
+  claim if result { @columns == other.columns and @rows == other.rows }
+
   tolerance = @cell_size / 100.0
   growth = other.cell_size - @cell_size
   (eastward, northward) = (other.west - @west, other.south - @south)

@@ -59,11 +59,27 @@ type Store = on_disk(GridFile) | in_memory(List<Piece>)
 pub type Layer { pub readonly kind: Kind, pub readonly frame: Frame, store: Store }
 
 // The residents come first, and no two grids are for the same thing.
-pub data Layers { all: List<Layer>, frame: Frame, weights: Weights }
+pub type Layers {
+  pub readonly all: List<Layer>,
+  pub readonly frame: Frame,
+  pub readonly weights: Weights,
+}
   where all.size > 0 and all[0].kind is :residents,
     every j in 0..all.size {
       every i in 0..j { not all[i].kind.clashes(all[j].kind) }
     }
+  // Every grid covers the same ground as the residents'.
+  claim identical(@frame, @all[0].frame) and have_same_ground(@all)
+
+pub spec fn have_same_ground(all: [Layer]) -> Bool {
+  every at in 1..all.size { all[0].frame.matches(all[at].frame) }
+}
+
+pub fn Layers.new(take all: List<Layer>, weights: Weights) -> Layers {
+  proved require have_same_ground(all)
+
+  Layers { frame: all[0].frame, all, weights }
+}
 
 // Reads only the header for now.
 pub fn Layer.open(path: Path, kind: Kind, piece_size: Size = grid.usual_piece_size) -> Layer {

@@ -36,8 +36,7 @@ pub fn with_layers<T: Owned>(
   wanted = wanted_grids(plan, area_names)
   weights = Weights(plan.hours, plan.penalties_db)
   {
-    all = open_all(folder, wanted)
-    on_disk = Layers { frame: all[0].frame, all, weights }
+    on_disk = Layers(open_all(folder, wanted), weights)
     return work(on_disk)
   } catch e {
     match e {
@@ -52,8 +51,7 @@ pub fn with_layers<T: Owned>(
     }
   }
 
-  all = load_all(folder, wanted)
-  loaded = Layers { frame: all[0].frame, all, weights }
+  loaded = Layers(load_all(folder, wanted), weights)
   work(loaded) catch Unusual(_) { panic("grids that were loaded have been checked") }
 }
 
@@ -79,6 +77,8 @@ fn max_open_grids() -> Int {
 }
 
 fn open_all(folder: Path, wanted: [Wanted]) -> List<Layer> {
+  claim if succeeds { layers.have_same_ground(result) }
+
   if wanted.size > max_open_grids() { fail Unusual {} }
   all = wanted.map(it => Layer.open(path_of(folder, it.name), it.kind)) catch io.Error(_) {
     fail Unusual {}
@@ -89,6 +89,8 @@ fn open_all(folder: Path, wanted: [Wanted]) -> List<Layer> {
 }
 
 fn load_all(folder: Path, wanted: [Wanted]) -> List<Layer> {
+  claim if succeeds { layers.have_same_ground(result) }
+
   var all = List<Layer>()
   for Wanted { name, kind } in wanted {
     path = path_of(folder, name)

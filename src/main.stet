@@ -81,6 +81,12 @@ fn rank(folder: Path, limit: Limit) {
 }
 
 fn run(command: Command) {
+  // It prints only tables of a whole city's counts.
+  claim before io.write_stdout(printed) {
+    (any report.band_table(_) returned text { text == printed })
+      or (any report.ranking_table(_) returned text { text == printed })
+  }
+
   match command {
     :map(folder, options) => map(folder.path(), options)
     :rank(folder, options) => rank(folder.path(), options.below)

@@ -26,6 +26,9 @@ pub ResidentRule is Rule {
 pub data LevelRule { in_gaps: Level }
 
 pub fn LevelRule.new(gaps_db: Limit?) -> LevelRule {
+  // No data is a gap, unless the study says what level to assume.
+  claim result.absent() == if gaps_db is some(level) { level.units } else { levels.gap }
+
   LevelRule { in_gaps: if gaps_db is some(level) { i16(level.units) } else { levels.gap } }
 }
 
@@ -38,6 +41,12 @@ pub LevelRule is Rule {
   fn absent(self) -> Level { @in_gaps }
 
   fn cell(self, decibels: Decibels) -> Level? {
+    claim if -200 <= decibels <= 200 {
+      result is some(level) and level == decibels.units
+    } else {
+      result is none
+    }
+
     if silence <= decibels.units <= max_level { i16(decibels.units) } else { none }
   }
 
@@ -66,4 +75,11 @@ pub AreaRule is Rule {
   fn small_cell(self, units: i32) -> u8? {
     if (units == 0) | (units == 1000) { u8(min(units, 1)) } else { none }
   }
+}
+
+// The vector code is given the same rules as the plain reader.
+pub proof fn small_cells_agree(units: i32, for_levels: LevelRule) {
+  claim ResidentRule {}.small_cell(units) == ResidentRule {}.cell(People.units(units))
+  claim for_levels.small_cell(units) == for_levels.cell(Decibels.units(units))
+  claim AreaRule {}.small_cell(units) == AreaRule {}.cell(Flag.units(units))
 }

@@ -75,6 +75,12 @@ inline fn on_cores<S: Owned + Copy, T: Owned + Copy, E: Copy>(
   is_right: concurrent fn(Part<T>) -> ProofOnly<Bool>,
   visit: concurrent fn(edit S, Stripe) -> Part<T> fails E,
 ) -> List<Part<T>> {
+  // Nothing is returned unless every grid had one value for each cell.
+  claim if succeeds { Board.is_complete returned true }
+  claim if succeeds {
+    every part in result { is_right(part) }
+  }
+
   piece_counts = layers.all.map(layer => layer.piece_count())
   progress = tasks.Notify.new()
   schedule = Schedule(piece_counts, layers.frame.cell_count(), stripe, workers)

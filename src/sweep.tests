@@ -27,7 +27,7 @@ fn numbered_city(area_cells: Size = 40) -> Layers {
 
   hours = ByPeriod<Hours> { day: 12, evening: 4, night: 8 }
   weights = Weights(hours, ByPeriod<Penalty> { day: 0, evening: 0, night: 0 })
-  Layers { frame: all[0].frame, all, weights }
+  Layers(all, weights)
 }
 
 fn anything() -> ProofOnly<Bool> { proof_only(true) }
