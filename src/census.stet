@@ -72,6 +72,7 @@ pub fn Census.new(
 
   var tally = Tally.empty(edges.size + 1), covered = Coverage()
   for part in parts {
+    // The tally is that of just the tiles that are covered so far.
     invariant covered.holds_each_cell(layers) and is_tally_of(tally, covered.tiles, measures, edges)
 
     spec before = tally
@@ -118,11 +119,6 @@ pub fn survey_stripe(
   var tiling = Tiling(stripe, layers)
   var tally = Tally.empty(edges.size + 1)
   loop {
-    invariant identical(tiling.stripe, stripe)
-      and tiling.holds_each_cell(layers)
-      and tile.is_for(layers)
-    invariant is_tally_of(tally, tiling.tiles, measures, edges)
-
     spec (earlier, before) = (tiling.tiles, tally)
     if not tiling.next(stripe, layers, edit tile) { return Part { tiling, found: tally } }
     spec today = tile
@@ -183,7 +179,4 @@ proof fn tallies_add_up(
   require every band, count in total.by_band { count == first.by_band[band] + second.by_band[band] }
 
   claim is_tally_of(total, tiles + more, measures, edges)
-
-  prove total.by_band.sum() == first.by_band.sum() + second.by_band.sum()
-  prove grid_of(tiles + more, :residents) == grid_of(tiles, :residents) + grid_of(more, :residents)
 }

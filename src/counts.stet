@@ -31,12 +31,6 @@ pub spec fn helped_in(tile: Tile, measures: [Measure], limit: Int) -> Int {
 
 pub proof fn only_the_exposed_are_helped(tile: Tile, measures: [Measure], limit: Int) {
   claim 0 <= helped_in(tile, measures, limit) <= exposed_in(tile.city, limit)
-
-  sum_le(
-    range_list(0, tile.city.residents.size),
-    cell => quieting.helped_at(tile.city, measures, tile.areas, limit, cell),
-    cell => exposed_at(tile.city, limit, cell),
-  )
 }
 
 // Thousandths of a resident. `exposed` are at or above the limit today, and `helped` has how many

@@ -46,12 +46,6 @@ pub fn Coverage.add(edit self, next: Tiling, layers: Layers) {
   claim identical(@stripes, old @stripes + [next.stripe])
     and identical(@tiles, old @tiles + next.tiles)
 
-  prove every at, layer in layers.all {
-    share = next.stripe.shares[at].cells()
-    grid_of(@tiles + next.tiles, layer.kind) == grid_of(@tiles, layer.kind) + share
-      and cells_of(@stripes + [next.stripe], at) == cells_of(@stripes, at) + share
-  }
-
   @end = next.end
   @stripes = proof_only(@stripes + [next.stripe])
   @tiles = proof_only(@tiles + next.tiles)

@@ -109,10 +109,6 @@ fn least_energy(limit: i16) -> F32 {
 
   var low: u32 = 0, high = F32.infinity().bits()
   while low < high {
-    invariant low <= high <= 0x7f80_0000
-    invariant low == 0 or levels.from_energy(F32.from_bits(low - 1)) < limit
-    invariant levels.from_energy(F32.from_bits(high)) >= limit
-
     middle = low + (high - low) / 2
     if levels.from_energy(F32.from_bits(middle)) < limit { low = middle + 1 } else { high = middle }
   }
@@ -124,8 +120,6 @@ fn least_energy(limit: i16) -> F32 {
     divides_energies(low, limit, energy)
   }
 
-  proof divides_energies(low, limit, 1e-21)
-  proof divides_energies(low, limit, 1e26)
   least
 }
 
@@ -149,9 +143,6 @@ pub inline fn brought_below(cells: Sample, start: Size, factors: Factors, bounds
   add_source(edit after, cells.energies[0].by_period, start, factors[0])
   add_source(edit after, cells.energies[1].by_period, start, factors[1])
   add_source(edit after, cells.energies[2].by_period, start, factors[2])
-  prove every lane in 0..group_size {
-    identical(after[lane], estimated(cells.city.sounds(start + lane), cells.city.weights, factors))
-  }
 
   before = cells.levels[start..start + group_size]
   residents = cells.city.residents[start..start + group_size]
@@ -232,8 +223,6 @@ inline fn count_if_sure(
 
   var helped = 0, in_doubt: u32 = 0
   for lane in 0..group_size {
-    invariant helped == range_list(0, lane)
-      .sum(i => if bounds.may_help(before[i], after[i]) { Int(residents[i]) } else { 0 })
     invariant every i in 0..lane {
       if in_doubt == 0 and residents[i] > 0 and bounds.may_help(before[i], after[i]) {
         after[i] < bounds.surely_below

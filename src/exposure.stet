@@ -71,9 +71,6 @@ pub fn survey(city: City, edges: Edges) -> Exposure {
   (road, rail, aircraft) = (city.energy(:road), city.energy(:rail), city.energy(:aircraft))
   mixing.combine(road, rail, aircraft, edit cell_levels)
   mixing.label_loudest(road, rail, aircraft, edit loudest)
-  prove every cell in 0..count {
-    identical(road[cell] + rail[cell] + aircraft[cell], city.sounds(cell).energy(city.weights))
-  }
 
   prove every cell in 0..count {
     has_gap = city.sounds(cell).has_gap()

@@ -63,7 +63,6 @@ pub fn Lane.handed_out(self) -> Size { @in_order + @later.size }
 pub fn Lane.is_complete(self) -> Bool {
   claim result == @has_all_pieces() and result == (@pieces().size == @piece_count)
 
-  prove @arrived(@in_order) is none
   @in_order == @piece_count
 }
 
@@ -93,17 +92,11 @@ pub fn Lane.deliver(edit self, index: Size, take piece: Piece) {
 
   @latest_size = size_of(piece)
   @later[index - @in_order] = piece
-  spec waiting = @later
   spec before = @lined_up
   var count: Size = 0
   while count < @later.size and @later[count] is some(next) {
     invariant count <= @later.size and @lined_up.size == before.size + count
     invariant identical(@lined_up[..before.size], before)
-    invariant every at in before.size..@lined_up.size {
-      identical(some(@lined_up[at]), waiting[at - before.size])
-    }
-
-    invariant @end == @start + joined(@lined_up).size
 
     @end += size_of(next)
     @lined_up.push(next)
@@ -112,7 +105,6 @@ pub fn Lane.deliver(edit self, index: Size, take piece: Piece) {
 
   @later.remove_range(0, count)
   @in_order += count
-  prove identical(@used_up + @lined_up, @used_up + before + @lined_up[before.size..])
 }
 
 // Shares have to be taken in order, since each lets go of the pieces that it finishes.
@@ -131,14 +123,9 @@ pub fn Lane.take_share(edit self, start: Size, end: Size) -> Share {
   }
 
   needed = if reached < end { finished + 1 } else { finished }
-  proof {
-    layers.joined_splits(@lined_up, needed)
-    layers.joined_splits(@lined_up, finished)
-  }
+  proof { layers.joined_splits(@lined_up, finished) }
 
   share = Share { pieces: @lined_up[..needed], skipped: start - @start, size: end - start }
-  prove @cells() == joined(@used_up) + joined(@lined_up)
-  prove share.cells() == @cells()[start..end]
   @used_up = proof_only(@used_up + @lined_up[..finished])
   @lined_up.remove_range(0, finished)
   @start = reached

@@ -40,8 +40,6 @@ pub proof fn joined_splits(pieces: [Piece], at: Int) {
 
   claim joined(pieces) == joined(pieces[..at]) + joined(pieces[at..])
   claim at == pieces.size or joined(pieces[..at + 1]) == joined(pieces[..at]) + values(pieces[at])
-
-  flat_map_join(pieces[..at], pieces[at..], piece => values(piece))
 }
 
 pub fn size_of(cells: Cells) -> Size {

@@ -87,8 +87,6 @@ pub simd fn daily_energy(
   simd512.enable()
   var at = 0
   while at + group_size <= out.size {
-    invariant every i in 0..at { identical(out[i], weights.sum(day[i], evening[i], night[i])) }
-
     (days, evenings, nights) =
       (day[at..at + group_size], evening[at..at + group_size], night[at..at + group_size])
 

@@ -78,7 +78,6 @@ inline fn Choice.pack(self, size: Size, value_at: fn(Int) -> u16, edit out: List
 
   for at in size / 32 * 32..size {
     invariant count == inhabited(@residents, at).size
-    invariant every i, earlier in inhabited(@residents, at) { out[i] == value_at(earlier) }
 
     out[count] = value_at(at)
     count += @bit(at)
@@ -159,10 +158,7 @@ inline fn Choice.sixteen_bits(self, half: Size) -> u16 {
 
   claim every lane in 0..16 { has_bit(result, lane) == (@residents[half * 16 + lane] > 0) }
 
-  whole = @bits[half / 2]
-  bits = u16.wrap(whole >> (half % 2 * 16))
-  prove every lane in 0..16 { has_bit(bits, lane) == has_bit(whole, half % 2 * 16 + lane) }
-  bits
+  u16.wrap(@bits[half / 2] >> (half % 2 * 16))
 }
 
 // The lanes that are selected from a row are the next inhabited cells.

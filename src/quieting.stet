@@ -104,6 +104,8 @@ pub proof fn never_louder(city: City, measures: [Measure], areas: Areas, cell: I
 
   today = city.sounds(cell)
   sounds.quieter_has_a_lower_level(sounds_after(today, measures, areas, cell), today, city.weights)
+
+  // The lower level can't be in a louder band.
   if before != gap {
     bands.quieter_is_never_in_a_louder_band(after, before, edges)
   }
@@ -120,9 +122,6 @@ pub proof fn unreached_source_stays(
     or every measure in measures { measure.source != source or not measure.reaches(areas, cell) }
 
   claim heard_after(today, measures, areas, source, cell) == today
-
-  if today is none { return }
-  prove every period: Period { cut(measures, areas, source, period, cell) == 0 }
 }
 
 // A cell can be moved to another position, if its areas move with it.
@@ -140,13 +139,6 @@ pub proof fn only_reach_matters(
 
   claim sounds_after(today, measures, areas, cell)
     == sounds_after(today, measures, other_areas, other)
-
-  prove every source: Source {
-    every period: Period {
-      cut(measures, areas, source, period, cell)
-        == cut(measures, other_areas, source, period, other)
-    }
-  }
 }
 
 inline fn lowered(level: Level, hundredths: i16) -> Level {

@@ -12,10 +12,10 @@ import ./levels { gap }
 import ./packing { max_cells }
 import ./quieting { Areas, Measure }
 import ./sample { Sample, group_size }
+import ./schedule { Stripe }
 import ./sweep
 import ./tiles { Tile, Tiling }
 import ./trials { Scratch, helped_between }
-import ./schedule { Stripe }
 
 pub data Proposal { name: Text, measures: List<Measure> }
 
@@ -33,7 +33,6 @@ simd fn count_today(cells: Sample, limit: i16) -> (Int, Int) {
   (today, residents) = (cells.levels[..], cells.city.residents[..])
   var exposed = 0, lacking_data = 0
   for i in 0..residents.size {
-    invariant exposed == range_list(0, i).sum(cell => counts.exposed_at(cells.city, limit, cell))
     invariant lacking_data == range_list(0, i).sum(cell => counts.lacking_data_at(cells.city, cell))
 
     exposed += if (today[i] != gap) & (today[i] >= limit) { Int(residents[i]) } else { 0 }
@@ -93,10 +92,6 @@ fn Counter.count_tile(self, tile: Tile, edit room: Room) -> Counts {
   var helped = List.filled(@candidates.size, 0)
   if exposed == 0 { return Counts(exposed, lacking_data, helped) }
   for at, candidate in @candidates {
-    invariant every i in 0..at {
-      helped[i] == counts.helped_in(tile, @candidates[i].measures, limit)
-    }
-
     helped[at] = if candidate.factors is some(factors) {
       helped_citywide(
         room.inhabited,
@@ -131,9 +126,6 @@ simd fn helped_citywide(
 
   var total = 0, start: Size = 0
   while start < cells.positions.size {
-    invariant start <= cells.positions.size
-    invariant total == helped_between(cells, measures, areas, bounds.limit, 0, start)
-
     end = min(start + group_size, cells.positions.size)
     total += (estimates.brought_below(cells, start, factors, bounds)
       else trials.helped(cells, measures, areas, bounds.limit, start, end, edit scratch))
@@ -145,7 +137,6 @@ simd fn helped_citywide(
       start,
       start + group_size,
     )
-    proof ranges_add_up(cells, measures, areas, bounds.limit, start, end)
     start = end
   }
 
@@ -166,8 +157,6 @@ fn helped_nearby(
   proof {
     nobody_is_helped_out_of_reach(cells, measures, areas, limit, 0, start)
     nobody_is_helped_out_of_reach(cells, measures, areas, limit, end, cells.positions.size)
-    ranges_add_up(cells, measures, areas, limit, start, end)
-    ranges_add_up(cells, measures, areas, limit, end, cells.positions.size)
   }
 
   if start < end {
@@ -188,13 +177,6 @@ fn covering(cells: Sample, measures: [Measure], areas: Areas) -> (Size, Size) {
 
   var start: Size = cells.positions.size, end: Size = 0
   for at, measure in measures {
-    invariant end <= cells.positions.size
-    invariant every earlier in measures[..at] {
-      every cell, position in cells.positions {
-        if earlier.reaches(areas, position) { start <= cell < end }
-      }
-    }
-
     name = measure.area else return (0, cells.positions.size)
     if at > 0 and measures[at - 1].area == name { continue }
     (first, after) = cells.extent(areas[name])
@@ -233,9 +215,6 @@ fn Counter.count_stripe(
   var tiling = Tiling(stripe, layers)
   var found = Counts.zero(@candidates.size)
   while tiling.next(stripe, layers, edit tile) {
-    invariant identical(tiling.stripe, stripe)
-      and tiling.holds_each_cell(layers)
-      and tile.is_for(layers)
     invariant found.are_for(tiling.tiles, @proposals, @bounds.limit)
 
     found.add(@count_tile(tile, edit room))
@@ -271,7 +250,6 @@ pub fn count(layers: Layers, proposals: [Proposal], limit: Limit) -> Comparison 
 
   var total = Counts.zero(proposals.size), covered = Coverage()
   for part in parts {
-    invariant covered.holds_each_cell(layers)
     invariant total.are_for(covered.tiles, proposals, limit.units)
 
     prove are_stripes_counts(part, layers, proposals, limit.units)

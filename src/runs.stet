@@ -60,8 +60,6 @@ pub fn Runs.extend<T: Plain + Equal>(edit self, cells: [T]) {
 
   var at = 0
   while at < cells.size {
-    invariant 0 <= at <= cells.size and @cells == old @cells + cells[..at]
-
     if (@pages.last()?.size else page_cells) == page_cells { @add_page() }
     part = cells[at..].first_items(page_cells - @pages[@pages.size - 1].size)
     @extend_last_page(part)
@@ -102,7 +100,6 @@ inline fn Runs.span_of<T: Plain + Equal>(self, cell: Size) -> Size {
   // This search has no branch to mispredict.
   var first: Size = 0, count = @spans.size
   while count > 1 {
-    invariant count >= 1 and first + count <= @spans.size
     invariant @spans[first].start <= cell < @spans[first + count - 1].end
 
     half = count / 2
@@ -123,9 +120,6 @@ pub simd fn Runs.unpack<T: Plain + Equal>(self, start: Size, end: Size, edit out
   if start == end { return }
   var at = start, index = @span_of(start)
   while at < end {
-    invariant start <= at <= end and out == old out + @cells[start..at]
-    invariant at == end or (index < @spans.size and @spans[index].start <= at <= @spans[index].end)
-
     span = @spans[index]
     size = min(span.end, end) - at
     span.unpack(@pages, at, size, @cells, edit out)

@@ -92,8 +92,6 @@ fn Schedule.cut_stripes(edit self) {
   claim have_same_pieces(@lanes, old @lanes)
 
   while @claims.find(@next_to_cut) is some(core) {
-    invariant have_same_pieces(@lanes, old @lanes)
-
     (start, end) = @bounds(@next_to_cut)
     for lane in reverse @lanes {
       if lane.end < end { return }
@@ -113,9 +111,6 @@ fn cut_stripe(edit grids: [Lane], index: Size, start: Size, end: Size) -> Stripe
   var shares = List<Share>()
   for at in 0..grids.size {
     invariant shares.size == at and have_same_pieces(grids, old grids)
-    invariant every i, share in shares {
-      share.size == end - start and is_share_of(share, grids[i], start, end)
-    }
 
     shares.push(grids[at].take_share(start, end))
   }

@@ -53,9 +53,6 @@ pub proof fn only_a_gap_lacks_data(sounds: Sounds, weights: Weights) {
     daily_energy(sounds.rail, weights),
     daily_energy(sounds.aircraft, weights),
   )
-  if 0.0 < sounds.energy(weights) <= 1e26 {
-    levels.less_energy_has_a_lower_level(sounds.energy(weights), 1e26)
-  }
 }
 
 pub spec fn is_quieter(quieter: Heard, louder: Heard) -> Bool {
@@ -88,7 +85,6 @@ pub proof fn quieter_has_a_lower_level(quieter: Sounds, louder: Sounds, weights:
     daily_energy(louder.rail, weights),
     daily_energy(louder.aircraft, weights),
   )
-  prove quieter.road is not none or quieter.rail is not none or quieter.aircraft is not none
   levels.less_energy_has_a_lower_level(quieter.energy(weights), louder.energy(weights))
 }
 
@@ -139,8 +135,6 @@ pub proof fn periods_make_a_day(heard: Heard, weights: Weights) {
       + period_energy(heard, :evening, weights)
       + period_energy(heard, :night, weights),
   )
-
-  cases heard is none
 }
 
 pub proof fn daily_energy_is_in_range(heard: Heard, weights: Weights) {

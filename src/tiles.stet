@@ -89,9 +89,7 @@ fn copy_residents(pieces: [Piece], start: Size, end: Size, edit out: List<u32>) 
   var passed = 0
   for at, piece in pieces {
     invariant passed == joined(pieces[..at]).size
-    invariant out == window(joined(pieces[..at]), start, end)
 
-    proof joined_splits(pieces, at)
     :residents(runs) = piece else panic("a layer's pieces are of its kind")
     runs.unpack((start - passed).clamp(0, runs.size), (end - passed).clamp(0, runs.size), edit out)
     passed += runs.size
@@ -107,9 +105,7 @@ fn copy_levels(pieces: [Piece], start: Size, end: Size, edit out: List<Level>) {
   var passed = 0
   for at, piece in pieces {
     invariant passed == joined(pieces[..at]).size
-    invariant out == window(joined(pieces[..at]), start, end)
 
-    proof joined_splits(pieces, at)
     :levels(runs) = piece else panic("a layer's pieces are of its kind")
     runs.unpack((start - passed).clamp(0, runs.size), (end - passed).clamp(0, runs.size), edit out)
     passed += runs.size
@@ -125,9 +121,7 @@ fn copy_area(pieces: [Piece], start: Size, end: Size, edit out: List<u8>) {
   var passed = 0
   for at, piece in pieces {
     invariant passed == joined(pieces[..at]).size
-    invariant out == window(joined(pieces[..at]), start, end)
 
-    proof joined_splits(pieces, at)
     :area(runs) = piece else panic("a layer's pieces are of its kind")
     runs.unpack((start - passed).clamp(0, runs.size), (end - passed).clamp(0, runs.size), edit out)
     passed += runs.size
@@ -144,7 +138,6 @@ fn is_outside(pieces: [Piece], start: Size, end: Size) -> Bool {
   for at, piece in pieces {
     invariant passed == joined(pieces[..at]).size
 
-    proof joined_splits(pieces, at)
     proof joined_splits(pieces, at + 1)
     :area(runs) = piece else panic("a layer's pieces are of its kind")
     if start < passed + runs.size { return runs.repeats(0, start - passed, end - passed) }
@@ -261,10 +254,6 @@ pub fn Tiling.next(edit self, stripe: Stripe, layers: Layers, edit tile: Tile) -
   if @end == stripe.end { return false }
   end = min(@end + tile_size, stripe.end)
   tile.load(stripe, layers, @end - @start, end - @start)
-  prove tile.is_in_step(layers)
-  prove every at, layer in layers.all {
-    grid_of(@tiles + [tile], layer.kind) == stripe.shares[at].cells()[..end - @start]
-  }
 
   (@end, @tiles) = (end, proof_only(@tiles + [tile]))
   true

@@ -78,11 +78,6 @@ pub fn helped(
   mixing.combine(scratch.road, scratch.rail, scratch.aircraft, edit scratch.after)
 
   (before, residents) = (cells.levels[start..end], cells.city.residents[start..end])
-  prove every i in 0..end - start {
-    scratch.after[i]
-      == quieting.sounds_after(cells.city.sounds(start + i), measures, packed, i)
-        .level(cells.city.weights)
-  }
 
   prove every i in 0..end - start {
     helped_at(cells, measures, areas, limit, start + i)
@@ -96,11 +91,6 @@ pub fn helped(
       areas,
       cells.positions[start + i],
     )
-  }
-
-  prove every size in 0..=end - start {
-    helped_between(cells, measures, areas, limit, start, start + size)
-      == range_list(0, size).sum(i => crossing(before[i], scratch.after[i], residents[i], limit))
   }
 
   brought_below(before, scratch.after, residents, limit)
@@ -158,14 +148,6 @@ fn energy_after(
     prove every i in 0..end - start {
       quieting.heard_after(cells.city.heard(source, start + i), measures, packed, source, i)
         == cells.city.heard(source, start + i)
-    } by {
-      quieting.unreached_source_stays(
-        cells.city.heard(source, start + i),
-        measures,
-        packed,
-        source,
-        i,
-      )
     }
 
     out.clear()

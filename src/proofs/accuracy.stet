@@ -65,6 +65,7 @@ proof fn daily_is_accurate(
   claim heard is none or plain >= 0.999e-20
 
   if heard is some(it) {
+    // Each period's part is accurate, and so is their sum.
     part_is_accurate(it.day, hours.day, penalties.day, weights.day)
     part_is_accurate(it.evening, hours.evening, penalties.evening, weights.evening)
     part_is_accurate(it.night, hours.night, penalties.night, weights.night)

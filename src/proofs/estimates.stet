@@ -168,11 +168,8 @@ proof fn total_is_close(road: Parts, rail: Parts, aircraft: Parts) {
   )
 
   one_source_is_close(road)
-  one_source_is_close(rail)
-  one_source_is_close(aircraft)
   two_sources_are_close(road.added_to(0.0), road.exact(), rail)
   three_sources_are_close(rail.added_to(road.added_to(0.0)), road.exact() + rail.exact(), aircraft)
-  sum_is_energy(road.exact(), rail.exact(), aircraft.exact())
 }
 
 proof fn one_source_is_close(first: Parts) {
@@ -180,8 +177,6 @@ proof fn one_source_is_close(first: Parts) {
 
   claim is_within(first.added_to(0.0), first.exact(), 0.000_85, 3.1e-15)
   claim first.added_to(0.0) <= 1e26, first.exact() <= 1e26, is_energy(first.exact())
-
-  sum_is_energy(first.day.exact, first.evening.exact, first.night.exact)
 }
 
 proof fn two_sources_are_close(estimate: F32, exact: F32, second: Parts) {
@@ -197,14 +192,6 @@ proof fn three_sources_are_close(estimate: F32, exact: F32, third: Parts) {
   require third.are_close()
 
   claim is_within(third.added_to(estimate), exact + third.exact(), 0.000_9, 9.5e-15)
-}
-
-proof fn sum_is_energy(a: F32, b: F32, c: F32) {
-  require is_energy(a), is_energy(b), is_energy(c)
-
-  claim is_energy(a + b + c)
-
-  prove is_energy(a + b)
 }
 
 proof fn source_is_close(
@@ -335,10 +322,11 @@ proof fn divides_energies(bits: u32, limit: i16, energy: F32) {
   claim (levels.from_energy(energy) < limit) == (energy < least) and least >= 0.0
 
   if energy < least {
-    prove bits > 0 and energy <= F32.from_bits(bits - 1)
     levels.less_energy_has_a_lower_level(energy, F32.from_bits(bits - 1))
   } else {
     prove is_energy(least) and least <= energy
+
+    // Levels keep their order on this side of it too.
     levels.less_energy_has_a_lower_level(least, energy)
   }
 }

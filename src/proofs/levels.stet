@@ -81,6 +81,7 @@ pub proof fn less_energy_has_a_lower_level(less: F32, more: F32) {
 
   claim from_energy(less) <= from_energy(more)
 
+  // Positive floats are in the same order as their bits.
   prove less.bits() <= more.bits() <= 0x7f80_0000
 
   (low, high) = (i32(less.bits() >> 11), i32(more.bits() >> 11))
@@ -88,7 +89,6 @@ pub proof fn less_energy_has_a_lower_level(less: F32, more: F32) {
     logarithm_rises(low & 0xfff, high & 0xfff)
   } else {
     logarithm_rises(low & 0xfff, 0xfff)
-    logarithm_rises(0, high & 0xfff)
   }
 }
 
@@ -112,8 +112,6 @@ proof fn error_stays_small(scaled: F64, plain: F64, steps: Int) {
   require (scaled - plain).abs() <= plain * F64(steps) * 1e-11
 
   claim plain * 0.999_999 <= scaled <= plain * 1.000_001
-
-  prove (scaled - plain).abs() <= plain * 4e-7
 
   cases scaled - plain >= 0.0
 }

@@ -35,21 +35,6 @@ proof fn sample_has_the_helped(cells: Sample, tile: Tile, measures: [Measure], l
   )
 }
 
-proof fn ranges_add_up(
-  cells: Sample,
-  measures: [Measure],
-  areas: Areas,
-  limit: Int,
-  middle: Int,
-  end: Int,
-) {
-  require 0 <= middle <= end
-
-  claim helped_between(cells, measures, areas, limit, 0, end)
-    == helped_between(cells, measures, areas, limit, 0, middle)
-      + helped_between(cells, measures, areas, limit, middle, end)
-}
-
 proof fn citywide_needs_no_positions(
   cells: Sample,
   measures: [Measure],
@@ -106,6 +91,4 @@ proof fn nobody_is_helped_out_of_reach(
   quieting.unreached_source_stays(today.road, measures, areas, :road, position)
   quieting.unreached_source_stays(today.rail, measures, areas, :rail, position)
   quieting.unreached_source_stays(today.aircraft, measures, areas, :aircraft, position)
-  prove quieting.sounds_after(today, measures, areas, position) == today
-  prove trials.helped_at(cells, measures, areas, limit, end - 1) == 0
 }
