@@ -136,6 +136,11 @@ fn survey_tile(edit tile: Tile, measures: [Measure], edges: Edges) -> Exposure {
   spec today = old tile
   claim is_tally_of(result.tally, [today], measures, edges)
 
+  claim result.levels.size == today.city.residents.size and result.bands.size == result.levels.size
+  claim every cell, level in result.levels {
+    level == quieting.level_after(today.city, measures, today.areas, cell)
+  }
+
   // No cell is mapped in a louder band than it's in today.
   claim every cell, band in result.bands { band <= bands.band_of(today.city.level(cell), edges) }
 

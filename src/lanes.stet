@@ -31,6 +31,7 @@ pub type Lane {
   claim @in_order == @used_up.size + @lined_up.size and @in_order + @later.size <= @piece_count
   claim @later.size == 0 or @later[0] is none
   claim @start == joined(@used_up).size and @end == @start + joined(@lined_up).size
+  claim every method { @piece_count == old @piece_count }
 
 // The pieces that have arrived, up to the first that hasn't.
 pub spec fn Lane.pieces(self) -> [Piece] { @used_up + @lined_up }
@@ -56,7 +57,11 @@ pub spec fn Lane.has_all_pieces(self) -> Bool {
   every index in 0..@piece_count { @arrived(index) is not none }
 }
 
-pub fn Lane.new(piece_count: Size) -> Lane { Lane { piece_count } }
+pub fn Lane.new(piece_count: Size) -> Lane {
+  claim result.piece_count == piece_count and result.handed_out() == 0
+
+  Lane { piece_count }
+}
 
 pub fn Lane.handed_out(self) -> Size { @in_order + @later.size }
 
@@ -75,6 +80,7 @@ pub fn Lane.hand_out(edit self) -> Size {
 
   claim result == (old self).handed_out() and @handed_out() == result + 1
   claim identical(@pieces(), (old self).pieces())
+  claim every at: Int { identical(@arrived(at), (old self).arrived(at)) }
 
   @later.push(none)
   @handed_out() - 1
@@ -113,6 +119,7 @@ pub fn Lane.take_share(edit self, start: Size, end: Size) -> Share {
 
   claim result.size == end - start and result.cells() == @cells()[start..end]
   claim identical(@pieces(), (old self).pieces())
+  claim every at: Int { identical(@arrived(at), (old self).arrived(at)) }
 
   var finished: Size = 0, reached = @start
   while reached < end and reached + size_of(@lined_up[finished]) <= end {

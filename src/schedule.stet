@@ -66,8 +66,14 @@ pub type Schedule {
   claim every waiting in @ready {
     if waiting is some(stripe) { stripe.is_cut_from(@lanes) }
   }
+  claim every method { @cells == old @cells and @stripe_size == old @stripe_size }
 
 pub fn Schedule.new(piece_counts: [Size], cells: Size, stripe_size: Size, cores: Size) -> Schedule {
+  claim result.cells == cells and result.given.size == 0 and result.lanes.size == piece_counts.size
+  claim every at, lane in result.lanes {
+    lane.piece_count == piece_counts[at] and lane.handed_out() == 0
+  }
+
   Schedule {
     cells,
     stripe_size,
