@@ -93,8 +93,8 @@ cache:
 | `rank` | 0.22 s | 0.34 s | 17 MB |
 
 Nearly half of that time is the system's, in reading and writing the files. All of the grids are read
-in step, a stripe of rows at a time, and the maps are written on the way. So a taller city takes no
-more memory.
+in step, a stripe of rows at a time, and the maps are written on the way. So a taller city takes
+hardly any more memory.
 
 A study takes longer, and up to a few bytes for each cell of each grid, if it has a mistake, a header
 or a value of over 1,000 bytes, or more grids than the system lets a program have open. Its grids are
@@ -102,27 +102,47 @@ then loaded one at a time. Values with exponents, such as 5.53e1, are slow to re
 
 ## What's proved, and what's only tested
 
+The proofs are about the code that an ordinary run uses. They start from the values that were read from
+the grids' text, and end at the numbers that are written out. `stet prove --list-claims` lists them.
+
 Proved:
-- In each tile of cells that's mapped, every resident is counted exactly once, in the band of their
-  cell's level or as lacking data, and adding one tile's counts to another's loses nobody. Reading the
-  grids, that each cell is in just one tile and each tile is added once, and printing the counts, are
-  only tested.
-- A lower level is never in a louder band.
-- A measure never raises a source's level, and never makes or fills a gap in its data.
-- The ranking lists each proposal once, and never behind one with a lower count of residents helped.
-  Working out those counts is only tested.
-- A grid that's loaded whole has exactly one value for each cell. For grids that are read in step, as
-  they usually are, that's only tested.
+- **Every resident is counted once.** The counts that `map` prints add up to the residents of all the
+  tiles, each in the band of their own cell's level or as lacking data. A stripe's tiles hold each of
+  its cells once, in every grid. The schedule gives a stripe just its own cells of each grid, and never
+  gives one out twice. (census, tiles, schedule)
+- **A grid has exactly one value for each cell,** or it's refused. When grids are read in step, that's
+  decided as the last of a grid's pieces arrives. Every grid also has the residents' rows and columns.
+  (schedule, grid, layers)
+- **A measure takes off just its reduction,** from its own source, periods and area, down to -200 dB.
+  (quieting)
+- **Quieting never raises a cell's daily level, or moves it into a louder band,** through all the
+  conversions, sums and rounding. (quieting, sounds)
+- **A gap is never passed off as quiet.** A cell has no level, band or loudest source exactly when one
+  of its levels is a gap, and its residents then count as lacking data. No measure makes or fills a
+  gap. (exposure, sounds, counts)
+- **A cell's daily level is within 0.02 dB of the formula above,** worked out in 64-bit floats from the
+  rounded levels. This takes the standard library's `pow` to be right. (proofs/accuracy)
+- **A proposal is credited with exactly the residents that it brings below the level,** and so with no
+  more than are exposed. That covers packing the inhabited cells, narrowing to an area's extent and
+  adding up the tiles. Whenever a citywide estimate gives an answer, it's the exact one. (ranking,
+  sample, estimates)
+- **The ranking lists each proposal once,** and never behind one that helps fewer residents. (ranking)
+
+Checked on every run, since a proof can't follow work from one core to another. A failure would be a
+bug, and stops the program before it prints a table or replaces a map.
+- The cores don't stop until every piece of every grid has arrived, and every stripe has been given out.
+- The stripes that are added up follow each other from the city's first cell to its last.
 
 Only tested:
-- Levels are within a tenth of a decibel of a plain calculation. The tests ask for a hundredth, on
-  random cities and on the demo town. Both conversions, to energy and back, are tried on their whole
-  range.
-- A quieter source never gives a louder daily level, which links the second and third proofs above.
-  Both conversions are tried on their whole range for this too, and the sums on random cities.
-- The loudest source, and that a gap in any grid leaves a cell lacking data.
-- The fast grid reader agrees with a plain one, and damaged or mismatched grids are refused.
-- Each cell of each grid is visited once, and the answers are the same on any number of cores.
-- A proposal is credited with the change in its own map, though most cells of a citywide one are
-  settled by a quicker estimate.
-- The maps and pictures hold what was worked out, and never overwrite the study's grids.
+- Reading the grids' text: that each word is in one piece and gets the right value, that a mark for no
+  data is recognized, and that an unreadable value is refused. The fast reader is compared with a plain
+  one.
+- That the study's files, penalties, bands and proposals, and the chosen level, are the ones that the
+  proved code is given, and that a core hands in each piece under its own grid and number.
+- How near two grids' edges have to be for them to cover the same ground.
+- Which source is the loudest.
+- That the maps, pictures and tables spell out what was worked out, with each cell in its place. Every
+  cell of the demo town, and of a city of several stripes, is compared with a plain calculation.
+- That the maps never overwrite the study's grids. It's only proved that the check comes first.
+- That a run finishes, that it accepts a valid study, and that estimates settle the cells that aren't
+  very near the limit.
