@@ -100,6 +100,16 @@ proof fn quieter_has_less_energy(quieter: Heard, louder: Heard, weights: Weights
     weighting_keeps_order(low.day, high.day, weights.day)
     weighting_keeps_order(low.evening, high.evening, weights.evening)
     weighting_keeps_order(low.night, high.night, weights.night)
+
+    // The prover can find this by itself, but takes half a minute.
+    adding_keeps_order(
+      period_energy(low, :day, weights),
+      period_energy(low, :evening, weights),
+      period_energy(low, :night, weights),
+      period_energy(high, :day, weights),
+      period_energy(high, :evening, weights),
+      period_energy(high, :night, weights),
+    )
   }
 }
 
