@@ -47,8 +47,12 @@ fn refuse_to_overwrite_inputs(folder: Path, plan: Study, out: Path) {
 }
 
 fn map(folder: Path, options: MapOptions) {
-  // Nothing is saved until the study's own files are known to be safe.
-  claim before maps.save_all(_, _, _) { refuse_to_overwrite_inputs returned _ }
+  // Nothing is saved but the maps, and only in a folder that was checked against this study.
+  claim before maps.save_all(target, _, _) {
+    refuse_to_overwrite_inputs(folder: folder, out: target) returned _
+  }
+
+  claim never uses files except [files.read, maps.save_all]
 
   plan = loading.read_study(folder)
   proposals = plan.proposals.filter(proposal => options.proposal == proposal.name)

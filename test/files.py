@@ -4,16 +4,18 @@ import json
 import os
 import subprocess
 import tempfile
+from itertools import product
 from pathlib import Path
 
 TOP = Path.cwd()
 GRID = "ncols 2\nnrows 1\nxllcorner 0\nyllcorner 0\ncellsize 1\n1 0\n"
+GRIDS = ["residents", "day", "evening", "night", "area"]
 
 
 def new_study(**renamed):
     """Moves to an empty folder, and makes a study there. Each grid is named after its job."""
     os.chdir(tempfile.mkdtemp(dir=TOP))
-    names = {job: job for job in ["residents", "day", "evening", "night", "area"]} | renamed
+    names = {job: job for job in GRIDS} | renamed
     measure = {"source": "road", "reduction_db": 3, "area": names["area"]}
     study = {
         "residents": names["residents"],
@@ -42,13 +44,25 @@ def expect_kept(name, out="town"):
     assert contents("town") == before
 
 
-# study.json is one of the study's files too.
+# The maps may go beside the study's files, again and again.
 new_study()
-Path("town/study.json").rename("town/maps.html")
-Path("town/study.json").symlink_to("maps.html")
-expect_kept("study.json")
+STUDY = contents("town")
+assert map_to("town") == map_to("town") == (0, [])
+assert STUDY.items() < contents("town").items()
+MAPS = sorted(contents("town").keys() - STUDY.keys())
 
-# A map doesn't take the place of an area that's still to be drawn.
-new_study(area="loudest.asc")
-Path("town/loudest.asc").unlink()
-expect_kept("loudest.asc")
+# No map lands where one of the study's names leads, whether or not anything is there yet.
+for output, is_missing, out in product(MAPS, [False, True], ["town", "town/../town/"]):
+    for job in GRIDS:
+        new_study(**{job: output})
+        if is_missing:
+            Path("town", output).unlink()
+        expect_kept(output, out)
+
+    for name in STUDY:
+        new_study()
+        Path("town", name).rename(f"town/{output}")
+        Path("town", name).symlink_to(output)
+        if is_missing and name in GRIDS:
+            Path("town", output).unlink()
+        expect_kept(name, out)
