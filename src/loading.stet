@@ -9,15 +9,16 @@ import ./ranking { Proposal }
 import ./rules { LevelRule }
 import ./study { Study }
 
-pub const study_name = "study.json"
-
 // The message begins with the name of the file that's at fault.
 pub data BadInput { message: Text }
 
 pub fn read_study(folder: Path) -> Study {
-  text = io.read(path_of(folder, study_name)) catch io.Error(e) { fail unreadable(study_name, e) }
-  plan = study.parse(text) catch e { fail BadInput { message: "{study_name}: {e}" } }
-  for name in plan.grid_names() { _ = path_of(folder, name) }
+  text = io.read(path_of(folder, study.file_name)) catch io.Error(e) {
+    fail unreadable(study.file_name, e)
+  }
+
+  plan = study.parse(text) catch e { fail BadInput { message: "{study.file_name}: {e}" } }
+  for name in plan.file_names() { _ = path_of(folder, name) }
   plan
 }
 

@@ -36,14 +36,22 @@ RankOptions is cli.Cli { below as "--below DB" }
 data BadOption { message: Text }
 
 fn refuse_to_overwrite_inputs(folder: Path, plan: Study, out: Path) {
-  for file in MapFile.all {
-    if not io.exists(file.path(out)) { continue }
-    for name in plan.grid_names() {
-      if io.is_same_file(loading.path_of(folder, name), file.path(out)) {
-        fail BadOption { message: "--out would overwrite the study's {name}" }
-      }
+  for name in plan.file_names() {
+    input = loading.path_of(folder, name)
+    if io.stat(input) is none and io.exists(input) {
+      fail BadInput { message: "{name}: it's a link to nothing" }
+    }
+
+    if MapFile.all.any(file => is_same_place(input, file.path(out))) {
+      fail BadOption { message: "--out would overwrite the study's {name}" }
     }
   }
+}
+
+// Nothing has to be there yet.
+fn is_same_place(first: Path, second: Path) -> Bool {
+  io.is_same_file(first, second)
+    or (io.is_within(first, second) catch io.Error { reason: :not_folder, .. } { false })
 }
 
 fn map(folder: Path, options: MapOptions) {
@@ -74,7 +82,7 @@ fn map(folder: Path, options: MapOptions) {
 fn rank(folder: Path, limit: Limit) {
   plan = loading.read_study(folder)
   if plan.proposals.is_empty() {
-    fail BadInput { message: "{loading.study_name}: it has no proposals to rank" }
+    fail BadInput { message: "{study.file_name}: it has no proposals to rank" }
   }
 
   compared = loading.with_layers(folder, plan, plan.proposals, layers => {

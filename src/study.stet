@@ -4,6 +4,8 @@ import ./bands { Edges, Limit }
 import ./mixing { ByPeriod, Hours, Penalty, Source }
 import ./ranking { Proposal }
 
+pub const file_name = "study.json"
+
 pub data Study is Json {
   residents: Text,
   sources: Sources,
@@ -42,8 +44,8 @@ pub fn area_names(proposals: [Proposal]) -> List<Text> {
   proposals.flat_map(proposal => proposal.measures.filter_map(measure => measure.area))
 }
 
-pub fn Study.grid_names(self) -> List<Text> {
-  var names: List<Text> = [@residents]
+pub fn Study.file_names(self) -> List<Text> {
+  var names: List<Text> = [file_name, @residents]
   for source in Source.all {
     if @sources.get(source) is some(files) { names.append([files.day, files.evening, files.night]) }
   }

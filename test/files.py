@@ -38,9 +38,10 @@ def contents(folder):
     return {path.name: path.readlink() if path.is_symlink() else path.read_bytes() for path in Path(folder).iterdir()}
 
 
-def expect_kept(name, out="town"):
+def expect_refusal(out, code, message):
     before = contents("town")
-    assert map_to(out) == (2, [f"noisemap: --out would overwrite the study's {name}"]), (name, out, list(before))
+    result = map_to(out)
+    assert result == (code, [f"noisemap: {message}"]), (out, message, result)
     assert contents("town") == before
 
 
@@ -57,7 +58,7 @@ for output, is_missing, out in product(MAPS, [False, True], ["town", "town/../to
         new_study(**{job: output})
         if is_missing:
             Path("town", output).unlink()
-        expect_kept(output, out)
+        expect_refusal(out, 2, f"--out would overwrite the study's {output}")
 
     for name in STUDY:
         new_study()
@@ -65,4 +66,11 @@ for output, is_missing, out in product(MAPS, [False, True], ["town", "town/../to
         Path("town", name).symlink_to(output)
         if is_missing and name in GRIDS:
             Path("town", output).unlink()
-        expect_kept(name, out)
+            expect_refusal(out, 1, f"{name}: it's a link to nothing")
+        else:
+            expect_refusal(out, 2, f"--out would overwrite the study's {name}")
+
+# Nor does the output folder have to be there yet.
+new_study()
+Path("town/study.json").write_bytes(STUDY["study.json"].replace(b': "area"', b': "maps/band.asc"'))
+expect_refusal("town/maps", 2, "--out would overwrite the study's maps/band.asc")
