@@ -74,3 +74,10 @@ for output, is_missing, out in product(MAPS, [False, True], ["town", "town/../to
 new_study()
 Path("town/study.json").write_bytes(STUDY["study.json"].replace(b': "area"', b': "maps/band.asc"'))
 expect_refusal("town/maps", 2, "--out would overwrite the study's maps/band.asc")
+
+# A grid that can't be reached is a mistake in the study, even if there are maps from an earlier run.
+new_study()
+assert map_to("old") == (0, [])
+Path("town/day").rename("elsewhere")
+Path("town/day").symlink_to("../elsewhere")
+expect_refusal("old", 1, "day: access is denied")
