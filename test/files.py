@@ -75,9 +75,12 @@ new_study()
 Path("town/study.json").write_bytes(STUDY["study.json"].replace(b': "area"', b': "maps/band.asc"'))
 expect_refusal("town/maps", 2, "--out would overwrite the study's maps/band.asc")
 
-# A grid that can't be reached is a mistake in the study, even if there are maps from an earlier run.
-new_study()
-assert map_to("old") == (0, [])
-Path("town/day").rename("elsewhere")
-Path("town/day").symlink_to("../elsewhere")
-expect_refusal("old", 1, "day: access is denied")
+# A grid that can't be reached is a mistake in the study, whatever is in the output folder.
+INVALID = "the path or the operation is invalid"
+for job, out in product(GRIDS, ["old", "new", "town"]):
+    for target, reason in [("../old/band.asc", "access is denied"), (job, INVALID), ("x" * 300, INVALID)]:
+        new_study()
+        assert map_to("old") == (0, [])
+        Path("town", job).unlink()
+        Path("town", job).symlink_to(target)
+        expect_refusal(out, 1, f"{job}: {reason}")
