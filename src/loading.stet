@@ -18,8 +18,16 @@ pub fn read_study(folder: Path) -> Study {
   }
 
   plan = study.parse(text) catch e { fail BadInput { message: "{study.file_name}: {e}" } }
-  for name in plan.file_names() { _ = path_of(folder, name) }
+  for name in plan.file_names() { check_name(folder, name) }
   plan
+}
+
+// A file may be missing until it's needed. But it has to be known where its name leads, to keep the
+// maps away from there.
+fn check_name(folder: Path, name: Str) {
+  path = path_of(folder, name)
+  is_broken_link = (io.stat(path) is none and io.exists(path)) catch e { fail unreadable(name, e) }
+  if is_broken_link { fail BadInput { message: "{name}: it's a link to nothing" } }
 }
 
 data Wanted { name: Text, kind: Kind }

@@ -38,10 +38,6 @@ data BadOption { message: Text }
 fn refuse_to_overwrite_inputs(folder: Path, plan: Study, out: Path) {
   for name in plan.file_names() {
     input = loading.path_of(folder, name)
-    if io.stat(input) is none and io.exists(input) {
-      fail BadInput { message: "{name}: it's a link to nothing" }
-    }
-
     if MapFile.all.any(file => is_same_place(input, file.path(out))) {
       fail BadOption { message: "--out would overwrite the study's {name}" }
     }
