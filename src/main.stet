@@ -36,18 +36,23 @@ RankOptions is cli.Cli { below as "--below DB" }
 data BadOption { message: Text }
 
 fn refuse_to_overwrite_inputs(folder: Path, plan: Study, out: Path) {
+  old_maps = MapFile.all.filter_map(file => io.stat(file.path(out)))
   for name in plan.file_names() {
     input = loading.path_of(folder, name)
-    if MapFile.all.any(file => is_same_place(input, file.path(out))) {
+    is_a_map = if io.stat(input) is some(found) {
+      old_maps.any(old_map => old_map.is_same_file(found))
+    } else {
+      MapFile.all.any(file => would_be_at(input, file.path(out)))
+    }
+
+    if is_a_map {
       fail BadOption { message: "--out would overwrite the study's {name}" }
     }
   }
 }
 
-// Nothing has to be there yet.
-fn is_same_place(first: Path, second: Path) -> Bool {
-  io.is_same_file(first, second)
-    or (io.is_within(first, second) catch io.Error { reason: :not_folder, .. } { false })
+fn would_be_at(missing: Path, place: Path) -> Bool {
+  io.is_within(missing, place) catch io.Error { reason: :not_folder, .. } { false }
 }
 
 fn map(folder: Path, options: MapOptions) {
