@@ -84,3 +84,9 @@ for job, out in product(GRIDS, ["old", "new", "town"]):
         Path("town", job).unlink()
         Path("town", job).symlink_to(target)
         expect_refusal(out, 1, f"{job}: {reason}")
+
+# The output folder may be spelled in any way that the system accepts.
+for out in ["maps/", "maps/.", "maps/./", "./maps//", "town/../maps/."]:
+    new_study()
+    assert map_to(out) == map_to(out) == (0, []), out
+    assert sorted(contents("maps")) == MAPS
