@@ -38,7 +38,15 @@ fn make_and_lock(folder: Path) -> io.Lock {
     io.make_folders(folder)
 
     // A run that failed may have removed the folder while this one waited.
-    return io.lock("{folder}/") catch io.Error { reason: :missing, .. } { continue }
+    {
+      opened = io.Folder.open_to_edit(folder)
+      lock = opened.lock()
+      if opened.stat("") is some(locked)
+          and io.stat(folder) is some(now)
+          and now.is_same_file(locked) {
+        return lock
+      }
+    } catch io.Error { reason: :missing, .. } {}
   }
 }
 

@@ -1,9 +1,12 @@
 #!/usr/bin/env python3
 """Tries the built program on studies and output folders that are named in awkward ways."""
+import fcntl
 import json
 import os
 import subprocess
 import tempfile
+import time
+from concurrent.futures import ThreadPoolExecutor
 from itertools import product
 from pathlib import Path
 
@@ -90,3 +93,16 @@ for out in ["maps/", "maps/.", "maps/./", "./maps//", "town/../maps/."]:
     new_study()
     assert map_to(out) == map_to(out) == (0, []), out
     assert sorted(contents("maps")) == MAPS
+
+# A run waits for its turn, even if the run before it fails and removes the folder.
+new_study()
+Path("maps").mkdir()
+held = os.open("maps", os.O_RDONLY)
+fcntl.flock(held, fcntl.LOCK_EX)
+with ThreadPoolExecutor() as pool:
+    waiting = pool.submit(map_to, "maps")
+    time.sleep(0.3)
+    Path("maps").rmdir()
+    os.close(held)
+    assert waiting.result() == (0, []), waiting.result()
+assert sorted(contents("maps")) == MAPS
