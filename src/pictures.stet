@@ -58,14 +58,14 @@ pub fn page(
   band_picture: Str,
   source_picture: Str,
 ) -> Html {
-  all = tally.by_band + [tally.lacking_data]
+  format = report.CountFormat(tally.by_band + [tally.lacking_data])
   var band_rows = List<Html>()
   for band, count in tally.by_band {
     color = band_color(band, edges.size)
-    band_rows.push(legend_row(color, report.band_name(band, edges), report.people(count, all)))
+    band_rows.push(legend_row(color, report.band_name(band, edges), format.people(count)))
   }
 
-  band_rows.push(legend_row(unknown_color, "lacking data", report.people(tally.lacking_data, all)))
+  band_rows.push(legend_row(unknown_color, "lacking data", format.people(tally.lacking_data)))
   var source_rows = Source.all.map(source => legend_row(source_color(source), source.name))
   source_rows.push(legend_row(unknown_color, "lacking data"))
   """

@@ -280,5 +280,14 @@ pub fn places(helped: [Int]) -> List<Place> {
 
   var order = List<Size>.filled_by(helped.size, at => at)
   order.sort_by(at => -helped[at])
-  order.map(at => Place { proposal: at, rank: 1 + helped.count(other => other > helped[at]) })
+  sorted = helped.sorted()
+  order.map(at => Place { proposal: at, rank: 1 + count_above(sorted, helped[at]) })
+}
+
+fn count_above(sorted: [Int], value: Int) -> Int {
+  proved require sorted.is_sorted()
+
+  claim result == sorted.count(other => other > value)
+
+  sorted.size - sorted.partition_point(other => other <= value)
 }

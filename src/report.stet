@@ -7,10 +7,15 @@ import ./ranking { Comparison }
 
 // Fractions are shown in full, so that a table's rows add up to its total. If any of a table's
 // counts has one, they all get the same places, and so line up.
-pub fn people(thousandths: Int, table_counts: [Int]) -> Text {
+pub type CountFormat { is_whole: Bool }
+
+pub fn CountFormat.new(table_counts: [Int]) -> CountFormat {
+  CountFormat { is_whole: table_counts.all(count => count % 1000 == 0) }
+}
+
+pub fn CountFormat.people(self, thousandths: Int) -> Text {
   text = People.units(thousandths).text()
-  is_whole = table_counts.all(count => count % 1000 == 0)
-  (if is_whole { text.without_trailing_zeros() } else { text }).with_commas()
+  (if @is_whole { text.without_trailing_zeros() } else { text }).with_commas()
 }
 
 fn decibels(level: Decibels) -> Text { level.text().without_trailing_zeros() }
@@ -28,34 +33,35 @@ pub fn band_name(band: Size, edges: Edges) -> Text {
 pub fn band_table(counted: Census) -> Text {
   (tally, edges) = (counted.tally, counted.edges)
   all = tally.by_band + [tally.lacking_data]
+  format = CountFormat(all)
   var rows: List<List<Text>> = [["Band", "Level", "Residents"]]
   for band, count in tally.by_band {
-    rows.push(["{band + 1}", band_name(band, edges), people(count, all)])
+    rows.push(["{band + 1}", band_name(band, edges), format.people(count)])
   }
 
-  rows.push(["", "lacking data", people(tally.lacking_data, all)])
-  rows.push(["", "total", people(all.sum(), all)])
+  rows.push(["", "lacking data", format.people(tally.lacking_data)])
+  rows.push(["", "total", format.people(all.sum())])
   unicode.format_table(rows, [:right, :left, :right])
 }
 
 pub fn ranking_table(compared: Comparison) -> Text {
   (proposals, counts, limit) = (compared.proposals, compared.counts, compared.limit)
-  all = counts.helped + [counts.exposed, counts.lacking_data]
+  format = CountFormat(counts.helped + [counts.exposed, counts.lacking_data])
   var rows: List<List<Text>> = [["Rank", "Proposal", "Brought below", "Still at or above"]]
   for place in ranking.places(counts.helped) {
     helped = counts.helped[place.proposal]
     name = proposals[place.proposal].name
-    rows.push(["{place.rank}", name, people(helped, all), people(counts.exposed - helped, all)])
+    rows.push(["{place.rank}", name, format.people(helped), format.people(counts.exposed - helped)])
   }
 
   """
-    Residents at or above {decibels(limit)} dB today: {people(counts.exposed, all)}
-    Residents lacking data, who aren't counted here: {people(counts.lacking_data, all)}
+    Residents at or above {decibels(limit)} dB today: {format.people(counts.exposed)}
+    Residents lacking data, who aren't counted here: {format.people(counts.lacking_data)}
 
     {unicode.format_table(rows, [:right, :left, :right, :right])}
     """
 }
 
-expect people(0, [0, 1_200_000]) == "0"
-expect people(1_200_000, [0, 1_200_000]) == "1,200"
-expect people(1_200_000, [50, 1_200_000]) == "1,200.000"
+expect CountFormat([0, 1_200_000]).people(0) == "0"
+expect CountFormat([0, 1_200_000]).people(1_200_000) == "1,200"
+expect CountFormat([50, 1_200_000]).people(1_200_000) == "1,200.000"
