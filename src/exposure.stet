@@ -55,8 +55,10 @@ pub fn survey(city: City, edges: Edges) -> Exposure {
 
   claim result.tally.lacking_data == bands.residents_in(bands.no_band, result.bands, city.residents)
 
-  // Each cell's level is that of its own sounds.
+  // Each cell's level and loudest source are those of its own sounds.
   claim every cell, level in result.levels { level == city.level(cell) }
+  claim result.loudest.size == city.residents.size
+  claim every cell, source in result.loudest { source == city.sounds(cell).loudest(city.weights) }
 
   // A gap in any grid shows as no data on all three maps, and nothing else does.
   claim every cell in 0..city.residents.size {

@@ -168,12 +168,23 @@ pub simd fn combine(road: [F32], rail: [F32], aircraft: [F32], edit out: [i16]) 
 // The label of a cell whose loudest source isn't known.
 pub const no_source = 255
 
+// The position of the first energy that no other exceeds.
+pub spec fn first_greatest(energies: [F32]) -> Int {
+  energies.find_where(energy => energies.all(other => other <= energy)) else no_source
+}
+
 // Labels each cell with the position of its loudest Source. A tie goes to the earlier one.
 pub simd fn label_loudest(road: [F32], rail: [F32], aircraft: [F32], edit out: [u8]) {
   require road.size == out.size, rail.size == out.size, aircraft.size == out.size
 
   claim every i in 0..out.size {
     (out[i] == no_source) == (road[i] + rail[i] + aircraft[i] == F32.infinity())
+  }
+
+  claim every i in 0..out.size {
+    if road[i] + rail[i] + aircraft[i] < F32.infinity() {
+      out[i] == first_greatest([road[i], rail[i], aircraft[i]])
+    }
   }
 
   simd512.enable()

@@ -28,6 +28,15 @@ pub spec fn Sounds.energy(self, weights: Weights) -> F32 {
 
 pub spec fn Sounds.level(self, weights: Weights) -> i16 { levels.from_energy(@energy(weights)) }
 
+pub spec fn Sounds.loudest(self, weights: Weights) -> Int {
+  if @has_gap() { return mixing.no_source }
+  mixing.first_greatest([
+    daily_energy(@road, weights),
+    daily_energy(@rail, weights),
+    daily_energy(@aircraft, weights),
+  ])
+}
+
 pub spec fn lacks_data(heard: Heard) -> Bool {
   heard is some(it) and (it.day == gap or it.evening == gap or it.night == gap)
 }
