@@ -96,6 +96,25 @@ pub fn Census.new(
 // What the maps show for each cell of a stripe.
 pub data Labels { levels: List<i16> = [], bands: List<u8> = [], loudest: List<u8> = [] }
 
+spec fn levels_in(tile: Tile, measures: [Measure]) -> [Int] {
+  range_list(0, tile.city.residents.size)
+    .map(cell => Int(quieting.level_after(tile.city, measures, tile.areas, cell)))
+}
+
+spec fn loudest_in(tile: Tile, measures: [Measure]) -> [Int] {
+  range_list(0, tile.city.residents.size).map(cell => {
+    after = quieting.sounds_after(tile.city.sounds(cell), measures, tile.areas, cell)
+    after.loudest(tile.city.weights)
+  })
+}
+
+// Each of the tiles' cells has its own labels, in order, as they are once the measures are taken.
+pub spec fn Labels.are_for(self, tiles: [Tile], measures: [Measure], edges: Edges) -> Bool {
+  @levels == tiles.flat_map(tile => levels_in(tile, measures))
+    and @loudest == tiles.flat_map(tile => loudest_in(tile, measures))
+    and @bands == @levels.map(level => bands.band_of(level, edges))
+}
+
 fn clear_for<T: Plain>(edit cells: List<T>, count: Size) {
   cells.clear()
   cells.reserve_exact(count)
@@ -112,6 +131,9 @@ pub fn survey_stripe(
   claim identical(result.tiling.stripe, stripe)
     and is_stripes_tally(result, layers, measures, edges)
 
+  // The maps are given the same cells that were counted.
+  claim out.are_for(result.tiling.tiles, measures, edges)
+
   clear_for(edit out.levels, stripe.size())
   clear_for(edit out.bands, stripe.size())
   clear_for(edit out.loudest, stripe.size())
@@ -119,6 +141,8 @@ pub fn survey_stripe(
   var tiling = Tiling(stripe, layers)
   var tally = Tally.empty(edges.size + 1)
   loop {
+    invariant out.are_for(tiling.tiles, measures, edges)
+
     spec (earlier, before) = (tiling.tiles, tally)
     if not tiling.next(stripe, layers, edit tile) { return Part { tiling, found: tally } }
     spec today = tile
@@ -140,6 +164,9 @@ fn survey_tile(edit tile: Tile, measures: [Measure], edges: Edges) -> Exposure {
   claim every cell, level in result.levels {
     level == quieting.level_after(today.city, measures, today.areas, cell)
   }
+
+  claim result.bands == result.levels.map(level => bands.band_of(level, edges))
+  claim result.loudest == loudest_in(today, measures)
 
   // No cell is mapped in a louder band than it's in today.
   claim every cell, band in result.bands { band <= bands.band_of(today.city.level(cell), edges) }
