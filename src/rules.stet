@@ -15,6 +15,12 @@ pub ResidentRule is Rule {
   fn absent(self) -> Residents { 0 }
 
   fn cell(self, people: People) -> Residents? {
+    claim if 0 <= people <= 4_000_000 {
+      result is some(thousandths) and thousandths == people.units
+    } else {
+      result is none
+    }
+
     if 0 <= people <= 4_000_000 { u32(people.units) } else { none }
   }
 
@@ -69,6 +75,8 @@ pub AreaRule is Rule {
   fn absent(self) -> u8 { 0 }
 
   fn cell(self, flag: Flag) -> u8? {
+    claim (result == 1) == (flag == 1) and (result is none) == (flag != 0 and flag != 1)
+
     if flag == 0 { 0 } else if flag == 1 { 1 } else { none }
   }
 
