@@ -169,6 +169,28 @@ test "two runs at once never leave a mix of their maps" with scenarios {
   with_town(() => check_concurrent("map town -o out", "map town -o out --proposal Barrier"))
 }
 
+test "whatever fails, each map is a whole one, and a run that succeeds replaces them all"
+    with scenarios {
+  set_time_limit(120s)
+  with_town(() => {
+    expect run_command("map town -o out").exit_code == 0
+    finished = run_command("map town -o new --proposal Barrier")
+    (before, after) = (maps_in("out"), maps_in("new"))
+    result = simulate(() => run_command("map town -o out --proposal Barrier"))
+    for at, file in maps_in("out") { expect file == before[at] or file == after[at] }
+    if result.exit_code == 0 {
+      expect (result.stdout, maps_in("out")) == (finished.stdout, after)
+    }
+  })
+}
+
+fn maps_in(folder: Str) -> List<List<u8>> {
+  MapFile.all.map(
+    file => scenarios.read_file_bytes("{folder}/{file.file_name}")
+      else panic("no map is ever missing")
+  )
+}
+
 test "an area has to be zeros and ones, on the same ground" with scenarios {
   with_town(() => {
     write_file("town/south.asc", header + "0 0 0 1 0.5 1")
