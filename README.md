@@ -68,6 +68,8 @@ and all have to cover the same cells.
 - `sources` has one or more of `road`, `rail` and `aircraft`. A cell with no data in any of their
   grids lacks data, unless that source has a `gaps_db`, which is the level to assume there.
 - `hours` and `bands_db` may be left out, and are then as above. Each number starts a band.
+- Each cell's residents are rounded to a thousandth of a person. If most inhabited cells have less than
+  a tenth of one, that can skew the counts, so multiply the grid by 1,000 and divide the counts again.
 - A measure takes `reduction_db` off one source. It applies all day unless it lists `periods`, and
   everywhere unless it has an `area`, which is a grid with 1 where the change is heard and 0 elsewhere.
 
@@ -103,7 +105,8 @@ then loaded one at a time. Values with exponents, such as 5.53e1, are slow to re
 ## What's proved, and what's only tested
 
 The proofs are about the code that an ordinary run uses. They start from the values that were read from
-the grids' text, and end at the numbers that are written out. `stet prove --list-claims` lists them.
+the grids' text, once they're rounded. They end at the counts for the tables and at each stripe's cells
+for the maps, before those are spelled out. `stet prove --list-claims` lists them.
 
 Proved:
 - **Every resident is counted once.** The counts that `map` prints add up to the residents of all the
@@ -122,6 +125,8 @@ Proved:
   gap. (exposure, sounds, counts)
 - **A cell's daily level is within 0.02 dB of the formula above,** worked out in 64-bit floats from the
   rounded levels. This takes the standard library's `pow` to be right. (proofs/accuracy)
+- **Each cell of a stripe gets its own level, band and loudest source.** The loudest is the one with the
+  most daily energy, as the vector code works that out. (census, mixing)
 - **A proposal is credited with exactly the residents that it brings below the level,** and so with no
   more than are exposed. That covers packing the inhabited cells, narrowing to an area's extent and
   adding up the tiles. Whenever a citywide estimate gives an answer, it's the exact one. (ranking,
@@ -140,9 +145,9 @@ Only tested:
 - That the study's files, penalties, bands and proposals, and the chosen level, are the ones that the
   proved code is given, and that a core hands in each piece under its own grid and number.
 - How near two grids' edges have to be for them to cover the same ground.
-- Which source is the loudest.
 - That the maps, pictures and tables spell out what was worked out, with each cell in its place. Every
   cell of the demo town, and of a city of several stripes, is compared with a plain calculation.
-- That the maps never overwrite the study's grids. It's only proved that the check comes first.
+- That the maps never overwrite the study's files. It's only proved that their folder is checked first.
+- That each map is replaced whole, despite a kill, a power cut or a failing disk.
 - That a run finishes, that it accepts a valid study, and that estimates settle the cells that aren't
   very near the limit.
