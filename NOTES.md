@@ -6,20 +6,6 @@
   warning: a million cells of 0.0125 count as 13,000 people and not 12,500, and of 0.0004 as nobody
   and not 400. Millionths would make that a thousand times smaller, but need six places in the tables,
   64-bit cells and a slower reader. Or such a grid could be refused.
-- **Is a gap in a source's grid silence, or unknown?** It's taken as unknown, so the cell lacks data
-  even if the other sources are known there. Guessing silence would understate people's exposure.
-  A study can say otherwise for a source, with `gaps_db`.
-- **Is a cell that's exactly at a level below it?** No. 55.00 dB is in the band that starts at 55,
-  and a proposal has to bring a cell to 54.99 dB for its residents to count as below 55.
-- **How long is each period?** The spec gives only their penalties. Unless a study says otherwise,
-  they last 12, 4 and 8 hours, as in the European day-evening-night level, Lden.
-- **Should a measure lower a `gaps_db`?** It does, so a proposal can be credited with residents whose
-  level was only assumed. It could leave those cells alone instead.
-- **Do the six map files have to change together?** Each is replaced by itself, so after a kill or a
-  failing disk, the page may show one run's counts beside another's picture. Writing a new folder for
-  each run would prevent that.
-- **Should a grid have to end with a line break?** It needn't, so a file that was cut off inside its
-  very last value, as from 75 to 7, is read without complaint.
 
 ## Rules that must always hold
 1. Every resident is counted in exactly one noise band, or as lacking data.
@@ -37,11 +23,17 @@
   thousandths.
 - Levels have to be from -200 to 200 dB, penalties from 0 to 50 dB, reductions from 0 to 200 dB, and a
   cell's residents from 0 to 4,000,000. Decibels in study.json and `--below` have at most two places.
+- The day, evening and night last 12, 4 and 8 hours, unless the study says otherwise.
 - Hours are whole numbers of at least 1 that add up to 24. There are at most 255 bands.
+- A grid needn't end with a line break.
+- A gap in a source's grid is unknown, so the cell lacks data even if the other sources are known
+  there, unless that source has a `gaps_db`.
 - A value means "no data" if it's the header's NODATA_value (-9999 if there's none), or nan. In the
   residents' grid that's nobody, and in an area it's outside. The maps write -9999 for it.
 - Two grids cover the same ground if they have the same rows and columns, and their edges are within
   a hundredth of a cell. The maps take their position from the residents' grid.
+- A cell that's exactly at a level isn't below it. 55.00 dB is in the band that starts at 55, and a
+  proposal has to bring a cell to 54.99 dB for its residents to count as below 55.
 - A cell's band comes from its level as level.asc gives it, so the two always agree.
 - The loudest source is the one with the most daily energy, penalties included. A tie goes to road,
   and then to rail. Sources that are within 0.01 dB, from different levels, may come in either order.
@@ -50,8 +42,8 @@
 - A study is refused if it has an unknown name, two proposals with the same name, a measure for a
   source that it lacks, a path or a link that leads out of its folder, or a link to nothing. `map`
   doesn't mind if an area that it has no use for is missing.
-- Each map file is replaced whole, and runs that share a folder take turns. A run that fails or is
-  killed while it writes may leave some files old and some new. A killed run also leaves hidden drafts,
-  which the next run removes.
+- Each map file is replaced whole and by itself, and runs that share a folder take turns. A run that
+  fails or is killed while it writes may leave some files old and some new. A killed run also leaves
+  hidden drafts, which the next run removes.
 - A study with a mistake replaces no map. If the run had made the output folder, it removes it again,
   but not any folders that it made above it.

@@ -41,7 +41,8 @@ be written.
 ## A study
 
 A study is a folder with a study.json and the grids that it names. Grids are Esri ASCII files (.asc),
-and all have to cover the same cells.
+and all have to cover the same cells. A grid needn't end with a line break, so a file that was cut off
+inside its last value, as from 75 to 7, can't be noticed.
 
 ```json
 {
