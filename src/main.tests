@@ -217,6 +217,19 @@ test "a study can say what level to assume in a source's gaps" with scenarios {
   })
 }
 
+test "a measure lowers the level that's assumed in a gap" with scenarios {
+  with_town(() => {
+    edit_study(`"road/n.asc"`, `"road/n.asc", "gaps_db": 50`)
+    write_file("town/residents.asc", header + "10 20.25 40 0 0 0")
+    for name in ["d", "e", "n"] {
+      write_file("town/road/{name}.asc", header + "-9999 50 75 0 0 0")
+    }
+
+    expect run_command("rank town --below 55").stdout
+      .contains("Paving           30.250             40.000\n")
+  })
+}
+
 test "a grid that covers other ground is refused" with scenarios {
   with_town(() => {
     write_file("town/rail/e.asc", header.replace("1000", "1010") + "1 1 1 1 1 1")
@@ -267,5 +280,127 @@ test "a wrong command line exits with 2" with scenarios {
         "rank town --below 201",
       )
     ).exit_code == 2
+  })
+}
+
+// The rest of this file counts fractions of residents, in a street that's one row of cells.
+
+fn write_row(name: Str, words: Str) {
+  size = "ncols {words.words().count()} nrows 1"
+  write_file("street/{name}.asc", "{size} xllcorner 0 yllcorner 0 cellsize 10\n{words}")
+}
+
+// Each barrier has a name and an area, where it takes off 3 dB.
+fn write_street(residents: Str, daily_levels: Str, barriers: [(Text, Text)] = []) {
+  write_row("residents", residents)
+  write_row("road", daily_levels)
+  for (name, area) in barriers { write_row(name, area) }
+  proposals = barriers.map(((name, _)) => """
+    \{ "name": "{name}", "measures": [\{ "source": "road", "reduction_db": 3, "area": "{name}.asc" }] }
+    """)
+  write_file(
+    "street/study.json",
+    """
+      \{
+        "residents": "residents.asc",
+        "sources": \{ "road": \{ "day": "road.asc", "evening": "road.asc", "night": "road.asc" } },
+        "penalties_db": \{ "day": 0, "evening": 0, "night": 0 },
+        "bands_db": [55, 65],
+        "proposals": [{proposals.join(", ")}]
+      }
+      """,
+  )
+}
+
+fn on_empty_machine(scene: fn()) { scenarios.run(main, autostart: false, scene) }
+
+// The counts that `map` prints: three bands, lacking data and the total. The page has to agree.
+fn mapped_counts() -> List<Text> {
+  result = run_command("map street -o out")
+  expect (result.exit_code, result.stderr) == (0, "")
+  shown = result.stdout.lines()[1..].map(line => Text(line.words().last() else ""))
+  page = read_file("out/maps.html") else panic("the page is written")
+  for at, name in ["below 55 dB", "55 to under 65 dB", "65 dB or more", "lacking data"] {
+    expect page.contains("{name}</td><td>{shown[at]}</td>")
+  }
+
+  shown
+}
+
+test "a thinly spread census is counted in full" with scenarios {
+  on_empty_machine(() => {
+    write_street("0.0125 ".repeat(80), "56 ".repeat(80))
+    expect mapped_counts() == ["0", "1", "0", "0", "1"]
+    write_street(
+      "0.0004 ".repeat(50),
+      "50 ".repeat(5) + "60 ".repeat(10) + "70 ".repeat(15) + "-9999 ".repeat(20),
+    )
+    expect mapped_counts() == ["0.002", "0.004", "0.006", "0.008", "0.020"]
+  })
+}
+
+test "residents are kept to a millionth, however they're written and however many" with scenarios {
+  on_empty_machine(() => {
+    write_street(
+      "0.012500000186264514923 1.25e-2 0.0000005 0.00000049 0.1234567 -9999 4e-6",
+      "50 50 60 60 70 70 -9999",
+    )
+    expect mapped_counts() == ["0.025000", "0.000001", "0.123457", "0.000004", "0.148462"]
+    write_street("4000000 0.000001 3999999.999999 4294.967296", "50 50 60 70")
+    expect mapped_counts()
+      == ["4,000,000.000001", "3,999,999.999999", "4,294.967296", "0.000000", "8,004,294.967296"]
+  })
+}
+
+test "a cell's range applies once its residents are rounded" with scenarios {
+  on_empty_machine(() => {
+    people = each("-0.0004", "-0.0000005", "4000000.0000005")
+    write_street("1 {people}", "56 56")
+    expect run_command("map street -o out") == refusal(
+      "residents.asc: row 1, column 2 is \"{people}\", but must be a number of residents from 0 to 4,000,000"
+    )
+
+    write_street("1 -0.00000049 4000000.00000049999999", "50 60 70")
+    expect mapped_counts() == ["1", "0", "4,000,000", "0", "4,000,001"]
+  })
+}
+
+test "a barrier that helps more of a thin census is ranked ahead" with scenarios {
+  on_empty_machine(() => {
+    write_street("0.0016 ".repeat(25) + "0.0014 ".repeat(40), "56 ".repeat(65), [
+      ("North barrier", "1 ".repeat(25) + "0 ".repeat(40)),
+      ("South barrier", "0 ".repeat(25) + "1 ".repeat(40)),
+    ])
+    expect run_command("rank street --below 55").stdout == """
+      Residents at or above 55 dB today: 0.096
+      Residents lacking data, who aren't counted here: 0.000
+
+      Rank  Proposal       Brought below  Still at or above
+         1  South barrier          0.056              0.040
+         2  North barrier          0.040              0.056
+
+      """
+  })
+}
+
+test "a millionth of a resident breaks a tie, and less doesn't" with scenarios {
+  on_empty_machine(() => {
+    write_street("2 2.000001 2.0000004", "56 56 56", [
+      ("A", "1 0 0"),
+      ("B", "0 1 0"),
+      ("C", "0 0 1"),
+      ("Paving", "1 1 1"),
+    ])
+    expect run_command("rank street --below 55").stdout == """
+      Residents at or above 55 dB today: 6.000001
+      Residents lacking data, who aren't counted here: 0.000000
+
+      Rank  Proposal  Brought below  Still at or above
+         1  Paving         6.000001           0.000000
+         2  B              2.000001           4.000000
+         3  A              2.000000           4.000001
+         3  C              2.000000           4.000001
+
+      """
   })
 }
