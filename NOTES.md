@@ -1,14 +1,12 @@
 # Notes
 
 ## Open questions about the spec
-- **Is a thousandth of a person for each cell fine enough?** The spec doesn't mention fractions. Each
-  cell is rounded by itself, so a census that's spread thinly and evenly is miscounted, with no
-  warning: a million cells of 0.0125 count as 13,000 people and not 12,500, and of 0.0004 as nobody
-  and not 400. Millionths would make that a thousand times smaller, but need six places in the tables,
-  64-bit cells and a slower reader. Or such a grid could be refused.
+- **Does a negative half round up, or away from 0?** Away from 0, as for levels. So -0.0000005 residents
+  are refused, and not taken as nobody. No other value depends on the answer.
 
 ## Rules that must always hold
-1. Every resident is counted in exactly one noise band, or as lacking data.
+1. Every resident is counted, to a millionth for each cell, in exactly one noise band or as lacking
+   data. Every count is the exact sum of its cells, and is shown in full.
 2. Quieting a source never moves a cell into a louder band.
 3. Every level is within a tenth of a decibel of a plain calculation.
 4. A proposal is credited with just the residents that it brings below the chosen level, and never
@@ -19,8 +17,9 @@
 7. The maps never overwrite the study's own files, or take the place of one that's missing.
 
 ## Other rules
-- A grid's levels are rounded to hundredths of a decibel, and its residents and an area's 0s and 1s to
-  thousandths.
+- A cell's residents are rounded to millionths from their digits, however many there are. Levels are
+  read as 64-bit floats and rounded to hundredths of a decibel, and an area's 0s and 1s to thousandths.
+  A value's range applies once it's rounded.
 - Levels have to be from -200 to 200 dB, penalties from 0 to 50 dB, reductions from 0 to 200 dB, and a
   cell's residents from 0 to 4,000,000. Decibels in study.json and `--below` have at most two places.
 - The day, evening and night last 12, 4 and 8 hours, unless the study says otherwise.

@@ -35,8 +35,11 @@ how many residents they bring below a level that you choose.
        4  Rail dampers             1,005.101         39,072.388
        5  No night flights           734.060         39,343.429
 
-It exits with 1 for a mistake in the study, 2 for a wrong command line, and 3 if its output couldn't
-be written.
+Every count is the exact sum of its cells. A table has no places if all of its counts are whole, three
+if they're all whole thousandths, and otherwise six.
+
+The program exits with 1 for a mistake in the study, 2 for a wrong command line, and 3 if its output
+couldn't be written.
 
 ## A study
 
@@ -69,8 +72,8 @@ inside its last value, as from 75 to 7, can't be noticed.
 - `sources` has one or more of `road`, `rail` and `aircraft`. A cell with no data in any of their
   grids lacks data, unless that source has a `gaps_db`, which is the level to assume there.
 - `hours` and `bands_db` may be left out, and are then as above. Each number starts a band.
-- Each cell's residents are rounded to a thousandth of a person. If most inhabited cells have less than
-  a tenth of one, that can skew the counts, so multiply the grid by 1,000 and divide the counts again.
+- Each cell's residents are rounded to a millionth of a person, with a half rounding up, and then have
+  to be from 0 to 4,000,000.
 - A measure takes `reduction_db` off one source. It applies all day unless it lists `periods`, and
   everywhere unless it has an `area`, which is a grid with 1 where the change is heard and 0 elsewhere.
 

@@ -15,10 +15,10 @@ pub type Edges = List<Limit>
     every i in 1..it.size { it[i - 1] < it[i] }, "must be in rising order"
 
 // A census is often spread over cells in fractions of a person.
-pub type People = Decimal(3)
+pub type People = Decimal(6)
 
-// The people who live in one cell, in thousandths.
-pub type Residents = u32
+// The people who live in one cell, in millionths.
+pub type Residents = Int where 0 <= it <= 4_000_000 * 1_000_000
 
 // A cell's band is the number of edges that its level has reached.
 pub spec fn band_of(level: Int, edges: [Limit]) -> Int {
@@ -51,7 +51,7 @@ pub proof fn quieter_is_never_in_a_louder_band(quieter: i16, louder: i16, edges:
   claim 0 <= band_of(quieter, edges) <= band_of(louder, edges) <= edges.size
 }
 
-// Thousandths of a resident.
+// Millionths of a resident.
 pub data Tally { by_band: List<Int>, lacking_data: Int }
 
 pub fn Tally.empty(band_count: Size) -> Tally {
@@ -76,7 +76,7 @@ pub spec fn residents_in(band: Int, labels: [u8], residents: [Residents]) -> Int
 }
 
 // The sum of this many cells can't overflow.
-const max_pass = 1 << 30
+const max_pass = 1 << 21
 
 simd fn all_residents(residents: [Residents]) -> Int {
   require residents.size <= max_pass
@@ -89,22 +89,18 @@ simd fn all_residents(residents: [Residents]) -> Int {
   total
 }
 
-// The sum can't wrap, since all of the residents together fit in a u32.
-simd fn residents_labeled(band: u32, labels: [u8], residents: [Residents]) -> Int {
-  require labels.size == residents.size
-  proved require residents.sum() <= u32.max_value()
+simd fn residents_labeled(band: Int, labels: [u8], residents: [Residents]) -> Int {
+  require labels.size == residents.size, residents.size <= max_pass
 
   claim result == residents_in(band, labels, residents)
 
   simd512.enable()
-  var total: u32 = 0
+  var total = 0
   for i in 0..labels.size {
     invariant total
       == range_list(0, i).sum(at => if labels[at] == band { Int(residents[at]) } else { 0 })
-    invariant total + residents[i..].sum() <= residents.sum()
 
-    people = if u32(labels[i]) == band { residents[i] } else { 0 }
-    total = total +% people
+    total += if Int(labels[i]) == band { residents[i] } else { 0 }
   }
 
   total
@@ -125,10 +121,9 @@ pub fn tally(labels: [u8], residents: [Residents], band_count: Size) -> Tally {
   claim result.lacking_data == residents_in(no_band, labels, residents)
 
   // A vector pass for each band is quicker than one plain pass, unless there are very many.
-  if band_count <= 40
-      and labels.size <= max_pass
-      and u32.of(all_residents(residents)) is some(all) {
-    counts = List.filled_by(band_count, band => residents_labeled(u32(band), labels, residents))
+  if band_count <= 40 and labels.size <= max_pass {
+    all = all_residents(residents)
+    counts = List.filled_by(band_count, band => residents_labeled(band, labels, residents))
     unknown = residents_labeled(no_band, labels, residents)
 
     // They only fail to add up if a label is out of range, which the plain pass won't let by.

@@ -1,5 +1,6 @@
 // Random cities for the tests, and their levels by the plain calculation.
 import random
+import ./bands { Residents }
 import ./exposure { City }
 import ./levels { Decibels, Level, gap }
 import ./mixing { ByPeriod, Hours, Penalty, Period, Source, Weights }
@@ -30,7 +31,7 @@ pub fn random_city(size: CitySize, seed: u32) -> City {
 
   hours = ByPeriod<Hours> { day: 12, evening: 4, night: 8 }
   penalties = ByPeriod<Penalty> { day: 0, evening: 5, night: 10 }
-  residents = List.filled_by(size.cells, _ => u32(rng.below(50_000)))
+  residents = List<Residents>.filled_by(size.cells, _ => rng.below(4_000_000_000_001))
   City { residents, sources, weights: Weights(hours, penalties) }
 }
 

@@ -33,7 +33,7 @@ pub proof fn only_the_exposed_are_helped(tile: Tile, measures: [Measure], limit:
   claim 0 <= helped_in(tile, measures, limit) <= exposed_in(tile.city, limit)
 }
 
-// Thousandths of a resident. `exposed` are at or above the limit today, and `helped` has how many
+// Millionths of a resident. `exposed` are at or above the limit today, and `helped` has how many
 // of those each proposal brings below it.
 pub type Counts {
   pub readonly exposed: Int,

@@ -4,6 +4,7 @@
 part proofs/estimates
 
 import cpu/simd512
+import ./bands { Residents }
 import ./levels { Level, gap, is_energy, plain_energy }
 import ./mixing { Period, Source, Weight, Weights }
 import ./quieting { Areas, Measure }
@@ -205,7 +206,7 @@ spec fn Bounds.may_help(self, before: i16, estimate: F32) -> Bool {
 inline fn count_if_sure(
   before: [i16],
   after: [F32; group_size],
-  residents: [u32],
+  residents: [Residents],
   bounds: Bounds,
 ) -> Int? {
   require before.size == group_size, residents.size == group_size
@@ -221,7 +222,7 @@ inline fn count_if_sure(
     }
   }
 
-  var helped = 0, in_doubt: u32 = 0
+  var helped = 0, in_doubt = 0
   for lane in 0..group_size {
     invariant every i in 0..lane {
       if in_doubt == 0 and residents[i] > 0 and bounds.may_help(before[i], after[i]) {

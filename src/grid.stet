@@ -13,7 +13,8 @@ pub data Invalid { message: Text }
 
 // What a grid's values may be, and the cells that they become.
 pub trait Rule {
-  // It has two or three places.
+  // It has two, three or six places. With six, it's rounded from the digits as they're written, and
+  // otherwise from the nearest float.
   type Value: Decimal
   type Cell: Plain + Equal
 
@@ -163,7 +164,33 @@ pub fn read<D: Decimal, T: Plain>(text: [u8], expected: Str, to_cell: fn(D?) -> 
 fn read_cell<D: Decimal, T: Plain>(word: [u8], no_data: F64, to_cell: fn(D?) -> T?) -> T? {
   number = try to_number(word)
   if number == no_data or number.is_nan() { return to_cell(none) }
+  if D.places == 6 and number != 0.0 { return to_cell(try round_digits<D>(word)) }
   to_cell(try D.from_float(number, :half_up))
+}
+
+const signs = ascii_set("+-")
+const exponent_letters = ascii_set("eE")
+
+// Rounds a word that `to_float` accepts, with halves going away from 0. A float wouldn't do, since
+// it can't tell a long 0.00000049…9 from a half. The float mustn't be 0, whose exponent may be any
+// size.
+fn round_digits<D: Decimal>(word: [u8]) -> D? {
+  end = word.find_in(exponent_letters) else word.size
+  exponent = if end < word.size { try word[end + 1..].to_int() } else { 0 }
+  (whole, after_point) = word[word.skip(0, signs)..end].cut('.')
+  fraction = after_point else []
+  kept = whole.size + exponent + D.places
+  var units = 0
+  for at in 0..=kept {
+    written = if at < whole.size { whole[at] } else { fraction.get(at - whole.size) else '0' }
+    units = if at < kept {
+      try (try units.checked_mul(10)).checked_add(written - '0')
+    } else {
+      try units.checked_add(Int(written >= '5'))
+    }
+  }
+
+  D.units(if word[0] == '-' { -units } else { units })
 }
 
 fn refusal(word: [u8], index: Size, frame: Frame, expected: Str) -> Invalid {

@@ -2,6 +2,7 @@ import random
 import system { FakeDisk }
 
 type Hundredths = Decimal(2)
+type Millionths = Decimal(6)
 
 const header = "ncols 2\nnrows 2\nxllcorner 100\nyllcorner 200\ncellsize 10\n"
 const frame = Frame { columns: 2, rows: 2, west: 100.0, south: 200.0, cell_size: 10.0 }
@@ -24,6 +25,23 @@ test "values are rounded to the nearest, however they're written" {
   expect read_grid(header + "55 -3.5\n+.25 7.\n") == Grid { frame, cells: [5500, -350, 25, 700] }
   expect read_grid(header + "55.005 55.0049 -0.005 5.53e1").cells == [5501, 5500, -1, 5530]
   expect read_grid(header + "55.299999237060546875 1e-30 0 -0").cells == [5530, 0, 0, 0]
+}
+
+fn millionths_in(text: Str) -> List<Int>? { plain_cells<Millionths>(text, -9999.0) }
+
+test "six places are rounded from the digits, and fewer from the float" {
+  nines = "9".repeat(30)
+  expect millionths_in("0.0000004{nines} 4.{nines}e-7 5E-7 -.0000005 +2.")
+    == [0, 0, 1, -1, 2_000_000]
+  expect read_grid(header + "0.004{nines} 0 0 0").cells[0] == 1
+}
+
+test "an exponent may be any size" {
+  (nines, zeros) = ("9".repeat(each(18, 30)), "0".repeat(2000))
+  expect millionths_in("0e{nines} 1e-{nines} 9e-300 9e-8") == [0, 0, 0, 0]
+  expect millionths_in("0.{zeros}25e+2001 25{zeros}e-2001 25e-{zeros}1")
+    == [2_500_000, 2_500_000, 2_500_000]
+  expect millionths_in(each("1e{nines}", "1e300", "1e13", "9223372036854.7758075", "1e")) is none
 }
 
 test "a header may be in any order and case, and from Windows" {
@@ -115,15 +133,16 @@ fn padded(text: [u8]) -> List<u8> { concat([text, " ".repeat(heads.padding)]) }
 
 fn expect_same_cells(text: [u8], mark: Str = "-9999") {
   no_data = NoData { value: to_number(mark) else panic("it's a number"), word: mark }
-  hundredths = plain_cells<Hundredths>(text, no_data.value)
-  thousandths = plain_cells<Thousandths>(text, no_data.value)
+  expect_same_values<Hundredths>(text, no_data)
+  expect_same_values<Thousandths>(text, no_data)
+  expect_same_values<Millionths>(text, no_data)
+}
+
+fn expect_same_values<D: Decimal>(text: [u8], no_data: NoData) {
+  expected = plain_cells<D>(text, no_data.value)
   for gathering in Gathering.all {
-    expect read_cells(padded(text), no_data, AnyValue<Hundredths> {}, gathering)
-        .map(it => all_of(it))
-      == hundredths
-    expect read_cells(padded(text), no_data, AnyValue<Thousandths> {}, gathering)
-        .map(it => all_of(it))
-      == thousandths
+    expect read_cells(padded(text), no_data, AnyValue<D> {}, gathering).map(it => all_of(it))
+      == expected
   }
 }
 
@@ -193,7 +212,7 @@ test "the fast reader takes a word across blocks, or one that ends the text" {
 
 test "the fast reader agrees about long words that are almost ties" {
   whole = each("1", "55", "123", "-7", "-55")
-  for zeros in 1..=4 {
+  for zeros in 1..=7 {
     for nines in 0..20 {
       expect_same_cells("1 {whole}.{"0".repeat(zeros)}4{"9".repeat(nines)}")
     }
@@ -250,6 +269,7 @@ test "ordinary words don't need the slow reader" {
   expect quick_number<Hundredths>("55.299999237060546875" + padding, 0) == 55.3
   expect quick_number<Hundredths>("-7\n" + padding, 0) == -7
   expect quick_number<Thousandths>("1234.5675" + padding, 0) == 1234.568
+  expect quick_number<Millionths>("3999999.9999985" + padding, 0) == 3_999_999.999_999
 }
 
 with Fs, Disk, FileInfo, FileControl = FakeDisk.new()

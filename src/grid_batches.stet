@@ -57,6 +57,10 @@ inline fn join_four(codes: u32) -> i32 {
   i32((pairs *% 6_553_601) >> 16)
 }
 
+inline fn units_in_one<D: Decimal>() -> i32 {
+  if D.places == 2 { 100 } else if D.places == 3 { 1000 } else { 1_000_000 }
+}
+
 // Nearly every level has two whole digits and a point, and those take half of the work.
 simd fn convert_usual<R: Rule>(batch: Batch, rule: R, mark: Mark, edit out: Converted<R.Cell>) {
   simd512.enable()
@@ -100,16 +104,20 @@ inline fn by_whole_size(front: u32, one: u32, two: u32, three: u32) -> u32 {
 
 // Takes words with up to three bytes before the point, in each group that has any unread.
 simd fn convert_rest<R: Rule>(batch: Batch, rule: R, mark: Mark, edit out: Converted<R.Cell>) {
-  require 2 <= R.Value.places <= 3
+  require R.Value.places is 2 | 3 | 6
 
   simd512.enable()
   absent = rule.absent()
-  kept_bits = R.Value.places * 8
-  scale: i32 = if R.Value.places == 2 { 100 } else { 1000 }
+
+  // Of six places, the first four are joined to the whole part, and the rest are rounded like two.
+  has_six = R.Value.places == 6
+  kept_bits = R.Value.places % 4 * 8
+  scale: i32 = if R.Value.places == 3 { 1000 } else { 100 }
   for group in 0..batch.count.ceil_div(group_size) {
     if out.unread[group] == 0 { continue }
     var fronts: Halves = [0; group_size], backs: Halves = [0; group_size]
     var wholes: Halves = [0; group_size], fractions: Halves = [0; group_size]
+    var later_places: Halves = [0; group_size]
     var faults: Halves = [0; group_size], from_mark: Halves = [0; group_size]
     var units = [i32(0); group_size]
     load_group(batch, group, edit fronts, edit backs)
@@ -123,16 +131,24 @@ simd fn convert_rest<R: Rule>(batch: Batch, rule: R, mark: Mark, edit out: Conve
       shift = Int(by_whole_size(front, 16, 8, 0))
       wholes[lane] = (front <<% 8) <<% shift
       fractions[lane] = (back <<% shift) | ((front >> 16) >> (16 - shift))
+      later_places[lane] = (back >> 16) >> (16 - shift)
 
       // As in `quick_number`, a 4 to round by may be a tie if all that's seen after it is nines.
       seen = ((u32(0xff) << kept_bits) | 0xff00_0000) >> shift
       tie = 0x1919_1919 ^ ((u32(0x0d) << kept_bits) >> shift)
       faults[lane] = if (back ^ tie) & (seen | (0 -% seen)) == 0 { 1 } else { 0 }
+
+      // A head doesn't reach the seventh place, so it has to have the word's end.
+      if has_six {
+        faults[lane] = if (front | back) & 0x8080_8080 == 0 { 1 } else { 0 }
+      }
     }
 
     for lane in 0..group_size {
-      fraction = fractions[lane]
-      cut = join_four(wholes[lane]) * scale + join_four(fraction <<% (32 - kept_bits))
+      whole = join_four(wholes[lane])
+      leading = if has_six { whole * 10_000 + join_four(fractions[lane]) } else { whole }
+      fraction = if has_six { later_places[lane] } else { fractions[lane] }
+      cut = leading * scale + join_four(fraction <<% (32 - kept_bits))
       rounded = if (fraction >> kept_bits) & 0x0f >= 5 { cut + 1 } else { cut }
       units[lane] = if fronts[lane] & heads.minus != 0 { -rounded } else { rounded }
     }
@@ -184,13 +200,13 @@ simd fn convert_digits<R: Rule>(
 ) -> Size {
   simd512.enable()
   absent = rule.absent()
-  scale: i32 = if R.Value.places == 2 { 100 } else { 1000 }
+  scale = units_in_one<R.Value>()
   groups = min(text.size / (2 * group_size), max_groups)
   for group in 0..groups {
     var faults: Halves = [0; group_size], units = [i32(0); group_size]
     for lane in 0..group_size {
       word = u32(text.load_le16((group * group_size + lane) * 2) ^ 0x2030)
-      units[lane] = i32(word) * scale
+      units[lane] = i32(word & 0x0f) * scale
       var fault: u32 = if word > 9 { 1 } else { 0 }
       fault = if units[lane] == mark.units { 1 } else { fault }
       faults[lane] = if rule.small_cell(units[lane]) is none { 1 } else { fault }

@@ -9,6 +9,9 @@ import ./runs { Runs }
 // How far past a word's start `quick_number` may look without checking.
 const margin = 24
 
+// With more than this, a float may be wrong in the eighth place.
+const max_whole_digits = 7
+
 const decimal_digits = ascii_set("0123456789")
 
 // Returns the eight bytes from `at` with 0 to 9 for each digit, and how many digits they start
@@ -41,12 +44,12 @@ inline fn quick_number<D: Decimal>(text: [u8], start: Int) -> D? {
   is_negative = text[start] == '-'
   first = start + Int(is_negative)
   (whole, whole_size) = load_digits(text, first)
-  if whole_size == 0 or whole_size + D.places >= 8 { return none }
+  if whole_size == 0 or whole_size > max_whole_digits { return none }
 
-  var digits = first_bytes(whole, whole_size), end = first + whole_size
+  var places: u64 = 0, end = first + whole_size
   if text[end] == '.' {
     (fraction, fraction_size) = load_digits(text, end + 1)
-    digits |= first_bytes(fraction, min(fraction_size, 7)) <<% (whole_size * 8)
+    places = first_bytes(fraction, min(fraction_size, 7))
     end += 1 + fraction_size
     if fraction_size == 8 {
       // A long .00499…9 is read as a float, which may be the same as .005.
@@ -59,7 +62,8 @@ inline fn quick_number<D: Decimal>(text: [u8], start: Int) -> D? {
   if not is_blank(text[end]) { return none }
 
   // One digit more than D's places is kept, to round by.
-  units = (join_digits(digits <<% ((7 - whole_size - D.places) * 8)) + 5) / 10
+  rounded = (join_digits(places <<% ((7 - D.places) * 8)) + 5) / 10
+  units = join_digits(whole <<% ((8 - whole_size) * 8)) * units_in_one<D>() + rounded
   D.units(if is_negative { -units } else { units })
 }
 

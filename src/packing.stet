@@ -2,12 +2,13 @@
 import masks
 import cpu/filters
 import cpu/simd512
+import ./bands { Residents }
 import ./levels { Level }
 
 pub const max_cells = 1 << 16
 
 // The positions before `end` where somebody lives, in order.
-pub spec fn inhabited(residents: [u32], end: Int) -> [Int] {
+pub spec fn inhabited(residents: [Residents], end: Int) -> [Int] {
   require 0 <= end <= residents.size
 
   claim result == range_list(0, end).filter(at => residents[at] > 0)
@@ -23,7 +24,7 @@ pub spec fn inhabited(residents: [u32], end: Int) -> [Int] {
 // A bit for each cell that has residents, 32 cells to an item.
 pub type Choice {
   bits: List<u32> = [0],
-  pub readonly residents: ProofOnly<List<u32>> = proof_only([]),
+  pub readonly residents: ProofOnly<List<Residents>> = proof_only([]),
 }
   claim @bits.size == @residents.size / 32 + 1
   claim every at, people in @residents { has_bit(@bits[at / 32], at % 32) == (people > 0) }
@@ -32,7 +33,7 @@ pub fn Choice.new() -> Choice { Choice {} }
 
 pub spec fn Choice.cells(self) -> [Int] { inhabited(@residents, @residents.size) }
 
-pub inline fn Choice.choose(edit self, residents: [u32]) {
+pub inline fn Choice.choose(edit self, residents: [Residents]) {
   claim @residents == residents
 
   @bits.clear()
@@ -47,7 +48,7 @@ pub inline fn Choice.choose(edit self, residents: [u32]) {
   @residents = proof_only(residents)
 }
 
-inline fn last_bits(residents: [u32]) -> u32 {
+inline fn last_bits(residents: [Residents]) -> u32 {
   require residents.size < 32
 
   claim every lane, people in residents { has_bit(result, lane) == (people > 0) }
@@ -122,48 +123,16 @@ pub simd fn Choice.pack_levels(
   for bits in scratch[..count] { out.push(i16.wrap(bits)) }
 }
 
-pub simd fn Choice.pack_residents(self, from: [u32], edit out: List<u32>) {
-  require @bits.size == from.size / 32 + 1
-  proved require from.size == @residents.size
+pub fn pack_residents(from: [Residents], positions: [u16], edit out: List<Residents>) {
+  claim out.size == positions.size and every i, at in positions { from.get(at) == out[i] }
 
-  claim out.size == @cells().size and every i, at in @cells() { out[i] == from[at] }
-
-  simd512.enable()
-  out.grow_to(@bits.sum(bits => bits.count_ones()) + 16, 0)
-  var count = 0
-  for half in 0..from.size / 16 {
-    invariant count == inhabited(@residents, half * 16).size and count <= out.size
-    invariant every i, at in inhabited(@residents, half * 16) { out[i] == from[at] }
-
-    var row = [u32(0); 16]
-    for lane in 0..16 { row[lane] = from[half * 16 + lane] }
-    bits = @sixteen_bits(half)
-    proof selects_inhabited(@residents, half * 16, row, bits, 16)
-    count = filters.append_selected_u32(row, bits, edit out, count)
-  }
-
-  for at in from.size / 16 * 16..from.size {
-    invariant count == inhabited(@residents, at).size and count <= out.size
-    invariant every i, earlier in inhabited(@residents, at) { out[i] == from[earlier] }
-
-    out[count] = from[at]
-    count += @bit(at)
-  }
-
-  out.truncate(count)
-}
-
-inline fn Choice.sixteen_bits(self, half: Size) -> u16 {
-  proved require half < @residents.size / 16
-
-  claim every lane in 0..16 { has_bit(result, lane) == (@residents[half * 16 + lane] > 0) }
-
-  u16.wrap(@bits[half / 2] >> (half % 2 * 16))
+  out.clear()
+  for at in positions { out.push(from[at]) }
 }
 
 // The lanes that are selected from a row are the next inhabited cells.
 proof fn selects_inhabited<T: Plain>(
-  residents: [u32],
+  residents: [Residents],
   start: Int,
   row: [T],
   mask: u64,

@@ -1,3 +1,4 @@
+import ./bands { Residents }
 import ./cities { CitySize, Plan }
 import ./exposure { City }
 import ./levels { Decibels, Level }
@@ -83,7 +84,7 @@ test "estimates never change a count, at any limit and however deep the cuts" (
     ByPeriod<Hours> { day: 12, evening: 4, night: 8 },
     ByPeriod<Penalty> { ..penalties, evening: penalties.day },
   )
-  var city = City { residents: List.filled(ramp.size, u32(1)), sources, weights }
+  var city = City { residents: List<Residents>.filled(ramp.size, 1), sources, weights }
   measures: List<Measure> = [
     Measure { source: :rail, reduction_db: cuts[0], area: none },
     Measure { source: :rail, reduction_db: cuts[1], periods: [:night], area: none },

@@ -5,17 +5,23 @@ import ./census { Census }
 import ./levels { Decibels }
 import ./ranking { Comparison }
 
-// Fractions are shown in full, so that a table's rows add up to its total. If any of a table's
-// counts has one, they all get the same places, and so line up.
-pub type CountFormat { is_whole: Bool }
+// Fractions are shown in full, so that a table's rows add up to its total. All of a table's counts
+// get the same places, and so line up.
+pub type CountFormat = whole | thousandths | millionths
 
 pub fn CountFormat.new(table_counts: [Int]) -> CountFormat {
-  CountFormat { is_whole: table_counts.all(count => count % 1000 == 0) }
+  if table_counts.all(count => count % 1_000_000 == 0) { return :whole }
+  if table_counts.all(count => count % 1000 == 0) { :thousandths } else { :millionths }
 }
 
-pub fn CountFormat.people(self, thousandths: Int) -> Text {
-  text = People.units(thousandths).text()
-  (if @is_whole { text.without_trailing_zeros() } else { text }).with_commas()
+pub fn CountFormat.people(self, millionths: Int) -> Text {
+  spare_zeros = match self {
+    :whole => ".000000"
+    :thousandths => "000"
+    :millionths => ""
+  }
+
+  People.units(millionths).text().trim_suffix(spare_zeros).with_commas()
 }
 
 fn decibels(level: Decibels) -> Text { level.text().without_trailing_zeros() }
@@ -62,6 +68,7 @@ pub fn ranking_table(compared: Comparison) -> Text {
     """
 }
 
-expect CountFormat([0, 1_200_000]).people(0) == "0"
-expect CountFormat([0, 1_200_000]).people(1_200_000) == "1,200"
-expect CountFormat([50, 1_200_000]).people(1_200_000) == "1,200.000"
+expect CountFormat([0, 1_200_000_000]).people(0) == "0"
+expect CountFormat([0, 1_200_000_000]).people(1_200_000_000) == "1,200"
+expect CountFormat([50_000, 1_200_000_000]).people(1_200_000_000) == "1,200.000"
+expect CountFormat([50, 1_200_000_000]).people(1_200_000_000) == "1,200.000000"

@@ -16,16 +16,16 @@ pub ResidentRule is Rule {
 
   fn cell(self, people: People) -> Residents? {
     claim if 0 <= people <= 4_000_000 {
-      result is some(thousandths) and thousandths == people.units
+      result is some(millionths) and millionths == people.units
     } else {
       result is none
     }
 
-    if 0 <= people <= 4_000_000 { u32(people.units) } else { none }
+    if 0 <= people <= 4_000_000 { people.units } else { none }
   }
 
   fn small_cell(self, units: i32) -> Residents? {
-    if units >= 0 { u32(units) } else { none }
+    if units >= 0 { Int(units) } else { none }
   }
 }
 

@@ -126,7 +126,7 @@ pub simd fn Sample.take_inhabited(edit self, city: City) {
   simd512.enable()
   @choice.choose(city.residents)
   @choice.pack_positions(city.residents.size, edit @positions)
-  pack_city(city, @choice, edit @scratch, edit @city)
+  pack_city(city, @choice, @positions, edit @scratch, edit @city)
   @energies[0].work_out(@city, :road)
   @energies[1].work_out(@city, :rail)
   @energies[2].work_out(@city, :aircraft)
@@ -134,8 +134,15 @@ pub simd fn Sample.take_inhabited(edit self, city: City) {
   mixing.combine(@energies[0].daily, @energies[1].daily, @energies[2].daily, edit @levels)
 }
 
-fn pack_city(from: City, choice: Choice, edit scratch: List<u16>, edit out: City) {
-  proved require choice.residents == from.residents
+fn pack_city(
+  from: City,
+  choice: Choice,
+  positions: [u16],
+  edit scratch: List<u16>,
+  edit out: City,
+) {
+  proved require choice.residents == from.residents, positions.size == choice.cells().size
+  proved require every i, at in choice.cells() { positions[i] == at }
 
   spec cells = choice.cells()
   claim identical(out.weights, from.weights) and out.residents.size >= cells.size
@@ -144,7 +151,7 @@ fn pack_city(from: City, choice: Choice, edit scratch: List<u16>, edit out: City
   claim every i in cells.size..out.residents.size { out.residents[i] == 0 }
 
   out.weights = from.weights
-  choice.pack_residents(from.residents, edit out.residents)
+  packing.pack_residents(from.residents, positions, edit out.residents)
   out.residents.grow_to(out.residents.size.round_up(group_size), 0)
   pack_source(from, :road, choice, edit scratch, edit out)
   pack_source(from, :rail, choice, edit scratch, edit out)

@@ -1,15 +1,16 @@
 import random
+import ./bands { Residents }
 import ./runs { Runs }
 
 // The numbers from `start` on.
 fn numbered(start: Int, size: Size) -> Piece {
-  var cells = Runs.new<u32>()
-  cells.extend(List.filled_by(size, offset => u32(start + offset)))
+  var cells = Runs.new<Residents>()
+  cells.extend(List<Residents>.filled_by(size, offset => start + offset))
   Frozen.of<layers.Cells>(:residents(cells))
 }
 
 fn numbers_in(pieces: [Piece]) -> List<Int> {
-  var all = List<u32>()
+  var all = List<Residents>()
   for piece in pieces {
     :residents(cells) = piece else panic("they're all numbered")
     cells.unpack(0, cells.size, edit all)

@@ -58,7 +58,8 @@ fn visited(layers: Layers, stripe_size: Size) -> List<(Int, Int, Int, Bool)> {
 
 test "cores that work at once visit every cell once, with all of its grids in step" {
   (city, size) = (numbered_city(), each(7, 40))
-  expected = List.filled_by(40, cell => (cell / size, cell * 1000, cell * 100 + 50, cell >= 35))
+  expected =
+    List.filled_by(40, cell => (cell / size, cell * 1_000_000, cell * 100 + 50, cell >= 35))
   expect visited(city, size) == expected
 
   // A read that fails is left for the plain reader to report.

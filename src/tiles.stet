@@ -1,4 +1,5 @@
 // Cuts a stripe of a city into tiles.
+import ./bands { Residents }
 import ./exposure { City }
 import ./layers { Kind, Layers, Piece, joined, joined_splits }
 import ./levels { Level }
@@ -80,7 +81,7 @@ spec fn window(cells: [Int], start: Size, end: Size) -> [Int] {
 }
 
 // Replaces `out` with the cells of some pieces, from `start` up to `end`.
-fn copy_residents(pieces: [Piece], start: Size, end: Size, edit out: List<u32>) {
+fn copy_residents(pieces: [Piece], start: Size, end: Size, edit out: List<Residents>) {
   require start <= end
 
   claim out == window(joined(pieces), start, end)
