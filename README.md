@@ -73,7 +73,7 @@ inside its last value, as from 75 to 7, can't be noticed.
   grids lacks data, unless that source has a `gaps_db`, which is the level to assume there.
 - `hours` and `bands_db` may be left out, and are then as above. Each number starts a band.
 - Each cell's residents are rounded to a millionth of a person, with a half rounding up, and then have
-  to be from 0 to 4,000,000.
+  to be from 0 to 4,000,000. A study with more than a million million residents in all is refused.
 - A measure takes `reduction_db` off one source. It applies all day unless it lists `periods`, and
   everywhere unless it has an `area`, which is a grid with 1 where the change is heard and 0 elsewhere.
 

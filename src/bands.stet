@@ -20,6 +20,9 @@ pub type People = Decimal(6)
 // The people who live in one cell, in millionths.
 pub type Residents = Int where 0 <= it <= 4_000_000 * 1_000_000
 
+// The most that a whole study may have, in millionths. It keeps every count within an Int.
+pub const max_residents = 1_000_000_000_000 * 1_000_000
+
 // A cell's band is the number of edges that its level has reached.
 pub spec fn band_of(level: Int, edges: [Limit]) -> Int {
   if level == gap { no_band } else { edges.count(edge => edge.units <= level) }
@@ -78,7 +81,7 @@ pub spec fn residents_in(band: Int, labels: [u8], residents: [Residents]) -> Int
 // The sum of this many cells can't overflow.
 const max_pass = 1 << 21
 
-simd fn all_residents(residents: [Residents]) -> Int {
+pub simd fn all_residents(residents: [Residents]) -> Int {
   require residents.size <= max_pass
 
   claim result == residents.sum()

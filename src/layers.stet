@@ -52,6 +52,15 @@ pub fn size_of(cells: Cells) -> Size {
   }
 }
 
+// In millionths.
+pub fn residents_of(cells: Cells) -> i128 {
+  if cells is :residents(runs) {
+    runs.total(some_cells => bands.all_residents(some_cells))
+  } else {
+    0
+  }
+}
+
 type Store = on_disk(GridFile) | in_memory(List<Piece>)
 
 pub type Layer { pub readonly kind: Kind, pub readonly frame: Frame, store: Store }
@@ -101,6 +110,10 @@ fn in_memory<T: Plain + Equal>(
 ) -> Layer {
   var pieces = List<Piece>()
   for runs in take found.pieces { pieces.push(Frozen.of(wrap(runs))) }
+  if pieces.sum(piece => residents_of(piece)) > bands.max_residents {
+    fail grid.Invalid { message: "it has more than 1,000,000,000,000 residents in all" }
+  }
+
   Layer { kind, frame: found.frame, store: :in_memory(pieces) }
 }
 

@@ -157,3 +157,14 @@ pub fn Runs.repeats<T: Plain + Equal>(self, cell: T, start: Size, end: Size) -> 
   span = @spans[@span_of(start)]
   span.repeated == cell and span.end >= end
 }
+
+// Adds up all of the cells. `sum_of` is given at most a page of them at a time.
+pub fn Runs.total<T: Plain + Equal>(self, sum_of: fn([T]) -> Int) -> i128 {
+  var total = i128(0)
+  for page in @pages { total += sum_of(page) }
+  for span in @spans {
+    if span.repeated is some(cell) { total += i128(sum_of([cell])) * (span.end - span.start) }
+  }
+
+  total
+}

@@ -17,6 +17,7 @@ test "any range comes back as it was added" (additions: [Addition; 6], first: u1
   }
 
   expect runs.size == all.size
+  expect runs.total(cells => cells.sum(cell => Int(cell))) == all.sum(cell => Int(cell))
   start = Int(first) % (all.size + 1)
   end = all.size - Int(second) % (all.size - start + 1)
   var found = List<u8>()

@@ -1,10 +1,11 @@
 // Goes through a city from north to south on every core, reading its grids on the way.
 import cores
 import tasks
+import ./bands
 import ./coverage { Part }
 import ./grid { Unusual }
 import ./heads { Gathering }
-import ./layers { Layers, Piece }
+import ./layers { Layers, Piece, residents_of }
 import ./schedule { Job, Schedule, Stripe }
 
 // A stripe is whole rows, and about this many cells.
@@ -18,6 +19,7 @@ locked port Jobs = Board
 port type Board {
   schedule: Schedule,
   progress: tasks.Notify,
+  residents: i128 = 0,
   has_waiters: Bool = false,
   has_failed: Bool = false,
 }
@@ -27,6 +29,12 @@ pub fn Board.next(edit self, core: Size) -> Job {
   job = @schedule.next_job(core)
   if job is :wait { @has_waiters = true }
   job
+}
+
+// A piece's residents are added before it's delivered, so no stripe's counts can overflow.
+pub fn Board.add_residents(edit self, millionths: i128) fails Unusual {
+  @residents += millionths
+  if @residents > bands.max_residents { fail Unusual {} }
 }
 
 // Also returns the core's next job, to take the lock only once.
@@ -122,8 +130,11 @@ inline fn work<T: Owned, E>(
     invariant every part in found { is_right(part) }
 
     match replace(edit job, :wait) {
-      :read(grid, index) =>
-        job = Jobs.deliver(core, grid, index, layers.all[grid].piece(index, gathering, edit buffer))
+      :read(grid, index) => {
+        piece = layers.all[grid].piece(index, gathering, edit buffer)
+        if piece is :residents(_) { Jobs.add_residents(residents_of(piece)) }
+        job = Jobs.deliver(core, grid, index, piece)
+      }
       :stripe(stripe) => found.push(visit(stripe))
       :wait => {
         has_job = progress.wait_until(() => {

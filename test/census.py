@@ -87,6 +87,25 @@ def check_random_study(seed):
     ], (seed, ranked)
 
 
+def write_exposed(residents, columns):
+    """Every barrier helps all of these residents."""
+    write_grid("residents", residents, columns)
+    for name in ["road", *BARRIERS]:
+        write_grid(name, ["56" if name == "road" else "1"] * len(residents), columns)
+
+
+def check_total(total):
+    assert table("map", ".", "--out", "maps")[-1] == ["total", total]
+    assert table("rank", ".", "--below", "55")[4][:3] == ["1", "A", total]
+
+
+def check_too_many():
+    refusal = (1, "", "noisemap: residents.asc: it has more than 1,000,000,000,000 residents in all\n")
+    page = Path("maps/maps.html").read_text()
+    assert run("map", ".", "--out", "maps") == run("rank", ".", "--below", "55") == refusal
+    assert Path("maps/maps.html").read_text() == page
+
+
 study = {
     "residents": "residents.asc",
     "sources": {"road": {"day": "road.asc", "evening": "road.asc", "night": "road.asc"}},
@@ -99,3 +118,22 @@ study = {
 Path("study.json").write_text(json.dumps(study))
 for seed in range(300):
     check_random_study(seed)
+
+for word, total in [("0.0125", "12,500"), ("0.0004", "400")]:
+    write_exposed([word] * 1_000_000, 1000)
+    check_total(total)
+
+# The limit is exact, to the millionth.
+nearly_full = ["4000000"] * 249_999
+write_exposed([*nearly_full, "3999999.999999", "0"], 53)
+check_total("999,999,999,999.999999")
+write_exposed([*nearly_full, "3999999.999999", "0.000001"], 53)
+check_total("1,000,000,000,000")
+write_exposed([*nearly_full, "3999999.999999", "0.000002"], 53)
+check_too_many()
+
+# In 64 bits these would wrap around to under the limit, whether in one stripe or in many.
+for columns in [1000, 4_700_000]:
+    for pair in [["4000000", "4000000"], ["4000000", "3999999"]]:
+        write_exposed(pair * 2_350_000, columns)
+        check_too_many()
