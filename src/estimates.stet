@@ -222,20 +222,18 @@ inline fn count_if_sure(
     }
   }
 
-  var helped = 0, in_doubt = 0
+  // The choices are made in 32-bit lanes, and only the sum takes 64. A cell that counts has all
+  // ones.
+  var counted = [i32(0); group_size], in_doubt: i32 = 0
   for lane in 0..group_size {
-    invariant every i in 0..lane {
-      if in_doubt == 0 and residents[i] > 0 and bounds.may_help(before[i], after[i]) {
-        after[i] < bounds.surely_below
-      }
-    }
-
     level = i32(before[lane])
     may_be_helped = (level != gap) & (level >= bounds.limit) & (after[lane] < bounds.surely_not)
-    people = if may_be_helped { residents[lane] } else { 0 }
-    helped += people
-    in_doubt |= if after[lane] < bounds.surely_below { 0 } else { people }
+    counted[lane] = if may_be_helped { -1 } else { 0 }
+    in_doubt |= if after[lane] < bounds.surely_below { 0 } else { counted[lane] }
   }
 
-  if in_doubt == 0 { helped } else { none }
+  if in_doubt != 0 { return none }
+  var helped = 0
+  for lane in 0..group_size { helped += residents[lane] & Int(counted[lane]) }
+  helped
 }

@@ -187,7 +187,7 @@ test "the fast reader refuses the same damage" (seed: u32, position: u16, new_by
 
 test "the fast reader agrees about every byte in every part of a word" {
   set_time_limit(120s)
-  word = each("-12.3456", "1.23456789012", "55.299999", "123.4", "7")
+  word = each("-12.3456", "1.23456789012", "55.299999", "123.4", "123.456789012", "7")
   for position in 0..=word.size {
     for byte in 0..=255 {
       var text = concat([word, " ".repeat(100)])
@@ -262,6 +262,16 @@ test "a batch converts ordinary words itself" {
   convert(batch, AnyValue<Hundredths> {}, mark, edit out)
   expect out.unread[0] == 0
   expect out.cells[..6] == [5530, 5530, no_value, 0, -713, 10_150]
+}
+
+test "a batch converts long words to six places itself" {
+  var batch = Batch(), out = Converted { cells: [0; heads.max_words], unread: [0; max_groups] }
+  text = padded("0.012500000186264514923 7 0.000001 12.3456785 999.9999995 -9999")
+  _ = batch.fill(text, each(Gathering.all))
+  batch.fill_necks(text)
+  convert(batch, AnyValue<Millionths> {}, Mark("-9999", -9_999_000_000), edit out)
+  expect out.unread[0] == 0
+  expect out.cells[..6] == [12_500, 7_000_000, 1, 12_345_679, 1_000_000_000, no_value]
 }
 
 test "ordinary words don't need the slow reader" {

@@ -1,5 +1,5 @@
 // Converts a batch of words from their heads, 32 at a time. A word is left unread if its head
-// doesn't settle its value, or if it may be refused.
+// doesn't settle its value, or if it may be refused. A value with six places needs its neck too.
 part of grid
 
 import masks
@@ -117,7 +117,7 @@ simd fn convert_rest<R: Rule>(batch: Batch, rule: R, mark: Mark, edit out: Conve
     if out.unread[group] == 0 { continue }
     var fronts: Halves = [0; group_size], backs: Halves = [0; group_size]
     var wholes: Halves = [0; group_size], fractions: Halves = [0; group_size]
-    var later_places: Halves = [0; group_size]
+    var necks: Halves = [0; group_size], later_places: Halves = [0; group_size]
     var faults: Halves = [0; group_size], from_mark: Halves = [0; group_size]
     var units = [i32(0); group_size]
     load_group(batch, group, edit fronts, edit backs)
@@ -126,31 +126,35 @@ simd fn convert_rest<R: Rule>(batch: Batch, rule: R, mark: Mark, edit out: Conve
       fronts[lane] = through_blank(fronts[lane])
     }
 
+    if has_six {
+      for lane in 0..group_size {
+        neck = through_blank(batch.necks.load_le32((group * group_size + lane) * 4))
+        necks[lane] = if (fronts[lane] | backs[lane]) & 0x8080_8080 != 0 { 0 } else { neck }
+      }
+    }
+
     for lane in 0..group_size {
       (front, back) = (fronts[lane], backs[lane])
       shift = Int(by_whole_size(front, 16, 8, 0))
       wholes[lane] = (front <<% 8) <<% shift
       fractions[lane] = (back <<% shift) | ((front >> 16) >> (16 - shift))
-      later_places[lane] = (back >> 16) >> (16 - shift)
+      later_places[lane] = (necks[lane] <<% shift) | ((back >> 16) >> (16 - shift))
 
       // As in `quick_number`, a 4 to round by may be a tie if all that's seen after it is nines.
       seen = ((u32(0xff) << kept_bits) | 0xff00_0000) >> shift
       tie = 0x1919_1919 ^ ((u32(0x0d) << kept_bits) >> shift)
-      faults[lane] = if (back ^ tie) & (seen | (0 -% seen)) == 0 { 1 } else { 0 }
-
-      // A head doesn't reach the seventh place, so it has to have the word's end.
-      if has_six {
-        faults[lane] = if (front | back) & 0x8080_8080 == 0 { 1 } else { 0 }
-      }
+      last = if has_six { necks[lane] } else { back }
+      faults[lane] = if (last ^ tie) & (seen | (0 -% seen)) == 0 { 1 } else { 0 }
     }
 
     for lane in 0..group_size {
+      // Nine digits fit in an i32, so nothing wraps.
       whole = join_four(wholes[lane])
-      leading = if has_six { whole * 10_000 + join_four(fractions[lane]) } else { whole }
+      leading = if has_six { whole *% 10_000 +% join_four(fractions[lane]) } else { whole }
       fraction = if has_six { later_places[lane] } else { fractions[lane] }
-      cut = leading * scale + join_four(fraction <<% (32 - kept_bits))
-      rounded = if (fraction >> kept_bits) & 0x0f >= 5 { cut + 1 } else { cut }
-      units[lane] = if fronts[lane] & heads.minus != 0 { -rounded } else { rounded }
+      cut = leading *% scale +% join_four(fraction <<% (32 - kept_bits))
+      rounded = if (fraction >> kept_bits) & 0x0f >= 5 { cut +% 1 } else { cut }
+      units[lane] = if fronts[lane] & heads.minus != 0 { 0 -% rounded } else { rounded }
     }
 
     for lane in 0..group_size {

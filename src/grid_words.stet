@@ -203,6 +203,7 @@ simd fn read_cells<R: Rule>(
     var count = convert_digits(rest, rule, mark, edit out), size = 2 * count
     if count == 0 {
       batch_size = batch.fill(rest, gathering)
+      if R.Value.places == 6 { batch.fill_necks(rest) }
       convert(batch, rule, mark, edit out)
       count = try read_unread(rest, batch, edit out, from_word => {
         read_word(from_word, rule, no_data.value, near_no_data, edit last)

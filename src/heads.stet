@@ -38,6 +38,8 @@ pub type WordCount = Int where 0 <= it < max_words
 pub type Batch {
   pub readonly count: WordCount = 0,
   pub readonly heads: [u8; 8 * max_words] = [0; 8 * max_words],
+  // The codes of the four bytes after each head, which are only there after `fill_necks`.
+  pub readonly necks: [u8; 4 * max_words] = [0; 4 * max_words],
   // For each block: where its words start, its bytes that are neither digits nor blanks, and how
   // many words start before it.
   blocks: BlockCount = 0,
@@ -189,6 +191,34 @@ simd fn Batch.fill_by_shuffles(edit self, text: [u8]) {
   }
 
   (@blocks, @count) = (block, count)
+}
+
+// Takes the same text as `fill` did. It leaves the necks as they were if every head has its word's
+// end.
+pub simd fn Batch.fill_necks(edit self, text: [u8]) {
+  simd512.enable()
+  var long_words = 0
+  for word in 0..@count {
+    long_words += Int(@heads.load_le64(word * 8) & 0x8080_8080_8080_8080 == 0)
+  }
+
+  if long_words == 0 { return }
+  for block in 0..@blocks {
+    bytes = text[block * block_size..(block + 2) * block_size]
+    first = Int(@words_before[block])
+    edit necks = @necks[first * 4..first * 4 + 128]
+    var starts = @starts[block]
+    for eight in 0..4 {
+      for word in 0..8 {
+        necks.store_le32(eight * 32 + word * 4, bytes.load_le32(masks.first_set_bit(starts) + 8))
+        starts = masks.clear_first_set_bit(starts)
+      }
+
+      if starts == 0 { break }
+    }
+  }
+
+  for at in 0..@count * 4 { @necks[at] = code_of(@necks[at]) }
 }
 
 // Where one of the words starts in the text.
