@@ -7,21 +7,29 @@ import ./ranking { Comparison }
 
 // Fractions are shown in full, so that a table's rows add up to its total. All of a table's counts
 // get the same places, and so line up.
-pub type CountFormat = whole | thousandths | millionths
+pub table CountFormat | step: Int | spare_zeros: Str {
+  whole               | 1_000_000 | ".000000"
+  thousandths         | 1000      | "000"
+  millionths          | 1         | ""
+}
 
 pub fn CountFormat.new(table_counts: [Int]) -> CountFormat {
+  // No count loses a digit, and with fewer places one would.
+  claim every count in table_counts { count % result.step == 0 }
+  claim every other: CountFormat {
+    if other.step > result.step {
+      any count in table_counts { count % other.step != 0 }
+    }
+  }
+
   if table_counts.all(count => count % 1_000_000 == 0) { return :whole }
   if table_counts.all(count => count % 1000 == 0) { :thousandths } else { :millionths }
 }
 
 pub fn CountFormat.people(self, millionths: Int) -> Text {
-  spare_zeros = match self {
-    :whole => ".000000"
-    :thousandths => "000"
-    :millionths => ""
-  }
+  require millionths % @step == 0
 
-  People.units(millionths).text().trim_suffix(spare_zeros).with_commas()
+  People.units(millionths).text().trim_suffix(@spare_zeros).with_commas()
 }
 
 fn decibels(level: Decibels) -> Text { level.text().without_trailing_zeros() }
