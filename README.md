@@ -90,13 +90,13 @@ hours / 24 × 10^((level + penalty) / 10). With the numbers above, that's Lden.
 ## Speed
 
 `python3 demo/make_city.py tmp/city` makes a city of 31 million cells, with 3.3 GB of grids and 40
-proposals whose areas take 1.8 GB more. On four cores of an AMD EPYC, with the files in the system's
-cache:
+proposals whose areas take 1.8 GB more. On four cores of an Intel Xeon, with the grids in the system's
+cache and the maps on a RAM disk:
 
 | | Time | Without AVX-512 | Memory |
 |-|-|-|-|
-| `map`, with or without a proposal | 0.24 s | 0.33 s | 21 MB |
-| `rank` | 0.22 s | 0.34 s | 17 MB |
+| `map`, with or without a proposal | 0.30 s | 0.41 s | 23 MB |
+| `rank` | 0.41 s | 0.55 s | 19 MB |
 
 Nearly half of that time is the system's, in reading and writing the files. All of the grids are read
 in step, a stripe of rows at a time, and the maps are written on the way. So a taller city takes
@@ -136,6 +136,8 @@ Proved:
   adding up the tiles. Whenever a citywide estimate gives an answer, it's the exact one. (ranking,
   sample, estimates)
 - **The ranking lists each proposal once,** and never behind one that helps fewer residents. (ranking)
+- **The places that are chosen for some counts are the fewest that show them in full,** out of none,
+  three and six. That each printed count fits them is checked on every call. (report)
 
 Checked on every run, since a proof can't follow work from one core to another. A failure would be a
 bug, and stops the program before it prints a table or replaces a map.
@@ -145,7 +147,8 @@ bug, and stops the program before it prints a table or replaces a map.
 Only tested:
 - Reading the grids' text: that each word is in one piece and gets the right value, that a mark for no
   data is recognized, and that an unreadable value is refused. The fast reader is compared with a plain
-  one.
+  one, and the counts of random censuses with exact arithmetic on their digits.
+- That a study of more than a million million residents is refused, and that one of just that many isn't.
 - That the study's files, penalties, bands and proposals, and the chosen level, are the ones that the
   proved code is given, and that a core hands in each piece under its own grid and number.
 - How near two grids' edges have to be for them to cover the same ground.

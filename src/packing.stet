@@ -1,4 +1,4 @@
-// Picks the inhabited cells out of a grid, a vector at a time.
+// Picks the inhabited cells out of a grid, mostly a vector at a time.
 import masks
 import cpu/filters
 import cpu/simd512
@@ -123,6 +123,7 @@ pub simd fn Choice.pack_levels(
   for bits in scratch[..count] { out.push(i16.wrap(bits)) }
 }
 
+// There's no vector filter for 64-bit lanes, so this goes by the packed positions.
 pub fn pack_residents(from: [Residents], positions: [u16], edit out: List<Residents>) {
   claim out.size == positions.size and every i, at in positions { from.get(at) == out[i] }
 
