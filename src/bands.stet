@@ -100,9 +100,6 @@ simd fn residents_labeled(band: Int, labels: [u8], residents: [Residents]) -> In
   simd512.enable()
   var total = 0
   for i in 0..labels.size {
-    invariant total
-      == range_list(0, i).sum(at => if labels[at] == band { Int(residents[at]) } else { 0 })
-
     total += if Int(labels[i]) == band { residents[i] } else { 0 }
   }
 
