@@ -1,8 +1,8 @@
 # Notes
 
 ## Open questions about the spec
-- **Does a negative half round up, or away from 0?** Away from 0, as for levels. So -0.0000005 residents
-  are refused, and not taken as nobody. No other value depends on the answer.
+- **May a `--without` proposal's area be a link to nothing, or lead out of the study's folder?** No. It
+  may be missing or unreadable, but those two are mistakes in the study, which every command refuses.
 
 ## Rules that must always hold
 1. Every resident is counted, to a millionth for each cell, in exactly one noise band or as lacking
@@ -15,11 +15,15 @@
 6. A grid is refused if it has an unreadable value, too few or too many values, or covers other
    ground than the rest.
 7. The maps never overwrite the study's own files, or take the place of one that's missing.
+8. The chosen package is allowed, and no allowed package helps more residents, or as many for less
+   money.
+9. A package is credited with just the residents that it brings below the level, each once, as its own
+   map shows them.
 
 ## Other rules
 - A cell's residents are rounded to millionths from their digits, however many there are. Levels are
   read as 64-bit floats and rounded to hundredths of a decibel, and an area's 0s and 1s to thousandths.
-  A value's range applies once it's rounded.
+  A negative half rounds away from 0, and a value's range applies once it's rounded.
 - Levels have to be from -200 to 200 dB, penalties from 0 to 50 dB, reductions from 0 to 200 dB, and a
   cell's residents from 0 to 4,000,000. Decibels in study.json and `--below` have at most two places.
 - The day, evening and night last 12, 4 and 8 hours, unless the study says otherwise.
@@ -36,11 +40,19 @@
 - A cell's band comes from its level as level.asc gives it, so the two always agree.
 - The loudest source is the one with the most daily energy, penalties included. A tie goes to road,
   and then to rail. Sources that are within 0.01 dB, from different levels, may come in either order.
-- A proposal's measures add up where they overlap, and stop at -200 dB. They also lower a `gaps_db`.
+- The measures of a proposal or a package add up where they overlap, and stop at -200 dB. They also
+  lower a `gaps_db`.
 - Proposals that help the same number of residents share a rank, and stay in the study's order.
 - A study is refused if it has an unknown name, two proposals with the same name, a measure for a
   source that it lacks, a path or a link that leads out of its folder, or a link to nothing. `map`
   doesn't mind if an area that it has no use for is missing.
+- Every command refuses a bad cost or an empty group. Names and groups are compared exactly.
+- `choose` needs the cost and the areas of every proposal that isn't `--without`, even one that the
+  budget or a group rules out. Like `rank`, it refuses a study with no proposals.
+- `choose` reports the first mistake in this order: study.json, the names on the command line and their
+  groups, a missing cost, `--with` proposals over the budget, too many packages, and then the grids.
+- The limit of 1,048,576 counts every allowed package, even the empty one and those that help nobody.
+- "Lost without it" is given for a `--with` proposal too, though the package isn't allowed without it.
 - Each map file is replaced whole and by itself, and runs that share a folder take turns. A run that
   fails or is killed while it writes may leave some files old and some new. A killed run also leaves
   hidden drafts, which the next run removes.
