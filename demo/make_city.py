@@ -78,7 +78,8 @@ def make_city(folder, columns=6400, rows=4800):
         if number >= 10:
             grids[f"area-{number}.asc"] = (area, number)
             measures = [{**measure, "area": f"area-{number}.asc"} for measure in measures]
-        proposals.append({"name": f"Plan {number}", "measures": measures})
+        cost = (10 + number * 7 % 20) * (10_000 if number >= 10 else 20_000)
+        proposals.append({"name": f"Plan {number}", "cost": cost, "measures": measures})
 
     folder.mkdir(parents=True, exist_ok=True)
     penalties = {"day": 0, "evening": 5, "night": 10}

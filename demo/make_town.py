@@ -79,13 +79,13 @@ def make_town(folder, copies=1):
 
     streets = area("streets", lambda x, y: min(map(abs, from_streets(x, y))) < 25 and from_motorway(x, y) > 45)
     south = area("south-of-motorway", lambda x, y: 1 < from_motorway(x, y) < 45)
-    proposals = {
-        "Quieter paving": [measure("road", 3)],
-        "Slower main streets": [measure("road", 2.5, area=streets)],
-        "Motorway barrier": [measure("road", 8, area=south)],
-        "Rail dampers": [measure("rail", 3)],
-        "No night flights": [measure("aircraft", 100, periods=["night"])],
-    }
+    proposals = [
+        ("Quieter paving", 2_400_000, [measure("road", 3)]),
+        ("Slower main streets", 150_000, [measure("road", 2.5, area=streets)]),
+        ("Motorway barrier", 1_800_000, [measure("road", 8, area=south)]),
+        ("Rail dampers", 700_000, [measure("rail", 3)]),
+        ("No night flights", 1_200_000, [measure("aircraft", 100, periods=["night"])]),
+    ]
     study = {
         "residents": write("residents.asc", residents, places=3),
         "sources": {
@@ -94,7 +94,7 @@ def make_town(folder, copies=1):
             "aircraft": {**source(aircraft, -2, -7), "gaps_db": 0},
         },
         "penalties_db": {"day": 0, "evening": 5, "night": 10},
-        "proposals": [{"name": name, "measures": proposals[name]} for name in proposals],
+        "proposals": [{"name": name, "cost": cost, "measures": measures} for name, cost, measures in proposals],
     }
     (folder / "study.json").write_text(json.dumps(study, indent=2) + "\n")
 

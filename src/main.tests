@@ -143,6 +143,14 @@ test "rank lists the proposals by the residents that they bring below the level"
   })
 }
 
+test "costs and groups don't change the ranking" with scenarios {
+  with_town(() => {
+    ranked = run_command("rank town --below 55")
+    edit_study(`"measures"`, `"cost": 5, "group": "all", "measures"`)
+    expect run_command("rank town --below 55") == ranked
+  })
+}
+
 test "map can show the town after a proposal" with scenarios {
   with_town(() => {
     expect run_command("map town -o out --proposal Barrier").stdout.contains("4,001.25")

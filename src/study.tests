@@ -42,3 +42,20 @@ test "proposals that make no sense are refused" {
   expect problem(with_measure(paving + `, "periods": []`))
     == `"proposals[0].measures[0].periods": can't be empty`
 }
+
+fn with_entry(entry: Str) -> Text {
+  study_text(`, "proposals": [{"name": "Paving", "measures": [], ` + entry + "}]")
+}
+
+test "a cost is a whole number from 0 to a million million" {
+  cost = each(0, 1_000_000_000_000)
+  expect parse(with_entry("\"cost\": {cost}")).proposals[0].cost == cost
+  expect problem(with_entry(`"cost": ` + each("-1", "1000000000001", "2.5", `"7"`)))
+    .starts_with(`"proposals[0].cost": `)
+}
+
+test "a group is a text that isn't empty" {
+  expect parse(with_entry(`"group": "motorway"`)).proposals[0].group == "motorway"
+  expect problem(with_entry(`"group": ""`)) == `"proposals[0].group": can't be empty`
+  expect problem(with_entry(`"group": 1`)).starts_with(`"proposals[0].group": `)
+}
