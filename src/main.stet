@@ -8,7 +8,7 @@ import ./exposure
 import ./loading { BadInput }
 import ./maps { MapFile }
 import ./quieting
-import ./ranking
+import ./ranking { Proposal }
 import ./report
 import ./study { Study }
 
@@ -21,8 +21,8 @@ type Command =
   | rank(study: cli.File, RankOptions)  // rank the proposals by the residents that they help
 
 data MapOptions {
-  out: cli.File,    // the folder to write the maps in
-  proposal: Text?,  // map the city as it would be after this proposal
+  out: cli.File,          // the folder to write the maps in
+  proposals: List<Text>,  // map the city as it would be after all of these proposals
 }
 
 data RankOptions {
@@ -30,10 +30,33 @@ data RankOptions {
 }
 
 Options is cli.Cli { command as "COMMAND" }
-MapOptions is cli.Cli { out as "-o --out FOLDER", proposal as "--proposal NAME" }
+MapOptions is cli.Cli { out as "-o --out FOLDER", proposals as "--proposal NAME" }
 RankOptions is cli.Cli { below as "--below DB" }
 
 data BadOption { message: Text }
+
+// Where the named proposals are in the study, in its order and once each.
+fn positions_of(plan: Study, names: [Text]) -> List<Size> {
+  var positions = List<Size>()
+  for name in names {
+    at = plan.proposals.find_where(proposal => proposal.name == name)
+      else fail BadOption { message: "the study has no proposal named \"{name}\"" }
+    positions.push_unique(at)
+  }
+
+  positions.sorted()
+}
+
+fn refuse_alternatives(proposals: [Proposal]) {
+  for at, proposal in proposals {
+    group = proposal.group else continue
+    if proposals[..at].first_where(earlier => earlier.group == group) is some(other) {
+      fail BadOption {
+        message: "\"{other.name}\" and \"{proposal.name}\" are alternatives, in the group \"{group}\"",
+      }
+    }
+  }
+}
 
 fn refuse_to_overwrite_inputs(folder: Path, plan: Study, out: Path) {
   old_maps = MapFile.all.filter_map(file => io.stat(file.path(out)))
@@ -64,14 +87,13 @@ fn map(folder: Path, options: MapOptions) {
   claim never uses files except [files.read, maps.save_all]
 
   plan = loading.read_study(folder)
-  proposals = plan.proposals.filter(proposal => options.proposal == proposal.name)
-  if options.proposal is some(name) and proposals.is_empty() {
-    fail BadOption { message: "the study has no proposal named \"{name}\"" }
-  }
+  proposals = positions_of(plan, options.proposals).map(at => plan.proposals[at])
+  refuse_alternatives(proposals)
 
   out = options.out.path()
   refuse_to_overwrite_inputs(folder, plan, out)
-  title = if options.proposal is some(name) { "Daily noise after: {name}" } else { "Daily noise" }
+  names = proposals.map(proposal => proposal.name).join(" + ")
+  title = if proposals.is_empty() { "Daily noise" } else { "Daily noise after: {names}" }
   measures = proposals.flat_map(proposal => proposal.measures)
   request = maps.Request { title, measures, edges: plan.bands_db }
   counted =

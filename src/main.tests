@@ -291,7 +291,7 @@ test "a wrong command line exits with 2" with scenarios {
   })
 }
 
-// The rest of this file counts fractions of residents, in a street that's one row of cells.
+// The next tests count fractions of residents, in a street that's one row of cells.
 
 fn write_row(name: Str, words: Str) {
   size = "ncols {words.words().count()} nrows 1"
@@ -410,5 +410,109 @@ test "a millionth of a resident breaks a tie, and less doesn't" with scenarios {
          3  C              2.000000           4.000001
 
       """
+  })
+}
+
+// The rest of this file is about packages of proposals, also in a street.
+
+// Its one measure takes some decibels off a source, in the cells that are listed or else
+// everywhere.
+data Offer {
+  name: Text,
+  cost: Int? = none,
+  group: Text? = none,
+  source: Text = "road",
+  less: Int,
+  cells: List<Int> = [],
+}
+
+fn write_offers(residents: Str, road: Str, offers: [Offer], rail: Str = "") {
+  write_row("residents", residents)
+  var sources = List<Text>(), proposals = List<Text>()
+  for (name, row) in [("road", road), ("rail", rail)] {
+    if row.is_empty() { continue }
+    write_row(name, row)
+    sources.push(`"@": { "day": "@.asc", "evening": "@.asc", "night": "@.asc" }`.replace("@", name))
+  }
+
+  for offer in offers {
+    var entries = "\"name\": \"{offer.name}\""
+    if offer.cost is some(cost) { entries += ", \"cost\": {cost}" }
+    if offer.group is some(group) { entries += ", \"group\": \"{group}\"" }
+    var measure = "\"source\": \"{offer.source}\", \"reduction_db\": {offer.less}"
+    if not offer.cells.is_empty() {
+      flags = List.filled_by(road.words().count(), cell => "{Int(offer.cells.has(cell))}")
+      write_row(offer.name, flags.join(" "))
+      measure += ", \"area\": \"{offer.name}.asc\""
+    }
+
+    proposals.push("\{ {entries}, \"measures\": [\{ {measure} }] }")
+  }
+
+  write_file(
+    "street/study.json",
+    """
+      \{
+        "residents": "residents.asc",
+        "sources": \{ {sources.join(", ")} },
+        "penalties_db": \{ "day": 0, "evening": 0, "night": 0 },
+        "proposals": [{proposals.join(", ")}]
+      }
+      """,
+  )
+}
+
+fn wrong_option(message: Str) -> CommandResult {
+  CommandResult { ..refusal(message), exit_code: 2 }
+}
+
+test "map applies all of the proposals that are named, once each" with scenarios {
+  on_empty_machine(() => {
+    write_offers(
+      "100 150 20 30 7",
+      "58 55 56 71 60",
+      [
+        Offer { name: "Barrier", cost: 900_000, group: "motorway", less: 8, cells: [0] },
+        Offer { name: "Paving", cost: 600_000, less: 4, cells: [1, 2, 3] },
+        Offer { name: "Rail dampers", source: "rail", less: 4 },
+      ],
+      rail: "30 55 30 30 -9999",
+    )
+    names = each("Paving --proposal 'Rail dampers'", "'Rail dampers'")
+    expect run_command("map street -o out --proposal {names} --proposal Paving") == CommandResult {
+      stdout: """
+        Band  Level              Residents
+           1  below 55 dB              170
+           2  55 to under 60 dB        100
+           3  60 to under 65 dB          0
+           4  65 to under 70 dB         30
+           5  70 to under 75 dB          0
+           6  75 dB or more              0
+              lacking data               7
+              total                    307
+
+        """,
+    }
+
+    page = read_file("out/maps.html") else panic("the page is written")
+    expect page.contains("<title>Daily noise after: Paving + Rail dampers</title>")
+  })
+}
+
+test "map refuses two proposals of one group, or any unknown one" with scenarios {
+  on_empty_machine(() => {
+    write_offers("1", "60", [
+      Offer { name: "Low", group: "wall", less: 4 },
+      Offer { name: "Paving", group: "surface", less: 3 },
+      Offer { name: "High", group: "wall", less: 8 },
+    ])
+    expect run_command("map street -o out --proposal High --proposal Paving --proposal Low")
+      == wrong_option(`"Low" and "High" are alternatives, in the group "wall"`)
+    expect run_command("map street -o out --proposal Tunnel --proposal Low")
+      == wrong_option(`the study has no proposal named "Tunnel"`)
+    expect read_file("out/level.asc") is none
+    expect run_command(
+      "map street -o out --proposal Low --proposal Paving --proposal Low"
+    ).exit_code == 0
   })
 }
