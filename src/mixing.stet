@@ -147,7 +147,7 @@ inline fn is_all(group: [Level], level: Level) -> Bool {
   masks.bitmask_x64(lane => group[lane] != level) == 0
 }
 
-inline fn Weights.sum(self, day: Level, evening: Level, night: Level) -> F32 {
+pub inline fn Weights.sum(self, day: Level, evening: Level, night: Level) -> F32 {
   @day * levels.to_energy(day)
     + @evening * levels.to_energy(evening)
     + @night * levels.to_energy(night)
