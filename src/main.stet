@@ -1,14 +1,16 @@
-// The noisemap command. It exits with 1 for a mistake in the study or its grids, with 2 for a wrong
-// command line, and with 3 if its output couldn't be written.
+// The noisemap command. It exits with 1 for a mistake in the study or its grids, or for too many
+// packages, with 2 for a wrong command line, and with 3 if its output couldn't be written.
 import cli
 import io
 import system
 import ./bands { Limit }
+import ./choosing
 import ./exposure
 import ./loading { BadInput }
 import ./maps { MapFile }
+import ./packages { Offer, Terms }
 import ./quieting
-import ./ranking { Proposal }
+import ./ranking { Cost, Proposal }
 import ./report
 import ./study { Study }
 
@@ -19,6 +21,7 @@ data Options { command: Command }
 type Command =
   | map(study: cli.File, MapOptions)  // write the maps, and count the residents in each noise band
   | rank(study: cli.File, RankOptions)  // rank the proposals by the residents that they help
+  | choose(study: cli.File, ChooseOptions)  // choose the best package of proposals within a budget
 
 data MapOptions {
   out: cli.File,          // the folder to write the maps in
@@ -29,9 +32,23 @@ data RankOptions {
   below: Limit,  // the daily level to bring residents below
 }
 
+data ChooseOptions {
+  below: Limit,          // the daily level to bring residents below
+  budget: Cost,          // the most that the package may cost
+  required: List<Text>,  // a proposal that the package must have
+  barred: List<Text>,    // a proposal that it mustn't have
+}
+
 Options is cli.Cli { command as "COMMAND" }
 MapOptions is cli.Cli { out as "-o --out FOLDER", proposals as "--proposal NAME" }
 RankOptions is cli.Cli { below as "--below DB" }
+
+ChooseOptions is cli.Cli {
+  below as "--below DB",
+  budget as "--budget AMOUNT",
+  required as "--with NAME",
+  barred as "--without NAME"
+}
 
 data BadOption { message: Text }
 
@@ -102,12 +119,17 @@ fn map(folder: Path, options: MapOptions) {
   io.write_stdout(report.band_table(counted))
 }
 
-fn rank(folder: Path, limit: Limit) {
+fn read_study_with_proposals(folder: Path, purpose: Str) -> Study {
   plan = loading.read_study(folder)
   if plan.proposals.is_empty() {
-    fail BadInput { message: "{study.file_name}: it has no proposals to rank" }
+    fail BadInput { message: "{study.file_name}: it has no proposals to {purpose}" }
   }
 
+  plan
+}
+
+fn rank(folder: Path, limit: Limit) {
+  plan = read_study_with_proposals(folder, "rank")
   compared = loading.with_layers(folder, plan, plan.proposals, layers => {
     ranking.count(layers, plan.proposals, limit)
   })
@@ -115,16 +137,63 @@ fn rank(folder: Path, limit: Limit) {
   io.write_stdout(report.ranking_table(compared))
 }
 
+// The proposals that aren't `--without`, and what a package of them has to meet.
+fn terms_for(plan: Study, options: ChooseOptions) -> (List<Proposal>, Terms) {
+  (required, barred) = (positions_of(plan, options.required), positions_of(plan, options.barred))
+  if required.first_where(at => barred.has(at)) is some(both) {
+    fail BadOption { message: "\"{plan.proposals[both].name}\" is both --with and --without" }
+  }
+
+  refuse_alternatives(required.map(at => plan.proposals[at]))
+  proposals = plan.proposals.filter(proposal => not options.barred.has(proposal.name))
+  offers = proposals.map(proposal => {
+    cost = proposal.cost else fail BadInput {
+      message: "{study.file_name}: the proposal \"{proposal.name}\" has no cost",
+    }
+
+    Offer { cost, group: proposal.group, is_required: options.required.has(proposal.name) }
+  })
+
+  var left: Int = options.budget
+  for offer in offers {
+    if offer.is_required { left -= offer.cost }
+    if left < 0 {
+      fail BadOption { message: "the --with proposals cost more than the budget" }
+    }
+  }
+
+  (proposals, Terms { offers, budget: options.budget })
+}
+
+fn choose(folder: Path, options: ChooseOptions) {
+  plan = read_study_with_proposals(folder, "choose from")
+  (proposals, terms) = terms_for(plan, options)
+  allowed = packages.list_allowed(terms) catch packages.TooMany(_) {
+    fail BadInput {
+      message: "more than {packages.max_packages.with_commas()} packages are allowed: "
+        + "try a lower budget, --with or --without",
+    }
+  }
+
+  decision = loading.with_layers(folder, plan, proposals, layers => {
+    choosing.choose(layers, proposals, allowed, options.below)
+  })
+
+  io.write_stdout(report.package_table(decision, options.budget))
+}
+
 fn run(command: Command) {
   // It prints only tables of a whole city's counts.
   claim before io.write_stdout(printed) {
     (any report.band_table(_) returned text { text == printed })
       or (any report.ranking_table(_) returned text { text == printed })
+      or (any report.package_table(_, _) returned text { text == printed })
   }
 
   match command {
     :map(folder, options) => map(folder.path(), options)
     :rank(folder, options) => rank(folder.path(), options.below)
+    :choose(folder, options) => choose(folder.path(), options)
   }
 }
 

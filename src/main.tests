@@ -417,7 +417,7 @@ test "a millionth of a resident breaks a tie, and less doesn't" with scenarios {
 
 // Its one measure takes some decibels off a source, in the cells that are listed or else
 // everywhere.
-data Offer {
+data Scheme {
   name: Text,
   cost: Int? = none,
   group: Text? = none,
@@ -426,7 +426,7 @@ data Offer {
   cells: List<Int> = [],
 }
 
-fn write_offers(residents: Str, road: Str, offers: [Offer], rail: Str = "") {
+fn write_schemes(residents: Str, road: Str, schemes: [Scheme], rail: Str = "") {
   write_row("residents", residents)
   var sources = List<Text>(), proposals = List<Text>()
   for (name, row) in [("road", road), ("rail", rail)] {
@@ -435,15 +435,15 @@ fn write_offers(residents: Str, road: Str, offers: [Offer], rail: Str = "") {
     sources.push(`"@": { "day": "@.asc", "evening": "@.asc", "night": "@.asc" }`.replace("@", name))
   }
 
-  for offer in offers {
-    var entries = "\"name\": \"{offer.name}\""
-    if offer.cost is some(cost) { entries += ", \"cost\": {cost}" }
-    if offer.group is some(group) { entries += ", \"group\": \"{group}\"" }
-    var measure = "\"source\": \"{offer.source}\", \"reduction_db\": {offer.less}"
-    if not offer.cells.is_empty() {
-      flags = List.filled_by(road.words().count(), cell => "{Int(offer.cells.has(cell))}")
-      write_row(offer.name, flags.join(" "))
-      measure += ", \"area\": \"{offer.name}.asc\""
+  for scheme in schemes {
+    var entries = "\"name\": \"{scheme.name}\""
+    if scheme.cost is some(cost) { entries += ", \"cost\": {cost}" }
+    if scheme.group is some(group) { entries += ", \"group\": \"{group}\"" }
+    var measure = "\"source\": \"{scheme.source}\", \"reduction_db\": {scheme.less}"
+    if not scheme.cells.is_empty() {
+      flags = List.filled_by(road.words().count(), cell => "{Int(scheme.cells.has(cell))}")
+      write_row(scheme.name, flags.join(" "))
+      measure += ", \"area\": \"{scheme.name}.asc\""
     }
 
     proposals.push("\{ {entries}, \"measures\": [\{ {measure} }] }")
@@ -468,13 +468,13 @@ fn wrong_option(message: Str) -> CommandResult {
 
 test "map applies all of the proposals that are named, once each" with scenarios {
   on_empty_machine(() => {
-    write_offers(
+    write_schemes(
       "100 150 20 30 7",
       "58 55 56 71 60",
       [
-        Offer { name: "Barrier", cost: 900_000, group: "motorway", less: 8, cells: [0] },
-        Offer { name: "Paving", cost: 600_000, less: 4, cells: [1, 2, 3] },
-        Offer { name: "Rail dampers", source: "rail", less: 4 },
+        Scheme { name: "Barrier", cost: 900_000, group: "motorway", less: 8, cells: [0] },
+        Scheme { name: "Paving", cost: 600_000, less: 4, cells: [1, 2, 3] },
+        Scheme { name: "Rail dampers", source: "rail", less: 4 },
       ],
       rail: "30 55 30 30 -9999",
     )
@@ -501,10 +501,10 @@ test "map applies all of the proposals that are named, once each" with scenarios
 
 test "map refuses two proposals of one group, or any unknown one" with scenarios {
   on_empty_machine(() => {
-    write_offers("1", "60", [
-      Offer { name: "Low", group: "wall", less: 4 },
-      Offer { name: "Paving", group: "surface", less: 3 },
-      Offer { name: "High", group: "wall", less: 8 },
+    write_schemes("1", "60", [
+      Scheme { name: "Low", group: "wall", less: 4 },
+      Scheme { name: "Paving", group: "surface", less: 3 },
+      Scheme { name: "High", group: "wall", less: 8 },
     ])
     expect run_command("map street -o out --proposal High --proposal Paving --proposal Low")
       == wrong_option(`"Low" and "High" are alternatives, in the group "wall"`)
@@ -514,5 +514,208 @@ test "map refuses two proposals of one group, or any unknown one" with scenarios
     expect run_command(
       "map street -o out --proposal Low --proposal Paving --proposal Low"
     ).exit_code == 0
+  })
+}
+
+fn try_choosing(options: Str) -> CommandResult { run_command("choose street --below 55 {options}") }
+
+fn chosen(options: Str) -> Text {
+  result = try_choosing(options)
+  expect (result.exit_code, result.stderr) == (0, "")
+  result.stdout
+}
+
+test "choose finds proposals that help more together, or else chooses none" with scenarios {
+  on_empty_machine(() => {
+    write_schemes(
+      "100 150 20 30 7",
+      "58 55 56 70 60",
+      [
+        Scheme { name: "Barrier", cost: 900_000, less: 8, cells: [0] },
+        Scheme { name: "Paving", cost: 600_000, less: 4, cells: [1, 2] },
+        Scheme { name: "Rail dampers", cost: 300_000, source: "rail", less: 4 },
+      ],
+      rail: "30 55 30 30 -9999",
+    )
+    expect chosen("--budget 1000000") == """
+      Residents at or above 55 dB today: 300
+      Residents lacking data, who aren't counted here: 7
+
+      Proposal         Cost  Alone  Lost without it
+      Paving        600,000     20              170
+      Rail dampers  300,000      0              150
+
+      Cost: 900,000 of 1,000,000
+      Brought below: 170
+      Still at or above: 130
+
+      """
+    expect chosen("--budget 599999") == """
+      Residents at or above 55 dB today: 300
+      Residents lacking data, who aren't counted here: 7
+
+      No proposal is chosen.
+
+      Cost: 0 of 599,999
+      Brought below: 0
+      Still at or above: 300
+
+      """
+  })
+}
+
+test "residents whom several proposals help are counted once" with scenarios {
+  on_empty_machine(() => {
+    write_schemes("60.5 10 12 40.0004 25.9996 3", "56 56 56 56 59 50", [
+      Scheme { name: "Paving", cost: 2000, less: 3, cells: [0, 1, 4] },
+      Scheme { name: "Slower streets", cost: 1000, less: 2, cells: [0, 2, 4] },
+      Scheme { name: "Barrier", cost: 2000, less: 8, cells: [3] },
+      Scheme { name: "Bus lane", cost: 1000, less: 2, cells: [0] },
+    ])
+    expect chosen("--budget 5000") == """
+      Residents at or above 55 dB today: 148.500000
+      Residents lacking data, who aren't counted here: 0.000000
+
+      Proposal         Cost      Alone  Lost without it
+      Paving          2,000  70.500000        35.999600
+      Slower streets  1,000  72.500000        37.999600
+      Barrier         2,000  40.000400        40.000400
+
+      Cost: 5,000 of 5,000
+      Brought below: 148.500000
+      Still at or above: 0.000000
+
+      """
+  })
+}
+
+test "a tie goes to the cheaper package, then the smaller, then the earlier" with scenarios {
+  on_empty_machine(() => {
+    write_schemes("50 500 30 20 9", "58 66 56 56 56", [
+      Scheme { name: "High barrier", cost: 70, group: "motorway", less: 8, cells: [0, 1] },
+      Scheme { name: "Low barrier", cost: 40, group: "motorway", less: 5, cells: [0, 1] },
+      Scheme { name: "Leaflets", cost: 0, less: 0 },
+      Scheme { name: "North paving", cost: 10, less: 3, cells: [2] },
+      Scheme { name: "South paving", cost: 10, less: 3, cells: [3] },
+      Scheme { name: "All paving", cost: 20, less: 3, cells: [2, 3] },
+      Scheme { name: "Speed humps", cost: 5, less: 2, cells: [4] },
+      Scheme { name: "Chicanes", cost: 5, less: 3, cells: [4] },
+    ])
+    expect chosen("--budget 1000") == """
+      Residents at or above 55 dB today: 609
+      Residents lacking data, who aren't counted here: 0
+
+      Proposal     Cost  Alone  Lost without it
+      Low barrier    40     50               50
+      All paving     20     50               50
+      Speed humps     5      9                9
+
+      Cost: 65 of 1,000
+      Brought below: 109
+      Still at or above: 500
+
+      """
+  })
+}
+
+test "--with takes its group's place, and --without needs no cost or area" with scenarios {
+  on_empty_machine(() => {
+    write_schemes("100 40.25 30 8", "58 56 56 56", [
+      Scheme { name: "Tunnel", less: 30, cells: [0] },
+      Scheme { name: "High barrier", cost: 500, group: "motorway", less: 8, cells: [0] },
+      Scheme { name: "Paving", cost: 700, less: 3, cells: [1] },
+      Scheme { name: "Slower streets", cost: 400, less: 2, cells: [2] },
+      Scheme { name: "Fence", cost: 300, group: "motorway", less: 1, cells: [0] },
+      Scheme { name: "Lorry ban", cost: 1, less: 2 },
+    ])
+    plan = read_file("street/study.json") else panic("it was just written")
+    write_file("street/study.json", plan.replace("Tunnel.asc", "not-drawn-yet.asc"))
+    expect chosen("--budget 999 --with Fence --without Tunnel --without 'Lorry ban'") == """
+      Residents at or above 55 dB today: 178.250
+      Residents lacking data, who aren't counted here: 0.000
+
+      Proposal        Cost   Alone  Lost without it
+      Slower streets   400  30.000           30.000
+      Fence            300   0.000            0.000
+
+      Cost: 700 of 999
+      Brought below: 30.000
+      Still at or above: 148.250
+
+      """
+  })
+}
+
+// Each has its cost in thousands, and its cells.
+const forty_streets: [(Int, [Int; 3]); 40] = [
+  (36, [7, 8, 15]),
+  (30, [0, 9, 17]),
+  (43, [9, 16, 18]),
+  (37, [9, 13, 19]),
+  (52, [5, 7, 14]),
+  (44, [1, 2, 8]),
+  (27, [8, 14, 16]),
+  (59, [4, 10, 15]),
+  (37, [2, 6, 13]),
+  (53, [5, 8, 11]),
+  (52, [10, 17, 18]),
+  (37, [1, 3, 10]),
+  (39, [7, 8, 18]),
+  (32, [5, 9, 10]),
+  (54, [0, 1, 11]),
+  (30, [0, 9, 10]),
+  (45, [4, 9, 10]),
+  (51, [2, 9, 19]),
+  (37, [4, 9, 14]),
+  (41, [5, 10, 12]),
+  (25, [1, 11, 14]),
+  (35, [9, 11, 19]),
+  (31, [6, 13, 14]),
+  (38, [1, 3, 18]),
+  (28, [1, 4, 5]),
+  (59, [7, 15, 18]),
+  (45, [1, 3, 16]),
+  (43, [6, 13, 15]),
+  (37, [7, 13, 14]),
+  (56, [1, 7, 13]),
+  (53, [6, 7, 13]),
+  (56, [1, 6, 18]),
+  (41, [7, 8, 16]),
+  (38, [7, 8, 13]),
+  (34, [1, 10, 19]),
+  (32, [1, 12, 18]),
+  (56, [2, 12, 13]),
+  (38, [5, 10, 18]),
+  (43, [10, 13, 15]),
+  (58, [6, 8, 10]),
+]
+
+test "forty proposals get an answer if the budget is tight" with scenarios {
+  on_empty_machine(() => {
+    schemes = List.filled_by(forty_streets.size, at => {
+      (thousands, cells) = forty_streets[at]
+      Scheme { name: "Street {at + 1}", cost: thousands * 1000, less: 3, cells }
+    })
+
+    write_schemes(
+      "40 48 23 60 71 29 21 18 12 61 80 47 17 38 76 78 56 45 32 23",
+      "59 56 56 59 59 59 56 56 59 59 59 59 59 56 59 59 59 59 59 56",
+      schemes,
+    )
+    expect chosen("--budget 130000") == """
+      Residents at or above 55 dB today: 875
+      Residents lacking data, who aren't counted here: 0
+
+      Proposal     Cost  Alone  Lost without it
+      Street 14  32,000      0               90
+      Street 19  37,000      0              208
+      Street 23  31,000     59              135
+      Street 25  28,000     48              148
+
+      Cost: 128,000 of 130,000
+      Brought below: 344
+      Still at or above: 531
+
+      """
   })
 }

@@ -2,8 +2,9 @@
 import unicode
 import ./bands { Edges, People }
 import ./census { Census }
+import ./choosing { Decision }
 import ./levels { Decibels }
-import ./ranking { Comparison }
+import ./ranking { Comparison, Cost }
 
 // Fractions are shown in full, so that a table's rows add up to its total. All of a table's counts
 // get the same places, and so line up.
@@ -59,7 +60,7 @@ pub fn band_table(counted: Census) -> Text {
 }
 
 pub fn ranking_table(compared: Comparison) -> Text {
-  (proposals, counts, limit) = (compared.proposals, compared.counts, compared.limit)
+  (proposals, counts) = (compared.proposals, compared.counts)
   format = CountFormat(counts.helped + [counts.exposed, counts.lacking_data])
   var rows: List<List<Text>> = [["Rank", "Proposal", "Brought below", "Still at or above"]]
   for place in ranking.places(counts.helped) {
@@ -68,11 +69,46 @@ pub fn ranking_table(compared: Comparison) -> Text {
     rows.push(["{place.rank}", name, format.people(helped), format.people(counts.exposed - helped)])
   }
 
+  "{today(compared, format)}\n\n{unicode.format_table(rows, [:right, :left, :right, :right])}"
+}
+
+fn today(compared: Comparison, format: CountFormat) -> Text {
+  (counts, limit) = (compared.counts, compared.limit)
   """
     Residents at or above {decibels(limit)} dB today: {format.people(counts.exposed)}
     Residents lacking data, who aren't counted here: {format.people(counts.lacking_data)}
+    """
+}
 
-    {unicode.format_table(rows, [:right, :left, :right, :right])}
+pub fn package_table(chosen: Decision, budget: Cost) -> Text {
+  (proposals, alone) = (chosen.alone.proposals, chosen.alone.counts)
+  lost = chosen.without.map(helped => chosen.helped - helped)
+  format = CountFormat(alone.helped + lost + [alone.exposed, alone.lacking_data, chosen.helped])
+  var rows: List<List<Text>> = [["Proposal", "Cost", "Alone", "Lost without it"]]
+  for at, proposal in proposals {
+    cost = proposal.cost else panic("a chosen proposal has a cost")
+    rows.push([
+      proposal.name,
+      cost.with_commas(),
+      format.people(alone.helped[at]),
+      format.people(lost[at]),
+    ])
+  }
+
+  listing = if proposals.is_empty() {
+    "No proposal is chosen.\n"
+  } else {
+    unicode.format_table(rows, [:left, :right, :right, :right])
+  }
+
+  """
+    {today(chosen.alone, format)}
+
+    {listing}
+    Cost: {chosen.cost.with_commas()} of {budget.with_commas()}
+    Brought below: {format.people(chosen.helped)}
+    Still at or above: {format.people(alone.exposed - chosen.helped)}
+
     """
 }
 
