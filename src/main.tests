@@ -719,3 +719,85 @@ test "forty proposals get an answer if the budget is tight" with scenarios {
       """
   })
 }
+
+test "a count that's only in one column still sets every count's places" with scenarios {
+  on_empty_machine(() => {
+    write_schemes("0.5 0.5", "59 62", [
+      Scheme { name: "A", cost: 0, less: 3 },
+      Scheme { name: "B", cost: 0, less: 3 },
+      Scheme { name: "C", cost: 0, less: 3, cells: [1] },
+    ])
+    expect chosen("--budget 0").contains("C            0  0.000            0.500\n")
+  })
+}
+
+fn write_walls() {
+  write_schemes("1", "60", [
+    Scheme { name: "Low", cost: 4, group: "wall", less: 4 },
+    Scheme { name: "Tunnel", cost: 1_000_000_000_000, less: 30, cells: [0] },
+    Scheme { name: "High", cost: 8, group: "wall", less: 8 },
+  ])
+}
+
+test "choose exits with 2 for options that can't be met" with scenarios {
+  on_empty_machine(() => {
+    write_walls()
+    for option in ["--with", "--without"] {
+      expect try_choosing("--budget 9 {option} Moat")
+        == wrong_option(`the study has no proposal named "Moat"`)
+    }
+
+    expect try_choosing("--budget 9 --with Low --without Low")
+      == wrong_option(`"Low" is both --with and --without`)
+    expect try_choosing("--budget 99 --with High --with Low")
+      == wrong_option(`"Low" and "High" are alternatives, in the group "wall"`)
+    expect try_choosing("--budget 1000000000000 --with Low --with Tunnel")
+      == wrong_option("the --with proposals cost more than the budget")
+    for budget in ["", "--budget -1", "--budget 2.5", "--budget 1,000", "--budget 1000000000001"] {
+      result = try_choosing(budget)
+      expect (result.exit_code, result.stdout) == (2, "")
+    }
+  })
+}
+
+test "a name that's repeated counts once" with scenarios {
+  on_empty_machine(() => {
+    write_walls()
+    expect chosen("--budget 4 --with Low --with Low").contains("\nCost: 4 of 4\n")
+    expect chosen("--budget 9 --without Low --without High --without Tunnel --without Low")
+      .contains("\nNo proposal is chosen.\n")
+  })
+}
+
+test "choose refuses a proposal with no cost, and whatever rank refuses" with scenarios {
+  on_empty_machine(() => {
+    write_schemes("100 20", "58 56", [
+      Scheme { name: "Barrier", cost: 900, less: 8, cells: [0] },
+      Scheme { name: "Paving", less: 4 },
+    ])
+    expect try_choosing("--budget 1000") == refusal(`study.json: the proposal "Paving" has no cost`)
+
+    write_schemes("1", "60", [])
+    expect try_choosing("--budget 9") == refusal("study.json: it has no proposals to choose from")
+
+    // The tunnel is far over the budget, but its area is still checked.
+    write_walls()
+    write_row("Tunnel", "2")
+    expect try_choosing("--budget 9")
+      == refusal(`Tunnel.asc: row 1, column 1 is "2", but must be 0 or 1`)
+  })
+}
+
+test "too many packages are refused before any grid is read" with scenarios {
+  on_empty_machine(() => {
+    write_schemes("unreadable", "60", List.filled_by(21, at => Scheme {
+      name: "{at}",
+      cost: 0,
+      less: 1,
+    }))
+
+    expect try_choosing("--budget 0") == refusal(
+      "more than 1,048,576 packages are allowed: try a lower budget, --with or --without"
+    )
+  })
+}
