@@ -30,6 +30,10 @@ def ranked(cores=4):
     return run("rank", "city", "--below", "55", cores=cores)
 
 
+def chosen(cores=4):
+    return run("choose", "city", "--below", "55", "--budget", "600000", "--with", "Plan 11", cores=cores)
+
+
 def count_after(label, result):
     return Decimal(re.search(label + r"  +([\d,.]+)", result[1])[1].replace(",", ""))
 
@@ -46,6 +50,13 @@ for name in [f"Plan {number}" for number in range(40)]:
     after = count_after("below 55 dB", run("map", "city", "--out", "other", "--proposal", name))
     assert count_after(name, ranking) == after - today
 
+# So is a package.
+choice = chosen(1)
+assert chosen(4) == chosen(11) == choice
+package = [f"--proposal={name}" for name in re.findall(r"Plan \d+", choice[1])]
+after = count_after("below 55 dB", run("map", "city", "--out", "other", *package))
+assert f"Brought below: {after - today:,}\n" in choice[1]
+
 # A grid whose header is far into its file goes through the plain reader.
 for name in ["residents", "road-day", "rail-night", "aircraft-evening", "area-11"]:
     path = Path(f"city/{name}.asc")
@@ -59,7 +70,7 @@ path = Path("city/road-day.asc")
 text = path.read_bytes()
 middle = text.index(b" ", len(text) // 2)
 path.write_bytes(text[:middle] + b"0" * 600_000 + text[middle:])
-assert (mapped(), ranked()) == (maps, ranking)
+assert (mapped(), ranked(), chosen()) == (maps, ranking, choice)
 path.write_bytes(text)
 
 # A mistake in the very last cell leaves the old maps as they were, and no new folder.
@@ -75,4 +86,4 @@ path.write_bytes(text)
 # A study may have more grids than can be open at once.
 for limit in [96, 64, 48, 32]:
     resource.setrlimit(resource.RLIMIT_NOFILE, (limit, limit))
-    assert (mapped(), ranked()) == (maps, ranking)
+    assert (mapped(), ranked(), chosen()) == (maps, ranking, choice)

@@ -1,5 +1,5 @@
 #!/usr/bin/env python3
-"""Ranks as many proposals as a script might make by trying every mix of some measures."""
+"""Ranks and chooses among as many proposals as a script might make by mixing some measures."""
 import json
 import os
 import subprocess
@@ -30,3 +30,20 @@ assert [tuple(map(int, row.split())) for row in table.splitlines()[4:]] == [
     for helped in reversed(range(CELLS))
     for number in range(helped, COUNT, CELLS)
 ]
+
+
+def choose(budget):
+    Path("study.json").write_text(json.dumps(study))
+    command = [os.environ["PROGRAM"], "choose", ".", "--below", "55", "--budget", str(budget)]
+    done = subprocess.run(command, capture_output=True, text=True, timeout=40)
+    return done.returncode, [row.split() for row in done.stdout.splitlines()[4:-4]]
+
+
+# Choosing is as quick, whether it's the budget or a group that allows only one of them.
+for proposal in study["proposals"]:
+    proposal["cost"] = 2
+assert choose(3) == (0, [["9", "2", "9", "9"]])
+assert choose(4) == (1, [])
+for proposal in study["proposals"]:
+    proposal["group"] = "mixes"
+assert choose(10**12) == (0, [["9", "2", "9", "9"]])
