@@ -6,12 +6,44 @@ import ./cuts { Cut, Cuts }
 import ./exposure { City }
 import ./levels { Level, gap, silence }
 import ./mixing { ByPeriod, Source, Weights }
-import ./sounds { Heard }
+import ./quieting
+import ./sounds { Heard, Sounds }
 
 // One cell's residents, and what they hear today.
 pub data Home { residents: Residents, road: Heard, rail: Heard, aircraft: Heard }
 
+pub spec fn heard_after(today: Heard, less: ByPeriod<Cut>) -> Heard {
+  heard = try today
+  ByPeriod<Level> {
+    day: quieting.less(heard.day, less.day),
+    evening: quieting.less(heard.evening, less.evening),
+    night: quieting.less(heard.night, less.night),
+  }
+}
+
+pub spec fn Home.sounds_after(self, less: Cuts) -> Sounds {
+  Sounds {
+    road: heard_after(@road, less.road),
+    rail: heard_after(@rail, less.rail),
+    aircraft: heard_after(@aircraft, less.aircraft),
+  }
+}
+
+pub spec fn Home.below(self, less: Cuts, weights: Weights, limit: Int) -> Int {
+  opaque
+
+  if @sounds_after(less).level(weights) < limit { @residents } else { 0 }
+}
+
+// How many of the homes' residents are below the limit after a cut.
+pub spec fn below(homes: [Home], less: Cuts, weights: Weights, limit: Int) -> Int {
+  homes.sum(home => home.below(less, weights, limit))
+}
+
 pub fn Home.new(city: City, cell: Size) -> Home {
+  claim result.residents == city.residents[cell] and result.road == city.heard(:road, cell)
+  claim result.rail == city.heard(:rail, cell) and result.aircraft == city.heard(:aircraft, cell)
+
   Home {
     residents: city.residents[cell],
     road: heard_in(city, :road, cell),
@@ -28,8 +60,10 @@ fn heard_in(city: City, source: Source, cell: Size) -> Heard {
 // Enough cuts to be worth laying the homes out for, and few enough to share among the cores.
 const cuts_per_pass = 32
 
-// How many of the homes' residents are below the limit after each of the cuts.
 pub fn below_after_each(homes: [Home], tried: [Cuts], weights: Weights, limit: i16) -> List<Int> {
+  claim result.size == tried.size
+  claim every at, less in tried { result[at] == below(homes, less, weights, limit) }
+
   var totals = List.filled(tried.size, 0)
   totals.parallel_chunks(cuts_per_pass, (start, edit part) => {
     count_below(homes, tried[start..start + part.size], weights, limit, edit part)
@@ -49,12 +83,26 @@ simd fn count_below(
 ) {
   require totals.size == tried.size
 
+  claim every at, less in tried { totals[at] == below(homes, less, weights, limit) }
+
   simd512.enable()
+  totals.fill(0)
   var start: Size = 0
   while start < homes.size {
+    invariant start <= homes.size
+    invariant every at, less in tried { totals[at] == below(homes[..start], less, weights, limit) }
+
     end = min(start + lanes, homes.size)
     row = Row(homes[start..end])
-    for at, less in tried { totals[at] += row.below_after(less, weights, limit) }
+    for at, less in tried {
+      invariant every i in 0..tried.size {
+        totals[i] == below(homes[..if i < at { end } else { start }], tried[i], weights, limit)
+      }
+
+      proof row_has_its_homes(row, homes[start..end], less, weights, limit)
+      totals[at] += row.below_after(less, weights, limit)
+    }
+
     start = end
   }
 }
@@ -65,24 +113,74 @@ type RowLevels = ByPeriod<[Level; lanes]>?
 // Some homes, laid out for vector code. Nobody lives in the spare lanes.
 type Row { residents: [Residents; lanes], road: RowLevels, rail: RowLevels, aircraft: RowLevels }
 
+spec fn heard_at(row: RowLevels, lane: Int) -> Heard {
+  if not 0 <= lane < lanes { return none }
+  it = try row
+  ByPeriod<Level> { day: it.day[lane], evening: it.evening[lane], night: it.night[lane] }
+}
+
+spec fn Row.home(self, lane: Int) -> Home {
+  Home {
+    residents: @residents.get(lane) else 0,
+    road: heard_at(@road, lane),
+    rail: heard_at(@rail, lane),
+    aircraft: heard_at(@aircraft, lane),
+  }
+}
+
+spec fn Row.below(self, end: Int, less: Cuts, weights: Weights, limit: Int) -> Int {
+  range_list(0, end).sum(lane => @home(lane).below(less, weights, limit))
+}
+
+spec fn Row.holds(self, homes: [Home]) -> Bool {
+  homes.size <= lanes
+    and (every lane, home in homes { @home(lane) == home })
+    and every lane in homes.size..lanes { @residents[lane] == 0 }
+}
+
+proof fn row_has_its_homes(row: Row, homes: [Home], less: Cuts, weights: Weights, limit: Int) {
+  require row.holds(homes)
+
+  claim row.below(lanes, less, weights, limit) == below(homes, less, weights, limit)
+
+  prove every end in 0..=lanes {
+    row.below(end, less, weights, limit)
+      == below(homes[..min(end, homes.size)], less, weights, limit)
+  }
+}
+
 fn Row.new(homes: [Home]) -> Row {
-  require 1 <= homes.size <= lanes
+  require homes.size <= lanes
+
+  claim result.holds(homes)
 
   var residents: [Residents; lanes] = [0; lanes]
   for lane, home in homes { residents[lane] = home.residents }
   Row {
     residents,
-    road: lay_out(homes, home => home.road),
-    rail: lay_out(homes, home => home.rail),
-    aircraft: lay_out(homes, home => home.aircraft),
+    road: lay_out(homes, :road),
+    rail: lay_out(homes, :rail),
+    aircraft: lay_out(homes, :aircraft),
   }
 }
 
-inline fn lay_out(homes: [Home], heard_by: fn(Home) -> Heard) -> RowLevels {
-  if homes.all(home => heard_by(home) is none) { return none }
+inline fn Home.heard(self, source: Source) -> Heard {
+  match source {
+    :road => @road
+    :rail => @rail
+    :aircraft => @aircraft
+  }
+}
+
+inline fn lay_out(homes: [Home], source: Source) -> RowLevels {
+  require homes.size <= lanes
+
+  claim every lane, home in homes { heard_at(result, lane) == home.heard(source) }
+
+  if homes.all(home => home.heard(source) is none) { return none }
   var row = ByPeriod<[Level; lanes]> { day: [0; lanes], evening: [0; lanes], night: [0; lanes] }
   for lane, home in homes {
-    heard = heard_by(home) else panic("a city's cells all have the same sources")
+    heard = home.heard(source) else panic("a city's cells all have the same sources")
     row.day[lane] = heard.day
     row.evening[lane] = heard.evening
     row.night[lane] = heard.night
@@ -92,11 +190,15 @@ inline fn lay_out(homes: [Home], heard_by: fn(Home) -> Heard) -> RowLevels {
 }
 
 inline fn Row.below_after(self, less: Cuts, weights: Weights, limit: i16) -> Int {
+  claim result == @below(lanes, less, weights, limit)
+
   road = energy_after(@road, less.road, weights)
   rail = energy_after(@rail, less.rail, weights)
   aircraft = energy_after(@aircraft, less.aircraft, weights)
   var total = 0
   for lane in 0..lanes {
+    invariant total == @below(lane, less, weights, limit)
+
     level = levels.from_energy(road[lane] + rail[lane] + aircraft[lane])
     total += if level < limit { Int(@residents[lane]) } else { 0 }
   }
@@ -105,6 +207,10 @@ inline fn Row.below_after(self, less: Cuts, weights: Weights, limit: i16) -> Int
 }
 
 inline fn energy_after(today: RowLevels, less: ByPeriod<Cut>, weights: Weights) -> [F32; lanes] {
+  claim every lane in 0..lanes {
+    identical(result[lane], sounds.daily_energy(heard_after(heard_at(today, lane), less), weights))
+  }
+
   var energies = [F32(0); lanes]
   row = today else return energies
   for lane in 0..lanes {
@@ -119,5 +225,7 @@ inline fn energy_after(today: RowLevels, less: ByPeriod<Cut>, weights: Weights) 
 }
 
 inline fn lowered(level: Level, less: Cut) -> Level {
+  claim result == quieting.less(level, less)
+
   if level == gap { gap } else { i16(max(i32(level) - i32(less), silence)) }
 }
