@@ -10,7 +10,9 @@ test "measures are credited with the change in the quietest band of their own ma
   var found: HomesByAreas = Map()
   gather_tile(tile, 68, edit found)
   zones = found.map((inside, homes) => Zone { inside, homes })
-  helped = Zoning { zones, weights: tile.city.weights, limit: 6800 }.helped(plan.measures())
+  helped = Zoning { zones, weights: tile.city.weights, limit: 6800, coverage: Coverage() }.helped(
+    plan.measures()
+  )
 
   today = exposure.survey(tile.city, [68]).tally
   expect zones.sum(zone => zone.homes.sum(home => home.residents)) == today.by_band[1]
