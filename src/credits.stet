@@ -5,12 +5,27 @@
 import parallel
 import ./cuts { Cuts }
 import ./homes
+import ./mixing { Period, Source }
 import ./packages { Packages }
 import ./quieting { Measure }
 import ./ranking { Proposal }
 import ./zones { Zone, Zoning }
 
+pub spec fn all_measures(proposals: [Proposal], package: [Size]) -> [Measure] {
+  package.flat_map(at => measures_at(proposals, at))
+}
+
+spec fn measures_at(proposals: [Proposal], at: Int) -> [Measure] {
+  if proposals.get(at) is some(proposal) { proposal.measures } else { [] }
+}
+
+spec fn cuts_of(proposals: [Proposal], package: [Size], inside: [Text]) -> Cuts {
+  cuts.of(all_measures(proposals, package), inside)
+}
+
 pub fn measures_of(proposals: [Proposal], package: [Size]) -> List<Measure> {
+  claim result == all_measures(proposals, package)
+
   package.flat_map(at => proposals[at].measures)
 }
 
@@ -18,15 +33,54 @@ pub fn measures_of(proposals: [Proposal], package: [Size]) -> List<Measure> {
 const lots = 8
 
 pub fn count(zoning: Zoning, proposals: [Proposal], allowed: Packages) -> List<Int> {
+  claim result.size == allowed.members.size
+  claim every index, package in allowed.members {
+    result[index] == zoning.credit(all_measures(proposals, package))
+  }
+
+  all = zoning.zones
   by_lot = parallel.filled_by(lots, lot => {
-    (start, end) = (zoning.zones.size * lot / lots, zoning.zones.size * (lot + 1) / lots)
-    count_lot(zoning.zones[start..end], zoning, proposals, allowed)
+    count_lot(
+      all[lot_start(lot, all.size)..lot_start(lot + 1, all.size)],
+      zoning,
+      proposals,
+      allowed,
+    )
   })
 
-  List.filled_by(allowed.costs.size, index => by_lot.sum(helped => helped[index]))
+  var totals = List.filled(allowed.costs.size, 0)
+  for lot, helped in by_lot {
+    invariant are_counts(totals, all[..lot_start(lot, all.size)], zoning, proposals, allowed)
+
+    for index, more in helped { totals[index] += more }
+  }
+
+  totals
+}
+
+fn lot_start(lot: Size, zone_count: Size) -> Size {
+  require lot <= lots
+
+  zone_count * lot / lots
+}
+
+// There's a count for each package, of the residents that it helps in these zones.
+spec fn are_counts(
+  totals: [Int],
+  lot: [Zone],
+  zoning: Zoning,
+  proposals: [Proposal],
+  allowed: Packages,
+) -> Bool {
+  totals.size == allowed.members.size and every index, package in allowed.members {
+    measures = all_measures(proposals, package)
+    totals[index] == lot.sum(zone => zone.helped(measures, zoning.weights, zoning.limit))
+  }
 }
 
 fn count_lot(lot: [Zone], zoning: Zoning, proposals: [Proposal], allowed: Packages) -> List<Int> {
+  claim are_counts(result, lot, zoning, proposals, allowed)
+
   var totals = List.filled(allowed.costs.size, 0), by_package = List<Size>()
   for zone in lot {
     tried = distinct_cuts(zone.inside, proposals, allowed, edit by_package)
@@ -44,13 +98,25 @@ fn distinct_cuts(
   allowed: Packages,
   edit by_package: List<Size>,
 ) -> List<Cuts> {
+  claim by_package.size == allowed.members.size
+  claim every index, outcome in by_package {
+    result.get(outcome) == cuts_of(proposals, allowed.members[index], inside)
+  }
+
   var outcomes = Outcomes {
     by_proposal: proposals.map(proposal => Cuts(proposal.measures, inside)),
   }
 
   by_package.clear()
   by_package.push(outcomes.number(Cuts(measures_of(proposals, allowed.required), inside)))
-  for step in allowed.steps {
+  for done, step in allowed.steps {
+    invariant by_package.size == done + 1
+    invariant every index, outcome in by_package {
+      outcomes.all.get(outcome) == cuts_of(proposals, allowed.members[index], inside)
+    }
+
+    spec earlier = all_measures(proposals, allowed.members[step.earlier])
+    proof cuts.measures_add_up(earlier, measures_at(proposals, step.proposal), inside)
     by_package.push(outcomes.after(by_package[step.earlier], step.proposal))
   }
 
@@ -67,8 +133,17 @@ type Outcomes {
   numbers: Map<Cuts, Size> = Map(),
   latest: List<Sequel?> = [],
 }
+  claim @latest.size == @all.size and every less, outcome in @numbers { @all.get(outcome) == less }
+  claim every before, latest in @latest {
+    if latest is some(sequel) {
+      @by_proposal.get(sequel.proposal) is some(more)
+        and @all.get(sequel.outcome) == @all[before].plus(more)
+    }
+  }
 
 fn Outcomes.number(edit self, less: Cuts) -> Size {
+  claim (old @all).is_prefix_of(@all) and @all.get(result) == less
+
   if @numbers.get(less) is some(known) { return known }
   @numbers[less] = @all.size
   @all.push(less)
@@ -79,8 +154,48 @@ fn Outcomes.number(edit self, less: Cuts) -> Size {
 // The steps that add one proposal come together, so it's enough to keep each outcome's latest
 // sequel.
 inline fn Outcomes.after(edit self, before: Size, proposal: Size) -> Size {
+  claim (old @all).is_prefix_of(@all)
+    and @all.get(result) == (old @all)[before].plus(@by_proposal[proposal])
+
   if @latest[before] is some(sequel) and sequel.proposal == proposal { return sequel.outcome }
   outcome = @number(@all[before].plus(@by_proposal[proposal]))
   @latest[before] = Sequel { proposal, outcome }
   outcome
+}
+
+pub proof fn order_is_ignored(
+  zoning: Zoning,
+  proposals: [Proposal],
+  package: [Size],
+  same: [Size],
+) {
+  require is_permutation(package, same)
+
+  claim zoning.credit(all_measures(proposals, package))
+    == zoning.credit(all_measures(proposals, same))
+
+  prove every zone in zoning.zones {
+    cuts_of(proposals, package, zone.inside) == cuts_of(proposals, same, zone.inside)
+  } by {
+    prove every source: Source {
+      every period: Period {
+        cuts.taken_off(all_measures(proposals, package), zone.inside, source, period)
+          == cuts.taken_off(all_measures(proposals, same), zone.inside, source, period)
+      }
+    } by {
+      cut_is_by_proposal(proposals, package, zone.inside, source, period)
+      cut_is_by_proposal(proposals, same, zone.inside, source, period)
+    }
+  }
+}
+
+proof fn cut_is_by_proposal(
+  proposals: [Proposal],
+  package: [Size],
+  inside: [Text],
+  source: Source,
+  period: Period,
+) {
+  claim cuts.taken_off(all_measures(proposals, package), inside, source, period)
+    == package.sum(at => cuts.taken_off(measures_at(proposals, at), inside, source, period))
 }

@@ -31,6 +31,16 @@ pub spec fn Terms.allow(self, package: [Size]) -> Bool {
     }
 }
 
+pub spec fn Terms.in_order(self, package: [Size]) -> [Int] {
+  opaque
+
+  range_list(0, @offers.size).filter(at => includes(package, at))
+}
+
+spec fn includes(package: [Size], proposal: Int) -> Bool {
+  any at in package { at == proposal }
+}
+
 pub data TooMany {}
 
 // A package is an earlier one, with one more proposal.
@@ -68,7 +78,7 @@ pub spec fn Packages.are_complete(self) -> Bool {
 pub fn Packages.proposals(self, index: Size) -> List<Size> {
   require index < @costs.size
 
-  claim is_permutation(result, @members[index]) and result.is_sorted()
+  claim is_permutation(result, @members[index]) and result == @terms.in_order(@members[index])
 
   var added = List<Size>(), at = index
   while at > 0 {
@@ -78,7 +88,13 @@ pub fn Packages.proposals(self, index: Size) -> List<Size> {
     at = @steps[at - 1].earlier
   }
 
-  (@required + added).sorted()
+  package = (@required + added).sorted()
+  proof {
+    order_is_ignored(@terms, package, @members[index])
+    sorted_is_in_order(@terms, package)
+  }
+
+  package
 }
 
 // Has all the packages that leave `spare` of the budget.

@@ -189,3 +189,32 @@ proof fn every_slot_is_enough(
     if terms.allow(package) { prove is_from(package, required, slots) }
   }
 }
+
+pub proof fn order_is_ignored(terms: Terms, package: [Size], same: [Size]) {
+  require is_permutation(package, same), terms.allow(same)
+
+  claim terms.allow(package) and terms.cost(package) == terms.cost(same)
+  claim terms.in_order(package) == terms.in_order(same)
+
+  permutation_has_same_items(package, same)
+  filter_same(
+    range_list(0, terms.offers.size),
+    at => includes(package, at),
+    at => includes(same, at),
+  )
+}
+
+proof fn sorted_is_in_order(terms: Terms, package: [Size]) {
+  require terms.allow(package), every i in 1..package.size { package[i - 1] <= package[i] }
+
+  claim package == terms.in_order(package)
+
+  prove every at in package {
+    range_list(0, terms.offers.size)[at] == at and includes(package, at)
+  }
+
+  prove every at in package { terms.in_order(package).has(at) }
+  prove every at in terms.in_order(package) { includes(package, at) }
+
+  same_members_sorted<Int>(package, terms.in_order(package), (a, b) => a < b)
+}
