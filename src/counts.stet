@@ -1,4 +1,6 @@
 // How many residents are exposed to a level, and how many of those each proposal helps.
+import ./bands { Limit }
+import ./census
 import ./exposure { City }
 import ./levels { gap }
 import ./quieting { Measure }
@@ -31,6 +33,25 @@ pub spec fn helped_in(tile: Tile, measures: [Measure], limit: Int) -> Int {
 
 pub proof fn only_the_exposed_are_helped(tile: Tile, measures: [Measure], limit: Int) {
   claim 0 <= helped_in(tile, measures, limit) <= exposed_in(tile.city, limit)
+}
+
+// Those who are helped are what the measures add to the quieter band of a map that's divided at the
+// limit.
+pub proof fn the_map_shows_the_helped(tile: Tile, measures: [Measure], limit: Limit) {
+  claim helped_in(tile, measures, limit.units) + census.residents_in(0, tile, [], [limit])
+    == census.residents_in(0, tile, measures, [limit])
+
+  prove every cell in 0..tile.city.residents.size {
+    (before, after) =
+      (tile.city.level(cell), quieting.level_after(tile.city, measures, tile.areas, cell))
+    quieting.level_after(tile.city, [], tile.areas, cell) == before
+      and after <= before
+      and (after == gap) == (before == gap)
+  } by {
+    quieting.never_louder(tile.city, measures, tile.areas, cell, [limit])
+    prove quieting.sounds_after(tile.city.sounds(cell), [], tile.areas, cell)
+      == tile.city.sounds(cell)
+  }
 }
 
 // Millionths of a resident. `exposed` are at or above the limit today, and `helped` has how many

@@ -139,6 +139,18 @@ fn rank(folder: Path, limit: Limit) {
 
 // The proposals that aren't `--without`, and what a package of them has to meet.
 fn terms_for(plan: Study, options: ChooseOptions) -> (List<Proposal>, Terms) {
+  claim if succeeds {
+    (offered, terms) = result
+    offered == plan.proposals.filter(proposal => not options.barred.has(proposal.name))
+      and terms.budget == options.budget
+      and terms.offers.size == offered.size
+      and every at, offer in terms.offers {
+        offered[at].cost == offer.cost
+          and offered[at].group == offer.group
+          and options.required.has(offered[at].name) == offer.is_required
+      }
+  }
+
   (required, barred) = (positions_of(plan, options.required), positions_of(plan, options.barred))
   if required.first_where(at => barred.has(at)) is some(both) {
     fail BadOption { message: "\"{plan.proposals[both].name}\" is both --with and --without" }
@@ -154,12 +166,8 @@ fn terms_for(plan: Study, options: ChooseOptions) -> (List<Proposal>, Terms) {
     Offer { cost, group: proposal.group, is_required: options.required.has(proposal.name) }
   })
 
-  var left: Int = options.budget
-  for offer in offers {
-    if offer.is_required { left -= offer.cost }
-    if left < 0 {
-      fail BadOption { message: "the --with proposals cost more than the budget" }
-    }
+  if offers.filter(offer => offer.is_required).sum(offer => offer.cost) > options.budget {
+    fail BadOption { message: "the --with proposals cost more than the budget" }
   }
 
   (proposals, Terms { offers, budget: options.budget })
