@@ -174,6 +174,7 @@ pub proof fn order_is_ignored(
   claim zoning.credit(all_measures(proposals, package))
     == zoning.credit(all_measures(proposals, same))
 
+  // Each cut is a sum over the proposals, which can be added in any order.
   prove every zone in zoning.zones {
     cuts_of(proposals, package, zone.inside) == cuts_of(proposals, same, zone.inside)
   } by {

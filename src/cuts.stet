@@ -65,9 +65,7 @@ fn for_period(measures: [Measure], inside: [Text], source: Source, period: Perio
   claim result == min(taken_off(measures, inside, source, period), deepest)
 
   var total: Cut = 0
-  for done, measure in measures {
-    invariant total == min(taken_off(measures[..done], inside, source, period), deepest)
-
+  for measure in measures {
     if measure.source != source or not measure.periods.has(period) { continue }
     if measure.area is some(name) and not inside.has(name) { continue }
     total = add(total, u16(measure.reduction_db.units))

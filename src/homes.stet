@@ -89,16 +89,13 @@ simd fn count_below(
   totals.fill(0)
   var start: Size = 0
   while start < homes.size {
+    // Each cut has been tried on all the homes so far.
     invariant start <= homes.size
-    invariant every at, less in tried { totals[at] == below(homes[..start], less, weights, limit) }
+      and every at, less in tried { totals[at] == below(homes[..start], less, weights, limit) }
 
     end = min(start + lanes, homes.size)
     row = Row(homes[start..end])
     for at, less in tried {
-      invariant every i in 0..tried.size {
-        totals[i] == below(homes[..if i < at { end } else { start }], tried[i], weights, limit)
-      }
-
       proof row_has_its_homes(row, homes[start..end], less, weights, limit)
       totals[at] += row.below_after(less, weights, limit)
     }

@@ -172,8 +172,9 @@ pub fn list_allowed(terms: Terms, most: Size = max_packages) -> Packages {
   slots = terms.open_slots(found.required)
   spec required = found.required
   for done, alternatives in slots {
-    invariant identical(found.terms, terms)
     invariant affording.is_of(found.costs, found.costs.size, terms.budget)
+
+    // Every allowed package that fills only the slots so far has been listed.
     invariant are_all_from(found.members, terms, required, slots[..done])
 
     spec earlier = found.members
@@ -200,7 +201,6 @@ fn Packages.first(terms: Terms) -> Packages {
     panic("the required proposals make an allowed package")
   }
 
-  prove terms.allow(required)
   proof only_the_required(terms, required)
   Packages {
     required,
@@ -257,7 +257,6 @@ fn Packages.add_to_each(edit self, indexes: [Size], proposal: Size, cost: Cost) 
   claim every i, index in indexes { @members[before.size + i] == before[index] + [proposal] }
 
   for done, earlier in indexes {
-    invariant identical(@terms, old @terms)
     invariant before.is_prefix_of(@members) and @members.size == before.size + done
     invariant every i in 0..done { @members[before.size + i] == before[indexes[i]] + [proposal] }
 

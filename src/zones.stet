@@ -68,7 +68,6 @@ pub fn gather(layers: Layers, limit: Limit) -> Zoning {
 
   var found: HomesByAreas = Map(), covered = Coverage()
   for part in take parts {
-    invariant covered.holds_each_cell(layers)
     invariant stand_for(found, covered.tiles, layers.weights, limit.units)
 
     prove are_stripes_homes(part, layers, limit.units)
@@ -192,8 +191,6 @@ fn exposed_homes(city: City, today: [i16], limit: i16, start: Size, end: Size) -
 
   var homes = List<Home>()
   for cell in start..end {
-    invariant homes == exposed_between(city, limit, start, cell)
-
     if city.residents[cell] > 0 and today[cell] != gap and today[cell] >= limit {
       homes.push(Home(city, cell))
     }

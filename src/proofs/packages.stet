@@ -134,8 +134,6 @@ proof fn one_more_slot(
     is_in_slots(at, slots[..done + 1]) == (is_in_slots(at, slots[..done]) or slots[done].has(at))
   }
 
-  prove every package in after { is_from(package, required, slots[..done + 1]) }
-
   // A package that fills this slot was listed before without that proposal, which was then added.
   prove every package: List<Size> {
     if terms.allow(package) and is_from(package, required, slots[..done + 1]) {
@@ -147,11 +145,7 @@ proof fn one_more_slot(
       prove has_room(terms, required, package[row])
       dropping_is_allowed(terms, package, row)
       prove is_from(rest, required, slots[..done])
-      prove is_among(rest, before)
       listed_again(package, row, before, after, terms)
-    } else {
-      prove is_from(package, required, slots[..done])
-      prove is_among(package, before)
     }
   }
 }
@@ -171,7 +165,6 @@ proof fn listed_again(
   if before.first_where(listed => is_permutation(package.without(row), listed)) is some(listed) {
     prove is_permutation(package, listed + [package[row]])
     prove terms.cost(listed) == terms.cost(package.without(row))
-    prove after.has(listed + [package[row]])
   }
 }
 
@@ -185,8 +178,6 @@ proof fn every_slot_is_enough(
 
   claim every package: List<Size> {
     if terms.allow(package) { is_among(package, members) }
-  } by {
-    if terms.allow(package) { prove is_from(package, required, slots) }
   }
 }
 
@@ -196,7 +187,6 @@ pub proof fn order_is_ignored(terms: Terms, package: [Size], same: [Size]) {
   claim terms.allow(package) and terms.cost(package) == terms.cost(same)
   claim terms.in_order(package) == terms.in_order(same)
 
-  permutation_has_same_items(package, same)
   filter_same(
     range_list(0, terms.offers.size),
     at => includes(package, at),
@@ -212,9 +202,6 @@ proof fn sorted_is_in_order(terms: Terms, package: [Size]) {
   prove every at in package {
     range_list(0, terms.offers.size)[at] == at and includes(package, at)
   }
-
-  prove every at in package { terms.in_order(package).has(at) }
-  prove every at in terms.in_order(package) { includes(package, at) }
 
   same_members_sorted<Int>(package, terms.in_order(package), (a, b) => a < b)
 }

@@ -85,11 +85,6 @@ proof fn cut_is_what_reaches(
   prove every measure in measures {
     cuts.reaches(measure, inside) == measure.reaches(areas, cell)
   }
-
-  prove every period: Period {
-    cuts.taken_off(measures, inside, source, period)
-      == quieting.cut(measures, areas, source, period, cell)
-  }
 }
 
 proof fn run_is_like_its_homes(
