@@ -1,7 +1,8 @@
 # noisemap
 
 Adds road, rail and aircraft noise grids into one daily exposure map, and ranks quieting proposals by
-how many residents they bring below a level that you choose.
+how many residents they bring below a level that you choose. It also finds the best package of
+proposals within a budget.
 
 ## Try it
 
@@ -9,7 +10,8 @@ how many residents they bring below a level that you choose.
     python3 demo/make_town.py tmp/town
     tmp/noisemap map tmp/town --out tmp/maps
     tmp/noisemap rank tmp/town --below 55
-    tmp/noisemap map tmp/town --out tmp/barrier --proposal "Motorway barrier"
+    tmp/noisemap choose tmp/town --below 55 --budget 4500000
+    tmp/noisemap map tmp/town --out tmp/both --proposal "Quieter paving" --proposal "Motorway barrier"
 
 `map` writes the maps, which you can see by opening tmp/maps/maps.html, and counts the residents:
 
@@ -35,11 +37,36 @@ how many residents they bring below a level that you choose.
        4  Rail dampers             1,005.101         39,072.388
        5  No night flights           734.060         39,343.429
 
+Those counts don't add up, since proposals may help the same people, or help some only together.
+`choose` finds the package of proposals that brings the most residents below the level:
+
+    Residents at or above 55 dB today: 40,077.489
+    Residents lacking data, who aren't counted here: 120.279
+
+    Proposal                  Cost      Alone  Lost without it
+    Quieter paving       2,400,000  6,112.067        6,936.064
+    Slower main streets    150,000  2,073.491        2,461.667
+    Motorway barrier     1,800,000  5,239.541        5,675.362
+
+    Cost: 4,350,000 of 4,500,000
+    Brought below: 14,249.096
+    Still at or above: 25,828.393
+
+- "Alone" is `rank`'s count. "Lost without it" is how many fewer the package would help with just that
+  proposal dropped.
+- A package is allowed if it's within the budget, and has at most one proposal of each group, every
+  `--with NAME` and no `--without NAME`. Both options can be repeated.
+- A tie goes to the cheaper package, then to the one with fewer proposals, and then to the one that has
+  the study's earliest proposal on which they differ.
+- **If more than 1,048,576 packages are allowed, `choose` refuses,** and never guesses. So any twenty
+  proposals get an answer. For more, lower the budget or use `--with` and `--without`.
+- To map a package, give `map` a `--proposal` for each of its proposals.
+
 Every count is the exact sum of its cells. A table has no places if all of its counts are whole, three
 if they're all whole thousandths, and otherwise six.
 
-The program exits with 1 for a mistake in the study, 2 for a wrong command line, and 3 if its output
-couldn't be written.
+The program exits with 1 for a mistake in the study or too many packages, 2 for a wrong command line,
+and 3 if its output couldn't be written.
 
 ## A study
 
@@ -63,6 +90,8 @@ inside its last value, as from 75 to 7, can't be noticed.
   "proposals": [
     {
       "name": "Slower streets at night",
+      "cost": 150000,
+      "group": "speed limits",
       "measures": [{ "source": "road", "reduction_db": 2.5, "periods": ["night"], "area": "streets.asc" }]
     }
   ]
@@ -76,6 +105,10 @@ inside its last value, as from 75 to 7, can't be noticed.
   to be from 0 to 4,000,000. A study with more than a million million residents in all is refused.
 - A measure takes `reduction_db` off one source. It applies all day unless it lists `periods`, and
   everywhere unless it has an `area`, which is a grid with 1 where the change is heard and 0 elsewhere.
+- A `cost` is a whole number from 0 to a million million, as a budget is. Only `choose` needs it. A
+  `--without` proposal needs neither a cost nor its areas.
+- Proposals with the same `group` are alternatives, such as a low and a high barrier, and are never
+  chosen or mapped together. A proposal needn't have one.
 
 A cell's daily level is 10 log10 of the sum, over the sources and periods, of
 hours / 24 × 10^((level + penalty) / 10). With the numbers above, that's Lden.
@@ -105,6 +138,19 @@ hardly any more memory.
 A study takes longer, and up to a few bytes for each cell of each grid, if it has a mistake, a header
 or a value of over 1,000 bytes, or more grids than the system lets a program have open. Its grids are
 then loaded one at a time. Values with exponents, such as 5.53e1, are slow to read too.
+
+`choose`, with `--below 55` on the same machine:
+
+| Study | Allowed packages | Time | Memory |
+|-|-|-|-|
+| That city, with `--budget 1100000` | 573,864 | 2.0 s | 245 MB |
+| The demo town, with 5 citywide proposals and 15 small ones | 1,048,576 | 0.1 to 1.3 s | 130 to 270 MB |
+| The demo town, with 20 citywide proposals that all differ | 1,048,576 | 45 to 55 s | 130 MB |
+
+It keeps each inhabited cell that's at or above the level in memory, so a larger city does take more.
+Cells that are in the same areas are tried together, once for each different set of reductions that the
+packages come to there. So each proposal can double the time for the cells that it reaches. Twenty that
+all cover a large city could take over an hour, if the budget allows every mix.
 
 ## What's proved, and what's only tested
 
@@ -136,6 +182,12 @@ Proved:
   adding up the tiles. Whenever a citywide estimate gives an answer, it's the exact one. (ranking,
   sample, estimates)
 - **The ranking lists each proposal once,** and never behind one that helps fewer residents. (ranking)
+- **The chosen package is allowed, and no allowed package helps more residents, or as many for less
+  money,** or wins a tie with it. The costs, groups, budget, `--with` and `--without` become just the
+  terms that they should. (choosing, packages, main)
+- **A package is credited with exactly the residents that it brings below the level,** each once, by
+  the rule for one proposal. So is the package less any one of its proposals. That count is what a map
+  with those measures adds below the level. (choosing, credits, zones, homes, counts)
 - **The places that are chosen for some counts are the fewest that show them in full,** out of none,
   three and six. That each printed count fits them is checked on every call. (report)
 
@@ -151,6 +203,8 @@ Only tested:
 - That a study of more than a million million residents is refused, and that one of just that many isn't.
 - That the study's files, penalties, bands and proposals, and the chosen level, are the ones that the
   proved code is given, and that a core hands in each piece under its own grid and number.
+- That `choose` passes those terms on, and that `map` takes just the proposals that are named.
+- What `choose` and `map` refuse, and that the limit is exactly 1,048,576 packages.
 - How near two grids' edges have to be for them to cover the same ground.
 - That the maps, pictures and tables spell out what was worked out, with each cell in its place. Every
   cell of the demo town, and of a city of several stripes, is compared with a plain calculation.
