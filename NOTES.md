@@ -1,8 +1,8 @@
 # Notes
 
 ## Open questions about the spec
-- **May a `--without` proposal's area be a link to nothing, or lead out of the study's folder?** No. It
-  may be missing or unreadable, but those two are mistakes in the study, which every command refuses.
+- **Does a measure have "both entries" if one of `reduction_db` and `target_db` is null?** No. A null
+  counts as left out, as it does for an `area` or a `cost`. A measure with only a null is refused.
 
 ## Rules that must always hold
 1. Every resident is counted, to a millionth for each cell, in exactly one noise band or as lacking
@@ -19,13 +19,16 @@
    money.
 9. A package is credited with just the residents that it brings below the level, each once, as its own
    map shows them.
+10. The order of the measures in a proposal or a package never changes a cell's level.
+11. A target changes only its own source, in its own periods and area.
 
 ## Other rules
 - A cell's residents are rounded to millionths from their digits, however many there are. Levels are
   read as 64-bit floats and rounded to hundredths of a decibel, and an area's 0s and 1s to thousandths.
   A negative half rounds away from 0, and a value's range applies once it's rounded.
-- Levels have to be from -200 to 200 dB, penalties from 0 to 50 dB, reductions from 0 to 200 dB, and a
-  cell's residents from 0 to 4,000,000. Decibels in study.json and `--below` have at most two places.
+- Levels and targets have to be from -200 to 200 dB, penalties from 0 to 50 dB, reductions from 0 to
+  200 dB, and a cell's residents from 0 to 4,000,000. Decibels in study.json and `--below` have at most
+  two places.
 - The day, evening and night last 12, 4 and 8 hours, unless the study says otherwise.
 - Hours are whole numbers of at least 1 that add up to 24. There are at most 255 bands.
 - A grid needn't end with a line break.
@@ -40,12 +43,13 @@
 - A cell's band comes from its level as level.asc gives it, so the two always agree.
 - The loudest source is the one with the most daily energy, penalties included. A tie goes to road,
   and then to rail. Sources that are within 0.01 dB, from different levels, may come in either order.
-- The measures of a proposal or a package add up where they overlap, and stop at -200 dB. They also
-  lower a `gaps_db`.
+- Where the measures of a proposal or a package overlap, the lowest target counts, and then all of the
+  reductions come off, stopping at -200 dB. Both kinds also lower a `gaps_db`.
+- A target leaves alone a level that's already at or below it (rule 2), and a gap stays a gap (rule 5).
 - Proposals that help the same number of residents share a rank, and stay in the study's order.
 - A study is refused if it has an unknown name, two proposals with the same name, a measure for a
-  source that it lacks, a path or a link that leads out of its folder, or a link to nothing. `map`
-  doesn't mind if an area that it has no use for is missing.
+  source that it lacks, a path or a link that leads out of its folder, or a link to nothing, even in
+  a `--without` proposal. `map` doesn't mind if an area that it has no use for is missing.
 - Every command refuses a bad cost or an empty group. Names and groups are compared exactly.
 - `choose` needs the cost and the areas of every proposal that isn't `--without`, even one that the
   budget or a group rules out. Like `rank`, it refuses a study with no proposals.
