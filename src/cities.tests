@@ -43,9 +43,13 @@ fn random_levels(size: CitySize, edit rng: random.Rng) -> List<Level> {
   })
 }
 
-// Each Source's daily level in a cell, or none if the cell has a gap. `cut` says how many decibels
-// to take off first.
-pub fn plain_source_levels(city: City, cell: Int, cut: fn(Source, Period) -> F64) -> List<F64>? {
+// Each Source's daily level in a cell, or none if the cell has a gap. `quieted` says what each of
+// its levels comes to first.
+pub fn plain_source_levels(
+  city: City,
+  cell: Int,
+  quieted: fn(F64, Source, Period) -> F64,
+) -> List<F64>? {
   var by_source = List<F64>()
   for source in Source.all {
     grids = city.sources.get(source) else {
@@ -55,7 +59,7 @@ pub fn plain_source_levels(city: City, cell: Int, cut: fn(Source, Period) -> F64
 
     stored = [grids.day[cell], grids.evening[cell], grids.night[cell]]
     if stored.has(gap) { return none }
-    decibels = List.filled_by(3, at => F64(stored[at]) / 100.0 - cut(source, Period.all[at]))
+    decibels = List.filled_by(3, at => quieted(F64(stored[at]) / 100.0, source, Period.all[at]))
     by_source.push(plain.daily_level(decibels, [12, 4, 8], [0.0, 5.0, 10.0]))
   }
 
@@ -74,7 +78,11 @@ pub fn random_areas(size: CitySize, seed: u32) -> Areas {
 
 pub type Where = everywhere | scattered | end
 pub type Hundredths = Int where 0 <= it <= 1000
-pub data Step { source: Source, hundredths: Hundredths, only_in: Period?, area: Where }
+
+// These targets are below, among and above a random city's levels.
+pub type TargetHundredths = Int where 2500 <= it <= 7500
+pub type Effect = reduction(Hundredths) | target(TargetHundredths)
+pub data Step { source: Source, effect: Effect, only_in: Period?, area: Where }
 
 // A proposal that a test can generate.
 pub data Plan { steps: List<Step> } where steps.size <= 4
@@ -82,16 +90,31 @@ pub data Plan { steps: List<Step> } where steps.size <= 4
 pub fn Plan.measures(self) -> List<Measure> {
   @steps.map(step => Measure {
     source: step.source,
-    reduction_db: Decibels.units(step.hundredths),
+    reduction_db: if step.effect is :reduction(units) { Decibels.units(units) } else { none },
+    target_db: if step.effect is :target(units) { Decibels.units(units) } else { none },
     periods: if step.only_in is some(period) { [period] } else { [:day, :evening, :night] },
     area: if step.area is :everywhere { none } else { step.area.name },
   })
 }
 
-pub fn Plan.plain_reduction(self, areas: Areas, cell: Int, source: Source, period: Period) -> F64 {
-  @steps.sum(step => {
+pub fn Plan.plainly_quieted(
+  self,
+  today: F64,
+  areas: Areas,
+  cell: Int,
+  source: Source,
+  period: Period,
+) -> F64 {
+  var lowest = today, taken_off = 0.0
+  for step in @steps {
     is_inside = step.area is :everywhere or areas[step.area.name][cell] == 1
     applies = is_inside and step.source == source and (step.only_in else period) == period
-    if applies { F64(step.hundredths) / 100.0 } else { 0.0 }
-  })
+    if not applies { continue }
+    match step.effect {
+      :reduction(units) => taken_off += F64(units) / 100.0
+      :target(units) => lowest = min(lowest, F64(units) / 100.0)
+    }
+  }
+
+  lowest - taken_off
 }

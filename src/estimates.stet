@@ -1,6 +1,6 @@
-// A quick way to try citywide measures. It scales each period's energy, where the exact way lowers
-// the level and converts it again. The two differ a little, so it gives no answer for cells that
-// end up very close to the limit.
+// A quick way to try citywide reductions. It scales each period's energy, where the exact way
+// lowers the level and converts it again. The two differ a little, so it gives no answer for cells
+// that end up very close to the limit.
 part proofs/estimates
 
 import cpu/simd512
@@ -17,7 +17,7 @@ pub type Factors = [[F32; 3]; 3]
 spec fn citywide_cut(measures: [Measure], source: Source, period: Period) -> Int {
   measures
     .filter(measure => measure.source == source and measure.periods.has(period))
-    .sum(measure => measure.reduction_db.units)
+    .sum(measure => measure.reduction_db?.units else 0)
 }
 
 spec fn is_factor_for(factor: F32, cut: Int) -> Bool {
@@ -25,24 +25,28 @@ spec fn is_factor_for(factor: F32, cut: Int) -> Bool {
 }
 
 pub spec fn are_factors_for(found: Factors, measures: [Measure]) -> Bool {
-  (every measure in measures { measure.area is none }) and every source in 0..3 {
-    every period in 0..3 {
-      is_factor_for(
-        found[source][period],
-        citywide_cut(measures, Source.all[source], Period.all[period]),
-      )
+  (every measure in measures { measure.area is none and measure.target_db is none })
+    and every source in 0..3 {
+      every period in 0..3 {
+        is_factor_for(
+          found[source][period],
+          citywide_cut(measures, Source.all[source], Period.all[period]),
+        )
+      }
     }
-  }
 }
 
 // A deeper cut's factor would be too small for an F32 to hold well.
 const max_cut = 30_000
 
-// Returns none if a measure has an area, or a cut is too deep.
+// Returns none if a measure has an area or a target, or a cut is too deep.
 pub fn factors(measures: [Measure]) -> Factors? {
   claim if result is some(found) { are_factors_for(found, measures) }
 
-  if measures.any(measure => measure.area is not none) { return none }
+  if measures.any(measure => measure.area is not none or measure.target_db is not none) {
+    return none
+  }
+
   var found: Factors = [[1.0; 3]; 3]
   for source in Source.all {
     for period in Period.all {
@@ -57,7 +61,7 @@ fn factor(measures: [Measure], source: Source, period: Period) -> F32? {
   claim if result is some(found) { is_factor_for(found, citywide_cut(measures, source, period)) }
 
   applied = measures.filter(measure => measure.source == source and measure.periods.has(period))
-  hundredths = applied.sum(measure => measure.reduction_db.units)
+  hundredths = applied.sum(measure => measure.reduction_db?.units else 0)
   if hundredths > max_cut { none } else { F32(plain_energy(-hundredths)) }
 }
 

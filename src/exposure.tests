@@ -7,7 +7,7 @@ test "a city's maps and counts match the plain calculation" (size: CitySize, see
   var expected = Tally { by_band: [0, 0, 0, 0], lacking_data: 0 }
   for cell, residents in city.residents {
     (level, band, loudest) = (found.levels[cell], found.bands[cell], found.loudest[cell])
-    by_source = cities.plain_source_levels(city, cell, (_, _) => 0.0) else {
+    by_source = cities.plain_source_levels(city, cell, (today, _, _) => today) else {
       expect (level, band, loudest) == (levels.gap, bands.no_band, mixing.no_source)
       expected.lacking_data += residents
       continue

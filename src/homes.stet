@@ -12,12 +12,16 @@ import ./sounds { Heard, Sounds }
 // One cell's residents, and what they hear today.
 pub data Home { residents: Residents, road: Heard, rail: Heard, aircraft: Heard }
 
+spec fn period_after(today: Level, less: Cut) -> Level {
+  quieting.less(quieting.at_most(today, less.target), less.depth)
+}
+
 pub spec fn heard_after(today: Heard, less: ByPeriod<Cut>) -> Heard {
   heard = try today
   ByPeriod<Level> {
-    day: quieting.less(heard.day, less.day),
-    evening: quieting.less(heard.evening, less.evening),
-    night: quieting.less(heard.night, less.night),
+    day: period_after(heard.day, less.day),
+    evening: period_after(heard.evening, less.evening),
+    night: period_after(heard.night, less.night),
   }
 }
 
@@ -222,7 +226,11 @@ inline fn energy_after(today: RowLevels, less: ByPeriod<Cut>, weights: Weights) 
 }
 
 inline fn lowered(level: Level, less: Cut) -> Level {
-  claim result == quieting.less(level, less)
+  claim result == period_after(level, less)
 
-  if level == gap { gap } else { i16(max(i32(level) - i32(less), silence)) }
+  if level == gap {
+    gap
+  } else {
+    i16(max(i32(min(level, less.target)) - i32(less.depth), silence))
+  }
 }

@@ -11,6 +11,11 @@ test "each cut leaves as many residents below the limit as its own map does" (
     Measure { source: :road, reduction_db: Decibels.units(step * 31), area: none },
     Measure { source: Source.all[step % 3], reduction_db: 7, periods: [:night], area: none },
     Measure { source: Source.all[step / 3 % 3], reduction_db: 4, periods: [:day], area: none },
+    Measure {
+      source: Source.all[step / 2 % 3],
+      target_db: Decibels.units(7500 - step * 97),
+      area: none,
+    },
   ])
   expected = plans.map(measures => {
     var quieter = copy city

@@ -1,8 +1,8 @@
 // Quieting measures, and what they do to a source's levels.
 import cpu/simd512
-import ./bands { Edges }
+import ./bands { Edges, Limit }
 import ./exposure { City }
-import ./levels { Decibels, Level, gap, silence }
+import ./levels { Decibels, Level, gap, max_level, silence }
 import ./mixing { ByPeriod, Period, Source, Weights }
 import ./sounds { Heard, Sounds }
 
@@ -12,10 +12,16 @@ pub type Periods = List<Period> where it.size > 0, "can't be empty"
 // `area` names a grid of the cells where the measure is heard. Without one, that's all of them.
 pub data Measure {
   source: Source,
-  reduction_db: Reduction,
+  reduction_db: Reduction? = none,
+  target_db: Limit? = none,
   periods: Periods = [:day, :evening, :night],
   area: Text?,
 }
+  where (reduction_db is none) != (target_db is none),
+    "must have either reduction_db or target_db, but not both"
+
+// A target in hundredths of a decibel. `max_level` lowers nothing, and so stands for no target.
+pub type Target = i16 where silence <= it <= max_level
 
 // Each area's grid by its name, with 1 for the cells inside it and 0 for the rest. It may be
 // empty if no cell is inside.
@@ -26,7 +32,37 @@ pub spec fn Measure.reaches(self, areas: Areas, cell: Int) -> Bool {
   areas.get(name) is some(flags) and flags.get(cell) == 1
 }
 
-// How many hundredths of a decibel the measures take off one source, in one period and one cell.
+pub spec fn Measure.applies(self, areas: Areas, source: Source, period: Period, cell: Int) -> Bool {
+  @source == source and @periods.has(period) and @reaches(areas, cell)
+}
+
+// The lowest of the measures' targets for one source, in one period and one cell.
+pub spec fn lowest_target(
+  measures: [Measure],
+  areas: Areas,
+  source: Source,
+  period: Period,
+  cell: Int,
+) -> Target {
+  claim every measure in measures {
+    if measure.applies(areas, source, period, cell) and measure.target_db is some(target) {
+      result <= target.units
+    }
+  }
+
+  claim result == max_level or any measure in measures {
+    measure.applies(areas, source, period, cell)
+      and measure.target_db is some(target)
+      and result == target.units
+  }
+
+  last = measures.last() else return max_level
+  earlier = lowest_target(measures[..measures.size - 1], areas, source, period, cell)
+  target = last.target_db else return earlier
+  if last.applies(areas, source, period, cell) { min(earlier, i16(target.units)) } else { earlier }
+}
+
+// How many hundredths of a decibel the reductions take off one source, in one period and one cell.
 pub spec fn cut(
   measures: [Measure],
   areas: Areas,
@@ -37,16 +73,33 @@ pub spec fn cut(
   claim result >= 0
 
   measures.sum(measure => {
-    applies =
-      measure.source == source and measure.periods.has(period) and measure.reaches(areas, cell)
-    if applies { measure.reduction_db.units } else { 0 }
+    applies = measure.applies(areas, source, period, cell)
+    if applies { measure.reduction_db?.units else 0 } else { 0 }
   })
+}
+
+pub spec fn at_most(level: Level, target: Target) -> Level {
+  if level != gap and level > target { target } else { level }
 }
 
 pub spec fn less(level: Level, hundredths: Int) -> Level {
   require hundredths >= 0
 
   if level == gap { gap } else { i16(max(level - hundredths, silence)) }
+}
+
+// One source's level in one period and one cell. The lowest target counts, and then all of the
+// reductions come off.
+pub spec fn period_after(
+  today: Level,
+  measures: [Measure],
+  areas: Areas,
+  source: Source,
+  period: Period,
+  cell: Int,
+) -> Level {
+  target = lowest_target(measures, areas, source, period, cell)
+  less(at_most(today, target), cut(measures, areas, source, period, cell))
 }
 
 pub spec fn heard_after(
@@ -58,9 +111,9 @@ pub spec fn heard_after(
 ) -> Heard {
   heard = try today
   ByPeriod<Level> {
-    day: less(heard.day, cut(measures, areas, source, :day, cell)),
-    evening: less(heard.evening, cut(measures, areas, source, :evening, cell)),
-    night: less(heard.night, cut(measures, areas, source, :night, cell)),
+    day: period_after(heard.day, measures, areas, source, :day, cell),
+    evening: period_after(heard.evening, measures, areas, source, :evening, cell),
+    night: period_after(heard.night, measures, areas, source, :night, cell),
   }
 }
 
@@ -141,6 +194,30 @@ pub proof fn only_reach_matters(
     == sounds_after(today, measures, other_areas, other)
 }
 
+inline fn capped(level: Level, target: Target) -> Level {
+  if level == gap { gap } else { min(level, target) }
+}
+
+simd fn cap_all(edit cells: [Level], target: Target) {
+  claim every i in 0..cells.size { cells[i] == at_most((old cells)[i], target) }
+
+  simd512.enable()
+  for i in 0..cells.size { cells[i] = capped(cells[i], target) }
+}
+
+simd fn cap_inside(edit cells: [Level], area: [u8], target: Target) {
+  require area.size == cells.size
+
+  claim every i in 0..cells.size {
+    cells[i] == if area[i] == 1 { at_most((old cells)[i], target) } else { (old cells)[i] }
+  }
+
+  simd512.enable()
+  for i in 0..cells.size {
+    cells[i] = capped(cells[i], if area[i] == 1 { target } else { max_level })
+  }
+}
+
 inline fn lowered(level: Level, hundredths: i16) -> Level {
   require 0 <= hundredths <= 20_000
 
@@ -169,8 +246,8 @@ simd fn lower_inside(edit cells: [Level], area: [u8], reduction: Reduction) {
   }
 }
 
-// Applies the measures to one source's grid for one period. Where measures overlap, their
-// reductions add up.
+// Applies the measures to one source's grid for one period. The targets go first, so that the
+// measures' order doesn't matter.
 pub fn quiet(
   edit cells: [Level],
   source: Source,
@@ -183,22 +260,39 @@ pub fn quiet(
     cells[i] <= (old cells)[i] and (cells[i] == gap) == ((old cells)[i] == gap)
   }
 
-  // Each cell loses just what the measures take off this source, in this period and at that place.
+  // Each cell gets just what the measures do to this source, in this period and at that place.
   claim every i in 0..cells.size {
-    cells[i] == less((old cells)[i], cut(measures, areas, source, period, i))
+    cells[i] == period_after((old cells)[i], measures, areas, source, period, i)
   }
 
   for done, measure in measures {
     invariant every i in 0..cells.size {
-      cells[i] == less((old cells)[i], cut(measures[..done], areas, source, period, i))
+      cells[i] == at_most((old cells)[i], lowest_target(measures[..done], areas, source, period, i))
     }
 
+    target = measure.target_db else continue
     if measure.source != source or not measure.periods.has(period) { continue }
     if measure.area is some(name) {
       area = areas[name]
-      if not area.is_empty() { lower_inside(edit cells, area, measure.reduction_db) }
+      if not area.is_empty() { cap_inside(edit cells, area, i16(target.units)) }
     } else {
-      lower_all(edit cells, measure.reduction_db)
+      cap_all(edit cells, i16(target.units))
+    }
+  }
+
+  spec at_targets = cells
+  for done, measure in measures {
+    invariant every i in 0..cells.size {
+      cells[i] == less(at_targets[i], cut(measures[..done], areas, source, period, i))
+    }
+
+    reduction = measure.reduction_db else continue
+    if measure.source != source or not measure.periods.has(period) { continue }
+    if measure.area is some(name) {
+      area = areas[name]
+      if not area.is_empty() { lower_inside(edit cells, area, reduction) }
+    } else {
+      lower_all(edit cells, reduction)
     }
   }
 }

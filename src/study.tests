@@ -43,6 +43,22 @@ test "proposals that make no sense are refused" {
     == `"proposals[0].measures[0].periods": can't be empty`
 }
 
+test "a measure has either a reduction or a target" {
+  entries = each("", `, "target_db": null`, `, "target_db": 50, "reduction_db": 0`)
+  expect problem(with_measure(`"source": "road"` + entries))
+    == `"proposals[0].measures[0]": must have either reduction_db or target_db, but not both`
+  expect problem(with_measure(`"source": "road", "target_db": 50, "reduction_db": null`))
+    == "nothing"
+}
+
+test "a target is from -200 to 200 dB, with at most two places" {
+  deck = `"source": "road", "target_db": `
+  (written, units) = each(("-200", -20_000), ("0", 0), ("42.25", 4225), ("200", 20_000))
+  expect parse(with_measure(deck + written)).proposals[0].measures[0].target_db?.units == units
+  expect problem(with_measure(deck + each("-200.01", "200.01", "50.001", "1e30", `"low"`, "true")))
+    .starts_with(`"proposals[0].measures[0].target_db": `)
+}
+
 fn with_entry(entry: Str) -> Text {
   study_text(`, "proposals": [{"name": "Paving", "measures": [], ` + entry + "}]")
 }

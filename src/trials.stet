@@ -173,7 +173,7 @@ fn copy_quieted(
 ) {
   claim out.size == today.size
   claim every i, level in today {
-    out[i] == quieting.less(level, quieting.cut(measures, areas, source, period, i))
+    out[i] == quieting.period_after(level, measures, areas, source, period, i)
   }
 
   out.clear()
