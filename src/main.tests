@@ -413,7 +413,7 @@ test "a millionth of a resident breaks a tie, and less doesn't" with scenarios {
   })
 }
 
-// The rest of this file is about packages of proposals, also in a street.
+// These tests are about packages of proposals, also in a street.
 
 // Its one measure takes some decibels off a source, in the cells that are listed or else
 // everywhere.
@@ -799,5 +799,188 @@ test "too many packages are refused before any grid is read" with scenarios {
     expect try_choosing("--budget 0") == refusal(
       "more than 1,048,576 packages are allowed: try a lower budget, --with or --without"
     )
+  })
+}
+
+// The rest of this file is about targets, in a suburb of six cells with a motorway and an airport.
+
+const suburb_grids: [(Str, Str); 9] = [
+  ("r", "10 20 40 80 160 320"),
+  ("rd", "76 70 64 58 67 61"),
+  ("re", "73 67 61 55 64 58"),
+  ("rn", "68 62 56 51 59 53"),
+  ("ad", "42 42 42 45 50 56"),
+  ("ae", "41 41 41 43 47 53"),
+  ("an", "41 41 45 48 52 58"),
+  ("deck", "1 1 1 0 0 0"),
+  ("east", "0 0 1 1 1 0"),
+]
+
+const suburb_proposals = """
+  \{ "name": "Paving", "cost": 300, "measures": [\{ "source": "road", "reduction_db": 3 }] },
+  \{ "name": "Deck", "cost": 500, "measures": [\{ "source": "road", "target_db": 50, "area": "deck.asc" }] },
+  \{ "name": "Night agreement", "cost": 200, "measures": [\{ "source": "aircraft", "target_db": 40, "periods": ["night"] }] },
+  \{ "name": "Tunnel", "cost": 600, "measures": [\{ "source": "road", "target_db": 42.25, "area": "east.asc" }] }
+  """
+
+fn write_suburb(proposals: Str = suburb_proposals) {
+  for (name, words) in suburb_grids { write_file("suburb/{name}.asc", header + words) }
+  write_file(
+    "suburb/study.json",
+    """
+      \{
+        "residents": "r.asc",
+        "sources": \{
+          "road": \{ "day": "rd.asc", "evening": "re.asc", "night": "rn.asc" },
+          "aircraft": \{ "day": "ad.asc", "evening": "ae.asc", "night": "an.asc" }
+        },
+        "penalties_db": \{ "day": 0, "evening": 5, "night": 10 },
+        "proposals": [{proposals}]
+      }
+      """,
+  )
+}
+
+test "map takes a target by itself, or with other measures" with scenarios {
+  on_empty_machine(() => {
+    write_suburb()
+    expect run_command("map suburb -o out --proposal Deck") == CommandResult {
+      stdout: """
+        Band  Level              Residents
+           1  below 55 dB                0
+           2  55 to under 60 dB         70
+           3  60 to under 65 dB         80
+           4  65 to under 70 dB        480
+           5  70 to under 75 dB          0
+           6  75 dB or more              0
+              lacking data               0
+              total                    630
+
+        """,
+    }
+
+    all = "--proposal Tunnel --proposal Paving --proposal Deck --proposal 'Night agreement'"
+    expect run_command("map suburb -o out {all}") == CommandResult {
+      stdout: """
+        Band  Level              Residents
+           1  below 55 dB              310
+           2  55 to under 60 dB          0
+           3  60 to under 65 dB        320
+           4  65 to under 70 dB          0
+           5  70 to under 75 dB          0
+           6  75 dB or more              0
+              lacking data               0
+              total                    630
+
+        """,
+    }
+  })
+}
+
+test "rank and choose compare targets with reductions" with scenarios {
+  on_empty_machine(() => {
+    write_suburb()
+    expect run_command("rank suburb --below 60") == CommandResult {
+      stdout: """
+        Residents at or above 60 dB today: 630
+        Residents lacking data, who aren't counted here: 0
+
+        Rank  Proposal         Brought below  Still at or above
+           1  Tunnel                     280                350
+           2  Paving                      80                550
+           2  Night agreement             80                550
+           4  Deck                        70                560
+
+        """,
+    }
+
+    expect run_command("choose suburb --below 55 --budget 1000") == CommandResult {
+      stdout: """
+        Residents at or above 55 dB today: 630
+        Residents lacking data, who aren't counted here: 0
+
+        Proposal         Cost  Alone  Lost without it
+        Night agreement   200      0              160
+        Tunnel            600    120              280
+
+        Cost: 800 of 1,000
+        Brought below: 280
+        Still at or above: 350
+
+        """,
+    }
+  })
+}
+
+test "the order of a proposal's measures doesn't change its rank" with scenarios {
+  high = `{ "source": "road", "target_db": 50 }`
+  low = `{ "source": "road", "target_db": 42.25 }`
+  paving = `{ "source": "road", "reduction_db": 3 }`
+  extremes = """
+    \{ "source": "road", "target_db": -200 },
+    \{ "source": "road", "reduction_db": 200 },
+    \{ "source": "aircraft", "target_db": 0 }
+    """
+  proposals: List<(Text, Text)> = [
+    ("Target alone", high),
+    ("Target then reduction", "{high}, {paving}"),
+    ("Reduction then target", "{paving}, {high}"),
+    ("Low then high", "{low}, {high}"),
+    ("High then low", "{high}, {low}"),
+    ("Silence", extremes),
+  ]
+  written =
+    proposals.map(((name, measures)) => "\{ \"name\": \"{name}\", \"measures\": [{measures}] }")
+  on_empty_machine(() => {
+    write_suburb(written.join(", "))
+    expect run_command("rank suburb --below 55") == CommandResult {
+      stdout: """
+        Residents at or above 55 dB today: 630
+        Residents lacking data, who aren't counted here: 0
+
+        Rank  Proposal               Brought below  Still at or above
+           1  Silence                          630                  0
+           2  Low then high                    150                480
+           2  High then low                    150                480
+           4  Target then reduction             30                600
+           4  Reduction then target             30                600
+           6  Target alone                       0                630
+
+        """,
+    }
+  })
+}
+
+test "a target leaves a gap and a quieter cell alone, and lowers a gaps_db" with scenarios {
+  with_town(() => {
+    tunnel = study_json.replace(`"reduction_db": 10, "area": "south.asc"`, `"target_db": 40`)
+    write_file("town/study.json", tunnel)
+    expect run_command("map town -o out --proposal Barrier").exit_code == 0
+    expect read_file("out/level.asc") == header + "40.00 55.00 60.19\n51.57 -9999 75.00\n"
+
+    write_file("town/study.json", tunnel.replace(`"rail/n.asc"`, `"rail/n.asc", "gaps_db": 90`))
+    expect run_command("map town -o out --proposal Barrier").exit_code == 0
+    expect read_file("out/level.asc") == header + "40.00 55.00 60.19\n51.57 80.00 75.00\n"
+  })
+}
+
+test "every command says which measure has both entries, neither or a bad target" with scenarios {
+  either = `": must have either reduction_db or target_db, but not both`
+  (entries, problem) = each(
+    (`"target_db": 50, "reduction_db": 0,`, either),
+    ("", either),
+    (`"target_db": -200.01,`, `.target_db": must be -200 to 200`),
+  )
+  on_empty_machine(() => {
+    write_suburb(suburb_proposals.replace(`"target_db": 50,`, entries))
+    choosing_all = "choose suburb --below 55 --budget 1000"
+    for command in [
+      "map suburb -o out",
+      "rank suburb --below 55",
+      choosing_all,
+      "{choosing_all} --without Deck",
+    ] {
+      expect run_command(command) == refusal(`study.json: "proposals[1].measures[0]` + problem)
+    }
   })
 }
