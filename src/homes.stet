@@ -228,9 +228,9 @@ inline fn energy_after(today: RowLevels, less: ByPeriod<Cut>, weights: Weights) 
 inline fn lowered(level: Level, less: Cut) -> Level {
   claim result == period_after(level, less)
 
-  if level == gap {
-    gap
-  } else {
-    i16(max(i32(min(level, less.target)) - i32(less.depth), silence))
-  }
+  // This stays within 16 bits, so that one vector holds the whole row. A depth may not fit in an
+  // i16, but the result does, so the wrapping is exact.
+  silenced = i16(silence + Int(less.depth))
+  after = max(min(level, less.target), silenced) -% i16.wrap(less.depth)
+  if level == gap { gap } else { after }
 }
