@@ -88,3 +88,12 @@ for budget in [1500, 10**12]:
     assert helped == mapped_below(twenty, [row[0] for row in rows]) - mapped_below(twenty, [])
     assert all(lost > 0 for *_, lost in rows)
 assert helped == mapped_below(twenty, [plan["name"] for plan in twenty]) - mapped_below(twenty, [])
+
+# Half of them now give targets, which overlap each other and the reductions.
+for plan in twenty[::2]:
+    del plan["measures"][0]["reduction_db"]
+    plan["measures"][0]["target_db"] = rng.randrange(3500, 5500) / 100
+assert chosen(twenty, 55, 599) == plainly_chosen(twenty, 55, 599, 5)
+rows, _, helped = chosen(twenty, 55, 10**12)
+for names in [row[0] for row in rows], [plan["name"] for plan in twenty]:
+    assert helped == mapped_below(twenty, names) - mapped_below(twenty, [])

@@ -31,14 +31,20 @@ def counts_in(text):
     return [Decimal(count.replace(",", "")) for count in re.findall(r"[\d,]+\.\d{3}", text)]
 
 
+def quieted(level, measure):
+    if "reduction_db" in measure:
+        return level - measure["reduction_db"]
+    return measure["target_db"] if level > measure["target_db"] else level
+
+
 def plain_levels(measures):
     """Each cell's level, or nan for a gap."""
     total = [0.0] * len(residents)
     for (source, period), levels in grids.items():
-        for measure in measures:
+        for measure in sorted(measures, key=lambda measure: "reduction_db" in measure):
             if measure["source"] == source and period in measure.get("periods", HOURS):
                 area = read_grid(f"city/{measure['area']}") if "area" in measure else [1] * len(levels)
-                levels = [x - measure["reduction_db"] * inside for x, inside in zip(levels, area)]
+                levels = [quieted(x, measure) if inside else x for x, inside in zip(levels, area)]
         weight = HOURS[period] / 24 * 10 ** (study["penalties_db"][period] / 10)
         total = [energy + weight * 10 ** (x / 10) for energy, x in zip(total, levels)]
     return [10 * math.log10(energy) for energy in total]
@@ -68,6 +74,9 @@ citywide = {"source": "road", "reduction_db": 2.5, "periods": ["evening", "night
 strip = {"source": "road", "reduction_db": 6, "area": "area-11.asc"}
 other_strip = {"source": "road", "reduction_db": 4, "area": "area-13.asc"}
 proposals = {"Citywide": [citywide], "Local": [strip, strip, other_strip], "Mixed": [strip, citywide]}
+deck = {"source": "road", "target_db": 47.25, "area": "area-11.asc"}
+night_limits = [{"source": source, "target_db": 40, "periods": ["night"]} for source in ["road", "aircraft"]]
+proposals |= {"Limits": night_limits, "Deck": [citywide, deck, *night_limits]}
 study["proposals"] = [{"name": name, "measures": measures} for name, measures in proposals.items()]
 Path("city/study.json").write_text(json.dumps(study))
 
