@@ -5,7 +5,6 @@
 import parallel
 import ./cuts { Cuts }
 import ./homes
-import ./mixing { Period, Source }
 import ./packages { Packages }
 import ./quieting { Measure }
 import ./ranking { Proposal }
@@ -174,29 +173,34 @@ pub proof fn order_is_ignored(
   claim zoning.credit(all_measures(proposals, package))
     == zoning.credit(all_measures(proposals, same))
 
-  // Each cut is a sum over the proposals, which can be added in any order.
+  has_the_same_measures(proposals, package, same)
   prove every zone in zoning.zones {
     cuts_of(proposals, package, zone.inside) == cuts_of(proposals, same, zone.inside)
   } by {
-    prove every source: Source {
-      every period: Period {
-        cuts.taken_off(all_measures(proposals, package), zone.inside, source, period)
-          == cuts.taken_off(all_measures(proposals, same), zone.inside, source, period)
-      }
-    } by {
-      cut_is_by_proposal(proposals, package, zone.inside, source, period)
-      cut_is_by_proposal(proposals, same, zone.inside, source, period)
-    }
+    cuts.order_is_ignored(
+      all_measures(proposals, package),
+      all_measures(proposals, same),
+      zone.inside,
+    )
   }
 }
 
-proof fn cut_is_by_proposal(
-  proposals: [Proposal],
-  package: [Size],
-  inside: [Text],
-  source: Source,
-  period: Period,
-) {
-  claim cuts.taken_off(all_measures(proposals, package), inside, source, period)
-    == package.sum(at => cuts.taken_off(measures_at(proposals, at), inside, source, period))
+// Reordering a package's proposals only reorders its measures.
+proof fn has_the_same_measures(proposals: [Proposal], package: [Size], same: [Size]) {
+  require is_permutation(package, same)
+
+  spec ours = all_measures(proposals, package)
+  spec theirs = all_measures(proposals, same)
+  claim is_permutation(ours, theirs)
+
+  prove every measure in ours + theirs { ours.count_of(measure) == theirs.count_of(measure) } by {
+    count_is_by_proposal(proposals, package, measure)
+    count_is_by_proposal(proposals, same, measure)
+    permutation_sum(package, same, at => measures_at(proposals, at).count_of(measure))
+  }
+}
+
+proof fn count_is_by_proposal(proposals: [Proposal], package: [Size], measure: Measure) {
+  claim all_measures(proposals, package).count_of(measure)
+    == package.sum(at => measures_at(proposals, at).count_of(measure))
 }

@@ -138,3 +138,19 @@ fn add(first: Cut, second: Cut) -> Cut {
 pub proof fn measures_add_up(first: [Measure], second: [Measure], inside: [Text]) {
   claim of(first + second, inside) == of(first, inside).plus(of(second, inside))
 }
+
+pub proof fn order_is_ignored(measures: [Measure], same: [Measure], inside: [Text]) {
+  require is_permutation(measures, same)
+
+  claim of(measures, inside) == of(same, inside)
+
+  prove every source: Source {
+    every period: Period {
+      of_period(measures, inside, source, period) == of_period(same, inside, source, period)
+    }
+  } by {
+    prove lowest_target(measures, inside, source, period)
+      == lowest_target(same, inside, source, period)
+    prove taken_off(measures, inside, source, period) == taken_off(same, inside, source, period)
+  }
+}

@@ -192,6 +192,20 @@ pub proof fn only_reach_matters(
 
   claim sounds_after(today, measures, areas, cell)
     == sounds_after(today, measures, other_areas, other)
+
+  prove every source: Source {
+    every period: Period {
+      lowest_target(measures, areas, source, period, cell)
+        == lowest_target(measures, other_areas, source, period, other)
+    }
+  }
+
+  prove every source: Source {
+    every period: Period {
+      cut(measures, areas, source, period, cell)
+        == cut(measures, other_areas, source, period, other)
+    }
+  }
 }
 
 inline fn capped(level: Level, target: Target) -> Level {
