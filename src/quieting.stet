@@ -164,6 +164,53 @@ pub proof fn never_louder(city: City, measures: [Measure], areas: Areas, cell: I
   }
 }
 
+// The order of the measures never changes what's heard in a cell, or its daily level.
+pub proof fn order_is_ignored(
+  city: City,
+  measures: [Measure],
+  same: [Measure],
+  areas: Areas,
+  cell: Int,
+) {
+  require is_permutation(measures, same)
+
+  spec today = city.sounds(cell)
+  claim sounds_after(today, measures, areas, cell) == sounds_after(today, same, areas, cell)
+  claim level_after(city, measures, areas, cell) == level_after(city, same, areas, cell)
+
+  prove every source: Source {
+    every period: Period {
+      lowest_target(measures, areas, source, period, cell)
+        == lowest_target(same, areas, source, period, cell)
+    }
+  }
+
+  prove every source: Source {
+    every period: Period {
+      cut(measures, areas, source, period, cell) == cut(same, areas, source, period, cell)
+    }
+  }
+}
+
+// Wherever a measure stands among others, it changes only its own source, periods and area.
+pub proof fn nothing_else_changes(
+  today: Level,
+  earlier: [Measure],
+  measure: Measure,
+  later: [Measure],
+  areas: Areas,
+  source: Source,
+  period: Period,
+  cell: Int,
+) {
+  require source != measure.source
+    or not measure.periods.has(period)
+    or not measure.reaches(areas, cell)
+
+  claim period_after(today, earlier + [measure] + later, areas, source, period, cell)
+    == period_after(today, earlier + later, areas, source, period, cell)
+}
+
 pub proof fn unreached_source_stays(
   today: Heard,
   measures: [Measure],
@@ -272,6 +319,15 @@ pub fn quiet(
   // No level goes up, and no gap is made or filled.
   claim every i in 0..cells.size {
     cells[i] <= (old cells)[i] and (cells[i] == gap) == ((old cells)[i] == gap)
+  }
+
+  // No known level is left above a target that applies to it.
+  claim every measure in measures {
+    every i in 0..cells.size {
+      if measure.target_db is some(target) and measure.applies(areas, source, period, i) {
+        cells[i] == gap or cells[i] <= target.units
+      }
+    }
   }
 
   // Each cell gets just what the measures do to this source, in this period and at that place.
