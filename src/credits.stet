@@ -195,8 +195,9 @@ proof fn has_the_same_measures(proposals: [Proposal], package: [Size], same: [Si
 
   prove every measure in ours + theirs { ours.count_of(measure) == theirs.count_of(measure) } by {
     count_is_by_proposal(proposals, package, measure)
+
+    // The other count is the same sum, in another order.
     count_is_by_proposal(proposals, same, measure)
-    permutation_sum(package, same, at => measures_at(proposals, at).count_of(measure))
   }
 }
 

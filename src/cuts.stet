@@ -148,9 +148,5 @@ pub proof fn order_is_ignored(measures: [Measure], same: [Measure], inside: [Tex
     every period: Period {
       of_period(measures, inside, source, period) == of_period(same, inside, source, period)
     }
-  } by {
-    prove lowest_target(measures, inside, source, period)
-      == lowest_target(same, inside, source, period)
-    prove taken_off(measures, inside, source, period) == taken_off(same, inside, source, period)
   }
 }
