@@ -93,6 +93,11 @@ inside its last value, as from 75 to 7, can't be noticed.
       "cost": 150000,
       "group": "speed limits",
       "measures": [{ "source": "road", "reduction_db": 2.5, "periods": ["night"], "area": "streets.asc" }]
+    },
+    {
+      "name": "Motorway deck",
+      "cost": 9000000,
+      "measures": [{ "source": "road", "target_db": 50, "periods": ["day"], "area": "deck.asc" }]
     }
   ]
 }
@@ -103,8 +108,13 @@ inside its last value, as from 75 to 7, can't be noticed.
 - `hours` and `bands_db` may be left out, and are then as above. Each number starts a band.
 - Each cell's residents are rounded to a millionth of a person, with a half rounding up, and then have
   to be from 0 to 4,000,000. A study with more than a million million residents in all is refused.
-- A measure takes `reduction_db` off one source. It applies all day unless it lists `periods`, and
-  everywhere unless it has an `area`, which is a grid with 1 where the change is heard and 0 elsewhere.
+- A measure either takes `reduction_db` off one source, or brings it down to `target_db`. It applies all
+  day unless it lists `periods`, and everywhere unless it has an `area`, which is a grid with 1 where
+  the change is heard and 0 elsewhere. A measure with both entries, or neither, is refused.
+- A target is a level like those in the source's grids, before the period's penalty. It's from -200 to
+  200 dB, with at most two places. A level that's already lower stays as it is, and so does a gap.
+- Where the measures of a proposal or a package overlap, the lowest target counts, and then all of the
+  reductions come off. So a road at 70 dB, with that deck and 3 dB of quieter paving, comes to 47 dB.
 - A `cost` is a whole number from 0 to a million million, as a budget is. Only `choose` needs it. A
   `--without` proposal needs neither a cost nor its areas.
 - Proposals with the same `group` are alternatives, such as a low and a high barrier, and are never
@@ -145,12 +155,12 @@ then loaded one at a time. Values with exponents, such as 5.53e1, are slow to re
 |-|-|-|-|
 | That city, with `--budget 1100000` | 573,864 | 2.0 s | 245 MB |
 | The demo town, with 5 citywide proposals and 15 small ones | 1,048,576 | 0.1 to 1.3 s | 130 to 270 MB |
-| The demo town, with 20 citywide proposals that all differ | 1,048,576 | 45 to 55 s | 130 MB |
+| The demo town, with 20 citywide proposals that all differ | 1,048,576 | 45 to 55 s | 165 MB |
 
 It keeps each inhabited cell that's at or above the level in memory, so a larger city does take more.
-Cells that are in the same areas are tried together, once for each different set of reductions that the
-packages come to there. So each proposal can double the time for the cells that it reaches. Twenty that
-all cover a large city could take over an hour, if the budget allows every mix.
+Cells that are in the same areas are tried together, once for each different set of targets and
+reductions that the packages come to there. So each proposal can double the time for the cells that it
+reaches. Twenty that all cover a large city could take over an hour, if the budget allows every mix.
 
 ## What's proved, and what's only tested
 
@@ -166,8 +176,10 @@ Proved:
 - **A grid has exactly one value for each cell,** or it's refused. When grids are read in step, that's
   decided as the last of a grid's pieces arrives. Every grid also has the residents' rows and columns.
   (schedule, grid, layers)
-- **A measure takes off just its reduction,** from its own source, periods and area, down to -200 dB.
-  (quieting)
+- **A measure changes only its own source, in its own periods and area.** A level that's above the
+  lowest target there comes down to it, and then loses just the reductions, down to -200 dB. (quieting)
+- **The order of the measures in a proposal or a package never changes a cell's level.** (quieting,
+  credits)
 - **Quieting never raises a cell's daily level, or moves it into a louder band,** through all the
   conversions, sums and rounding. (quieting, sounds)
 - **A gap is never passed off as quiet.** A cell has no level, band or loudest source exactly when one
@@ -204,6 +216,8 @@ Only tested:
 - That the study's files, penalties, bands and proposals, and the chosen level, are the ones that the
   proved code is given, and that a core hands in each piece under its own grid and number.
 - That `choose` passes those terms on, and that `map` takes just the proposals that are named.
+- That a target is read as it's written, and that a measure with both entries, neither or a bad target is
+  refused.
 - What `choose` and `map` refuse, and that the limit is exactly 1,048,576 packages.
 - How near two grids' edges have to be for them to cover the same ground.
 - That the maps, pictures and tables spell out what was worked out, with each cell in its place. Every
