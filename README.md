@@ -164,65 +164,67 @@ reaches. Twenty that all cover a large city could take over an hour, if the budg
 
 ## What's proved, and what's only tested
 
-The proofs are about the code that an ordinary run uses. They start from the values that were read from
-the grids' text, once they're rounded. They end at the counts for the tables and at each stripe's cells
-for the maps, before those are spelled out. `stet prove --list-claims` lists them.
+The proofs are about the code that an ordinary run uses. They start from the grids' values, once those
+are read and rounded, and end at the counts and each cell's results, before those are written out.
+**Reading the files, and writing the maps and tables, are only tested.** Each rule names the modules
+that have its claims, and `stet prove --list-claims` lists them.
+
+Bands and counts go by a cell's daily level as level.asc gives it. So a cell that the formula puts within
+0.02 dB of a band's edge, or of `--below`, may be counted on either side.
 
 Proved:
-- **Every resident is counted once.** The counts that `map` prints add up to the residents of all the
-  tiles, each in the band of their own cell's level or as lacking data. A stripe's tiles hold each of
-  its cells once, in every grid. The schedule gives a stripe just its own cells of each grid, and never
-  gives one out twice. (census, tiles, schedule)
-- **A grid has exactly one value for each cell,** or it's refused. When grids are read in step, that's
-  decided as the last of a grid's pieces arrives. Every grid also has the residents' rows and columns.
-  (schedule, grid, layers)
+- **Every resident is counted once,** in the band of their own cell's level or as lacking data. (census,
+  tiles, schedule)
+- **A grid has exactly one value for each cell,** and the same rows and columns as the residents' grid,
+  or it's refused. (schedule, grid, layers)
 - **A measure changes only its own source, in its own periods and area.** A level that's above the
   lowest target there comes down to it, and then loses just the reductions, down to -200 dB. (quieting)
 - **The order of the measures in a proposal or a package never changes a cell's level.** (quieting,
   credits)
-- **Quieting never raises a cell's daily level, or moves it into a louder band,** through all the
-  conversions, sums and rounding. (quieting, sounds)
-- **A gap is never passed off as quiet.** A cell has no level, band or loudest source exactly when one
-  of its levels is a gap, and its residents then count as lacking data. No measure makes or fills a
-  gap. (exposure, sounds, counts)
+- **Quieting never raises a cell's daily level, or moves it into a louder band,** even by rounding.
+  (quieting, sounds)
+- **A gap is never passed off as quiet,** unless its source has a `gaps_db`, which is then taken as the
+  level there. A cell with any other gap has no level, band or loudest source, and its residents count
+  as lacking data. No other cell lacks data, and no measure makes or fills a gap. Recognizing a grid's
+  mark for no data is only tested. (rules, exposure, sounds, counts)
 - **A cell's daily level is within 0.02 dB of the formula above,** worked out in 64-bit floats from the
   rounded levels. This takes the standard library's `pow` to be right. (proofs/accuracy)
-- **Each cell of a stripe gets its own level, band and loudest source.** The loudest is the one with the
-  most daily energy, as the vector code works that out. (census, mixing)
+- **Each cell gets its own level, band and loudest source.** The loudest is the one with the most daily
+  energy by the program's own figures, so a near tie may go either way. (census, mixing)
 - **A proposal is credited with exactly the residents that it brings below the level,** and so with no
-  more than are exposed. That covers packing the inhabited cells, narrowing to an area's extent and
-  adding up the tiles. Whenever a citywide estimate gives an answer, it's the exact one. (ranking,
-  sample, estimates)
+  more than are at or above it today. The shortcuts that make `rank` quick never change a count.
+  (ranking, sample, estimates)
 - **The ranking lists each proposal once,** and never behind one that helps fewer residents. (ranking)
 - **The chosen package is allowed, and no allowed package helps more residents, or as many for less
-  money,** or wins a tie with it. The costs, groups, budget, `--with` and `--without` become just the
-  terms that they should. (choosing, packages, main)
-- **A package is credited with exactly the residents that it brings below the level,** each once, by
-  the rule for one proposal. So is the package less any one of its proposals. That count is what a map
-  with those measures adds below the level. (choosing, credits, zones, homes, counts)
-- **The places that are chosen for some counts are the fewest that show them in full,** out of none,
-  three and six. That each printed count fits them is checked on every call. (report)
+  money.** Any other tie is settled as described above. (choosing, packages, main)
+- **A package is credited with exactly the residents that it brings below the level,** each once. A map
+  of the package shows that many more below the level than today's does. The count for the package with
+  any one proposal dropped is exact too. (choosing, credits, zones, homes, counts)
+- **A table has the fewest decimal places that show its counts in full,** out of none, three and six.
+  That's proved for the counts that the places are chosen from. That every printed count fits them is
+  checked on every call. (report)
 
-Checked on every run, since a proof can't follow work from one core to another. A failure would be a
-bug, and stops the program before it prints a table or replaces a map.
-- The cores don't stop until every piece of every grid has arrived, and every stripe has been given out.
-- The stripes that are added up follow each other from the city's first cell to its last.
+The city is shared among the processor's cores in stripes of rows, and a proof can't follow work from one
+core to another. So two things that the rules above rely on are checked on every run. A failure would be
+a bug, and stops the program before it prints a table or replaces a map.
+- Every grid was read to its end, and every stripe was handed to a core.
+- The stripes that are added up cover the city from its first cell to its last, with none repeated.
 
 Only tested:
-- Reading the grids' text: that each word is in one piece and gets the right value, that a mark for no
-  data is recognized, and that an unreadable value is refused. The fast reader is compared with a plain
-  one, and the counts of random censuses with exact arithmetic on their digits.
-- That a study of more than a million million residents is refused, and that one of just that many isn't.
-- That the study's files, penalties, bands and proposals, and the chosen level, are the ones that the
-  proved code is given, and that a core hands in each piece under its own grid and number.
-- That `choose` passes those terms on, and that `map` takes just the proposals that are named.
-- That a target is read as it's written, and that a measure with both entries, neither or a bad target is
-  refused.
-- What `choose` and `map` refuse, and that the limit is exactly 1,048,576 packages.
+- That each value in a grid is found once and read rightly, and that an unreadable one is refused. The
+  fast reader is compared with a plain one, and the counts of random censuses with exact arithmetic.
+- That each piece of a grid that a core reads is put in the right place, in the right grid.
+- That the proved code is given what you asked for: the study's grids, hours, penalties, `gaps_db`, bands
+  and measures, the level for `--below`, and just the proposals that `map` is told to take. It's proved
+  that the costs, groups, budget, `--with` and `--without` become the right terms for a package, but only
+  tested that `choose` then uses those terms.
+- That a measure with both entries, neither or a bad target is refused, and whatever else `choose` and
+  `map` refuse.
+- That the limits are exactly a million million residents and 1,048,576 packages.
 - How near two grids' edges have to be for them to cover the same ground.
-- That the maps, pictures and tables spell out what was worked out, with each cell in its place. Every
-  cell of the demo town, and of a city of several stripes, is compared with a plain calculation.
+- That the maps, pictures and tables show what was worked out, with each cell in its place. That includes
+  the subtractions for "Still at or above" and "Lost without it". Every cell of the demo town, and of a
+  city of several stripes, is compared with a plain calculation.
 - That the maps never overwrite the study's files. It's only proved that their folder is checked first.
 - That each map is replaced whole, despite a kill, a power cut or a failing disk.
-- That a run finishes, that it accepts a valid study, and that estimates settle the cells that aren't
-  very near the limit.
+- That a run finishes, that it accepts a valid study, and that `rank`'s shortcuts settle most cells.
