@@ -413,6 +413,73 @@ test "a millionth of a resident breaks a tie, and less doesn't" with scenarios {
   })
 }
 
+// These tests are about marks for no data, also in a street.
+
+// Puts a mark for no data at the end of a grid's header.
+fn set_mark(name: Str, mark: Str) {
+  text = read_file("street/{name}.asc") else panic("the grid is written first")
+  write_file("street/{name}.asc", text.replace("\n", " NODATA_value {mark}\n"))
+}
+
+test "a level that's the same 32-bit float as the mark is a gap" with scenarios {
+  on_empty_machine(() => {
+    write_street("1 100 20 4 8 16", "70 -99.90000152587890625 -99.900002 -99.9001 -99 -99.9")
+    set_mark("road", "-99.9")
+    expect mapped_counts() == ["12", "0", "1", "136", "149"]
+
+    write_street("1 100 -3.4028235e+38 7", "70 -3.4028234663852886e+38 60 60")
+    set_mark("residents", "-3.4028234663852886e+38")
+    set_mark("road", "-3.4028235e+38")
+    expect mapped_counts() == ["0", "7", "1", "100", "108"]
+
+    write_street("1 100", "70 -9999.01")
+    expect run_command("map street -o out")
+      == refusal(`road.asc: row 1, column 2 is "-9999.01", but must be a level from -200 to 200 dB`)
+  })
+}
+
+test "a gap with fewer digits than its mark takes the gaps_db" with scenarios {
+  on_empty_machine(() => {
+    write_schemes("1 100 20 4", "70 -99.9 -99.90 -99.91", [Scheme { name: "Paving", less: 3 }])
+    set_mark("road", "-99.90000152587890625")
+    plan = read_file("street/study.json") else panic("it was just written")
+    write_file("street/study.json", plan.replace(`"road": {`, `"road": { "gaps_db": 56,`))
+    expect run_command("rank street --below 55").stdout == """
+      Residents at or above 55 dB today: 121
+      Residents lacking data, who aren't counted here: 0
+
+      Rank  Proposal  Brought below  Still at or above
+         1  Paving              120                  1
+
+      """
+  })
+}
+
+test "an area's mark is a 32-bit float too, and a larger mark still matches" with scenarios {
+  on_empty_machine(() => {
+    write_schemes("1 100 20 4", "60 60 -1.7976931348623157e+308 60", [
+      Scheme { name: "Barrier", cost: 5, less: 8, cells: [0] },
+    ])
+    set_mark("road", "-1.7976931348623157e+308")
+    write_row("Barrier", "1 -9999.900390625 1 1")
+    set_mark("Barrier", "-9999.9")
+    plan = read_file("street/study.json") else panic("it was just written")
+    write_file("street/study.json", plan.replace(`"area"`, `"target_db": null, "area"`))
+    expect chosen("--budget 5") == """
+      Residents at or above 55 dB today: 105
+      Residents lacking data, who aren't counted here: 20
+
+      Proposal  Cost  Alone  Lost without it
+      Barrier      5      5                5
+
+      Cost: 5 of 5
+      Brought below: 5
+      Still at or above: 100
+
+      """
+  })
+}
+
 // These tests are about packages of proposals, also in a street.
 
 // Its one measure takes some decibels off a source, in the cells that are listed or else
