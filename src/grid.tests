@@ -309,3 +309,96 @@ test "a file that the pieces give up on is still read" {
   expect read_file("grid.asc", AnyValue<Hundredths> {}).pieces.flat_map(piece => all_of(piece))
     == [100, 200, 300, 400]
 }
+
+// The rest of this file draws marks for no data, and says from the floats themselves what's a gap.
+
+// Many of these are where a value's last place is rounded, or are lone digits.
+fn random_float(edit rng: random.Rng) -> F32 {
+  size = match rng.below(7) {
+    0 => F32(rng.below(10))
+    1 => F32(F64(rng.below(2000)) / 10.0)
+    2 => F32(F64(rng.below(20_000) * 10 + 5) / 1000.0)
+    3 => F32(F64(rng.below(20_000) * 10 + 5) / 10_000.0)
+    4 => F32(F64(rng.below(400_000_000)) / 100.0)
+    5 => F32.max_value()
+    else => F32.from_bits(u32(rng.below(0x7f80_0000)))
+  }
+
+  if rng.below(3) == 0 { -size } else { size }
+}
+
+// A number that's this many steps from a float, in one of the ways that programs write one.
+fn spelled(float: F32, steps: F64, edit rng: random.Rng) -> Text {
+  next = float.nextafter(if steps < 0.0 { -F32.infinity() } else { F32.infinity() })
+  step = if next.is_finite() { (F64(next) - F64(float)).abs() } else { (2.0).powi(104) }
+  number = F64(float) + steps * step
+  if steps == 0.0 and rng.below(2) == 0 { return "{float}" }
+  if number.abs() > 0.001 and rng.below(2) == 0 { number.to_fixed(20) } else { "{number}" }
+}
+
+fn grid_of(words: [Text], mark: Str) -> Text {
+  frame_lines = header.replace("ncols 2\nnrows 2", "ncols {words.size}\nnrows 1")
+  "{frame_lines}NODATA_value {mark}\n{words.join(" ")}\n"
+}
+
+// Both readers have to agree, even about refusing the grid.
+fn cells_in<D: Decimal>(text: Str) -> List<Int>? {
+  Fs.files["grid.asc"] = text.bytes
+  found = read_in_pieces("grid.asc", usual_piece_size, AnyValue<D> {})
+  cells = read<D, Int>(text, "", value => units(value)).cells catch _ {
+    expect found is none
+    return none
+  }
+
+  expect found.map(it => it.pieces.flat_map(piece => all_of(piece))) == cells
+  cells
+}
+
+// A word that isn't a gap is read just as in a grid that has no mark.
+fn expect_gaps<D: Decimal>(mark: Str, gaps: [Text], others: [Text], edit rng: random.Rng) {
+  var known = gaps.map(word => (word, no_value))
+  for word in others {
+    if cells_in<D>(grid_of([word], "nan")) is some(cells) {
+      known.push((word, cells[0]))
+    } else {
+      expect cells_in<D>(grid_of([word], mark)) is none
+    }
+  }
+
+  var row = List<(Text, Int)>()
+  for _ in 0..100 {
+    row.grow_by(if rng.below(20) == 0 { 150 } else { 1 }, known[rng.below(known.size)])
+  }
+
+  expect cells_in<D>(grid_of(row.map(it => it.0), mark)) == row.map(it => it.1)
+}
+
+test "a value is a gap just if it's the same 32-bit float as the mark" (seed: u32) {
+  var rng = random.new(seed)
+  float = random_float(edit rng)
+  gaps = [0.0, 0.0, -0.49, -0.2, 0.2, 0.49].map(steps => spelled(float, steps, edit rng))
+  others = [-3.0, -1.0, -0.51, 0.51, 1.0, 3.0].map(steps => spelled(float, steps, edit rng))
+  mark = gaps[rng.below(gaps.size)]
+  expect_gaps<Hundredths>(mark, gaps, others, edit rng)
+  expect_gaps<Thousandths>(mark, gaps, others, edit rng)
+  expect_gaps<Millionths>(mark, gaps, others, edit rng)
+}
+
+test "a lone digit is a gap if the mark rounds to it" {
+  words = List<Text>.filled_by(200, at => "{at % 10}")
+  expect cells_in<Millionths>(grid_of(words, each("9.0000004", "8.9999996")))
+    == List.filled_by(200, at => if at % 10 == 9 { no_value } else { at % 10 * 1_000_000 })
+}
+
+test "a mark that's too large for a 32-bit float only matches itself" {
+  expect cells_in<Hundredths>(grid_of(["1e39", "10.0e38"], "1e39")) == [no_value, no_value]
+  expect cells_in<Hundredths>(grid_of([each("1.00000001e39", "2e39", "3.4028235e38")], "1e39"))
+    is none
+}
+
+test "a value is rounded to 32 bits from its digits, but the same 64-bit float is always a gap" {
+  // The floats next to 64 + 2^-18 are 64 and 64 + 2^-17.
+  (below, above) = ("64.00000381469726562499999", "64.00000381469726562500001")
+  expect cells_in<Hundredths>(grid_of([below, above], "64")) == [no_value, 6400]
+  expect cells_in<Hundredths>(grid_of([below, above], below)) == [no_value, no_value]
+}
