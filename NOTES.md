@@ -34,8 +34,9 @@
 - A grid needn't end with a line break.
 - A gap in a source's grid is unknown, so the cell lacks data even if the other sources are known
   there, unless that source has a `gaps_db`.
-- A value means "no data" if it's the header's NODATA_value (-9999 if there's none), or nan. In the
-  residents' grid that's nobody, and in an area it's outside. The maps write -9999 for it.
+- A value and the mark for no data are each rounded to 32 bits straight from their digits. They also
+  match if they're the same 64-bit float. In the residents' grid no data is nobody, and in an area it's
+  outside. The maps write -9999 for it.
 - Two grids cover the same ground if they have the same rows and columns, and their edges are within
   a hundredth of a cell. The maps take their position from the residents' grid.
 - A cell that's exactly at a level isn't below it. 55.00 dB is in the band that starts at 55, and a

@@ -74,6 +74,11 @@ A study is a folder with a study.json and the grids that it names. Grids are Esr
 and all have to cover the same cells. A grid needn't end with a line break, so a file that was cut off
 inside its last value, as from 75 to 7, can't be noticed.
 
+A value means "no data" if it's nan, or if it rounds to the same 32-bit float as the header's
+NODATA_value, which is -9999 if there's none. So -99.90000152587890625 is a gap under a mark of -99.9. A
+mark that's too large for a 32-bit float has to match as a 64-bit one. **Any other value is taken at its
+word:** -99 is a very quiet level unless it's the mark, so check that the header has the right one.
+
 ```json
 {
   "residents": "residents.asc",

@@ -57,13 +57,26 @@ pub fn Frame.describe(self) -> Text {
 // The names in a header.
 type Field = ncols | nrows | xllcorner | xllcenter | yllcorner | yllcenter | cellsize | nodata_value
 
-// The value that marks a cell that has none, and one way to spell it.
-data NoData { value: F64, word: Text }
+// The value that marks a cell that has none, and one way to spell it. Programs keep it as a 32-bit
+// `float`, and write that with more or fewer digits. `below` and `above` are the floats beside it.
+// All three are nan, which matches nothing, if it's too large for one.
+data NoData { value: F64, word: Text, float: F32, below: F64, above: F64 }
+
+fn NoData.new(value: F64, word: Str) -> NoData {
+  float = word.to_f32() else F32.nan()
+  (below, above) = (float.nextafter(-F32.infinity()), float.nextafter(F32.infinity()))
+  NoData { value, word, float, below, above }
+}
+
+// `number` is the word as a 64-bit float. Few are near enough to need reading again.
+fn NoData.matches(self, word: [u8], number: F64) -> Bool {
+  number == @value or number.is_nan() or (@below < number < @above and word.to_f32() == @float)
+}
 
 // `size` is in bytes.
 data Header { frame: Frame, no_data: NoData, size: Size }
 
-const usual_no_data = NoData { value: -9999.0, word: "-9999" }
+const usual_no_data = NoData(-9999.0, "-9999")
 const blanks = ascii_set(" \t\r\n")
 
 // Returns the next word, and moves `at` past it. The word is empty at the end of the text.
@@ -93,10 +106,7 @@ fn read_header(text: [u8]) -> Header {
     if fields.has(field) { fail Invalid { message: "the header has {name} twice" } }
     fields[field] = to_number(word)
       else fail Invalid { message: "{name} is {quoted(word)}, which isn't a number" }
-    if field is :nodata_value {
-      no_data = NoData { value: fields[field], word: word.utf8_lossy() }
-    }
-
+    if field is :nodata_value { no_data = NoData(fields[field], word.utf8_lossy()) }
     at = after
   }
 
@@ -149,8 +159,8 @@ pub fn read<D: Decimal, T: Plain>(text: [u8], expected: Str, to_cell: fn(D?) -> 
   var cells = List<T>(), at = header.size
   while cells.size < frame.cell_count() {
     word = next_word(text, edit at)
-    cell = read_cell(word, header.no_data.value, to_cell)
-      else fail refusal(word, cells.size, frame, expected)
+    cell =
+      read_cell(word, header.no_data, to_cell) else fail refusal(word, cells.size, frame, expected)
     cells.push(cell)
   }
 
@@ -161,9 +171,9 @@ pub fn read<D: Decimal, T: Plain>(text: [u8], expected: Str, to_cell: fn(D?) -> 
   Grid { frame, cells }
 }
 
-fn read_cell<D: Decimal, T: Plain>(word: [u8], no_data: F64, to_cell: fn(D?) -> T?) -> T? {
+fn read_cell<D: Decimal, T: Plain>(word: [u8], no_data: NoData, to_cell: fn(D?) -> T?) -> T? {
   number = try to_number(word)
-  if number == no_data or number.is_nan() { return to_cell(none) }
+  if no_data.matches(word, number) { return to_cell(none) }
   if D.places == 6 and number != 0.0 { return to_cell(try round_digits<D>(word)) }
   to_cell(try D.from_float(number, :half_up))
 }

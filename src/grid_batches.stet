@@ -16,10 +16,10 @@ type Halves = [u32; group_size]
 type Converted<T> { cells: [T; heads.max_words], unread: [u32; max_groups] }
 
 // What the vector code knows of the mark for no data: the head of its usual spelling, and the
-// units that it rounds to. Another value may round to those too, so it's left unread.
-type Mark { front: u32, back: u32, units: i32 }
+// units that are near it. Any other word with those units is left unread.
+type Mark { front: u32, back: u32, least: i32, most: i32 }
 
-fn Mark.new(word: [u8], units: Int?) -> Mark {
+fn Mark.new(word: [u8], near: NearMark) -> Mark {
   // No head is all ones, so nothing matches a word that its head can't tell from others: one that's
   // too long, or has a byte with no code of its own.
   var head = u64.max_value()
@@ -28,13 +28,17 @@ fn Mark.new(word: [u8], units: Int?) -> Mark {
     for byte in reverse word { head = (head << 8) | u64(heads.code_of(byte)) }
   }
 
+  // A head has at most nine digits, so it's never near a mark that doesn't fit.
   beyond_heads = i32.max_value()
   Mark {
     front: u32.wrap(head),
     back: u32(head >> 32),
-    units: i32.of(units else beyond_heads) else beyond_heads,
+    least: i32.of(near.least) else beyond_heads,
+    most: i32.of(near.most) else beyond_heads,
   }
 }
+
+inline fn Mark.is_near(self, units: i32) -> Bool { (@least <= units) & (units <= @most) }
 
 inline fn load_group(batch: Batch, group: Int, edit fronts: Halves, edit backs: Halves) {
   require 0 <= group < max_groups
@@ -81,7 +85,7 @@ simd fn convert_usual<R: Rule>(batch: Batch, rule: R, mark: Mark, edit out: Conv
       (front, back) = (fronts[lane], backs[lane])
       var fault = ((front & 0xf0f0_f0f0) ^ 0x1040_1010) | (back & 0x6060_6060)
       fault = if back >> 8 == 0x19_1914 { 1 } else { fault }
-      fault = if units[lane] == mark.units { 1 } else { fault }
+      fault = if mark.is_near(units[lane]) { 1 } else { fault }
       fault = if rule.small_cell(units[lane]) is none { 1 } else { fault }
       from_mark[lane] = (front ^ mark.front) | (back ^ mark.back)
       faults[lane] = min(fault, from_mark[lane])
@@ -163,7 +167,7 @@ simd fn convert_rest<R: Rule>(batch: Batch, rule: R, mark: Mark, edit out: Conve
       var fault = faults[lane] | (front & 0x2020_2040) | (~wholes[lane] & 0x1000_0000)
       fault |= (fractions[lane] | back) & 0x6060_6060
       fault = if front & 0xc0c0_c000 == 0 { 1 } else { fault }
-      fault = if units[lane] == mark.units { 1 } else { fault }
+      fault = if mark.is_near(units[lane]) { 1 } else { fault }
       fault = if rule.small_cell(units[lane]) is none { 1 } else { fault }
       from_mark[lane] = (front ^ mark.front) | (back ^ mark.back)
       faults[lane] = min(fault, from_mark[lane])
@@ -212,7 +216,7 @@ simd fn convert_digits<R: Rule>(
       word = u32(text.load_le16((group * group_size + lane) * 2) ^ 0x2030)
       units[lane] = i32(word & 0x0f) * scale
       var fault: u32 = if word > 9 { 1 } else { 0 }
-      fault = if units[lane] == mark.units { 1 } else { fault }
+      fault = if mark.is_near(units[lane]) { 1 } else { fault }
       faults[lane] = if rule.small_cell(units[lane]) is none { 1 } else { fault }
     }
 

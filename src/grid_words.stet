@@ -77,20 +77,33 @@ fn Remembered.new<T: Plain>(word: [u8], cell: T?) -> Remembered<T> {
   Remembered { bytes, size, cell }
 }
 
-// A value that only rounds to the mark for no data isn't that mark, so `near_no_data` is read
-// slowly.
+// The units that a value may round to if it means no data. Other values round to them too, so only
+// `read_cell` can tell.
+data NearMark { least: Int, most: Int }
+
+fn NoData.near<D: Decimal>(self) -> NearMark {
+  if D.from_float(@below, :half_up) is some(least)
+      and D.from_float(@above, :half_up) is some(most) {
+    return NearMark { least: least.units, most: most.units }
+  }
+
+  // The mark is nan, or far beyond any word that's read quickly.
+  NearMark { least: Int.max_value(), most: Int.max_value() }
+}
+
 inline fn read_word<R: Rule>(
   text: [u8],
   rule: R,
-  no_data: F64,
-  near_no_data: R.Value?,
+  no_data: NoData,
+  near: NearMark,
   edit last: Remembered<R.Cell>,
 ) -> R.Cell? {
   require text.size > heads.padding
 
   matched = masks.bitmask_x32(lane => text[lane] != last.bytes[lane]).trailing_zeros()
   if matched >= last.size and is_blank(text[last.size]) { return last.cell }
-  if quick_number<R.Value>(text, 0) is some(number) and near_no_data != number {
+  if quick_number<R.Value>(text, 0) is some(number)
+      and not (near.least <= number.units <= near.most) {
     return rule.cell(number)
   }
 
@@ -178,8 +191,8 @@ simd fn read_cells<R: Rule>(
   gathering: Gathering,
 ) -> Runs<R.Cell>? {
   simd512.enable()
-  near_no_data = R.Value.from_float(no_data.value, :half_up)
-  mark = Mark(no_data.word, near_no_data?.units)
+  near = no_data.near<R.Value>()
+  mark = Mark(no_data.word, near)
   var cells = Runs.new<R.Cell>(), last = Remembered.new<R.Cell>(no_data.word, rule.absent())
   var batch = Batch()
   var out = Converted { cells: [rule.absent(); heads.max_words], unread: [0; max_groups] }
@@ -194,7 +207,7 @@ simd fn read_cells<R: Rule>(
     repeated = repeated_size(rest, period)
     if repeated >= long_run or short_runs_allowed > 0 {
       count = 1 + repeated / period
-      cells.repeat(try read_word(rest, rule, no_data.value, near_no_data, edit last), count)
+      cells.repeat(try read_word(rest, rule, no_data, near, edit last), count)
       at += count * period
       short_runs_allowed = if repeated >= long_run { 2 } else { short_runs_allowed - 1 }
       continue
@@ -206,7 +219,7 @@ simd fn read_cells<R: Rule>(
       if R.Value.places == 6 { batch.fill_necks(rest) }
       convert(batch, rule, mark, edit out)
       count = try read_unread(rest, batch, edit out, from_word => {
-        read_word(from_word, rule, no_data.value, near_no_data, edit last)
+        read_word(from_word, rule, no_data, near, edit last)
       })
 
       size = if count < batch.count { batch.start_of(count) } else { batch_size }
