@@ -3,6 +3,7 @@
 import fcntl
 import json
 import os
+import shutil
 import subprocess
 import tempfile
 import time
@@ -29,12 +30,17 @@ def new_study(**renamed):
     Path("town").mkdir()
     Path("town/study.json").write_text(json.dumps(study))
     for name in names.values():
+        Path("town", name).parent.mkdir(parents=True, exist_ok=True)
         Path("town", name).write_text(GRID)
 
 
-def map_to(out):
-    done = subprocess.run([os.environ["PROGRAM"], "map", "town", "--out", out], capture_output=True, text=True, timeout=60)
+def run(*arguments):
+    done = subprocess.run([os.environ["PROGRAM"], *arguments], capture_output=True, text=True, timeout=60)
     return done.returncode, done.stderr.splitlines()[-1:]
+
+
+def map_to(out):
+    return run("map", "town", "--out", out)
 
 
 def contents(folder):
@@ -77,6 +83,12 @@ for output, is_missing, out in product(MAPS, [False, True], ["town", "town/../to
 new_study()
 Path("town/study.json").write_bytes(STUDY["study.json"].replace(b': "area"', b': "maps/band.asc"'))
 expect_refusal("town/maps", 2, "--out would overwrite the study's maps/band.asc")
+
+# Nor can a link to that folder bring a map to where an area is missing.
+new_study(area="areas/loudest.asc")
+shutil.rmtree("town/areas")
+Path("town/areas").symlink_to("maps")
+expect_refusal("town/maps", 1, "areas/loudest.asc: areas is a link to nothing")
 
 # A grid that can't be reached is a mistake in the study, whatever is in the output folder.
 INVALID = "the path or the operation is invalid"
