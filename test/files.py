@@ -25,7 +25,7 @@ def new_study(**renamed):
         "residents": names["residents"],
         "sources": {"road": {period: names[period] for period in ["day", "evening", "night"]}},
         "penalties_db": {"day": 0, "evening": 5, "night": 10},
-        "proposals": [{"name": "Paving", "measures": [measure]}],
+        "proposals": [{"name": "Paving", "cost": 1, "measures": [measure]}],
     }
     Path("town").mkdir()
     Path("town/study.json").write_text(json.dumps(study))
@@ -44,7 +44,11 @@ def map_to(out):
 
 
 def contents(folder):
-    return {path.name: path.readlink() if path.is_symlink() else path.read_bytes() for path in Path(folder).iterdir()}
+    """All that's in a folder and below it."""
+    return {
+        path.name: path.readlink() if path.is_symlink() else contents(path) if path.is_dir() else path.read_bytes()
+        for path in Path(folder).iterdir()
+    }
 
 
 def expect_refusal(out, code, message):
@@ -89,6 +93,38 @@ new_study(area="areas/loudest.asc")
 shutil.rmtree("town/areas")
 Path("town/areas").symlink_to("maps")
 expect_refusal("town/maps", 1, "areas/loudest.asc: areas is a link to nothing")
+
+# Any step of a grid's path may be a link, but every command refuses one that leads to nothing.
+WITHOUT_AREA = [["map", "town", "--out", "town/maps"], ["choose", "town", "--below=55", "--budget=1", "--without=Paving"]]
+WITH_AREA = [
+    ["map", "town", "--out", "town/maps", "--proposal=Paving"],
+    ["rank", "town", "--below=55"],
+    ["choose", "town", "--below=55", "--budget=1"],
+]
+for job, name, step in product(GRIDS, ["a/b/band.asc", "./a//b/./band.asc"], ["a", "a/b", "a/b/band.asc"]):
+    for target in ["maps", "maps/deeper", "another-link", "/absolute"]:
+        new_study(**{job: name})
+        link = Path("town", step)
+        moved = link.rename(link.with_name("moved"))
+        link.with_name("another-link").symlink_to("gone")
+        link.symlink_to(link.absolute().with_name("gone") if target == "/absolute" else target)
+        before = contents(".")
+        culprit = "it's" if step == "a/b/band.asc" else f"{step} is"
+        for command in WITHOUT_AREA + WITH_AREA:
+            result = run(*command)
+            assert result == (1, [f"noisemap: {name}: {culprit} a link to nothing"]), (command, step, target, result)
+            assert contents(".") == before
+
+    link.unlink()
+    link.symlink_to(moved.name)
+    for command in WITHOUT_AREA + WITH_AREA:
+        assert run(*command) == (0, []), (command, step)
+
+    # An area that isn't needed may be simply missing, and so may its folder.
+    link.unlink()
+    for command in WITHOUT_AREA + WITH_AREA:
+        is_needed = job != "area" or command in WITH_AREA
+        assert run(*command) == ((1, [f"noisemap: {name}: no such file or folder"]) if is_needed else (0, []))
 
 # A grid that can't be reached is a mistake in the study, whatever is in the output folder.
 INVALID = "the path or the operation is invalid"
