@@ -49,8 +49,9 @@
 - A target leaves alone a level that's already at or below it (rule 2), and a gap stays a gap (rule 5).
 - Proposals that help the same number of residents share a rank, and stay in the study's order.
 - A study is refused if it has an unknown name, two proposals with the same name, a measure for a
-  source that it lacks, a path or a link that leads out of its folder, or a link to nothing, even in
-  a `--without` proposal. `map` doesn't mind if an area that it has no use for is missing.
+  source that it lacks, a path or a link that leads out of its folder, or a link to nothing anywhere
+  along a grid's path, even in a `--without` proposal. An area that isn't needed may be missing, and so
+  may its folder.
 - Every command refuses a bad cost or an empty group. Names and groups are compared exactly.
 - `choose` needs the cost and the areas of every proposal that isn't `--without`, even one that the
   budget or a group rules out. Like `rank`, it refuses a study with no proposals.

@@ -25,9 +25,20 @@ pub fn read_study(folder: Path) -> Study {
 // A file may be missing until it's needed. But it has to be known where its name leads, to keep the
 // maps away from there.
 fn check_name(folder: Path, name: Str) {
-  path = path_of(folder, name)
-  is_broken_link = (io.stat(path) is none and io.exists(path)) catch e { fail unreadable(name, e) }
-  if is_broken_link { fail BadInput { message: "{name}: it's a link to nothing" } }
+  relative = folder.relative_path_of(name) catch _ { fail outside(name) }
+  found = link_to_nothing(folder, relative) catch io.Error(e) { fail unreadable(name, e) }
+  link = found else return
+  culprit: Text = if link == relative { "it's" } else { "{link} is" }
+  fail BadInput { message: "{name}: {culprit} a link to nothing" }
+}
+
+// The start of a relative path, or all of it, that's a link to nothing.
+fn link_to_nothing(folder: Path, relative: Str) -> Text? {
+  path = try folder.inside(relative)
+  if io.stat(path) is not none { return none }
+  if io.exists(path) { return relative }
+  (parent, some(_)) = relative.cut_last('/') else return none
+  link_to_nothing(folder, parent)
 }
 
 data Wanted { name: Text, kind: Kind }
@@ -123,9 +134,11 @@ fn load_all(folder: Path, wanted: [Wanted]) -> List<Layer> {
 }
 
 pub fn path_of(folder: Path, name: Str) -> Path {
-  folder.resolve_inside(name) catch _ {
-    fail BadInput { message: "{name}: it must be a path inside the study's folder" }
-  }
+  folder.resolve_inside(name) catch _ { fail outside(name) }
+}
+
+fn outside(name: Str) -> BadInput {
+  BadInput { message: "{name}: it must be a path inside the study's folder" }
 }
 
 fn unreadable(name: Str, error: io.Error) -> BadInput {

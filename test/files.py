@@ -126,6 +126,11 @@ for job, name, step in product(GRIDS, ["a/b/band.asc", "./a//b/./band.asc"], ["a
         is_needed = job != "area" or command in WITH_AREA
         assert run(*command) == ((1, [f"noisemap: {name}: no such file or folder"]) if is_needed else (0, []))
 
+# An unneeded area may even name the study's folder.
+new_study()
+Path("town/study.json").write_bytes(Path("town/study.json").read_bytes().replace(b': "area"', b': "."'))
+assert map_to("maps") == (0, [])
+
 # A grid that can't be reached is a mistake in the study, whatever is in the output folder.
 INVALID = "the path or the operation is invalid"
 for job, out in product(GRIDS, ["old", "new", "town"]):
