@@ -93,6 +93,54 @@ test "the maps never overwrite one of the study's grids" with scenarios {
   })
 }
 
+// Its road levels are in the named grid.
+fn write_other_study(road: Str) {
+  write_file("other/residents.asc", header + "3 30 0 0 0 0")
+  write_file("other/{road}", header + "57 41 0 0 0 0")
+  write_file(
+    "other/study.json",
+    """
+      \{
+        "residents": "residents.asc",
+        "sources": \{ "road": \{ "day": "{road}", "evening": "{road}", "night": "{road}" } },
+        "penalties_db": \{ "day": 0, "evening": 0, "night": 0 },
+        "proposals": [\{ "name": "Paving", "measures": [\{ "source": "road", "reduction_db": 3 }] }]
+      }
+      """,
+  )
+}
+
+test "the maps never overwrite a grid of a study that's in their folder" with scenarios {
+  with_town(() => {
+    write_other_study("level.asc")
+    expect run_command("map town -o other")
+      == wrong_option("--out would overwrite level.asc, of the study in that folder")
+    expect read_file("other/band.asc") is none
+    expect run_command("rank other --below 55").stdout == """
+      Residents at or above 55 dB today: 3
+      Residents lacking data, who aren't counted here: 0
+
+      Rank  Proposal  Brought below  Still at or above
+         1  Paving                3                  0
+
+      """
+  })
+}
+
+test "a file that no valid study.json names is replaced" with scenarios {
+  with_town(() => {
+    write_other_study("level.asc")
+    if each(true, false) {
+      write_other_study("road.asc")
+    } else {
+      write_file("other/study.json", `{ "residents": "level.asc" }`)
+    }
+
+    expect run_command("map town -o other") == CommandResult { stdout: band_table }
+    expect read_file("other/level.asc") == header + "40.00 55.00 63.01\n60.41 -9999 75.00\n"
+  })
+}
+
 test "maps that can't be written exit with 3, and no table" with scenarios {
   with_town(() => {
     write_file("out", "a file")
