@@ -141,6 +141,87 @@ for job, out in product(GRIDS, ["old", "new", "town"]):
         Path("town", job).symlink_to(target)
         expect_refusal(out, 1, f"{job}: {reason}")
 
+
+def with_neighbor(**names):
+    """Makes a study to map in source/, and one with those names in town/, whose grids are left to the caller."""
+    new_study()
+    shutil.copytree("town", "source")
+    text = Path("town/study.json").read_text()
+    for job, name in names.items():
+        Path("town", job).unlink()
+        text = text.replace(f': "{job}"', f': "{name}"')
+    Path("town/study.json").write_text(text)
+    Path("town/sub").mkdir()
+
+
+def expect_spared(name, out="town"):
+    """The run is refused just if the system says that the name leads to where a map goes."""
+    before = contents("town")
+    result = run("map", "source", "--out", out)
+    if Path("town", name).resolve() in [Path("town", output).absolute() for output in MAPS]:
+        assert result == (2, [f"noisemap: --out would overwrite {name}, of the study in that folder"]), (name, result)
+        assert contents("town") == before
+    else:
+        after = contents("town")
+        assert result[0] == 0 and after.keys() == before.keys() | MAPS, (name, result)
+        assert before.items() <= after.items()
+
+
+# A study in the output folder is spared too, however its name leads to a file or to where one is missing.
+ROUTES = [
+    ("@", {}),
+    ("./@", {}),
+    ("sub/../@", {}),
+    ("link", {"link": "@"}),
+    ("link", {"link": "TOWN/@"}),
+    ("sub/link", {"sub/link": "@"}),
+    ("sub/link", {"sub/link": "../@"}),
+    ("link", {"link": "sub/next", "sub/next": "../@"}),
+    ("here/@", {"here": "."}),
+    ("here/link", {"here": "sub", "sub/link": "../@"}),
+    ("nowhere/@", {"nowhere": "gone"}),
+]
+for job, file, (name, links), is_missing in product(GRIDS, [*MAPS, "other.asc"], ROUTES, [False, True]):
+    name = name.replace("@", file)
+    with_neighbor(**{job: name})
+    for link, target in links.items():
+        Path("town", link).symlink_to(target.replace("@", file).replace("TOWN", str(Path("town").absolute())))
+    if not is_missing:
+        Path("town", name).resolve().parent.mkdir(exist_ok=True)
+        Path("town", name).resolve().write_text(GRID)
+    expect_spared(name, "town" if is_missing else "source/../town/")
+
+# So is its study.json.
+with_neighbor()
+Path("town/study.json").rename("town/maps.html")
+Path("town/study.json").symlink_to("maps.html")
+expect_spared("study.json")
+
+# A mistake in one of its names neither stops the run nor leaves the rest unprotected.
+for (mistake, target), name in product(
+    [("../elsewhere", None), ("", None), ("a", "a"), ("a", "gone"), ("a", "gone/b"), ("a", "../source/day")],
+    ["level.asc", "other.asc"],
+):
+    with_neighbor(residents=mistake, night=name)
+    Path("town", name).write_text(GRID)
+    if target:
+        Path("town", mistake).symlink_to(target)
+    expect_spared(name)
+
+# Whatever else is called study.json protects nothing, unless it might be a study and can't be read.
+for make, code in [
+    (lambda path: path.write_bytes(b"\xff"), 0),
+    (Path.mkdir, 0),
+    (os.mkfifo, 0),
+    (lambda path: path.symlink_to("gone"), 0),
+    (lambda path: path.symlink_to("study.json"), 0),
+    (lambda path: path.symlink_to("../town/study.json"), 2),
+]:
+    new_study()
+    Path("maps").mkdir()
+    make(Path("maps/study.json"))
+    assert (map_to("maps")[0], Path("maps/level.asc").exists()) == (code, code == 0)
+
 # The output folder may be spelled in any way that the system accepts.
 for out in ["maps/", "maps/.", "maps/./", "./maps//", "town/../maps/."]:
     new_study()
