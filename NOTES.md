@@ -14,7 +14,8 @@
 5. A gap in the data is never passed off as quiet.
 6. A grid is refused if it has an unreadable value, too few or too many values, or covers other
    ground than the rest.
-7. The maps never overwrite the study's own files, or take the place of one that's missing.
+7. The maps never overwrite the files of the mapped study, or of one in the `--out` folder, or take the
+   place of one that's missing.
 8. The chosen package is allowed, and no allowed package helps more residents, or as many for less
    money.
 9. A package is credited with just the residents that it brings below the level, each once, as its own
@@ -59,6 +60,8 @@
   groups, a missing cost, `--with` proposals over the budget, too many packages, and then the grids.
 - The limit of 1,048,576 counts every allowed package, even the empty one and those that help nobody.
 - "Lost without it" is given for a `--with` proposal too, though the package isn't allowed without it.
+- A study.json in the `--out` folder is valid if its text is, whatever state its grids are in. One that
+  can't be read, as when it's a link out of the folder, might be valid, so `map` exits with 2.
 - Each map file is replaced whole and by itself, and runs that share a folder take turns. A run that
   fails or is killed while it writes may leave some files old and some new. A killed run also leaves
   hidden drafts, which the next run removes.

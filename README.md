@@ -135,6 +135,11 @@ hours / 24 × 10^((level + penalty) / 10). With the numbers above, that's Lden.
 | loudest.asc | loudest source: 1 for road, 2 for rail and 3 for aircraft |
 | band.png, loudest.png, maps.html | the last two as pictures, and a page with their legends |
 
+`map` exits with 2, and writes nothing, if a map would land where a study's file is or should be. That
+covers the mapped study, and one whose valid study.json is in the `--out` folder itself, as far as its
+names and links stay inside that folder. **Any other file with a map's name is replaced without a
+word,** even a grid of a study whose study.json is in a folder above, or has a mistake.
+
 ## Speed
 
 `python3 demo/make_city.py tmp/city` makes a city of 31 million cells, with 3.3 GB of grids and 40
@@ -230,6 +235,7 @@ Only tested:
 - That the maps, pictures and tables show what was worked out, with each cell in its place. That includes
   the subtractions for "Still at or above" and "Lost without it". Every cell of the demo town, and of a
   city of several stripes, is compared with a plain calculation.
-- That the maps never overwrite the study's files. It's only proved that their folder is checked first.
+- That the maps never overwrite the files of the mapped study, or of one in their folder. It's only proved
+  that both are checked first.
 - That each map is replaced whole, despite a kill, a power cut or a failing disk.
 - That a run finishes, that it accepts a valid study, and that `rank`'s shortcuts settle most cells.

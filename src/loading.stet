@@ -1,6 +1,8 @@
 // Reads a study and its grids from their folder.
 import cores
+import file_details
 import io
+import system
 import unix
 import ./grid { Unusual }
 import ./layers { Kind, Layer, Layers }
@@ -39,6 +41,36 @@ fn link_to_nothing(folder: Path, relative: Str) -> Text? {
   if io.exists(path) { return relative }
   (parent, some(_)) = relative.cut_last('/') else return none
   link_to_nothing(folder, parent)
+}
+
+// Returns none unless the folder has a valid study.json. The names in it aren't checked.
+pub fn find_study(folder: Path) -> Study? {
+  path: Path = "{folder}/{study.file_name}"
+  found = try (io.stat(path) catch io.Error { reason: :invalid, .. } { none })
+  if found.kind is not :file { return none }
+  text = io.read(path)
+  study.parse(text) catch _ { none }
+}
+
+// Where the file with this name is, or where making one would give the name something to lead to.
+// Returns none if the name leaves the folder, or can't be followed.
+pub fn place_of(folder: Path, name: Str) -> Path? {
+  {
+    relative = folder.relative_path_of(name) catch _ {
+      file_details.resolve_inside_text(folder, name, :keep_link)
+    }
+
+    path = try folder.inside(relative)
+    if link_to_nothing(folder, relative) != relative { return path }
+    target = system.decode_file_name(file_details.link_target(path))
+    if relative.cut_last('/') is (parent, some(_)) and not target.starts_with("/") {
+      return place_of(folder, "{parent}/{target}")
+    }
+
+    place_of(folder, target)
+  } catch io.Error { reason: :denied | :invalid | :missing | :not_folder, .. } {
+    none
+  }
 }
 
 data Wanted { name: Text, kind: Kind }
@@ -133,7 +165,7 @@ fn load_all(folder: Path, wanted: [Wanted]) -> List<Layer> {
   all
 }
 
-pub fn path_of(folder: Path, name: Str) -> Path {
+fn path_of(folder: Path, name: Str) -> Path {
   folder.resolve_inside(name) catch _ { fail outside(name) }
 }
 

@@ -76,19 +76,41 @@ fn refuse_alternatives(proposals: [Proposal]) {
 }
 
 fn refuse_to_overwrite_inputs(folder: Path, plan: Study, out: Path) {
+  // Both the mapped study and any in the output folder are checked.
+  claim if succeeds {
+    name_in_the_way(folder: folder, out: out) returned none
+      and (loading.find_study(out) returned none
+        or name_in_the_way(folder: out, out: out) returned none)
+  }
+
+  if name_in_the_way(folder, plan, out) is some(name) {
+    fail BadOption { message: "--out would overwrite the study's {name}" }
+  }
+
+  other = loading.find_study(out) catch io.Error(e) {
+    fail BadOption { message: "--out has a {study.file_name} that can't be read: {e.reason}" }
+  }
+
+  if other is some(its_plan) and name_in_the_way(out, its_plan, out) is some(name) {
+    fail BadOption { message: "--out would overwrite {name}, of the study in that folder" }
+  }
+}
+
+// The first of a study's files that a map would replace, or take the place of.
+fn name_in_the_way(folder: Path, plan: Study, out: Path) -> Text? {
   old_maps = MapFile.all.filter_map(file => io.stat(file.path(out)))
   for name in plan.file_names() {
-    input = loading.path_of(folder, name)
+    input = loading.place_of(folder, name) else continue
     is_a_map = if io.stat(input) is some(found) {
       old_maps.any(old_map => old_map.is_same_file(found))
     } else {
       MapFile.all.any(file => would_be_at(input, file.path(out)))
     }
 
-    if is_a_map {
-      fail BadOption { message: "--out would overwrite the study's {name}" }
-    }
+    if is_a_map { return name }
   }
+
+  none
 }
 
 fn would_be_at(missing: Path, place: Path) -> Bool {
@@ -96,7 +118,7 @@ fn would_be_at(missing: Path, place: Path) -> Bool {
 }
 
 fn map(folder: Path, options: MapOptions) {
-  // Nothing is saved but the maps, and only in a folder that was checked against this study.
+  // Nothing is saved but the maps, and only in a folder that was checked against the studies.
   claim before maps.save_all(target, _, _) {
     refuse_to_overwrite_inputs(folder: folder, out: target) returned _
   }

@@ -199,7 +199,7 @@ expect_spared("study.json")
 
 # A mistake in one of its names neither stops the run nor leaves the rest unprotected.
 for (mistake, target), name in product(
-    [("../elsewhere", None), ("", None), ("a", "a"), ("a", "gone"), ("a", "gone/b"), ("a", "../source/day")],
+    [("../elsewhere", None), ("", None), *(("a", to) for to in ["a", "gone", "gone/../a", "day/../a", "../source/day"])],
     ["level.asc", "other.asc"],
 ):
     with_neighbor(residents=mistake, night=name)
