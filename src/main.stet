@@ -1,7 +1,9 @@
 // The noisemap command. It exits with 1 for a mistake in the study or its grids, or for too many
 // packages, with 2 for a wrong command line, and with 3 if its output couldn't be written.
 import cli
+import file_changes { PendingFile }
 import io
+import sockets
 import system
 import ./bands { Limit }
 import ./choosing
@@ -13,6 +15,10 @@ import ./quieting
 import ./ranking { Cost, Proposal }
 import ./report
 import ./study { Study }
+
+// A file only replaces another while signals are caught, so none can end the run between two maps.
+claim before PendingFile.commit(_) inside sockets.until_signal { true }
+claim before PendingFile.commit_unsynced(_) inside sockets.until_signal { true }
 
 // Adds road, rail and aircraft noise into one daily exposure map. A study is a folder that has a
 // study.json and the grids that it names.

@@ -1,4 +1,5 @@
 // These tests run the real main on a simulated machine, with a town of six cells.
+import unix
 import server/scenarios { CommandResult, check_concurrent, read_file, run_command, write_file }
 import ./grid
 
@@ -237,6 +238,32 @@ test "whatever fails, each map is a whole one, and a run that succeeds replaces 
     if result.exit_code == 0 {
       expect (result.stdout, maps_in("out")) == (finished.stdout, after)
     }
+  })
+}
+
+// Each sync takes a second, and the signal comes during each in turn.
+test "one signal ends a run promptly, with the maps all old or all new" with scenarios {
+  set_time_limit(120s)
+  (kind, code) = each((unix.SignalKind.int, 130), (:term, 143), (:hup, 129))
+  with_town(() => {
+    expect run_command("map town -o new --proposal Barrier").exit_code == 0
+    expect run_command("map town -o out").exit_code == 0
+    (before, after) = (maps_in("out"), maps_in("new"))
+    scenarios.set_disk_fault(:slow(1s))
+    for seconds in 0..100 {
+      running = scenarios.start_command("map town -o out --proposal Barrier")
+      if running.wait_for_exit(1s * seconds + 500ms) is some(finished) {
+        expect (finished, maps_in("out")) == (0, after)
+        return
+      }
+
+      running.signal(kind)
+      expect running.wait_for_exit(1s) == code
+      expect maps_in("out") == before or maps_in("out") == after
+      for at, file in MapFile.all { write_file("out/{file.file_name}", before[at]) }
+    }
+
+    panic("a run that's left alone finishes")
   })
 }
 
