@@ -22,6 +22,7 @@
    map shows them.
 10. The order of the measures in a proposal or a package never changes a cell's level.
 11. A target changes only its own source, in its own periods and area.
+12. One Ctrl-C never leaves maps of two different runs.
 
 ## Other rules
 - A cell's residents are rounded to millionths from their digits, however many there are. Levels are
@@ -62,8 +63,8 @@
 - "Lost without it" is given for a `--with` proposal too, though the package isn't allowed without it.
 - A study.json in the `--out` folder is valid if its text is, whatever state its grids are in. One that
   can't be read, as when it's a link out of the folder, might be valid, so `map` exits with 2.
-- Each map file is replaced whole and by itself, and runs that share a folder take turns. A run that
-  fails or is killed while it writes may leave some files old and some new. A killed run also leaves
-  hidden drafts, which the next run removes.
+- Each map file is replaced whole, and runs that share a folder take turns.
+- A run that gets Ctrl-C, SIGTERM or SIGHUP ends by that signal, even if its maps are all new. If they're
+  old, it may leave hidden drafts, as a killed run does, and the next run removes them.
 - A study with a mistake replaces no map. If the run had made the output folder, it removes it again,
   but not any folders that it made above it.

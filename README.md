@@ -140,6 +140,10 @@ covers the mapped study, and one whose valid study.json is in the `--out` folder
 names and links stay inside that folder. **Any other file with a map's name is replaced without a
 word,** even a grid of a study whose study.json is in a folder above, or has a mistake.
 
+After one Ctrl-C, SIGTERM or SIGHUP, the six files are all old or all new, and if they're old `map` doesn't
+exit with 0. **A forced kill, a second Ctrl-C, a power cut or a failing disk may still leave some old and
+some new,** and nothing in the folder says so. Run `map` again after one of those.
+
 ## Speed
 
 `python3 demo/make_city.py tmp/city` makes a city of 31 million cells, with 3.3 GB of grids and 40
@@ -237,5 +241,7 @@ Only tested:
   city of several stripes, is compared with a plain calculation.
 - That the maps never overwrite the files of the mapped study, or of one in their folder. It's only proved
   that both are checked first.
+- That one signal leaves the maps all old or all new, and ends the run promptly. It's only proved that maps
+  are put in place while signals are being caught.
 - That each map is replaced whole, despite a kill, a power cut or a failing disk.
 - That a run finishes, that it accepts a valid study, and that `rank`'s shortcuts settle most cells.

@@ -2,6 +2,7 @@
 import cores
 import file_changes { PendingFile, SaveOptions }
 import io
+import sockets
 import tasks
 
 pub type Draft { path: Path, pending: read PendingFile }
@@ -12,6 +13,10 @@ pub fn Draft.write_at(self, at: Size, bytes: [u8]) {
 
 pub fn Draft.canceled(self) -> io.Error { io.error(@path, :canceled) }
 
+fn Draft.sync(self) {
+  if Disk.sync(@pending.file, true) is :failed(reason) { fail io.error(@path, reason) }
+}
+
 // Saves the named files once `fill` has written their drafts. Runs that share a folder take turns.
 pub fn save_all<T: Owned, E>(
   folder: Path,
@@ -20,9 +25,12 @@ pub fn save_all<T: Owned, E>(
 ) -> T {
   is_new = not io.exists(folder)
   _lock = make_and_lock(folder)
-  with_drafts(folder, io.Folder.open_to_edit(folder), names, [], drafts => {
+  opened = io.Folder.open_to_edit(folder)
+  with_drafts(folder, opened, names, [], drafts => {
     result = while_syncing(drafts, () => fill(drafts))
-    _ = cores.map(drafts, draft => draft.pending.commit())
+    _ = cores.map(drafts, draft => draft.sync())
+    replace_together(drafts)
+    opened.sync()
     result
   }) catch e {
     if is_new {
@@ -30,6 +38,19 @@ pub fn save_all<T: Owned, E>(
     }
 
     fail e
+  }
+}
+
+// A signal ends the program at once at any other time. Here it's put off until every file is in
+// place, so the syncs, which may be slow, are left to the caller.
+fn replace_together(drafts: [Draft]) {
+  (_, received) = sockets.until_signal([:int, :term, :hup], forever, () => {
+    tasks.uncanceled(forever, () => cores.map(drafts, draft => draft.pending.commit_unsynced()))
+  })
+
+  if received is some(signal) {
+    Signals.exit_with_signal(signal)
+    tasks.quit(signal.exit_code())
   }
 }
 
