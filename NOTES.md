@@ -1,8 +1,7 @@
 # Notes
 
 ## Open questions about the spec
-- **Does a measure have "both entries" if one of `reduction_db` and `target_db` is null?** No. A null
-  counts as left out, as it does for an `area` or a `cost`. A measure with only a null is refused.
+None.
 
 ## Rules that must always hold
 1. Every resident is counted, to a millionth for each cell, in exactly one noise band or as lacking
@@ -33,7 +32,8 @@
   two places.
 - The day, evening and night last 12, 4 and 8 hours, unless the study says otherwise.
 - Hours are whole numbers of at least 1 that add up to 24. There are at most 255 bands.
-- A grid needn't end with a line break.
+- A null `reduction_db` or `target_db` counts as left out, as it does for an `area` or a `cost`.
+- A grid that doesn't end with a line break gets no warning.
 - A gap in a source's grid is unknown, so the cell lacks data even if the other sources are known
   there, unless that source has a `gaps_db`.
 - A value and the mark for no data are each rounded to 32 bits straight from their digits. They also

@@ -72,7 +72,9 @@ and 3 if its output couldn't be written.
 
 A study is a folder with a study.json and the grids that it names. Grids are Esri ASCII files (.asc),
 and all have to cover the same cells. A grid needn't end with a line break, so a file that was cut off
-inside its last value, as from 75 to 7, can't be noticed.
+inside its last value, as from 75 to 7, can't be noticed. Rows may be wrapped, so only a grid's number of
+values is checked. If one row lacks a value and a later one has one too many, the cells between them
+move, and that can't be noticed either.
 
 A value means "no data" if it's nan, or if it rounds to the same 32-bit float as the header's
 NODATA_value, which is -9999 if there's none. So -99.90000152587890625 is a gap under a mark of -99.9. A
@@ -170,11 +172,16 @@ then loaded one at a time. Values with exponents, such as 5.53e1, are slow to re
 | That city, with `--budget 1100000` | 573,864 | 2.0 s | 245 MB |
 | The demo town, with 5 citywide proposals and 15 small ones | 1,048,576 | 0.1 to 1.3 s | 130 to 270 MB |
 | The demo town, with 20 citywide proposals that all differ | 1,048,576 | 45 to 55 s | 165 MB |
+| The demo town, with 1,400 small proposals that overlap | 980,701 | 32 to 52 s | 160 MB |
 
 It keeps each inhabited cell that's at or above the level in memory, so a larger city does take more.
 Cells that are in the same areas are tried together, once for each different set of targets and
 reductions that the packages come to there. So each proposal can double the time for the cells that it
 reaches. Twenty that all cover a large city could take over an hour, if the budget allows every mix.
+
+**Areas that overlap slow `choose` down, even if each is small,** since few cells are then in just the same
+ones. In the last row, each proposal costs 1 and takes 3 dB off the road within 20 cells of a random
+place, and the budget is 2. `rank` takes 0.1 s on that study. `choose` shows no progress while it works.
 
 ## What's proved, and what's only tested
 
