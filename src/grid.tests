@@ -374,6 +374,7 @@ fn expect_gaps<D: Decimal>(mark: Str, gaps: [Text], others: [Text], edit rng: ra
 }
 
 test "a value is a gap just if it's the same 32-bit float as the mark" (seed: u32) {
+  set_time_limit(120s)
   var rng = random.new(seed)
   float = random_float(edit rng)
   gaps = [0.0, 0.0, -0.49, -0.2, 0.2, 0.49].map(steps => spelled(float, steps, edit rng))

@@ -84,9 +84,11 @@ fn refuse_alternatives(proposals: [Proposal]) {
 fn refuse_to_overwrite_inputs(folder: Path, plan: Study, out: Path) {
   // Both the mapped study and any in the output folder are checked.
   claim if succeeds {
-    name_in_the_way(folder: folder, out: out) returned none
-      and (loading.find_study(out) returned none
-        or name_in_the_way(folder: out, out: out) returned none)
+    name_in_the_way(folder, plan, out) returned none
+      and any loading.find_study(searched) returned found {
+        searched == out
+          and if found is some(its_plan) { name_in_the_way(out, its_plan, out) returned none }
+      }
   }
 
   if name_in_the_way(folder, plan, out) is some(name) {
