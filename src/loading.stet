@@ -1,77 +1,15 @@
-// Reads a study and its grids from their folder.
+// Opens or loads a study's grids.
 import cores
-import file_details
 import io
-import system
 import unix
 import ./grid { Unusual }
 import ./layers { Kind, Layer, Layers }
+import ./mistakes { BadInput, unreadable }
 import ./mixing { ByPeriod, Period, Source, Weights }
 import ./ranking { Proposal }
 import ./rules { LevelRule }
 import ./study { Study }
-
-// The message begins with the name of the file that's at fault.
-pub data BadInput { message: Text }
-
-pub fn read_study(folder: Path) -> Study {
-  text = io.read(path_of(folder, study.file_name)) catch io.Error(e) {
-    fail unreadable(study.file_name, e)
-  }
-
-  plan = study.parse(text) catch e { fail BadInput { message: "{study.file_name}: {e}" } }
-  for name in plan.file_names() { check_name(folder, name) }
-  plan
-}
-
-// A file may be missing until it's needed. But it has to be known where its name leads, to keep the
-// maps away from there.
-fn check_name(folder: Path, name: Str) {
-  relative = folder.relative_path_of(name) catch _ { fail outside(name) }
-  found = link_to_nothing(folder, relative) catch io.Error(e) { fail unreadable(name, e) }
-  link = found else return
-  culprit: Text = if link == relative { "it's" } else { "{link} is" }
-  fail BadInput { message: "{name}: {culprit} a link to nothing" }
-}
-
-// The start of a relative path, or all of it, that's a link to nothing.
-fn link_to_nothing(folder: Path, relative: Str) -> Text? {
-  path = try folder.inside(relative)
-  if io.stat(path) is not none { return none }
-  if io.exists(path) { return relative }
-  (parent, some(_)) = relative.cut_last('/') else return none
-  link_to_nothing(folder, parent)
-}
-
-// Returns none unless the folder has a valid study.json. The names in it aren't checked.
-pub fn find_study(folder: Path) -> Study? {
-  path: Path = "{folder}/{study.file_name}"
-  found = try (io.stat(path) catch io.Error { reason: :invalid, .. } { none })
-  if found.kind is not :file { return none }
-  text = io.read(path)
-  study.parse(text) catch _ { none }
-}
-
-// Where the file with this name is, or where making one would give the name something to lead to.
-// Returns none if the name leaves the folder, or can't be followed.
-pub fn place_of(folder: Path, name: Str) -> Path? {
-  {
-    relative = folder.relative_path_of(name) catch _ {
-      file_details.resolve_inside_text(folder, name, :keep_link)
-    }
-
-    path = try folder.inside(relative)
-    if link_to_nothing(folder, relative) != relative { return path }
-    target = system.decode_file_name(file_details.link_target(path))
-    if relative.cut_last('/') is (parent, some(_)) and not target.starts_with("/") {
-      return place_of(folder, "{parent}/{target}")
-    }
-
-    place_of(folder, target)
-  } catch io.Error { reason: :denied | :invalid | :missing | :not_folder, .. } {
-    none
-  }
-}
+import ./study_files { path_of }
 
 data Wanted { name: Text, kind: Kind }
 
@@ -163,16 +101,4 @@ fn load_all(folder: Path, wanted: [Wanted]) -> List<Layer> {
   }
 
   all
-}
-
-fn path_of(folder: Path, name: Str) -> Path {
-  folder.resolve_inside(name) catch _ { fail outside(name) }
-}
-
-fn outside(name: Str) -> BadInput {
-  BadInput { message: "{name}: it must be a path inside the study's folder" }
-}
-
-fn unreadable(name: Str, error: io.Error) -> BadInput {
-  BadInput { message: "{name}: {error.reason}" }
 }

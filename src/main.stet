@@ -7,14 +7,14 @@ import sockets
 import system
 import ./bands { Limit }
 import ./choosing
-import ./exposure
-import ./loading { BadInput }
-import ./maps { MapFile }
+import ./loading
+import ./maps
+import ./mistakes { BadInput, BadOption }
 import ./packages { Offer, Terms }
-import ./quieting
 import ./ranking { Cost, Proposal }
 import ./report
 import ./study { Study }
+import ./study_files
 
 // A file only replaces another while signals are caught, so none can end the run between two maps.
 claim before PendingFile.commit(_) inside sockets.until_signal { true }
@@ -56,8 +56,6 @@ ChooseOptions is cli.Cli {
   barred as "--without NAME"
 }
 
-data BadOption { message: Text }
-
 // Where the named proposals are in the study, in its order and once each.
 fn positions_of(plan: Study, names: [Text]) -> List<Size> {
   var positions = List<Size>()
@@ -81,64 +79,20 @@ fn refuse_alternatives(proposals: [Proposal]) {
   }
 }
 
-fn refuse_to_overwrite_inputs(folder: Path, plan: Study, out: Path) {
-  // Both the mapped study and any in the output folder are checked.
-  claim if succeeds {
-    name_in_the_way(folder, plan, out) returned none
-      and any loading.find_study(searched) returned found {
-        searched == out
-          and if found is some(its_plan) { name_in_the_way(out, its_plan, out) returned none }
-      }
-  }
-
-  if name_in_the_way(folder, plan, out) is some(name) {
-    fail BadOption { message: "--out would overwrite the study's {name}" }
-  }
-
-  other = loading.find_study(out) catch io.Error(e) {
-    fail BadOption { message: "--out has a {study.file_name} that can't be read: {e.reason}" }
-  }
-
-  if other is some(its_plan) and name_in_the_way(out, its_plan, out) is some(name) {
-    fail BadOption { message: "--out would overwrite {name}, of the study in that folder" }
-  }
-}
-
-// The first of a study's files that a map would replace, or take the place of.
-fn name_in_the_way(folder: Path, plan: Study, out: Path) -> Text? {
-  old_maps = MapFile.all.filter_map(file => io.stat(file.path(out)))
-  for name in plan.file_names() {
-    input = loading.place_of(folder, name) else continue
-    is_a_map = if io.stat(input) is some(found) {
-      old_maps.any(old_map => old_map.is_same_file(found))
-    } else {
-      MapFile.all.any(file => would_be_at(input, file.path(out)))
-    }
-
-    if is_a_map { return name }
-  }
-
-  none
-}
-
-fn would_be_at(missing: Path, place: Path) -> Bool {
-  io.is_within(missing, place) catch io.Error { reason: :not_folder, .. } { false }
-}
-
 fn map(folder: Path, options: MapOptions) {
   // Nothing is saved but the maps, and only in a folder that was checked against the studies.
   claim before maps.save_all(target, _, _) {
-    refuse_to_overwrite_inputs(folder: folder, out: target) returned _
+    study_files.refuse_to_overwrite_inputs(folder: folder, out: target) returned _
   }
 
   claim never uses files except [files.read, maps.save_all]
 
-  plan = loading.read_study(folder)
+  plan = study_files.read_study(folder)
   proposals = positions_of(plan, options.proposals).map(at => plan.proposals[at])
   refuse_alternatives(proposals)
 
   out = options.out.path()
-  refuse_to_overwrite_inputs(folder, plan, out)
+  study_files.refuse_to_overwrite_inputs(folder, plan, out)
   names = proposals.map(proposal => proposal.name).join(" + ")
   title = if proposals.is_empty() { "Daily noise" } else { "Daily noise after: {names}" }
   measures = proposals.flat_map(proposal => proposal.measures)
@@ -150,7 +104,7 @@ fn map(folder: Path, options: MapOptions) {
 }
 
 fn read_study_with_proposals(folder: Path, purpose: Str) -> Study {
-  plan = loading.read_study(folder)
+  plan = study_files.read_study(folder)
   if plan.proposals.is_empty() {
     fail BadInput { message: "{study.file_name}: it has no proposals to {purpose}" }
   }

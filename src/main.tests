@@ -2,6 +2,7 @@
 import unix
 import server/scenarios { CommandResult, check_concurrent, read_file, run_command, write_file }
 import ./grid
+import ./maps { MapFile }
 
 const header =
   "ncols 3\nnrows 2\nxllcorner 1000\nyllcorner 2000.5\ncellsize 10\nNODATA_value -9999\n"
