@@ -1,53 +1,24 @@
-// These tests run the real main on a simulated machine, with a town of six cells.
+// These tests run the real main on a simulated machine.
 import unix
 import server/scenarios { CommandResult, check_concurrent, read_file, run_command, write_file }
+import ./end_to_end/studies { Measure, Source, header, town }
 import ./grid
 import ./maps { MapFile }
 
-const header =
-  "ncols 3\nnrows 2\nxllcorner 1000\nyllcorner 2000.5\ncellsize 10\nNODATA_value -9999\n"
-
-const study_json = """
-  \{
-    "residents": "residents.asc",
-    "sources": \{
-      "road": \{ "day": "road/d.asc", "evening": "road/e.asc", "night": "road/n.asc" },
-      "rail": \{ "day": "rail/d.asc", "evening": "rail/e.asc", "night": "rail/n.asc" }
-    },
-    "penalties_db": \{ "day": 0, "evening": 5, "night": 10 },
-    "bands_db": [55, 62.5, 70],
-    "proposals": [
-      \{ "name": "Nothing", "measures": [] },
-      \{ "name": "Paving", "measures": [\{ "source": "road", "reduction_db": 3 }] },
-      \{ "name": "Curfew", "measures": [\{ "source": "road", "reduction_db": 9, "periods": ["night"] }] },
-      \{ "name": "Barrier", "measures": [\{ "source": "rail", "reduction_db": 10, "area": "south.asc" }] }
-    ]
-  }
-  """
-
-// Each evening is 5 dB below its day and each night 10, so a source's daily level is its day's.
-fn with_town(scene: fn()) {
+// Runs a scene on a machine that has the program and this study.
+fn with_study(plan: studies.Study, scene: fn()) {
+  files = plan.files()
   scenarios.run(
     main,
     autostart: false,
-    files: [
-      ("town/study.json", study_json),
-      ("town/residents.asc", header + "1 20 300\n4000.25 50000 -9999\n"),
-      ("town/south.asc", header + "0 -9999 0\n1 1 1\n"),
-      ("town/road/d.asc", header + "40 55 60\n50 80 75\n"),
-      ("town/road/e.asc", header + "35 50 55\n45 75 70\n"),
-      ("town/road/n.asc", header + "30 45 50\n40 70 65\n"),
-      ("town/rail/d.asc", header + "10 10 60\n60 10 10\n"),
-      ("town/rail/e.asc", header + "5 5 55\n55 5 5\n"),
-      ("town/rail/n.asc", header + "0 0 50\n50 -9999 0\n"),
-    ],
+    files: files.map(((path, text)) => (path[..], text.bytes)),
     scene,
   )
 }
 
-fn edit_study(before: Str, after: Str) {
-  expect study_json.contains(before)
-  write_file("town/study.json", study_json.replace(before, after))
+// Adds a study in the middle of a scene, or writes it again.
+fn write_study(plan: studies.Study) {
+  for (path, text) in plan.files() { write_file(path, text) }
 }
 
 fn refusal(message: Str) -> CommandResult {
@@ -66,13 +37,13 @@ const band_table = """
   """
 
 test "map counts the residents in each band" with scenarios {
-  with_town(() => {
+  with_study(town(), () => {
     expect run_command("map town -o out") == CommandResult { stdout: band_table }
   })
 }
 
 test "map writes each cell's level, band and loudest source" with scenarios {
-  with_town(() => {
+  with_study(town(), () => {
     expect run_command("map town --out new/maps").exit_code == 0
     expect read_file("new/maps/level.asc") == header + "40.00 55.00 63.01\n60.41 -9999 75.00\n"
     expect read_file("new/maps/band.asc") == header + "1 2 3\n2 -9999 4\n"
@@ -81,40 +52,42 @@ test "map writes each cell's level, band and loudest source" with scenarios {
 }
 
 test "the maps never overwrite one of the study's grids" with scenarios {
-  with_town(() => {
-    input = header + "1 1 1 1 1 1"
-    write_file("town/road/band.asc", input)
-    edit_study(each("residents.asc", "road/d.asc", "rail/n.asc", "south.asc"), "road/band.asc")
-    expect run_command("map town -o town/rail/../road") == CommandResult {
-      exit_code: 2,
-      stderr: "noisemap: --out would overwrite the study's road/band.asc\n",
-    }
+  input = header + "1 1 1 1 1 1"
+  var plan = town()
+  plan.grids["road/band.asc"] = input
+  match each("residents", "road", "rail", "area") {
+    "residents" => plan.residents = "road/band.asc"
+    "road" => plan.sources["road"].day = "road/band.asc"
+    "rail" => plan.sources["rail"].night = "road/band.asc"
+    else => plan.proposals[3].measures[0].area = "road/band.asc"
+  }
 
+  with_study(plan, () => {
+    expect run_command("map town -o town/rail/../road")
+      == wrong_option("--out would overwrite the study's road/band.asc")
     expect read_file("town/road/band.asc") == input
     expect read_file("town/road/level.asc") is none
   })
 }
 
 // Its road levels are in the named grid.
-fn write_other_study(road: Str) {
-  write_file("other/residents.asc", header + "3 30 0 0 0 0")
-  write_file("other/{road}", header + "57 41 0 0 0 0")
-  write_file(
-    "other/study.json",
-    """
-      \{
-        "residents": "residents.asc",
-        "sources": \{ "road": \{ "day": "{road}", "evening": "{road}", "night": "{road}" } },
-        "penalties_db": \{ "day": 0, "evening": 0, "night": 0 },
-        "proposals": [\{ "name": "Paving", "measures": [\{ "source": "road", "reduction_db": 3 }] }]
-      }
-      """,
-  )
+fn other_study(road: Str) -> studies.Study {
+  studies.Study {
+    folder: "other",
+    grids: Map.of_pairs<Text, Text>([
+      ("residents.asc", header + "3 30 0 0 0 0"),
+      (road, header + "57 41 0 0 0 0"),
+    ]),
+    sources: Map.of_pairs<Text, Source>([
+      ("road", Source { day: road, evening: road, night: road }),
+    ]),
+    proposals: [studies.Proposal { name: "Paving", measures: [Measure { reduction_db: 3 }] }],
+  }
 }
 
 test "the maps never overwrite a grid of a study that's in their folder" with scenarios {
-  with_town(() => {
-    write_other_study("level.asc")
+  with_study(town(), () => {
+    write_study(other_study("level.asc"))
     expect run_command("map town -o other")
       == wrong_option("--out would overwrite level.asc, of the study in that folder")
     expect read_file("other/band.asc") is none
@@ -130,10 +103,10 @@ test "the maps never overwrite a grid of a study that's in their folder" with sc
 }
 
 test "a file that no valid study.json names is replaced" with scenarios {
-  with_town(() => {
-    write_other_study("level.asc")
+  with_study(town(), () => {
+    write_study(other_study("level.asc"))
     if each(true, false) {
-      write_other_study("road.asc")
+      write_study(other_study("road.asc"))
     } else {
       write_file("other/study.json", `{ "residents": "level.asc" }`)
     }
@@ -144,7 +117,7 @@ test "a file that no valid study.json names is replaced" with scenarios {
 }
 
 test "maps that can't be written exit with 3, and no table" with scenarios {
-  with_town(() => {
+  with_study(town(), () => {
     write_file("out", "a file")
     result = run_command("map town -o out")
     expect (result.exit_code, result.stdout) == (3, "")
@@ -152,7 +125,7 @@ test "maps that can't be written exit with 3, and no table" with scenarios {
 }
 
 test "a mistake that's only found while the maps are written leaves none of them" with scenarios {
-  with_town(() => {
+  with_study(town(), () => {
     expect run_command("map town -o old").exit_code == 0
     before = read_file("old/level.asc")
     write_file("blocked", "a file")
@@ -165,7 +138,7 @@ test "a mistake that's only found while the maps are written leaves none of them
 }
 
 test "a study that can't be read in pieces gives the same answers" with scenarios {
-  with_town(() => {
+  with_study(town(), () => {
     ranked = run_command("rank town --below 55")
     long_word = header + "40 55 60 50 80 75." + "0".repeat(grid.usual_piece_size + 2000)
     write_file("town/road/d.asc", each(" ".repeat(2000) + header + "40 55 60 50 80 75", long_word))
@@ -176,7 +149,7 @@ test "a study that can't be read in pieces gives the same answers" with scenario
 }
 
 test "rank lists the proposals by the residents that they bring below the level" with scenarios {
-  with_town(() => {
+  with_study(town(), () => {
     expect run_command("rank town --below 55") == CommandResult {
       stdout: """
         Residents at or above 55 dB today: 4,320.250
@@ -194,15 +167,17 @@ test "rank lists the proposals by the residents that they bring below the level"
 }
 
 test "costs and groups don't change the ranking" with scenarios {
-  with_town(() => {
+  with_study(town(), () => {
     ranked = run_command("rank town --below 55")
-    edit_study(`"measures"`, `"cost": 5, "group": "all", "measures"`)
+    var plan = town()
+    for edit proposal in plan.proposals { (proposal.cost, proposal.group) = (5, "all") }
+    write_study(plan)
     expect run_command("rank town --below 55") == ranked
   })
 }
 
 test "map can show the town after a proposal" with scenarios {
-  with_town(() => {
+  with_study(town(), () => {
     expect run_command("map town -o out --proposal Barrier").stdout.contains("4,001.25")
     expect read_file("out/level.asc") == header + "40.00 55.00 63.01\n53.01 -9999 75.00\n"
     expect run_command("map town -o out --proposal Wall") == CommandResult {
@@ -213,8 +188,9 @@ test "map can show the town after a proposal" with scenarios {
 }
 
 test "the page has the counts, and a proposal's name can't add markup to it" with scenarios {
-  with_town(() => {
-    edit_study("Barrier", "<b>")
+  var plan = town()
+  plan.proposals[3].name = "<b>"
+  with_study(plan, () => {
     expect run_command("map town -o out --proposal <b>").exit_code == 0
     page = read_file("out/maps.html") else panic("the page is written")
     expect page.contains("<h1>Daily noise after: &lt;b&gt;</h1>")
@@ -224,13 +200,16 @@ test "the page has the counts, and a proposal's name can't add markup to it" wit
 
 test "two runs at once never leave a mix of their maps" with scenarios {
   set_time_limit(120s)
-  with_town(() => check_concurrent("map town -o out", "map town -o out --proposal Barrier"))
+  with_study(
+    town(),
+    () => check_concurrent("map town -o out", "map town -o out --proposal Barrier"),
+  )
 }
 
 test "whatever fails, each map is a whole one, and a run that succeeds replaces them all"
     with scenarios {
   set_time_limit(120s)
-  with_town(() => {
+  with_study(town(), () => {
     expect run_command("map town -o out").exit_code == 0
     finished = run_command("map town -o new --proposal Barrier")
     (before, after) = (maps_in("out"), maps_in("new"))
@@ -246,7 +225,7 @@ test "whatever fails, each map is a whole one, and a run that succeeds replaces 
 test "one signal ends a run promptly, with the maps all old or all new" with scenarios {
   set_time_limit(120s)
   (kind, code) = each((unix.SignalKind.int, 130), (:term, 143), (:hup, 129))
-  with_town(() => {
+  with_study(town(), () => {
     expect run_command("map town -o new --proposal Barrier").exit_code == 0
     expect run_command("map town -o out").exit_code == 0
     (before, after) = (maps_in("out"), maps_in("new"))
@@ -276,7 +255,7 @@ fn maps_in(folder: Str) -> List<List<u8>> {
 }
 
 test "an area has to be zeros and ones, on the same ground" with scenarios {
-  with_town(() => {
+  with_study(town(), () => {
     write_file("town/south.asc", header + "0 0 0 1 0.5 1")
     expect run_command("rank town --below 55")
       == refusal(`south.asc: row 2, column 2 is "0.5", but must be 0 or 1`)
@@ -286,15 +265,17 @@ test "an area has to be zeros and ones, on the same ground" with scenarios {
 }
 
 test "rank refuses a study with no proposals" with scenarios {
-  with_town(() => {
-    write_file("town/study.json", study_json.cut_text(`"proposals"`).0 + `"proposals": []}`)
+  var plan = town()
+  plan.proposals.clear()
+  with_study(plan, () => {
     expect run_command("rank town --below 55") == refusal("study.json: it has no proposals to rank")
   })
 }
 
 test "a study can say what level to assume in a source's gaps" with scenarios {
-  with_town(() => {
-    edit_study(`"rail/n.asc"`, `"rail/n.asc", "gaps_db": 0`)
+  var plan = town()
+  plan.sources["rail"].gaps_db = 0
+  with_study(plan, () => {
     printed = run_command("map town -o out").stdout
     expect printed.contains("70 dB or more        50,000.000\n")
     expect printed.contains("lacking data              0.000\n")
@@ -302,20 +283,18 @@ test "a study can say what level to assume in a source's gaps" with scenarios {
 }
 
 test "a measure lowers the level that's assumed in a gap" with scenarios {
-  with_town(() => {
-    edit_study(`"road/n.asc"`, `"road/n.asc", "gaps_db": 50`)
-    write_file("town/residents.asc", header + "10 20.25 40 0 0 0")
-    for name in ["d", "e", "n"] {
-      write_file("town/road/{name}.asc", header + "-9999 50 75 0 0 0")
-    }
-
+  var plan = town()
+  plan.sources["road"].gaps_db = 50
+  plan.grids["residents.asc"] = header + "10 20.25 40 0 0 0"
+  for name in ["d", "e", "n"] { plan.grids["road/{name}.asc"] = header + "-9999 50 75 0 0 0" }
+  with_study(plan, () => {
     expect run_command("rank town --below 55").stdout
       .contains("Paving           30.250             40.000\n")
   })
 }
 
 test "a grid that covers other ground is refused" with scenarios {
-  with_town(() => {
+  with_study(town(), () => {
     write_file("town/rail/e.asc", header.replace("1000", "1010") + "1 1 1 1 1 1")
     expect run_command("map town -o out") == refusal(
       "rail/e.asc: it has 3 by 2 cells of size 10 from (1010, 2000.5), "
@@ -325,7 +304,7 @@ test "a grid that covers other ground is refused" with scenarios {
 }
 
 test "a value that's out of range is refused" with scenarios {
-  with_town(() => {
+  with_study(town(), () => {
     level = each("200.01", "-200.01")
     write_file("town/road/d.asc", header + "200 -200 1 1 {level} 1")
     expect run_command("map town -o out") == refusal(
@@ -341,18 +320,20 @@ test "a value that's out of range is refused" with scenarios {
 }
 
 test "a file that's missing or outside the study is refused" with scenarios {
-  with_town(() => {
+  (name, problem) = each(
+    ("gone.asc", "no such file or folder"),
+    ("../n.asc", "it must be a path inside the study's folder"),
+  )
+  var plan = town()
+  plan.sources["road"].night = name
+  with_study(plan, () => {
     expect run_command("map nowhere -o out") == refusal("study.json: no such file or folder")
-    edit_study("road/n.asc", "gone.asc")
-    expect run_command("map town -o out") == refusal("gone.asc: no such file or folder")
-    edit_study("road/n.asc", "../n.asc")
-    expect run_command("map town -o out")
-      == refusal("../n.asc: it must be a path inside the study's folder")
+    expect run_command("map town -o out") == refusal("{name}: {problem}")
   })
 }
 
 test "a wrong command line exits with 2" with scenarios {
-  with_town(() => {
+  with_study(town(), () => {
     expect run_command(
       each(
         "",
@@ -1095,13 +1076,15 @@ test "the order of a proposal's measures doesn't change its rank" with scenarios
 }
 
 test "a target leaves a gap and a quieter cell alone, and lowers a gaps_db" with scenarios {
-  with_town(() => {
-    tunnel = study_json.replace(`"reduction_db": 10, "area": "south.asc"`, `"target_db": 40`)
-    write_file("town/study.json", tunnel)
+  var plan = town()
+  plan.proposals[3].measures = [Measure { source: "rail", target_db: 40 }]
+  with_study(plan, () => {
     expect run_command("map town -o out --proposal Barrier").exit_code == 0
     expect read_file("out/level.asc") == header + "40.00 55.00 60.19\n51.57 -9999 75.00\n"
 
-    write_file("town/study.json", tunnel.replace(`"rail/n.asc"`, `"rail/n.asc", "gaps_db": 90`))
+    var filled = copy plan
+    filled.sources["rail"].gaps_db = 90
+    write_study(filled)
     expect run_command("map town -o out --proposal Barrier").exit_code == 0
     expect read_file("out/level.asc") == header + "40.00 55.00 60.19\n51.57 80.00 75.00\n"
   })
