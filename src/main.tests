@@ -1,7 +1,7 @@
 // These tests run the real main on a simulated machine.
 import unix
 import server/scenarios { CommandResult, check_concurrent, read_file, run_command, write_file }
-import ./end_to_end/studies { Measure, Source, header, town }
+import ./end_to_end/studies { Measure, Scheme, all_day, header, row, street, suburb, town }
 import ./grid
 import ./maps { MapFile }
 
@@ -72,17 +72,11 @@ test "the maps never overwrite one of the study's grids" with scenarios {
 
 // Its road levels are in the named grid.
 fn other_study(road: Str) -> studies.Study {
-  studies.Study {
-    folder: "other",
-    grids: Map.of_pairs<Text, Text>([
-      ("residents.asc", header + "3 30 0 0 0 0"),
-      (road, header + "57 41 0 0 0 0"),
-    ]),
-    sources: Map.of_pairs<Text, Source>([
-      ("road", Source { day: road, evening: road, night: road }),
-    ]),
-    proposals: [studies.Proposal { name: "Paving", measures: [Measure { reduction_db: 3 }] }],
-  }
+  var plan = street("3 30", "57 41", [Scheme { name: "Paving", less: 3 }])
+  plan.folder = "other"
+  plan.grids[road] = row("57 41")
+  plan.sources["road"] = all_day(road)
+  plan
 }
 
 test "the maps never overwrite a grid of a study that's in their folder" with scenarios {
@@ -350,38 +344,12 @@ test "a wrong command line exits with 2" with scenarios {
 
 // The next tests count fractions of residents, in a street that's one row of cells.
 
-fn write_row(name: Str, words: Str) {
-  size = "ncols {words.words().count()} nrows 1"
-  write_file("street/{name}.asc", "{size} xllcorner 0 yllcorner 0 cellsize 10\n{words}")
-}
-
-// Each barrier has a name and an area, where it takes off 3 dB.
-fn write_street(residents: Str, daily_levels: Str, barriers: [(Text, Text)] = []) {
-  write_row("residents", residents)
-  write_row("road", daily_levels)
-  for (name, area) in barriers { write_row(name, area) }
-  proposals = barriers.map(((name, _)) => """
-    \{ "name": "{name}", "measures": [\{ "source": "road", "reduction_db": 3, "area": "{name}.asc" }] }
-    """)
-  write_file(
-    "street/study.json",
-    """
-      \{
-        "residents": "residents.asc",
-        "sources": \{ "road": \{ "day": "road.asc", "evening": "road.asc", "night": "road.asc" } },
-        "penalties_db": \{ "day": 0, "evening": 0, "night": 0 },
-        "bands_db": [55, 65],
-        "proposals": [{proposals.join(", ")}]
-      }
-      """,
-  )
-}
-
 fn on_empty_machine(scene: fn()) { scenarios.run(main, autostart: false, scene) }
 
 // The counts that `map` prints: three bands, lacking data and the total. The page has to agree.
-fn mapped_counts() -> List<Text> {
-  result = run_command("map street -o out")
+fn mapped_counts(plan: studies.Study) -> List<Text> {
+  write_study(studies.Study { ..plan, bands_db: [55, 65] })
+  result = run_command("map {plan.folder} -o out")
   expect (result.exit_code, result.stderr) == (0, "")
   shown = result.stdout.lines()[1..].map(line => Text(line.words().last() else ""))
   page = read_file("out/maps.html") else panic("the page is written")
@@ -394,48 +362,45 @@ fn mapped_counts() -> List<Text> {
 
 test "a thinly spread census is counted in full" with scenarios {
   on_empty_machine(() => {
-    write_street("0.0125 ".repeat(80), "56 ".repeat(80))
-    expect mapped_counts() == ["0", "1", "0", "0", "1"]
-    write_street(
-      "0.0004 ".repeat(50),
-      "50 ".repeat(5) + "60 ".repeat(10) + "70 ".repeat(15) + "-9999 ".repeat(20),
-    )
-    expect mapped_counts() == ["0.002", "0.004", "0.006", "0.008", "0.020"]
+    expect mapped_counts(street("0.0125 ".repeat(80), "56 ".repeat(80)))
+      == ["0", "1", "0", "0", "1"]
+    levels = "50 ".repeat(5) + "60 ".repeat(10) + "70 ".repeat(15) + "-9999 ".repeat(20)
+    expect mapped_counts(street("0.0004 ".repeat(50), levels))
+      == ["0.002", "0.004", "0.006", "0.008", "0.020"]
   })
 }
 
 test "residents are kept to a millionth, however they're written and however many" with scenarios {
+  sparse = street(
+    "0.012500000186264514923 1.25e-2 0.0000005 0.00000049 0.1234567 -9999 4e-6",
+    "50 50 60 60 70 70 -9999",
+  )
+  crowded = street("4000000 0.000001 3999999.999999 4294.967296", "50 50 60 70")
   on_empty_machine(() => {
-    write_street(
-      "0.012500000186264514923 1.25e-2 0.0000005 0.00000049 0.1234567 -9999 4e-6",
-      "50 50 60 60 70 70 -9999",
-    )
-    expect mapped_counts() == ["0.025000", "0.000001", "0.123457", "0.000004", "0.148462"]
-    write_street("4000000 0.000001 3999999.999999 4294.967296", "50 50 60 70")
-    expect mapped_counts()
+    expect mapped_counts(sparse) == ["0.025000", "0.000001", "0.123457", "0.000004", "0.148462"]
+    expect mapped_counts(crowded)
       == ["4,000,000.000001", "3,999,999.999999", "4,294.967296", "0.000000", "8,004,294.967296"]
   })
 }
 
 test "a cell's range applies once its residents are rounded" with scenarios {
-  on_empty_machine(() => {
-    people = each("-0.0004", "-0.0000005", "4000000.0000005")
-    write_street("1 {people}", "56 56")
+  people = each("-0.0004", "-0.0000005", "4000000.0000005")
+  with_study(street("1 {people}", "56 56"), () => {
     expect run_command("map street -o out") == refusal(
       "residents.asc: row 1, column 2 is \"{people}\", but must be a number of residents from 0 to 4,000,000"
     )
 
-    write_street("1 -0.00000049 4000000.00000049999999", "50 60 70")
-    expect mapped_counts() == ["1", "0", "4,000,000", "0", "4,000,001"]
+    expect mapped_counts(street("1 -0.00000049 4000000.00000049999999", "50 60 70"))
+      == ["1", "0", "4,000,000", "0", "4,000,001"]
   })
 }
 
 test "a barrier that helps more of a thin census is ranked ahead" with scenarios {
-  on_empty_machine(() => {
-    write_street("0.0016 ".repeat(25) + "0.0014 ".repeat(40), "56 ".repeat(65), [
-      ("North barrier", "1 ".repeat(25) + "0 ".repeat(40)),
-      ("South barrier", "0 ".repeat(25) + "1 ".repeat(40)),
-    ])
+  plan = street("0.0016 ".repeat(25) + "0.0014 ".repeat(40), "56 ".repeat(65), [
+    Scheme { name: "North barrier", less: 3, cells: List.filled_by(25, at => at) },
+    Scheme { name: "South barrier", less: 3, cells: List.filled_by(40, at => 25 + at) },
+  ])
+  with_study(plan, () => {
     expect run_command("rank street --below 55").stdout == """
       Residents at or above 55 dB today: 0.096
       Residents lacking data, who aren't counted here: 0.000
@@ -449,13 +414,13 @@ test "a barrier that helps more of a thin census is ranked ahead" with scenarios
 }
 
 test "a millionth of a resident breaks a tie, and less doesn't" with scenarios {
-  on_empty_machine(() => {
-    write_street("2 2.000001 2.0000004", "56 56 56", [
-      ("A", "1 0 0"),
-      ("B", "0 1 0"),
-      ("C", "0 0 1"),
-      ("Paving", "1 1 1"),
-    ])
+  plan = street("2 2.000001 2.0000004", "56 56 56", [
+    Scheme { name: "A", less: 3, cells: [0] },
+    Scheme { name: "B", less: 3, cells: [1] },
+    Scheme { name: "C", less: 3, cells: [2] },
+    Scheme { name: "Paving", less: 3, cells: [0, 1, 2] },
+  ])
+  with_study(plan, () => {
     expect run_command("rank street --below 55").stdout == """
       Residents at or above 55 dB today: 6.000001
       Residents lacking data, who aren't counted here: 0.000000
@@ -472,35 +437,29 @@ test "a millionth of a resident breaks a tie, and less doesn't" with scenarios {
 
 // These tests are about marks for no data, also in a street.
 
-// Puts a mark for no data at the end of a grid's header.
-fn set_mark(name: Str, mark: Str) {
-  text = read_file("street/{name}.asc") else panic("the grid is written first")
-  write_file("street/{name}.asc", text.replace("\n", " NODATA_value {mark}\n"))
-}
-
 test "a level that's the same 32-bit float as the mark is a gap" with scenarios {
   on_empty_machine(() => {
-    write_street("1 100 20 4 8 16", "70 -99.90000152587890625 -99.900002 -99.9001 -99 -99.9")
-    set_mark("road", "-99.9")
-    expect mapped_counts() == ["12", "0", "1", "136", "149"]
+    levels = "70 -99.90000152587890625 -99.900002 -99.9001 -99 -99.9"
+    var small_mark = street("1 100 20 4 8 16", levels)
+    small_mark.set_mark("road.asc", "-99.9")
+    expect mapped_counts(small_mark) == ["12", "0", "1", "136", "149"]
 
-    write_street("1 100 -3.4028235e+38 7", "70 -3.4028234663852886e+38 60 60")
-    set_mark("residents", "-3.4028234663852886e+38")
-    set_mark("road", "-3.4028235e+38")
-    expect mapped_counts() == ["0", "7", "1", "100", "108"]
+    var large_marks = street("1 100 -3.4028235e+38 7", "70 -3.4028234663852886e+38 60 60")
+    large_marks.set_mark("residents.asc", "-3.4028234663852886e+38")
+    large_marks.set_mark("road.asc", "-3.4028235e+38")
+    expect mapped_counts(large_marks) == ["0", "7", "1", "100", "108"]
 
-    write_street("1 100", "70 -9999.01")
+    write_study(street("1 100", "70 -9999.01"))
     expect run_command("map street -o out")
       == refusal(`road.asc: row 1, column 2 is "-9999.01", but must be a level from -200 to 200 dB`)
   })
 }
 
 test "a gap with fewer digits than its mark takes the gaps_db" with scenarios {
-  on_empty_machine(() => {
-    write_schemes("1 100 20 4", "70 -99.9 -99.90 -99.91", [Scheme { name: "Paving", less: 3 }])
-    set_mark("road", "-99.90000152587890625")
-    plan = read_file("street/study.json") else panic("it was just written")
-    write_file("street/study.json", plan.replace(`"road": {`, `"road": { "gaps_db": 56,`))
+  var plan = street("1 100 20 4", "70 -99.9 -99.90 -99.91", [Scheme { name: "Paving", less: 3 }])
+  plan.set_mark("road.asc", "-99.90000152587890625")
+  plan.sources["road"].gaps_db = 56
+  with_study(plan, () => {
     expect run_command("rank street --below 55").stdout == """
       Residents at or above 55 dB today: 121
       Residents lacking data, who aren't counted here: 0
@@ -513,15 +472,15 @@ test "a gap with fewer digits than its mark takes the gaps_db" with scenarios {
 }
 
 test "an area's mark is a 32-bit float too, and a larger mark still matches" with scenarios {
-  on_empty_machine(() => {
-    write_schemes("1 100 20 4", "60 60 -1.7976931348623157e+308 60", [
-      Scheme { name: "Barrier", cost: 5, less: 8, cells: [0] },
-    ])
-    set_mark("road", "-1.7976931348623157e+308")
-    write_row("Barrier", "1 -9999.900390625 1 1")
-    set_mark("Barrier", "-9999.9")
-    plan = read_file("street/study.json") else panic("it was just written")
-    write_file("street/study.json", plan.replace(`"area"`, `"target_db": null, "area"`))
+  var plan = street("1 100 20 4", "60 60 -1.7976931348623157e+308 60", [
+    Scheme { name: "Barrier", cost: 5, less: 8, cells: [0] },
+  ])
+  plan.set_mark("road.asc", "-1.7976931348623157e+308")
+  plan.grids["Barrier.asc"] = row("1 -9999.900390625 1 1")
+  plan.set_mark("Barrier.asc", "-9999.9")
+  plan.proposals[0].measures[0].target_db = some(none)
+  with_study(plan, () => {
+    expect read_file("street/study.json") is some(text) and text.contains(`"target_db":null`)
     expect chosen("--budget 5") == """
       Residents at or above 55 dB today: 105
       Residents lacking data, who aren't counted here: 20
@@ -539,69 +498,22 @@ test "an area's mark is a 32-bit float too, and a larger mark still matches" wit
 
 // These tests are about packages of proposals, also in a street.
 
-// Its one measure takes some decibels off a source, in the cells that are listed or else
-// everywhere.
-data Scheme {
-  name: Text,
-  cost: Int? = none,
-  group: Text? = none,
-  source: Text = "road",
-  less: Int,
-  cells: List<Int> = [],
-}
-
-fn write_schemes(residents: Str, road: Str, schemes: [Scheme], rail: Str = "") {
-  write_row("residents", residents)
-  var sources = List<Text>(), proposals = List<Text>()
-  for (name, row) in [("road", road), ("rail", rail)] {
-    if row.is_empty() { continue }
-    write_row(name, row)
-    sources.push(`"@": { "day": "@.asc", "evening": "@.asc", "night": "@.asc" }`.replace("@", name))
-  }
-
-  for scheme in schemes {
-    var entries = "\"name\": \"{scheme.name}\""
-    if scheme.cost is some(cost) { entries += ", \"cost\": {cost}" }
-    if scheme.group is some(group) { entries += ", \"group\": \"{group}\"" }
-    var measure = "\"source\": \"{scheme.source}\", \"reduction_db\": {scheme.less}"
-    if not scheme.cells.is_empty() {
-      flags = List.filled_by(road.words().count(), cell => "{Int(scheme.cells.has(cell))}")
-      write_row(scheme.name, flags.join(" "))
-      measure += ", \"area\": \"{scheme.name}.asc\""
-    }
-
-    proposals.push("\{ {entries}, \"measures\": [\{ {measure} }] }")
-  }
-
-  write_file(
-    "street/study.json",
-    """
-      \{
-        "residents": "residents.asc",
-        "sources": \{ {sources.join(", ")} },
-        "penalties_db": \{ "day": 0, "evening": 0, "night": 0 },
-        "proposals": [{proposals.join(", ")}]
-      }
-      """,
-  )
-}
-
 fn wrong_option(message: Str) -> CommandResult {
   CommandResult { ..refusal(message), exit_code: 2 }
 }
 
 test "map applies all of the proposals that are named, once each" with scenarios {
-  on_empty_machine(() => {
-    write_schemes(
-      "100 150 20 30 7",
-      "58 55 56 71 60",
-      [
-        Scheme { name: "Barrier", cost: 900_000, group: "motorway", less: 8, cells: [0] },
-        Scheme { name: "Paving", cost: 600_000, less: 4, cells: [1, 2, 3] },
-        Scheme { name: "Rail dampers", source: "rail", less: 4 },
-      ],
-      rail: "30 55 30 30 -9999",
-    )
+  plan = street(
+    "100 150 20 30 7",
+    "58 55 56 71 60",
+    [
+      Scheme { name: "Barrier", cost: 900_000, group: "motorway", less: 8, cells: [0] },
+      Scheme { name: "Paving", cost: 600_000, less: 4, cells: [1, 2, 3] },
+      Scheme { name: "Rail dampers", source: "rail", less: 4 },
+    ],
+    rail: "30 55 30 30 -9999",
+  )
+  with_study(plan, () => {
     names = each("Paving --proposal 'Rail dampers'", "'Rail dampers'")
     expect run_command("map street -o out --proposal {names} --proposal Paving") == CommandResult {
       stdout: """
@@ -624,12 +536,12 @@ test "map applies all of the proposals that are named, once each" with scenarios
 }
 
 test "map refuses two proposals of one group, or any unknown one" with scenarios {
-  on_empty_machine(() => {
-    write_schemes("1", "60", [
-      Scheme { name: "Low", group: "wall", less: 4 },
-      Scheme { name: "Paving", group: "surface", less: 3 },
-      Scheme { name: "High", group: "wall", less: 8 },
-    ])
+  plan = street("1", "60", [
+    Scheme { name: "Low", group: "wall", less: 4 },
+    Scheme { name: "Paving", group: "surface", less: 3 },
+    Scheme { name: "High", group: "wall", less: 8 },
+  ])
+  with_study(plan, () => {
     expect run_command("map street -o out --proposal High --proposal Paving --proposal Low")
       == wrong_option(`"Low" and "High" are alternatives, in the group "wall"`)
     expect run_command("map street -o out --proposal Tunnel --proposal Low")
@@ -650,17 +562,17 @@ fn chosen(options: Str) -> Text {
 }
 
 test "choose finds proposals that help more together, or else chooses none" with scenarios {
-  on_empty_machine(() => {
-    write_schemes(
-      "100 150 20 30 7",
-      "58 55 56 70 60",
-      [
-        Scheme { name: "Barrier", cost: 900_000, less: 8, cells: [0] },
-        Scheme { name: "Paving", cost: 600_000, less: 4, cells: [1, 2] },
-        Scheme { name: "Rail dampers", cost: 300_000, source: "rail", less: 4 },
-      ],
-      rail: "30 55 30 30 -9999",
-    )
+  plan = street(
+    "100 150 20 30 7",
+    "58 55 56 70 60",
+    [
+      Scheme { name: "Barrier", cost: 900_000, less: 8, cells: [0] },
+      Scheme { name: "Paving", cost: 600_000, less: 4, cells: [1, 2] },
+      Scheme { name: "Rail dampers", cost: 300_000, source: "rail", less: 4 },
+    ],
+    rail: "30 55 30 30 -9999",
+  )
+  with_study(plan, () => {
     expect chosen("--budget 1000000") == """
       Residents at or above 55 dB today: 300
       Residents lacking data, who aren't counted here: 7
@@ -689,13 +601,13 @@ test "choose finds proposals that help more together, or else chooses none" with
 }
 
 test "residents whom several proposals help are counted once" with scenarios {
-  on_empty_machine(() => {
-    write_schemes("60.5 10 12 40.0004 25.9996 3", "56 56 56 56 59 50", [
-      Scheme { name: "Paving", cost: 2000, less: 3, cells: [0, 1, 4] },
-      Scheme { name: "Slower streets", cost: 1000, less: 2, cells: [0, 2, 4] },
-      Scheme { name: "Barrier", cost: 2000, less: 8, cells: [3] },
-      Scheme { name: "Bus lane", cost: 1000, less: 2, cells: [0] },
-    ])
+  plan = street("60.5 10 12 40.0004 25.9996 3", "56 56 56 56 59 50", [
+    Scheme { name: "Paving", cost: 2000, less: 3, cells: [0, 1, 4] },
+    Scheme { name: "Slower streets", cost: 1000, less: 2, cells: [0, 2, 4] },
+    Scheme { name: "Barrier", cost: 2000, less: 8, cells: [3] },
+    Scheme { name: "Bus lane", cost: 1000, less: 2, cells: [0] },
+  ])
+  with_study(plan, () => {
     expect chosen("--budget 5000") == """
       Residents at or above 55 dB today: 148.500000
       Residents lacking data, who aren't counted here: 0.000000
@@ -714,17 +626,17 @@ test "residents whom several proposals help are counted once" with scenarios {
 }
 
 test "a tie goes to the cheaper package, then the smaller, then the earlier" with scenarios {
-  on_empty_machine(() => {
-    write_schemes("50 500 30 20 9", "58 66 56 56 56", [
-      Scheme { name: "High barrier", cost: 70, group: "motorway", less: 8, cells: [0, 1] },
-      Scheme { name: "Low barrier", cost: 40, group: "motorway", less: 5, cells: [0, 1] },
-      Scheme { name: "Leaflets", cost: 0, less: 0 },
-      Scheme { name: "North paving", cost: 10, less: 3, cells: [2] },
-      Scheme { name: "South paving", cost: 10, less: 3, cells: [3] },
-      Scheme { name: "All paving", cost: 20, less: 3, cells: [2, 3] },
-      Scheme { name: "Speed humps", cost: 5, less: 2, cells: [4] },
-      Scheme { name: "Chicanes", cost: 5, less: 3, cells: [4] },
-    ])
+  plan = street("50 500 30 20 9", "58 66 56 56 56", [
+    Scheme { name: "High barrier", cost: 70, group: "motorway", less: 8, cells: [0, 1] },
+    Scheme { name: "Low barrier", cost: 40, group: "motorway", less: 5, cells: [0, 1] },
+    Scheme { name: "Leaflets", cost: 0, less: 0 },
+    Scheme { name: "North paving", cost: 10, less: 3, cells: [2] },
+    Scheme { name: "South paving", cost: 10, less: 3, cells: [3] },
+    Scheme { name: "All paving", cost: 20, less: 3, cells: [2, 3] },
+    Scheme { name: "Speed humps", cost: 5, less: 2, cells: [4] },
+    Scheme { name: "Chicanes", cost: 5, less: 3, cells: [4] },
+  ])
+  with_study(plan, () => {
     expect chosen("--budget 1000") == """
       Residents at or above 55 dB today: 609
       Residents lacking data, who aren't counted here: 0
@@ -743,17 +655,16 @@ test "a tie goes to the cheaper package, then the smaller, then the earlier" wit
 }
 
 test "--with takes its group's place, and --without needs no cost or area" with scenarios {
-  on_empty_machine(() => {
-    write_schemes("100 40.25 30 8", "58 56 56 56", [
-      Scheme { name: "Tunnel", less: 30, cells: [0] },
-      Scheme { name: "High barrier", cost: 500, group: "motorway", less: 8, cells: [0] },
-      Scheme { name: "Paving", cost: 700, less: 3, cells: [1] },
-      Scheme { name: "Slower streets", cost: 400, less: 2, cells: [2] },
-      Scheme { name: "Fence", cost: 300, group: "motorway", less: 1, cells: [0] },
-      Scheme { name: "Lorry ban", cost: 1, less: 2 },
-    ])
-    plan = read_file("street/study.json") else panic("it was just written")
-    write_file("street/study.json", plan.replace("Tunnel.asc", "not-drawn-yet.asc"))
+  var plan = street("100 40.25 30 8", "58 56 56 56", [
+    Scheme { name: "Tunnel", less: 30, cells: [0] },
+    Scheme { name: "High barrier", cost: 500, group: "motorway", less: 8, cells: [0] },
+    Scheme { name: "Paving", cost: 700, less: 3, cells: [1] },
+    Scheme { name: "Slower streets", cost: 400, less: 2, cells: [2] },
+    Scheme { name: "Fence", cost: 300, group: "motorway", less: 1, cells: [0] },
+    Scheme { name: "Lorry ban", cost: 1, less: 2 },
+  ])
+  plan.proposals[0].measures[0].area = "not-drawn-yet.asc"
+  with_study(plan, () => {
     expect chosen("--budget 999 --with Fence --without Tunnel --without 'Lorry ban'") == """
       Residents at or above 55 dB today: 178.250
       Residents lacking data, who aren't counted here: 0.000
@@ -815,17 +726,17 @@ const forty_streets: [(Int, [Int; 3]); 40] = [
 ]
 
 test "forty proposals get an answer if the budget is tight" with scenarios {
-  on_empty_machine(() => {
-    schemes = List.filled_by(forty_streets.size, at => {
-      (thousands, cells) = forty_streets[at]
-      Scheme { name: "Street {at + 1}", cost: thousands * 1000, less: 3, cells }
-    })
+  schemes = List.filled_by(forty_streets.size, at => {
+    (thousands, cells) = forty_streets[at]
+    Scheme { name: "Street {at + 1}", cost: thousands * 1000, less: 3, cells }
+  })
 
-    write_schemes(
-      "40 48 23 60 71 29 21 18 12 61 80 47 17 38 76 78 56 45 32 23",
-      "59 56 56 59 59 59 56 56 59 59 59 59 59 56 59 59 59 59 59 56",
-      schemes,
-    )
+  plan = street(
+    "40 48 23 60 71 29 21 18 12 61 80 47 17 38 76 78 56 45 32 23",
+    "59 56 56 59 59 59 56 56 59 59 59 59 59 56 59 59 59 59 59 56",
+    schemes,
+  )
+  with_study(plan, () => {
     expect chosen("--budget 130000") == """
       Residents at or above 55 dB today: 875
       Residents lacking data, who aren't counted here: 0
@@ -845,18 +756,18 @@ test "forty proposals get an answer if the budget is tight" with scenarios {
 }
 
 test "a count that's only in one column still sets every count's places" with scenarios {
-  on_empty_machine(() => {
-    write_schemes("0.5 0.5", "59 62", [
-      Scheme { name: "A", cost: 0, less: 3 },
-      Scheme { name: "B", cost: 0, less: 3 },
-      Scheme { name: "C", cost: 0, less: 3, cells: [1] },
-    ])
+  plan = street("0.5 0.5", "59 62", [
+    Scheme { name: "A", cost: 0, less: 3 },
+    Scheme { name: "B", cost: 0, less: 3 },
+    Scheme { name: "C", cost: 0, less: 3, cells: [1] },
+  ])
+  with_study(plan, () => {
     expect chosen("--budget 0").contains("C            0  0.000            0.500\n")
   })
 }
 
-fn write_walls() {
-  write_schemes("1", "60", [
+fn walls() -> studies.Study {
+  street("1", "60", [
     Scheme { name: "Low", cost: 4, group: "wall", less: 4 },
     Scheme { name: "Tunnel", cost: 1_000_000_000_000, less: 30, cells: [0] },
     Scheme { name: "High", cost: 8, group: "wall", less: 8 },
@@ -864,8 +775,7 @@ fn write_walls() {
 }
 
 test "choose exits with 2 for options that can't be met" with scenarios {
-  on_empty_machine(() => {
-    write_walls()
+  with_study(walls(), () => {
     for option in ["--with", "--without"] {
       expect try_choosing("--budget 9 {option} Moat")
         == wrong_option(`the study has no proposal named "Moat"`)
@@ -885,8 +795,7 @@ test "choose exits with 2 for options that can't be met" with scenarios {
 }
 
 test "a name that's repeated counts once" with scenarios {
-  on_empty_machine(() => {
-    write_walls()
+  with_study(walls(), () => {
     expect chosen("--budget 4 --with Low --with Low").contains("\nCost: 4 of 4\n")
     expect chosen("--budget 9 --without Low --without High --without Tunnel --without Low")
       .contains("\nNo proposal is chosen.\n")
@@ -894,32 +803,27 @@ test "a name that's repeated counts once" with scenarios {
 }
 
 test "choose refuses a proposal with no cost, and whatever rank refuses" with scenarios {
-  on_empty_machine(() => {
-    write_schemes("100 20", "58 56", [
-      Scheme { name: "Barrier", cost: 900, less: 8, cells: [0] },
-      Scheme { name: "Paving", less: 4 },
-    ])
+  plan = street("100 20", "58 56", [
+    Scheme { name: "Barrier", cost: 900, less: 8, cells: [0] },
+    Scheme { name: "Paving", less: 4 },
+  ])
+  with_study(plan, () => {
     expect try_choosing("--budget 1000") == refusal(`study.json: the proposal "Paving" has no cost`)
 
-    write_schemes("1", "60", [])
+    write_study(street("1", "60"))
     expect try_choosing("--budget 9") == refusal("study.json: it has no proposals to choose from")
 
     // The tunnel is far over the budget, but its area is still checked.
-    write_walls()
-    write_row("Tunnel", "2")
+    write_study(walls())
+    write_file("street/Tunnel.asc", row("2"))
     expect try_choosing("--budget 9")
       == refusal(`Tunnel.asc: row 1, column 1 is "2", but must be 0 or 1`)
   })
 }
 
 test "too many packages are refused before any grid is read" with scenarios {
-  on_empty_machine(() => {
-    write_schemes("unreadable", "60", List.filled_by(21, at => Scheme {
-      name: "{at}",
-      cost: 0,
-      less: 1,
-    }))
-
+  schemes = List.filled_by(21, at => Scheme { name: "{at}", cost: 0, less: 1 })
+  with_study(street("unreadable", "60", schemes), () => {
     expect try_choosing("--budget 0") == refusal(
       "more than 1,048,576 packages are allowed: try a lower budget, --with or --without"
     )
@@ -928,46 +832,8 @@ test "too many packages are refused before any grid is read" with scenarios {
 
 // The rest of this file is about targets, in a suburb of six cells with a motorway and an airport.
 
-const suburb_grids: [(Str, Str); 9] = [
-  ("r", "10 20 40 80 160 320"),
-  ("rd", "76 70 64 58 67 61"),
-  ("re", "73 67 61 55 64 58"),
-  ("rn", "68 62 56 51 59 53"),
-  ("ad", "42 42 42 45 50 56"),
-  ("ae", "41 41 41 43 47 53"),
-  ("an", "41 41 45 48 52 58"),
-  ("deck", "1 1 1 0 0 0"),
-  ("east", "0 0 1 1 1 0"),
-]
-
-const suburb_proposals = """
-  \{ "name": "Paving", "cost": 300, "measures": [\{ "source": "road", "reduction_db": 3 }] },
-  \{ "name": "Deck", "cost": 500, "measures": [\{ "source": "road", "target_db": 50, "area": "deck.asc" }] },
-  \{ "name": "Night agreement", "cost": 200, "measures": [\{ "source": "aircraft", "target_db": 40, "periods": ["night"] }] },
-  \{ "name": "Tunnel", "cost": 600, "measures": [\{ "source": "road", "target_db": 42.25, "area": "east.asc" }] }
-  """
-
-fn write_suburb(proposals: Str = suburb_proposals) {
-  for (name, words) in suburb_grids { write_file("suburb/{name}.asc", header + words) }
-  write_file(
-    "suburb/study.json",
-    """
-      \{
-        "residents": "r.asc",
-        "sources": \{
-          "road": \{ "day": "rd.asc", "evening": "re.asc", "night": "rn.asc" },
-          "aircraft": \{ "day": "ad.asc", "evening": "ae.asc", "night": "an.asc" }
-        },
-        "penalties_db": \{ "day": 0, "evening": 5, "night": 10 },
-        "proposals": [{proposals}]
-      }
-      """,
-  )
-}
-
 test "map takes a target by itself, or with other measures" with scenarios {
-  on_empty_machine(() => {
-    write_suburb()
+  with_study(suburb(), () => {
     expect run_command("map suburb -o out --proposal Deck") == CommandResult {
       stdout: """
         Band  Level              Residents
@@ -1002,8 +868,7 @@ test "map takes a target by itself, or with other measures" with scenarios {
 }
 
 test "rank and choose compare targets with reductions" with scenarios {
-  on_empty_machine(() => {
-    write_suburb()
+  with_study(suburb(), () => {
     expect run_command("rank suburb --below 60") == CommandResult {
       stdout: """
         Residents at or above 60 dB today: 630
@@ -1037,26 +902,23 @@ test "rank and choose compare targets with reductions" with scenarios {
 }
 
 test "the order of a proposal's measures doesn't change its rank" with scenarios {
-  high = `{ "source": "road", "target_db": 50 }`
-  low = `{ "source": "road", "target_db": 42.25 }`
-  paving = `{ "source": "road", "reduction_db": 3 }`
-  extremes = """
-    \{ "source": "road", "target_db": -200 },
-    \{ "source": "road", "reduction_db": 200 },
-    \{ "source": "aircraft", "target_db": 0 }
-    """
-  proposals: List<(Text, Text)> = [
-    ("Target alone", high),
-    ("Target then reduction", "{high}, {paving}"),
-    ("Reduction then target", "{paving}, {high}"),
-    ("Low then high", "{low}, {high}"),
-    ("High then low", "{high}, {low}"),
-    ("Silence", extremes),
+  (high, low) = (Measure { target_db: 50 }, Measure { target_db: 42.25 })
+  paving = Measure { reduction_db: 3 }
+  extremes: List<Measure> = [
+    Measure { target_db: -200 },
+    Measure { reduction_db: 200 },
+    Measure { source: "aircraft", target_db: 0 },
   ]
-  written =
-    proposals.map(((name, measures)) => "\{ \"name\": \"{name}\", \"measures\": [{measures}] }")
-  on_empty_machine(() => {
-    write_suburb(written.join(", "))
+  var plan = suburb()
+  plan.proposals = [
+    studies.Proposal { name: "Target alone", measures: [high] },
+    studies.Proposal { name: "Target then reduction", measures: [high, paving] },
+    studies.Proposal { name: "Reduction then target", measures: [paving, high] },
+    studies.Proposal { name: "Low then high", measures: [low, high] },
+    studies.Proposal { name: "High then low", measures: [high, low] },
+    studies.Proposal { name: "Silence", measures: extremes },
+  ]
+  with_study(plan, () => {
     expect run_command("rank suburb --below 55") == CommandResult {
       stdout: """
         Residents at or above 55 dB today: 630
@@ -1092,13 +954,14 @@ test "a target leaves a gap and a quieter cell alone, and lowers a gaps_db" with
 
 test "every command says which measure has both entries, neither or a bad target" with scenarios {
   either = `": must have either reduction_db or target_db, but not both`
-  (entries, problem) = each(
-    (`"target_db": 50, "reduction_db": 0,`, either),
-    ("", either),
-    (`"target_db": -200.01,`, `.target_db": must be -200 to 200`),
+  (measure, problem) = each(
+    (Measure { target_db: 50, reduction_db: 0 }, either),
+    (Measure {}, either),
+    (Measure { target_db: -200.01 }, `.target_db": must be -200 to 200`),
   )
-  on_empty_machine(() => {
-    write_suburb(suburb_proposals.replace(`"target_db": 50,`, entries))
+  var plan = suburb()
+  plan.proposals[1].measures = [Measure { ..measure, area: "deck.asc" }]
+  with_study(plan, () => {
     choosing_all = "choose suburb --below 55 --budget 1000"
     for command in [
       "map suburb -o out",

@@ -79,3 +79,89 @@ pub fn town() -> Study {
     ],
   }
 }
+
+// Six cells with a motorway and an airport, where most of the proposals have targets.
+pub fn suburb() -> Study {
+  Study {
+    folder: "suburb",
+    grids: Map.of_pairs<Text, Text>([
+      ("residents.asc", header + "10 20 40 80 160 320"),
+      ("rd.asc", header + "76 70 64 58 67 61"),
+      ("re.asc", header + "73 67 61 55 64 58"),
+      ("rn.asc", header + "68 62 56 51 59 53"),
+      ("ad.asc", header + "42 42 42 45 50 56"),
+      ("ae.asc", header + "41 41 41 43 47 53"),
+      ("an.asc", header + "41 41 45 48 52 58"),
+      ("deck.asc", header + "1 1 1 0 0 0"),
+      ("east.asc", header + "0 0 1 1 1 0"),
+    ]),
+    sources: Map.of_pairs<Text, Source>([
+      ("road", Source { day: "rd.asc", evening: "re.asc", night: "rn.asc" }),
+      ("aircraft", Source { day: "ad.asc", evening: "ae.asc", night: "an.asc" }),
+    ]),
+    penalties_db: usual_penalties,
+    proposals: [
+      Proposal { name: "Paving", cost: 300, measures: [Measure { reduction_db: 3 }] },
+      Proposal { name: "Deck", cost: 500, measures: [Measure { target_db: 50, area: "deck.asc" }] },
+      Proposal {
+        name: "Night agreement",
+        cost: 200,
+        measures: [Measure { source: "aircraft", target_db: 40, periods: ["night"] }],
+      },
+      Proposal {
+        name: "Tunnel",
+        cost: 600,
+        measures: [Measure { target_db: 42.25, area: "east.asc" }],
+      },
+    ],
+  }
+}
+
+// A grid with one row.
+pub fn row(words: Str) -> Text {
+  "ncols {words.words().count()} nrows 1 xllcorner 0 yllcorner 0 cellsize 10\n{words}"
+}
+
+// Puts a mark for no data at the end of the header of a grid that `row` made.
+pub fn Study.set_mark(edit self, name: Str, mark: Str) {
+  @grids[name] = @grids[name].replace("\n", " NODATA_value {mark}\n")
+}
+
+// A source that has the same grid in every period.
+pub fn all_day(name: Str) -> Source { Source { day: name, evening: name, night: name } }
+
+// Shorthand for a street's proposal. It has one reduction, in the cells that are listed or else
+// everywhere.
+pub data Scheme {
+  name: Text,
+  cost: Int? = none,
+  group: Text? = none,
+  source: Text = "road",
+  less: Int,
+  cells: List<Int> = [],
+}
+
+// One row of cells with no penalties, so a source's daily levels are those that are given. Each
+// grid is named after its source or its scheme, as in road.asc.
+pub fn street(residents: Str, road: Str, schemes: [Scheme] = [], rail: Str = "") -> Study {
+  var plan = Study { folder: "street", sources: Map() }
+  plan.grids[plan.residents] = row(residents)
+  for (source, words) in [("road", road), ("rail", rail)] {
+    if words.is_empty() { continue }
+    plan.grids["{source}.asc"] = row(words)
+    plan.sources[source] = all_day("{source}.asc")
+  }
+
+  for Scheme { name, cost, group, source, less, cells } in schemes {
+    var measure = Measure { source, reduction_db: F64(less) }
+    if not cells.is_empty() {
+      flags = List.filled_by(road.words().count(), cell => "{Int(cells.has(cell))}")
+      plan.grids["{name}.asc"] = row(flags.join(" "))
+      measure.area = "{name}.asc"
+    }
+
+    plan.proposals.push(Proposal { name, cost, group, measures: [measure] })
+  }
+
+  plan
+}
