@@ -1,12 +1,12 @@
-// These tests run the real main on a simulated machine.
-import unix
-import server/scenarios { CommandResult, check_concurrent, read_file, run_command, write_file }
-import ./end_to_end/studies { Measure, Scheme, all_day, header, row, street, suburb, town }
-import ./grid
-import ./maps { MapFile }
+// Helpers that run the real main on a simulated machine. The tests that use them are in
+// end_to_end/, with a file for each subject, and their studies are in end_to_end/studies.tests.
+import server/scenarios { CommandResult, read_file, run_command, write_file }
+import ./end_to_end/studies { Measure, Scheme, header, row, street, suburb, town }
+
+pub fn on_empty_machine(scene: fn()) { scenarios.run(main, autostart: false, scene) }
 
 // Runs a scene on a machine that has the program and this study.
-fn with_study(plan: studies.Study, scene: fn()) {
+pub fn with_study(plan: studies.Study, scene: fn()) {
   files = plan.files()
   scenarios.run(
     main,
@@ -17,129 +17,40 @@ fn with_study(plan: studies.Study, scene: fn()) {
 }
 
 // Adds a study in the middle of a scene, or writes it again.
-fn write_study(plan: studies.Study) {
+pub fn write_study(plan: studies.Study) {
   for (path, text) in plan.files() { write_file(path, text) }
 }
 
-fn refusal(message: Str) -> CommandResult {
+pub fn refusal(message: Str) -> CommandResult {
   CommandResult { exit_code: 1, stderr: "noisemap: {message}\n" }
 }
 
-const band_table = """
-  Band  Level                 Residents
-     1  below 55 dB               1.000
-     2  55 to under 62.5 dB   4,020.250
-     3  62.5 to under 70 dB     300.000
-     4  70 dB or more             0.000
-        lacking data         50,000.000
-        total                54,321.250
-
-  """
-
-test "map counts the residents in each band" with scenarios {
-  with_study(town(), () => {
-    expect run_command("map town -o out") == CommandResult { stdout: band_table }
-  })
+pub fn wrong_option(message: Str) -> CommandResult {
+  CommandResult { ..refusal(message), exit_code: 2 }
 }
 
-test "map writes each cell's level, band and loudest source" with scenarios {
-  with_study(town(), () => {
-    expect run_command("map town --out new/maps").exit_code == 0
-    expect read_file("new/maps/level.asc") == header + "40.00 55.00 63.01\n60.41 -9999 75.00\n"
-    expect read_file("new/maps/band.asc") == header + "1 2 3\n2 -9999 4\n"
-    expect read_file("new/maps/loudest.asc") == header + "1 1 1\n2 -9999 1\n"
-  })
-}
-
-test "the maps never overwrite one of the study's grids" with scenarios {
-  input = header + "1 1 1 1 1 1"
-  var plan = town()
-  plan.grids["road/band.asc"] = input
-  match each("residents", "road", "rail", "area") {
-    "residents" => plan.residents = "road/band.asc"
-    "road" => plan.sources["road"].day = "road/band.asc"
-    "rail" => plan.sources["rail"].night = "road/band.asc"
-    else => plan.proposals[3].measures[0].area = "road/band.asc"
+// The counts that `map` prints: three bands, lacking data and the total. The page has to agree.
+pub fn mapped_counts(plan: studies.Study) -> List<Text> {
+  write_study(studies.Study { ..plan, bands_db: [55, 65] })
+  result = run_command("map {plan.folder} -o out")
+  expect (result.exit_code, result.stderr) == (0, "")
+  shown = result.stdout.lines()[1..].map(line => Text(line.words().last() else ""))
+  page = read_file("out/maps.html") else panic("the page is written")
+  for at, name in ["below 55 dB", "55 to under 65 dB", "65 dB or more", "lacking data"] {
+    expect page.contains("{name}</td><td>{shown[at]}</td>")
   }
 
-  with_study(plan, () => {
-    expect run_command("map town -o town/rail/../road")
-      == wrong_option("--out would overwrite the study's road/band.asc")
-    expect read_file("town/road/band.asc") == input
-    expect read_file("town/road/level.asc") is none
-  })
+  shown
 }
 
-// Its road levels are in the named grid.
-fn other_study(road: Str) -> studies.Study {
-  var plan = street("3 30", "57 41", [Scheme { name: "Paving", less: 3 }])
-  plan.folder = "other"
-  plan.grids[road] = row("57 41")
-  plan.sources["road"] = all_day(road)
-  plan
+pub fn try_choosing(options: Str) -> CommandResult {
+  run_command("choose street --below 55 {options}")
 }
 
-test "the maps never overwrite a grid of a study that's in their folder" with scenarios {
-  with_study(town(), () => {
-    write_study(other_study("level.asc"))
-    expect run_command("map town -o other")
-      == wrong_option("--out would overwrite level.asc, of the study in that folder")
-    expect read_file("other/band.asc") is none
-    expect run_command("rank other --below 55").stdout == """
-      Residents at or above 55 dB today: 3
-      Residents lacking data, who aren't counted here: 0
-
-      Rank  Proposal  Brought below  Still at or above
-         1  Paving                3                  0
-
-      """
-  })
-}
-
-test "a file that no valid study.json names is replaced" with scenarios {
-  with_study(town(), () => {
-    write_study(other_study("level.asc"))
-    if each(true, false) {
-      write_study(other_study("road.asc"))
-    } else {
-      write_file("other/study.json", `{ "residents": "level.asc" }`)
-    }
-
-    expect run_command("map town -o other") == CommandResult { stdout: band_table }
-    expect read_file("other/level.asc") == header + "40.00 55.00 63.01\n60.41 -9999 75.00\n"
-  })
-}
-
-test "maps that can't be written exit with 3, and no table" with scenarios {
-  with_study(town(), () => {
-    write_file("out", "a file")
-    result = run_command("map town -o out")
-    expect (result.exit_code, result.stdout) == (3, "")
-  })
-}
-
-test "a mistake that's only found while the maps are written leaves none of them" with scenarios {
-  with_study(town(), () => {
-    expect run_command("map town -o old").exit_code == 0
-    before = read_file("old/level.asc")
-    write_file("blocked", "a file")
-    write_file("town/rail/n.asc", header + "1 1 1 1 1 x")
-    expect run_command("map town -o {each("old", "new", "blocked")}")
-      == refusal(`rail/n.asc: row 2, column 3 is "x", but must be a level from -200 to 200 dB`)
-    expect read_file("old/level.asc") == before
-    expect read_file("new/level.asc") is none
-  })
-}
-
-test "a study that can't be read in pieces gives the same answers" with scenarios {
-  with_study(town(), () => {
-    ranked = run_command("rank town --below 55")
-    long_word = header + "40 55 60 50 80 75." + "0".repeat(grid.usual_piece_size + 2000)
-    write_file("town/road/d.asc", each(" ".repeat(2000) + header + "40 55 60 50 80 75", long_word))
-    expect run_command("map town -o out") == CommandResult { stdout: band_table }
-    expect read_file("out/level.asc") == header + "40.00 55.00 63.01\n60.41 -9999 75.00\n"
-    expect run_command("rank town --below 55") == ranked
-  })
+pub fn chosen(options: Str) -> Text {
+  result = try_choosing(options)
+  expect (result.exit_code, result.stderr) == (0, "")
+  result.stdout
 }
 
 test "rank lists the proposals by the residents that they bring below the level" with scenarios {
@@ -167,94 +78,6 @@ test "costs and groups don't change the ranking" with scenarios {
     for edit proposal in plan.proposals { (proposal.cost, proposal.group) = (5, "all") }
     write_study(plan)
     expect run_command("rank town --below 55") == ranked
-  })
-}
-
-test "map can show the town after a proposal" with scenarios {
-  with_study(town(), () => {
-    expect run_command("map town -o out --proposal Barrier").stdout.contains("4,001.25")
-    expect read_file("out/level.asc") == header + "40.00 55.00 63.01\n53.01 -9999 75.00\n"
-    expect run_command("map town -o out --proposal Wall") == CommandResult {
-      exit_code: 2,
-      stderr: "noisemap: the study has no proposal named \"Wall\"\n",
-    }
-  })
-}
-
-test "the page has the counts, and a proposal's name can't add markup to it" with scenarios {
-  var plan = town()
-  plan.proposals[3].name = "<b>"
-  with_study(plan, () => {
-    expect run_command("map town -o out --proposal <b>").exit_code == 0
-    page = read_file("out/maps.html") else panic("the page is written")
-    expect page.contains("<h1>Daily noise after: &lt;b&gt;</h1>")
-    expect page.contains("below 55 dB</td><td>4,001.250</td>")
-  })
-}
-
-test "two runs at once never leave a mix of their maps" with scenarios {
-  set_time_limit(120s)
-  with_study(
-    town(),
-    () => check_concurrent("map town -o out", "map town -o out --proposal Barrier"),
-  )
-}
-
-test "whatever fails, each map is a whole one, and a run that succeeds replaces them all"
-    with scenarios {
-  set_time_limit(120s)
-  with_study(town(), () => {
-    expect run_command("map town -o out").exit_code == 0
-    finished = run_command("map town -o new --proposal Barrier")
-    (before, after) = (maps_in("out"), maps_in("new"))
-    result = simulate(() => run_command("map town -o out --proposal Barrier"))
-    for at, file in maps_in("out") { expect file == before[at] or file == after[at] }
-    if result.exit_code == 0 {
-      expect (result.stdout, maps_in("out")) == (finished.stdout, after)
-    }
-  })
-}
-
-// Each sync takes a second, and the signal comes during each in turn.
-test "one signal ends a run promptly, with the maps all old or all new" with scenarios {
-  set_time_limit(120s)
-  (kind, code) = each((unix.SignalKind.int, 130), (:term, 143), (:hup, 129))
-  with_study(town(), () => {
-    expect run_command("map town -o new --proposal Barrier").exit_code == 0
-    expect run_command("map town -o out").exit_code == 0
-    (before, after) = (maps_in("out"), maps_in("new"))
-    scenarios.set_disk_fault(:slow(1s))
-    for seconds in 0..100 {
-      running = scenarios.start_command("map town -o out --proposal Barrier")
-      if running.wait_for_exit(1s * seconds + 500ms) is some(finished) {
-        expect (finished, maps_in("out")) == (0, after)
-        return
-      }
-
-      running.signal(kind)
-      expect running.wait_for_exit(1s) == code
-      expect maps_in("out") == before or maps_in("out") == after
-      for at, file in MapFile.all { write_file("out/{file.file_name}", before[at]) }
-    }
-
-    panic("a run that's left alone finishes")
-  })
-}
-
-fn maps_in(folder: Str) -> List<List<u8>> {
-  MapFile.all.map(
-    file => scenarios.read_file_bytes("{folder}/{file.file_name}")
-      else panic("no map is ever missing")
-  )
-}
-
-test "an area has to be zeros and ones, on the same ground" with scenarios {
-  with_study(town(), () => {
-    write_file("town/south.asc", header + "0 0 0 1 0.5 1")
-    expect run_command("rank town --below 55")
-      == refusal(`south.asc: row 2, column 2 is "0.5", but must be 0 or 1`)
-    write_file("town/south.asc", header.replace("nrows 2", "nrows 1") + "0 0 0")
-    expect run_command("rank town --below 55").stderr.contains("south.asc: it has 3 by 1 cells")
   })
 }
 
@@ -287,45 +110,6 @@ test "a measure lowers the level that's assumed in a gap" with scenarios {
   })
 }
 
-test "a grid that covers other ground is refused" with scenarios {
-  with_study(town(), () => {
-    write_file("town/rail/e.asc", header.replace("1000", "1010") + "1 1 1 1 1 1")
-    expect run_command("map town -o out") == refusal(
-      "rail/e.asc: it has 3 by 2 cells of size 10 from (1010, 2000.5), "
-        + "but the residents' grid has 3 by 2 cells of size 10 from (1000, 2000.5)"
-    )
-  })
-}
-
-test "a value that's out of range is refused" with scenarios {
-  with_study(town(), () => {
-    level = each("200.01", "-200.01")
-    write_file("town/road/d.asc", header + "200 -200 1 1 {level} 1")
-    expect run_command("map town -o out") == refusal(
-      "road/d.asc: row 2, column 2 is \"{level}\", but must be a level from -200 to 200 dB"
-    )
-
-    people = each("-1", "4000001")
-    write_file("town/residents.asc", header + "4000000 {people} 1 1 1 1")
-    expect run_command("map town -o out") == refusal(
-      "residents.asc: row 1, column 2 is \"{people}\", but must be a number of residents from 0 to 4,000,000"
-    )
-  })
-}
-
-test "a file that's missing or outside the study is refused" with scenarios {
-  (name, problem) = each(
-    ("gone.asc", "no such file or folder"),
-    ("../n.asc", "it must be a path inside the study's folder"),
-  )
-  var plan = town()
-  plan.sources["road"].night = name
-  with_study(plan, () => {
-    expect run_command("map nowhere -o out") == refusal("study.json: no such file or folder")
-    expect run_command("map town -o out") == refusal("{name}: {problem}")
-  })
-}
-
 test "a wrong command line exits with 2" with scenarios {
   with_study(town(), () => {
     expect run_command(
@@ -340,24 +124,6 @@ test "a wrong command line exits with 2" with scenarios {
       )
     ).exit_code == 2
   })
-}
-
-// The next tests count fractions of residents, in a street that's one row of cells.
-
-fn on_empty_machine(scene: fn()) { scenarios.run(main, autostart: false, scene) }
-
-// The counts that `map` prints: three bands, lacking data and the total. The page has to agree.
-fn mapped_counts(plan: studies.Study) -> List<Text> {
-  write_study(studies.Study { ..plan, bands_db: [55, 65] })
-  result = run_command("map {plan.folder} -o out")
-  expect (result.exit_code, result.stderr) == (0, "")
-  shown = result.stdout.lines()[1..].map(line => Text(line.words().last() else ""))
-  page = read_file("out/maps.html") else panic("the page is written")
-  for at, name in ["below 55 dB", "55 to under 65 dB", "65 dB or more", "lacking data"] {
-    expect page.contains("{name}</td><td>{shown[at]}</td>")
-  }
-
-  shown
 }
 
 test "a thinly spread census is counted in full" with scenarios {
@@ -435,8 +201,6 @@ test "a millionth of a resident breaks a tie, and less doesn't" with scenarios {
   })
 }
 
-// These tests are about marks for no data, also in a street.
-
 test "a level that's the same 32-bit float as the mark is a gap" with scenarios {
   on_empty_machine(() => {
     levels = "70 -99.90000152587890625 -99.900002 -99.9001 -99 -99.9"
@@ -494,71 +258,6 @@ test "an area's mark is a 32-bit float too, and a larger mark still matches" wit
 
       """
   })
-}
-
-// These tests are about packages of proposals, also in a street.
-
-fn wrong_option(message: Str) -> CommandResult {
-  CommandResult { ..refusal(message), exit_code: 2 }
-}
-
-test "map applies all of the proposals that are named, once each" with scenarios {
-  plan = street(
-    "100 150 20 30 7",
-    "58 55 56 71 60",
-    [
-      Scheme { name: "Barrier", cost: 900_000, group: "motorway", less: 8, cells: [0] },
-      Scheme { name: "Paving", cost: 600_000, less: 4, cells: [1, 2, 3] },
-      Scheme { name: "Rail dampers", source: "rail", less: 4 },
-    ],
-    rail: "30 55 30 30 -9999",
-  )
-  with_study(plan, () => {
-    names = each("Paving --proposal 'Rail dampers'", "'Rail dampers'")
-    expect run_command("map street -o out --proposal {names} --proposal Paving") == CommandResult {
-      stdout: """
-        Band  Level              Residents
-           1  below 55 dB              170
-           2  55 to under 60 dB        100
-           3  60 to under 65 dB          0
-           4  65 to under 70 dB         30
-           5  70 to under 75 dB          0
-           6  75 dB or more              0
-              lacking data               7
-              total                    307
-
-        """,
-    }
-
-    page = read_file("out/maps.html") else panic("the page is written")
-    expect page.contains("<title>Daily noise after: Paving + Rail dampers</title>")
-  })
-}
-
-test "map refuses two proposals of one group, or any unknown one" with scenarios {
-  plan = street("1", "60", [
-    Scheme { name: "Low", group: "wall", less: 4 },
-    Scheme { name: "Paving", group: "surface", less: 3 },
-    Scheme { name: "High", group: "wall", less: 8 },
-  ])
-  with_study(plan, () => {
-    expect run_command("map street -o out --proposal High --proposal Paving --proposal Low")
-      == wrong_option(`"Low" and "High" are alternatives, in the group "wall"`)
-    expect run_command("map street -o out --proposal Tunnel --proposal Low")
-      == wrong_option(`the study has no proposal named "Tunnel"`)
-    expect read_file("out/level.asc") is none
-    expect run_command(
-      "map street -o out --proposal Low --proposal Paving --proposal Low"
-    ).exit_code == 0
-  })
-}
-
-fn try_choosing(options: Str) -> CommandResult { run_command("choose street --below 55 {options}") }
-
-fn chosen(options: Str) -> Text {
-  result = try_choosing(options)
-  expect (result.exit_code, result.stderr) == (0, "")
-  result.stdout
 }
 
 test "choose finds proposals that help more together, or else chooses none" with scenarios {
@@ -829,8 +528,6 @@ test "too many packages are refused before any grid is read" with scenarios {
     )
   })
 }
-
-// The rest of this file is about targets, in a suburb of six cells with a motorway and an airport.
 
 test "map takes a target by itself, or with other measures" with scenarios {
   with_study(suburb(), () => {

@@ -80,6 +80,18 @@ pub fn town() -> Study {
   }
 }
 
+// What `map` prints for that town.
+pub const town_table = """
+  Band  Level                 Residents
+     1  below 55 dB               1.000
+     2  55 to under 62.5 dB   4,020.250
+     3  62.5 to under 70 dB     300.000
+     4  70 dB or more             0.000
+        lacking data         50,000.000
+        total                54,321.250
+
+  """
+
 // Six cells with a motorway and an airport, where most of the proposals have targets.
 pub fn suburb() -> Study {
   Study {
