@@ -1,7 +1,7 @@
 // Helpers that run the real main on a simulated machine. The tests that use them are in
 // end_to_end/, with a file for each subject, and their studies are in end_to_end/studies.tests.
 import server/scenarios { CommandResult, read_file, run_command, write_file }
-import ./end_to_end/studies { Measure, Scheme, header, row, street, suburb, town }
+import ./end_to_end/studies { Scheme, row, street, town }
 
 pub fn on_empty_machine(scene: fn()) { scenarios.run(main, autostart: false, scene) }
 
@@ -53,63 +53,6 @@ pub fn chosen(options: Str) -> Text {
   result.stdout
 }
 
-test "rank lists the proposals by the residents that they bring below the level" with scenarios {
-  with_study(town(), () => {
-    expect run_command("rank town --below 55") == CommandResult {
-      stdout: """
-        Residents at or above 55 dB today: 4,320.250
-        Residents lacking data, who aren't counted here: 50,000.000
-
-        Rank  Proposal  Brought below  Still at or above
-           1  Barrier       4,000.250            320.000
-           2  Paving           20.000          4,300.250
-           2  Curfew           20.000          4,300.250
-           4  Nothing           0.000          4,320.250
-
-        """,
-    }
-  })
-}
-
-test "costs and groups don't change the ranking" with scenarios {
-  with_study(town(), () => {
-    ranked = run_command("rank town --below 55")
-    var plan = town()
-    for edit proposal in plan.proposals { (proposal.cost, proposal.group) = (5, "all") }
-    write_study(plan)
-    expect run_command("rank town --below 55") == ranked
-  })
-}
-
-test "rank refuses a study with no proposals" with scenarios {
-  var plan = town()
-  plan.proposals.clear()
-  with_study(plan, () => {
-    expect run_command("rank town --below 55") == refusal("study.json: it has no proposals to rank")
-  })
-}
-
-test "a study can say what level to assume in a source's gaps" with scenarios {
-  var plan = town()
-  plan.sources["rail"].gaps_db = 0
-  with_study(plan, () => {
-    printed = run_command("map town -o out").stdout
-    expect printed.contains("70 dB or more        50,000.000\n")
-    expect printed.contains("lacking data              0.000\n")
-  })
-}
-
-test "a measure lowers the level that's assumed in a gap" with scenarios {
-  var plan = town()
-  plan.sources["road"].gaps_db = 50
-  plan.grids["residents.asc"] = header + "10 20.25 40 0 0 0"
-  for name in ["d", "e", "n"] { plan.grids["road/{name}.asc"] = header + "-9999 50 75 0 0 0" }
-  with_study(plan, () => {
-    expect run_command("rank town --below 55").stdout
-      .contains("Paving           30.250             40.000\n")
-  })
-}
-
 test "a wrong command line exits with 2" with scenarios {
   with_study(town(), () => {
     expect run_command(
@@ -123,140 +66,6 @@ test "a wrong command line exits with 2" with scenarios {
         "rank town --below 201",
       )
     ).exit_code == 2
-  })
-}
-
-test "a thinly spread census is counted in full" with scenarios {
-  on_empty_machine(() => {
-    expect mapped_counts(street("0.0125 ".repeat(80), "56 ".repeat(80)))
-      == ["0", "1", "0", "0", "1"]
-    levels = "50 ".repeat(5) + "60 ".repeat(10) + "70 ".repeat(15) + "-9999 ".repeat(20)
-    expect mapped_counts(street("0.0004 ".repeat(50), levels))
-      == ["0.002", "0.004", "0.006", "0.008", "0.020"]
-  })
-}
-
-test "residents are kept to a millionth, however they're written and however many" with scenarios {
-  sparse = street(
-    "0.012500000186264514923 1.25e-2 0.0000005 0.00000049 0.1234567 -9999 4e-6",
-    "50 50 60 60 70 70 -9999",
-  )
-  crowded = street("4000000 0.000001 3999999.999999 4294.967296", "50 50 60 70")
-  on_empty_machine(() => {
-    expect mapped_counts(sparse) == ["0.025000", "0.000001", "0.123457", "0.000004", "0.148462"]
-    expect mapped_counts(crowded)
-      == ["4,000,000.000001", "3,999,999.999999", "4,294.967296", "0.000000", "8,004,294.967296"]
-  })
-}
-
-test "a cell's range applies once its residents are rounded" with scenarios {
-  people = each("-0.0004", "-0.0000005", "4000000.0000005")
-  with_study(street("1 {people}", "56 56"), () => {
-    expect run_command("map street -o out") == refusal(
-      "residents.asc: row 1, column 2 is \"{people}\", but must be a number of residents from 0 to 4,000,000"
-    )
-
-    expect mapped_counts(street("1 -0.00000049 4000000.00000049999999", "50 60 70"))
-      == ["1", "0", "4,000,000", "0", "4,000,001"]
-  })
-}
-
-test "a barrier that helps more of a thin census is ranked ahead" with scenarios {
-  plan = street("0.0016 ".repeat(25) + "0.0014 ".repeat(40), "56 ".repeat(65), [
-    Scheme { name: "North barrier", less: 3, cells: List.filled_by(25, at => at) },
-    Scheme { name: "South barrier", less: 3, cells: List.filled_by(40, at => 25 + at) },
-  ])
-  with_study(plan, () => {
-    expect run_command("rank street --below 55").stdout == """
-      Residents at or above 55 dB today: 0.096
-      Residents lacking data, who aren't counted here: 0.000
-
-      Rank  Proposal       Brought below  Still at or above
-         1  South barrier          0.056              0.040
-         2  North barrier          0.040              0.056
-
-      """
-  })
-}
-
-test "a millionth of a resident breaks a tie, and less doesn't" with scenarios {
-  plan = street("2 2.000001 2.0000004", "56 56 56", [
-    Scheme { name: "A", less: 3, cells: [0] },
-    Scheme { name: "B", less: 3, cells: [1] },
-    Scheme { name: "C", less: 3, cells: [2] },
-    Scheme { name: "Paving", less: 3, cells: [0, 1, 2] },
-  ])
-  with_study(plan, () => {
-    expect run_command("rank street --below 55").stdout == """
-      Residents at or above 55 dB today: 6.000001
-      Residents lacking data, who aren't counted here: 0.000000
-
-      Rank  Proposal  Brought below  Still at or above
-         1  Paving         6.000001           0.000000
-         2  B              2.000001           4.000000
-         3  A              2.000000           4.000001
-         3  C              2.000000           4.000001
-
-      """
-  })
-}
-
-test "a level that's the same 32-bit float as the mark is a gap" with scenarios {
-  on_empty_machine(() => {
-    levels = "70 -99.90000152587890625 -99.900002 -99.9001 -99 -99.9"
-    var small_mark = street("1 100 20 4 8 16", levels)
-    small_mark.set_mark("road.asc", "-99.9")
-    expect mapped_counts(small_mark) == ["12", "0", "1", "136", "149"]
-
-    var large_marks = street("1 100 -3.4028235e+38 7", "70 -3.4028234663852886e+38 60 60")
-    large_marks.set_mark("residents.asc", "-3.4028234663852886e+38")
-    large_marks.set_mark("road.asc", "-3.4028235e+38")
-    expect mapped_counts(large_marks) == ["0", "7", "1", "100", "108"]
-
-    write_study(street("1 100", "70 -9999.01"))
-    expect run_command("map street -o out")
-      == refusal(`road.asc: row 1, column 2 is "-9999.01", but must be a level from -200 to 200 dB`)
-  })
-}
-
-test "a gap with fewer digits than its mark takes the gaps_db" with scenarios {
-  var plan = street("1 100 20 4", "70 -99.9 -99.90 -99.91", [Scheme { name: "Paving", less: 3 }])
-  plan.set_mark("road.asc", "-99.90000152587890625")
-  plan.sources["road"].gaps_db = 56
-  with_study(plan, () => {
-    expect run_command("rank street --below 55").stdout == """
-      Residents at or above 55 dB today: 121
-      Residents lacking data, who aren't counted here: 0
-
-      Rank  Proposal  Brought below  Still at or above
-         1  Paving              120                  1
-
-      """
-  })
-}
-
-test "an area's mark is a 32-bit float too, and a larger mark still matches" with scenarios {
-  var plan = street("1 100 20 4", "60 60 -1.7976931348623157e+308 60", [
-    Scheme { name: "Barrier", cost: 5, less: 8, cells: [0] },
-  ])
-  plan.set_mark("road.asc", "-1.7976931348623157e+308")
-  plan.grids["Barrier.asc"] = row("1 -9999.900390625 1 1")
-  plan.set_mark("Barrier.asc", "-9999.9")
-  plan.proposals[0].measures[0].target_db = some(none)
-  with_study(plan, () => {
-    expect read_file("street/study.json") is some(text) and text.contains(`"target_db":null`)
-    expect chosen("--budget 5") == """
-      Residents at or above 55 dB today: 105
-      Residents lacking data, who aren't counted here: 20
-
-      Proposal  Cost  Alone  Lost without it
-      Barrier      5      5                5
-
-      Cost: 5 of 5
-      Brought below: 5
-      Still at or above: 100
-
-      """
   })
 }
 
@@ -526,147 +335,5 @@ test "too many packages are refused before any grid is read" with scenarios {
     expect try_choosing("--budget 0") == refusal(
       "more than 1,048,576 packages are allowed: try a lower budget, --with or --without"
     )
-  })
-}
-
-test "map takes a target by itself, or with other measures" with scenarios {
-  with_study(suburb(), () => {
-    expect run_command("map suburb -o out --proposal Deck") == CommandResult {
-      stdout: """
-        Band  Level              Residents
-           1  below 55 dB                0
-           2  55 to under 60 dB         70
-           3  60 to under 65 dB         80
-           4  65 to under 70 dB        480
-           5  70 to under 75 dB          0
-           6  75 dB or more              0
-              lacking data               0
-              total                    630
-
-        """,
-    }
-
-    all = "--proposal Tunnel --proposal Paving --proposal Deck --proposal 'Night agreement'"
-    expect run_command("map suburb -o out {all}") == CommandResult {
-      stdout: """
-        Band  Level              Residents
-           1  below 55 dB              310
-           2  55 to under 60 dB          0
-           3  60 to under 65 dB        320
-           4  65 to under 70 dB          0
-           5  70 to under 75 dB          0
-           6  75 dB or more              0
-              lacking data               0
-              total                    630
-
-        """,
-    }
-  })
-}
-
-test "rank and choose compare targets with reductions" with scenarios {
-  with_study(suburb(), () => {
-    expect run_command("rank suburb --below 60") == CommandResult {
-      stdout: """
-        Residents at or above 60 dB today: 630
-        Residents lacking data, who aren't counted here: 0
-
-        Rank  Proposal         Brought below  Still at or above
-           1  Tunnel                     280                350
-           2  Paving                      80                550
-           2  Night agreement             80                550
-           4  Deck                        70                560
-
-        """,
-    }
-
-    expect run_command("choose suburb --below 55 --budget 1000") == CommandResult {
-      stdout: """
-        Residents at or above 55 dB today: 630
-        Residents lacking data, who aren't counted here: 0
-
-        Proposal         Cost  Alone  Lost without it
-        Night agreement   200      0              160
-        Tunnel            600    120              280
-
-        Cost: 800 of 1,000
-        Brought below: 280
-        Still at or above: 350
-
-        """,
-    }
-  })
-}
-
-test "the order of a proposal's measures doesn't change its rank" with scenarios {
-  (high, low) = (Measure { target_db: 50 }, Measure { target_db: 42.25 })
-  paving = Measure { reduction_db: 3 }
-  extremes: List<Measure> = [
-    Measure { target_db: -200 },
-    Measure { reduction_db: 200 },
-    Measure { source: "aircraft", target_db: 0 },
-  ]
-  var plan = suburb()
-  plan.proposals = [
-    studies.Proposal { name: "Target alone", measures: [high] },
-    studies.Proposal { name: "Target then reduction", measures: [high, paving] },
-    studies.Proposal { name: "Reduction then target", measures: [paving, high] },
-    studies.Proposal { name: "Low then high", measures: [low, high] },
-    studies.Proposal { name: "High then low", measures: [high, low] },
-    studies.Proposal { name: "Silence", measures: extremes },
-  ]
-  with_study(plan, () => {
-    expect run_command("rank suburb --below 55") == CommandResult {
-      stdout: """
-        Residents at or above 55 dB today: 630
-        Residents lacking data, who aren't counted here: 0
-
-        Rank  Proposal               Brought below  Still at or above
-           1  Silence                          630                  0
-           2  Low then high                    150                480
-           2  High then low                    150                480
-           4  Target then reduction             30                600
-           4  Reduction then target             30                600
-           6  Target alone                       0                630
-
-        """,
-    }
-  })
-}
-
-test "a target leaves a gap and a quieter cell alone, and lowers a gaps_db" with scenarios {
-  var plan = town()
-  plan.proposals[3].measures = [Measure { source: "rail", target_db: 40 }]
-  with_study(plan, () => {
-    expect run_command("map town -o out --proposal Barrier").exit_code == 0
-    expect read_file("out/level.asc") == header + "40.00 55.00 60.19\n51.57 -9999 75.00\n"
-
-    var filled = copy plan
-    filled.sources["rail"].gaps_db = 90
-    write_study(filled)
-    expect run_command("map town -o out --proposal Barrier").exit_code == 0
-    expect read_file("out/level.asc") == header + "40.00 55.00 60.19\n51.57 80.00 75.00\n"
-  })
-}
-
-test "every command says which measure has both entries, neither or a bad target" with scenarios {
-  either = `": must have either reduction_db or target_db, but not both`
-  (measure, problem) = each(
-    (Measure { target_db: 50, reduction_db: 0 }, either),
-    (Measure {}, either),
-    (Measure { target_db: -200.01 }, `.target_db": must be -200 to 200`),
-  )
-  var plan = suburb()
-  plan.proposals[1].measures = [Measure { ..measure, area: "deck.asc" }]
-  with_study(plan, () => {
-    choosing_all = "choose suburb --below 55 --budget 1000"
-    for command in [
-      "map suburb -o out",
-      "rank suburb --below 55",
-      choosing_all,
-      "{choosing_all} --without Deck",
-    ] {
-      expect run_command(command) == refusal(`study.json: "proposals[1].measures[0]` + problem)
-    }
   })
 }
