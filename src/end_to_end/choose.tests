@@ -264,9 +264,10 @@ test "choose refuses a proposal with no cost, and whatever rank refuses" with sc
 }
 
 test "too many packages are refused before any grid is read" with scenarios {
-  schemes = List.filled_by(21, at => Scheme { name: "{at}", cost: 0, less: 1 })
+  cost = each(0, 1)
+  schemes = List.filled_by(21, at => Scheme { name: "{at}", cost, less: 1 })
   with_study(street("unreadable", "60", schemes), () => {
-    expect try_choosing("--budget 0") == refusal(
+    expect try_choosing("--budget {21 * cost}") == refusal(
       "more than 1,048,576 packages are allowed: try a lower budget, --with or --without"
     )
   })

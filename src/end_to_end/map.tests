@@ -1,11 +1,50 @@
 // What `map` prints and writes, today and after proposals.
 import server/scenarios { CommandResult, read_file, run_command }
 import ../main { with_study, wrong_option }
-import ./studies { Scheme, header, street, town, town_table }
+import ./studies { ByPeriod, Scheme, Source, header, street, town, town_table }
 
 test "map counts the residents in each band" with scenarios {
   with_study(town(), () => {
     expect run_command("map town -o out") == CommandResult { stdout: town_table }
+  })
+}
+
+test "map goes by the study's own hours, penalties and bands, with all three sources"
+    with scenarios {
+  var plan = town()
+  for (name, words) in [
+    ("residents.asc", "1 2 4\n8 16 32"),
+    ("road/d.asc", "45 52 30\n30 70 60"),
+    ("road/e.asc", "40 48 30\n30 66 57"),
+    ("road/n.asc", "35 40 30\n30 60 50"),
+    ("rail/d.asc", "30 52 30\n30 50 50"),
+    ("rail/e.asc", "30 48 61\n30 50 -9999"),
+    ("rail/n.asc", "30 40 30\n30 50 50"),
+    ("air/d.asc", "30 30 30\n30 40 40"),
+    ("air/e.asc", "30 30 30\n30 40 40"),
+    ("air/n.asc", "30 30 30\n54.5 40 40"),
+  ] {
+    plan.grids[name] = header + words
+  }
+
+  plan.sources["aircraft"] = Source { day: "air/d.asc", evening: "air/e.asc", night: "air/n.asc" }
+  plan.penalties_db = ByPeriod { day: 0, evening: 4.77, night: 8 }
+  plan.hours = ByPeriod { day: 14, evening: 1, night: 9 }
+  plan.bands_db = [47.5, 53.25, 58, 65]
+  with_study(plan, () => {
+    expect run_command("map town -o out") == CommandResult {
+      stdout: """
+        Band  Level                   Residents
+           1  below 47.5 dB                   1
+           2  47.5 to under 53.25 dB          4
+           3  53.25 to under 58 dB            2
+           4  58 to under 65 dB               8
+           5  65 dB or more                  16
+              lacking data                   32
+              total                          63
+
+        """,
+    }
   })
 }
 
@@ -69,7 +108,8 @@ test "map refuses two proposals of one group, or any unknown one" with scenarios
     Scheme { name: "High", group: "wall", less: 8 },
   ])
   with_study(plan, () => {
-    expect run_command("map street -o out --proposal High --proposal Paving --proposal Low")
+    between = each("", "--proposal Paving")
+    expect run_command("map street -o out --proposal High {between} --proposal Low")
       == wrong_option(`"Low" and "High" are alternatives, in the group "wall"`)
     expect run_command("map street -o out --proposal Tunnel --proposal Low")
       == wrong_option(`the study has no proposal named "Tunnel"`)

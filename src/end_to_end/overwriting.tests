@@ -22,6 +22,16 @@ test "the maps never overwrite one of the study's grids" with scenarios {
   })
 }
 
+test "no map takes the place of an area that's missing" with scenarios {
+  var plan = town()
+  plan.proposals[3].measures[0].area = "band.asc"
+  with_study(plan, () => {
+    expect run_command("map town -o town")
+      == wrong_option("--out would overwrite the study's band.asc")
+    expect read_file("town/band.asc") is none and read_file("town/level.asc") is none
+  })
+}
+
 // Its road levels are in the named grid.
 fn other_study(road: Str) -> Study {
   var plan = street("3 30", "57 41", [Scheme { name: "Paving", less: 3 }])

@@ -1,5 +1,5 @@
-// Studies for the tests in this folder. A test takes one from the end of this file and changes its
-// fields, or makes its own.
+// Studies for the tests in this folder. A test takes `town()`, `suburb()` or `street(…)` and
+// changes its fields, or makes its own.
 //
 // These types spell out study.json apart from the program's own, and allow what it has to refuse.
 // A field that's none is left out.
@@ -12,6 +12,7 @@ pub data Study {
   residents: Text = "residents.asc",
   sources: Map<Text, Source>,
   penalties_db: ByPeriod = ByPeriod { day: 0, evening: 0, night: 0 },
+  hours: ByPeriod? = none,
   bands_db: List<F64>? = none,
   proposals: List<Proposal> = [],
 }

@@ -1,7 +1,7 @@
 // Measures that bring a source down to a `target_db`.
 import server/scenarios { CommandResult, read_file, run_command }
 import ../main { refusal, with_study, write_study }
-import ./studies { Measure, Proposal, header, suburb, town }
+import ./studies { Measure, Proposal, header, row, street, suburb, town }
 
 test "map takes a target by itself, or with other measures" with scenarios {
   with_study(suburb(), () => {
@@ -120,6 +120,33 @@ test "a target leaves a gap and a quieter cell alone, and lowers a gaps_db" with
     write_study(filled)
     expect run_command("map town -o out --proposal Barrier").exit_code == 0
     expect read_file("out/level.asc") == header + "40.00 55.00 60.19\n51.57 80.00 75.00\n"
+  })
+}
+
+test "rank counts whom a target helps in a gaps_db, and nobody in a gap" with scenarios {
+  var plan = street("1 2 4 8 16", "70 -9999 40 70 58", rail: "30 30 57 -9999 30")
+  plan.sources["rail"].gaps_db = 56
+  plan.grids["deck.asc"] = row("1 1 1 1 0")
+  deck = Measure { target_db: 50, area: "deck.asc" }
+  cutting = Measure { source: "rail", target_db: 52 }
+  plan.proposals = [
+    Proposal { name: "Deck", measures: [deck] },
+    Proposal { name: "Dampers", measures: [Measure { source: "rail", reduction_db: 2.5 }] },
+    Proposal { name: "Deck and cutting", measures: [cutting, deck] },
+  ]
+  with_study(plan, () => {
+    expect run_command("rank street --below 55") == CommandResult {
+      stdout: """
+        Residents at or above 55 dB today: 29
+        Residents lacking data, who aren't counted here: 2
+
+        Rank  Proposal          Brought below  Still at or above
+           1  Deck and cutting             13                 16
+           2  Dampers                       4                 25
+           3  Deck                          1                 28
+
+        """,
+    }
   })
 }
 
