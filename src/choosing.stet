@@ -5,7 +5,8 @@ import ./coverage { Coverage }
 import ./credits { all_measures, measures_of }
 import ./layers { Layers }
 import ./packages { Packages, Terms }
-import ./ranking { Comparison, Proposal }
+import ./proposals { Proposal }
+import ./ranking { Comparison }
 import ./tiles { Tile }
 import ./zones { Zoning }
 

@@ -3,8 +3,8 @@ import ./bands { Limit }
 import ./census
 import ./exposure { City }
 import ./levels { gap }
+import ./proposals { Proposal }
 import ./quieting { Measure }
-import ./ranking { Proposal }
 import ./tiles { Tile }
 
 pub spec fn exposed_at(city: City, limit: Int, cell: Int) -> Int {

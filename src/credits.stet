@@ -6,8 +6,8 @@ import parallel
 import ./cuts { Cuts }
 import ./homes
 import ./packages { Packages }
+import ./proposals { Proposal }
 import ./quieting { Measure }
-import ./ranking { Proposal }
 import ./zones { Zone, Zoning }
 
 pub spec fn all_measures(proposals: [Proposal], package: [Size]) -> [Measure] {

@@ -6,7 +6,7 @@ import ./grid { Unusual }
 import ./layers { Kind, Layer, Layers }
 import ./mistakes { BadInput, unreadable }
 import ./mixing { ByPeriod, Period, Source, Weights }
-import ./ranking { Proposal }
+import ./proposals { Proposal }
 import ./rules { LevelRule }
 import ./study { Study }
 import ./study_files { path_of }

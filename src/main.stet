@@ -11,7 +11,8 @@ import ./loading
 import ./maps
 import ./mistakes { BadInput, BadOption }
 import ./packages { Offer, Terms }
-import ./ranking { Cost, Proposal }
+import ./proposals { Cost, Proposal }
+import ./ranking
 import ./report
 import ./study { Study }
 import ./study_files

@@ -1,7 +1,7 @@
 // Lists the packages of proposals that a budget allows. A proposal is known here by its position.
 part proofs/packages
 
-import ./ranking { Cost, Group }
+import ./proposals { Cost, Group }
 
 pub const max_packages = 1_048_576
 

@@ -10,19 +10,13 @@ import ./exposure { City }
 import ./layers { Layers }
 import ./levels { gap }
 import ./packing { max_cells }
+import ./proposals { Proposal }
 import ./quieting { Areas, Measure }
 import ./sample { Sample, group_size }
 import ./schedule { Stripe }
 import ./sweep
 import ./tiles { Tile, Tiling }
 import ./trials { Scratch, helped_between }
-
-pub type Cost = Int where 0 <= it <= 1_000_000_000_000
-
-// Proposals of one group are alternatives.
-pub type Group = Text where not it.is_empty(), "can't be empty"
-
-pub data Proposal { name: Text, measures: List<Measure>, cost: Cost? = none, group: Group? = none }
 
 // A proposal's position in the study, and its rank. Proposals that tie have the same rank.
 pub data Place { proposal: Size, rank: Int }

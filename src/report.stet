@@ -4,7 +4,8 @@ import ./bands { Edges, People }
 import ./census { Census }
 import ./choosing { Decision }
 import ./levels { Decibels }
-import ./ranking { Comparison, Cost }
+import ./proposals { Cost }
+import ./ranking { Comparison }
 
 // Fractions are shown in full, so that a table's rows add up to its total. All of a table's counts
 // get the same places, and so line up.

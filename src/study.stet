@@ -2,7 +2,7 @@
 import json { Json }
 import ./bands { Edges, Limit }
 import ./mixing { ByPeriod, Hours, Penalty, Source }
-import ./ranking { Proposal }
+import ./proposals { Proposal }
 
 pub const file_name = "study.json"
 
