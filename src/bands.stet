@@ -1,13 +1,13 @@
 // Noise bands, and the count of the residents in each.
 import cpu/simd512
-import ./levels { Decibels, gap }
+import ./levels { GivenLevel, gap }
 
 // The label of a cell that lacks data. Any other label is a band's position, from 0 for the
 // quietest.
 pub const no_band = 255
 
-// A level that divides quieter cells from louder ones.
-pub type Limit = Decibels where -200 <= it <= 200
+// A daily level that divides quieter cells from louder ones: a band's edge, or `--below`.
+pub type Limit = GivenLevel
 
 // The level at which each band starts, apart from the quietest.
 pub type Edges = List<Limit>

@@ -10,7 +10,7 @@ test "a band starts exactly at its edge" {
 }
 
 test "the last of the most bands isn't taken for lacking data" {
-  edges: Edges = List.filled_by(254, i => Decibels.units(i))
+  edges: Edges = List.filled_by(254, i => levels.Decibels.units(i))
   expect labels_of([252, 253, gap], edges) == [253, 254, no_band]
 }
 

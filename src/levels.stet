@@ -6,6 +6,9 @@ part proofs/levels
 
 pub type Decibels = Decimal(2)
 
+// A level as a study or the command line gives it.
+pub type GivenLevel = Decibels where -200 <= it <= 200
+
 // Levels are kept in hundredths of a decibel. These limits are far beyond any real sound, and keep
 // every energy well inside an F32.
 pub const silence = -20_000

@@ -1,8 +1,8 @@
 // Quieting measures, and what they do to a source's levels.
 import cpu/simd512
-import ./bands { Edges, Limit }
+import ./bands { Edges }
 import ./exposure { City }
-import ./levels { Decibels, Level, gap, max_level, silence }
+import ./levels { Decibels, GivenLevel, Level, gap, max_level, silence }
 import ./mixing { ByPeriod, Period, Source, Weights }
 import ./sounds { Heard, Sounds }
 
@@ -13,7 +13,7 @@ pub type Periods = List<Period> where it.size > 0, "can't be empty"
 pub data Measure {
   source: Source,
   reduction_db: Reduction? = none,
-  target_db: Limit? = none,
+  target_db: GivenLevel? = none,
   periods: Periods = [:day, :evening, :night],
   area: Text?,
 }

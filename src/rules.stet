@@ -1,7 +1,7 @@
 // What each kind of grid may hold.
-import ./bands { Limit, People, Residents }
+import ./bands { People, Residents }
 import ./grid { Rule }
-import ./levels { Decibels, Level, max_level, silence }
+import ./levels { Decibels, GivenLevel, Level, max_level, silence }
 
 pub data ResidentRule {}
 
@@ -31,7 +31,7 @@ pub ResidentRule is Rule {
 
 pub data LevelRule { in_gaps: Level }
 
-pub fn LevelRule.new(gaps_db: Limit?) -> LevelRule {
+pub fn LevelRule.new(gaps_db: GivenLevel?) -> LevelRule {
   // No data is a gap, unless the study says what level to assume.
   claim result.absent() == if gaps_db is some(level) { level.units } else { levels.gap }
 

@@ -1,6 +1,7 @@
 // What a study.json may say. A grid is named by its path inside the study's folder.
 import json { Json }
-import ./bands { Edges, Limit }
+import ./bands { Edges }
+import ./levels { GivenLevel }
 import ./mixing { ByPeriod, Hours, Penalty, Source }
 import ./proposals { Proposal }
 
@@ -28,7 +29,7 @@ pub data Sources { road: SourceFiles?, rail: SourceFiles?, aircraft: SourceFiles
     "must have road, rail or aircraft"
 
 // `gaps_db` is the level to assume where these grids have no data.
-pub data SourceFiles { day: Text, evening: Text, night: Text, gaps_db: Limit? }
+pub data SourceFiles { day: Text, evening: Text, night: Text, gaps_db: GivenLevel? }
 
 pub fn Sources.get(self, source: Source) -> SourceFiles? {
   match source {
