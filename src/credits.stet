@@ -132,7 +132,7 @@ type Outcomes {
   numbers: Map<Cuts, Size> = Map(),
   latest: List<Sequel?> = [],
 }
-  claim @latest.size == @all.size and every less, outcome in @numbers { @all.get(outcome) == less }
+  claim @latest.size == @all.size and every cuts, outcome in @numbers { @all.get(outcome) == cuts }
   claim every before, latest in @latest {
     if latest is some(sequel) {
       @by_proposal.get(sequel.proposal) is some(more)
@@ -140,12 +140,12 @@ type Outcomes {
     }
   }
 
-fn Outcomes.number(edit self, less: Cuts) -> Size {
-  claim (old @all).is_prefix_of(@all) and @all.get(result) == less
+fn Outcomes.number(edit self, cuts: Cuts) -> Size {
+  claim (old @all).is_prefix_of(@all) and @all.get(result) == cuts
 
-  if @numbers.get(less) is some(known) { return known }
-  @numbers[less] = @all.size
-  @all.push(less)
+  if @numbers.get(cuts) is some(known) { return known }
+  @numbers[cuts] = @all.size
+  @all.push(cuts)
   @latest.push(none)
   @all.size - 1
 }

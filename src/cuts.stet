@@ -106,7 +106,9 @@ fn for_period(measures: [Measure], inside: [Text], source: Source, period: Perio
     if measure.source != source or not measure.periods.has(period) { continue }
     if measure.area is some(name) and not inside.has(name) { continue }
     if measure.target_db is some(target) { total = add(total, Cut { target: i16(target.units) }) }
-    if measure.reduction_db is some(less) { total = add(total, Cut { depth: u16(less.units) }) }
+    if measure.reduction_db is some(reduction) {
+      total = add(total, Cut { depth: u16(reduction.units) })
+    }
   }
 
   total

@@ -14,14 +14,14 @@ import ./sounds { Heard, Sounds }
 // What's left of the energy of each Source in each Period.
 pub type Factors = [[F32; 3]; 3]
 
-spec fn citywide_cut(measures: [Measure], source: Source, period: Period) -> Int {
+spec fn citywide_reduction(measures: [Measure], source: Source, period: Period) -> Int {
   measures
     .filter(measure => measure.source == source and measure.periods.has(period))
     .sum(measure => measure.reduction_db?.units else 0)
 }
 
-spec fn is_factor_for(factor: F32, cut: Int) -> Bool {
-  0 <= cut <= max_cut and identical(factor, F32(plain_energy(-cut)))
+spec fn is_factor_for(factor: F32, reduction: Int) -> Bool {
+  0 <= reduction <= max_reduction and identical(factor, F32(plain_energy(-reduction)))
 }
 
 pub spec fn are_factors_for(found: Factors, measures: [Measure]) -> Bool {
@@ -30,16 +30,16 @@ pub spec fn are_factors_for(found: Factors, measures: [Measure]) -> Bool {
       every period in 0..3 {
         is_factor_for(
           found[source][period],
-          citywide_cut(measures, Source.all[source], Period.all[period]),
+          citywide_reduction(measures, Source.all[source], Period.all[period]),
         )
       }
     }
 }
 
-// A deeper cut's factor would be too small for an F32 to hold well.
-const max_cut = 30_000
+// A deeper reduction's factor would be too small for an F32 to hold well.
+const max_reduction = 30_000
 
-// Returns none if a measure has an area or a target, or a cut is too deep.
+// Returns none if a measure has an area or a target, or a reduction is too deep.
 pub fn factors(measures: [Measure]) -> Factors? {
   claim if result is some(found) { are_factors_for(found, measures) }
 
@@ -58,11 +58,13 @@ pub fn factors(measures: [Measure]) -> Factors? {
 }
 
 fn factor(measures: [Measure], source: Source, period: Period) -> F32? {
-  claim if result is some(found) { is_factor_for(found, citywide_cut(measures, source, period)) }
+  claim if result is some(found) {
+    is_factor_for(found, citywide_reduction(measures, source, period))
+  }
 
   applied = measures.filter(measure => measure.source == source and measure.periods.has(period))
   hundredths = applied.sum(measure => measure.reduction_db?.units else 0)
-  if hundredths > max_cut { none } else { F32(plain_energy(-hundredths)) }
+  if hundredths > max_reduction { none } else { F32(plain_energy(-hundredths)) }
 }
 
 // An estimate under `surely_below` is below the limit, and one from `surely_not` up isn't.

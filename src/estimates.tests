@@ -4,11 +4,11 @@ import ./levels { Decibels }
 
 test "an estimate is never wrong about a cell that ends at the limit, or just under it" (
   seed: u32,
-  cut: u8,
+  reduction: u8,
 ) {
   measures = Source.all.map(source => Measure {
     source,
-    reduction_db: Decibels.units(10 + Int(cut) * 3),
+    reduction_db: Decibels.units(10 + Int(reduction) * 3),
     area: none,
   })
 

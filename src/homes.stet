@@ -12,36 +12,36 @@ import ./sounds { Heard, Sounds }
 // One cell's residents, and what they hear today.
 pub data Home { residents: Residents, road: Heard, rail: Heard, aircraft: Heard }
 
-spec fn period_after(today: Level, less: Cut) -> Level {
-  quieting.less(quieting.at_most(today, less.target), less.depth)
+spec fn period_after(today: Level, cut: Cut) -> Level {
+  quieting.less(quieting.at_most(today, cut.target), cut.depth)
 }
 
-pub spec fn heard_after(today: Heard, less: ByPeriod<Cut>) -> Heard {
+pub spec fn heard_after(today: Heard, cuts: ByPeriod<Cut>) -> Heard {
   heard = try today
   ByPeriod<Level> {
-    day: period_after(heard.day, less.day),
-    evening: period_after(heard.evening, less.evening),
-    night: period_after(heard.night, less.night),
+    day: period_after(heard.day, cuts.day),
+    evening: period_after(heard.evening, cuts.evening),
+    night: period_after(heard.night, cuts.night),
   }
 }
 
-pub spec fn Home.sounds_after(self, less: Cuts) -> Sounds {
+pub spec fn Home.sounds_after(self, cuts: Cuts) -> Sounds {
   Sounds {
-    road: heard_after(@road, less.road),
-    rail: heard_after(@rail, less.rail),
-    aircraft: heard_after(@aircraft, less.aircraft),
+    road: heard_after(@road, cuts.road),
+    rail: heard_after(@rail, cuts.rail),
+    aircraft: heard_after(@aircraft, cuts.aircraft),
   }
 }
 
-pub spec fn Home.below(self, less: Cuts, weights: Weights, limit: Int) -> Int {
+pub spec fn Home.below(self, cuts: Cuts, weights: Weights, limit: Int) -> Int {
   opaque
 
-  if @sounds_after(less).level(weights) < limit { @residents } else { 0 }
+  if @sounds_after(cuts).level(weights) < limit { @residents } else { 0 }
 }
 
-// How many of the homes' residents are below the limit after a cut.
-pub spec fn below(homes: [Home], less: Cuts, weights: Weights, limit: Int) -> Int {
-  homes.sum(home => home.below(less, weights, limit))
+// How many of the homes' residents are below the limit after the cuts.
+pub spec fn below(homes: [Home], cuts: Cuts, weights: Weights, limit: Int) -> Int {
+  homes.sum(home => home.below(cuts, weights, limit))
 }
 
 pub fn Home.new(city: City, cell: Size) -> Home {
@@ -66,7 +66,7 @@ const cuts_per_pass = 32
 
 pub fn below_after_each(homes: [Home], tried: [Cuts], weights: Weights, limit: i16) -> List<Int> {
   claim result.size == tried.size
-  claim every at, less in tried { result[at] == below(homes, less, weights, limit) }
+  claim every at, cuts in tried { result[at] == below(homes, cuts, weights, limit) }
 
   var totals = List.filled(tried.size, 0)
   totals.parallel_chunks(cuts_per_pass, (start, edit part) => {
@@ -87,7 +87,7 @@ simd fn count_below(
 ) {
   require totals.size == tried.size
 
-  claim every at, less in tried { totals[at] == below(homes, less, weights, limit) }
+  claim every at, cuts in tried { totals[at] == below(homes, cuts, weights, limit) }
 
   simd512.enable()
   totals.fill(0)
@@ -95,13 +95,13 @@ simd fn count_below(
   while start < homes.size {
     // Each cut has been tried on all the homes so far.
     invariant start <= homes.size
-      and every at, less in tried { totals[at] == below(homes[..start], less, weights, limit) }
+      and every at, cuts in tried { totals[at] == below(homes[..start], cuts, weights, limit) }
 
     end = min(start + lanes, homes.size)
     row = Row(homes[start..end])
-    for at, less in tried {
-      proof row_has_its_homes(row, homes[start..end], less, weights, limit)
-      totals[at] += row.below_after(less, weights, limit)
+    for at, cuts in tried {
+      proof row_has_its_homes(row, homes[start..end], cuts, weights, limit)
+      totals[at] += row.below_after(cuts, weights, limit)
     }
 
     start = end
@@ -129,8 +129,8 @@ spec fn Row.home(self, lane: Int) -> Home {
   }
 }
 
-spec fn Row.below(self, end: Int, less: Cuts, weights: Weights, limit: Int) -> Int {
-  range_list(0, end).sum(lane => @home(lane).below(less, weights, limit))
+spec fn Row.below(self, end: Int, cuts: Cuts, weights: Weights, limit: Int) -> Int {
+  range_list(0, end).sum(lane => @home(lane).below(cuts, weights, limit))
 }
 
 spec fn Row.holds(self, homes: [Home]) -> Bool {
@@ -139,14 +139,14 @@ spec fn Row.holds(self, homes: [Home]) -> Bool {
     and every lane in homes.size..lanes { @residents[lane] == 0 }
 }
 
-proof fn row_has_its_homes(row: Row, homes: [Home], less: Cuts, weights: Weights, limit: Int) {
+proof fn row_has_its_homes(row: Row, homes: [Home], cuts: Cuts, weights: Weights, limit: Int) {
   require row.holds(homes)
 
-  claim row.below(lanes, less, weights, limit) == below(homes, less, weights, limit)
+  claim row.below(lanes, cuts, weights, limit) == below(homes, cuts, weights, limit)
 
   prove every end in 0..=lanes {
-    row.below(end, less, weights, limit)
-      == below(homes[..min(end, homes.size)], less, weights, limit)
+    row.below(end, cuts, weights, limit)
+      == below(homes[..min(end, homes.size)], cuts, weights, limit)
   }
 }
 
@@ -190,15 +190,15 @@ inline fn lay_out(homes: [Home], source: Source) -> RowLevels {
   row
 }
 
-inline fn Row.below_after(self, less: Cuts, weights: Weights, limit: i16) -> Int {
-  claim result == @below(lanes, less, weights, limit)
+inline fn Row.below_after(self, cuts: Cuts, weights: Weights, limit: i16) -> Int {
+  claim result == @below(lanes, cuts, weights, limit)
 
-  road = energy_after(@road, less.road, weights)
-  rail = energy_after(@rail, less.rail, weights)
-  aircraft = energy_after(@aircraft, less.aircraft, weights)
+  road = energy_after(@road, cuts.road, weights)
+  rail = energy_after(@rail, cuts.rail, weights)
+  aircraft = energy_after(@aircraft, cuts.aircraft, weights)
   var total = 0
   for lane in 0..lanes {
-    invariant total == @below(lane, less, weights, limit)
+    invariant total == @below(lane, cuts, weights, limit)
 
     level = levels.from_energy(road[lane] + rail[lane] + aircraft[lane])
     total += if level < limit { Int(@residents[lane]) } else { 0 }
@@ -207,30 +207,30 @@ inline fn Row.below_after(self, less: Cuts, weights: Weights, limit: i16) -> Int
   total
 }
 
-inline fn energy_after(today: RowLevels, less: ByPeriod<Cut>, weights: Weights) -> [F32; lanes] {
+inline fn energy_after(today: RowLevels, cuts: ByPeriod<Cut>, weights: Weights) -> [F32; lanes] {
   claim every lane in 0..lanes {
-    identical(result[lane], sounds.daily_energy(heard_after(heard_at(today, lane), less), weights))
+    identical(result[lane], sounds.daily_energy(heard_after(heard_at(today, lane), cuts), weights))
   }
 
   var energies = [F32(0); lanes]
   row = today else return energies
   for lane in 0..lanes {
     energies[lane] = weights.sum(
-      lowered(row.day[lane], less.day),
-      lowered(row.evening[lane], less.evening),
-      lowered(row.night[lane], less.night),
+      lowered(row.day[lane], cuts.day),
+      lowered(row.evening[lane], cuts.evening),
+      lowered(row.night[lane], cuts.night),
     )
   }
 
   energies
 }
 
-inline fn lowered(level: Level, less: Cut) -> Level {
-  claim result == period_after(level, less)
+inline fn lowered(level: Level, cut: Cut) -> Level {
+  claim result == period_after(level, cut)
 
   // This stays within 16 bits, so that one vector holds the whole row. A depth may not fit in an
   // i16, but the result does, so the wrapping is exact.
-  silenced = i16(silence + Int(less.depth))
-  after = max(min(level, less.target), silenced) -% i16.wrap(less.depth)
+  silenced = i16(silence + Int(cut.depth))
+  after = max(min(level, cut.target), silenced) -% i16.wrap(cut.depth)
   if level == gap { gap } else { after }
 }

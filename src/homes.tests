@@ -31,7 +31,7 @@ test "each cut leaves as many residents below the limit as its own map does" (
 test "a cut is exact at the ends of every range" {
   (level, target) = (each(silence, 0, 20_000), each(silence, -1, 19_999, 20_000))
   depth = each(0, 1, 32_767, 32_768, 39_999, 40_000)
-  less = Cut { target: i16(target), depth: u16(depth) }
-  expect lowered(i16(level), less) == max(min(level, target) - depth, silence)
-  expect lowered(gap, less) == gap
+  cut = Cut { target: i16(target), depth: u16(depth) }
+  expect lowered(i16(level), cut) == max(min(level, target) - depth, silence)
+  expect lowered(gap, cut) == gap
 }

@@ -63,7 +63,7 @@ pub spec fn lowest_target(
 }
 
 // How many hundredths of a decibel the reductions take off one source, in one period and one cell.
-pub spec fn cut(
+pub spec fn taken_off(
   measures: [Measure],
   areas: Areas,
   source: Source,
@@ -99,7 +99,7 @@ pub spec fn period_after(
   cell: Int,
 ) -> Level {
   target = lowest_target(measures, areas, source, period, cell)
-  less(at_most(today, target), cut(measures, areas, source, period, cell))
+  less(at_most(today, target), taken_off(measures, areas, source, period, cell))
 }
 
 pub spec fn heard_after(
@@ -187,7 +187,8 @@ pub proof fn order_is_ignored(
 
   prove every source: Source {
     every period: Period {
-      cut(measures, areas, source, period, cell) == cut(same, areas, source, period, cell)
+      taken_off(measures, areas, source, period, cell)
+        == taken_off(same, areas, source, period, cell)
     }
   }
 }
@@ -249,8 +250,8 @@ pub proof fn only_reach_matters(
 
   prove every source: Source {
     every period: Period {
-      cut(measures, areas, source, period, cell)
-        == cut(measures, other_areas, source, period, other)
+      taken_off(measures, areas, source, period, cell)
+        == taken_off(measures, other_areas, source, period, other)
     }
   }
 }
@@ -353,7 +354,7 @@ pub fn quiet(
   spec at_targets = cells
   for done, measure in measures {
     invariant every i in 0..cells.size {
-      cells[i] == less(at_targets[i], cut(measures[..done], areas, source, period, i))
+      cells[i] == less(at_targets[i], taken_off(measures[..done], areas, source, period, i))
     }
 
     reduction = measure.reduction_db else continue

@@ -65,15 +65,15 @@ test "a measure whose area is only in the last tile helps the residents there" {
 }
 
 // The levels rise by hundredths, so some cells end exactly at the limit and some just beside it.
-test "estimates never change a count, at any limit and however deep the cuts" (
+test "estimates never change a count, at any limit and however deep the reductions" (
   limit: Limit,
-  cuts: [Reduction; 2],
+  reductions: [Reduction; 2],
   penalties: ByPeriod<Penalty>,
 ) {
   ramp = List<Level>.filled_by(
     2001,
     at => i16(
-      (limit.units + cuts[0].units - penalties.day.units + at - 1000).clamp(
+      (limit.units + reductions[0].units - penalties.day.units + at - 1000).clamp(
         levels.silence, levels.max_level,
       )
     ),
@@ -86,8 +86,8 @@ test "estimates never change a count, at any limit and however deep the cuts" (
   )
   var city = City { residents: List<Residents>.filled(ramp.size, 1), sources, weights }
   measures: List<Measure> = [
-    Measure { source: :rail, reduction_db: cuts[0], area: none },
-    Measure { source: :rail, reduction_db: cuts[1], periods: [:night], area: none },
+    Measure { source: :rail, reduction_db: reductions[0], area: none },
+    Measure { source: :rail, reduction_db: reductions[1], periods: [:night], area: none },
   ]
 
   counts = count_city(city, [Proposal { name: "", measures }], Map(), limit)

@@ -210,33 +210,33 @@ proof fn source_is_close(
   claim found.are_close()
   claim identical(found.exact(), sounds.daily_energy(after, weights))
 
-  factor_is_for_the_cut(left, measures, areas, source, :day, cell)
-  factor_is_for_the_cut(left, measures, areas, source, :evening, cell)
-  factor_is_for_the_cut(left, measures, areas, source, :night, cell)
+  factor_is_for_the_reduction(left, measures, areas, source, :day, cell)
+  factor_is_for_the_reduction(left, measures, areas, source, :evening, cell)
+  factor_is_for_the_reduction(left, measures, areas, source, :night, cell)
   sounds.periods_make_a_day(after, weights)
   if today is some(heard) {
     part_is_close(
       heard.day,
-      quieting.cut(measures, areas, source, :day, cell),
+      quieting.taken_off(measures, areas, source, :day, cell),
       weights.day,
       left[Int(source)][0],
     )
     part_is_close(
       heard.evening,
-      quieting.cut(measures, areas, source, :evening, cell),
+      quieting.taken_off(measures, areas, source, :evening, cell),
       weights.evening,
       left[Int(source)][1],
     )
     part_is_close(
       heard.night,
-      quieting.cut(measures, areas, source, :night, cell),
+      quieting.taken_off(measures, areas, source, :night, cell),
       weights.night,
       left[Int(source)][2],
     )
   }
 }
 
-proof fn factor_is_for_the_cut(
+proof fn factor_is_for_the_reduction(
   left: Factors,
   measures: [Measure],
   areas: Areas,
@@ -246,31 +246,36 @@ proof fn factor_is_for_the_cut(
 ) {
   require are_factors_for(left, measures)
 
-  spec cut = quieting.cut(measures, areas, source, period, cell)
-  claim is_factor_for(left[Int(source)][Int(period)], cut)
+  spec reduction = quieting.taken_off(measures, areas, source, period, cell)
+  claim is_factor_for(left[Int(source)][Int(period)], reduction)
 
   // This is for a source that the city doesn't have.
   claim is_close_part(0.0 * left[Int(source)][Int(period)], 0.0)
 
-  prove cut == citywide_cut(measures, source, period)
+  prove reduction == citywide_reduction(measures, source, period)
   prove Source.all[Int(source)] == source and Period.all[Int(period)] == period
-  levels.plain_energy_is_sound(-cut)
+  levels.plain_energy_is_sound(-reduction)
 }
 
-proof fn part_is_close(level: Level, cut: Int, weight: Weight, left: F32) {
-  require level != gap, is_factor_for(left, cut)
+proof fn part_is_close(level: Level, reduction: Int, weight: Weight, left: F32) {
+  require level != gap, is_factor_for(left, reduction)
 
   spec before = levels.to_energy(level)
-  spec after = levels.to_energy(quieting.less(level, cut))
+  spec after = levels.to_energy(quieting.less(level, reduction))
   claim is_close_part(weight * before * left, weight * after)
 
   levels.energy_is_sound(level)
-  levels.energy_is_sound(quieting.less(level, cut))
-  levels.plain_energy_is_sound(-cut)
-  levels.plain_energy_is_sound(level - cut)
-  levels.a_cut_scales_energy(level, cut)
-  scaling_is_close(before, plain_energy(level), plain_energy(-cut), plain_energy(level - cut))
-  lowering_is_close(F64(before) * F64(left), plain_energy(level - cut), after)
+  levels.energy_is_sound(quieting.less(level, reduction))
+  levels.plain_energy_is_sound(-reduction)
+  levels.plain_energy_is_sound(level - reduction)
+  levels.a_reduction_scales_energy(level, reduction)
+  scaling_is_close(
+    before,
+    plain_energy(level),
+    plain_energy(-reduction),
+    plain_energy(level - reduction),
+  )
+  lowering_is_close(F64(before) * F64(left), plain_energy(level - reduction), after)
   weighting_stays_close(before, left, after, weight)
 }
 

@@ -1,7 +1,7 @@
 // What other proofs know of the conversions: they keep levels in order, and stay near the formula.
 part of levels
 
-// From the deepest cut that's estimated, taken off silence, to just above the highest total.
+// From the deepest reduction that's estimated, taken off silence, to just above the highest total.
 const lowest = -50_000
 const highest = 26_100
 
@@ -93,18 +93,18 @@ pub proof fn less_energy_has_a_lower_level(less: F32, more: F32) {
 }
 
 // Taking decibels off a level scales its energy.
-pub proof fn a_cut_scales_energy(level: Int, cut: Int) {
-  require silence <= level <= max_level, 0 <= cut <= silence - lowest
+pub proof fn a_reduction_scales_energy(level: Int, reduction: Int) {
+  require silence <= level <= max_level, 0 <= reduction <= silence - lowest
 
-  spec scaled = plain_energy(level) * plain_energy(-cut)
-  spec after = plain_energy(level - cut)
+  spec scaled = plain_energy(level) * plain_energy(-reduction)
+  spec after = plain_energy(level - reduction)
   claim after * 0.999_999 <= scaled <= after * 1.000_001
 
-  scales_step_by_step(level, cut)
+  scales_step_by_step(level, reduction)
   energy_is_sound(i16(level))
-  plain_energy_is_sound(-cut)
-  plain_energy_is_sound(level - cut)
-  error_stays_small(scaled, after, cut + 1)
+  plain_energy_is_sound(-reduction)
+  plain_energy_is_sound(level - reduction)
+  error_stays_small(scaled, after, reduction + 1)
 }
 
 proof fn error_stays_small(scaled: F64, plain: F64, steps: Int) {
@@ -116,32 +116,34 @@ proof fn error_stays_small(scaled: F64, plain: F64, steps: Int) {
   cases scaled - plain >= 0.0
 }
 
-proof fn scales_step_by_step(level: Int, cut: Int) {
-  require silence <= level <= max_level, 0 <= cut <= silence - lowest
-  decreases cut
+proof fn scales_step_by_step(level: Int, reduction: Int) {
+  require silence <= level <= max_level, 0 <= reduction <= silence - lowest
+  decreases reduction
 
-  spec after = plain_energy(level - cut)
-  claim (plain_energy(level) * plain_energy(-cut) - after).abs() <= after * F64(cut + 1) * 1e-11
+  spec after = plain_energy(level - reduction)
+  claim (plain_energy(level) * plain_energy(-reduction) - after).abs()
+    <= after * F64(reduction + 1) * 1e-11
 
   energy_is_sound(i16(level))
-  plain_energy_is_sound(-cut)
-  plain_energy_is_sound(level - cut)
-  if cut == 0 {
-    prove identical(plain_energy(-cut), 1.0)
+  plain_energy_is_sound(-reduction)
+  plain_energy_is_sound(level - reduction)
+  if reduction == 0 {
+    prove identical(plain_energy(-reduction), 1.0)
     return
   }
 
-  scales_step_by_step(level, cut - 1)
-  plain_energy_is_sound(1 - cut)
-  plain_energy_is_sound(level - cut + 1)
-  (energy, factor, next_factor) = (plain_energy(level), plain_energy(1 - cut), plain_energy(-cut))
+  scales_step_by_step(level, reduction - 1)
+  plain_energy_is_sound(1 - reduction)
+  plain_energy_is_sound(level - reduction + 1)
+  (energy, factor, next_factor) =
+    (plain_energy(level), plain_energy(1 - reduction), plain_energy(-reduction))
   scaling_keeps_a_step(energy, factor, next_factor)
   error_grows_slowly(
     energy * factor,
     energy * next_factor,
-    plain_energy(level - cut + 1),
+    plain_energy(level - reduction + 1),
     after,
-    cut,
+    reduction,
   )
 }
 
