@@ -7,8 +7,8 @@
 //
 // Moving cells between cores' caches is slow. So a core claims a stripe first, and then reads the
 // pieces that are likely to fall in it. It only reads others when it would have nothing to do.
-import ./lanes { Lane, Share }
 import ./layers { Piece }
+import ./lineups { Lineup, Share }
 
 // Some whole rows, which are the city's cells from `start` up to `end`, with each grid's share.
 pub type Stripe {
@@ -26,12 +26,12 @@ pub spec fn Stripe.grid(self, at: Int) -> [Int] {
 }
 
 // It has just its own cells of each grid.
-pub spec fn Stripe.is_cut_from(self, grids: [Lane]) -> Bool {
+pub spec fn Stripe.is_cut_from(self, grids: [Lineup]) -> Bool {
   @shares.size == grids.size
     and every at, grid in grids { is_share_of(@shares[at], grid, @start, @end) }
 }
 
-spec fn is_share_of(share: Share, grid: Lane, start: Int, end: Int) -> Bool {
+spec fn is_share_of(share: Share, grid: Lineup, start: Int, end: Int) -> Bool {
   0 <= start <= end <= grid.cells().size and share.cells() == grid.cells()[start..end]
 }
 
@@ -45,7 +45,7 @@ pub type Job = read(grid: Size, piece: Size) | stripe(Stripe) | wait | finish
 pub type Schedule {
   pub readonly cells: Size,
   pub readonly stripe_size: Size where it > 0,
-  pub readonly lanes: List<Lane>,
+  pub readonly lineups: List<Lineup>,
   claims: List<Size?>,
   claimed: Size = 0,
   ready: List<Stripe?>,
@@ -64,20 +64,22 @@ pub type Schedule {
     }
   }
   claim every waiting in @ready {
-    if waiting is some(stripe) { stripe.is_cut_from(@lanes) }
+    if waiting is some(stripe) { stripe.is_cut_from(@lineups) }
   }
   claim every method { @cells == old @cells and @stripe_size == old @stripe_size }
 
 pub fn Schedule.new(piece_counts: [Size], cells: Size, stripe_size: Size, cores: Size) -> Schedule {
-  claim result.cells == cells and result.given.size == 0 and result.lanes.size == piece_counts.size
-  claim every at, lane in result.lanes {
-    lane.piece_count == piece_counts[at] and lane.handed_out() == 0
+  claim result.cells == cells
+    and result.given.size == 0
+    and result.lineups.size == piece_counts.size
+  claim every at, lineup in result.lineups {
+    lineup.piece_count == piece_counts[at] and lineup.handed_out() == 0
   }
 
   Schedule {
     cells,
     stripe_size,
-    lanes: piece_counts.map(piece_count => Lane(piece_count)),
+    lineups: piece_counts.map(piece_count => Lineup(piece_count)),
     claims: List<Size?>.filled(cores, none),
     ready: List<Stripe?>.filled_by(cores, _ => none),
   }
@@ -88,27 +90,27 @@ fn Schedule.bounds(self, stripe: Size) -> (Size, Size) {
   (start, min(start + @stripe_size, @cells))
 }
 
-spec fn have_same_pieces(now: [Lane], before: [Lane]) -> Bool {
+spec fn have_same_pieces(now: [Lineup], before: [Lineup]) -> Bool {
   now.size == before.size
-    and every at, lane in now { identical(lane.pieces(), before[at].pieces()) }
+    and every at, lineup in now { identical(lineup.pieces(), before[at].pieces()) }
 }
 
 // Sets aside each claimed stripe that every grid has reached the end of.
 fn Schedule.cut_stripes(edit self) {
-  claim have_same_pieces(@lanes, old @lanes)
+  claim have_same_pieces(@lineups, old @lineups)
 
   while @claims.find(@next_to_cut) is some(core) {
     (start, end) = @bounds(@next_to_cut)
-    for lane in reverse @lanes {
-      if lane.end < end { return }
+    for lineup in reverse @lineups {
+      if lineup.end < end { return }
     }
 
-    @ready[core] = cut_stripe(edit @lanes, @next_to_cut, start, end)
+    @ready[core] = cut_stripe(edit @lineups, @next_to_cut, start, end)
     @next_to_cut += 1
   }
 }
 
-fn cut_stripe(edit grids: [Lane], index: Size, start: Size, end: Size) -> Stripe {
+fn cut_stripe(edit grids: [Lineup], index: Size, start: Size, end: Size) -> Stripe {
   require start <= end
 
   claim have_same_pieces(grids, old grids) and result.is_cut_from(grids)
@@ -129,18 +131,18 @@ pub fn Schedule.next_job(edit self, core: Size) -> Job {
   // A stripe has just its own cells of each grid, and is never given out twice.
   claim if result is :stripe(stripe) {
     stripe.is_in_place(@stripe_size, @cells)
-      and stripe.is_cut_from(@lanes)
+      and stripe.is_cut_from(@lineups)
       and not (old @given).has(stripe.index)
   }
 
   claim @given == if result is :stripe(stripe) { old @given + [stripe.index] } else { old @given }
-  claim have_same_pieces(@lanes, old @lanes)
+  claim have_same_pieces(@lineups, old @lineups)
 
   // No core finishes while a piece or a stripe is left for it.
   claim if result is :finish {
     @claims[core] is none
       and @claimed * @stripe_size >= @cells
-      and every lane in @lanes { lane.handed_out() == lane.piece_count }
+      and every lineup in @lineups { lineup.handed_out() == lineup.piece_count }
   }
 
   if @claims[core] is none and @claimed * @stripe_size < @cells {
@@ -163,54 +165,54 @@ pub fn Schedule.next_job(edit self, core: Size) -> Job {
 // Hands out a piece of a grid that's short of `end`: the first that has reached `start`, or else
 // the one that's nearest to it.
 fn Schedule.read_before(edit self, start: Int, end: Int) -> Job? {
-  claim have_same_pieces(@lanes, old @lanes)
+  claim have_same_pieces(@lineups, old @lineups)
   claim if result is some(job) { job is :read(_, _) }
   claim if result is none and end == Int.max_value() {
-    every lane in @lanes { lane.handed_out() == lane.piece_count }
+    every lineup in @lineups { lineup.handed_out() == lineup.piece_count }
   }
 
   var nearest: Size? = none, furthest = -1
-  for at, lane in @lanes {
+  for at, lineup in @lineups {
     invariant if nearest is none and end == Int.max_value() {
       furthest == -1
-        and every earlier in @lanes[..at] { earlier.handed_out() == earlier.piece_count }
+        and every earlier in @lineups[..at] { earlier.handed_out() == earlier.piece_count }
     }
 
-    reached = lane.likely_end()
-    if furthest < reached < end and lane.handed_out() < lane.piece_count {
+    reached = lineup.likely_end()
+    if furthest < reached < end and lineup.handed_out() < lineup.piece_count {
       (nearest, furthest) = (at, reached)
       if reached >= start { break }
     }
   }
 
   grid = try nearest
-  :read(grid, @lanes[grid].hand_out())
+  :read(grid, @lineups[grid].hand_out())
 }
 
 // Returns false if the grid turns out to have too many cells, or too few.
 pub fn Schedule.deliver(edit self, grid: Size, index: Size, take piece: Piece) -> Bool {
-  require grid < @lanes.size
+  require grid < @lineups.size
 
-  claim @lanes.size == old @lanes.size and identical(@lanes[grid].arrived(index), some(piece))
-  claim every at, lane in @lanes { at == grid or identical(lane, (old @lanes)[at]) }
+  claim @lineups.size == old @lineups.size and identical(@lineups[grid].arrived(index), some(piece))
+  claim every at, lineup in @lineups { at == grid or identical(lineup, (old @lineups)[at]) }
 
   // The last of a grid's pieces to arrive is accepted only if they have one value for each cell.
   claim result
-    == if @lanes[grid].has_all_pieces() {
-      @lanes[grid].cells().size == @cells
+    == if @lineups[grid].has_all_pieces() {
+      @lineups[grid].cells().size == @cells
     } else {
-      @lanes[grid].cells().size <= @cells
+      @lineups[grid].cells().size <= @cells
     }
 
-  edit lane = @lanes[grid]
-  lane.deliver(index, piece)
-  if lane.is_complete() { lane.end == @cells } else { lane.end <= @cells }
+  edit lineup = @lineups[grid]
+  lineup.deliver(index, piece)
+  if lineup.is_complete() { lineup.end == @cells } else { lineup.end <= @cells }
 }
 
 pub fn Schedule.is_complete(self) -> Bool {
   // Every grid has been read whole, and has exactly one value for each cell.
   claim if result {
-    every lane in @lanes { lane.has_all_pieces() and lane.cells().size == @cells }
+    every lineup in @lineups { lineup.has_all_pieces() and lineup.cells().size == @cells }
   }
 
   // Every stripe has been given out exactly once.
@@ -218,7 +220,7 @@ pub fn Schedule.is_complete(self) -> Bool {
     if result and stripe * @stripe_size < @cells { @given.count(index => index == stripe) == 1 }
   }
 
-  @lanes.all(lane => lane.is_complete() and lane.end == @cells)
+  @lineups.all(lineup => lineup.is_complete() and lineup.end == @cells)
     and @claims.all(held => held is none)
     and @claimed * @stripe_size >= @cells
 }

@@ -41,8 +41,8 @@ pub fn Board.add_residents(edit self, millionths: i128) fails Unusual {
 pub fn Board.deliver(edit self, core: Size, grid: Size, index: Size, take piece: Piece) -> Job
     fails Unusual uses tasks {
   // A core fails if its piece leaves a whole grid with too many values, or too few.
-  claim if succeeds and @schedule.lanes.get(grid) is some(lane) and lane.has_all_pieces() {
-    lane.cells().size == @schedule.cells
+  claim if succeeds and @schedule.lineups.get(grid) is some(lineup) and lineup.has_all_pieces() {
+    lineup.cells().size == @schedule.cells
   }
 
   if not @schedule.deliver(grid, index, piece) { fail Unusual {} }

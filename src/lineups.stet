@@ -18,7 +18,7 @@ pub spec fn Share.cells(self) -> [Int] {
 // One grid's progress. Its first `in_order` pieces have arrived. Those that aren't used up are
 // `lined_up`, and have the cells from `start` up to `end`. `later` has a place for each other piece
 // that's been handed out.
-pub type Lane {
+pub type Lineup {
   pub readonly piece_count: Size,
   in_order: Size = 0,
   used_up: ProofOnly<List<Piece>> = proof_only([]),
@@ -34,16 +34,16 @@ pub type Lane {
   claim every method { @piece_count == old @piece_count }
 
 // The pieces that have arrived, up to the first that hasn't.
-pub spec fn Lane.pieces(self) -> [Piece] { @used_up + @lined_up }
+pub spec fn Lineup.pieces(self) -> [Piece] { @used_up + @lined_up }
 
 // The grid's values, as far as they're known.
-pub spec fn Lane.cells(self) -> [Int] {
+pub spec fn Lineup.cells(self) -> [Int] {
   claim result.size == @end
 
   joined(@pieces())
 }
 
-pub spec fn Lane.arrived(self, index: Int) -> Piece? {
+pub spec fn Lineup.arrived(self, index: Int) -> Piece? {
   if index < @in_order {
     @pieces().get(index)
   } else if index < @in_order + @later.size {
@@ -53,29 +53,29 @@ pub spec fn Lane.arrived(self, index: Int) -> Piece? {
   }
 }
 
-pub spec fn Lane.has_all_pieces(self) -> Bool {
+pub spec fn Lineup.has_all_pieces(self) -> Bool {
   every index in 0..@piece_count { @arrived(index) is not none }
 }
 
-pub fn Lane.new(piece_count: Size) -> Lane {
+pub fn Lineup.new(piece_count: Size) -> Lineup {
   claim result.piece_count == piece_count and result.handed_out() == 0
 
-  Lane { piece_count }
+  Lineup { piece_count }
 }
 
-pub fn Lane.handed_out(self) -> Size { @in_order + @later.size }
+pub fn Lineup.handed_out(self) -> Size { @in_order + @later.size }
 
-pub fn Lane.is_complete(self) -> Bool {
+pub fn Lineup.is_complete(self) -> Bool {
   claim result == @has_all_pieces() and result == (@pieces().size == @piece_count)
 
   @in_order == @piece_count
 }
 
 // Where `end` is likely to be once the pieces that are being read have arrived.
-pub fn Lane.likely_end(self) -> Size { @end + @later.size * @latest_size }
+pub fn Lineup.likely_end(self) -> Size { @end + @later.size * @latest_size }
 
 // Returns the next piece to read.
-pub fn Lane.hand_out(edit self) -> Size {
+pub fn Lineup.hand_out(edit self) -> Size {
   require @handed_out() < @piece_count
 
   claim result == (old self).handed_out() and @handed_out() == result + 1
@@ -86,7 +86,7 @@ pub fn Lane.hand_out(edit self) -> Size {
   @handed_out() - 1
 }
 
-pub fn Lane.deliver(edit self, index: Size, take piece: Piece) {
+pub fn Lineup.deliver(edit self, index: Size, take piece: Piece) {
   require @in_order <= index < @handed_out(), @later[index - @in_order] is none
 
   // The piece takes its own place, and moves no other.
@@ -114,7 +114,7 @@ pub fn Lane.deliver(edit self, index: Size, take piece: Piece) {
 }
 
 // Shares have to be taken in order, since each lets go of the pieces that it finishes.
-pub fn Lane.take_share(edit self, start: Size, end: Size) -> Share {
+pub fn Lineup.take_share(edit self, start: Size, end: Size) -> Share {
   require @start <= start <= end <= @end
 
   claim result.size == end - start and result.cells() == @cells()[start..end]
