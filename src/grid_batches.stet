@@ -12,6 +12,14 @@ const max_groups = heads.max_words / group_size
 // Half of each head in a group. The first byte is the lowest.
 type Halves = [u32; group_size]
 
+// These pick out the same bits of all four codes in a half. A symbol is any byte that's neither a
+// digit nor a blank.
+const each_byte = 0x0101_0101
+const value_bits = 0x0f * each_byte
+const kind_bits = 0xf0 * each_byte
+const blank_bits = heads.blank * each_byte
+const symbol_bits = (heads.minus | heads.point) * each_byte
+
 // `unread` has a bit for each word whose cell is still to be worked out.
 type Converted<T> { cells: [T; heads.max_words], unread: [u32; max_groups] }
 
@@ -51,19 +59,25 @@ inline fn load_group(batch: Batch, group: Int, edit fronts: Halves, edit backs: 
 
 // Clears the bytes after the first blank, which then count as zeros.
 inline fn through_blank(codes: u32) -> u32 {
-  ends = codes & 0x8080_8080
+  ends = codes & blank_bits
   codes & (ends ^ (ends -% 1))
 }
 
 // Joins neighboring digits into pairs, and then all four. Any other code counts as 0.
 inline fn join_four(codes: u32) -> i32 {
-  pairs = (((codes & 0x0f0f_0f0f) *% 2561) >> 8) & 0x00ff_00ff
+  pairs = (((codes & value_bits) *% 2561) >> 8) & 0x00ff_00ff
   i32((pairs *% 6_553_601) >> 16)
 }
 
 inline fn units_in_one<D: Decimal>() -> i32 {
   if D.places == 2 { 100 } else if D.places == 3 { 1000 } else { 1_000_000 }
 }
+
+// The kinds of the first four bytes of a usual level.
+const usual_front = u32(heads.codes_of("00.0"))
+
+// A head such as 55.12499 may go on with enough nines to be 55.125 as a float, and so round up.
+const possible_tie = u32(heads.codes_of("499"))
 
 // Nearly every level has two whole digits and a point, and those take half of the work.
 simd fn convert_usual<R: Rule>(batch: Batch, rule: R, mark: Mark, edit out: Converted<R.Cell>) {
@@ -76,15 +90,17 @@ simd fn convert_usual<R: Rule>(batch: Batch, rule: R, mark: Mark, edit out: Conv
     load_group(batch, group, edit fronts, edit backs)
     for lane in 0..group_size { backs[lane] = through_blank(backs[lane]) }
     for lane in 0..group_size {
+      // The two digits on each side of the point are joined, and the next one rounds them.
       (front, back) = (fronts[lane], backs[lane])
-      cut = join_four((front & 0xffff) | ((front >> 8) & 0xff_0000) | (back <<% 24))
-      units[lane] = if back & 0x0f00 >= 0x0500 { cut + 1 } else { cut }
+      kept = join_four((front & 0xffff) | ((front >> 8) & 0xff_0000) | (back <<% 24))
+      units[lane] = if back & 0x0f00 >= 0x0500 { kept + 1 } else { kept }
     }
 
     for lane in 0..group_size {
+      // The usual front has to be followed by nothing but digits.
       (front, back) = (fronts[lane], backs[lane])
-      var fault = ((front & 0xf0f0_f0f0) ^ 0x1040_1010) | (back & 0x6060_6060)
-      fault = if back >> 8 == 0x19_1914 { 1 } else { fault }
+      var fault = ((front & kind_bits) ^ usual_front) | (back & symbol_bits)
+      fault = if back >> 8 == possible_tie { 1 } else { fault }
       fault = if mark.is_near(units[lane]) { 1 } else { fault }
       fault = if rule.small_cell(units[lane]) is none { 1 } else { fault }
       from_mark[lane] = (front ^ mark.front) | (back ^ mark.back)
@@ -106,6 +122,13 @@ inline fn by_whole_size(front: u32, one: u32, two: u32, three: u32) -> u32 {
   if front & 0xc000 != 0 { one } else { longer }
 }
 
+// In a front half: a point that's first or a minus that isn't, and a later point or blank.
+const misplaced_bits = u32(heads.codes_of(".---"))
+const whole_end_bits = (heads.point | heads.blank) * 0x0101_0100
+
+const last_digit_bit = heads.digit << 24
+const four_nines = u32(heads.codes_of("9999"))
+
 // Takes words with up to three bytes before the point, in each group that has any unread.
 simd fn convert_rest<R: Rule>(batch: Batch, rule: R, mark: Mark, edit out: Converted<R.Cell>) {
   require R.Value.places is 2 | 3 | 6
@@ -126,14 +149,14 @@ simd fn convert_rest<R: Rule>(batch: Batch, rule: R, mark: Mark, edit out: Conve
     var units = [i32(0); group_size]
     load_group(batch, group, edit fronts, edit backs)
     for lane in 0..group_size {
-      backs[lane] = if fronts[lane] & 0x8080_8080 != 0 { 0 } else { through_blank(backs[lane]) }
+      backs[lane] = if fronts[lane] & blank_bits != 0 { 0 } else { through_blank(backs[lane]) }
       fronts[lane] = through_blank(fronts[lane])
     }
 
     if has_six {
       for lane in 0..group_size {
         neck = through_blank(batch.necks.load_le32((group * group_size + lane) * 4))
-        necks[lane] = if (fronts[lane] | backs[lane]) & 0x8080_8080 != 0 { 0 } else { neck }
+        necks[lane] = if (fronts[lane] | backs[lane]) & blank_bits != 0 { 0 } else { neck }
       }
     }
 
@@ -146,7 +169,7 @@ simd fn convert_rest<R: Rule>(batch: Batch, rule: R, mark: Mark, edit out: Conve
 
       // As in `quick_number`, a 4 to round by may be a tie if all that's seen after it is nines.
       seen = ((u32(0xff) << kept_bits) | 0xff00_0000) >> shift
-      tie = 0x1919_1919 ^ ((u32(0x0d) << kept_bits) >> shift)
+      tie = four_nines ^ ((u32(9 ^ 4) << kept_bits) >> shift)
       last = if has_six { necks[lane] } else { back }
       faults[lane] = if (last ^ tie) & (seen | (0 -% seen)) == 0 { 1 } else { 0 }
     }
@@ -156,17 +179,17 @@ simd fn convert_rest<R: Rule>(batch: Batch, rule: R, mark: Mark, edit out: Conve
       whole = join_four(wholes[lane])
       leading = if has_six { whole *% 10_000 +% join_four(fractions[lane]) } else { whole }
       fraction = if has_six { later_places[lane] } else { fractions[lane] }
-      cut = leading *% scale +% join_four(fraction <<% (32 - kept_bits))
-      rounded = if (fraction >> kept_bits) & 0x0f >= 5 { cut +% 1 } else { cut }
+      kept = leading *% scale +% join_four(fraction <<% (32 - kept_bits))
+      rounded = if (fraction >> kept_bits) & 0x0f >= 5 { kept +% 1 } else { kept }
       units[lane] = if fronts[lane] & heads.minus != 0 { 0 -% rounded } else { rounded }
     }
 
     for lane in 0..group_size {
       // A minus has to be first, and the whole part has to end in a digit, within the front half.
       (front, back) = (fronts[lane], backs[lane])
-      var fault = faults[lane] | (front & 0x2020_2040) | (~wholes[lane] & 0x1000_0000)
-      fault |= (fractions[lane] | back) & 0x6060_6060
-      fault = if front & 0xc0c0_c000 == 0 { 1 } else { fault }
+      var fault = faults[lane] | (front & misplaced_bits) | (~wholes[lane] & last_digit_bit)
+      fault |= (fractions[lane] | back) & symbol_bits
+      fault = if front & whole_end_bits == 0 { 1 } else { fault }
       fault = if mark.is_near(units[lane]) { 1 } else { fault }
       fault = if rule.small_cell(units[lane]) is none { 1 } else { fault }
       from_mark[lane] = (front ^ mark.front) | (back ^ mark.back)

@@ -22,6 +22,15 @@ pub inline fn code_of(byte: u8) -> u8 {
   if byte ^ '0' < 10 { digit | (byte & 0xf) } else { code }
 }
 
+// The codes of up to eight bytes, as they'd be at the start of a head.
+pub fn codes_of(text: [u8]) -> u64 {
+  require text.size <= 8
+
+  var head: u64 = 0
+  for byte in reverse text { head = (head << 8) | u64(code_of(byte)) }
+  head
+}
+
 const block_size = 64
 const max_blocks = 128
 
