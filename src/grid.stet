@@ -1,6 +1,6 @@
 // Reads grids in the Esri ASCII format, which noise models and GIS programs export. A header of
 // names and numbers is followed by the cells' values, a row at a time from the north-west corner.
-part grid_batches, grid_pieces, grid_words
+part grid_batches, grid_no_data, grid_pieces, grid_words
 
 pub type Side = Int where 1 <= it < 1 << 31
 
@@ -57,26 +57,10 @@ pub fn Frame.describe(self) -> Text {
 // The names in a header.
 type Field = ncols | nrows | xllcorner | xllcenter | yllcorner | yllcenter | cellsize | nodata_value
 
-// The value that marks a cell that has none, and one way to spell it. Programs keep it as a 32-bit
-// `float`, and write that with more or fewer digits. `below` and `above` are the floats beside it.
-// All three are nan, which matches nothing, if it's too large for one.
-data NoData { value: F64, word: Text, float: F32, below: F64, above: F64 }
+// `mark` is the word for no data, and `size` is in bytes.
+data Header { frame: Frame, mark: Text, size: Size }
 
-fn NoData.new(value: F64, word: Str) -> NoData {
-  float = word.to_f32() else F32.nan()
-  (below, above) = (float.nextafter(-F32.infinity()), float.nextafter(F32.infinity()))
-  NoData { value, word, float, below, above }
-}
-
-// `number` is the word as a 64-bit float. Few are near enough to need reading again.
-fn NoData.matches(self, word: [u8], number: F64) -> Bool {
-  number == @value or number.is_nan() or (@below < number < @above and word.to_f32() == @float)
-}
-
-// `size` is in bytes.
-data Header { frame: Frame, no_data: NoData, size: Size }
-
-const usual_no_data = NoData(-9999.0, "-9999")
+const usual_mark = "-9999"
 const blanks = ascii_set(" \t\r\n")
 
 // Returns the next word, and moves `at` past it. The word is empty at the end of the text.
@@ -96,7 +80,7 @@ fn to_number(word: [u8]) -> F64? {
 }
 
 fn read_header(text: [u8]) -> Header {
-  var fields = Map<Field, F64>(), no_data = usual_no_data
+  var fields = Map<Field, F64>(), mark: Text = usual_mark
   var at: Size = if text.starts_with("\u{feff}") { 3 } else { 0 }
   loop {
     var after = at
@@ -106,7 +90,7 @@ fn read_header(text: [u8]) -> Header {
     if fields.has(field) { fail Invalid { message: "the header has {name} twice" } }
     fields[field] = to_number(word)
       else fail Invalid { message: "{name} is {quoted(word)}, which isn't a number" }
-    if field is :nodata_value { no_data = NoData(fields[field], word.utf8_lossy()) }
+    if field is :nodata_value { mark = word.utf8_lossy() }
     at = after
   }
 
@@ -115,7 +99,7 @@ fn read_header(text: [u8]) -> Header {
   if cell_size <= 0.0 { fail Invalid { message: "cellsize must be above 0" } }
   west = read_edge(fields, :xllcorner, :xllcenter, cell_size)
   south = read_edge(fields, :yllcorner, :yllcenter, cell_size)
-  Header { frame: Frame { columns, rows, west, south, cell_size }, no_data, size: at }
+  Header { frame: Frame { columns, rows, west, south, cell_size }, mark, size: at }
 }
 
 fn read_finite(fields: Map<Field, F64>, field: Field) -> F64 {
@@ -155,12 +139,11 @@ pub fn read<D: Decimal, T: Plain>(text: [u8], expected: Str, to_cell: fn(D?) -> 
   }
 
   header = read_header(text)
-  frame = header.frame
+  (frame, no_data) = (header.frame, NoData.new<D>(header.mark))
   var cells = List<T>(), at = header.size
   while cells.size < frame.cell_count() {
     word = next_word(text, edit at)
-    cell =
-      read_cell(word, header.no_data, to_cell) else fail refusal(word, cells.size, frame, expected)
+    cell = read_cell(word, no_data, to_cell) else fail refusal(word, cells.size, frame, expected)
     cells.push(cell)
   }
 
@@ -171,7 +154,7 @@ pub fn read<D: Decimal, T: Plain>(text: [u8], expected: Str, to_cell: fn(D?) -> 
   Grid { frame, cells }
 }
 
-fn read_cell<D: Decimal, T: Plain>(word: [u8], no_data: NoData, to_cell: fn(D?) -> T?) -> T? {
+fn read_cell<D: Decimal, T: Plain>(word: [u8], no_data: NoData<D>, to_cell: fn(D?) -> T?) -> T? {
   number = try to_number(word)
   if no_data.matches(word, number) { return to_cell(none) }
   if D.places == 6 and number != 0.0 { return to_cell(try round_digits<D>(word)) }

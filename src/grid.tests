@@ -27,7 +27,7 @@ test "values are rounded to the nearest, however they're written" {
   expect read_grid(header + "55.299999237060546875 1e-30 0 -0").cells == [5530, 0, 0, 0]
 }
 
-fn millionths_in(text: Str) -> List<Int>? { plain_cells<Millionths>(text, usual_no_data) }
+fn millionths_in(text: Str) -> List<Int>? { plain_cells<Millionths>(text, usual_mark) }
 
 test "six places are rounded from the digits, and fewer from the float" {
   nines = "9".repeat(30)
@@ -102,7 +102,8 @@ type Thousandths = Decimal(3)
 
 fn units<D: Decimal>(value: D?) -> Int? { value?.units else no_value }
 
-fn plain_cells<D: Decimal>(text: [u8], no_data: NoData) -> List<Int>? {
+fn plain_cells<D: Decimal>(text: [u8], mark: Str) -> List<Int>? {
+  no_data = NoData.new<D>(mark)
   var cells = List<Int>(), at: Size = 0
   loop {
     word = next_word(text, edit at)
@@ -132,14 +133,14 @@ fn all_of(piece: Runs<Int>) -> List<Int> {
 fn padded(text: [u8]) -> List<u8> { concat([text, " ".repeat(heads.padding)]) }
 
 fn expect_same_cells(text: [u8], mark: Str = "-9999") {
-  no_data = NoData(to_number(mark) else panic("it's a number"), mark)
-  expect_same_values<Hundredths>(text, no_data)
-  expect_same_values<Thousandths>(text, no_data)
-  expect_same_values<Millionths>(text, no_data)
+  expect_same_values<Hundredths>(text, mark)
+  expect_same_values<Thousandths>(text, mark)
+  expect_same_values<Millionths>(text, mark)
 }
 
-fn expect_same_values<D: Decimal>(text: [u8], no_data: NoData) {
-  expected = plain_cells<D>(text, no_data)
+fn expect_same_values<D: Decimal>(text: [u8], mark: Str) {
+  no_data = NoData.new<D>(mark)
+  expected = plain_cells<D>(text, mark)
   for gathering in Gathering.all {
     expect read_cells(padded(text), no_data, AnyValue<D> {}, gathering).map(it => all_of(it))
       == expected
@@ -175,7 +176,7 @@ fn random_words(count: Int, seed: u32) -> List<u8> {
 
 test "the fast reader gives the same values" (seed: u32, count: u8) {
   text = random_words(count, seed)
-  expect plain_cells<Thousandths>(text, NoData(0.0, "0")) is not none
+  expect plain_cells<Thousandths>(text, "0") is not none
   expect_same_cells(text, each("-9999", "0", "9", "-3.4e38", "nan"))
 }
 
@@ -256,7 +257,7 @@ test "a word that only looks like the mark for no data isn't taken for it" {
 test "a batch converts ordinary words itself" {
   var batch = Batch(), out = Converted { cells: [0; heads.max_words], unread: [0; max_groups] }
   _ = batch.fill(padded("55.299999237060546875 55.3 -9999 0 -7.125 101.5"), :by_loads)
-  mark = Mark("-9999", usual_no_data.near<Hundredths>())
+  mark = NoData.new<Hundredths>(usual_mark)
   convert_usual(batch, AnyValue<Hundredths> {}, mark, edit out)
   expect out.unread[0] & 0b11_1111 == 0b11_1000
   convert(batch, AnyValue<Hundredths> {}, mark, edit out)
@@ -269,7 +270,7 @@ test "a batch converts long words to six places itself" {
   text = padded("0.012500000186264514923 7 0.000001 12.3456785 999.9999995 -9999")
   _ = batch.fill(text, each(Gathering.all))
   batch.fill_necks(text)
-  convert(batch, AnyValue<Millionths> {}, Mark("-9999", usual_no_data.near<Millionths>()), edit out)
+  convert(batch, AnyValue<Millionths> {}, NoData.new<Millionths>(usual_mark), edit out)
   expect out.unread[0] == 0
   expect out.cells[..6] == [12_500, 7_000_000, 1, 12_345_679, 1_000_000_000, no_value]
 }

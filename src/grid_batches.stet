@@ -23,31 +23,6 @@ const symbol_bits = (heads.minus | heads.point) * each_byte
 // `unread` has a bit for each word whose cell is still to be worked out.
 type Converted<T> { cells: [T; heads.max_words], unread: [u32; max_groups] }
 
-// What the vector code knows of the mark for no data: the head of its usual spelling, and the
-// units that are near it. Any other word with those units is left unread.
-type Mark { front: u32, back: u32, least: i32, most: i32 }
-
-fn Mark.new(word: [u8], near: NearMark) -> Mark {
-  // No head is all ones, so nothing matches a word that its head can't tell from others: one that's
-  // too long, or has a byte with no code of its own.
-  var head = u64.max_value()
-  if word.size < 8 and word.all(byte => byte is '0'..='9' | '-' | '.') {
-    head = heads.blank
-    for byte in reverse word { head = (head << 8) | u64(heads.code_of(byte)) }
-  }
-
-  // A head has at most nine digits, so it's never near a mark that doesn't fit.
-  beyond_heads = i32.max_value()
-  Mark {
-    front: u32.wrap(head),
-    back: u32(head >> 32),
-    least: i32.of(near.least) else beyond_heads,
-    most: i32.of(near.most) else beyond_heads,
-  }
-}
-
-inline fn Mark.is_near(self, units: i32) -> Bool { (@least <= units) & (units <= @most) }
-
 inline fn load_group(batch: Batch, group: Int, edit fronts: Halves, edit backs: Halves) {
   require 0 <= group < max_groups
 
@@ -73,6 +48,36 @@ inline fn units_in_one<D: Decimal>() -> i32 {
   if D.places == 2 { 100 } else if D.places == 3 { 1000 } else { 1_000_000 }
 }
 
+// Stores a group's cells. A word that's spelled like the mark has no data. Any other is left unread
+// if it has a fault, is near the mark or is refused by the rule.
+inline fn store_group<R: Rule>(
+  group: Int,
+  fronts: Halves,
+  backs: Halves,
+  units: [i32; group_size],
+  edit faults: Halves,
+  rule: R,
+  no_data: NoData<R.Value>,
+  edit out: Converted<R.Cell>,
+) {
+  require 0 <= group < max_groups
+
+  absent = rule.absent()
+  no_data.fault_near(units, edit faults)
+  from_mark = no_data.differences(fronts, backs)
+  for lane in 0..group_size {
+    fault = if rule.small_cell(units[lane]) is none { 1 } else { faults[lane] }
+    faults[lane] = min(fault, from_mark[lane])
+  }
+
+  for lane in 0..group_size {
+    cell = rule.small_cell(units[lane]) else absent
+    out.cells[group * group_size + lane] = if from_mark[lane] == 0 { absent } else { cell }
+  }
+
+  out.unread[group] = masks.bitmask_x32(lane => faults[lane] != 0)
+}
+
 // The kinds of the first four bytes of a usual level.
 const usual_front = u32(heads.codes_of("00.0"))
 
@@ -80,13 +85,16 @@ const usual_front = u32(heads.codes_of("00.0"))
 const possible_tie = u32(heads.codes_of("499"))
 
 // Nearly every level has two whole digits and a point, and those take half of the work.
-simd fn convert_usual<R: Rule>(batch: Batch, rule: R, mark: Mark, edit out: Converted<R.Cell>) {
+simd fn convert_usual<R: Rule>(
+  batch: Batch,
+  rule: R,
+  no_data: NoData<R.Value>,
+  edit out: Converted<R.Cell>,
+) {
   simd512.enable()
-  absent = rule.absent()
   for group in 0..batch.count.ceil_div(group_size) {
     var fronts: Halves = [0; group_size], backs: Halves = [0; group_size]
-    var faults: Halves = [0; group_size], from_mark: Halves = [0; group_size]
-    var units = [i32(0); group_size]
+    var faults: Halves = [0; group_size], units = [i32(0); group_size]
     load_group(batch, group, edit fronts, edit backs)
     for lane in 0..group_size { backs[lane] = through_blank(backs[lane]) }
     for lane in 0..group_size {
@@ -99,20 +107,11 @@ simd fn convert_usual<R: Rule>(batch: Batch, rule: R, mark: Mark, edit out: Conv
     for lane in 0..group_size {
       // The usual front has to be followed by nothing but digits.
       (front, back) = (fronts[lane], backs[lane])
-      var fault = ((front & kind_bits) ^ usual_front) | (back & symbol_bits)
-      fault = if back >> 8 == possible_tie { 1 } else { fault }
-      fault = if mark.is_near(units[lane]) { 1 } else { fault }
-      fault = if rule.small_cell(units[lane]) is none { 1 } else { fault }
-      from_mark[lane] = (front ^ mark.front) | (back ^ mark.back)
-      faults[lane] = min(fault, from_mark[lane])
+      fault = ((front & kind_bits) ^ usual_front) | (back & symbol_bits)
+      faults[lane] = if back >> 8 == possible_tie { 1 } else { fault }
     }
 
-    for lane in 0..group_size {
-      cell = rule.small_cell(units[lane]) else absent
-      out.cells[group * group_size + lane] = if from_mark[lane] == 0 { absent } else { cell }
-    }
-
-    out.unread[group] = masks.bitmask_x32(lane => faults[lane] != 0)
+    store_group(group, fronts, backs, units, edit faults, rule, no_data, edit out)
   }
 }
 
@@ -130,11 +129,15 @@ const last_digit_bit = heads.digit << 24
 const four_nines = u32(heads.codes_of("9999"))
 
 // Takes words with up to three bytes before the point, in each group that has any unread.
-simd fn convert_rest<R: Rule>(batch: Batch, rule: R, mark: Mark, edit out: Converted<R.Cell>) {
+simd fn convert_rest<R: Rule>(
+  batch: Batch,
+  rule: R,
+  no_data: NoData<R.Value>,
+  edit out: Converted<R.Cell>,
+) {
   require R.Value.places is 2 | 3 | 6
 
   simd512.enable()
-  absent = rule.absent()
 
   // Of six places, the first four are joined to the whole part, and the rest are rounded like two.
   has_six = R.Value.places == 6
@@ -145,8 +148,7 @@ simd fn convert_rest<R: Rule>(batch: Batch, rule: R, mark: Mark, edit out: Conve
     var fronts: Halves = [0; group_size], backs: Halves = [0; group_size]
     var wholes: Halves = [0; group_size], fractions: Halves = [0; group_size]
     var necks: Halves = [0; group_size], later_places: Halves = [0; group_size]
-    var faults: Halves = [0; group_size], from_mark: Halves = [0; group_size]
-    var units = [i32(0); group_size]
+    var faults: Halves = [0; group_size], units = [i32(0); group_size]
     load_group(batch, group, edit fronts, edit backs)
     for lane in 0..group_size {
       backs[lane] = if fronts[lane] & blank_bits != 0 { 0 } else { through_blank(backs[lane]) }
@@ -189,33 +191,29 @@ simd fn convert_rest<R: Rule>(batch: Batch, rule: R, mark: Mark, edit out: Conve
       (front, back) = (fronts[lane], backs[lane])
       var fault = faults[lane] | (front & misplaced_bits) | (~wholes[lane] & last_digit_bit)
       fault |= (fractions[lane] | back) & symbol_bits
-      fault = if front & whole_end_bits == 0 { 1 } else { fault }
-      fault = if mark.is_near(units[lane]) { 1 } else { fault }
-      fault = if rule.small_cell(units[lane]) is none { 1 } else { fault }
-      from_mark[lane] = (front ^ mark.front) | (back ^ mark.back)
-      faults[lane] = min(fault, from_mark[lane])
+      faults[lane] = if front & whole_end_bits == 0 { 1 } else { fault }
     }
 
-    for lane in 0..group_size {
-      cell = rule.small_cell(units[lane]) else absent
-      out.cells[group * group_size + lane] = if from_mark[lane] == 0 { absent } else { cell }
-    }
-
-    out.unread[group] = masks.bitmask_x32(lane => faults[lane] != 0)
+    store_group(group, fronts, backs, units, edit faults, rule, no_data, edit out)
   }
 }
 
-inline fn convert<R: Rule>(batch: Batch, rule: R, mark: Mark, edit out: Converted<R.Cell>) {
+inline fn convert<R: Rule>(
+  batch: Batch,
+  rule: R,
+  no_data: NoData<R.Value>,
+  edit out: Converted<R.Cell>,
+) {
   // The last group's spare lanes hold whatever was there before.
   (last_group, in_use) = (batch.count / group_size, (u32(1) << (batch.count % group_size)) - 1)
   if R.Value.places == 2 {
-    convert_usual(batch, rule, mark, edit out)
+    convert_usual(batch, rule, no_data, edit out)
   } else {
     out.unread.fill(u32.max_value())
   }
 
   out.unread[last_group] &= in_use
-  convert_rest(batch, rule, mark, edit out)
+  convert_rest(batch, rule, no_data, edit out)
   out.unread[last_group] &= in_use
   batch.each_odd_tail(word => {
     out.unread[word / group_size] |= u32(1) << (word % group_size)
@@ -226,7 +224,7 @@ inline fn convert<R: Rule>(batch: Batch, rule: R, mark: Mark, edit out: Converte
 simd fn convert_digits<R: Rule>(
   text: [u8],
   rule: R,
-  mark: Mark,
+  no_data: NoData<R.Value>,
   edit out: Converted<R.Cell>,
 ) -> Size {
   simd512.enable()
@@ -238,11 +236,11 @@ simd fn convert_digits<R: Rule>(
     for lane in 0..group_size {
       word = u32(text.load_le16((group * group_size + lane) * 2) ^ 0x2030)
       units[lane] = i32(word & 0x0f) * scale
-      var fault: u32 = if word > 9 { 1 } else { 0 }
-      fault = if mark.is_near(units[lane]) { 1 } else { fault }
+      fault: u32 = if word > 9 { 1 } else { 0 }
       faults[lane] = if rule.small_cell(units[lane]) is none { 1 } else { fault }
     }
 
+    no_data.fault_near(units, edit faults)
     if masks.bitmask_x32(lane => faults[lane] != 0) != 0 { return group * group_size }
     for lane in 0..group_size {
       out.cells[group * group_size + lane] = rule.small_cell(units[lane]) else absent

@@ -56,8 +56,8 @@ pub fn GridFile.read_piece<R: Rule>(
   end = next_blank(buffer[..size], min(next_start - start, size))
   if end == size and start + size < @stat.size { fail Unusual {} }
   buffer[end..end + heads.padding].fill(' ')
-  read_cells(buffer[first..end + heads.padding], @header.no_data, rule, gathering)
-    else fail Unusual {}
+  no_data = NoData.new<R.Value>(@header.mark)
+  read_cells(buffer[first..end + heads.padding], no_data, rule, gathering) else fail Unusual {}
 }
 
 fn next_blank(text: [u8], from: Size) -> Size {

@@ -77,33 +77,17 @@ fn Remembered.new<T: Plain>(word: [u8], cell: T?) -> Remembered<T> {
   Remembered { bytes, size, cell }
 }
 
-// The units that a value may round to if it means no data. Other values round to them too, so only
-// `read_cell` can tell.
-data NearMark { least: Int, most: Int }
-
-fn NoData.near<D: Decimal>(self) -> NearMark {
-  if D.from_float(@below, :half_up) is some(least)
-      and D.from_float(@above, :half_up) is some(most) {
-    return NearMark { least: least.units, most: most.units }
-  }
-
-  // The mark is nan, or far beyond any word that's read quickly.
-  NearMark { least: Int.max_value(), most: Int.max_value() }
-}
-
 inline fn read_word<R: Rule>(
   text: [u8],
   rule: R,
-  no_data: NoData,
-  near: NearMark,
+  no_data: NoData<R.Value>,
   edit last: Remembered<R.Cell>,
 ) -> R.Cell? {
   require text.size > heads.padding
 
   matched = masks.bitmask_x32(lane => text[lane] != last.bytes[lane]).trailing_zeros()
   if matched >= last.size and is_blank(text[last.size]) { return last.cell }
-  if quick_number<R.Value>(text, 0) is some(number)
-      and not (near.least <= number.units <= near.most) {
+  if quick_number<R.Value>(text, 0) is some(number) and not no_data.is_near(number.units) {
     return rule.cell(number)
   }
 
@@ -186,13 +170,11 @@ inline fn read_unread<T: Plain>(
 // refused.
 simd fn read_cells<R: Rule>(
   text: [u8],
-  no_data: NoData,
+  no_data: NoData<R.Value>,
   rule: R,
   gathering: Gathering,
 ) -> Runs<R.Cell>? {
   simd512.enable()
-  near = no_data.near<R.Value>()
-  mark = Mark(no_data.word, near)
   var cells = Runs.new<R.Cell>(), last = Remembered.new<R.Cell>(no_data.word, rule.absent())
   var batch = Batch()
   var out = Converted { cells: [rule.absent(); heads.max_words], unread: [0; max_groups] }
@@ -207,19 +189,19 @@ simd fn read_cells<R: Rule>(
     repeated = repeated_size(rest, period)
     if repeated >= long_run or short_runs_allowed > 0 {
       count = 1 + repeated / period
-      cells.repeat(try read_word(rest, rule, no_data, near, edit last), count)
+      cells.repeat(try read_word(rest, rule, no_data, edit last), count)
       at += count * period
       short_runs_allowed = if repeated >= long_run { 2 } else { short_runs_allowed - 1 }
       continue
     }
 
-    var count = convert_digits(rest, rule, mark, edit out), size = 2 * count
+    var count = convert_digits(rest, rule, no_data, edit out), size = 2 * count
     if count == 0 {
       batch_size = batch.fill(rest, gathering)
       if R.Value.places == 6 { batch.fill_necks(rest) }
-      convert(batch, rule, mark, edit out)
+      convert(batch, rule, no_data, edit out)
       count = try read_unread(rest, batch, edit out, from_word => {
-        read_word(from_word, rule, no_data, near, edit last)
+        read_word(from_word, rule, no_data, edit last)
       })
 
       size = if count < batch.count { batch.start_of(count) } else { batch_size }
