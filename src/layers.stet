@@ -21,6 +21,21 @@ pub fn Kind.clashes(self, other: Kind) -> Bool {
 
 pub type Cells = residents(Runs<Residents>) | levels(Runs<Level>) | area(Runs<u8>)
 
+pub fn resident_runs(cells: Cells) -> read Runs<Residents>? {
+  :residents(runs) = cells else return none
+  runs
+}
+
+pub fn level_runs(cells: Cells) -> read Runs<Level>? {
+  :levels(runs) = cells else return none
+  runs
+}
+
+pub fn area_runs(cells: Cells) -> read Runs<u8>? {
+  :area(runs) = cells else return none
+  runs
+}
+
 // Stripes on different cores may share a piece.
 pub type Piece = Frozen<Cells>
 
@@ -40,6 +55,30 @@ pub proof fn joined_splits(pieces: [Piece], at: Int) {
 
   claim joined(pieces) == joined(pieces[..at]) + joined(pieces[at..])
   claim at == pieces.size or joined(pieces[..at + 1]) == joined(pieces[..at]) + values(pieces[at])
+}
+
+// The same, for just the kind of piece that `runs_of` picks, and in that kind's own type.
+pub spec fn joined_as<T: Plain + Equal>(
+  pieces: [Piece],
+  runs_of: fn(Cells) -> read Runs<T>?,
+) -> [T] {
+  pieces.flat_map(piece => cells_in(runs_of(piece)))
+}
+
+spec fn cells_in<T: Plain + Equal>(found: read Runs<T>?) -> [T] {
+  if found is some(runs) { runs.cells } else { [] }
+}
+
+// The two agree if the pieces are all of that kind.
+pub proof fn joined_as_agrees(pieces: [Piece]) {
+  claim (any piece in pieces { resident_runs(piece) is none })
+    or joined_as(pieces, resident_runs) == joined(pieces)
+  claim (any piece in pieces { level_runs(piece) is none })
+    or joined_as(pieces, level_runs) == joined(pieces)
+  claim (any piece in pieces { area_runs(piece) is none })
+    or joined_as(pieces, area_runs) == joined(pieces)
+
+  if pieces.size > 0 { joined_as_agrees(pieces[..pieces.size - 1]) }
 }
 
 pub fn size_of(cells: Cells) -> Size {

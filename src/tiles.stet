@@ -1,10 +1,11 @@
 // Cuts a stripe of a city into tiles.
 import ./bands { Residents }
 import ./exposure { City }
-import ./layers { Kind, Layers, Piece, joined, joined_splits }
+import ./layers { Cells, Kind, Layers, Piece, joined, joined_as, joined_splits }
 import ./levels { Level }
 import ./mixing { ByPeriod, Source }
 import ./quieting { Areas }
+import ./runs { Runs }
 import ./schedule { Stripe }
 
 // Small enough for a tile's levels and energies to stay in the processor's cache between the loops.
@@ -74,56 +75,32 @@ pub fn Tile.reuse_for(edit self, layers: Layers) {
 }
 
 // As many of the cells from `start` up to `end` as there are.
-spec fn window(cells: [Int], start: Size, end: Size) -> [Int] {
+spec fn window<T: Plain>(cells: [T], start: Size, end: Size) -> [T] {
   require start <= end
 
   cells[min(start, cells.size)..min(end, cells.size)]
 }
 
-// Replaces `out` with the cells of some pieces, from `start` up to `end`.
-fn copy_residents(pieces: [Piece], start: Size, end: Size, edit out: List<Residents>) {
+// Replaces `out` with the cells of some pieces, from `start` up to `end`. `runs_of` picks their
+// kind.
+fn copy_cells<T: Plain + Equal>(
+  pieces: [Piece],
+  runs_of: fn(Cells) -> read Runs<T>?,
+  start: Size,
+  end: Size,
+  edit out: List<T>,
+) {
   require start <= end
 
-  claim out == window(joined(pieces), start, end)
+  claim every piece in pieces { runs_of(piece) is not none }
+  claim out == window(joined_as(pieces, runs_of), start, end)
 
   out.clear()
   var passed = 0
   for at, piece in pieces {
-    invariant passed == joined(pieces[..at]).size
+    invariant passed == joined_as(pieces[..at], runs_of).size
 
-    :residents(runs) = piece else panic("a layer's pieces are of its kind")
-    runs.unpack((start - passed).clamp(0, runs.size), (end - passed).clamp(0, runs.size), edit out)
-    passed += runs.size
-  }
-}
-
-fn copy_levels(pieces: [Piece], start: Size, end: Size, edit out: List<Level>) {
-  require start <= end
-
-  claim out == window(joined(pieces), start, end)
-
-  out.clear()
-  var passed = 0
-  for at, piece in pieces {
-    invariant passed == joined(pieces[..at]).size
-
-    :levels(runs) = piece else panic("a layer's pieces are of its kind")
-    runs.unpack((start - passed).clamp(0, runs.size), (end - passed).clamp(0, runs.size), edit out)
-    passed += runs.size
-  }
-}
-
-fn copy_area(pieces: [Piece], start: Size, end: Size, edit out: List<u8>) {
-  require start <= end
-
-  claim out == window(joined(pieces), start, end)
-
-  out.clear()
-  var passed = 0
-  for at, piece in pieces {
-    invariant passed == joined(pieces[..at]).size
-
-    :area(runs) = piece else panic("a layer's pieces are of its kind")
+    runs = runs_of(piece) else panic("a layer's pieces are of its kind")
     runs.unpack((start - passed).clamp(0, runs.size), (end - passed).clamp(0, runs.size), edit out)
     passed += runs.size
   }
@@ -166,12 +143,13 @@ fn Tile.set_grid(edit self, kind: Kind, pieces: [Piece], start: Size, end: Size)
   claim identical(@city.weights, old @city.weights)
   claim every source: Source { @city.sources.has(source) == (old @city.sources).has(source) }
 
+  proof layers.joined_as_agrees(pieces)
   match kind {
-    :residents => copy_residents(pieces, start, end, edit @city.residents)
+    :residents => copy_cells(pieces, layers.resident_runs, start, end, edit @city.residents)
     :levels(source, period, _) =>
-      copy_levels(pieces, start, end, edit @city.sources[source].at(period))
+      copy_cells(pieces, layers.level_runs, start, end, edit @city.sources[source].at(period))
     :area(name) => if not is_outside(pieces, start, end) {
-      copy_area(pieces, start, end, edit @areas[name])
+      copy_cells(pieces, layers.area_runs, start, end, edit @areas[name])
     }
   }
 }
