@@ -256,55 +256,60 @@ pub proof fn only_reach_matters(
   }
 }
 
-inline fn capped(level: Level, target: Target) -> Level {
-  if level == gap { gap } else { min(level, target) }
+inline fn capped(level: Level, target: GivenLevel) -> Level {
+  claim result == at_most(level, i16(target.units))
+
+  if level == gap { gap } else { min(level, i16(target.units)) }
 }
 
-simd fn cap_all(edit cells: [Level], target: Target) {
-  claim every i in 0..cells.size { cells[i] == at_most((old cells)[i], target) }
+inline fn lowered(level: Level, reduction: Reduction) -> Level {
+  claim result == less(level, reduction.units)
 
-  simd512.enable()
-  for i in 0..cells.size { cells[i] = capped(cells[i], target) }
-}
-
-simd fn cap_inside(edit cells: [Level], area: [u8], target: Target) {
-  require area.size == cells.size
-
-  claim every i in 0..cells.size {
-    cells[i] == if area[i] == 1 { at_most((old cells)[i], target) } else { (old cells)[i] }
-  }
-
-  simd512.enable()
-  for i in 0..cells.size {
-    cells[i] = capped(cells[i], if area[i] == 1 { target } else { max_level })
-  }
-}
-
-inline fn lowered(level: Level, hundredths: i16) -> Level {
-  require 0 <= hundredths <= 20_000
-
+  hundredths = i16(reduction.units)
   if level == gap { gap } else { max(level, silence + hundredths) - hundredths }
 }
 
-simd fn lower_all(edit cells: [Level], reduction: Reduction) {
-  claim every i in 0..cells.size { cells[i] == less((old cells)[i], reduction.units) }
+// Changes the cells that a measure applies to, in one source's grid for one period.
+inline fn Measure.change_cells(
+  self,
+  edit cells: [Level],
+  source: Source,
+  period: Period,
+  areas: Areas,
+  changed: fn(Level) -> Level,
+) {
+  claim every i in 0..cells.size {
+    cells[i]
+      == if @applies(areas, source, period, i) { changed((old cells)[i]) } else { (old cells)[i] }
+  }
 
-  simd512.enable()
-  hundredths = i16(reduction.units)
-  for i in 0..cells.size { cells[i] = lowered(cells[i], hundredths) }
+  if @source != source or not @periods.has(period) { return }
+  if @area is some(name) {
+    area = areas[name]
+    if not area.is_empty() { change_inside(edit cells, area, changed) }
+  } else {
+    change_all(edit cells, changed)
+  }
 }
 
-simd fn lower_inside(edit cells: [Level], area: [u8], reduction: Reduction) {
+simd fn change_all(edit cells: [Level], changed: fn(Level) -> Level) {
+  claim every i in 0..cells.size { cells[i] == changed((old cells)[i]) }
+
+  simd512.enable()
+  for i in 0..cells.size { cells[i] = changed(cells[i]) }
+}
+
+simd fn change_inside(edit cells: [Level], area: [u8], changed: fn(Level) -> Level) {
   require area.size == cells.size
 
   claim every i in 0..cells.size {
-    cells[i] == less((old cells)[i], if area[i] == 1 { reduction.units } else { 0 })
+    cells[i] == if area[i] == 1 { changed((old cells)[i]) } else { (old cells)[i] }
   }
 
   simd512.enable()
-  hundredths = i16(reduction.units)
   for i in 0..cells.size {
-    cells[i] = lowered(cells[i], if area[i] == 1 { hundredths } else { 0 })
+    after = changed(cells[i])
+    cells[i] = if area[i] == 1 { after } else { cells[i] }
   }
 }
 
@@ -342,13 +347,7 @@ pub fn quiet(
     }
 
     target = measure.target_db else continue
-    if measure.source != source or not measure.periods.has(period) { continue }
-    if measure.area is some(name) {
-      area = areas[name]
-      if not area.is_empty() { cap_inside(edit cells, area, i16(target.units)) }
-    } else {
-      cap_all(edit cells, i16(target.units))
-    }
+    measure.change_cells(edit cells, source, period, areas, level => capped(level, target))
   }
 
   spec at_targets = cells
@@ -358,13 +357,7 @@ pub fn quiet(
     }
 
     reduction = measure.reduction_db else continue
-    if measure.source != source or not measure.periods.has(period) { continue }
-    if measure.area is some(name) {
-      area = areas[name]
-      if not area.is_empty() { lower_inside(edit cells, area, reduction) }
-    } else {
-      lower_all(edit cells, reduction)
-    }
+    measure.change_cells(edit cells, source, period, areas, level => lowered(level, reduction))
   }
 }
 
