@@ -3,33 +3,22 @@
 
 The proofs start from rounded cells, so this is what ties the counts to the digits in the grid.
 """
-import json
-import os
 import random
 import re
-import subprocess
 from decimal import ROUND_HALF_UP, Decimal
 from pathlib import Path
+
+from helpers import Report, grid_header, run, simple_study, write_study
 
 # A barrier takes off 3 dB, so it helps just the cells at 56.
 BAND_OF = {"50": 0, "56": 1, "60": 1, "70": 2, "-9999": 3}
 BARRIERS = ["A", "B", "C"]
-
-
-def run(*arguments):
-    done = subprocess.run([os.environ["PROGRAM"], *arguments], capture_output=True, text=True, timeout=60)
-    return done.returncode, done.stdout, done.stderr
-
-
-def table(*arguments):
-    code, printed, errors = run(*arguments)
-    assert (code, errors) == (0, ""), errors
-    return [re.split(r"  +|: ", line.strip()) for line in printed.splitlines()]
+MAP = ["map", ".", "--out", "maps"]
+RANK = ["rank", ".", "--below", "55"]
 
 
 def write_grid(name, words, columns, indent=0):
-    header = f"ncols {columns}\nnrows {len(words) // columns}\nxllcorner 0\nyllcorner 0\ncellsize 10\n"
-    Path(f"{name}.asc").write_text(" " * indent + header + " ".join(words))
+    Path(f"{name}.asc").write_text(" " * indent + grid_header(columns, len(words) // columns) + " ".join(words))
 
 
 def millionths(word):
@@ -72,19 +61,19 @@ def check_random_study(seed):
 
     people = [millionths(word) for word in residents]
     by_band = [sum(count for count, level in zip(people, levels) if BAND_OF[level] == band) for band in range(4)]
-    mapped = [row[-1] for row in table("map", ".", "--out", "maps")[1:]]
+    mapped = [row[-1] for row in Report(run(*MAP)).rows]
     assert mapped == shown([*by_band, sum(people)]), (seed, mapped, by_band)
     assert re.findall(r"<td>([\d,.]+)</td>", Path("maps/maps.html").read_text()) == mapped[:4], seed
 
     exposed = by_band[1] + by_band[2]
     helped = [sum(count for count, *cell in zip(people, levels, area) if cell == ["56", "1"]) for area in areas]
     texts = shown([exposed, by_band[3], *helped, *(exposed - count for count in helped)])
-    ranked = table("rank", ".", "--below", "55")
-    assert [ranked[0][1], ranked[1][1]] == texts[:2], (seed, ranked)
-    assert ranked[4:] == [
+    ranked = Report(run(*RANK))
+    assert list(ranked.figures.values()) == texts[:2], (seed, ranked.figures)
+    assert ranked.rows == [
         [str(1 + sum(other > helped[at] for other in helped)), BARRIERS[at], texts[2 + at], texts[5 + at]]
         for at in sorted(range(3), key=lambda at: -helped[at])
-    ], (seed, ranked)
+    ], (seed, ranked.rows)
 
 
 def write_exposed(residents, columns):
@@ -95,27 +84,21 @@ def write_exposed(residents, columns):
 
 
 def check_total(total):
-    assert table("map", ".", "--out", "maps")[-1] == ["total", total]
-    assert table("rank", ".", "--below", "55")[4][:3] == ["1", "A", total]
+    assert Report(run(*MAP)).rows[-1] == ["total", total]
+    assert Report(run(*RANK)).rows[0][:3] == ["1", "A", total]
 
 
 def check_too_many():
     refusal = (1, "", "noisemap: residents.asc: it has more than 1,000,000,000,000 residents in all\n")
     page = Path("maps/maps.html").read_text()
-    assert run("map", ".", "--out", "maps") == run("rank", ".", "--below", "55") == refusal
+    assert run(*MAP) == run(*RANK) == refusal
     assert Path("maps/maps.html").read_text() == page
 
 
-study = {
-    "residents": "residents.asc",
-    "sources": {"road": {"day": "road.asc", "evening": "road.asc", "night": "road.asc"}},
-    "penalties_db": {"day": 0, "evening": 0, "night": 0},
-    "bands_db": [55, 65],
-    "proposals": [
-        {"name": name, "measures": [{"source": "road", "reduction_db": 3, "area": f"{name}.asc"}]} for name in BARRIERS
-    ],
-}
-Path("study.json").write_text(json.dumps(study))
+proposals = [
+    {"name": name, "measures": [{"source": "road", "reduction_db": 3, "area": f"{name}.asc"}]} for name in BARRIERS
+]
+write_study(".", simple_study(bands_db=[55, 65], proposals=proposals))
 for seed in range(300):
     check_random_study(seed)
 

@@ -1,37 +1,23 @@
 #!/usr/bin/env python3
 """Runs choose on the demo town, and checks it against rank and map, which count in other ways."""
 import itertools
-import json
-import os
 import random
-import re
-import subprocess
-import sys
-from decimal import Decimal
 from pathlib import Path
 
-MAKE_TOWN = Path(__file__).resolve().parent.parent / "demo" / "make_town.py"
+from helpers import Report, make_demo, run, to_number, write_study
 
 
-def run(command, proposals, *options):
-    Path("town/study.json").write_text(json.dumps({**study, "proposals": proposals}))
-    arguments = [os.environ["PROGRAM"], command, "town", *map(str, options)]
-    return subprocess.run(arguments, check=True, stdout=subprocess.PIPE, text=True, timeout=40).stdout.replace(",", "")
-
-
-def rows_of(printed):
-    return [re.split(r"  +", line.strip()) for line in printed.split("\n\n")[1].splitlines()[1:]]
-
-
-def number_after(label, printed):
-    return Decimal(re.search(label + r" +([\d.]+)", printed)[1])
+def report_on(command, proposals, *options):
+    write_study("town", {**study, "proposals": proposals})
+    return Report(run(command, "town", *options, timeout=40))
 
 
 def chosen(proposals, level, budget):
     """The table's rows, the cost and the residents who are helped."""
-    printed = run("choose", proposals, "--below", level, "--budget", budget)
-    rows = [(name, *map(Decimal, numbers)) for name, *numbers in rows_of(printed)]
-    return rows, number_after("Cost:", printed), number_after("Brought below:", printed)
+    report = report_on("choose", proposals, "--below", level, "--budget", budget)
+    rows = [(name, *map(to_number, numbers)) for name, *numbers in report.rows]
+    cost, _ = report.figures["Cost"].split(" of ")
+    return rows, to_number(cost), to_number(report.figures["Brought below"])
 
 
 def plainly_chosen(proposals, level, budget, most):
@@ -46,14 +32,16 @@ def plainly_chosen(proposals, level, budget, most):
         {"name": str(number), "measures": [measure for at in package for measure in proposals[at]["measures"]]}
         for number, package in enumerate(allowed)
     ]
-    helped = {allowed[int(row[1])]: Decimal(row[2]) for row in rows_of(run("rank", merged, "--below", level))}
+    ranking = report_on("rank", merged, "--below", level).by_proposal("Brought below")
+    helped = {allowed[int(name)]: count for name, count in ranking.items()}
     best = min(allowed, key=lambda package: (-helped[package], cost(package), len(package), package))
     lost = {at: helped[best] - helped[tuple(other for other in best if other != at)] for at in best}
     return [(proposals[at]["name"], cost([at]), helped[at,], lost[at]) for at in best], cost(best), helped[best]
 
 
 def mapped_below(proposals, names):
-    return number_after("below 55 dB", run("map", proposals, "--out", "maps", *(f"--proposal={name}" for name in names)))
+    options = [f"--proposal={name}" for name in names]
+    return report_on("map", proposals, "--out", "maps", *options).by_band()["below 55 dB"]
 
 
 def made_up(number):
@@ -72,8 +60,7 @@ def made_up(number):
     return {"name": f"Plan {number}", "cost": rng.randrange(100, 200), "measures": [measure]}
 
 
-subprocess.run([sys.executable, MAKE_TOWN, "town"], check=True)
-study = json.loads(Path("town/study.json").read_text())
+study = make_demo("town", "town")
 header = Path("town/streets.asc").read_text().split()[:12]
 for level, budget in itertools.product([50, 55, 65], [0, 1_000_000, 3_000_000, 4_200_000, 10**12]):
     assert chosen(study["proposals"], level, budget) == plainly_chosen(study["proposals"], level, budget, 5)

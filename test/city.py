@@ -1,21 +1,9 @@
 #!/usr/bin/env python3
 """Runs the built program on a city of many stripes, by each of the ways that it can read one."""
-import json
-import os
-import re
 import resource
-import subprocess
-import sys
-from decimal import Decimal
 from pathlib import Path
 
-MAKE_CITY = Path(__file__).resolve().parent.parent / "demo" / "make_city.py"
-
-
-def run(*arguments, cores=4):
-    environment = {**os.environ, "STET_CORES": str(cores)}
-    done = subprocess.run([os.environ["PROGRAM"], *arguments], env=environment, capture_output=True, text=True, timeout=60)
-    return done.returncode, done.stdout, done.stderr
+from helpers import Report, make_demo, run
 
 
 def files_in(folder):
@@ -34,28 +22,28 @@ def chosen(cores=4):
     return run("choose", "city", "--below", "55", "--budget", "600000", "--with", "Plan 11", cores=cores)
 
 
-def count_after(label, result):
-    return Decimal(re.search(label + r"  +([\d,.]+)", result[1])[1].replace(",", ""))
+def mapped_below(names):
+    options = [f"--proposal={name}" for name in names]
+    return Report(run("map", "city", "--out", "other", *options, cores=4)).by_band()["below 55 dB"]
 
 
-subprocess.run([sys.executable, MAKE_CITY, "city", "1003", "700"], check=True)
+make_demo("city", "city", 1003, 700)
 maps, ranking = mapped(1), ranked(1)
-assert (maps[0][0], len(maps[1]), ranking[0]) == (0, 6, 0)
+assert (maps[0].code, len(maps[1]), ranking.code) == (0, 6, 0)
 for cores in [2, 4, 11]:
     assert (mapped(cores), ranked(cores)) == (maps, ranking)
 
 # A proposal is credited with the change in the quietest band of its own map.
-today = count_after("below 55 dB", run("map", "city", "--out", "other"))
+today, helped = mapped_below([]), Report(ranking).by_proposal("Brought below")
 for name in [f"Plan {number}" for number in range(40)]:
-    after = count_after("below 55 dB", run("map", "city", "--out", "other", "--proposal", name))
-    assert count_after(name, ranking) == after - today
+    assert helped[name] == mapped_below([name]) - today
 
 # So is a package.
 choice = chosen(1)
 assert chosen(4) == chosen(11) == choice
-package = [f"--proposal={name}" for name in re.findall(r"Plan \d+", choice[1])]
-after = count_after("below 55 dB", run("map", "city", "--out", "other", *package))
-assert f"Brought below: {after - today:,}\n" in choice[1]
+package = Report(choice)
+after = mapped_below(name for name, *_ in package.rows)
+assert package.figures["Brought below"] == f"{after - today:,}"
 
 # A grid whose header is far into its file goes through the plain reader.
 for name in ["residents", "road-day", "rail-night", "aircraft-evening", "area-11"]:
@@ -79,7 +67,7 @@ text = path.read_bytes()
 path.write_bytes(text.rsplit(b" ", 1)[0] + b" 201\n")
 message = 'noisemap: road-night.asc: row 700, column 1003 is "201", but must be a level from -200 to 200 dB\n'
 assert mapped() == ((1, "", message), maps[1])
-assert run("map", "city", "--out", "new") == (1, "", message)
+assert run("map", "city", "--out", "new", cores=4) == (1, "", message)
 assert not Path("new").exists()
 path.write_bytes(text)
 

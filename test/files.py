@@ -1,18 +1,18 @@
 #!/usr/bin/env python3
 """Tries the built program on studies and output folders that are named in awkward ways."""
 import fcntl
-import json
 import os
 import shutil
-import subprocess
 import tempfile
 import time
 from concurrent.futures import ThreadPoolExecutor
 from itertools import product
 from pathlib import Path
 
+from helpers import grid_header, run, write_study
+
 TOP = Path.cwd()
-GRID = "ncols 2\nnrows 1\nxllcorner 0\nyllcorner 0\ncellsize 1\n1 0\n"
+GRID = grid_header(2, 1) + "1 0\n"
 GRIDS = ["residents", "day", "evening", "night", "area"]
 
 
@@ -28,19 +28,20 @@ def new_study(**renamed):
         "proposals": [{"name": "Paving", "cost": 1, "measures": [measure]}],
     }
     Path("town").mkdir()
-    Path("town/study.json").write_text(json.dumps(study))
+    write_study("town", study)
     for name in names.values():
         Path("town", name).parent.mkdir(parents=True, exist_ok=True)
         Path("town", name).write_text(GRID)
 
 
-def run(*arguments):
-    done = subprocess.run([os.environ["PROGRAM"], *arguments], capture_output=True, text=True, timeout=60)
-    return done.returncode, done.stderr.splitlines()[-1:]
+def ending(*arguments):
+    """A run's exit code, and its last message if it has any."""
+    result = run(*arguments)
+    return result.code, result.errors.splitlines()[-1:]
 
 
 def map_to(out):
-    return run("map", "town", "--out", out)
+    return ending("map", "town", "--out", out)
 
 
 def contents(folder):
@@ -111,20 +112,20 @@ for job, name, step in product(GRIDS, ["a/b/band.asc", "./a//b/./band.asc"], ["a
         before = contents(".")
         culprit = "it's" if step == "a/b/band.asc" else f"{step} is"
         for command in WITHOUT_AREA + WITH_AREA:
-            result = run(*command)
+            result = ending(*command)
             assert result == (1, [f"noisemap: {name}: {culprit} a link to nothing"]), (command, step, target, result)
             assert contents(".") == before
 
     link.unlink()
     link.symlink_to(moved.name)
     for command in WITHOUT_AREA + WITH_AREA:
-        assert run(*command) == (0, []), (command, step)
+        assert ending(*command) == (0, []), (command, step)
 
     # An area that isn't needed may be simply missing, and so may its folder.
     link.unlink()
     for command in WITHOUT_AREA + WITH_AREA:
         is_needed = job != "area" or command in WITH_AREA
-        assert run(*command) == ((1, [f"noisemap: {name}: no such file or folder"]) if is_needed else (0, []))
+        assert ending(*command) == ((1, [f"noisemap: {name}: no such file or folder"]) if is_needed else (0, []))
 
 # An unneeded area may even name the study's folder.
 new_study()
@@ -157,7 +158,7 @@ def with_neighbor(**names):
 def expect_spared(name, out="town"):
     """The run is refused just if the system says that the name leads to where a map goes."""
     before = contents("town")
-    result = run("map", "source", "--out", out)
+    result = ending("map", "source", "--out", out)
     if Path("town", name).resolve() in [Path("town", output).absolute() for output in MAPS]:
         assert result == (2, [f"noisemap: --out would overwrite {name}, of the study in that folder"]), (name, result)
         assert contents("town") == before

@@ -1,11 +1,10 @@
 #!/usr/bin/env python3
 """Decodes the built program's pictures with Python's zlib, and compares them with its grids."""
-import json
-import os
 import struct
-import subprocess
 import zlib
 from pathlib import Path
+
+from helpers import grid_header, run, simple_study, write_study
 
 WIDTH, HEIGHT = 600, 300
 
@@ -33,16 +32,10 @@ def read_png(path):
 # Each row starts with a run that's one longer than the last row's, and there are 255 bands, so that
 # the pictures have every length of run and every byte.
 rows = [" ".join([str(y / 2)] * y + ["-9999"] * (WIDTH - y)) for y in range(HEIGHT)]
-header = f"ncols {WIDTH}\nnrows {HEIGHT}\nxllcorner 0\nyllcorner 0\ncellsize 1\n"
-Path("grid.asc").write_text(header + "\n".join(rows))
-study = {
-    "residents": "grid.asc",
-    "sources": {"rail": {"day": "grid.asc", "evening": "grid.asc", "night": "grid.asc"}},
-    "penalties_db": {"day": 0, "evening": 0, "night": 0},
-    "bands_db": [1 + edge / 2 for edge in range(254)],
-}
-Path("study.json").write_text(json.dumps(study))
-subprocess.run([os.environ["PROGRAM"], "map", ".", "--out", "."], check=True, stdout=subprocess.DEVNULL)
+Path("grid.asc").write_text(grid_header(WIDTH, HEIGHT) + "\n".join(rows))
+edges = [1 + edge / 2 for edge in range(254)]
+write_study(".", simple_study("rail", "grid.asc", residents="grid.asc", bands_db=edges))
+assert run("map", ".", "--out", ".").code == 0
 for name in ["band", "loudest"]:
     labels = [255 if word == "-9999" else int(word) - 1 for word in Path(f"{name}.asc").read_text().split()[12:]]
     assert read_png(f"{name}.png") == labels

@@ -4,10 +4,9 @@ import os
 import shutil
 import signal
 import subprocess
-import sys
 from pathlib import Path
 
-MAKE_TOWN = Path(__file__).resolve().parent.parent / "demo" / "make_town.py"
+from helpers import PROGRAM, make_demo
 
 
 def start(out, *options):
@@ -16,7 +15,7 @@ def start(out, *options):
         for kind in [signal.SIGINT, signal.SIGTERM, signal.SIGHUP]:
             signal.signal(kind, signal.SIG_DFL)
 
-    command = [os.environ["PROGRAM"], "map", "town", "--out", out, *options]
+    command = [PROGRAM, "map", "town", "--out", out, *options]
     return subprocess.Popen(command, stdout=subprocess.DEVNULL, preexec_fn=as_in_a_terminal)
 
 
@@ -28,7 +27,7 @@ def file_numbers():
     return {entry.name: entry.inode() for entry in os.scandir("maps") if not entry.name.startswith(".")}
 
 
-subprocess.run([sys.executable, MAKE_TOWN, "town"], check=True)
+make_demo("town", "town")
 PAVING = "--proposal=Quieter paving"
 assert start("old").wait(60) == start("new", PAVING).wait(60) == 0
 OLD, NEW = maps_in("old"), maps_in("new")
