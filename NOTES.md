@@ -8,8 +8,8 @@ None.
    data. Every count is the exact sum of its cells, and is shown in full.
 2. Quieting a source never moves a cell into a louder band.
 3. Every level is within a tenth of a decibel of a plain calculation.
-4. A proposal is credited with just the residents that it brings below the chosen level, and never
-   ranks behind one that helps fewer.
+4. A proposal or a package is credited with just the residents that it brings below the chosen level,
+   each once, as its own map shows them.
 5. A gap in the data is never passed off as quiet.
 6. A grid is refused if it has an unreadable value, too few or too many values, or covers other
    ground than the rest.
@@ -17,53 +17,51 @@ None.
    place of one that's missing.
 8. The chosen package is allowed, and no allowed package helps more residents, or as many for less
    money.
-9. A package is credited with just the residents that it brings below the level, each once, as its own
-   map shows them.
+9. A proposal never ranks behind one that helps fewer residents.
 10. The order of the measures in a proposal or a package never changes a cell's level.
 11. A target changes only its own source, in its own periods and area.
 12. One Ctrl-C never leaves maps of two different runs.
 
 ## Other rules
-- A cell's residents are rounded to millionths from their digits, however many there are. Levels are
-  read as 64-bit floats and rounded to hundredths of a decibel, and an area's 0s and 1s to thousandths.
-  A negative half rounds away from 0, and a value's range applies once it's rounded.
-- Levels and targets have to be from -200 to 200 dB, penalties from 0 to 50 dB, reductions from 0 to
-  200 dB, and a cell's residents from 0 to 4,000,000. Decibels in study.json and `--below` have at most
-  two places.
-- The day, evening and night last 12, 4 and 8 hours, unless the study says otherwise.
-- Hours are whole numbers of at least 1 that add up to 24. There are at most 255 bands.
-- A null `reduction_db` or `target_db` counts as left out, as it does for an `area` or a `cost`.
-- A grid that doesn't end with a line break gets no warning.
-- A gap in a source's grid is unknown, so the cell lacks data even if the other sources are known
-  there, unless that source has a `gaps_db`.
+These are the ones that neither SPEC.md nor README.md gives.
+
+### Grids
+- Residents are rounded from their digits, however many there are. Levels are read as 64-bit floats and
+  rounded to hundredths of a decibel, and an area's 0s and 1s to thousandths. A negative half rounds
+  away from 0, and a value's range applies once it's rounded.
 - A value and the mark for no data are each rounded to 32 bits straight from their digits. They also
-  match if they're the same 64-bit float. In the residents' grid no data is nobody, and in an area it's
-  outside. The maps write -9999 for it.
-- Two grids cover the same ground if they have the same rows and columns, and their edges are within
-  a hundredth of a cell. The maps take their position from the residents' grid.
-- A cell that's exactly at a level isn't below it. 55.00 dB is in the band that starts at 55, and a
-  proposal has to bring a cell to 54.99 dB for its residents to count as below 55.
-- A cell's band comes from its level as level.asc gives it, so the two always agree.
-- The loudest source is the one with the most daily energy, penalties included. A tie goes to road,
-  and then to rail. Sources that are within 0.01 dB, from different levels, may come in either order.
-- Where the measures of a proposal or a package overlap, the lowest target counts, and then all of the
-  reductions come off, stopping at -200 dB. Both kinds also lower a `gaps_db`.
-- A target leaves alone a level that's already at or below it (rule 2), and a gap stays a gap (rule 5).
-- Proposals that help the same number of residents share a rank, and stay in the study's order.
-- A study is refused if it has an unknown name, two proposals with the same name, a measure for a
-  source that it lacks, a path or a link that leads out of its folder, or a link to nothing anywhere
+  match if they're the same 64-bit float.
+- In the residents' grid no data is nobody, and in an area it's outside.
+
+### Studies
+- A null `reduction_db`, `target_db`, `area` or `cost` counts as left out.
+- Every command refuses a study that has an unknown name, two proposals with the same name, a bad cost,
+  an empty group or a measure for a source that it lacks. Names and groups are compared exactly.
+- So it does for a path or a link that leads out of the study's folder, or a link to nothing anywhere
   along a grid's path, even in a `--without` proposal. An area that isn't needed may be missing, and so
   may its folder.
-- Every command refuses a bad cost or an empty group. Names and groups are compared exactly.
+
+### Levels and ranks
+- A cell that's exactly at a level isn't below it. 55.00 dB is in the band that starts at 55, and a
+  proposal has to bring a cell to 54.99 dB for its residents to count as below 55.
+- Penalties count toward the loudest source. A tie goes to road, and then to rail. Sources that are
+  within 0.01 dB, from different levels, may come in either order.
+- Reductions and targets both lower a `gaps_db`.
+- Proposals that help the same number of residents share a rank, and stay in the study's order.
+
+### Packages
 - `choose` needs the cost and the areas of every proposal that isn't `--without`, even one that the
   budget or a group rules out. Like `rank`, it refuses a study with no proposals.
 - `choose` reports the first mistake in this order: study.json, the names on the command line and their
   groups, a missing cost, `--with` proposals over the budget, too many packages, and then the grids.
 - The limit of 1,048,576 counts every allowed package, even the empty one and those that help nobody.
 - "Lost without it" is given for a `--with` proposal too, though the package isn't allowed without it.
+
+### Maps
+- The maps take their position from the residents' grid.
 - A study.json in the `--out` folder is valid if its text is, whatever state its grids are in. One that
   can't be read, as when it's a link out of the folder, might be valid, so `map` exits with 2.
-- Each map file is replaced whole, and runs that share a folder take turns.
+- Runs that share a folder take turns.
 - A run that gets Ctrl-C, SIGTERM or SIGHUP ends by that signal, even if its maps are all new. If they're
   old, it may leave hidden drafts, as a killed run does, and the next run removes them.
 - A study with a mistake replaces no map. If the run had made the output folder, it removes it again,
