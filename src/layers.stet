@@ -57,7 +57,7 @@ pub proof fn joined_splits(pieces: [Piece], at: Int) {
   claim at == pieces.size or joined(pieces[..at + 1]) == joined(pieces[..at]) + values(pieces[at])
 }
 
-// The same, for just the kind of piece that `runs_of` picks, and in that kind's own type.
+// Like `joined`, for just the kind of piece that `runs_of` picks, and in that kind's own type.
 pub spec fn joined_as<T: Plain + Equal>(
   pieces: [Piece],
   runs_of: fn(Cells) -> read Runs<T>?,
@@ -69,7 +69,7 @@ spec fn cells_in<T: Plain + Equal>(found: read Runs<T>?) -> [T] {
   if found is some(runs) { runs.cells } else { [] }
 }
 
-// The two agree if the pieces are all of that kind.
+// `joined_as` agrees with `joined` if the pieces are all of the kind that it picks.
 pub proof fn joined_as_agrees(pieces: [Piece]) {
   claim (any piece in pieces { resident_runs(piece) is none })
     or joined_as(pieces, resident_runs) == joined(pieces)

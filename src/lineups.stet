@@ -130,6 +130,8 @@ pub fn Lineup.take_share(edit self, start: Size, end: Size) -> Share {
   }
 
   needed = if reached < end { finished + 1 } else { finished }
+
+  // The cells of the pieces that are used up come just before the rest.
   proof { layers.joined_splits(@lined_up, finished) }
 
   share = Share { pieces: @lined_up[..needed], skipped: start - @start, size: end - start }

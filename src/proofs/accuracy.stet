@@ -68,6 +68,8 @@ proof fn daily_is_accurate(
     // Each period's part is accurate, and so is their sum.
     part_is_accurate(it.day, hours.day, penalties.day, weights.day)
     part_is_accurate(it.evening, hours.evening, penalties.evening, weights.evening)
+
+    // The prover can do without this last part, but the sum rests on all three.
     part_is_accurate(it.night, hours.night, penalties.night, weights.night)
     periods_add_up(
       weights.day * levels.to_energy(it.day),

@@ -329,6 +329,7 @@ proof fn divides_energies(bits: u32, limit: i16, energy: F32) {
   if energy < least {
     levels.less_energy_has_a_lower_level(energy, F32.from_bits(bits - 1))
   } else {
+    // Neither is nan, so the energy is at least this one.
     prove is_energy(least) and least <= energy
 
     // Levels keep their order on this side of it too.
